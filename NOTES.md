@@ -1,0 +1,15 @@
+# Notes
+
+## Open questions
+- **Which corners?** Only the two rear corners' arcs are drawn, since a rear camera can't see where the front ones go. In a turn the nose swings wide of the outer line, and the inner rear wheel cuts inside the inner one (by about 13 cm, for a family car at full lock). Should those be warned of too?
+- **Which steering angle?** It's taken to be the front wheels' mean angle, since the steering wheel's ratio differs by model and isn't constant.
+- **What's a band's distance?** It's taken to be how far the middle of the rear axle travels before the bumper gets there, and not the distance in a straight line.
+- **What shape is the bumper?** It's taken to be a box as wide as the car, so a tow bar that sticks out of it is drawn over.
+
+## Rules that must always hold
+1. The sky and my bumper are never drawn on: those pixels stay exactly as they were.
+2. The lines lie where my rear corners will really go, for my steering and my lens.
+3. Where two bands meet or overlap, I see the nearer warning.
+4. If I can't see part of the path, I'm told which part.
+5. The SIMD ground positions agree with a plain calculation, within the tolerance that README.md states.
+6. A setting, a steering angle or a picture that makes no sense is refused, and nothing is drawn from it.
