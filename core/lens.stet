@@ -1,0 +1,63 @@
+// The lens curve, which says how far from the picture's center each ray lands.
+//
+// Here an angle is in radians from the lens's axis, and a radius is in focal lengths.
+
+import ./settings { BadSetting, check_finite, check_positive, check_range }
+
+// The Kannala-Brandt model, whose numbers OpenCV's fisheye calibration gives. A ray at the angle a
+// lands at the radius a * (1 + k1 a^2 + k2 a^4 + k3 a^6 + k4 a^8).
+pub data Lens {
+  focal_x: F64,  // In pixels.
+  focal_y: F64,
+  center_x: F64,  // Where the axis meets the picture. The middle of its top left pixel is (0, 0).
+  center_y: F64,
+  curve: [F64; 4] = [0.0; 4],  // k1 to k4.
+  field_of_view_degrees: F64,  // Across the lens's whole circle. Nothing is seen outside it.
+}
+
+// Where the curve is nearly flat, a rounding error in a radius becomes a large one in its angle.
+// This is the most that radius / slope may be, which keeps that well inside the ground's tolerance.
+const max_flatness = 10.0
+const curve_samples = 1024
+
+pub fn check_lens(lens: Lens) {
+  check_positive("lens.focal_x", lens.focal_x)
+  check_positive("lens.focal_y", lens.focal_y)
+  check_finite("lens.center_x", lens.center_x)
+  check_finite("lens.center_y", lens.center_y)
+  check_range("lens.field_of_view_degrees", lens.field_of_view_degrees, 1.0, 360.0)
+
+  for i in 1..=curve_samples {
+    angle = lens.widest_angle() * F64(i) / F64(curve_samples)
+    radius = lens.radius_at(angle)
+    if not (radius.is_finite() and 0.0 < radius <= max_flatness * lens.slope_at(angle)) {
+      fail BadSetting { name: "lens.curve", rule: "rising all the way across the field of view" }
+    }
+  }
+}
+
+pub fn Lens.widest_angle(self) -> F64 { (@field_of_view_degrees / 2.0).to_radians() }
+
+pub fn Lens.radius_at(self, angle: F64) -> F64 {
+  k = @curve
+  square = angle * angle
+  angle * (1.0 + square * (k[0] + square * (k[1] + square * (k[2] + square * k[3]))))
+}
+
+fn Lens.slope_at(self, angle: F64) -> F64 {
+  k = @curve
+  square = angle * angle
+  higher = 5.0 * k[1] + square * (7.0 * k[2] + square * 9.0 * k[3])
+  1.0 + square * (3.0 * k[0] + square * higher)
+}
+
+// Undoes `radius_at`, for a radius inside the lens's circle. Bisection works on any rising curve.
+pub fn Lens.angle_at(self, radius: F64) -> F64 {
+  var low = 0.0, high = @widest_angle()
+  for _ in 0..48 {
+    middle = (low + high) / 2.0
+    if @radius_at(middle) < radius { low = middle } else { high = middle }
+  }
+
+  (low + high) / 2.0
+}

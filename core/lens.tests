@@ -1,0 +1,48 @@
+const fisheye = Lens {
+  focal_x: 100.0,
+  focal_y: 100.0,
+  center_x: 160.0,
+  center_y: 90.0,
+  curve: [-0.04, 0.002, -0.0003, 0.00001],
+  field_of_view_degrees: 190.0,
+}
+
+test "the curve follows the Kannala-Brandt formula" {
+  lens = Lens { ..fisheye, curve: [1.0, 10.0, 100.0, 1000.0] }
+  expect lens.radius_at(2.0) == 2.0 + 8.0 + 320.0 + 12_800.0 + 512_000.0
+  expect lens.slope_at(2.0) == 1.0 + 12.0 + 800.0 + 44_800.0 + 2_304_000.0
+}
+
+test "an angle is found again from its radius" (share: u16) {
+  angle = fisheye.widest_angle() * F64(share) / 65_535.0
+  expect fisheye.angle_at(fisheye.radius_at(angle)).is_near(angle, 1e-12)
+}
+
+test "a curve that folds back is refused, unless the fold is outside the field of view" {
+  folded = Lens { ..fisheye, curve: [-0.2, 0.0, 0.0, 0.0] }
+  expect check_lens(folded) fails BadSetting { name: "lens.curve", .. }
+  expect check_lens(Lens { ..folded, field_of_view_degrees: 120.0 }) succeeds
+}
+
+test "a number that isn't finite is refused" {
+  bad = each(F64.nan(), F64.infinity(), -F64.infinity())
+  lens = each(
+    Lens { ..fisheye, focal_x: bad },
+    Lens { ..fisheye, focal_y: bad },
+    Lens { ..fisheye, center_x: bad },
+    Lens { ..fisheye, center_y: bad },
+    Lens { ..fisheye, curve: [0.0, 0.0, bad, 0.0] },
+    Lens { ..fisheye, field_of_view_degrees: bad },
+  )
+
+  expect check_lens(lens) fails BadSetting { .. }
+}
+
+test "a refusal names the setting" {
+  check_lens(Lens { ..fisheye, focal_y: 0.0 }) catch e {
+    expect "{e}" == "lens.focal_y must be above 0"
+    return
+  }
+
+  expect false
+}

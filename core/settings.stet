@@ -1,0 +1,31 @@
+// Checks for the numbers that describe a car, a camera and the lines.
+
+// Lengths are in meters. Beyond these limits, the F32s that the vector code works in could no
+// longer place a line, and such a length has most likely been given in another unit.
+pub const min_length = 0.001
+pub const max_length = 100.0
+
+// `name` is a field, such as "car.width", and `rule` is what it has to be.
+pub data BadSetting { name: Text, rule: Text }
+
+pub BadSetting is Shown {
+  fn text(self) -> Text { "{@name} must be {@rule}" }
+}
+
+// NaN is outside every range.
+pub fn check_range(name: Str, value: F64, low: F64, high: F64) {
+  claim succeeds == (low <= value <= high)
+
+  if not (low <= value <= high) { fail BadSetting { name, rule: "from {low} to {high}" } }
+}
+
+pub fn check_length(name: Str, meters: F64) { check_range(name, meters, min_length, max_length) }
+
+pub fn check_finite(name: Str, value: F64) {
+  if not value.is_finite() { fail BadSetting { name, rule: "a finite number" } }
+}
+
+pub fn check_positive(name: Str, value: F64) {
+  check_finite(name, value)
+  if value <= 0.0 { fail BadSetting { name, rule: "above 0" } }
+}
