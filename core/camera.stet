@@ -1,0 +1,82 @@
+// Where the camera is and which way it looks, and where a point on the ground is in its picture.
+
+import vectors { Vec3, vec3 }
+import ./car { Car, GroundPoint }
+import ./lens { Lens, check_lens }
+import ./settings { BadSetting, check_length, check_range, max_length }
+
+// Positions are in meters from the ground below the middle of the bumper's rear edge.
+pub data Mount {
+  height: F64,
+  behind: F64 = 0.0,  // Negative if the bumper sticks out past the camera.
+  right: F64 = 0.0,
+  pitch_degrees: F64,       // Down from level.
+  yaw_degrees: F64 = 0.0,   // From straight back, toward the driver's right.
+  roll_degrees: F64 = 0.0,  // Clockwise, to someone who looks the way that the camera does.
+}
+
+// A picture's width or height. At the limit, its ground positions take 2 GB.
+pub type Side = Int where 1 <= it <= 16_384
+
+pub data Camera {
+  width: Side,
+  height: Side,
+  is_mirrored: Bool,  // True if the driver's right is on the picture's right, as in a mirror.
+  lens: Lens,         // Measured in the picture as it's given, after any mirroring.
+  mount: Mount,
+}
+
+// The middle of the top left pixel is (0, 0).
+pub data PicturePoint { x: F64, y: F64 }
+
+// The picture's x and y directions and the lens's axis, each as (right, behind, up).
+pub data Axes { across: Vec3<F64>, down: Vec3<F64>, ahead: Vec3<F64> }
+
+pub fn check_camera(camera: Camera, car: Car) {
+  mount = camera.mount
+  check_lens(camera.lens)
+  check_length("mount.height", mount.height)
+  check_range("mount.behind", mount.behind, -max_length, max_length)
+  check_range("mount.right", mount.right, -car.width / 2.0, car.width / 2.0)
+  check_range("mount.pitch_degrees", mount.pitch_degrees, -360.0, 360.0)
+  check_range("mount.yaw_degrees", mount.yaw_degrees, -360.0, 360.0)
+  check_range("mount.roll_degrees", mount.roll_degrees, -360.0, 360.0)
+
+  if mount.behind < 0.0 and mount.height <= car.bumper_height {
+    fail BadSetting { name: "mount", rule: "above the bumper or behind it, and not inside it" }
+  }
+}
+
+pub fn Camera.axes(self) -> Axes {
+  pitch = @mount.pitch_degrees.to_radians()
+  yaw = @mount.yaw_degrees.to_radians()
+  roll = @mount.roll_degrees.to_radians()
+
+  // The camera looks backward, so its right is the driver's left.
+  level_across = vec3(-yaw.cos(), yaw.sin(), 0.0)
+  level_down = vec3(-yaw.sin() * pitch.sin(), -yaw.cos() * pitch.sin(), -pitch.cos())
+  across = level_across.scale(roll.cos()) + level_down.scale(roll.sin())
+
+  Axes {
+    across: if @is_mirrored { -across } else { across },
+    down: level_down.scale(roll.cos()) - level_across.scale(roll.sin()),
+    ahead: vec3(yaw.sin() * pitch.cos(), yaw.cos() * pitch.cos(), -pitch.sin()),
+  }
+}
+
+// Returns none if the point falls outside the picture or the lens's circle. It takes no account of
+// the bumper. `axes` is `@axes()`, which is too slow to work out for each point.
+pub fn Camera.project(self, axes: Axes, point: GroundPoint) -> PicturePoint? {
+  ray = vec3(point.right - @mount.right, point.behind - @mount.behind, -@mount.height)
+  across = ray.dot(axes.across)
+  down = ray.dot(axes.down)
+  off_axis = (across * across + down * down).sqrt()
+  angle = off_axis.atan2(ray.dot(axes.ahead))
+  if not (angle <= @lens.widest_angle()) { return none }
+
+  scale = if off_axis > 0.0 { @lens.radius_at(angle) / off_axis } else { 0.0 }
+  x = @lens.center_x + @lens.focal_x * across * scale
+  y = @lens.center_y + @lens.focal_y * down * scale
+  is_in_picture = -0.5 <= x <= F64(@width) - 0.5 and -0.5 <= y <= F64(@height) - 0.5
+  if is_in_picture { PicturePoint { x, y } } else { none }
+}

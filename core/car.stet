@@ -1,0 +1,21 @@
+// The car's dimensions, and positions on the ground around it.
+
+import ./settings { check_length }
+
+// All of these are in meters.
+pub data Car {
+  width: F64,
+  wheelbase: F64,
+  rear_overhang: F64,  // From the rear axle to the bumper's rear edge.
+  bumper_height: F64,  // From the ground to the bumper's top.
+}
+
+// In meters from the middle of the bumper's rear edge. `right` is the driver's right.
+pub data GroundPoint { right: F64, behind: F64 }
+
+pub fn check_car(car: Car) {
+  check_length("car.width", car.width)
+  check_length("car.wheelbase", car.wheelbase)
+  check_length("car.rear_overhang", car.rear_overhang)
+  check_length("car.bumper_height", car.bumper_height)
+}

@@ -1,0 +1,69 @@
+// Cars and cameras that the tests share.
+
+import sim
+import /core/camera { Camera, Mount }
+import /core/car { Car }
+import /core/lens { Lens }
+
+pub const hatchback = Car { width: 1.8, wheelbase: 2.7, rear_overhang: 0.9, bumper_height: 0.55 }
+
+// It sees the sky, the bumper, and the dark corners outside its lens's circle.
+pub const tailgate_camera = Camera {
+  width: 161,
+  height: 121,
+  is_mirrored: true,
+  lens: Lens {
+    focal_x: 56.0,
+    focal_y: 56.0,
+    center_x: 80.0,
+    center_y: 60.0,
+    curve: [-0.03, 0.002, 0.0, 0.0],
+    field_of_view_degrees: 190.0,
+  },
+  mount: Mount { height: 1.0, behind: -0.1, pitch_degrees: 35.0 },
+}
+
+// The ends of the range come up often.
+pub fn between(low: F64, high: F64) -> F64 {
+  share = (F64(Sim.below(1201) - 100) / 1000.0).clamp(0.0, 1.0)
+  low * (1.0 - share) + high * share
+}
+
+// From a city car to a bus.
+pub fn any_car() -> Car {
+  Car {
+    width: between(1.3, 2.6),
+    wheelbase: between(1.8, 6.0),
+    rear_overhang: between(0.3, 3.5),
+    bumper_height: between(0.3, 0.9),
+  }
+}
+
+// Above the bumper, or else flush with its face or behind it.
+fn any_mount(car: Car) -> Mount {
+  height = between(0.2, 3.5)
+  Mount {
+    height,
+    behind: between(if height > car.bumper_height { -0.4 } else { 0.0 }, 0.1),
+    right: between(-car.width / 2.0, car.width / 2.0),
+    pitch_degrees: between(-10.0, 100.0),
+    yaw_degrees: between(-30.0, 30.0),
+    roll_degrees: between(-20.0, 20.0) + sim.one_of([0.0, 0.0, 90.0, 180.0]),
+  }
+}
+
+pub fn any_camera(car: Car) -> Camera {
+  width = 20 + Sim.below(60)
+  height = 15 + Sim.below(40)
+  focal = F64(width) * between(0.2, 0.7)
+  lens = Lens {
+    focal_x: focal,
+    focal_y: focal * between(0.9, 1.1),
+    center_x: F64(width) * between(0.4, 0.6),
+    center_y: F64(height) * between(0.4, 0.6),
+    curve: [between(-0.05, 0.3), between(-0.002, 0.1), between(0.0, 0.01), between(0.0, 0.001)],
+    field_of_view_degrees: between(100.0, 210.0),
+  }
+
+  Camera { width, height, is_mirrored: Sim.below(2) == 0, lens, mount: any_mount(car) }
+}
