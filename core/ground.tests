@@ -1,0 +1,90 @@
+import /tests/plain
+import /tests/samples { any_camera, any_car, hatchback, tailgate_camera }
+import ./camera { Mount, check_camera }
+import ./lens { Lens }
+import ./settings { BadSetting }
+
+// Whether something other than ground is within a thousandth of a radian or so of the pixel.
+fn is_at_an_edge(car: Car, camera: Camera, x: F64, y: F64) -> Bool {
+  near = 1e-3 * camera.lens.focal_x
+  [(near, near), (near, -near), (-near, near), (-near, -near)].any(((dx, dy)) => {
+    plain.seen_at(car, camera, x + dx, y + dy) is not :ground(_)
+  })
+}
+
+// Returns how many of the compared pixels see ground.
+fn compare_with_plain(car: Car, camera: Camera, every_nth: Int = 1) -> Int {
+  check_camera(camera, car)
+  ground = Ground.new(car, camera)
+  var count = 0
+  for index in 0..camera.width * camera.height by every_nth {
+    (x, y) = (index % camera.width, index / camera.width)
+    seen = plain.seen_at(car, camera, F64(x), F64(y))
+    if ground.at(x, y) is some(found) {
+      :ground(exact) = seen else panic("({x}, {y}) was taken for ground, but is {seen}")
+      expect plain.distance(found, exact) <= 1e-5 * plain.slant(camera, exact)
+      count += 1
+    } else {
+      expect seen is not :ground(_) or is_at_an_edge(car, camera, F64(x), F64(y))
+    }
+  }
+
+  count
+}
+
+test "a tailgate camera's ground agrees with the plain calculation" {
+  expect compare_with_plain(hatchback, tailgate_camera) > 8000
+
+  expect plain.seen_at(hatchback, tailgate_camera, 80.0, 0.0) == :sky
+  expect plain.seen_at(hatchback, tailgate_camera, 80.0, 120.0) == :bumper
+  expect plain.seen_at(hatchback, tailgate_camera, 0.0, 120.0) == :nothing
+}
+
+test "any camera's ground agrees with the plain calculation" (_seed: u32) {
+  car = any_car()
+  expect compare_with_plain(car, any_camera(car), every_nth: 3) >= 0
+}
+
+test "the tolerance holds for the flattest and steepest lenses, at any height" {
+  curve = each([-0.1118, 0.0, 0.0, 0.0], [0.33, 0.13, 0.05, 0.1])
+  lens = Lens { ..tailgate_camera.lens, curve, field_of_view_degrees: 185.0 }
+  mount = Mount { height: each(0.001, 1.0, 100.0), behind: 0.05, pitch_degrees: 70.0 }
+  camera = Camera { ..tailgate_camera, lens, mount }
+  expect compare_with_plain(hatchback, camera, every_nth: 5) > 500
+}
+
+test "a row that's exactly on the horizon isn't ground" {
+  camera = Camera { ..tailgate_camera, mount: Mount { height: 1.0, pitch_degrees: 0.0 } }
+  ground = Ground.new(hatchback, camera)
+  for x in 0..camera.width {
+    expect ground.at(x, 60) is none and ground.at(x, 61) is not none
+  }
+}
+
+test "a camera that's flush with the bumper's face sees the ground behind it" {
+  camera = Camera { ..tailgate_camera, mount: Mount { height: 0.4, pitch_degrees: 35.0 } }
+  expect compare_with_plain(hatchback, camera, every_nth: 5) > 1600
+}
+
+test "projecting a pixel's ground point leads back to the pixel" (_seed: u32) {
+  car = any_car()
+  camera = any_camera(car)
+  ground = Ground.new(car, camera)
+  for index in 0..camera.width * camera.height by 7 {
+    (x, y) = (index % camera.width, index / camera.width)
+    point = ground.at(x, y) else continue
+    pixel = camera.project(camera.axes(), point)
+    expect pixel is some(p) and (p.x - F64(x)).hypot(p.y - F64(y)) < 0.01
+  }
+}
+
+test "a pixel outside the picture sees no ground" {
+  ground = Ground.new(hatchback, tailgate_camera)
+  (x, y) = each((-1, 60), (161, 60), (80, -1), (80, 121), (Int.max_value(), Int.min_value()))
+  expect ground.at(x, y) is none
+}
+
+test "a curve that's too steep to tabulate is refused" {
+  lens = Lens { ..tailgate_camera.lens, curve: [0.0, 0.0, 0.0, 1e6] }
+  expect RayTable.new(lens) fails BadSetting { name: "lens.curve", .. }
+}

@@ -1,0 +1,57 @@
+// A table that undoes the lens curve, so that vector code needs no search and no trigonometry.
+
+import ./lens { Lens }
+import ./settings { BadSetting }
+
+// The pixel that's (u, v) focal lengths from the center looks along the unit vector
+// (u * spread, v * spread, depth). The entries are evenly spaced by radius, from the center to the
+// lens's circle, and a ray between two of them is interpolated.
+pub data RayTable { spreads: List<F32>, depths: List<F32>, max_radius: F32, steps_per_radius: F32 }
+
+// In radians. It's a tenth of the ground's tolerance, which leaves the rest for rounding.
+const max_interpolation_error = 1e-6
+const min_steps = 1 << 10
+pub const max_steps = 1 << 16
+
+// Doubles the table's size until it's fine enough. The lens must have passed `check_lens`.
+pub fn RayTable.new(lens: Lens) -> RayTable {
+  var steps = min_steps
+  while steps <= max_steps {
+    decreases max_steps - steps
+    invariant steps >= min_steps
+
+    if table_with(lens, steps) is some(found) { return found }
+    steps *= 2
+  }
+
+  fail BadSetting { name: "lens.curve", rule: "smooth enough to interpolate in {max_steps} steps" }
+}
+
+// Returns none if interpolation strays too far, halfway between any two entries.
+fn table_with(lens: Lens, steps: Int) -> RayTable? {
+  require 1 <= steps <= max_steps
+
+  max_radius = lens.radius_at(lens.widest_angle())
+  step = max_radius / F64(steps)
+  var spreads: List<F32> = [1.0], depths: List<F32> = [1.0], before = (1.0, 1.0)
+  for i in 1..=steps {
+    middle_radius = (F64(i) - 0.5) * step
+    middle = ray_at(lens, middle_radius)
+    after = ray_at(lens, F64(i) * step)
+    spread_error = ((before.0 + after.0) / 2.0 - middle.0) * middle_radius
+    depth_error = (before.1 + after.1) / 2.0 - middle.1
+    if not (spread_error.hypot(depth_error) <= max_interpolation_error) { return none }
+
+    spreads.push(F32(after.0))
+    depths.push(F32(after.1))
+    before = after
+  }
+
+  RayTable { spreads, depths, max_radius: F32(max_radius), steps_per_radius: F32(1.0 / step) }
+}
+
+// Returns the spread and the depth.
+fn ray_at(lens: Lens, radius: F64) -> (F64, F64) {
+  angle = lens.angle_at(radius)
+  (angle.sin() / radius, angle.cos())
+}

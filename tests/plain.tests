@@ -1,0 +1,84 @@
+// The plain calculations that the package is compared with. They work in F64, a pixel at a time,
+// and call none of the package's code.
+
+import /core/camera { Camera }
+import /core/car { Car, GroundPoint }
+import /core/lens { Lens }
+
+pub type Seen = ground(GroundPoint) | sky | bumper | nothing
+
+fn turn(a: F64, b: F64, degrees: F64) -> (F64, F64) {
+  angle = degrees.to_radians()
+  (a * angle.cos() - b * angle.sin(), a * angle.sin() + b * angle.cos())
+}
+
+fn lens_radius(lens: Lens, angle: F64) -> F64 {
+  var radius = angle
+  for i, k in lens.curve { radius += k * angle.powi(2 * i + 3) }
+  radius
+}
+
+// Returns the ray through a point of the picture, as (right, behind, up).
+fn ray_through(camera: Camera, x: F64, y: F64) -> (F64, F64, F64)? {
+  lens = camera.lens
+  u = (x - lens.center_x) / lens.focal_x * if camera.is_mirrored { -1.0 } else { 1.0 }
+  v = (y - lens.center_y) / lens.focal_y
+  radius = u.hypot(v)
+
+  var angle = 0.0, step = lens.field_of_view_degrees.to_radians() / 2.0
+  if radius > lens_radius(lens, step) { return none }
+  while step > 1e-11 {
+    step /= 2.0
+    if lens_radius(lens, angle + step) <= radius { angle += step }
+  }
+
+  around = v.atan2(u) + camera.mount.roll_degrees.to_radians()
+  left = angle.sin() * around.cos()
+  (ahead, down) = turn(angle.cos(), angle.sin() * around.sin(), camera.mount.pitch_degrees)
+  (behind, right) = turn(ahead, -left, camera.mount.yaw_degrees)
+  (right, behind, -down)
+}
+
+// Whether the line from the camera to the point goes through the bumper's box.
+pub fn is_behind_bumper(car: Car, camera: Camera, point: GroundPoint) -> Bool {
+  mount = camera.mount
+  slabs = [
+    (mount.right, point.right, -car.width / 2.0, car.width / 2.0),
+    (mount.behind, point.behind, -F64.infinity(), 0.0),
+    (mount.height, 0.0, 0.0, car.bumper_height),
+  ]
+
+  var first = 0.0, last = 1.0
+  for (from, to, low, high) in slabs {
+    if from == to and not (low < from < high) { return false }
+    if from == to { continue }
+    (a, b) = ((low - from) / (to - from), (high - from) / (to - from))
+    (first, last) = (max(first, min(a, b)), min(last, max(a, b)))
+  }
+
+  first < last
+}
+
+pub fn seen_at(car: Car, camera: Camera, x: F64, y: F64) -> Seen {
+  (right, behind, up) = ray_through(camera, x, y) else return :nothing
+  if up >= 0.0 { return :sky }
+
+  mount = camera.mount
+  point = GroundPoint {
+    right: mount.right + right * mount.height / -up,
+    behind: mount.behind + behind * mount.height / -up,
+  }
+
+  if is_behind_bumper(car, camera, point) { :bumper } else { :ground(point) }
+}
+
+pub fn distance(a: GroundPoint, b: GroundPoint) -> F64 {
+  (a.right - b.right).hypot(a.behind - b.behind)
+}
+
+// The square of the distance from the camera to the point, over the camera's height.
+pub fn slant(camera: Camera, point: GroundPoint) -> F64 {
+  mount = camera.mount
+  along = distance(point, GroundPoint { right: mount.right, behind: mount.behind })
+  along.hypot(mount.height).powi(2) / mount.height
+}
