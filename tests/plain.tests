@@ -82,3 +82,27 @@ pub fn slant(camera: Camera, point: GroundPoint) -> F64 {
   along = distance(point, GroundPoint { right: mount.right, behind: mount.behind })
   along.hypot(mount.height).powi(2) / mount.height
 }
+
+// Where the point that's `offset` to the right of the bumper's middle is after some travel. The car
+// is turned about the point where its axles' lines meet.
+pub fn bumper_point(car: Car, steering: F64, offset: F64, travel: F64) -> GroundPoint {
+  if steering.abs() < 1e-6 { return GroundPoint { right: offset, behind: travel } }
+
+  radius = car.wheelbase / steering.to_radians().tan()
+  (right, behind) = turn(offset - radius, car.rear_overhang, -(travel / radius).to_degrees())
+  GroundPoint { right: right + radius, behind: behind - car.rear_overhang }
+}
+
+// Whether the point is inside the lens's circle and the picture, whatever is in the way.
+pub fn is_in_picture(camera: Camera, point: GroundPoint) -> Bool {
+  Camera { lens, mount, .. } = camera
+  (level, right) = turn(point.behind - mount.behind, point.right - mount.right, -mount.yaw_degrees)
+  (ahead, down) = turn(level, mount.height, -mount.pitch_degrees)
+  angle = right.hypot(down).atan2(ahead)
+  around = down.atan2(-right) - mount.roll_degrees.to_radians()
+  u = lens_radius(lens, angle) * around.cos() * if camera.is_mirrored { -1.0 } else { 1.0 }
+  v = lens_radius(lens, angle) * around.sin()
+  angle.to_degrees() <= lens.field_of_view_degrees / 2.0
+    and 0.0 <= lens.center_x + lens.focal_x * u + 0.5 <= F64(camera.width)
+    and 0.0 <= lens.center_y + lens.focal_y * v + 0.5 <= F64(camera.height)
+}
