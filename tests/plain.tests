@@ -1,6 +1,7 @@
 // The plain calculations that the package is compared with. They work in F64, a pixel at a time,
 // and call none of the package's code.
 
+import math { tau }
 import /core/camera { Camera }
 import /core/car { Car, GroundPoint }
 import /core/lens { Lens }
@@ -105,4 +106,55 @@ pub fn is_in_picture(camera: Camera, point: GroundPoint) -> Bool {
   angle.to_degrees() <= lens.field_of_view_degrees / 2.0
     and 0.0 <= lens.center_x + lens.focal_x * u + 0.5 <= F64(camera.width)
     and 0.0 <= lens.center_y + lens.focal_y * v + 0.5 <= F64(camera.height)
+}
+
+fn distance_to_bar(car: Car, steering: F64, travel: F64, point: GroundPoint) -> F64 {
+  a = bumper_point(car, steering, -car.width / 2.0, travel)
+  b = bumper_point(car, steering, car.width / 2.0, travel)
+  (dx, dy) = (b.right - a.right, b.behind - a.behind)
+  share = ((point.right - a.right) * dx + (point.behind - a.behind) * dy) / car.width.powi(2)
+  distance(point, bumper_point(car, steering, (share.clamp(0.0, 1.0) - 0.5) * car.width, travel))
+}
+
+// The first travel, from `start` on, at which a point of the bumper is level with the ground point.
+fn travel_to(car: Car, steering: F64, offset: F64, start: F64, point: GroundPoint) -> F64 {
+  if steering.abs() < 1e-6 {
+    return if point.behind >= start { point.behind } else { F64.infinity() }
+  }
+
+  radius = car.wheelbase / steering.to_radians().tan()
+  from = bumper_point(car, steering, offset, start)
+  start + (bearing(car, radius, point) - bearing(car, radius, from)).floor_mod(tau) * radius.abs()
+}
+
+// The angle around the turn's center, from the rear axle.
+fn bearing(car: Car, radius: F64, point: GroundPoint) -> F64 {
+  (point.behind + car.rear_overhang).atan2((radius - point.right) * radius.sign())
+}
+
+// Whether some point of the bumper rolls over the ground point, between two distances.
+pub fn is_swept(car: Car, steering: F64, from: F64, to: F64, point: GroundPoint) -> Bool {
+  var offset = point.right
+  if steering.abs() >= 1e-6 {
+    radius = car.wheelbase / steering.to_radians().tan()
+    from_center = (point.right - radius).hypot(point.behind + car.rear_overhang)
+    if from_center < car.rear_overhang { return false }
+    offset = radius - radius.sign() * (from_center.powi(2) - car.rear_overhang.powi(2)).sqrt()
+  }
+
+  offset.abs() <= car.width / 2.0 and travel_to(car, steering, offset, from, point) <= to
+}
+
+// The distance to the closest of a band's two arcs and two bars.
+pub fn line_distance(car: Car, steering: F64, from: F64, to: F64, point: GroundPoint) -> F64 {
+  var closest =
+    min(distance_to_bar(car, steering, from, point), distance_to_bar(car, steering, to, point))
+  for offset in [-car.width / 2.0, car.width / 2.0] {
+    travel = travel_to(car, steering, offset, from, point)
+    if travel <= to {
+      closest = min(closest, distance(point, bumper_point(car, steering, offset, travel)))
+    }
+  }
+
+  closest
 }

@@ -4,6 +4,7 @@ import sim
 import /core/camera { Camera, Mount }
 import /core/car { Car }
 import /core/lens { Lens }
+import /core/style { Band }
 
 pub const hatchback = Car { width: 1.8, wheelbase: 2.7, rear_overhang: 0.9, bumper_height: 0.55 }
 
@@ -66,4 +67,22 @@ pub fn any_camera(car: Car) -> Camera {
   }
 
   Camera { width, height, is_mirrored: Sim.below(2) == 0, lens, mount: any_mount(car) }
+}
+
+// Nearly straight wheels are where a radius would be huge.
+pub fn any_steering() -> F64 {
+  between(-50.0, 50.0) * sim.one_of([1.0, 1.0, 1.0, 1.0, 1e-2, 1e-5, 1e-30, 0.0])
+}
+
+const band_colors: [u32; 4] = [0xff_0000, 0xff_ff00, 0x00_ff00, 0x00_00ff]
+
+// The long ones go around a tight turn more than once, and so overlap.
+pub fn any_bands() -> List<Band> {
+  var bands = List<Band>(), until = 0.0
+  for i in 0..1 + Sim.below(4) {
+    until += between(0.05, sim.one_of([1.0, 2.0, 24.0]))
+    bands.push(Band { until, color: band_colors[i] })
+  }
+
+  bands
 }

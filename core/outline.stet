@@ -1,0 +1,181 @@
+// The shape of the bands for one steering angle, and how ground points lie against it.
+//
+// A band is the ground that the bumper sweeps between two distances. Its lines are the corners'
+// two arcs, and a bar along the bumper at each end. Positions are measured from below the camera,
+// as a `Run`'s are.
+
+import math { pi }
+import ./car { GroundPoint }
+import ./ground { Run, lanes }
+import ./path { Course }
+import ./style { Band }
+
+// The bumper's pose at some point of the path. `color` is that of the stretch that ends here.
+type Station { right: F32, behind: F32, cos: F32, sin: F32, color: u32, has_bar: Bool }
+
+// A corner's offset from the bumper's middle, the direction that it moves in as (across, along)
+// from the car, and its arc as an `arc_offset`.
+type Corner { offset: F32, across: F32, along: F32, arc: F32 }
+
+pub type Outline {
+  curvature: F32,
+  axle_right: F32,
+  axle_behind: F32,
+  left: Corner,
+  right: Corner,
+  stations: List<Station>,  // From the nearest to the farthest.
+  pub readonly half_line: F32,
+}
+
+// No band's color has a top byte.
+pub const no_band: u32 = 0xff00_0000
+
+// What's been found out about each point of a run.
+pub data Measures {
+  color: [u32; lanes],  // Of the nearest band whose lines or inside the point is on, or `no_band`.
+  filled: [F32; lanes],  // 1 inside a band, and 0 outside them all.
+  line_distance: [F32; lanes],  // To the middle of the closest line.
+}
+
+// `foot` is the point below the camera. The bands must have passed `check_style`.
+pub fn Outline.new(course: Course, bands: [Band], line_width: F64, foot: GroundPoint) -> Outline {
+  require not bands.is_empty()
+
+  var stations: List<Station> = [station_at(course, foot, 0.0, bands[0], has_bar: true)]
+  var start = 0.0
+  for band in bands {
+    // `measure` can only tell what's between stations that are up to a quarter turn apart. After
+    // four quarters, a band only covers the same ground again.
+    for quarters in 1..=4 {
+      travel = start + F64(quarters) * (pi / 2.0) / course.curvature.abs()
+      if travel < band.until {
+        stations.push(station_at(course, foot, travel, band, has_bar: false))
+      }
+    }
+
+    stations.push(station_at(course, foot, band.until, band, has_bar: true))
+    start = band.until
+  }
+
+  Outline {
+    curvature: F32(course.curvature),
+    axle_right: F32(-foot.right),
+    axle_behind: F32(-foot.behind - course.car.rear_overhang),
+    left: corner_at(course, -course.car.width / 2.0),
+    right: corner_at(course, course.car.width / 2.0),
+    stations,
+    half_line: F32(line_width / 2.0),
+  }
+}
+
+fn station_at(
+  course: Course,
+  foot: GroundPoint,
+  travel: F64,
+  band: Band,
+  has_bar: Bool,
+) -> Station {
+  pose = course.pose_after(travel)
+  Station {
+    right: F32(pose.bumper.right - foot.right),
+    behind: F32(pose.bumper.behind - foot.behind),
+    cos: F32(pose.cos),
+    sin: F32(pose.sin),
+    color: band.color & ~no_band,
+    has_bar,
+  }
+}
+
+fn corner_at(course: Course, offset: F64) -> Corner {
+  overhang = course.car.rear_overhang
+  Corner {
+    offset: F32(offset),
+    across: F32(course.curvature * overhang),
+    along: F32(1.0 - course.curvature * offset),
+    arc: arc_offset(F32(course.curvature), F32(offset), F32(overhang)),
+  }
+}
+
+// How far a point is to the right of the circle that the rear axle's middle follows. The point is
+// measured from there too. Subtracting one radius from another would lose every digit as the
+// wheels straighten, so this is that difference with the large terms canceled out.
+inline fn arc_offset(curvature: F32, right: F32, behind: F32) -> F32 {
+  x = curvature * right - 1.0
+  y = curvature * behind
+  (2.0 * right - curvature * (right * right + behind * behind)) / (1.0 + (x * x + y * y).sqrt())
+}
+
+// It's negative until a point is level with the corner, and then positive for half a turn.
+inline fn Corner.lead(self, across: F32, along: F32) -> F32 {
+  (across - @offset) * @across + along * @along
+}
+
+// A point that isn't ground is in no band, since its NaNs fail every comparison.
+pub inline fn Outline.measure(self, run: Run) -> Measures {
+  var arc = [F32(0); lanes]
+  for k in 0..lanes {
+    arc[k] = arc_offset(@curvature, run.right[k] - @axle_right, run.behind[k] - @axle_behind)
+  }
+
+  // How far each point is past the last station's corners and bumper. A point is in a stretch if
+  // it's past the station that starts it, and not past the one that ends it.
+  var past_left = [F32(-1); lanes], past_right = [F32(-1); lanes], past_bumper = [F32(-1); lanes]
+  var color = [no_band; lanes], filled = [F32(0); lanes], closest = [F32.infinity(); lanes]
+  for station in @stations {
+    no_bar = if station.has_bar { F32(0) } else { F32.infinity() }
+    for k in 0..lanes {
+      right = run.right[k] - station.right
+      behind = run.behind[k] - station.behind
+      across = right * station.cos - behind * station.sin
+      along = right * station.sin + behind * station.cos
+      left_lead = @left.lead(across, along)
+      right_lead = @right.lead(across, along)
+
+      // Ground beyond the turn's center is reached later too, though it isn't behind the bumper.
+      bumper_lead = greater(@curvature * across - 1.0, along)
+
+      // These distances are squared. A bar's ends also round off the ends of the arcs.
+      to_left = if is_reached(past_left[k], left_lead) {
+        square(arc[k] - @left.arc)
+      } else {
+        F32.infinity()
+      }
+
+      to_right = if is_reached(past_right[k], right_lead) {
+        square(arc[k] - @right.arc)
+      } else {
+        F32.infinity()
+      }
+
+      to_bar = square(greater(across.abs() - @right.offset, 0.0)) + square(along) + no_bar
+      to_line = lesser(to_bar, lesser(to_left, to_right))
+      is_inside =
+        is_reached(past_bumper[k], bumper_lead) & (@left.arc <= arc[k]) & (arc[k] <= @right.arc)
+
+      // The stations come nearest first, so keeping the first color lets the nearer warning win.
+      is_touched = is_inside | (to_line < square(@half_line))
+      color[k] = if is_touched & (color[k] == no_band) { station.color } else { color[k] }
+      filled[k] = if is_inside { 1.0 } else { filled[k] }
+      closest[k] = lesser(to_line, closest[k])
+      (past_left[k], past_right[k], past_bumper[k]) = (left_lead, right_lead, bumper_lead)
+    }
+  }
+
+  for k in 0..lanes { closest[k] = closest[k].sqrt() }
+  Measures { color, filled, line_distance: closest }
+}
+
+inline fn is_reached(past_start: F32, past_end: F32) -> Bool {
+  (past_start >= 0.0) & (past_end < 0.0)
+}
+
+inline fn square(x: F32) -> F32 { x * x }
+
+// Unlike `min` and `max`, each of these is one instruction. They return b if either is NaN.
+pub inline fn lesser(a: F32, b: F32) -> F32 {
+  if a < b { a } else { b }
+}
+
+pub inline fn greater(a: F32, b: F32) -> F32 {
+  if a > b { a } else { b }
+}

@@ -1,0 +1,22 @@
+test "the default style is accepted" {
+  check_style(Style {})
+  expect Style {}.reach() == 3.0
+}
+
+test "each band has to end farther away than the one before it" {
+  until = each(0.5, 0.4, F64.nan(), 3000.0)
+  style = Style { bands: [Band { until: 0.5, color: red }, Band { until, color: green }] }
+  expect check_style(style) fails BadSetting { name: "style.bands[1].until", .. }
+}
+
+test "a style that can't be drawn is refused" {
+  style = each(
+    Style { bands: [] },
+    Style { bands: [Band { until: 0.0, color: red }] },
+    Style { line_width: 0.0 },
+    Style { line_opacity: 1.01 },
+    Style { fill_opacity: -0.01 },
+  )
+
+  expect check_style(style) fails BadSetting { .. }
+}
