@@ -27,10 +27,10 @@ pub data Camera {
 }
 
 // The middle of the top left pixel is (0, 0).
-pub data PicturePoint { x: F64, y: F64 }
+internal data PicturePoint { x: F64, y: F64 }
 
 // The picture's x and y directions and the lens's axis, each as (right, behind, up).
-pub data Axes { across: Vec3<F64>, down: Vec3<F64>, ahead: Vec3<F64> }
+internal data Axes { across: Vec3<F64>, down: Vec3<F64>, ahead: Vec3<F64> }
 
 pub fn check_camera(camera: Camera, car: Car) {
   mount = camera.mount
@@ -47,7 +47,7 @@ pub fn check_camera(camera: Camera, car: Car) {
   }
 }
 
-pub fn Camera.axes(self) -> Axes {
+internal fn Camera.axes(self) -> Axes {
   pitch = @mount.pitch_degrees.to_radians()
   yaw = @mount.yaw_degrees.to_radians()
   roll = @mount.roll_degrees.to_radians()
@@ -66,7 +66,7 @@ pub fn Camera.axes(self) -> Axes {
 
 // Returns none if the point falls outside the picture or the lens's circle. It takes no account of
 // the bumper. `axes` is `@axes()`, which is too slow to work out for each point.
-pub fn Camera.project(self, axes: Axes, point: GroundPoint) -> PicturePoint? {
+internal fn Camera.project(self, axes: Axes, point: GroundPoint) -> PicturePoint? {
   ray = vec3(point.right - @mount.right, point.behind - @mount.behind, -@mount.height)
   across = ray.dot(axes.across)
   down = ray.dot(axes.down)

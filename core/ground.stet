@@ -25,7 +25,7 @@ pub type Ground {
   pub readonly width: Side,
   pub readonly height: Side,
   pub readonly foot: GroundPoint,  // The point below the camera.
-  pub readonly runs: List<Run>,    // Row by row.
+  runs: List<Run>,                 // Row by row.
 }
 
 // What the vector code needs of a camera.
@@ -59,13 +59,18 @@ pub fn Ground.new(car: Car, camera: Camera) -> Ground {
   Ground { width: camera.width, height: camera.height, foot, runs }
 }
 
-pub fn Ground.runs_per_row(self) -> Int { @width.ceil_div(lanes) }
+pub fn Ground.row(self, y: Int) -> [Run] {
+  require 0 <= y < @height
+
+  count = @width.ceil_div(lanes)
+  @runs[y * count..(y + 1) * count]
+}
 
 // Returns none for a pixel that sees no ground, or isn't in the picture.
 pub fn Ground.at(self, x: Int, y: Int) -> GroundPoint? {
   if not (0 <= x < @width and 0 <= y < @height) { return none }
 
-  run = @runs[y * @runs_per_row() + x / lanes]
+  run = @row(y)[x / lanes]
   right = run.right[x % lanes]
   if right.is_nan() { return none }
   GroundPoint { right: @foot.right + F64(right), behind: @foot.behind + F64(run.behind[x % lanes]) }

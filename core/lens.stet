@@ -36,9 +36,9 @@ pub fn check_lens(lens: Lens) {
   }
 }
 
-pub fn Lens.widest_angle(self) -> F64 { (@field_of_view_degrees / 2.0).to_radians() }
+internal fn Lens.widest_angle(self) -> F64 { (@field_of_view_degrees / 2.0).to_radians() }
 
-pub fn Lens.radius_at(self, angle: F64) -> F64 {
+internal fn Lens.radius_at(self, angle: F64) -> F64 {
   k = @curve
   square = angle * angle
   angle * (1.0 + square * (k[0] + square * (k[1] + square * (k[2] + square * k[3]))))
@@ -52,7 +52,7 @@ fn Lens.slope_at(self, angle: F64) -> F64 {
 }
 
 // Undoes `radius_at`, for a radius inside the lens's circle. Bisection works on any rising curve.
-pub fn Lens.angle_at(self, radius: F64) -> F64 {
+internal fn Lens.angle_at(self, radius: F64) -> F64 {
   var low = 0.0, high = @widest_angle()
   for _ in 0..48 {
     middle = (low + high) / 2.0

@@ -1,0 +1,164 @@
+import random
+import ./tests/plain
+import ./tests/samples {
+  any_bands, any_camera, any_car, any_steering, between, hatchback, tailgate_camera,
+}
+
+fn noise(camera: Camera) -> Picture {
+  var rng = random.new(1)
+  pixels = List.filled_by(camera.width * camera.height, _ => u32(rng.below(1 << 32)))
+  Picture { width: camera.width, height: camera.height, pixels }
+}
+
+// The color and opacity that a ground point should get. Returns none if it's so close to the edge
+// of a line that the ground's tolerance could change its color.
+fn plain_mark(
+  car: Car,
+  camera: Camera,
+  style: Style,
+  steering: F64,
+  point: GroundPoint,
+) -> (u32, F64)? {
+  half_line = style.line_width / 2.0
+  var color: u32? = none, closest = F64.infinity(), fill = 0.0, from = 0.0
+  for band in style.bands {
+    distance = plain.line_distance(car, steering, from, band.until, point)
+    if distance.is_near(half_line, 1e-5 * (plain.slant(camera, point) + 10.0)) { return none }
+
+    is_swept = plain.is_swept(car, steering, from, band.until, point)
+    if color is none and (is_swept or distance < half_line) { color = band.color }
+    if is_swept { fill = style.fill_opacity }
+    (closest, from) = (min(closest, distance), band.until)
+  }
+
+  pixel_size = plain.slant(camera, point) / max(camera.lens.focal_x, camera.lens.focal_y)
+  coverage = ((half_line - closest) / min(pixel_size, half_line)).clamp(0.0, 1.0)
+  (color else 0, fill + (style.line_opacity - fill) * coverage)
+}
+
+// Returns how many of the compared pixels were marked.
+fn compare_with_plain(
+  car: Car,
+  camera: Camera,
+  style: Style,
+  steering: F64,
+  every_nth: Int,
+) -> Int {
+  overlay = Overlay.new(car, camera, style)
+  picture = noise(camera)
+  marked = overlay.mark(picture, steering).picture
+  var count = 0
+  for index in 0..picture.pixels.size by every_nth {
+    (x, y) = (index % camera.width, index / camera.width)
+    (before, after) = (picture.pixels[index], marked.pixels[index])
+    seen = plain.seen_at(car, camera, F64(x), F64(y))
+    if seen is :ground(point) and overlay.ground_at(x, y) is not none {
+      (color, opacity) = plain_mark(car, camera, style, steering, point) else continue
+      if opacity == 0.0 { expect after == before } else { count += 1 }
+      expect after >> 24 == before >> 24
+      for i in 0..3 {
+        (from, to) = (F64(before.le_bytes()[i]), F64(color.le_bytes()[i]))
+        expect F64(after.le_bytes()[i]).is_near(from + (to - from) * opacity, 2.0)
+      }
+    } else {
+      expect after == before
+    }
+  }
+
+  count
+}
+
+test "a tailgate camera's picture is marked as the plain calculation would mark it" {
+  steering = each(0.0, 35.0, -12.0)
+  expect compare_with_plain(hatchback, tailgate_camera, Style {}, steering, every_nth: 1) > 3000
+}
+
+test "any picture is marked as the plain calculation would mark it" (_seed: u32) {
+  car = any_car()
+  style = Style {
+    bands: any_bands(),
+    line_width: between(0.03, 0.3),
+    line_opacity: between(0.0, 1.0),
+    fill_opacity: between(0.0, 1.0),
+  }
+
+  expect compare_with_plain(car, any_camera(car), style, any_steering(), every_nth: 3) >= 0
+}
+
+test "the sky and the bumper are untouched, even by lines that cover all the ground" {
+  style = Style { bands: [Band { until: 100.0, color: 0 }], line_width: 100.0, line_opacity: 1.0 }
+  picture = noise(tailgate_camera)
+  marked = Overlay.new(hatchback, tailgate_camera, style).mark(picture, 30.0).picture
+  var kept = 0, changed = 0
+  for index, pixel in marked.pixels {
+    (x, y) = (F64(index % picture.width), F64(index / picture.width))
+    if plain.seen_at(hatchback, tailgate_camera, x, y) is :ground(_) {
+      changed += Int(pixel != picture.pixels[index])
+    } else {
+      expect pixel == picture.pixels[index]
+      kept += 1
+    }
+  }
+
+  expect kept > 8000 and changed > 8000
+}
+
+test "the marked picture comes with the parts that are out of view" {
+  marked = Overlay.new(hatchback, tailgate_camera).mark(noise(tailgate_camera), 0.0)
+  expect marked.hidden.map(h => (h.part, h.cause, h.from, h.to.round_to(3)))
+    == Part.all.map(part => (part, Cause.behind_bumper, 0.0, 0.14))
+}
+
+test "padding between rows is left alone, and the last row needs none" {
+  overlay = Overlay.new(hatchback, tailgate_camera)
+  picture = noise(tailgate_camera)
+  padding = [u32(7); 15]
+  var buffer = picture.pixels.chunks(161).map(row => copy row).join(padding)
+  var expected =
+    overlay.mark(picture, 35.0).picture.pixels.chunks(161).map(row => copy row).join(padding)
+  if each(false, true) {
+    buffer.extend(padding)
+    expected.extend(padding)
+  }
+
+  _ = overlay.draw(edit buffer, 176, 35.0)
+  expect buffer == expected
+}
+
+test "a picture of another size is refused" {
+  overlay = Overlay.new(hatchback, tailgate_camera)
+  pixels = noise(tailgate_camera).pixels
+  picture = each(
+    Picture { width: 121, height: 161, pixels },
+    Picture { width: 161, height: 121, pixels: pixels[1..] },
+    Picture { width: 161, height: 121, pixels: pixels + [0] },
+    Picture { width: 161, height: 121, pixels: [] },
+  )
+
+  expect overlay.mark(picture, 0.0) fails WrongSize { width: 161, height: 121 }
+}
+
+test "nothing is drawn for a bad stride or steering angle" {
+  overlay = Overlay.new(hatchback, tailgate_camera)
+  var pixels = noise(tailgate_camera).pixels
+  for stride in [Int.min_value(), -161, 0, 160, 162, Int.max_value()] {
+    expect overlay.draw(edit pixels, stride, 0.0) fails WrongSize { .. }
+  }
+
+  expect overlay.draw(edit pixels, 161, each(F64.nan(), 450.0)) fails BadSteering { .. }
+  expect pixels == noise(tailgate_camera).pixels
+}
+
+test "a bad car, camera or style is refused" {
+  in_millimeters = Car { ..hatchback, wheelbase: 2700.0 }
+  expect Overlay.new(in_millimeters, tailgate_camera) fails BadSetting { name: "car.wheelbase", .. }
+
+  buried = Camera { ..tailgate_camera, mount: Mount { height: -1.0, pitch_degrees: 30.0 } }
+  expect Overlay.new(hatchback, buried) fails BadSetting { name: "mount.height", .. }
+
+  no_bands = Style { bands: [] }
+  expect Overlay.new(hatchback, tailgate_camera, no_bands) fails BadSetting {
+    name: "style.bands",
+    ..,
+  }
+}
