@@ -2,7 +2,6 @@ import /tests/plain
 import /tests/samples { any_camera, any_car, between, hatchback, tailgate_camera }
 import ./camera { Mount }
 import ./car { Car }
-import ./lens { Lens }
 
 fn report(camera: Camera, steering: F64) -> List<Text> {
   find_hidden(camera, Course.new(hatchback, steering), 3.0).map(hidden => hidden.text())
