@@ -6,7 +6,7 @@ pub module
 
 import ./core/camera as cameras { check_camera }
 import ./core/car as cars { check_car }
-import ./core/ground { Ground }
+import ./core/ground as grounds { Ground }
 import ./core/hidden { find_hidden }
 import ./core/lens
 import ./core/outline { Outline }
@@ -14,6 +14,7 @@ import ./core/paint { Brush, paint }
 import ./core/path { Course }
 import ./core/settings
 import ./core/style as styles { check_style }
+import ./core/tiles { Tiles }
 
 pub type Car = cars.Car
 pub type Camera = cameras.Camera
@@ -44,7 +45,7 @@ pub WrongSize is Shown {
   }
 }
 
-pub type Overlay { car: Car, camera: Camera, style: Style, ground: Ground }
+pub type Overlay { car: Car, camera: Camera, style: Style, ground: Ground, tiles: Tiles }
 
 // Works out the ground that each pixel sees, which takes 8 bytes a pixel to keep.
 pub fn Overlay.new(car: Car, camera: Camera, take style: Style = Style {}) -> Overlay
@@ -52,7 +53,8 @@ pub fn Overlay.new(car: Car, camera: Camera, take style: Style = Style {}) -> Ov
   check_car(car)
   check_camera(camera, car)
   check_style(style)
-  Overlay { car, camera, style, ground: Ground.new(car, camera) }
+  ground = Ground.new(car, camera)
+  Overlay { car, camera, style, tiles: Tiles.new(ground), ground }
 }
 
 // Returns the picture with the path drawn on it, and the parts of the path that are out of view.
@@ -75,7 +77,7 @@ pub fn Overlay.draw(self, edit pixels: [u32], stride: Int, steering_degrees: F64
 
   course = Course.new(@car, steering_degrees)
   outline = Outline.new(course, @style.bands, @style.line_width, @ground.foot)
-  paint(@ground, outline, Brush.new(@camera, @style), edit pixels, stride)
+  paint(@ground, @tiles, outline, Brush.new(@camera, @style), edit pixels, stride)
   find_hidden(@camera, course, @style.reach())
 }
 

@@ -21,6 +21,12 @@ const horizon_margin = 1e-4
 // precise. Both numbers are NaN for a pixel that sees no ground, or is past the end of its row.
 pub data Run { right: Lanes, behind: Lanes }
 
+pub inline fn Run.is_ground(self, lane: Int) -> Bool {
+  require 0 <= lane < lanes
+
+  not @right[lane].is_nan()
+}
+
 pub type Ground {
   pub readonly width: Side,
   pub readonly height: Side,
@@ -71,9 +77,12 @@ pub fn Ground.at(self, x: Int, y: Int) -> GroundPoint? {
   if not (0 <= x < @width and 0 <= y < @height) { return none }
 
   run = @row(y)[x / lanes]
-  right = run.right[x % lanes]
-  if right.is_nan() { return none }
-  GroundPoint { right: @foot.right + F64(right), behind: @foot.behind + F64(run.behind[x % lanes]) }
+  lane = x % lanes
+  if not run.is_ground(lane) { return none }
+  GroundPoint {
+    right: @foot.right + F64(run.right[lane]),
+    behind: @foot.behind + F64(run.behind[lane]),
+  }
 }
 
 // How many meters of ground a radian of view covers at most, at a point measured from below the

@@ -4,6 +4,7 @@ import ./camera { Camera }
 import ./ground { Ground, Run, lanes, meters_per_radian }
 import ./outline { Outline, greater, lesser, no_band }
 import ./style { Style }
+import ./tiles { Plan, Tiles, tile_height }
 
 // How much of a band's color is mixed in, in 256ths.
 type Weight = u32 where it <= 256
@@ -21,46 +22,76 @@ pub fn Brush.new(camera: Camera, style: Style) -> Brush {
 }
 
 // Each row of the picture starts `stride` pixels after the one above it.
-pub fn paint(ground: Ground, outline: Outline, brush: Brush, edit pixels: [u32], stride: Size) {
+pub fn paint(
+  ground: Ground,
+  tiles: Tiles,
+  outline: Outline,
+  brush: Brush,
+  edit pixels: [u32],
+  stride: Size,
+) {
   require ground.width <= stride, (ground.height - 1) * stride + ground.width <= pixels.size
 
+  var plans = List<Plan>()
   for y in 0..ground.height {
-    paint_row(ground.row(y), outline, brush, edit pixels[y * stride..y * stride + ground.width])
+    if y % tile_height == 0 { tiles.plan_row(y / tile_height, outline, edit plans) }
+    paint_row(
+      ground.row(y),
+      plans,
+      outline,
+      brush,
+      edit pixels[y * stride..y * stride + ground.width],
+    )
   }
 }
 
-simd fn paint_row(runs: [Run], outline: Outline, brush: Brush, edit row: [u32]) {
-  require runs.size == row.size.ceil_div(lanes)
+simd fn paint_row(runs: [Run], plans: [Plan], outline: Outline, brush: Brush, edit row: [u32]) {
+  require runs.size == row.size.ceil_div(lanes), runs.size <= plans.size
 
-  for i, run in runs {
-    at = i * lanes
-    if at + lanes <= row.size {
-      paint_run(run, outline, brush, edit row[at..at + lanes])
-    } else {
-      var padded = [u32(0); lanes]
-      padded[..row.size - at].copy_from(row[at..])
-      paint_run(run, outline, brush, edit padded)
-      row[at..].copy_from(padded[..row.size - at])
+  whole_runs = row.size / lanes
+  for i in 0..whole_runs {
+    paint_run(runs[i], plans[i], outline, brush, edit row[i * lanes..(i + 1) * lanes])
+  }
+
+  rest = row.size % lanes
+  if rest > 0 {
+    var padded = [u32(0); lanes]
+    padded[..rest].copy_from(row[whole_runs * lanes..])
+    paint_run(runs[whole_runs], plans[whole_runs], outline, brush, edit padded)
+    row[whole_runs * lanes..].copy_from(padded[..rest])
+  }
+}
+
+inline fn paint_run(run: Run, plan: Plan, outline: Outline, brush: Brush, edit pixels: [u32]) {
+  require pixels.size == lanes
+
+  match plan {
+    :skip => {}
+    :fill(color) => {
+      weight = to_weight(brush.fill_opacity)
+      for k in 0..lanes {
+        pixels[k] = if run.is_ground(k) { blend(pixels[k], color, weight) } else { pixels[k] }
+      }
+    }
+    :measure => {
+      found = outline.measure(run)
+      for k in 0..lanes {
+        coverage =
+          brush.coverage(run.right[k], run.behind[k], found.line_distance[k], outline.half_line)
+        fill = brush.fill_opacity * found.filled[k]
+        weight = to_weight(fill + (brush.line_opacity - fill) * coverage)
+        is_marked = run.is_ground(k) & (found.color[k] != no_band)
+        pixels[k] = if is_marked { blend(pixels[k], found.color[k], weight) } else { pixels[k] }
+      }
     }
   }
 }
 
-inline fn paint_run(run: Run, outline: Outline, brush: Brush, edit pixels: [u32]) {
-  require pixels.size == lanes
-
-  found = outline.measure(run)
-  for k in 0..lanes {
-    // A line fades out over about a pixel just inside its edge, so that it doesn't look jagged.
-    pixel_size =
-      brush.radians_per_pixel * meters_per_radian(run.right[k], run.behind[k], brush.camera_height)
-    depth = outline.half_line - found.line_distance[k]
-    coverage = lesser(greater(depth / lesser(pixel_size, outline.half_line), 0.0), 1.0)
-
-    fill = brush.fill_opacity * found.filled[k]
-    weight = to_weight(fill + (brush.line_opacity - fill) * coverage)
-    is_marked = (not run.right[k].is_nan()) & (found.color[k] != no_band)
-    pixels[k] = if is_marked { blend(pixels[k], found.color[k], weight) } else { pixels[k] }
-  }
+// From 0 off a line to 1 on it. A line fades out over about a pixel just inside its edge, so that
+// it doesn't look jagged.
+inline fn Brush.coverage(self, right: F32, behind: F32, distance: F32, half_line: F32) -> F32 {
+  pixel_size = @radians_per_pixel * meters_per_radian(right, behind, @camera_height)
+  lesser(greater((half_line - distance) / lesser(pixel_size, half_line), 0.0), 1.0)
 }
 
 inline fn to_weight(opacity: F32) -> Weight { u32((opacity + 0.5).to_int_clamped(0, 256)) }
