@@ -61,6 +61,15 @@ pub fn Overlay.new(car: Car, camera: Camera, take style: Style = Style {}) -> Ov
 // The steering angle is the front wheels', and is positive to the driver's right.
 pub fn Overlay.mark(self, take picture: Picture, steering_degrees: F64) -> Marked
     fails WrongSize | BadSteering {
+  // Only pixels that see the ground are ever changed.
+  claim if succeeds {
+    result.picture.pixels.size == (old picture).pixels.size
+      and every at, pixel in (old picture).pixels {
+        result.picture.pixels[at] == pixel
+          or @ground_at(at % @camera.width, at / @camera.width) is not none
+      }
+  }
+
   if picture.width != @camera.width or picture.height != @camera.height { fail @wrong_size() }
 
   hidden_parts = @draw(edit picture.pixels, picture.width, steering_degrees)
@@ -71,6 +80,14 @@ pub fn Overlay.mark(self, take picture: Picture, steering_degrees: F64) -> Marke
 // above it, and the padding between rows is left alone. If it fails, nothing has been drawn.
 pub fn Overlay.draw(self, edit pixels: [u32], stride: Int, steering_degrees: F64) -> List<Hidden>
     fails WrongSize | BadSteering {
+  // Only pixels that see the ground are ever changed.
+  claim every at in 0..pixels.size {
+    pixels[at] == (old pixels)[at]
+      or (stride > 0 and @ground_at(at % stride, at / stride) is not none)
+  }
+
+  claim if fails { pixels == old pixels }
+
   // The last row needn't be padded.
   last_row = i128(pixels.size) - i128(@ground.height - 1) * i128(stride)
   if not (@ground.width <= last_row <= stride) { fail @wrong_size() }

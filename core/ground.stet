@@ -27,6 +27,10 @@ pub inline fn Run.is_ground(self, lane: Int) -> Bool {
   not @right[lane].is_nan()
 }
 
+pub spec fn sees_ground(row: [Run], x: Int) -> Bool {
+  0 <= x < row.size * lanes and not row[x / lanes].right[x % lanes].is_nan()
+}
+
 pub type Ground {
   pub readonly width: Side,
   pub readonly height: Side,
@@ -74,6 +78,8 @@ pub fn Ground.row(self, y: Int) -> [Run] {
 
 // Returns none for a pixel that sees no ground, or isn't in the picture.
 pub fn Ground.at(self, x: Int, y: Int) -> GroundPoint? {
+  claim (result is not none) == (0 <= x < @width and 0 <= y < @height and sees_ground(@row(y), x))
+
   if not (0 <= x < @width and 0 <= y < @height) { return none }
 
   run = @row(y)[x / lanes]

@@ -1,7 +1,7 @@
 // Blends the bands into a picture.
 
 import ./camera { Camera }
-import ./ground { Ground, Run, lanes, meters_per_radian }
+import ./ground { Ground, Run, lanes, meters_per_radian, sees_ground }
 import ./outline { Outline, greater, lesser, no_band }
 import ./style { Style }
 import ./tiles { Plan, Tiles, tile_height }
@@ -21,6 +21,15 @@ pub fn Brush.new(camera: Camera, style: Style) -> Brush {
   }
 }
 
+// Whether an index of a buffer is a pixel that sees the ground, and not padding or something else.
+pub spec fn is_ground_at(ground: Ground, stride: Int, at: Int) -> Bool {
+  stride > 0
+    and at >= 0
+    and at % stride < ground.width
+    and at / stride < ground.height
+    and sees_ground(ground.row(at / stride), at % stride)
+}
+
 // Each row of the picture starts `stride` pixels after the one above it.
 pub fn paint(
   ground: Ground,
@@ -32,8 +41,20 @@ pub fn paint(
 ) {
   require ground.width <= stride, (ground.height - 1) * stride + ground.width <= pixels.size
 
+  claim every at in 0..pixels.size {
+    pixels[at] == (old pixels)[at] or is_ground_at(ground, stride, at)
+  }
+
   var plans = List<Plan>()
   for y in 0..ground.height {
+    invariant every at in 0..pixels.size {
+      pixels[at] == (old pixels)[at] or is_ground_at(ground, stride, at)
+    }
+
+    prove every at in y * stride..y * stride + ground.width {
+      at / stride == y and at % stride == at - y * stride
+    }
+
     if y % tile_height == 0 { tiles.plan_row(y / tile_height, outline, edit plans) }
     paint_row(
       ground.row(y),
@@ -48,8 +69,12 @@ pub fn paint(
 simd fn paint_row(runs: [Run], plans: [Plan], outline: Outline, brush: Brush, edit row: [u32]) {
   require runs.size == row.size.ceil_div(lanes), runs.size <= plans.size
 
+  claim every x in 0..row.size { row[x] == (old row)[x] or sees_ground(runs, x) }
+
   whole_runs = row.size / lanes
   for i in 0..whole_runs {
+    invariant every x in 0..row.size { row[x] == (old row)[x] or sees_ground(runs, x) }
+
     paint_run(runs[i], plans[i], outline, brush, edit row[i * lanes..(i + 1) * lanes])
   }
 
@@ -64,6 +89,8 @@ simd fn paint_row(runs: [Run], plans: [Plan], outline: Outline, brush: Brush, ed
 
 inline fn paint_run(run: Run, plan: Plan, outline: Outline, brush: Brush, edit pixels: [u32]) {
   require pixels.size == lanes
+
+  claim every k in 0..lanes { pixels[k] == (old pixels)[k] or run.is_ground(k) }
 
   match plan {
     :skip => {}
@@ -99,6 +126,8 @@ inline fn to_weight(opacity: F32) -> Weight { u32((opacity + 0.5).to_int_clamped
 // Mixes the three low bytes, each to the nearest value, and keeps the pixel's top byte. The first
 // and third are far enough apart to share a multiplication.
 inline fn blend(pixel: u32, color: u32, weight: Weight) -> u32 {
+  claim result >> 24 == pixel >> 24
+
   outer = (pixel & 0xff_00ff) * (256 - weight) + (color & 0xff_00ff) * weight + 0x80_0080
   middle = (pixel & 0xff00) * (256 - weight) + (color & 0xff00) * weight + 0x8000
   (pixel & 0xff00_0000) | ((outer >> 8) & 0xff_00ff) | ((middle >> 8) & 0xff00)
