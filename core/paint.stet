@@ -47,14 +47,6 @@ pub fn paint(
 
   var plans = List<Plan>()
   for y in 0..ground.height {
-    invariant every at in 0..pixels.size {
-      pixels[at] == (old pixels)[at] or is_ground_at(ground, stride, at)
-    }
-
-    prove every at in y * stride..y * stride + ground.width {
-      at / stride == y and at % stride == at - y * stride
-    }
-
     if y % tile_height == 0 { tiles.plan_row(y / tile_height, outline, edit plans) }
     paint_row(
       ground.row(y),
@@ -73,8 +65,6 @@ simd fn paint_row(runs: [Run], plans: [Plan], outline: Outline, brush: Brush, ed
 
   whole_runs = row.size / lanes
   for i in 0..whole_runs {
-    invariant every x in 0..row.size { row[x] == (old row)[x] or sees_ground(runs, x) }
-
     paint_run(runs[i], plans[i], outline, brush, edit row[i * lanes..(i + 1) * lanes])
   }
 

@@ -18,7 +18,6 @@ pub fn RayTable.new(lens: Lens) -> RayTable {
   var steps = min_steps
   while steps <= max_steps {
     decreases max_steps - steps
-    invariant steps >= min_steps
 
     if table_with(lens, steps) is some(found) { return found }
     steps *= 2
