@@ -162,3 +162,52 @@ test "a bad car, camera or style is refused" {
     ..,
   }
 }
+
+type Setting =
+  | car_width
+  | wheelbase
+  | overhang
+  | bumper_height
+  | focal
+  | center
+  | curve
+  | field_of_view
+  | height
+  | behind
+  | pitch
+  | reach
+  | line_width
+  | steering
+
+test "whatever one number is, it's either refused or the frame is marked" (
+  setting: Setting,
+  value: F64,
+) {
+  var car = hatchback, camera = Camera { ..tailgate_camera, width: 81, height: 3 }
+  var style = Style {}, steering = 20.0
+  camera.lens.center_y = -10.0
+  match setting {
+    :car_width => car.width = value
+    :wheelbase => car.wheelbase = value
+    :overhang => car.rear_overhang = value
+    :bumper_height => car.bumper_height = value
+    :focal => camera.lens.focal_x = value
+    :center => camera.lens.center_x = value
+    :curve => camera.lens.curve[1] = value
+    :field_of_view => camera.lens.field_of_view_degrees = value
+    :height => camera.mount.height = value
+    :behind => camera.mount.behind = value
+    :pitch => camera.mount.pitch_degrees = value
+    :reach => style.bands[2].until = value
+    :line_width => style.line_width = value
+    :steering => steering = value
+  }
+
+  marked = Overlay.new(car, camera, style).mark(noise(camera), steering) catch e {
+    expect e is BadSetting(_) | BadSteering(_)
+    return
+  }
+
+  expect value.is_finite()
+  expect marked.hidden.all(hidden => 0.0 <= hidden.from < hidden.to <= style.reach())
+}

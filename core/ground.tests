@@ -4,11 +4,19 @@ import ./camera { Mount, check_camera }
 import ./lens { Lens }
 import ./settings { BadSetting }
 
-// Whether something other than ground is within a thousandth of a radian or so of the pixel.
-fn is_at_an_edge(car: Car, camera: Camera, x: F64, y: F64) -> Bool {
-  near = 1e-3 * camera.lens.focal_x
-  [(near, near), (near, -near), (-near, near), (-near, -near)].any(((dx, dy)) => {
-    plain.seen_at(car, camera, x + dx, y + dy) is not :ground(_)
+// Whether rounding could make a pixel that sees this point see something else, so that it may be
+// left out: it's all but on the horizon, the lens's rim, or the edge of what the bumper hides.
+fn is_in_doubt(car: Car, camera: Camera, x: F64, y: F64, point: GroundPoint) -> Bool {
+  slant = plain.slant(camera, point)
+  is_on_horizon = (camera.mount.height / slant).sqrt() < 1.1e-4
+  is_on_horizon or [(1.0, 1.0), (1.0, -1.0), (-1.0, 1.0), (-1.0, -1.0)].any(((dx, dy)) => {
+    moved = GroundPoint {
+      right: point.right + dx * 2e-5 * slant,
+      behind: point.behind + dy * 2e-5 * slant,
+    }
+
+    plain.is_behind_bumper(car, camera, moved)
+      or plain.seen_at(car, camera, x + dx * 1e-3, y + dy * 1e-3) is :nothing
   })
 }
 
@@ -24,8 +32,8 @@ fn compare_with_plain(car: Car, camera: Camera, every_nth: Int = 1) -> Int {
       :ground(exact) = seen else panic("({x}, {y}) was taken for ground, but is {seen}")
       expect plain.distance(found, exact) <= 1e-5 * plain.slant(camera, exact)
       count += 1
-    } else {
-      expect seen is not :ground(_) or is_at_an_edge(car, camera, F64(x), F64(y))
+    } else if seen is :ground(exact) {
+      expect is_in_doubt(car, camera, F64(x), F64(y), exact)
     }
   }
 
@@ -64,6 +72,32 @@ test "a row that's exactly on the horizon isn't ground" {
 test "a camera that's flush with the bumper's face sees the ground behind it" {
   camera = Camera { ..tailgate_camera, mount: Mount { height: 0.4, pitch_degrees: 35.0 } }
   expect compare_with_plain(hatchback, camera, every_nth: 5) > 1600
+}
+
+test "far ground whose ray all but grazes the bumper's corner is left out" {
+  car = Car { ..hatchback, width: 1.8538, bumper_height: 0.3 }
+  lens = Lens {
+    focal_x: 15.0,
+    focal_y: 15.048,
+    center_x: 38.205,
+    center_y: 6.0,
+    curve: [0.2167, 0.084802, 0.00413, 0.000713],
+    field_of_view_degrees: 161.71,
+  }
+
+  mount = Mount {
+    height: 0.2,
+    behind: 0.0028,
+    right: -0.8972392,
+    pitch_degrees: 67.55,
+    yaw_degrees: -30.0,
+    roll_degrees: -20.0,
+  }
+
+  camera = Camera { width: 75, height: 15, is_mirrored: true, lens, mount }
+  expect plain.seen_at(car, camera, 0.0, 4.0) is :ground(_)
+    and Ground.new(car, camera).at(0, 4) is none
+  expect compare_with_plain(car, camera) > 0
 }
 
 test "projecting a pixel's ground point leads back to the pixel" (_seed: u32) {
