@@ -7,7 +7,7 @@ import ./ground { tolerance }
 import ./path { Course, Pose }
 import ./settings { min_length }
 
-// `between` is any of the ground that the bumper sweeps between its corners.
+// `between` is any of the ground that the bumper sweeps, right up to its corners.
 pub type Part = left_corner | between | right_corner
 
 // `outside_picture` includes what's outside the lens's circle.
@@ -75,18 +75,12 @@ pub fn find_hidden(camera: Camera, course: Course, reach: F64) -> List<Hidden> {
 // Says, by part and then by cause, what's hidden of the bumper's edge in this pose.
 fn View.check_bumper(self, pose: Pose, width: F64) -> [[Bool; 2]; 3] {
   var is_hidden = [[false; 2]; 3]
-  steps = steps_in(width, step_across) + 1  // So that there's always a point between the corners.
+  steps = steps_in(width, step_across)
   for step in 0..=steps {
     cause = @why_hidden(pose.along_bumper(share_of(width, step, steps) - width / 2.0)) else continue
-    part: Part = if step == 0 {
-      :left_corner
-    } else if step == steps {
-      :right_corner
-    } else {
-      :between
-    }
-
-    is_hidden[Int(part)][Int(cause)] = true
+    is_hidden[Int(Part.between)][Int(cause)] = true
+    if step == 0 { is_hidden[Int(Part.left_corner)][Int(cause)] = true }
+    if step == steps { is_hidden[Int(Part.right_corner)][Int(cause)] = true }
   }
 
   is_hidden

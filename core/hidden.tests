@@ -36,8 +36,8 @@ test "a turn can take one corner out of a picture that's cropped on that side" {
   camera = Camera { ..overhead_camera, width: 113 }
   expect report(camera, -40.0) == []
   expect report(camera, 40.0) == [
+    "ground between the corners is outside the picture from 1.24 m to 3.00 m",
     "the right corner's path is outside the picture from 1.24 m to 3.00 m",
-    "ground between the corners is outside the picture from 1.38 m to 3.00 m",
   ]
 }
 
@@ -46,6 +46,13 @@ test "ground between the corners is reported even where both corners are in view
   found = find_hidden(camera, Course.new(hatchback, 0.0), 3.0)
   expect found.any(h => h.part == :between and h.cause == :outside_picture and h.to > 0.3)
   expect found.all(h => h.part == :between or h.to < 0.1)
+}
+
+test "ground just inside a corner is reported as soon as it's out of view" {
+  camera = Camera { ..overhead_camera, width: 113 }
+  expect not plain.is_in_picture(camera, plain.bumper_point(hatchback, 40.0, 0.899, 1.28))
+  found = find_hidden(camera, Course.new(hatchback, 40.0), 3.0)
+  expect found.any(h => h.part == :between and h.from <= 1.28 <= h.to)
 }
 
 fn plain_cause(car: Car, camera: Camera, point: GroundPoint) -> Cause? {
