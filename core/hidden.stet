@@ -49,9 +49,7 @@ pub fn find_hidden(camera: Camera, course: Course, reach: F64) -> List<Hidden> {
   // For each part and cause, the stretch of `found` that the last check was in.
   var open: [[Size?; 2]; 3] = [[none; 2]; 3]
   for step in 0..=steps {
-    // The first check is just clear of the bumper, which would always hide its own edge.
-    travel = if step == 0 { min_length } else { share_of(reach, step, steps) }
-    is_hidden = view.check_bumper(course.pose_after(travel), course.car.width)
+    is_hidden = view.check_bumper(course.pose_after(share_of(reach, step, steps)), course.car.width)
     from = share_of(reach, max(step - 1, 0), steps)
     to = share_of(reach, min(step + 1, steps), steps)
     for part in Part.all {
@@ -91,7 +89,9 @@ fn View.why_hidden(self, point: GroundPoint) -> Cause? {
 
   mount = @camera.mount
   right = F32(point.right - mount.right)
-  behind = F32(point.behind - mount.behind)
+
+  // The bumper would always hide its own edge, so that's judged by the ground just clear of it.
+  behind = F32((if point.behind == 0.0 { min_length } else { point.behind }) - mount.behind)
   slack = tolerance(right, behind, F32(mount.height))
   if @bumper.hides(right, behind, slack) { :behind_bumper } else { none }
 }

@@ -2,6 +2,7 @@ import /tests/plain
 import /tests/samples { any_camera, any_car, between, hatchback, tailgate_camera }
 import ./camera { Mount }
 import ./car { Car }
+import ./lens { Lens }
 
 fn report(camera: Camera, steering: F64) -> List<Text> {
   find_hidden(camera, Course.new(hatchback, steering), 3.0).map(hidden => hidden.text())
@@ -53,6 +54,21 @@ test "ground just inside a corner is reported as soon as it's out of view" {
   expect not plain.is_in_picture(camera, plain.bumper_point(hatchback, 40.0, 0.899, 1.28))
   found = find_hidden(camera, Course.new(hatchback, 40.0), 3.0)
   expect found.any(h => h.part == :between and h.from <= 1.28 <= h.to)
+}
+
+test "a corner that's only just outside the lens's circle at the start is reported" {
+  car = Car { width: 1.3, wheelbase: 1.8, rear_overhang: 0.3, bumper_height: 0.3 }
+  mount = Mount {
+    height: 0.3023,
+    behind: -0.4,
+    right: 0.65,
+    pitch_degrees: -4.61,
+    yaw_degrees: -29.7,
+  }
+
+  lens = Lens { ..tailgate_camera.lens, field_of_view_degrees: 100.0 }
+  found = find_hidden(Camera { ..tailgate_camera, lens, mount }, Course.new(car, 2.9), 3.0)
+  expect found.has(Hidden { part: :right_corner, cause: :outside_picture, from: 0.0, to: 0.02 })
 }
 
 fn plain_cause(car: Car, camera: Camera, point: GroundPoint) -> Cause? {
