@@ -9,15 +9,18 @@ import ./settings { BadSetting }
 fn is_in_doubt(car: Car, camera: Camera, x: F64, y: F64, point: GroundPoint) -> Bool {
   slant = plain.slant(camera, point)
   is_on_horizon = (camera.mount.height / slant).sqrt() < 1.1e-4
-  is_on_horizon or [(1.0, 1.0), (1.0, -1.0), (-1.0, 1.0), (-1.0, -1.0)].any(((dx, dy)) => {
-    moved = GroundPoint {
-      right: point.right + dx * 2e-5 * slant,
-      behind: point.behind + dy * 2e-5 * slant,
-    }
-
-    plain.is_behind_bumper(car, camera, moved)
-      or plain.seen_at(car, camera, x + dx * 1e-3, y + dy * 1e-3) is :nothing
+  is_on_rim = [(1e-3, 0.0), (-1e-3, 0.0), (0.0, 1e-3), (0.0, -1e-3)].any(((dx, dy)) => {
+    plain.seen_at(car, camera, x + dx, y + dy) is :nothing
   })
+
+  // What the bumper hides lies forward, on both sides of the car's center line.
+  slack = 2e-5 * slant
+  toward_bumper = GroundPoint {
+    right: point.right - point.right.clamp(-slack, slack),
+    behind: point.behind - slack,
+  }
+
+  is_on_horizon or is_on_rim or plain.is_behind_bumper(car, camera, toward_bumper)
 }
 
 // Returns how many of the compared pixels see ground.
