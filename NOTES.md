@@ -13,3 +13,16 @@
 4. If I can't see part of the path, I'm told which part.
 5. The SIMD ground positions agree with a plain calculation, within the tolerance that README.md states.
 6. A setting, a steering angle or a picture that makes no sense is refused, and nothing is drawn from it.
+
+## Other rules
+- The ground is flat, and the steering is held still for the whole path.
+- A pixel is sky, bumper or ground by what its middle sees. One that's in doubt is left alone: within 0.0001 radians below the horizon, or within the tolerance of ground that the bumper hides.
+- Pixels outside the lens's field of view are left alone too.
+- A band has a bar across each end. All of a line that two bands share has the nearer band's color.
+- A line's width is measured on the ground, so a far bar can be thinner than a pixel.
+- A hidden stretch is rounded outward, to the next check that's in view. The ground between the corners counts as hidden wherever a corner is.
+- A length has to be from 1 mm to 100 m, and a picture's side at most 16,384 pixels.
+- Each band has to end at least 1 mm beyond the one before it.
+- The camera has to be within the car's width, and not inside the bumper.
+- A lens curve is refused if it folds back, nearly flattens, or is too steep to tabulate, inside its field of view.
+- A steering angle is refused if the car would turn about a point beneath itself. There's no other limit, so a reading a little past full lock is still drawn.
