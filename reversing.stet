@@ -7,7 +7,7 @@ pub module
 import ./core/camera as cameras { check_camera }
 import ./core/car as cars { check_car }
 import ./core/ground as grounds { Ground }
-import ./core/hidden { find_hidden }
+import ./core/hidden { View }
 import ./core/lens
 import ./core/outline { Outline }
 import ./core/paint { Brush, paint }
@@ -45,7 +45,14 @@ pub WrongSize is Shown {
   }
 }
 
-pub type Overlay { car: Car, camera: Camera, style: Style, ground: Ground, tiles: Tiles }
+pub type Overlay {
+  car: Car,
+  camera: Camera,
+  style: Style,
+  ground: Ground,
+  tiles: Tiles,
+  view: View,
+}
 
 // Works out the ground that each pixel sees, which takes 8 bytes a pixel to keep.
 pub fn Overlay.new(car: Car, camera: Camera, take style: Style = Style {}) -> Overlay
@@ -54,7 +61,8 @@ pub fn Overlay.new(car: Car, camera: Camera, take style: Style = Style {}) -> Ov
   check_camera(camera, car)
   check_style(style)
   ground = Ground.new(car, camera)
-  Overlay { car, camera, style, tiles: Tiles.new(ground), ground }
+  view = View.new(car, camera, style.reach())
+  Overlay { car, camera, style, tiles: Tiles.new(ground), ground, view }
 }
 
 // Returns the picture with the path drawn on it, and the parts of the path that are out of view.
@@ -95,7 +103,7 @@ pub fn Overlay.draw(self, edit pixels: [u32], stride: Int, steering_degrees: F64
   course = Course.new(@car, steering_degrees)
   outline = Outline.new(course, @style.bands, @style.line_width, @ground.foot)
   paint(@ground, @tiles, outline, Brush.new(@camera, @style), edit pixels, stride)
-  find_hidden(@camera, course, @style.reach())
+  @view.find_hidden(course)
 }
 
 // Returns the ground point that the middle of a pixel sees. There's none for the sky, the bumper,

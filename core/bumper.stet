@@ -33,3 +33,15 @@ pub inline fn Bumper.hides(self, right: F32, behind: F32, slack: F32) -> Bool {
   leaves = if sideways > to_side { to_side / sideways } else { 1.0 }
   (enters <= leaves) & ((enters * backward < @to_rear) | (leaves * backward < @to_rear))
 }
+
+// Whether `hides` is true of every point that's within `error` of this one, each way.
+pub inline fn Bumper.surely_hides(self, right: F32, behind: F32, slack: F32, error: F32) -> Bool {
+  // A point that could be on either side of the camera is judged on the side that hides less.
+  side = if right.abs() > error { right } else { @to_left - @to_right }
+  @hides((right.abs() + error).copysign(side), behind + error, slack)
+}
+
+// It hides no point that's at least this far behind the camera, once the slack is taken off.
+pub fn Bumper.shadow_length(self) -> F32 {
+  if @to_rear > 0.0 { @to_rear / @above_share } else { @to_rear }
+}

@@ -2,8 +2,9 @@
 
 import ./bumper { Bumper }
 import ./camera { Axes, Camera }
-import ./car { GroundPoint }
-import ./ground { tolerance }
+import ./car { Car, GroundPoint }
+import ./estimate { Estimator, Poses, behind_bumper_bit, in_doubt_bit, outside_picture_bit }
+import ./ground { lanes, tolerance }
 import ./path { Course, Pose }
 import ./settings { min_length }
 
@@ -37,51 +38,141 @@ pub Hidden is Shown {
 const step_along = 0.02
 const step_across = 0.05
 
-type View { camera: Camera, axes: Axes, bumper: Bumper }
+// What's hidden of the bumper's edge in one pose. Each part has two bits, one for each cause.
+type Findings = u32
+
+fn finding(part: Part, cause: Cause) -> Findings {
+  bit = match cause {
+    :behind_bumper => behind_bumper_bit
+    :outside_picture => outside_picture_bit
+  }
+
+  bit << (2 * Int(part))
+}
+
+// All that a report needs, apart from the steering.
+pub type View {
+  camera: Camera,
+  axes: Axes,
+  bumper: Bumper,
+  estimator: Estimator,
+  reach: F64,
+  steps: Int,
+  offsets: List<F64>,  // The points of the bumper's edge that are checked, from left to right.
+  at_start: Findings,  // The path starts in the same pose for any steering.
+}
+
+// The car and the camera must have passed their checks.
+pub fn View.new(car: Car, camera: Camera, reach: F64) -> View {
+  gaps = steps_in(car.width, step_across)
+  var view = View {
+    camera,
+    axes: camera.axes(),
+    bumper: Bumper.new(car, camera.mount),
+    estimator: Estimator.new(car, camera, reach),
+    reach,
+    steps: steps_in(reach, step_along),
+    offsets: List.filled_by(gaps + 1, i => share_of(car.width, i, gaps) - car.width / 2.0),
+    at_start: 0,
+  }
+
+  view.at_start = view.check_exactly(Pose.start())
+  view
+}
 
 // Returns the stretches in the order that they start. Each runs from the last check that was in
 // view to the next one that is, so it errs on the long side.
-pub fn find_hidden(camera: Camera, course: Course, reach: F64) -> List<Hidden> {
-  view = View { camera, axes: camera.axes(), bumper: Bumper.new(course.car, camera.mount) }
-  steps = steps_in(reach, step_along)
-  var found = List<Hidden>()
+pub fn View.find_hidden(self, course: Course) -> List<Hidden> {
+  var report = Report {}
+  report.note(@at_start, 0.0, 0.0, @reach)
 
-  // For each part and cause, the stretch of `found` that the last check was in.
-  var open: [[Size?; 2]; 3] = [[none; 2]; 3]
-  for step in 0..=steps {
-    is_hidden = view.check_bumper(course.pose_after(share_of(reach, step, steps)), course.car.width)
-    from = share_of(reach, max(step - 1, 0), steps)
-    to = share_of(reach, min(step + 1, steps), steps)
-    for part in Part.all {
-      for cause in Cause.all {
-        edit stretch = open[Int(part)][Int(cause)]
-        if not is_hidden[Int(part)][Int(cause)] {
-          stretch = none
-        } else if stretch is some(at) {
-          found[at].to = to
-        } else {
-          stretch = found.size
-          found.push(Hidden { part, cause, from, to })
-        }
+  // For the estimates, each pose is worked out from the one before, which needs no trigonometry.
+  one_step = course.pose_after(@travel_at(1))
+  var pose = Pose.start(), poses = Poses {}
+  for first in 1..=@steps by lanes {
+    for k in 0..lanes {
+      pose = pose.then(one_step)
+      poses.set(k, pose, @camera.mount)
+    }
+
+    estimates = @estimate(poses)
+    for k in 0..min(lanes, @steps + 1 - first) {
+      step = first + k
+      findings = if estimates[k] & in_doubt_bit == 0 {
+        estimates[k]
+      } else {
+        @check_exactly(course.pose_after(@travel_at(step)))
+      }
+
+      if findings != report.latest {
+        report.note(findings, @travel_at(step - 1), @travel_at(step), @reach)
       }
     }
   }
 
-  found
+  report.found
 }
 
-// Says, by part and then by cause, what's hidden of the bumper's edge in this pose.
-fn View.check_bumper(self, pose: Pose, width: F64) -> [[Bool; 2]; 3] {
-  var is_hidden = [[false; 2]; 3]
-  steps = steps_in(width, step_across)
-  for step in 0..=steps {
-    cause = @why_hidden(pose.along_bumper(share_of(width, step, steps) - width / 2.0)) else continue
-    is_hidden[Int(Part.between)][Int(cause)] = true
-    if step == 0 { is_hidden[Int(Part.left_corner)][Int(cause)] = true }
-    if step == steps { is_hidden[Int(Part.right_corner)][Int(cause)] = true }
+fn View.travel_at(self, step: Int) -> F64 { share_of(@reach, step, @steps) }
+
+// The stretches so far, and the findings of the latest check.
+type Report { found: List<Hidden> = [], latest: Findings = 0 }
+
+// Takes in the check at `travel`, which follows one at `last_travel`. A stretch runs to `reach`
+// until a check ends it.
+fn Report.note(edit self, findings: Findings, last_travel: F64, travel: F64, reach: F64) {
+  for part in Part.all {
+    for cause in Cause.all {
+      bit = finding(part, cause)
+      if findings & bit == @latest & bit { continue }
+
+      if findings & bit != 0 {
+        @found.push(Hidden { part, cause, from: last_travel, to: reach })
+      } else {
+        edit stretch = @found.last_where(hidden => hidden.part == part and hidden.cause == cause)
+          else panic("a stretch ended that hadn't started")
+        stretch.to = travel
+      }
+    }
   }
 
-  is_hidden
+  @latest = findings
+}
+
+// Returns each pose's findings, with `in_doubt_bit` set if they can't be trusted.
+simd fn View.estimate(self, poses: Poses) -> [Findings; lanes] {
+  var findings = [u32(0); lanes]
+  if @estimator.is_plainly_in_view(poses) { return findings }
+
+  for i, offset in @offsets {
+    if_behind = findings_at(i, @offsets.size, :behind_bumper)
+    if_outside = findings_at(i, @offsets.size, :outside_picture)
+    verdicts = @estimator.judge(poses, F32(offset))
+    for k in 0..lanes {
+      findings[k] |= (verdicts[k] & in_doubt_bit)
+        | (if verdicts[k] & behind_bumper_bit != 0 { if_behind } else { 0 })
+        | (if verdicts[k] & outside_picture_bit != 0 { if_outside } else { 0 })
+    }
+  }
+
+  findings
+}
+
+fn View.check_exactly(self, pose: Pose) -> Findings {
+  var findings: Findings = 0
+  for i, offset in @offsets {
+    cause = @why_hidden(pose.along_bumper(offset)) else continue
+    findings |= findings_at(i, @offsets.size, cause)
+  }
+
+  findings
+}
+
+// What it means if the point with this index, of `count` along the bumper, is hidden.
+inline fn findings_at(index: Int, count: Int, cause: Cause) -> Findings {
+  finding(:between, cause)
+    | (if index == 0 { finding(:left_corner, cause) } else { 0 })
+    | (if index == count - 1 { finding(:right_corner, cause) } else { 0 })
 }
 
 fn View.why_hidden(self, point: GroundPoint) -> Cause? {

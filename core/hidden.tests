@@ -1,8 +1,12 @@
+import sim
 import /tests/plain
-import /tests/samples { any_camera, any_car, between, hatchback, tailgate_camera }
+import /tests/samples { any_camera, any_car, any_steering, between, hatchback, tailgate_camera }
 import ./camera { Mount }
-import ./car { Car }
 import ./lens { Lens }
+
+fn find_hidden(camera: Camera, course: Course, reach: F64) -> List<Hidden> {
+  View.new(course.car, camera, reach).find_hidden(course)
+}
 
 fn report(camera: Camera, steering: F64) -> List<Text> {
   find_hidden(camera, Course.new(hatchback, steering), 3.0).map(hidden => hidden.text())
@@ -122,4 +126,73 @@ test "a corner is only reported where it's hidden, and for the right cause" (_se
       expect causes_around(car, camera, point, 0.005).has(hidden.cause)
     }
   }
+}
+
+// The report as it was first written, which checks every point exactly.
+fn plain_find_hidden(camera: Camera, course: Course, reach: F64) -> List<Hidden> {
+  view = View.new(course.car, camera, reach)
+  steps = steps_in(reach, step_along)
+  var found = List<Hidden>()
+
+  // For each part and cause, the stretch of `found` that the last check was in.
+  var open: [[Size?; 2]; 3] = [[none; 2]; 3]
+  for step in 0..=steps {
+    is_hidden = plain_check(view, course.pose_after(share_of(reach, step, steps)), course.car.width)
+    from = share_of(reach, max(step - 1, 0), steps)
+    to = share_of(reach, min(step + 1, steps), steps)
+    for part in Part.all {
+      for cause in Cause.all {
+        edit stretch = open[Int(part)][Int(cause)]
+        if not is_hidden[Int(part)][Int(cause)] {
+          stretch = none
+        } else if stretch is some(at) {
+          found[at].to = to
+        } else {
+          stretch = found.size
+          found.push(Hidden { part, cause, from, to })
+        }
+      }
+    }
+  }
+
+  found
+}
+
+// Says, by part and then by cause, what's hidden of the bumper's edge in this pose.
+fn plain_check(view: View, pose: Pose, width: F64) -> [[Bool; 2]; 3] {
+  var is_hidden = [[false; 2]; 3]
+  steps = steps_in(width, step_across)
+  for step in 0..=steps {
+    point = pose.along_bumper(share_of(width, step, steps) - width / 2.0)
+    cause = view.why_hidden(point) else continue
+    is_hidden[Int(Part.between)][Int(cause)] = true
+    if step == 0 { is_hidden[Int(Part.left_corner)][Int(cause)] = true }
+    if step == steps { is_hidden[Int(Part.right_corner)][Int(cause)] = true }
+  }
+
+  is_hidden
+}
+
+test "the estimates change no report" (_seed: u32) {
+  car = any_car()
+  camera = any_camera(car)
+  course = Course.new(car, any_steering())
+  reach = between(0.001, sim.one_of([1.0, 3.0, 12.0]))
+  expect find_hidden(camera, course, reach) == plain_find_hidden(camera, course, reach)
+}
+
+test "a check that's a hair from the picture's edge is settled exactly" {
+  course = Course.new(hatchback, 40.0)
+  corner = course.pose_after(share_of(3.0, 70, 150)).along_bumper(0.9)
+  pixel = overhead_camera.project(overhead_camera.axes(), corner) else panic("it's in view")
+
+  var reports = List<List<Hidden>>()
+  for hair in [-1e-9, 1e-9] {
+    var camera = Camera { ..overhead_camera, width: 113 }
+    camera.lens.center_x += 112.5 - pixel.x + hair
+    reports.push(find_hidden(camera, course, 3.0))
+    expect reports.last() == plain_find_hidden(camera, course, 3.0)
+  }
+
+  expect reports[0] != reports[1]
 }

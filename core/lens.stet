@@ -2,6 +2,7 @@
 //
 // Here an angle is in radians from the lens's axis, and a radius is in focal lengths.
 
+import arrays
 import ./settings { BadSetting, check_finite, check_positive, check_range }
 
 // The Kannala-Brandt model, whose numbers OpenCV's fisheye calibration gives. A ray at the angle a
@@ -49,6 +50,11 @@ fn Lens.slope_at(self, angle: F64) -> F64 {
   square = angle * angle
   higher = 5.0 * k[1] + square * (7.0 * k[2] + square * 9.0 * k[3])
   1.0 + square * (3.0 * k[0] + square * higher)
+}
+
+// The curve is no steeper than this anywhere in the field of view.
+internal fn Lens.slope_limit(self) -> F64 {
+  Lens { ..self, curve: arrays.map(@curve, k => k.abs()) }.slope_at(@widest_angle())
 }
 
 // Undoes `radius_at`, for a radius inside the lens's circle. Bisection works on any rising curve.

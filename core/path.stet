@@ -46,6 +46,20 @@ pub fn Course.pose_after(self, travel: F64) -> Pose {
   Pose { bumper, cos: turn.cos(), sin: turn.sin() }
 }
 
+pub fn Pose.start() -> Pose {
+  Pose { bumper: GroundPoint { right: 0.0, behind: 0.0 }, cos: 1.0, sin: 0.0 }
+}
+
+// Where the car ends up if it goes on from here as it would go from the start to `next`.
+pub fn Pose.then(self, next: Pose) -> Pose {
+  bumper = GroundPoint {
+    right: @bumper.right + (next.bumper.right * @cos + next.bumper.behind * @sin),
+    behind: @bumper.behind + (next.bumper.behind * @cos - next.bumper.right * @sin),
+  }
+
+  Pose { bumper, cos: @cos * next.cos - @sin * next.sin, sin: @sin * next.cos + @cos * next.sin }
+}
+
 // The point of the bumper's rear edge that's `offset` meters to the right of its middle.
 pub fn Pose.along_bumper(self, offset: F64) -> GroundPoint {
   GroundPoint { right: @bumper.right + offset * @cos, behind: @bumper.behind - offset * @sin }
