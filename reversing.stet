@@ -4,6 +4,7 @@
 
 pub module
 
+import ./core/boxes { markable_ground }
 import ./core/camera as cameras { check_camera }
 import ./core/car as cars { check_car }
 import ./core/ground as grounds { Ground }
@@ -14,7 +15,7 @@ import ./core/paint { Brush, paint }
 import ./core/path { Course }
 import ./core/settings
 import ./core/style as styles { check_style }
-import ./core/tiles { Tiles }
+import ./core/tiles { Strip, make_strips }
 
 pub type Car = cars.Car
 pub type Camera = cameras.Camera
@@ -50,7 +51,7 @@ pub type Overlay {
   camera: Camera,
   style: Style,
   ground: Ground,
-  tiles: Tiles,
+  strips: List<Strip>,
   view: View,
 }
 
@@ -61,8 +62,9 @@ pub fn Overlay.new(car: Car, camera: Camera, take style: Style = Style {}) -> Ov
   check_camera(camera, car)
   check_style(style)
   ground = Ground.new(car, camera)
+  strips = make_strips(ground, markable_ground(car, style, ground.foot))
   view = View.new(car, camera, style.reach())
-  Overlay { car, camera, style, tiles: Tiles.new(ground), ground, view }
+  Overlay { car, camera, style, ground, strips, view }
 }
 
 // Returns the picture with the path drawn on it, and the parts of the path that are out of view.
@@ -70,7 +72,7 @@ pub fn Overlay.new(car: Car, camera: Camera, take style: Style = Style {}) -> Ov
 pub fn Overlay.mark(self, take picture: Picture, steering_degrees: F64) -> Marked
     fails WrongSize | BadSteering {
   // Only pixels that see the ground are ever changed.
-  claim if succeeds {
+  tested claim if succeeds {
     result.picture.pixels.size == (old picture).pixels.size
       and every at, pixel in (old picture).pixels {
         result.picture.pixels[at] == pixel
@@ -89,12 +91,12 @@ pub fn Overlay.mark(self, take picture: Picture, steering_degrees: F64) -> Marke
 pub fn Overlay.draw(self, edit pixels: [u32], stride: Int, steering_degrees: F64) -> List<Hidden>
     fails WrongSize | BadSteering {
   // Only pixels that see the ground are ever changed.
-  claim every at in 0..pixels.size {
+  tested claim every at in 0..pixels.size {
     pixels[at] == (old pixels)[at]
       or (stride > 0 and @ground_at(at % stride, at / stride) is not none)
   }
 
-  claim if fails { pixels == old pixels }
+  tested claim if fails { pixels == old pixels }
 
   // The last row needn't be padded.
   last_row = i128(pixels.size) - i128(@ground.height - 1) * i128(stride)
@@ -102,7 +104,7 @@ pub fn Overlay.draw(self, edit pixels: [u32], stride: Int, steering_degrees: F64
 
   course = Course.new(@car, steering_degrees)
   outline = Outline.new(course, @style.bands, @style.line_width, @ground.foot)
-  paint(@ground, @tiles, outline, Brush.new(@camera, @style), edit pixels, stride)
+  paint(@ground, @strips, outline, Brush.new(@camera, @style), edit pixels, stride)
   @view.find_hidden(course)
 }
 

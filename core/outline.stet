@@ -4,7 +4,11 @@
 // two arcs, and a bar along the bumper at each end. Positions are measured from below the camera,
 // as a `Run`'s are.
 
+part plans
+
+import masks { bitmask_x16 }
 import math { pi }
+import ./boxes { Boxes }
 import ./car { GroundPoint }
 import ./ground { Run, lanes }
 import ./path { Course }
@@ -105,6 +109,15 @@ inline fn arc_offset(curvature: F32, right: F32, behind: F32) -> F32 {
   (2.0 * right - curvature * (right * right + behind * behind)) / (1.0 + (x * x + y * y).sqrt())
 }
 
+// Returns how far a point is to the right of the bumper's middle, and how far behind its edge.
+inline fn Station.locate(self, right: F32, behind: F32) -> (F32, F32) {
+  (x, y) = (right - @right, behind - @behind)
+  (x * @cos - y * @sin, x * @sin + y * @cos)
+}
+
+// The color of the stretch that ends at a station.
+pub inline fn Outline.color_at(self, station: Int) -> u32 { @stations[station].color }
+
 // It's negative until a point is level with the corner, and then positive for half a turn.
 inline fn Corner.lead(self, across: F32, along: F32) -> F32 {
   (across - @offset) * @across + along * @along
@@ -124,10 +137,7 @@ pub inline fn Outline.measure(self, run: Run) -> Measures {
   for station in @stations {
     no_bar = if station.has_bar { F32(0) } else { F32.infinity() }
     for k in 0..lanes {
-      right = run.right[k] - station.right
-      behind = run.behind[k] - station.behind
-      across = right * station.cos - behind * station.sin
-      along = right * station.sin + behind * station.cos
+      (across, along) = station.locate(run.right[k], run.behind[k])
       left_lead = @left.lead(across, along)
       right_lead = @right.lead(across, along)
 

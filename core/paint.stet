@@ -1,10 +1,13 @@
 // Blends the bands into a picture.
 
+import masks { clear_first_set_bit, first_set_bit }
 import ./camera { Camera }
 import ./ground { Ground, Run, lanes, meters_per_radian, sees_ground }
-import ./outline { Outline, greater, lesser, no_band }
+import ./outline { Measures, Outline, greater, lesser, no_band }
 import ./style { Style }
-import ./tiles { Plan, Tiles, tile_height }
+import ./tiles {
+  Group, Strip, group_width, strip_height, tile_height, tile_left, tile_runs, tile_top,
+}
 
 // How much of a band's color is mixed in, in 256ths.
 type Weight = u32 where it <= 256
@@ -33,7 +36,7 @@ pub spec fn is_ground_at(ground: Ground, stride: Int, at: Int) -> Bool {
 // Each row of the picture starts `stride` pixels after the one above it.
 pub fn paint(
   ground: Ground,
-  tiles: Tiles,
+  strips: [Strip],
   outline: Outline,
   brush: Brush,
   edit pixels: [u32],
@@ -41,66 +44,118 @@ pub fn paint(
 ) {
   require ground.width <= stride, (ground.height - 1) * stride + ground.width <= pixels.size
 
-  claim every at in 0..pixels.size {
+  tested claim every at in 0..pixels.size {
     pixels[at] == (old pixels)[at] or is_ground_at(ground, stride, at)
   }
 
-  var plans = List<Plan>()
-  for y in 0..ground.height {
-    if y % tile_height == 0 { tiles.plan_row(y / tile_height, outline, edit plans) }
-    paint_row(
-      ground.row(y),
-      plans,
-      outline,
-      brush,
-      edit pixels[y * stride..y * stride + ground.width],
-    )
+  for strip in strips {
+    paint_strip(ground, strip, outline, brush, edit pixels[strip.top * stride..], stride)
   }
 }
 
-simd fn paint_row(runs: [Run], plans: [Plan], outline: Outline, brush: Brush, edit row: [u32]) {
-  require runs.size == row.size.ceil_div(lanes), runs.size <= plans.size
-
-  claim every x in 0..row.size { row[x] == (old row)[x] or sees_ground(runs, x) }
-
-  whole_runs = row.size / lanes
-  for i in 0..whole_runs {
-    paint_run(runs[i], plans[i], outline, brush, edit row[i * lanes..(i + 1) * lanes])
-  }
-
-  rest = row.size % lanes
-  if rest > 0 {
-    var padded = [u32(0); lanes]
-    padded[..rest].copy_from(row[whole_runs * lanes..])
-    paint_run(runs[whole_runs], plans[whole_runs], outline, brush, edit padded)
-    row[whole_runs * lanes..].copy_from(padded[..rest])
+// `pixels` starts at the strip's top left.
+simd fn paint_strip(
+  ground: Ground,
+  strip: Strip,
+  outline: Outline,
+  brush: Brush,
+  edit pixels: [u32],
+  stride: Size,
+) {
+  height = min(strip_height, ground.height - strip.top)
+  for i, boxes in strip.boxes {
+    plans = outline.plan(boxes)
+    var touched = u64(plans.fill | plans.measure)
+    while touched != 0 {
+      lane = first_set_bit(touched)
+      touched = clear_first_set_bit(touched)
+      group = strip.groups[i * lanes + lane]
+      edit corner = pixels[group.left..]
+      width = min(group_width, ground.width - group.left)
+      if plans.fill >> lane & 1 == 1 and group.whole == 0xffff {
+        fill_group(outline.color_at(plans.stations[lane]), brush, edit corner, stride)
+      } else if width == group_width and height == strip_height {
+        paint_group(ground, strip, group, outline, brush, edit corner, stride)
+      } else {
+        // A group that runs off the picture is painted in a copy.
+        var padded = [u32(0); group_width * strip_height]
+        copy_rows(corner, stride, edit padded, group_width, width, height)
+        paint_group(ground, strip, group, outline, brush, edit padded, group_width)
+        copy_rows(padded, group_width, edit corner, stride, width, height)
+      }
+    }
   }
 }
 
-inline fn paint_run(run: Run, plan: Plan, outline: Outline, brush: Brush, edit pixels: [u32]) {
+fn copy_rows(
+  from: [u32],
+  from_stride: Size,
+  edit to: [u32],
+  to_stride: Size,
+  width: Size,
+  height: Size,
+) {
+  for y in 0..height {
+    to[y * to_stride..][..width].copy_from(from[y * from_stride..][..width])
+  }
+}
+
+inline fn fill_group(color: u32, brush: Brush, edit pixels: [u32], stride: Size) {
+  weight = to_weight(brush.fill_opacity)
+  for y in 0..strip_height {
+    edit row = pixels[y * stride..][..group_width]
+    for x in 0..group_width { row[x] = blend(row[x], color, weight) }
+  }
+}
+
+// `pixels` starts at the group's top left.
+simd fn paint_group(
+  ground: Ground,
+  strip: Strip,
+  group: Group,
+  outline: Outline,
+  brush: Brush,
+  edit pixels: [u32],
+  stride: Size,
+) {
+  plans = outline.plan(group.boxes)
+  fill_weight = to_weight(brush.fill_opacity)
+  for_each_tile(plans.fill & group.whole, tile => {
+    color = outline.color_at(plans.stations[tile])
+    for row in 0..tile_height {
+      edit run = pixels[(tile_top(tile) + row) * stride + tile_left(tile)..][..lanes]
+      for k in 0..lanes { run[k] = blend(run[k], color, fill_weight) }
+    }
+  })
+
+  for_each_tile(plans.measure | (plans.fill & ~group.whole), tile => {
+    runs = tile_runs(ground, group.left + tile_left(tile), strip.top + tile_top(tile))
+    for row in 0..tile_height {
+      edit run = pixels[(tile_top(tile) + row) * stride + tile_left(tile)..][..lanes]
+      brush.paint_run(runs[row], outline.measure(runs[row]), outline.half_line, edit run)
+    }
+  })
+}
+
+inline fn for_each_tile(mask: u16, visit: fn(Int)) {
+  var rest = u64(mask)
+  while rest != 0 {
+    visit(first_set_bit(rest))
+    rest = clear_first_set_bit(rest)
+  }
+}
+
+inline fn Brush.paint_run(self, run: Run, found: Measures, half_line: F32, edit pixels: [u32]) {
   require pixels.size == lanes
 
   claim every k in 0..lanes { pixels[k] == (old pixels)[k] or run.is_ground(k) }
 
-  match plan {
-    :skip => {}
-    :fill(color) => {
-      weight = to_weight(brush.fill_opacity)
-      for k in 0..lanes {
-        pixels[k] = if run.is_ground(k) { blend(pixels[k], color, weight) } else { pixels[k] }
-      }
-    }
-    :measure => {
-      found = outline.measure(run)
-      for k in 0..lanes {
-        coverage =
-          brush.coverage(run.right[k], run.behind[k], found.line_distance[k], outline.half_line)
-        fill = brush.fill_opacity * found.filled[k]
-        weight = to_weight(fill + (brush.line_opacity - fill) * coverage)
-        is_marked = run.is_ground(k) & (found.color[k] != no_band)
-        pixels[k] = if is_marked { blend(pixels[k], found.color[k], weight) } else { pixels[k] }
-      }
-    }
+  for k in 0..lanes {
+    coverage = @coverage(run.right[k], run.behind[k], found.line_distance[k], half_line)
+    fill = @fill_opacity * found.filled[k]
+    weight = to_weight(fill + (@line_opacity - fill) * coverage)
+    is_marked = run.is_ground(k) & (found.color[k] != no_band)
+    pixels[k] = if is_marked { blend(pixels[k], found.color[k], weight) } else { pixels[k] }
   }
 }
 

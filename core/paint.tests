@@ -1,9 +1,12 @@
 import /tests/samples {
   any_bands, any_camera, any_car, any_steering, between, hatchback, tailgate_camera,
 }
+import ./boxes { markable_ground }
 import ./car { Car }
 import ./lens { Lens }
+import ./outline { Plans }
 import ./path { Course }
+import ./tiles { make_strips }
 
 test "each of a pixel's colors is mixed by itself, to the nearest value" (
   pixel: u32,
@@ -32,40 +35,44 @@ fn enlarged(camera: Camera, times: Int) -> Camera {
   Camera { ..camera, width: camera.width * times, height: camera.height * times, lens }
 }
 
-// Expects the picture that measuring every pixel gives. Returns all the tiles' plans.
-fn compare_with_no_tiles(car: Car, camera: Camera, style: Style, steering: F64) -> List<Plan> {
+// Paints every run by `Outline.measure`, with no tiles.
+fn plain_paint(ground: Ground, outline: Outline, brush: Brush, edit pixels: [u32]) {
+  for y in 0..ground.height {
+    for column, run in ground.row(y) {
+      edit part = pixels.chunk(y, ground.width).chunk_up_to(column, lanes)
+      var padded = [u32(0); lanes]
+      padded[..part.size].copy_from(part)
+      brush.paint_run(run, outline.measure(run), outline.half_line, edit padded)
+      part.copy_from(padded[..part.size])
+    }
+  }
+}
+
+// Expects the picture that measuring every pixel gives. Returns the plans of all the groups' tiles.
+fn compare_with_no_tiles(car: Car, camera: Camera, style: Style, steering: F64) -> List<Plans> {
   ground = Ground.new(car, camera)
-  tiles = Tiles.new(ground)
+  strips = make_strips(ground, markable_ground(car, style, ground.foot))
   outline = Outline.new(Course.new(car, steering), style.bands, style.line_width, ground.foot)
   brush = Brush.new(camera, style)
   var pixels = List.filled(camera.width * camera.height, u32(0x8040_6080))
-  paint(ground, tiles, outline, brush, edit pixels, camera.width)
+  var expected = copy pixels
+  paint(ground, strips, outline, brush, edit pixels, camera.width)
+  plain_paint(ground, outline, brush, edit expected)
+  expect pixels == expected
 
-  measure_all = List.filled(camera.width, Plan.measure)
-  for y in 0..camera.height {
-    var row = List.filled(camera.width, u32(0x8040_6080))
-    paint_row(ground.row(y), measure_all, outline, brush, edit row)
-    expect pixels[y * camera.width..(y + 1) * camera.width] == row
-  }
-
-  var all_plans = List<Plan>(), plans = List<Plan>()
-  for row in 0..camera.height.ceil_div(tile_height) {
-    tiles.plan_row(row, outline, edit plans)
-    all_plans.extend(plans[..camera.width.ceil_div(lanes)])
-  }
-
-  all_plans
+  strips.flat_map(strip => strip.groups.map(group => outline.plan(group.boxes)))
 }
 
 test "most of a picture's tiles are skipped or filled, which changes no pixel" {
-  plans = compare_with_no_tiles(hatchback, enlarged(tailgate_camera, 4), Style {}, each(0.0, -35.0))
-  expect plans.count(plan => plan is :measure) < plans.size / 4
-  expect plans.count(plan => plan is :fill(_)) > plans.size / 10
+  camera = enlarged(tailgate_camera, 4)
+  plans = compare_with_no_tiles(hatchback, camera, Style {}, each(0.0, -35.0))
+  tiles = camera.width.ceil_div(lanes) * camera.height.ceil_div(tile_height)
+  expect plans.sum(plan => plan.measure.count_ones()) < tiles / 4
+  expect plans.sum(plan => plan.fill.count_ones()) > tiles / 10
 }
 
 test "tiles change no pixel of any picture" (_seed: u32) {
   car = any_car()
   style = Style { bands: any_bands(), line_width: between(0.01, 0.3) }
-  expect not compare_with_no_tiles(car, enlarged(any_camera(car), 3), style, any_steering())
-    .is_empty()
+  _ = compare_with_no_tiles(car, enlarged(any_camera(car), 3), style, any_steering())
 }

@@ -1,87 +1,90 @@
 // Divides the picture into tiles, so that a frame only measures the pixels that are near a line.
 //
-// The bands' lines are also their edges. So if no line comes near a tile's ground, all of it is in
-// the same band as its center, or in none.
+// Tiles come in groups of four by four, and a row of groups is a strip. A frame plans a vector of
+// groups at a time, and then the tiles of each group that a line comes near.
 
-import ./ground { Ground, Lanes, Run, lanes }
-import ./outline { Outline, greater, lesser, no_band }
+import masks
+import ./boxes { Bounds, Boxes, Disk }
+import ./ground { Ground, Run, lanes }
 
 // A tile is one run wide.
-pub const tile_height = 8
+pub const tile_height = 4
+pub type TileRuns = [Run; tile_height]
 
-// In meters. It's well over the rounding errors in a radius and a distance to a line.
-const margin: F32 = 0.001
+// A group has a tile for each lane, row by row.
+pub const group_side = 4
+pub const group_width = group_side * lanes
+pub const strip_height = group_side * tile_height
 
-// Circles on the ground, each around all that one tile sees. A tile that sees no ground has a NaN
-// for its center, which is in no band and near no line.
-data Circles { centers: Run, radii: Lanes }
-
-pub type Tiles { rows: List<List<Circles>> }
-
-// What a frame has to do with a tile.
-pub type Plan = skip | fill(u32) | measure
-
-pub fn Tiles.new(ground: Ground) -> Tiles {
-  empty = Circles {
-    centers: Run { right: [F32.nan(); lanes], behind: [F32.nan(); lanes] },
-    radii: [0.0; lanes],
-  }
-
-  columns = ground.width.ceil_div(lanes)
-  var rows = List<List<Circles>>()
-  for top in 0..ground.height by tile_height {
-    var row = List.filled(columns.ceil_div(lanes), empty)
-    for column in 0..columns {
-      (right, behind, radius) = circle_around(ground, column, top) else continue
-      edit circles = row[column / lanes]
-      circles.centers.right[column % lanes] = right
-      circles.centers.behind[column % lanes] = behind
-      circles.radii[column % lanes] = radius
-    }
-
-    rows.push(row)
-  }
-
-  Tiles { rows }
+// In a mask, there's a bit for each tile.
+pub data Group {
+  left: Size,  // In pixels.
+  boxes: Boxes,
+  whole: u16,  // The tiles whose every pixel sees ground.
 }
 
-// Returns the center and the radius, or none if the tile sees no ground.
-simd fn circle_around(ground: Ground, column: Size, top: Size) -> (F32, F32, F32)? {
-  var low = Run { right: [F32.infinity(); lanes], behind: [F32.infinity(); lanes] }
-  var high = Run { right: [-F32.infinity(); lanes], behind: [-F32.infinity(); lanes] }
-  for y in top..min(top + tile_height, ground.height) {
-    run = ground.row(y)[column]
-    for k in 0..lanes {
-      low.right[k] = lesser(run.right[k], low.right[k])
-      low.behind[k] = lesser(run.behind[k], low.behind[k])
-      high.right[k] = greater(run.right[k], high.right[k])
-      high.behind[k] = greater(run.behind[k], high.behind[k])
-    }
-  }
-
-  var left = F32.infinity(), right = -F32.infinity(), near = F32.infinity(), far = -F32.infinity()
-  for k in 0..lanes {
-    (left, right) = (lesser(low.right[k], left), greater(high.right[k], right))
-    (near, far) = (lesser(low.behind[k], near), greater(high.behind[k], far))
-  }
-
-  if left > right { return none }
-  (width, depth) = (right - left, far - near)
-  radius = (width * width + depth * depth).sqrt() / 2.0
-  ((left + right) / 2.0, (near + far) / 2.0, radius * (1.0 + margin) + margin)
+// Tiles that see no ground that can be marked are left out, and so are groups of them.
+pub data Strip {
+  top: Size,
+  groups: List<Group>,
+  boxes: List<Boxes>,  // Those of the groups, a vector at a time.
 }
 
-// Replaces `plans` with those for a row of tiles, from left to right. There may be some to spare.
-pub simd fn Tiles.plan_row(self, row: Size, outline: Outline, edit plans: List<Plan>) {
-  plans.clear()
-  for circles in @rows[row] {
-    found = outline.measure(circles.centers)
-    for k in 0..lanes {
-      is_clear = found.line_distance[k] > circles.radii[k] + outline.half_line
-      color = found.color[k]
-      plans.push(
-        if not is_clear { :measure } else if color == no_band { :skip } else { :fill(color) }
-      )
+// Returns the strips from the top down, without the empty ones.
+pub fn make_strips(ground: Ground, markable: Disk) -> List<Strip> {
+  var strips = List<Strip>()
+  for top in 0..ground.height by strip_height {
+    strip = Strip.new(ground, markable, top)
+    if not strip.groups.is_empty() { strips.push(strip) }
+  }
+
+  strips
+}
+
+simd fn Strip.new(ground: Ground, markable: Disk, top: Size) -> Strip {
+  var strip = Strip { top, groups: [], boxes: [] }
+  for left in 0..ground.width by group_width {
+    var group = Group { left, boxes: Boxes {}, whole: 0 }, group_bounds = Bounds {}
+    for tile in 0..lanes {
+      runs = tile_runs(ground, left + tile_left(tile), top + tile_top(tile))
+      bounds = Bounds.around(runs)
+      if not bounds.touches(markable) { continue }
+
+      group.boxes.set(tile, bounds)
+      if is_whole(runs) { group.whole |= u16(1) << tile }
+      group_bounds = group_bounds.union(bounds)
+    }
+
+    if group_bounds.touches(markable) { strip.add(group, group_bounds) }
+  }
+
+  strip
+}
+
+fn Strip.add(edit self, group: Group, bounds: Bounds) {
+  if @groups.size % lanes == 0 { @boxes.push(Boxes {}) }
+  @boxes[@groups.size / lanes].set(@groups.size % lanes, bounds)
+  @groups.push(group)
+}
+
+// These two say where a tile is in its group, in pixels.
+pub inline fn tile_left(tile: Int) -> Int { tile % group_side * lanes }
+pub inline fn tile_top(tile: Int) -> Int { tile / group_side * tile_height }
+
+// What's outside the picture sees no ground.
+pub inline fn tile_runs(ground: Ground, left: Size, top: Size) -> TileRuns {
+  var runs = [Run { right: [F32.nan(); lanes], behind: [F32.nan(); lanes] }; tile_height]
+  for row in 0..tile_height {
+    if left < ground.width and top + row < ground.height {
+      runs[row] = ground.row(top + row)[left / lanes]
     }
   }
+
+  runs
+}
+
+inline fn is_whole(runs: TileRuns) -> Bool {
+  var missing: u16 = 0
+  for run in runs { missing |= masks.bitmask_x16(k => not run.is_ground(k)) }
+  missing == 0
 }

@@ -1,0 +1,118 @@
+// Decides what a frame has to do with each of a vector of boxes.
+//
+// It follows `Outline.measure`, but each number has some play, which is the most that it can differ
+// by inside the box. A box gets a shortcut only if every point of it would be measured that way.
+
+part of outline
+
+// Each mask has a bit for each box. A box that's in none of them is outside every band.
+pub data Plans {
+  fill: u16,  // It's inside the stretch that ends at its station, and near no line.
+  measure: u16,
+  stations: [u32; lanes],  // For each box, the first station that some of it isn't past.
+}
+
+// How each box lies against the corners' arcs. A flag is 1 or 0.
+type Sides {
+  is_near_left: [u32; lanes],
+  is_near_right: [u32; lanes],
+  is_between: [u32; lanes],  // This is of its center.
+}
+
+// How each box lies against the stations.
+type Progress {
+  passed: [u32; lanes],            // How many stations it's past, in a row from the first.
+  is_short_of_next: [u32; lanes],  // Of the station after those.
+  short_of: [u32; lanes],          // How many stations it's short of.
+  is_near_bar: [u32; lanes],
+}
+
+pub inline fn Outline.plan(self, boxes: Boxes) -> Plans {
+  sides = @sides(boxes)
+  progress = @progress(boxes, sides)
+  count = u32(@stations.size)
+
+  near_left = mask_of(sides.is_near_left)
+  near_right = mask_of(sides.is_near_right)
+  near_arc = near_left | near_right
+  off_path = bitmask_x16(k => (progress.passed[k] == count) | (progress.short_of[k] == count))
+  in_stretch = mask_of(progress.is_short_of_next)
+    & ~mask_of(progress.is_near_bar)
+    & bitmask_x16(k => progress.passed[k] > 0)
+
+  // Only one corner's progress was followed, so nothing is known of a box that's near both arcs.
+  touched = (near_left & near_right) | ((near_arc | mask_of(sides.is_between)) & ~off_path)
+  fill = touched & in_stretch & ~near_arc
+  Plans { fill, measure: touched & ~fill, stations: progress.passed }
+}
+
+inline fn mask_of(flags: [u32; lanes]) -> u16 { bitmask_x16(k => flags[k] != 0) }
+
+// A box that's around nothing is near neither arc and not between them, as its center is NaN.
+inline fn Outline.sides(self, boxes: Boxes) -> Sides {
+  var sides = Sides { is_near_left: [0; lanes], is_near_right: [0; lanes], is_between: [0; lanes] }
+  for k in 0..lanes {
+    right = boxes.right[k] - @axle_right
+    behind = boxes.behind[k] - @axle_behind
+    (width, depth) = (boxes.half_width[k], boxes.half_depth[k])
+    arc = arc_offset(@curvature, right, behind)
+
+    // The offset changes along the line from the turn's center, plus a little for the bend. On the
+    // center itself that's NaN or infinite, and the box's size is the limit.
+    x = @curvature * right - 1.0
+    y = @curvature * behind
+    bend = @curvature.abs() * (square(width) + square(depth)) * 0.5
+    play =
+      lesser((x.abs() * width + y.abs() * depth + bend) / (x * x + y * y).sqrt(), width + depth)
+    sides.is_near_left[k] = u32((arc - @left.arc).abs() <= play + @half_line)
+    sides.is_near_right[k] = u32((arc - @right.arc).abs() <= play + @half_line)
+    sides.is_between[k] = u32((@left.arc < arc) & (arc < @right.arc))
+  }
+
+  sides
+}
+
+// To be past a station or short of it, a box has to be clear of its bar. If it's near an arc, it
+// also has to be past or short of that corner.
+inline fn Outline.progress(self, boxes: Boxes, sides: Sides) -> Progress {
+  var passed = [u32(0); lanes], is_passing = [u32(1); lanes], is_short_of_next = [u32(0); lanes]
+  var short_of = [u32(0); lanes], is_near_bar = [u32(0); lanes]
+  for station in @stations {
+    for k in 0..lanes {
+      (across, along) = station.locate(boxes.right[k], boxes.behind[k])
+      (width, depth) = (boxes.half_width[k], boxes.half_depth[k])
+      across_play = width * station.cos.abs() + depth * station.sin.abs()
+      along_play = width * station.sin.abs() + depth * station.cos.abs()
+      is_clear = along.abs() > along_play + @half_line
+      is_beside_center = @curvature * across + @curvature.abs() * across_play < 1.0
+
+      // Away from the arcs, the bumper's middle stands in for a corner.
+      offset = sides.choose(k, @left.offset, @right.offset, 0.0)
+      sideways = sides.choose(k, @left.across, @right.across, 0.0)
+      backward = sides.choose(k, @left.along, @right.along, 1.0)
+      lead = (across - offset) * sideways + along * backward
+      lead_play = across_play * sideways.abs() + along_play * backward
+
+      is_past = is_clear & (along > 0.0) & (lead > lead_play)
+      is_short = is_clear & (along < 0.0) & (lead < -lead_play) & is_beside_center
+      is_short_of_next[k] = if is_short {
+        is_short_of_next[k] | is_passing[k]
+      } else {
+        is_short_of_next[k]
+      }
+
+      is_passing[k] = if is_past { is_passing[k] } else { 0 }
+      passed[k] += is_passing[k]
+      short_of[k] += u32(is_short)
+      is_near_bar[k] = if is_clear { is_near_bar[k] } else { 1 }
+    }
+  }
+
+  Progress { passed, is_short_of_next, short_of, is_near_bar }
+}
+
+inline fn Sides.choose(self, lane: Int, left: F32, right: F32, neither: F32) -> F32 {
+  require 0 <= lane < lanes
+
+  if @is_near_left[lane] != 0 { left } else if @is_near_right[lane] != 0 { right } else { neither }
+}
