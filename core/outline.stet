@@ -28,6 +28,7 @@ pub type Outline {
   left: Corner,
   right: Corner,
   stations: List<Station>,  // From the nearest to the farthest.
+  has_only_bars: Bool,      // False if a band turns so far that it has stations inside it.
   pub readonly half_line: F32,
 }
 
@@ -67,6 +68,7 @@ pub fn Outline.new(course: Course, bands: [Band], line_width: F64, foot: GroundP
     axle_behind: F32(-foot.behind - course.car.rear_overhang),
     left: corner_at(course, -course.car.width / 2.0),
     right: corner_at(course, course.car.width / 2.0),
+    has_only_bars: stations.all(station => station.has_bar),
     stations,
     half_line: F32(line_width / 2.0),
   }
@@ -173,6 +175,53 @@ pub inline fn Outline.measure(self, run: Run) -> Measures {
 
   for k in 0..lanes { closest[k] = closest[k].sqrt() }
   Measures { color, filled, line_distance: closest }
+}
+
+// The next two give the same marks as `measure` does, for a run whose box has that plan. They leave
+// out the lines that are too far away to show. The root of a square is exactly its absolute value.
+pub inline fn Outline.measure_by_arc(self, run: Run, is_left: Bool, color: u32) -> Measures {
+  line = if is_left { @left.arc } else { @right.arc }
+  var found = Measures.blank()
+  for k in 0..lanes {
+    arc = arc_offset(@curvature, run.right[k] - @axle_right, run.behind[k] - @axle_behind)
+    is_inside = (@left.arc <= arc) & (arc <= @right.arc)
+    is_on_line = square(arc - line) < square(@half_line)
+    found.color[k] = if is_inside | is_on_line { color } else { no_band }
+    found.filled[k] = if is_inside { 1.0 } else { 0.0 }
+    found.line_distance[k] = (arc - line).abs()
+  }
+
+  found
+}
+
+pub inline fn Bar.measure(self, run: Run) -> Measures {
+  var found = Measures.blank()
+  for k in 0..lanes {
+    (_, along) = @station.locate(run.right[k], run.behind[k])
+    inside_color = if along < 0.0 { @near_color } else { @far_color }
+    is_on_line = square(along) < square(@half_line)
+    found.color[k] = if is_on_line { @station.color } else { inside_color }
+    found.filled[k] = if inside_color != no_band { 1.0 } else { 0.0 }
+    found.line_distance[k] = along.abs()
+  }
+
+  found
+}
+
+// A station, with the color of the band on each side of it, or `no_band`.
+pub type Bar { station: Station, near_color: u32, far_color: u32, half_line: F32 }
+
+pub inline fn Outline.bar_at(self, station: Int) -> Bar {
+  Bar {
+    station: @stations[station],
+    near_color: if station > 0 { @color_at(station) } else { no_band },
+    far_color: if station + 1 < @stations.size { @color_at(station + 1) } else { no_band },
+    half_line: @half_line,
+  }
+}
+
+inline fn Measures.blank() -> Measures {
+  Measures { color: [no_band; lanes], filled: [0.0; lanes], line_distance: [0.0; lanes] }
 }
 
 inline fn is_reached(past_start: F32, past_end: F32) -> Bool {

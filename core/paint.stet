@@ -65,7 +65,7 @@ simd fn paint_strip(
   height = min(strip_height, ground.height - strip.top)
   for i, boxes in strip.boxes {
     plans = outline.plan(boxes)
-    var touched = u64(plans.fill | plans.measure)
+    var touched = u64(plans.touched())
     while touched != 0 {
       lane = first_set_bit(touched)
       touched = clear_first_set_bit(touched)
@@ -128,13 +128,64 @@ simd fn paint_group(
     }
   })
 
-  for_each_tile(plans.measure | (plans.fill & ~group.whole), tile => {
+  for_each_tile(plans.left_arc | plans.right_arc, tile => {
+    is_left = plans.left_arc >> tile & 1 == 1
+    color = outline.color_at(plans.stations[tile])
     runs = tile_runs(ground, group.left + tile_left(tile), strip.top + tile_top(tile))
-    for row in 0..tile_height {
-      edit run = pixels[(tile_top(tile) + row) * stride + tile_left(tile)..][..lanes]
-      brush.paint_run(runs[row], outline.measure(runs[row]), outline.half_line, edit run)
-    }
+    brush.paint_tile(
+      runs,
+      tile,
+      outline.half_line,
+      edit pixels,
+      stride,
+      run => outline.measure_by_arc(run, is_left, color),
+    )
   })
+
+  for_each_tile(plans.bar, tile => {
+    bar = outline.bar_at(plans.stations[tile])
+    runs = tile_runs(ground, group.left + tile_left(tile), strip.top + tile_top(tile))
+    brush.paint_tile(runs, tile, outline.half_line, edit pixels, stride, run => bar.measure(run))
+  })
+
+  for_each_tile(plans.fill & ~group.whole, tile => {
+    color = outline.color_at(plans.stations[tile])
+    inside = Measures {
+      color: [color; lanes],
+      filled: [1.0; lanes],
+      line_distance: [F32.infinity(); lanes],
+    }
+
+    runs = tile_runs(ground, group.left + tile_left(tile), strip.top + tile_top(tile))
+    brush.paint_tile(runs, tile, outline.half_line, edit pixels, stride, _ => inside)
+  })
+
+  for_each_tile(plans.measure, tile => {
+    runs = tile_runs(ground, group.left + tile_left(tile), strip.top + tile_top(tile))
+    brush.paint_tile(
+      runs,
+      tile,
+      outline.half_line,
+      edit pixels,
+      stride,
+      run => outline.measure(run),
+    )
+  })
+}
+
+inline fn Brush.paint_tile(
+  self,
+  runs: [Run],
+  tile: Int,
+  half_line: F32,
+  edit pixels: [u32],
+  stride: Size,
+  measure: fn(Run) -> Measures,
+) {
+  for row, run in runs {
+    at = (tile_top(tile) + row) * stride + tile_left(tile)
+    @paint_run(run, measure(run), half_line, edit pixels[at..][..lanes])
+  }
 }
 
 inline fn for_each_tile(mask: u16, visit: fn(Int)) {

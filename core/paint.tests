@@ -67,8 +67,17 @@ test "most of a picture's tiles are skipped or filled, which changes no pixel" {
   camera = enlarged(tailgate_camera, 4)
   plans = compare_with_no_tiles(hatchback, camera, Style {}, each(0.0, -35.0))
   tiles = camera.width.ceil_div(lanes) * camera.height.ceil_div(tile_height)
-  expect plans.sum(plan => plan.measure.count_ones()) < tiles / 4
+  expect plans.sum(plan => (plan.touched() & ~plan.fill).count_ones()) < tiles / 4
   expect plans.sum(plan => plan.fill.count_ones()) > tiles / 10
+}
+
+test "most tiles near a line are measured against just that one, which changes no pixel" {
+  camera = enlarged(tailgate_camera, 5)
+  plans = compare_with_no_tiles(hatchback, camera, Style {}, each(20.0, -0.01))
+  meeting = plans.sum(plan => plan.measure.count_ones())
+  expect plans.sum(plan => plan.left_arc.count_ones()) > meeting
+  expect plans.sum(plan => plan.right_arc.count_ones()) > meeting
+  expect plans.sum(plan => plan.bar.count_ones()) > meeting
 }
 
 test "tiles change no pixel of any picture" (_seed: u32) {

@@ -7,10 +7,15 @@ part of outline
 
 // Each mask has a bit for each box. A box that's in none of them is outside every band.
 pub data Plans {
-  fill: u16,  // It's inside the stretch that ends at its station, and near no line.
-  measure: u16,
+  fill: u16,      // It's in the stretch that ends at its station, and near no line.
+  left_arc: u16,  // It's level with that stretch, and near just this line.
+  right_arc: u16,
+  bar: u16,                // It's between the arcs, and near just its station's bar.
+  measure: u16,            // Any other, such as one where two lines meet.
   stations: [u32; lanes],  // For each box, the first station that some of it isn't past.
 }
+
+pub inline fn Plans.touched(self) -> u16 { @fill | @left_arc | @right_arc | @bar | @measure }
 
 // How each box lies against the corners' arcs. A flag is 1 or 0.
 type Sides {
@@ -25,6 +30,7 @@ type Progress {
   is_short_of_next: [u32; lanes],  // Of the station after those.
   short_of: [u32; lanes],          // How many stations it's short of.
   is_near_bar: [u32; lanes],
+  is_by_center: [u32; lanes],  // Some of it may be level with the turn's center, or beyond it.
 }
 
 pub inline fn Outline.plan(self, boxes: Boxes) -> Plans {
@@ -43,7 +49,15 @@ pub inline fn Outline.plan(self, boxes: Boxes) -> Plans {
   // Only one corner's progress was followed, so nothing is known of a box that's near both arcs.
   touched = (near_left & near_right) | ((near_arc | mask_of(sides.is_between)) & ~off_path)
   fill = touched & in_stretch & ~near_arc
-  Plans { fill, measure: touched & ~fill, stations: progress.passed }
+  left_arc = touched & in_stretch & near_left & ~near_right
+  right_arc = touched & in_stretch & near_right & ~near_left
+
+  at_one_station = bitmask_x16(k => progress.passed[k] + progress.short_of[k] + 1 == count)
+    & ~mask_of(progress.is_short_of_next)
+    & ~mask_of(progress.is_by_center)
+  bar = if @has_only_bars { touched & at_one_station & ~near_arc } else { 0 }
+  measure = touched & ~(fill | left_arc | right_arc | bar)
+  Plans { fill, left_arc, right_arc, bar, measure, stations: progress.passed }
 }
 
 inline fn mask_of(flags: [u32; lanes]) -> u16 { bitmask_x16(k => flags[k] != 0) }
@@ -76,7 +90,7 @@ inline fn Outline.sides(self, boxes: Boxes) -> Sides {
 // also has to be past or short of that corner.
 inline fn Outline.progress(self, boxes: Boxes, sides: Sides) -> Progress {
   var passed = [u32(0); lanes], is_passing = [u32(1); lanes], is_short_of_next = [u32(0); lanes]
-  var short_of = [u32(0); lanes], is_near_bar = [u32(0); lanes]
+  var short_of = [u32(0); lanes], is_near_bar = [u32(0); lanes], is_by_center = [u32(0); lanes]
   for station in @stations {
     for k in 0..lanes {
       (across, along) = station.locate(boxes.right[k], boxes.behind[k])
@@ -105,10 +119,11 @@ inline fn Outline.progress(self, boxes: Boxes, sides: Sides) -> Progress {
       passed[k] += is_passing[k]
       short_of[k] += u32(is_short)
       is_near_bar[k] = if is_clear { is_near_bar[k] } else { 1 }
+      is_by_center[k] = if is_beside_center { is_by_center[k] } else { 1 }
     }
   }
 
-  Progress { passed, is_short_of_next, short_of, is_near_bar }
+  Progress { passed, is_short_of_next, short_of, is_near_bar, is_by_center }
 }
 
 inline fn Sides.choose(self, lane: Int, left: F32, right: F32, neither: F32) -> F32 {
