@@ -4,7 +4,6 @@
 
 pub module
 
-import ./core/boxes { markable_ground }
 import ./core/camera as cameras { check_camera }
 import ./core/car as cars { check_car }
 import ./core/ground as grounds { Ground }
@@ -55,14 +54,14 @@ pub type Overlay {
   view: View,
 }
 
-// Works out the ground that each pixel sees, which takes 8 bytes a pixel to keep.
+// Works out the ground that each pixel sees, and keeps it where the lines are likely to pass.
 pub fn Overlay.new(car: Car, camera: Camera, take style: Style = Style {}) -> Overlay
     fails BadSetting {
   check_car(car)
   check_camera(camera, car)
   check_style(style)
   ground = Ground.new(car, camera)
-  strips = make_strips(ground, markable_ground(car, style, ground.foot))
+  strips = make_strips(ground, car, style)
   view = View.new(car, camera, style.reach())
   Overlay { car, camera, style, ground, strips, view }
 }

@@ -15,7 +15,7 @@ pub data Mount {
   roll_degrees: F64 = 0.0,  // Clockwise, to someone who looks the way that the camera does.
 }
 
-// A picture's width or height. At the limit, its ground positions take 2 GB.
+// A picture's width or height.
 pub type Side = Int where 1 <= it <= 16_384
 
 pub data Camera {

@@ -1,10 +1,11 @@
 // Finds the ground point that each pixel sees, a vector of pixels at a time.
 
 import vectors { Vec3 }
+import cpu/simd
 import ./bumper { Bumper }
 import ./camera { Camera, Side }
 import ./car { Car, GroundPoint }
-import ./rays { RayTable }
+import ./rays { RayTable, max_steps }
 
 // How many pixels the vector code takes at once.
 pub const lanes = 16
@@ -21,21 +22,28 @@ const horizon_margin = 1e-4
 // precise. Both numbers are NaN for a pixel that sees no ground, or is past the end of its row.
 pub data Run { right: Lanes, behind: Lanes }
 
+pub inline fn Run.no_ground() -> Run {
+  Run { right: [F32.nan(); lanes], behind: [F32.nan(); lanes] }
+}
+
 pub inline fn Run.is_ground(self, lane: Int) -> Bool {
   require 0 <= lane < lanes
 
   not @right[lane].is_nan()
 }
 
-pub spec fn sees_ground(row: [Run], x: Int) -> Bool {
-  0 <= x < row.size * lanes and not row[x / lanes].right[x % lanes].is_nan()
-}
-
+// All that's needed to work out what any pixel sees.
 pub type Ground {
   pub readonly width: Side,
   pub readonly height: Side,
   pub readonly foot: GroundPoint,  // The point below the camera.
-  runs: List<Run>,                 // Row by row.
+  optics: Optics,
+  rays: RayTable,
+
+  // The pixels' offsets from the lens's center, in focal lengths. Any past the picture's right edge
+  // are NaN.
+  columns: List<Lanes>,
+  rows: List<F32>,
 }
 
 // What the vector code needs of a camera.
@@ -44,7 +52,6 @@ type Optics { across: Vec3<F32>, down: Vec3<F32>, ahead: Vec3<F32>, height: F32,
 // The car and the camera must have passed their checks.
 pub fn Ground.new(car: Car, camera: Camera) -> Ground {
   lens = camera.lens
-  rays = RayTable.new(lens)
   axes = camera.axes()
   optics = Optics {
     across: axes.across.to_f32(),
@@ -59,35 +66,41 @@ pub fn Ground.new(car: Car, camera: Camera) -> Ground {
     columns[x / lanes][x % lanes] = F32((F64(x) - lens.center_x) / lens.focal_x)
   }
 
-  var runs = List<Run>()
-  runs.reserve(columns.size * camera.height)
-  for y in 0..camera.height {
-    trace_row(optics, rays, columns, F32((F64(y) - lens.center_y) / lens.focal_y), edit runs)
+  Ground {
+    width: camera.width,
+    height: camera.height,
+    foot: GroundPoint { right: camera.mount.right, behind: camera.mount.behind },
+    optics,
+    rays: RayTable.new(lens),
+    columns,
+    rows: List.filled_by(camera.height, y => F32((F64(y) - lens.center_y) / lens.focal_y)),
   }
-
-  foot = GroundPoint { right: camera.mount.right, behind: camera.mount.behind }
-  Ground { width: camera.width, height: camera.height, foot, runs }
-}
-
-pub fn Ground.row(self, y: Int) -> [Run] {
-  require 0 <= y < @height
-
-  count = @width.ceil_div(lanes)
-  @runs[y * count..(y + 1) * count]
 }
 
 // Returns none for a pixel that sees no ground, or isn't in the picture.
 pub fn Ground.at(self, x: Int, y: Int) -> GroundPoint? {
-  claim (result is not none) == (0 <= x < @width and 0 <= y < @height and sees_ground(@row(y), x))
-
   if not (0 <= x < @width and 0 <= y < @height) { return none }
 
-  run = @row(y)[x / lanes]
-  lane = x % lanes
-  if not run.is_ground(lane) { return none }
-  GroundPoint {
-    right: @foot.right + F64(run.right[lane]),
-    behind: @foot.behind + F64(run.behind[lane]),
+  (right, behind) = @trace(@columns[x / lanes][x % lanes], @rows[y])
+  if right.is_nan() { return none }
+  GroundPoint { right: @foot.right + F64(right), behind: @foot.behind + F64(behind) }
+}
+
+// Fills `runs` with what's seen from the run that starts at (left, top), and those below it.
+pub simd fn Ground.trace_runs(self, left: Size, top: Size, edit runs: [Run]) {
+  require left % lanes == 0
+
+  simd.enable_gathers()
+  for row, edit run in runs {
+    if left >= @width or top + row >= @height {
+      run = Run.no_ground()
+      continue
+    }
+
+    (u, v) = (@columns[left / lanes], @rows[top + row])
+    var right = [F32(0); lanes], behind = [F32(0); lanes]
+    for k in 0..lanes { (right[k], behind[k]) = @trace(u[k], v) }
+    run = Run { right, behind }
   }
 }
 
@@ -102,42 +115,25 @@ pub inline fn tolerance(right: F32, behind: F32, height: F32) -> F32 {
   ray_tolerance * meters_per_radian(right, behind, height)
 }
 
-// `columns` and `v` are the pixels' offsets from the lens's center, in focal lengths.
-simd fn trace_row(optics: Optics, rays: RayTable, columns: [Lanes], v: F32, edit runs: List<Run>) {
-  last_step = rays.spreads.size - 2
-  for u in columns {
-    var radius = [F32(0); lanes], position = [F32(0); lanes], step = [i32(0); lanes]
-    for k in 0..lanes {
-      radius[k] = (u[k] * u[k] + v * v).sqrt()
-      position[k] = radius[k] * rays.steps_per_radius
+// Returns one lane of a `Run`, for the pixel that's (u, v) focal lengths from the lens's center.
+inline fn Ground.trace(self, u: F32, v: F32) -> (F32, F32) {
+  radius = (u * u + v * v).sqrt()
+  position = radius * @rays.steps_per_radius
 
-      // A pixel outside the lens's circle reads the table's end, and is thrown away below.
-      step[k] = i32(position[k].to_int_clamped(0, last_step))
-    }
+  // A pixel outside the lens's circle reads the table's end, and is thrown away below.
+  step = min(i32(position.to_int_clamped(0, max_steps)), i32(@rays.spreads.size - 2))
+  share = position - F32(step)
+  spread = interpolate(@rays.spreads, step, share)
+  depth = interpolate(@rays.depths, step, share)
 
-    var spread = [F32(0); lanes], depth = [F32(0); lanes]
-    for k in 0..lanes {
-      share = position[k] - F32(step[k])
-      spread[k] = interpolate(rays.spreads, step[k], share)
-      depth[k] = interpolate(rays.depths, step[k], share)
-    }
-
-    var run = Run { right: [0.0; lanes], behind: [0.0; lanes] }
-    for k in 0..lanes {
-      ray = optics.across.scale(u[k] * spread[k])
-        + optics.down.scale(v * spread[k])
-        + optics.ahead.scale(depth[k])
-      length = optics.height / -ray.z
-      right = ray.x * length
-      behind = ray.y * length
-      is_hidden = optics.bumper.hides(right, behind, tolerance(right, behind, optics.height))
-      is_ground = (radius[k] <= rays.max_radius) & (ray.z < -horizon_margin) & (not is_hidden)
-      run.right[k] = if is_ground { right } else { F32.nan() }
-      run.behind[k] = if is_ground { behind } else { F32.nan() }
-    }
-
-    runs.push(run)
-  }
+  Optics { across, down, ahead, height, bumper } = @optics
+  ray = across.scale(u * spread) + down.scale(v * spread) + ahead.scale(depth)
+  length = height / -ray.z
+  right = ray.x * length
+  behind = ray.y * length
+  is_hidden = bumper.hides(right, behind, tolerance(right, behind, height))
+  is_ground = (radius <= @rays.max_radius) & (ray.z < -horizon_margin) & (not is_hidden)
+  (if is_ground { right } else { F32.nan() }, if is_ground { behind } else { F32.nan() })
 }
 
 inline fn interpolate(values: [F32], step: Int, share: F32) -> F32 {

@@ -115,6 +115,26 @@ test "projecting a pixel's ground point leads back to the pixel" (_seed: u32) {
   }
 }
 
+test "the vector code finds exactly the points that `at` does" (_seed: u32) {
+  car = any_car()
+  camera = any_camera(car)
+  ground = Ground.new(car, camera)
+  var runs = List.filled(camera.height + 1, Run.no_ground())
+  for left in 0..camera.width + lanes by lanes {
+    ground.trace_runs(left, 0, edit runs)
+    for y, run in runs {
+      for k in 0..lanes {
+        point = GroundPoint {
+          right: ground.foot.right + F64(run.right[k]),
+          behind: ground.foot.behind + F64(run.behind[k]),
+        }
+
+        expect ground.at(left + k, y) == if run.is_ground(k) { point } else { none }
+      }
+    }
+  }
+}
+
 test "a pixel outside the picture sees no ground" {
   ground = Ground.new(hatchback, tailgate_camera)
   (x, y) = each((-1, 60), (161, 60), (80, -1), (80, 121), (Int.max_value(), Int.min_value()))

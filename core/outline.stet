@@ -220,6 +220,11 @@ pub inline fn Outline.bar_at(self, station: Int) -> Bar {
   }
 }
 
+// For a run that's inside a band, and near no line.
+pub inline fn Measures.inside(color: u32) -> Measures {
+  Measures { color: [color; lanes], filled: [1.0; lanes], line_distance: [F32.infinity(); lanes] }
+}
+
 inline fn Measures.blank() -> Measures {
   Measures { color: [no_band; lanes], filled: [0.0; lanes], line_distance: [0.0; lanes] }
 }

@@ -1,12 +1,12 @@
 // Blends the bands into a picture.
 
-import masks { clear_first_set_bit, first_set_bit }
+import masks { Lane16 }
 import ./camera { Camera }
-import ./ground { Ground, Run, lanes, meters_per_radian, sees_ground }
-import ./outline { Measures, Outline, greater, lesser, no_band }
+import ./ground { Ground, Run, lanes, meters_per_radian }
+import ./outline { Measures, Outline, Plans, greater, lesser, no_band }
 import ./style { Style }
 import ./tiles {
-  Group, Strip, group_width, strip_height, tile_height, tile_left, tile_runs, tile_top,
+  Group, Strip, Traced, for_each_bit, group_width, strip_height, tile_height, tile_left, tile_top,
 }
 
 // How much of a band's color is mixed in, in 256ths.
@@ -24,15 +24,6 @@ pub fn Brush.new(camera: Camera, style: Style) -> Brush {
   }
 }
 
-// Whether an index of a buffer is a pixel that sees the ground, and not padding or something else.
-pub spec fn is_ground_at(ground: Ground, stride: Int, at: Int) -> Bool {
-  stride > 0
-    and at >= 0
-    and at % stride < ground.width
-    and at / stride < ground.height
-    and sees_ground(ground.row(at / stride), at % stride)
-}
-
 // Each row of the picture starts `stride` pixels after the one above it.
 pub fn paint(
   ground: Ground,
@@ -45,7 +36,7 @@ pub fn paint(
   require ground.width <= stride, (ground.height - 1) * stride + ground.width <= pixels.size
 
   tested claim every at in 0..pixels.size {
-    pixels[at] == (old pixels)[at] or is_ground_at(ground, stride, at)
+    pixels[at] == (old pixels)[at] or ground.at(at % stride, at / stride) is not none
   }
 
   for strip in strips {
@@ -65,25 +56,22 @@ simd fn paint_strip(
   height = min(strip_height, ground.height - strip.top)
   for i, boxes in strip.boxes {
     plans = outline.plan(boxes)
-    var touched = u64(plans.touched())
-    while touched != 0 {
-      lane = first_set_bit(touched)
-      touched = clear_first_set_bit(touched)
+    for_each_bit(plans.touched(), lane => {
       group = strip.groups[i * lanes + lane]
       edit corner = pixels[group.left..]
       width = min(group_width, ground.width - group.left)
       if plans.fill >> lane & 1 == 1 and group.whole == 0xffff {
         fill_group(outline.color_at(plans.stations[lane]), brush, edit corner, stride)
       } else if width == group_width and height == strip_height {
-        paint_group(ground, strip, group, outline, brush, edit corner, stride)
+        paint_group(ground, strip.top, group, outline, brush, edit corner, stride)
       } else {
         // A group that runs off the picture is painted in a copy.
         var padded = [u32(0); group_width * strip_height]
         copy_rows(corner, stride, edit padded, group_width, width, height)
-        paint_group(ground, strip, group, outline, brush, edit padded, group_width)
+        paint_group(ground, strip.top, group, outline, brush, edit padded, group_width)
         copy_rows(padded, group_width, edit corner, stride, width, height)
       }
-    }
+    })
   }
 }
 
@@ -111,7 +99,7 @@ inline fn fill_group(color: u32, brush: Brush, edit pixels: [u32], stride: Size)
 // `pixels` starts at the group's top left.
 simd fn paint_group(
   ground: Ground,
-  strip: Strip,
+  top: Size,
   group: Group,
   outline: Outline,
   brush: Brush,
@@ -120,7 +108,7 @@ simd fn paint_group(
 ) {
   plans = outline.plan(group.boxes)
   fill_weight = to_weight(brush.fill_opacity)
-  for_each_tile(plans.fill & group.whole, tile => {
+  for_each_bit(plans.fill & group.whole, tile => {
     color = outline.color_at(plans.stations[tile])
     for row in 0..tile_height {
       edit run = pixels[(tile_top(tile) + row) * stride + tile_left(tile)..][..lanes]
@@ -128,71 +116,61 @@ simd fn paint_group(
     }
   })
 
-  for_each_tile(plans.left_arc | plans.right_arc, tile => {
+  rest = plans.touched() & ~(plans.fill & group.whole)
+  if rest & ~group.kept.tiles == 0 {
+    measure_tiles(group.kept, plans, group.whole, outline, brush, edit pixels, stride)
+  } else {
+    traced = Traced.new(ground, group.left, top, rest)
+    measure_tiles(traced, plans, group.whole, outline, brush, edit pixels, stride)
+  }
+}
+
+simd fn measure_tiles(
+  traced: Traced,
+  plans: Plans,
+  whole: u16,
+  outline: Outline,
+  brush: Brush,
+  edit pixels: [u32],
+  stride: Size,
+) {
+  half_line = outline.half_line
+  for_each_bit(plans.left_arc | plans.right_arc, tile => {
     is_left = plans.left_arc >> tile & 1 == 1
     color = outline.color_at(plans.stations[tile])
-    runs = tile_runs(ground, group.left + tile_left(tile), strip.top + tile_top(tile))
-    brush.paint_tile(
-      runs,
-      tile,
-      outline.half_line,
-      edit pixels,
-      stride,
-      run => outline.measure_by_arc(run, is_left, color),
-    )
+    brush.paint_tile(traced, tile, half_line, edit pixels, stride, run => {
+      outline.measure_by_arc(run, is_left, color)
+    })
   })
 
-  for_each_tile(plans.bar, tile => {
+  for_each_bit(plans.bar, tile => {
     bar = outline.bar_at(plans.stations[tile])
-    runs = tile_runs(ground, group.left + tile_left(tile), strip.top + tile_top(tile))
-    brush.paint_tile(runs, tile, outline.half_line, edit pixels, stride, run => bar.measure(run))
+    brush.paint_tile(traced, tile, half_line, edit pixels, stride, run => bar.measure(run))
   })
 
-  for_each_tile(plans.fill & ~group.whole, tile => {
-    color = outline.color_at(plans.stations[tile])
-    inside = Measures {
-      color: [color; lanes],
-      filled: [1.0; lanes],
-      line_distance: [F32.infinity(); lanes],
-    }
-
-    runs = tile_runs(ground, group.left + tile_left(tile), strip.top + tile_top(tile))
-    brush.paint_tile(runs, tile, outline.half_line, edit pixels, stride, _ => inside)
+  for_each_bit(plans.fill & ~whole, tile => {
+    inside = Measures.inside(outline.color_at(plans.stations[tile]))
+    brush.paint_tile(traced, tile, half_line, edit pixels, stride, _ => inside)
   })
 
-  for_each_tile(plans.measure, tile => {
-    runs = tile_runs(ground, group.left + tile_left(tile), strip.top + tile_top(tile))
-    brush.paint_tile(
-      runs,
-      tile,
-      outline.half_line,
-      edit pixels,
-      stride,
-      run => outline.measure(run),
-    )
+  for_each_bit(plans.measure, tile => {
+    brush.paint_tile(traced, tile, half_line, edit pixels, stride, run => outline.measure(run))
   })
 }
 
 inline fn Brush.paint_tile(
   self,
-  runs: [Run],
-  tile: Int,
+  traced: Traced,
+  tile: Lane16,
   half_line: F32,
   edit pixels: [u32],
   stride: Size,
   measure: fn(Run) -> Measures,
 ) {
-  for row, run in runs {
+  runs = traced.runs_of(tile)
+  for row in 0..tile_height {
     at = (tile_top(tile) + row) * stride + tile_left(tile)
-    @paint_run(run, measure(run), half_line, edit pixels[at..][..lanes])
-  }
-}
-
-inline fn for_each_tile(mask: u16, visit: fn(Int)) {
-  var rest = u64(mask)
-  while rest != 0 {
-    visit(first_set_bit(rest))
-    rest = clear_first_set_bit(rest)
+    @paint_run(runs[row], measure(runs[row]), half_line, edit pixels[at..][..lanes])
   }
 }
 

@@ -1,10 +1,8 @@
 import /tests/samples {
   any_bands, any_camera, any_car, any_steering, between, hatchback, tailgate_camera,
 }
-import ./boxes { markable_ground }
 import ./car { Car }
 import ./lens { Lens }
-import ./outline { Plans }
 import ./path { Course }
 import ./tiles { make_strips }
 
@@ -37,8 +35,10 @@ fn enlarged(camera: Camera, times: Int) -> Camera {
 
 // Paints every run by `Outline.measure`, with no tiles.
 fn plain_paint(ground: Ground, outline: Outline, brush: Brush, edit pixels: [u32]) {
-  for y in 0..ground.height {
-    for column, run in ground.row(y) {
+  var runs = List.filled(ground.height, Run.no_ground())
+  for column in 0..ground.width.ceil_div(lanes) {
+    ground.trace_runs(column * lanes, 0, edit runs)
+    for y, run in runs {
       edit part = pixels.chunk(y, ground.width).chunk_up_to(column, lanes)
       var padded = [u32(0); lanes]
       padded[..part.size].copy_from(part)
@@ -51,7 +51,7 @@ fn plain_paint(ground: Ground, outline: Outline, brush: Brush, edit pixels: [u32
 // Expects the picture that measuring every pixel gives. Returns the plans of all the groups' tiles.
 fn compare_with_no_tiles(car: Car, camera: Camera, style: Style, steering: F64) -> List<Plans> {
   ground = Ground.new(car, camera)
-  strips = make_strips(ground, markable_ground(car, style, ground.foot))
+  strips = make_strips(ground, car, style)
   outline = Outline.new(Course.new(car, steering), style.bands, style.line_width, ground.foot)
   brush = Brush.new(camera, style)
   var pixels = List.filled(camera.width * camera.height, u32(0x8040_6080))
@@ -78,6 +78,23 @@ test "most tiles near a line are measured against just that one, which changes n
   expect plans.sum(plan => plan.left_arc.count_ones()) > meeting
   expect plans.sum(plan => plan.right_arc.count_ones()) > meeting
   expect plans.sum(plan => plan.bar.count_ones()) > meeting
+}
+
+test "positions are kept for the usual angles, and worked out again for a tighter turn" {
+  camera = enlarged(tailgate_camera, 4)
+  (steering, is_usual) = each((23.0, true), (-65.0, false))
+  plans = compare_with_no_tiles(hatchback, camera, Style {}, steering)
+  groups =
+    make_strips(Ground.new(hatchback, camera), hatchback, Style {}).flat_map(strip => strip.groups)
+
+  var missing = 0
+  for i, group in groups {
+    missing += (plans[i].touched() & ~plans[i].fill & ~group.kept.tiles).count_ones()
+  }
+
+  expect (missing == 0) == is_usual
+  kept_pixels = groups.sum(group => group.kept.runs.size) * lanes * tile_height
+  expect kept_pixels < camera.width * camera.height / 4
 }
 
 test "tiles change no pixel of any picture" (_seed: u32) {

@@ -7,6 +7,7 @@ import ./settings { BadSetting }
 // (u * spread, v * spread, depth). The entries are evenly spaced by radius, from the center to the
 // lens's circle, and a ray between two of them is interpolated.
 pub data RayTable { spreads: List<F32>, depths: List<F32>, max_radius: F32, steps_per_radius: F32 }
+  where 2 <= spreads.size <= max_steps + 1 and depths.size == spreads.size
 
 // In radians. It's a tenth of the ground's tolerance, which leaves the rest for rounding.
 const max_interpolation_error = 1e-6
