@@ -1,6 +1,7 @@
 // Blends the bands into a picture.
 
 import masks { Lane16 }
+import parallel
 import ./camera { Camera }
 import ./ground { Ground, Run, lanes, meters_per_radian }
 import ./outline { Measures, Outline, Plans, greater, lesser, no_band }
@@ -24,6 +25,9 @@ pub fn Brush.new(camera: Camera, style: Style) -> Brush {
   }
 }
 
+// Waking other cores takes longer than painting a picture with fewer groups of tiles than this.
+const min_groups_for_threads = 200
+
 // Each row of the picture starts `stride` pixels after the one above it.
 pub fn paint(
   ground: Ground,
@@ -39,9 +43,20 @@ pub fn paint(
     pixels[at] == (old pixels)[at] or ground.at(at % stride, at / stride) is not none
   }
 
-  for strip in strips {
-    paint_strip(ground, strip, outline, brush, edit pixels[strip.top * stride..], stride)
+  if strips.sum(strip => strip.groups.size) < min_groups_for_threads {
+    for strip in strips {
+      paint_strip(ground, strip, outline, brush, edit pixels[strip.top * stride..], stride)
+    }
+
+    return
   }
+
+  last = strips[strips.size - 1]
+  var bounds = strips.map(strip => strip.top * stride)
+  bounds.push(min((last.top + strip_height) * stride, pixels.size))
+  parallel.parts(edit pixels, bounds, (i, edit part) => {
+    paint_strip(ground, strips[i], outline, brush, edit part, stride)
+  })
 }
 
 // `pixels` starts at the strip's top left.

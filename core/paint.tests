@@ -97,6 +97,11 @@ test "positions are kept for the usual angles, and worked out again for a tighte
   expect kept_pixels < camera.width * camera.height / 4
 }
 
+test "a picture that's large enough to share among cores is painted the same" {
+  camera = enlarged(tailgate_camera, 6)
+  expect compare_with_no_tiles(hatchback, camera, Style {}, 10.0).size >= min_groups_for_threads
+}
+
 test "tiles change no pixel of any picture" (_seed: u32) {
   car = any_car()
   style = Style { bands: any_bands(), line_width: between(0.01, 0.3) }

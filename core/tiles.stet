@@ -4,6 +4,7 @@
 // groups at a time, and then the tiles of each group that a line comes near.
 
 import masks { Lane16, bitmask_x16, clear_first_set_bit, first_set_bit }
+import parallel
 import ./boxes { Bounds, Boxes, Disk, markable_ground }
 import ./car { Car }
 import ./ground { Ground, Run, lanes }
@@ -53,7 +54,7 @@ pub fn make_strips(ground: Ground, car: Car, style: Style) -> List<Strip> {
     samples.push(Outline.new(course, style.bands, style.line_width, ground.foot))
   }
 
-  var strips = List.filled_by(
+  var strips = parallel.filled_by(
     ground.height.ceil_div(strip_height),
     i => Strip.new(ground, markable, samples, i * strip_height),
   )

@@ -16,5 +16,7 @@ d8ff0449e479c2a6
 END
 
 stet build bench/sessions.stet -o "$folder/sessions"
-"$folder/sessions" every-pixel > "$folder/output"
-sed -n 's/.*checksum //p' "$folder/output" | diff "$folder/expected" -
+for cores in 1 4; do
+  STET_CORES=$cores "$folder/sessions" every-pixel > "$folder/output"
+  sed -n 's/.*checksum //p' "$folder/output" | diff "$folder/expected" -
+done
