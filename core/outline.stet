@@ -178,15 +178,15 @@ pub inline fn Outline.measure(self, run: Run) -> Measures {
 }
 
 // The next two give the same marks as `measure` does, for a run whose box has that plan. They leave
-// out the lines that are too far away to show. The root of a square is exactly its absolute value.
+// out the lines that are too far away to show, and may give a color to a point that's in no band,
+// where it has no weight. The root of a square is exactly the number's absolute value.
 pub inline fn Outline.measure_by_arc(self, run: Run, is_left: Bool, color: u32) -> Measures {
   line = if is_left { @left.arc } else { @right.arc }
   var found = Measures.blank()
   for k in 0..lanes {
     arc = arc_offset(@curvature, run.right[k] - @axle_right, run.behind[k] - @axle_behind)
     is_inside = (@left.arc <= arc) & (arc <= @right.arc)
-    is_on_line = square(arc - line) < square(@half_line)
-    found.color[k] = if is_inside | is_on_line { color } else { no_band }
+    found.color[k] = color
     found.filled[k] = if is_inside { 1.0 } else { 0.0 }
     found.line_distance[k] = (arc - line).abs()
   }
@@ -198,24 +198,24 @@ pub inline fn Bar.measure(self, run: Run) -> Measures {
   var found = Measures.blank()
   for k in 0..lanes {
     (_, along) = @station.locate(run.right[k], run.behind[k])
-    inside_color = if along < 0.0 { @near_color } else { @far_color }
-    is_on_line = square(along) < square(@half_line)
-    found.color[k] = if is_on_line { @station.color } else { inside_color }
-    found.filled[k] = if inside_color != no_band { 1.0 } else { 0.0 }
+    found.color[k] = if along < @half_line { @station.color } else { @far_color }
+    found.filled[k] = if along < 0.0 { @near_filled } else { @far_filled }
     found.line_distance[k] = along.abs()
   }
 
   found
 }
 
-// A station, with the color of the band on each side of it, or `no_band`.
-pub type Bar { station: Station, near_color: u32, far_color: u32, half_line: F32 }
+// A station, and what's on each side of it.
+pub type Bar { station: Station, near_filled: F32, far_filled: F32, far_color: u32, half_line: F32 }
 
 pub inline fn Outline.bar_at(self, station: Int) -> Bar {
+  is_last = station == @stations.size - 1
   Bar {
     station: @stations[station],
-    near_color: if station > 0 { @color_at(station) } else { no_band },
-    far_color: if station + 1 < @stations.size { @color_at(station + 1) } else { no_band },
+    near_filled: if station == 0 { 0.0 } else { 1.0 },
+    far_filled: if is_last { 0.0 } else { 1.0 },
+    far_color: if is_last { no_band } else { @color_at(station + 1) },
     half_line: @half_line,
   }
 }
@@ -225,7 +225,7 @@ pub inline fn Measures.inside(color: u32) -> Measures {
   Measures { color: [color; lanes], filled: [1.0; lanes], line_distance: [F32.infinity(); lanes] }
 }
 
-inline fn Measures.blank() -> Measures {
+pub inline fn Measures.blank() -> Measures {
   Measures { color: [no_band; lanes], filled: [0.0; lanes], line_distance: [0.0; lanes] }
 }
 

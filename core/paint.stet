@@ -2,18 +2,17 @@
 
 import masks { Lane16 }
 import parallel
+import ./blend { Weight, blend, tint }
 import ./camera { Camera }
 import ./ground { Ground, Run, lanes, meters_per_radian }
-import ./outline { Measures, Outline, Plans, greater, lesser, no_band }
+import ./outline { Measures, Outline, Plans, greater, lesser }
 import ./style { Style }
 import ./tiles {
-  Group, Strip, Traced, for_each_bit, group_width, strip_height, tile_height, tile_left, tile_top,
+  Group, Strip, Traced, for_each_bit, group_side, group_width, strip_height, tile_height, tile_left,
+  tile_top,
 }
 
-// How much of a band's color is mixed in, in 256ths.
-type Weight = u32 where it <= 256
-
-// The opacities are in 256ths too.
+// The opacities are in 256ths, as a `Weight` is.
 pub type Brush { line_opacity: F32, fill_opacity: F32, camera_height: F32, radians_per_pixel: F32 }
 
 pub fn Brush.new(camera: Camera, style: Style) -> Brush {
@@ -107,7 +106,7 @@ inline fn fill_group(color: u32, brush: Brush, edit pixels: [u32], stride: Size)
   weight = to_weight(brush.fill_opacity)
   for y in 0..strip_height {
     edit row = pixels[y * stride..][..group_width]
-    for x in 0..group_width { row[x] = blend(row[x], color, weight) }
+    for i in 0..group_side { tint(edit row[i * lanes..][..lanes], color, weight) }
   }
 }
 
@@ -127,7 +126,7 @@ simd fn paint_group(
     color = outline.color_at(plans.stations[tile])
     for row in 0..tile_height {
       edit run = pixels[(tile_top(tile) + row) * stride + tile_left(tile)..][..lanes]
-      for k in 0..lanes { run[k] = blend(run[k], color, fill_weight) }
+      tint(edit run, color, fill_weight)
     }
   })
 
@@ -182,25 +181,30 @@ inline fn Brush.paint_tile(
   stride: Size,
   measure: fn(Run) -> Measures,
 ) {
+  // Each stage is done for all the rows before the next, so that their long waits overlap.
   runs = traced.runs_of(tile)
+  var found = [Measures.blank(); tile_height], weights = [[Weight(0); lanes]; tile_height]
+  for row in 0..tile_height { found[row] = measure(runs[row]) }
+  for row in 0..tile_height { weights[row] = @weigh(runs[row], found[row], half_line) }
   for row in 0..tile_height {
     at = (tile_top(tile) + row) * stride + tile_left(tile)
-    @paint_run(runs[row], measure(runs[row]), half_line, edit pixels[at..][..lanes])
+    blend(edit pixels[at..][..lanes], found[row].color, weights[row])
   }
 }
 
-inline fn Brush.paint_run(self, run: Run, found: Measures, half_line: F32, edit pixels: [u32]) {
-  require pixels.size == lanes
+// A point that's in no band is neither filled nor covered, so its weight comes to 0.
+inline fn Brush.weigh(self, run: Run, found: Measures, half_line: F32) -> [Weight; lanes] {
+  claim every k in 0..lanes { result[k] == 0 or run.is_ground(k) }
 
-  claim every k in 0..lanes { pixels[k] == (old pixels)[k] or run.is_ground(k) }
-
+  var weights = [Weight(0); lanes]
   for k in 0..lanes {
     coverage = @coverage(run.right[k], run.behind[k], found.line_distance[k], half_line)
     fill = @fill_opacity * found.filled[k]
     weight = to_weight(fill + (@line_opacity - fill) * coverage)
-    is_marked = run.is_ground(k) & (found.color[k] != no_band)
-    pixels[k] = if is_marked { blend(pixels[k], found.color[k], weight) } else { pixels[k] }
+    weights[k] = if run.is_ground(k) { weight } else { 0 }
   }
+
+  weights
 }
 
 // From 0 off a line to 1 on it. A line fades out over about a pixel just inside its edge, so that
@@ -211,13 +215,3 @@ inline fn Brush.coverage(self, right: F32, behind: F32, distance: F32, half_line
 }
 
 inline fn to_weight(opacity: F32) -> Weight { u32((opacity + 0.5).to_int_clamped(0, 256)) }
-
-// Mixes the three low bytes, each to the nearest value, and keeps the pixel's top byte. The first
-// and third are far enough apart to share a multiplication.
-inline fn blend(pixel: u32, color: u32, weight: Weight) -> u32 {
-  claim result >> 24 == pixel >> 24
-
-  outer = (pixel & 0xff_00ff) * (256 - weight) + (color & 0xff_00ff) * weight + 0x80_0080
-  middle = (pixel & 0xff00) * (256 - weight) + (color & 0xff00) * weight + 0x8000
-  (pixel & 0xff00_0000) | ((outer >> 8) & 0xff_00ff) | ((middle >> 8) & 0xff00)
-}

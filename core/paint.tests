@@ -3,22 +3,9 @@ import /tests/samples {
 }
 import ./car { Car }
 import ./lens { Lens }
+import ./outline { no_band }
 import ./path { Course }
 import ./tiles { make_strips }
-
-test "each of a pixel's colors is mixed by itself, to the nearest value" (
-  pixel: u32,
-  color: u32,
-  weight: Weight,
-) {
-  mixed = blend(pixel, color, weight).le_bytes()
-  for i in 0..3 {
-    (from, to) = (F64(pixel.le_bytes()[i]), F64(color.le_bytes()[i]))
-    expect F64(mixed[i]) == (from + (to - from) * F64(weight) / 256.0).round()
-  }
-
-  expect mixed[3] == pixel.le_bytes()[3]
-}
 
 // The same view with more pixels, so that a tile covers less ground.
 fn enlarged(camera: Camera, times: Int) -> Camera {
@@ -33,17 +20,36 @@ fn enlarged(camera: Camera, times: Int) -> Camera {
   Camera { ..camera, width: camera.width * times, height: camera.height * times, lens }
 }
 
+// The marking of one pixel, as it was first written.
+fn plain_mark(
+  brush: Brush,
+  half_line: F32,
+  run: Run,
+  found: Measures,
+  k: Lane16,
+  pixel: u32,
+) -> u32 {
+  if not run.is_ground(k) or found.color[k] == no_band { return pixel }
+
+  coverage = brush.coverage(run.right[k], run.behind[k], found.line_distance[k], half_line)
+  fill = brush.fill_opacity * found.filled[k]
+  weight = to_weight(fill + (brush.line_opacity - fill) * coverage)
+  color = found.color[k]
+  outer = (pixel & 0xff_00ff) * (256 - weight) + (color & 0xff_00ff) * weight + 0x80_0080
+  middle = (pixel & 0xff00) * (256 - weight) + (color & 0xff00) * weight + 0x8000
+  (pixel & 0xff00_0000) | ((outer >> 8) & 0xff_00ff) | ((middle >> 8) & 0xff00)
+}
+
 // Paints every run by `Outline.measure`, with no tiles.
 fn plain_paint(ground: Ground, outline: Outline, brush: Brush, edit pixels: [u32]) {
   var runs = List.filled(ground.height, Run.no_ground())
   for column in 0..ground.width.ceil_div(lanes) {
     ground.trace_runs(column * lanes, 0, edit runs)
     for y, run in runs {
-      edit part = pixels.chunk(y, ground.width).chunk_up_to(column, lanes)
-      var padded = [u32(0); lanes]
-      padded[..part.size].copy_from(part)
-      brush.paint_run(run, outline.measure(run), outline.half_line, edit padded)
-      part.copy_from(padded[..part.size])
+      found = outline.measure(run)
+      for k, edit pixel in pixels.chunk(y, ground.width).chunk_up_to(column, lanes) {
+        pixel = plain_mark(brush, outline.half_line, run, found, k, pixel)
+      }
     }
   }
 }
