@@ -1,7 +1,6 @@
 // Blends the bands into a picture.
 
 import masks { Lane16 }
-import parallel
 import ./blend { Weight, blend, tint }
 import ./camera { Camera }
 import ./ground { Ground, Run, lanes, meters_per_radian }
@@ -27,7 +26,8 @@ pub fn Brush.new(camera: Camera, style: Style) -> Brush {
 // Waking other cores takes longer than painting a picture with fewer groups of tiles than this.
 const min_groups_for_threads = 200
 
-// Each row of the picture starts `stride` pixels after the one above it.
+// Each row of the picture starts `stride` pixels after the one above it. The strips have to
+// follow one another.
 pub fn paint(
   ground: Ground,
   strips: [Strip],
@@ -50,11 +50,11 @@ pub fn paint(
     return
   }
 
-  last = strips[strips.size - 1]
-  var bounds = strips.map(strip => strip.top * stride)
-  bounds.push(min((last.top + strip_height) * stride, pixels.size))
-  parallel.parts(edit pixels, bounds, (i, edit part) => {
-    paint_strip(ground, strips[i], outline, brush, edit part, stride)
+  // Strips differ in their work, and chunks are balanced among the cores better than parts are.
+  strip_size = strip_height * stride
+  edit painted = pixels[strips[0].top * stride..].first_items(strips.size * strip_size)
+  painted.parallel_chunks(strip_size, (start, edit part) => {
+    paint_strip(ground, strips[start / strip_size], outline, brush, edit part, stride)
   })
 }
 

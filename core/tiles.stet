@@ -45,7 +45,7 @@ pub data Strip {
   boxes: List<Boxes>,  // Those of the groups, a vector at a time.
 }
 
-// Returns the strips from the top down, without the empty ones.
+// Returns the strips in order, from the highest that has a group to the lowest.
 pub fn make_strips(ground: Ground, car: Car, style: Style) -> List<Strip> {
   markable = markable_ground(car, style, ground.foot)
   var samples = List<Outline>()
@@ -59,7 +59,9 @@ pub fn make_strips(ground: Ground, car: Car, style: Style) -> List<Strip> {
     i => Strip.new(ground, markable, samples, i * strip_height),
   )
 
-  strips.retain(strip => not strip.groups.is_empty())
+  first = strips.find_where(strip => not strip.groups.is_empty()) else return []
+  while strips[strips.size - 1].groups.is_empty() { _ = strips.pop() }
+  strips.remove_range(0, first)
   strips
 }
 
