@@ -6,7 +6,7 @@
 
 part plans
 
-import masks { bitmask_x16 }
+import masks { Lane16, bitmask_x16 }
 import math { pi }
 import ./boxes { Boxes }
 import ./car { GroundPoint }

@@ -4,7 +4,7 @@ import masks { Lane16 }
 import ./blend { Weight, blend, tint }
 import ./camera { Camera }
 import ./ground { Ground, Run, lanes, meters_per_radian }
-import ./outline { Measures, Outline, Plans, greater, lesser }
+import ./outline { Measures, Outline, Plans, greater, has_bit, lesser }
 import ./style { Style }
 import ./tiles {
   Group, Strip, Traced, for_each_bit, group_side, group_width, strip_height, tile_height, tile_left,
@@ -73,16 +73,20 @@ simd fn paint_strip(
     for_each_bit(plans.touched(), lane => {
       group = strip.groups[i * lanes + lane]
       edit corner = pixels[group.left..]
-      width = min(group_width, ground.width - group.left)
-      if plans.fill >> lane & 1 == 1 and group.whole == 0xffff {
+      if has_bit(plans.fill, lane) and group.whole == 0xffff {
         fill_group(outline.color_at(plans.stations[lane]), brush, edit corner, stride)
-      } else if width == group_width and height == strip_height {
-        paint_group(ground, strip.top, group, outline, brush, edit corner, stride)
+        return
+      }
+
+      tiles = outline.refine(plans, lane, group.boxes)
+      width = min(group_width, ground.width - group.left)
+      if width == group_width and height == strip_height {
+        paint_group(ground, strip.top, group, tiles, outline, brush, edit corner, stride)
       } else {
         // A group that runs off the picture is painted in a copy.
         var padded = [u32(0); group_width * strip_height]
         copy_rows(corner, stride, edit padded, group_width, width, height)
-        paint_group(ground, strip.top, group, outline, brush, edit padded, group_width)
+        paint_group(ground, strip.top, group, tiles, outline, brush, edit padded, group_width)
         copy_rows(padded, group_width, edit corner, stride, width, height)
       }
     })
@@ -115,12 +119,18 @@ simd fn paint_group(
   ground: Ground,
   top: Size,
   group: Group,
+  plans: Plans,
   outline: Outline,
   brush: Brush,
   edit pixels: [u32],
   stride: Size,
 ) {
-  plans = outline.plan(group.boxes)
+  // The rest need their ground positions, which can load while the whole tiles are filled.
+  rest = plans.touched() & ~(plans.fill & group.whole)
+  for_each_bit(rest & group.kept.tiles, tile => {
+    for row in 0..tile_height { group.kept.runs_of(tile).prefetch(row) }
+  })
+
   fill_weight = to_weight(brush.fill_opacity)
   for_each_bit(plans.fill & group.whole, tile => {
     color = outline.color_at(plans.stations[tile])
@@ -130,7 +140,7 @@ simd fn paint_group(
     }
   })
 
-  rest = plans.touched() & ~(plans.fill & group.whole)
+  if rest == 0 { return }
   if rest & ~group.kept.tiles == 0 {
     measure_tiles(group.kept, plans, group.whole, outline, brush, edit pixels, stride)
   } else {
@@ -150,7 +160,7 @@ simd fn measure_tiles(
 ) {
   half_line = outline.half_line
   for_each_bit(plans.left_arc | plans.right_arc, tile => {
-    is_left = plans.left_arc >> tile & 1 == 1
+    is_left = has_bit(plans.left_arc, tile)
     color = outline.color_at(plans.stations[tile])
     brush.paint_tile(traced, tile, half_line, edit pixels, stride, run => {
       outline.measure_by_arc(run, is_left, color)

@@ -7,11 +7,11 @@ part of outline
 
 // Each mask has a bit for each box. A box that's in none of them is outside every band.
 pub data Plans {
-  fill: u16,      // It's in the stretch that ends at its station, and near no line.
-  left_arc: u16,  // It's level with that stretch, and near just this line.
-  right_arc: u16,
-  bar: u16,                // It's between the arcs, and near just its station's bar.
-  measure: u16,            // Any other, such as one where two lines meet.
+  fill: u16 = 0,      // It's in the stretch that ends at its station, and near no line.
+  left_arc: u16 = 0,  // It's level with that stretch, and near just this line.
+  right_arc: u16 = 0,
+  bar: u16 = 0,            // It's between the arcs, and near just its station's bar.
+  measure: u16 = 0,        // Any other, such as one where two lines meet.
   stations: [u32; lanes],  // For each box, the first station that some of it isn't past.
 }
 
@@ -60,6 +60,44 @@ pub inline fn Outline.plan(self, boxes: Boxes) -> Plans {
   Plans { fill, left_arc, right_arc, bar, measure, stations: progress.passed }
 }
 
+// Plans the parts of the box in one lane of `outer`. If that's near just one line, so are they.
+pub inline fn Outline.refine(self, outer: Plans, lane: Lane16, parts: Boxes) -> Plans {
+  station = outer.stations[lane]
+  if has_bit(outer.bar, lane) { return @plan_by_bar(station, parts) }
+  if not has_bit(outer.left_arc | outer.right_arc, lane) { return @plan(parts) }
+
+  sides = @sides(parts)
+  near_arc = mask_of(sides.is_near_left) | mask_of(sides.is_near_right)
+  is_left = has_bit(outer.left_arc, lane)
+  Plans {
+    fill: mask_of(sides.is_between) & ~near_arc,
+    left_arc: if is_left { near_arc } else { 0 },
+    right_arc: if is_left { 0 } else { near_arc },
+    stations: [station; lanes],
+  }
+}
+
+inline fn Outline.plan_by_bar(self, index: u32, boxes: Boxes) -> Plans {
+  station = @stations[index]
+  var along = [F32(0); lanes], near = [F32(0); lanes], stations = [u32(0); lanes]
+  for k in 0..lanes {
+    along[k] = station.locate(boxes.right[k], boxes.behind[k]).1
+    near[k] = station.play(boxes.half_width[k], boxes.half_depth[k]).1 + @half_line
+    stations[k] = if along[k] > near[k] { index + 1 } else { index }
+  }
+
+  short = if index == 0 { 0 } else { bitmask_x16(k => along[k] < -near[k]) }
+  past = if index == @stations.size - 1 { 0 } else { bitmask_x16(k => along[k] > near[k]) }
+  Plans { fill: short | past, bar: bitmask_x16(k => along[k].abs() <= near[k]), stations }
+}
+
+// Returns the play in each of `locate`'s answers, for a box with these half sizes.
+inline fn Station.play(self, width: F32, depth: F32) -> (F32, F32) {
+  (width * @cos.abs() + depth * @sin.abs(), width * @sin.abs() + depth * @cos.abs())
+}
+
+pub inline fn has_bit(mask: u16, lane: Lane16) -> Bool { mask >> lane & 1 == 1 }
+
 inline fn mask_of(flags: [u32; lanes]) -> u16 { bitmask_x16(k => flags[k] != 0) }
 
 // A box that's around nothing is near neither arc and not between them, as its center is NaN.
@@ -94,9 +132,7 @@ inline fn Outline.progress(self, boxes: Boxes, sides: Sides) -> Progress {
   for station in @stations {
     for k in 0..lanes {
       (across, along) = station.locate(boxes.right[k], boxes.behind[k])
-      (width, depth) = (boxes.half_width[k], boxes.half_depth[k])
-      across_play = width * station.cos.abs() + depth * station.sin.abs()
-      along_play = width * station.sin.abs() + depth * station.cos.abs()
+      (across_play, along_play) = station.play(boxes.half_width[k], boxes.half_depth[k])
       is_clear = along.abs() > along_play + @half_line
       is_beside_center = @curvature * across + @curvature.abs() * across_play < 1.0
 
