@@ -10,7 +10,7 @@ import masks { Lane16, bitmask_x16 }
 import math { pi }
 import ./boxes { Boxes }
 import ./car { GroundPoint }
-import ./ground { Run, lanes }
+import ./ground { Lanes, Run, lanes }
 import ./path { Course }
 import ./style { Band }
 

@@ -2,8 +2,9 @@
 
 import masks { Lane16 }
 import ./blend { Weight, blend, tint }
+import ./boxes { Boxes }
 import ./camera { Camera }
-import ./ground { Ground, Run, lanes, meters_per_radian }
+import ./ground { Ground, Lanes, Run, lanes, meters_per_radian }
 import ./outline { Measures, Outline, Plans, greater, has_bit, lesser }
 import ./style { Style }
 import ./tiles {
@@ -78,7 +79,7 @@ simd fn paint_strip(
         return
       }
 
-      tiles = outline.refine(plans, lane, group.boxes)
+      tiles = outline.refine(plans, lane, group.boxes, brush.soft_edges(group))
       width = min(group_width, ground.width - group.left)
       if width == group_width and height == strip_height {
         paint_group(ground, strip.top, group, tiles, outline, brush, edit corner, stride)
@@ -107,7 +108,7 @@ fn copy_rows(
 }
 
 inline fn fill_group(color: u32, brush: Brush, edit pixels: [u32], stride: Size) {
-  weight = to_weight(brush.fill_opacity)
+  weight = brush.weight(1.0, 0.0)
   for y in 0..strip_height {
     edit row = pixels[y * stride..][..group_width]
     for i in 0..group_side { tint(edit row[i * lanes..][..lanes], color, weight) }
@@ -125,18 +126,20 @@ simd fn paint_group(
   edit pixels: [u32],
   stride: Size,
 ) {
-  // The rest need their ground positions, which can load while the whole tiles are filled.
-  rest = plans.touched() & ~(plans.fill & group.whole)
+  // The rest need their ground positions, which can load while the even tiles are tinted.
+  even = plans.solid | (plans.fill & group.whole)
+  rest = plans.touched() & ~even
   for_each_bit(rest & group.kept.tiles, tile => {
     for row in 0..tile_height { group.kept.runs_of(tile).prefetch(row) }
   })
 
-  fill_weight = to_weight(brush.fill_opacity)
-  for_each_bit(plans.fill & group.whole, tile => {
+  (fill_weight, line_weight) = (brush.weight(1.0, 0.0), brush.weight(1.0, 1.0))
+  for_each_bit(even, tile => {
+    weight = if has_bit(plans.solid, tile) { line_weight } else { fill_weight }
     color = outline.color_at(plans.stations[tile])
     for row in 0..tile_height {
       edit run = pixels[(tile_top(tile) + row) * stride + tile_left(tile)..][..lanes]
-      tint(edit run, color, fill_weight)
+      tint(edit run, color, weight)
     }
   })
 
@@ -209,9 +212,7 @@ inline fn Brush.weigh(self, run: Run, found: Measures, half_line: F32) -> [Weigh
   var weights = [Weight(0); lanes]
   for k in 0..lanes {
     coverage = @coverage(run.right[k], run.behind[k], found.line_distance[k], half_line)
-    fill = @fill_opacity * found.filled[k]
-    weight = to_weight(fill + (@line_opacity - fill) * coverage)
-    weights[k] = if run.is_ground(k) { weight } else { 0 }
+    weights[k] = if run.is_ground(k) { @weight(found.filled[k], coverage) } else { 0 }
   }
 
   weights
@@ -220,8 +221,28 @@ inline fn Brush.weigh(self, run: Run, found: Measures, half_line: F32) -> [Weigh
 // From 0 off a line to 1 on it. A line fades out over about a pixel just inside its edge, so that
 // it doesn't look jagged.
 inline fn Brush.coverage(self, right: F32, behind: F32, distance: F32, half_line: F32) -> F32 {
-  pixel_size = @radians_per_pixel * meters_per_radian(right, behind, @camera_height)
-  lesser(greater((half_line - distance) / lesser(pixel_size, half_line), 0.0), 1.0)
+  lesser(greater((half_line - distance) / lesser(@pixel_size(right, behind), half_line), 0.0), 1.0)
 }
 
-inline fn to_weight(opacity: F32) -> Weight { u32((opacity + 0.5).to_int_clamped(0, 256)) }
+inline fn Brush.pixel_size(self, right: F32, behind: F32) -> F32 {
+  @radians_per_pixel * meters_per_radian(right, behind, @camera_height)
+}
+
+inline fn Brush.weight(self, filled: F32, coverage: F32) -> Weight {
+  fill = @fill_opacity * filled
+  u32((fill + (@line_opacity - fill) * coverage + 0.5).to_int_clamped(0, 256))
+}
+
+// The most that a line's edge fades over, in each tile. It's infinite if the tile can't have one
+// weight all over: if some of it isn't ground, or a line's weight rounds differently over the fill.
+inline fn Brush.soft_edges(self, group: Group) -> Lanes {
+  Boxes { right, behind, half_width, half_depth } = group.boxes
+  even = if @weight(0.0, 1.0) == @weight(1.0, 1.0) { u32(group.whole) } else { 0 }
+  var edges = [F32(0); lanes]
+  for k in 0..lanes {
+    size = @pixel_size(right[k].abs() + half_width[k], behind[k].abs() + half_depth[k])
+    edges[k] = if even & (u32(1) << k) != 0 { size } else { F32.infinity() }
+  }
+
+  edges
+}

@@ -33,7 +33,7 @@ fn plain_mark(
 
   coverage = brush.coverage(run.right[k], run.behind[k], found.line_distance[k], half_line)
   fill = brush.fill_opacity * found.filled[k]
-  weight = to_weight(fill + (brush.line_opacity - fill) * coverage)
+  weight = u32((fill + (brush.line_opacity - fill) * coverage + 0.5).to_int_clamped(0, 256))
   color = found.color[k]
   outer = (pixel & 0xff_00ff) * (256 - weight) + (color & 0xff_00ff) * weight + 0x80_0080
   middle = (pixel & 0xff00) * (256 - weight) + (color & 0xff00) * weight + 0x8000
@@ -106,6 +106,27 @@ test "positions are kept for the usual angles, and worked out again for a tighte
 test "a picture that's large enough to share among cores is painted the same" {
   camera = enlarged(tailgate_camera, 6)
   expect compare_with_no_tiles(hatchback, camera, Style {}, 10.0).size >= min_groups_for_threads
+}
+
+test "the middle of a wide line is painted without measuring, which changes no pixel" {
+  // With the second opacities, a line's weight rounds one way over the fill and another beside it.
+  (line_opacity, fill_opacity, is_even) = each((0.9, 0.2, true), (0.02148436, 0.99, false))
+  style = Style { line_width: 0.5, line_opacity, fill_opacity }
+  camera = enlarged(tailgate_camera, 4)
+  _ = compare_with_no_tiles(hatchback, camera, style, 15.0)
+
+  ground = Ground.new(hatchback, camera)
+  outline = Outline.new(Course.new(hatchback, 15.0), style.bands, style.line_width, ground.foot)
+  var solid = 0
+  for strip in make_strips(ground, hatchback, style) {
+    for i, group in strip.groups {
+      edges = Brush.new(camera, style).soft_edges(group)
+      tiles = outline.refine(outline.plan(strip.boxes[i / lanes]), i % lanes, group.boxes, edges)
+      solid += tiles.solid.count_ones()
+    }
+  }
+
+  expect (solid > 0) == is_even
 }
 
 test "tiles change no pixel of any picture" (_seed: u32) {

@@ -8,6 +8,7 @@ part of outline
 // Each mask has a bit for each box. A box that's in none of them is outside every band.
 pub data Plans {
   fill: u16 = 0,      // It's in the stretch that ends at its station, and near no line.
+  solid: u16 = 0,     // It's all on a line of that stretch, and clear of the line's soft edges.
   left_arc: u16 = 0,  // It's level with that stretch, and near just this line.
   right_arc: u16 = 0,
   bar: u16 = 0,            // It's between the arcs, and near just its station's bar.
@@ -15,13 +16,16 @@ pub data Plans {
   stations: [u32; lanes],  // For each box, the first station that some of it isn't past.
 }
 
-pub inline fn Plans.touched(self) -> u16 { @fill | @left_arc | @right_arc | @bar | @measure }
+pub inline fn Plans.touched(self) -> u16 {
+  @fill | @solid | @left_arc | @right_arc | @bar | @measure
+}
 
 // How each box lies against the corners' arcs. A flag is 1 or 0.
 type Sides {
   is_near_left: [u32; lanes],
   is_near_right: [u32; lanes],
   is_between: [u32; lanes],  // This is of its center.
+  farthest: Lanes,           // All of the box is within this distance of one of the arcs.
 }
 
 // How each box lies against the stations.
@@ -61,34 +65,46 @@ pub inline fn Outline.plan(self, boxes: Boxes) -> Plans {
 }
 
 // Plans the parts of the box in one lane of `outer`. If that's near just one line, so are they.
-pub inline fn Outline.refine(self, outer: Plans, lane: Lane16, parts: Boxes) -> Plans {
+// `edges` says how far in from a line's sides each part has to be, to count as solid.
+pub inline fn Outline.refine(
+  self,
+  outer: Plans,
+  lane: Lane16,
+  parts: Boxes,
+  edges: Lanes,
+) -> Plans {
   station = outer.stations[lane]
-  if has_bit(outer.bar, lane) { return @plan_by_bar(station, parts) }
+  if has_bit(outer.bar, lane) { return @plan_by_bar(station, parts, edges) }
   if not has_bit(outer.left_arc | outer.right_arc, lane) { return @plan(parts) }
 
   sides = @sides(parts)
   near_arc = mask_of(sides.is_near_left) | mask_of(sides.is_near_right)
+  solid = bitmask_x16(k => sides.farthest[k] + edges[k] < @half_line)
   is_left = has_bit(outer.left_arc, lane)
   Plans {
     fill: mask_of(sides.is_between) & ~near_arc,
-    left_arc: if is_left { near_arc } else { 0 },
-    right_arc: if is_left { 0 } else { near_arc },
+    solid,
+    left_arc: if is_left { near_arc & ~solid } else { 0 },
+    right_arc: if is_left { 0 } else { near_arc & ~solid },
     stations: [station; lanes],
   }
 }
 
-inline fn Outline.plan_by_bar(self, index: u32, boxes: Boxes) -> Plans {
+inline fn Outline.plan_by_bar(self, index: u32, boxes: Boxes, edges: Lanes) -> Plans {
   station = @stations[index]
-  var along = [F32(0); lanes], near = [F32(0); lanes], stations = [u32(0); lanes]
+  var least = [F32(0); lanes], most = [F32(0); lanes], stations = [u32(0); lanes]
   for k in 0..lanes {
-    along[k] = station.locate(boxes.right[k], boxes.behind[k]).1
-    near[k] = station.play(boxes.half_width[k], boxes.half_depth[k]).1 + @half_line
-    stations[k] = if along[k] > near[k] { index + 1 } else { index }
+    (_, along) = station.locate(boxes.right[k], boxes.behind[k])
+    (_, play) = station.play(boxes.half_width[k], boxes.half_depth[k])
+    (least[k], most[k]) = (along - play, along + play)
+    stations[k] = if least[k] > @half_line { index + 1 } else { index }
   }
 
-  short = if index == 0 { 0 } else { bitmask_x16(k => along[k] < -near[k]) }
-  past = if index == @stations.size - 1 { 0 } else { bitmask_x16(k => along[k] > near[k]) }
-  Plans { fill: short | past, bar: bitmask_x16(k => along[k].abs() <= near[k]), stations }
+  short = if index == 0 { 0 } else { bitmask_x16(k => most[k] < -@half_line) }
+  past = if index == @stations.size - 1 { 0 } else { bitmask_x16(k => least[k] > @half_line) }
+  near = bitmask_x16(k => (most[k] >= -@half_line) & (least[k] <= @half_line))
+  solid = bitmask_x16(k => greater(-least[k], most[k]) + edges[k] < @half_line)
+  Plans { fill: short | past, solid, bar: near & ~solid, stations }
 }
 
 // Returns the play in each of `locate`'s answers, for a box with these half sizes.
@@ -102,7 +118,13 @@ inline fn mask_of(flags: [u32; lanes]) -> u16 { bitmask_x16(k => flags[k] != 0) 
 
 // A box that's around nothing is near neither arc and not between them, as its center is NaN.
 inline fn Outline.sides(self, boxes: Boxes) -> Sides {
-  var sides = Sides { is_near_left: [0; lanes], is_near_right: [0; lanes], is_between: [0; lanes] }
+  var sides = Sides {
+    is_near_left: [0; lanes],
+    is_near_right: [0; lanes],
+    is_between: [0; lanes],
+    farthest: [0.0; lanes],
+  }
+
   for k in 0..lanes {
     right = boxes.right[k] - @axle_right
     behind = boxes.behind[k] - @axle_behind
@@ -116,8 +138,10 @@ inline fn Outline.sides(self, boxes: Boxes) -> Sides {
     bend = @curvature.abs() * (square(width) + square(depth)) * 0.5
     play =
       lesser((x.abs() * width + y.abs() * depth + bend) / (x * x + y * y).sqrt(), width + depth)
-    sides.is_near_left[k] = u32((arc - @left.arc).abs() <= play + @half_line)
-    sides.is_near_right[k] = u32((arc - @right.arc).abs() <= play + @half_line)
+    (to_left, to_right) = ((arc - @left.arc).abs(), (arc - @right.arc).abs())
+    sides.is_near_left[k] = u32(to_left <= play + @half_line)
+    sides.is_near_right[k] = u32(to_right <= play + @half_line)
+    sides.farthest[k] = lesser(to_left, to_right) + play
     sides.is_between[k] = u32((@left.arc < arc) & (arc < @right.arc))
   }
 
