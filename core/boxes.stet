@@ -1,5 +1,6 @@
 // Boxes on the ground, each around all that some part of the picture sees.
 
+import masks { bitmask_x16 }
 import ./car { Car, GroundPoint }
 import ./ground { Lanes, Run, lanes }
 import ./outline { greater, lesser }
@@ -42,6 +43,8 @@ pub inline fn Bounds.around(runs: [Run]) -> Bounds {
   bounds
 }
 
+pub fn Bounds.is_empty(self) -> Bool { @left > @right }
+
 pub inline fn Bounds.union(self, other: Bounds) -> Bounds {
   Bounds {
     left: lesser(@left, other.left),
@@ -64,12 +67,20 @@ pub fn markable_ground(car: Car, style: Style, foot: GroundPoint) -> Disk {
   }
 }
 
-pub inline fn Bounds.touches(self, disk: Disk) -> Bool {
-  Disk { right, behind, radius } = disk
-  aside = greater(greater(@left - right, right - @right), 0.0)
-  along = greater(greater(@near - behind, behind - @far), 0.0)
-  aside * aside + along * along <= radius * radius
+pub inline fn Disk.has_any(self, runs: [Run]) -> Bool {
+  var inside: u16 = 0
+  for run in runs {
+    inside |= bitmask_x16(k => {
+      (x, y) = (run.right[k] - @right, run.behind[k] - @behind)
+      x * x + y * y <= @radius * @radius
+    })
+  }
+
+  inside != 0
 }
+
+// None of it is farther than this from the point below the camera.
+pub fn Disk.range(self) -> F32 { @right.hypot(@behind) + @radius }
 
 // A vector of boxes. One that's around nothing has a NaN for its center.
 pub data Boxes {

@@ -81,10 +81,30 @@ pub fn Ground.new(car: Car, camera: Camera) -> Ground {
 pub fn Ground.at(self, x: Int, y: Int) -> GroundPoint? {
   if not (0 <= x < @width and 0 <= y < @height) { return none }
 
-  (right, behind) = @trace(@columns[x / lanes][x % lanes], @rows[y])
+  (right, behind) = @trace(@column(x), @rows[y])
   if right.is_nan() { return none }
   GroundPoint { right: @foot.right + F64(right), behind: @foot.behind + F64(behind) }
 }
+
+// Returns false only if no pixel of a rectangle sees ground within `range` meters of the camera's
+// foot. It goes by the middle's ray, and how far the others can be from it.
+pub fn Ground.may_see(self, left: Size, top: Size, width: Size, height: Size, range: F32) -> Bool {
+  require left < @width, top < @height, width > 0, height > 0
+
+  (u1, u2) = (@column(left), @column(min(left + width, @width) - 1))
+  (v1, v2) = (@rows[top], @rows[min(top + height, @height) - 1])
+  (u, v) = ((u1 + u2) / 2.0, (v1 + v2) / 2.0)
+  radius = u.hypot(v)
+
+  // A pixel outside the lens's circle is moved to its rim, which takes it no farther from the rest.
+  inward = min(@rays.max_radius / radius, 1.0)
+  ray = @ray(u * inward, v * inward, radius * inward)
+  play = @rays.max_turn * (u2 - u1).hypot(v2 - v1) / 2.0 + 100.0 * ray_tolerance
+  least_dip = @optics.height / range.hypot(@optics.height)
+  not (-ray.z + play < least_dip)
+}
+
+fn Ground.column(self, x: Size) -> F32 { @columns[x / lanes][x % lanes] }
 
 // Fills `runs` with what's seen from the run that starts at (left, top), and those below it.
 pub simd fn Ground.trace_runs(self, left: Size, top: Size, edit runs: [Run]) {
@@ -118,22 +138,26 @@ pub inline fn tolerance(right: F32, behind: F32, height: F32) -> F32 {
 // Returns one lane of a `Run`, for the pixel that's (u, v) focal lengths from the lens's center.
 inline fn Ground.trace(self, u: F32, v: F32) -> (F32, F32) {
   radius = (u * u + v * v).sqrt()
-  position = radius * @rays.steps_per_radius
-
-  // A pixel outside the lens's circle reads the table's end, and is thrown away below.
-  step = min(i32(position.to_int_clamped(0, max_steps)), i32(@rays.spreads.size - 2))
-  share = position - F32(step)
-  spread = interpolate(@rays.spreads, step, share)
-  depth = interpolate(@rays.depths, step, share)
-
-  Optics { across, down, ahead, height, bumper } = @optics
-  ray = across.scale(u * spread) + down.scale(v * spread) + ahead.scale(depth)
+  ray = @ray(u, v, radius)
+  Optics { height, bumper, .. } = @optics
   length = height / -ray.z
   right = ray.x * length
   behind = ray.y * length
   is_hidden = bumper.hides(right, behind, tolerance(right, behind, height))
   is_ground = (radius <= @rays.max_radius) & (ray.z < -horizon_margin) & (not is_hidden)
   (if is_ground { right } else { F32.nan() }, if is_ground { behind } else { F32.nan() })
+}
+
+inline fn Ground.ray(self, u: F32, v: F32, radius: F32) -> Vec3<F32> {
+  position = radius * @rays.steps_per_radius
+
+  // A pixel outside the lens's circle reads the table's end, and has no use for its ray.
+  step = min(i32(position.to_int_clamped(0, max_steps)), i32(@rays.spreads.size - 2))
+  share = position - F32(step)
+  spread = interpolate(@rays.spreads, step, share)
+  depth = interpolate(@rays.depths, step, share)
+
+  @optics.across.scale(u * spread) + @optics.down.scale(v * spread) + @optics.ahead.scale(depth)
 }
 
 inline fn interpolate(values: [F32], step: Int, share: F32) -> F32 {

@@ -1,3 +1,4 @@
+import sim
 import /tests/plain
 import /tests/samples { any_camera, any_car, hatchback, tailgate_camera }
 import ./camera { Mount, check_camera }
@@ -133,6 +134,30 @@ test "the vector code finds exactly the points that `at` does" (_seed: u32) {
       }
     }
   }
+}
+
+test "a rectangle is only ruled out if none of it sees ground in range" (_seed: u32) {
+  car = any_car()
+  camera = any_camera(car)
+  ground = Ground.new(car, camera)
+  for _ in 0..40 {
+    (left, top) = (Sim.below(camera.width), Sim.below(camera.height))
+    (width, height) = (1 + Sim.below(8), 1 + Sim.below(8))
+    var nearest = F64.infinity()
+    for y in top..top + height {
+      for x in left..left + width {
+        if ground.at(x, y) is some(point) {
+          nearest = min(nearest, plain.distance(point, ground.foot))
+        }
+      }
+    }
+
+    expect nearest == F64.infinity() or ground.may_see(left, top, width, height, F32(nearest))
+  }
+}
+
+test "a patch of sky is ruled out" {
+  expect not Ground.new(hatchback, tailgate_camera).may_see(72, 0, 16, 8, 100.0)
 }
 
 test "a pixel outside the picture sees no ground" {

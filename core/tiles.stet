@@ -68,19 +68,22 @@ pub fn make_strips(ground: Ground, car: Car, style: Style) -> List<Strip> {
 simd fn Strip.new(ground: Ground, markable: Disk, samples: [Outline], top: Size) -> Strip {
   var strip = Strip { top, groups: [], boxes: [] }
   var runs = [[Run.no_ground(); tile_height]; lanes]
+  range = markable.range()
   for left in 0..ground.width by group_width {
+    if not ground.may_see(left, top, group_width, strip_height, range) { continue }
+
     var boxes = Boxes {}, whole: u16 = 0, group_bounds = Bounds {}
     for tile in 0..lanes {
       ground.trace_runs(left + tile_left(tile), top + tile_top(tile), edit runs[tile])
-      bounds = Bounds.around(runs[tile])
-      if not bounds.touches(markable) { continue }
+      if not markable.has_any(runs[tile]) { continue }
 
+      bounds = Bounds.around(runs[tile])
       boxes.set(tile, bounds)
       if is_whole(runs[tile]) { whole |= u16(1) << tile }
       group_bounds = group_bounds.union(bounds)
     }
 
-    if not group_bounds.touches(markable) { continue }
+    if group_bounds.is_empty() { continue }
 
     var kept = Traced.with_room(tiles_to_keep(boxes, whole, samples))
     for_each_bit(kept.tiles, tile => kept.runs.push(runs[tile]))
