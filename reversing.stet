@@ -4,13 +4,14 @@
 
 pub module
 
+import ./core/brush { Brush }
 import ./core/camera as cameras { check_camera }
 import ./core/car as cars { check_car }
 import ./core/ground as grounds { Ground }
 import ./core/hidden { View }
 import ./core/lens
 import ./core/outline { Outline }
-import ./core/paint { Brush, paint }
+import ./core/paint { paint }
 import ./core/path { Course }
 import ./core/settings
 import ./core/style as styles { check_style }

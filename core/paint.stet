@@ -2,26 +2,12 @@
 
 import masks { Lane16 }
 import ./blend { Weight, blend, tint }
-import ./boxes { Boxes }
-import ./camera { Camera }
-import ./ground { Ground, Lanes, Run, lanes, meters_per_radian }
-import ./outline { Measures, Outline, Plans, greater, has_bit, lesser }
-import ./style { Style }
+import ./brush { Brush }
+import ./ground { Ground, Run, lanes }
+import ./outline { Measures, Outline, Plans, has_bit }
 import ./tiles {
   Group, Strip, Traced, for_each_bit, group_side, group_width, strip_height, tile_height, tile_left,
   tile_top,
-}
-
-// The opacities are in 256ths, as a `Weight` is.
-pub type Brush { line_opacity: F32, fill_opacity: F32, camera_height: F32, radians_per_pixel: F32 }
-
-pub fn Brush.new(camera: Camera, style: Style) -> Brush {
-  Brush {
-    line_opacity: F32(style.line_opacity * 256.0),
-    fill_opacity: F32(style.fill_opacity * 256.0),
-    camera_height: F32(camera.mount.height),
-    radians_per_pixel: F32(1.0 / max(camera.lens.focal_x, camera.lens.focal_y)),
-  }
 }
 
 // Waking other cores takes longer than painting a picture with fewer groups of tiles than this.
@@ -165,28 +151,28 @@ simd fn measure_tiles(
   for_each_bit(plans.left_arc | plans.right_arc, tile => {
     is_left = has_bit(plans.left_arc, tile)
     color = outline.color_at(plans.stations[tile])
-    brush.paint_tile(traced, tile, half_line, edit pixels, stride, run => {
+    paint_tile(brush, traced, tile, half_line, edit pixels, stride, run => {
       outline.measure_by_arc(run, is_left, color)
     })
   })
 
   for_each_bit(plans.bar, tile => {
     bar = outline.bar_at(plans.stations[tile])
-    brush.paint_tile(traced, tile, half_line, edit pixels, stride, run => bar.measure(run))
+    paint_tile(brush, traced, tile, half_line, edit pixels, stride, run => bar.measure(run))
   })
 
   for_each_bit(plans.fill & ~whole, tile => {
     inside = Measures.inside(outline.color_at(plans.stations[tile]))
-    brush.paint_tile(traced, tile, half_line, edit pixels, stride, _ => inside)
+    paint_tile(brush, traced, tile, half_line, edit pixels, stride, _ => inside)
   })
 
   for_each_bit(plans.measure, tile => {
-    brush.paint_tile(traced, tile, half_line, edit pixels, stride, run => outline.measure(run))
+    paint_tile(brush, traced, tile, half_line, edit pixels, stride, run => outline.measure(run))
   })
 }
 
-inline fn Brush.paint_tile(
-  self,
+inline fn paint_tile(
+  brush: Brush,
   traced: Traced,
   tile: Lane16,
   half_line: F32,
@@ -198,51 +184,9 @@ inline fn Brush.paint_tile(
   runs = traced.runs_of(tile)
   var found = [Measures.blank(); tile_height], weights = [[Weight(0); lanes]; tile_height]
   for row in 0..tile_height { found[row] = measure(runs[row]) }
-  for row in 0..tile_height { weights[row] = @weigh(runs[row], found[row], half_line) }
+  for row in 0..tile_height { weights[row] = brush.weigh(runs[row], found[row], half_line) }
   for row in 0..tile_height {
     at = (tile_top(tile) + row) * stride + tile_left(tile)
     blend(edit pixels[at..][..lanes], found[row].color, weights[row])
   }
-}
-
-// A point that's in no band is neither filled nor covered, so its weight comes to 0.
-inline fn Brush.weigh(self, run: Run, found: Measures, half_line: F32) -> [Weight; lanes] {
-  claim every k in 0..lanes { result[k] == 0 or run.is_ground(k) }
-
-  var weights = [Weight(0); lanes]
-  for k in 0..lanes {
-    coverage = @coverage(run.right[k], run.behind[k], found.line_distance[k], half_line)
-    weights[k] = if run.is_ground(k) { @weight(found.filled[k], coverage) } else { 0 }
-  }
-
-  weights
-}
-
-// From 0 off a line to 1 on it. A line fades out over about a pixel just inside its edge, so that
-// it doesn't look jagged.
-inline fn Brush.coverage(self, right: F32, behind: F32, distance: F32, half_line: F32) -> F32 {
-  lesser(greater((half_line - distance) / lesser(@pixel_size(right, behind), half_line), 0.0), 1.0)
-}
-
-inline fn Brush.pixel_size(self, right: F32, behind: F32) -> F32 {
-  @radians_per_pixel * meters_per_radian(right, behind, @camera_height)
-}
-
-inline fn Brush.weight(self, filled: F32, coverage: F32) -> Weight {
-  fill = @fill_opacity * filled
-  u32((fill + (@line_opacity - fill) * coverage + 0.5).to_int_clamped(0, 256))
-}
-
-// The most that a line's edge fades over, in each tile. It's infinite if the tile can't have one
-// weight all over: if some of it isn't ground, or a line's weight rounds differently over the fill.
-inline fn Brush.soft_edges(self, group: Group) -> Lanes {
-  Boxes { right, behind, half_width, half_depth } = group.boxes
-  even = if @weight(0.0, 1.0) == @weight(1.0, 1.0) { u32(group.whole) } else { 0 }
-  var edges = [F32(0); lanes]
-  for k in 0..lanes {
-    size = @pixel_size(right[k].abs() + half_width[k], behind[k].abs() + half_depth[k])
-    edges[k] = if even & (u32(1) << k) != 0 { size } else { F32.infinity() }
-  }
-
-  edges
 }

@@ -1,10 +1,12 @@
 import /tests/samples {
   any_bands, any_camera, any_car, any_steering, between, hatchback, tailgate_camera,
 }
+import ./camera { Camera }
 import ./car { Car }
 import ./lens { Lens }
 import ./outline { no_band }
 import ./path { Course }
+import ./style { Style }
 import ./tiles { make_strips }
 
 // The same view with more pixels, so that a tile covers less ground.

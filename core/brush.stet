@@ -1,0 +1,68 @@
+// How strongly a band's color is mixed into each pixel.
+
+import ./blend { Weight }
+import ./boxes { Boxes }
+import ./camera { Camera }
+import ./ground { Lanes, Run, lanes, meters_per_radian }
+import ./outline { Measures, greater, lesser }
+import ./style { Style }
+import ./tiles { Group }
+
+// The opacities are in 256ths, as a `Weight` is.
+pub type Brush {
+  pub readonly line_opacity: F32,
+  pub readonly fill_opacity: F32,
+  camera_height: F32,
+  radians_per_pixel: F32,
+}
+
+pub fn Brush.new(camera: Camera, style: Style) -> Brush {
+  Brush {
+    line_opacity: F32(style.line_opacity * 256.0),
+    fill_opacity: F32(style.fill_opacity * 256.0),
+    camera_height: F32(camera.mount.height),
+    radians_per_pixel: F32(1.0 / max(camera.lens.focal_x, camera.lens.focal_y)),
+  }
+}
+
+// A point that's in no band is neither filled nor covered, so its weight comes to 0.
+pub inline fn Brush.weigh(self, run: Run, found: Measures, half_line: F32) -> [Weight; lanes] {
+  claim every k in 0..lanes { result[k] == 0 or run.is_ground(k) }
+
+  var weights = [Weight(0); lanes]
+  for k in 0..lanes {
+    coverage = @coverage(run.right[k], run.behind[k], found.line_distance[k], half_line)
+    weights[k] = if run.is_ground(k) { @weight(found.filled[k], coverage) } else { 0 }
+  }
+
+  weights
+}
+
+// From 0 off a line to 1 on it. A line fades out over about a pixel just inside its edge, so that
+// it doesn't look jagged.
+pub inline fn Brush.coverage(self, right: F32, behind: F32, distance: F32, half_line: F32) -> F32 {
+  lesser(greater((half_line - distance) / lesser(@pixel_size(right, behind), half_line), 0.0), 1.0)
+}
+
+inline fn Brush.pixel_size(self, right: F32, behind: F32) -> F32 {
+  @radians_per_pixel * meters_per_radian(right, behind, @camera_height)
+}
+
+pub inline fn Brush.weight(self, filled: F32, coverage: F32) -> Weight {
+  fill = @fill_opacity * filled
+  u32((fill + (@line_opacity - fill) * coverage + 0.5).to_int_clamped(0, 256))
+}
+
+// The most that a line's edge fades over, in each tile. It's infinite if the tile can't have one
+// weight all over: if some of it isn't ground, or a line's weight rounds differently over the fill.
+pub inline fn Brush.soft_edges(self, group: Group) -> Lanes {
+  Boxes { right, behind, half_width, half_depth } = group.boxes
+  even = if @weight(0.0, 1.0) == @weight(1.0, 1.0) { u32(group.whole) } else { 0 }
+  var edges = [F32(0); lanes]
+  for k in 0..lanes {
+    size = @pixel_size(right[k].abs() + half_width[k], behind[k].abs() + half_depth[k])
+    edges[k] = if even & (u32(1) << k) != 0 { size } else { F32.infinity() }
+  }
+
+  edges
+}
