@@ -104,7 +104,10 @@ pub fn Overlay.draw(self, edit pixels: [u32], stride: Int, steering_degrees: F64
 
   course = Course.new(@car, steering_degrees)
   outline = Outline.new(course, @style.bands, @style.line_width, @ground.foot)
-  paint(@ground, @strips, outline, Brush.new(@camera, @style), edit pixels, stride)
+
+  // Only a picture of one row can have a stride that's longer than its buffer, and it isn't used.
+  row_step = min(stride, pixels.size)
+  paint(@ground, @strips, outline, Brush.new(@camera, @style), edit pixels, row_step)
   @view.find_hidden(course)
 }
 

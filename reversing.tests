@@ -125,6 +125,16 @@ test "padding between rows is left alone, and the last row needs none" {
   expect buffer == expected
 }
 
+test "a picture of one row can have any stride" {
+  var camera = Camera { ..tailgate_camera, height: 1 }
+  camera.lens.center_y = 0.0
+  overlay = Overlay.new(hatchback, camera)
+  var pixels = noise(camera).pixels
+  _ = overlay.draw(edit pixels, each(161, 1 << 56, Int.max_value()), 10.0)
+  expect pixels == overlay.mark(noise(camera), 10.0).picture.pixels
+  expect pixels != noise(camera).pixels
+}
+
 test "a picture of another size is refused" {
   overlay = Overlay.new(hatchback, tailgate_camera)
   pixels = noise(tailgate_camera).pixels
