@@ -71,13 +71,14 @@ pub fn Overlay.new(car: Car, camera: Camera, take style: Style = Style {}) -> Ov
 // The steering angle is the front wheels', and is positive to the driver's right.
 pub fn Overlay.mark(self, take picture: Picture, steering_degrees: F64) -> Marked
     fails WrongSize | BadSteering {
+  claim if succeeds { result.picture.pixels.size == (old picture).pixels.size }
+
   // Only pixels that see the ground are ever changed.
   tested claim if succeeds {
-    result.picture.pixels.size == (old picture).pixels.size
-      and every at, pixel in (old picture).pixels {
-        result.picture.pixels[at] == pixel
-          or @ground_at(at % @camera.width, at / @camera.width) is not none
-      }
+    every at, pixel in (old picture).pixels {
+      result.picture.pixels[at] == pixel
+        or @ground_at(at % @camera.width, at / @camera.width) is not none
+    }
   }
 
   if picture.width != @camera.width or picture.height != @camera.height { fail @wrong_size() }
@@ -96,7 +97,7 @@ pub fn Overlay.draw(self, edit pixels: [u32], stride: Int, steering_degrees: F64
       or (stride > 0 and @ground_at(at % stride, at / stride) is not none)
   }
 
-  tested claim if fails { pixels == old pixels }
+  claim if fails { pixels == old pixels }
 
   // The last row needn't be padded.
   last_row = i128(pixels.size) - i128(@ground.height - 1) * i128(stride)

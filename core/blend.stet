@@ -16,8 +16,8 @@ type HalfWeights = [ShortWeight; 2 * lanes]
 pub inline fn blend(edit pixels: [u32], colors: [u32; lanes], weights: [Weight; lanes]) {
   require pixels.size == lanes
 
-  tested claim every k in 0..lanes { pixels[k] >> 24 == (old pixels)[k] >> 24 }
-  tested claim every k in 0..lanes { weights[k] > 0 or pixels[k] == (old pixels)[k] }
+  claim every k in 0..lanes { pixels[k] >> 24 == (old pixels)[k] >> 24 }
+  claim every k in 0..lanes { weights[k] > 0 or pixels[k] == (old pixels)[k] }
 
   mix_halves(edit pixels, colors, for_halves(weights, 1), for_halves(weights, 0))
 }
@@ -26,7 +26,7 @@ pub inline fn blend(edit pixels: [u32], colors: [u32; lanes], weights: [Weight; 
 pub inline fn tint(edit pixels: [u32], color: u32, weight: Weight) {
   require pixels.size == lanes
 
-  tested claim every k in 0..lanes { pixels[k] >> 24 == (old pixels)[k] >> 24 }
+  claim every k in 0..lanes { pixels[k] >> 24 == (old pixels)[k] >> 24 }
 
   mix_halves(edit pixels, [color; lanes], [u16(weight); 2 * lanes], for_halves([weight; lanes], 0))
 }
