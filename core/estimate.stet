@@ -3,7 +3,6 @@
 // It works in F32, with a bound on each error. A verdict is either the one that the exact check
 // would give, or is marked as in doubt. A NaN or an overflow leaves it in doubt.
 
-import arrays
 import masks { bitmask_x16 }
 import math { pi }
 import vectors { Vec3, vec3 }
@@ -89,7 +88,7 @@ pub fn Estimator.new(car: Car, camera: Camera, reach: F64) -> Estimator {
     down: axes.down.to_f32(),
     ahead: axes.ahead.to_f32(),
     height: F32(mount.height),
-    curve: arrays.map(lens.curve, k => F32(k)),
+    curve: [F32(lens.curve[0]), F32(lens.curve[1]), F32(lens.curve[2]), F32(lens.curve[3])],
     widest_angle: F32(lens.widest_angle()),
     slope_limit: F32(lens.slope_limit()),
     columns,

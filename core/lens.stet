@@ -2,7 +2,6 @@
 //
 // Here an angle is in radians from the lens's axis, and a radius is in focal lengths.
 
-import arrays
 import ./settings { BadSetting, check_finite, check_positive, check_range }
 
 // The Kannala-Brandt model, whose numbers OpenCV's fisheye calibration gives. A ray at the angle a
@@ -54,7 +53,9 @@ fn Lens.slope_at(self, angle: F64) -> F64 {
 
 // The curve is no steeper than this anywhere in the field of view.
 internal fn Lens.slope_limit(self) -> F64 {
-  Lens { ..self, curve: arrays.map(@curve, k => k.abs()) }.slope_at(@widest_angle())
+  var steepest = self
+  for edit k in steepest.curve { k = k.abs() }
+  steepest.slope_at(@widest_angle())
 }
 
 // Undoes `radius_at`, for a radius inside the lens's circle. Bisection works on any rising curve.
