@@ -44,7 +44,7 @@ the right corner's path is behind the bumper from 0.00 m to 0.16 m
 
 | Call | What it does |
 |-|-|
-| `Overlay.new(car, camera, style)` | Checks the settings, and finds the ground point that each pixel sees. It fails with `BadSetting`, which names the field. |
+| `Overlay.new(car, camera, style)` | Checks the settings, and finds the ground that the pixels see. It fails with `BadSetting`, which names the field. |
 | `mark(picture, steering_degrees)` | Returns the marked picture, and the parts of the path that are out of view. It fails with `WrongSize` or `BadSteering`. |
 | `draw(edit pixels, stride, steering_degrees)` | Does the same in your own buffer, whose rows may be padded. |
 | `ground_at(x, y)` | Returns the ground point that a pixel sees, or none for the sky or the bumper. |
@@ -58,27 +58,35 @@ the right corner's path is behind the bumper from 0.00 m to 0.16 m
 ## The tolerance
 The SIMD code works in F32. For a camera h meters up, a ground point that's d meters from it is within **d² / h / 100,000 meters** of the plain F64 calculation. With the camera 1 m up, that's 0.1 mm at 3 m, and 1 mm at 10 m.
 
-## The demo and the benchmark
+## The demo and the benchmarks
     stet build demo/main.stet -o tmp/demo && tmp/demo 25 tmp/parking.bmp
+    stet build bench/sessions.stet -o tmp/sessions && tmp/sessions
     stet build bench/main.stet -o tmp/bench && tmp/bench
 
-The demo marks a made-up parking lot for the steering angle that you give it. These are the benchmark's times on one core of a Xeon. An overlay keeps about 8 bytes for each pixel.
+The demo marks a made-up parking lot for the steering angle that you give it. bench/main.stet times one size of picture after another. bench/sessions.stet times reversing sessions of 600 frames for three cars, and these are its hatchback's times on a Xeon. A frame includes its report.
 
-| Picture | `Overlay.new` | A frame, with AVX-512 | With AVX2 |
-|-|-:|-:|-:|
-| 1280 x 800 | 7 ms | 0.6 ms | 0.8 ms |
-| 1920 x 1080 | 12 ms | 1.1 ms | 1.3 ms |
-| 3840 x 2160 | 50 ms | 3.1 ms | 4.6 ms |
+| Picture | Cores | `Overlay.new` | A frame, with AVX-512 | With AVX2 | An overlay's memory |
+|-|-:|-:|-:|-:|-:|
+| 1280 x 800 | 4 | 2 ms | 0.09 ms | 0.12 ms | 1.8 MB |
+| | 1 | 5 ms | 0.16 ms | 0.23 ms | |
+| 1920 x 1080 | 4 | 3 ms | 0.15 ms | 0.17 ms | 3.8 MB |
+| | 1 | 9 ms | 0.32 ms | 0.40 ms | |
+
+- **Cores.** Setup and the frames of a large picture use every core, and give the same answers on any number. Four cores take half the time of one, but nearly twice the CPU. Set `STET_CORES=1` to keep a program on one.
+- **Real video** leaves the cores and their caches idle between frames. At 30 frames a second, a 1080p frame took 0.35 ms on four cores and 0.47 ms on one.
+- **Ground points** are only kept where a line can pass with the wheels turned up to 40 degrees. A tighter turn works out the others in each frame, which about doubles its time. `ground_at` always works its point out, in about 12 ns.
 
 ## What's proved, and what's tested
 Proved, for calls that return:
-- `mark` and `draw` never change a pixel for which `ground_at` has no point, nor the padding between rows. That `ground_at` has none for the sky and the bumper is only tested.
 - If `draw` fails, it has drawn nothing.
+- `mark` returns as many pixels as it was given.
+- In the steps that paint 16 pixels: a measured pixel with no ground point gets a weight of 0, a weight of 0 changes nothing, and blending keeps a pixel's top byte. That those steps are given the right pixels and ground points is only tested.
 
 Only tested, mostly against the plain calculations in tests/plain.tests, for generated cars, cameras, bands and steering:
-- Ground points are within the tolerance.
+- `mark` and `draw` never change a pixel for which `ground_at` has no point, nor the padding between rows. `ground_at` has none for the sky and the bumper.
+- Ground points are within the tolerance, and the SIMD code finds exactly those that `ground_at` returns.
 - Distances from the arcs are right to 0.1 mm, and each marked pixel has the right color, with its top byte kept.
 - The nearer band wins where two meet or overlap.
 - What's out of view is reported, and a corner that's in view isn't.
-- Skipping the tiles that are far from any line changes no pixel.
-- Bad settings, angles and sizes are refused, with no panic. A few indexes inside the package are still checked at run time.
+- The shortcuts change no answer. A picture is exactly what measuring every pixel against every line gives, and a report is exactly what checking every point in F64 gives.
+- Bad settings, angles and sizes are refused, with no panic. Some fifty indexes and sums inside the package are still checked at run time.

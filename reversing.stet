@@ -55,7 +55,7 @@ pub type Overlay {
   view: View,
 }
 
-// Works out the ground that each pixel sees, and keeps it where the lines are likely to pass.
+// Works out the ground that the pixels see, and keeps it where the lines are likely to pass.
 pub fn Overlay.new(car: Car, camera: Camera, take style: Style = Style {}) -> Overlay
     fails BadSetting {
   check_car(car)
