@@ -74,7 +74,7 @@ The demo marks a made-up parking lot for the steering angle that you give it. be
 
 - **Cores.** Setup and the frames of a large picture use every core, and give the same answers on any number. Four cores take half the time of one, but nearly twice the CPU. Set `STET_CORES=1` to keep a program on one.
 - **Real video** leaves the cores and their caches idle between frames. At 30 frames a second, a 1080p frame took 0.35 ms on four cores and 0.47 ms on one.
-- **Ground points** are only kept where a line can pass with the wheels turned up to 40 degrees. A tighter turn works out the others in each frame, which about doubles its time. `ground_at` always works its point out, in about 12 ns.
+- **Ground points** are only kept where a line can pass with the wheels turned up to 40 degrees. A tighter turn works out the others in each frame, which takes two or three times as long. `ground_at` always works its point out, in about 12 ns.
 
 ## What's proved, and what's tested
 Proved, for calls that return:
