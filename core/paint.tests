@@ -1,7 +1,8 @@
+import sim
 import /tests/samples {
   any_bands, any_camera, any_car, any_steering, between, hatchback, tailgate_camera,
 }
-import ./camera { Camera }
+import ./camera { Camera, Mount }
 import ./car { Car }
 import ./lens { Lens }
 import ./outline { no_band }
@@ -43,13 +44,13 @@ fn plain_mark(
 }
 
 // Paints every run by `Outline.measure`, with no tiles.
-fn plain_paint(ground: Ground, outline: Outline, brush: Brush, edit pixels: [u32]) {
+fn plain_paint(ground: Ground, outline: Outline, brush: Brush, edit pixels: [u32], stride: Size) {
   var runs = List.filled(ground.height, Run.no_ground())
   for column in 0..ground.width.ceil_div(lanes) {
     ground.trace_runs(column * lanes, 0, edit runs)
     for y, run in runs {
       found = outline.measure(run)
-      for k, edit pixel in pixels.chunk(y, ground.width).chunk_up_to(column, lanes) {
+      for k, edit pixel in pixels[y * stride..][..ground.width].chunk_up_to(column, lanes) {
         pixel = plain_mark(brush, outline.half_line, run, found, k, pixel)
       }
     }
@@ -57,15 +58,25 @@ fn plain_paint(ground: Ground, outline: Outline, brush: Brush, edit pixels: [u32
 }
 
 // Expects the picture that measuring every pixel gives. Returns the plans of all the groups' tiles.
-fn compare_with_no_tiles(car: Car, camera: Camera, style: Style, steering: F64) -> List<Plans> {
+// Every row but the last has `padding` pixels after it.
+fn compare_with_no_tiles(
+  car: Car,
+  camera: Camera,
+  style: Style,
+  steering: F64,
+  padding: Size = 0,
+) -> List<Plans> {
   ground = Ground.new(car, camera)
   strips = make_strips(ground, car, style)
   outline = Outline.new(Course.new(car, steering), style.bands, style.line_width, ground.foot)
   brush = Brush.new(camera, style)
-  var pixels = List.filled(camera.width * camera.height, u32(0x8040_6080))
+  stride = camera.width + padding
+
+  // No two pixels are alike, so one that's copied to the wrong place is noticed.
+  var pixels = List.filled_by(stride * camera.height - padding, at => u32(at) *% 0x9e37_79b1)
   var expected = copy pixels
-  paint(ground, strips, outline, brush, edit pixels, camera.width)
-  plain_paint(ground, outline, brush, edit expected)
+  paint(ground, strips, outline, brush, edit pixels, stride)
+  plain_paint(ground, outline, brush, edit expected, stride)
   expect pixels == expected
 
   strips.flat_map(strip => strip.groups.map(group => outline.plan(group.boxes)))
@@ -110,6 +121,13 @@ test "a picture that's large enough to share among cores is painted the same" {
   expect compare_with_no_tiles(hatchback, camera, Style {}, 10.0).size >= min_groups_for_threads
 }
 
+test "a large picture's rows can be padded, and lines can run off its right and bottom edges" {
+  mount = Mount { height: 0.7, behind: 0.3, pitch_degrees: 80.0 }
+  camera = Camera { ..enlarged(tailgate_camera, 5), width: 645, height: 421, mount }
+  plans = compare_with_no_tiles(hatchback, camera, Style {}, 10.0, padding: each(1, 123))
+  expect plans.size >= min_groups_for_threads
+}
+
 test "the middle of a wide line is painted without measuring, which changes no pixel" {
   // With the second opacities, a line's weight rounds one way over the fill and another beside it.
   (line_opacity, fill_opacity, is_even) = each((0.9, 0.2, true), (0.02148436, 0.99, false))
@@ -134,5 +152,6 @@ test "the middle of a wide line is painted without measuring, which changes no p
 test "tiles change no pixel of any picture" (_seed: u32) {
   car = any_car()
   style = Style { bands: any_bands(), line_width: between(0.01, 0.3) }
-  _ = compare_with_no_tiles(car, enlarged(any_camera(car), 3), style, any_steering())
+  padding = sim.one_of([0, 0, 1, 15, 70])
+  _ = compare_with_no_tiles(car, enlarged(any_camera(car), 3), style, any_steering(), padding)
 }
