@@ -44,13 +44,18 @@ pub type Ground {
   // are NaN.
   columns: List<Lanes>,
   rows: List<F32>,
-}
+} where columns.size == (width + lanes - 1) / lanes and rows.size == height
+  claim every x in @width..@columns.size * lanes { @columns[x / lanes][x % lanes].is_nan() }
 
 // What the vector code needs of a camera.
 type Optics { across: Vec3<F32>, down: Vec3<F32>, ahead: Vec3<F32>, height: F32, bumper: Bumper }
 
 // The car and the camera must have passed their checks.
 pub fn Ground.new(car: Car, camera: Camera) -> Ground {
+  claim if succeeds {
+    result.width == camera.width and result.height == camera.height
+  }
+
   lens = camera.lens
   axes = camera.axes()
   optics = Optics {
@@ -63,6 +68,11 @@ pub fn Ground.new(car: Car, camera: Camera) -> Ground {
 
   var columns = List.filled(camera.width.ceil_div(lanes), [F32.nan(); lanes])
   for x in 0..camera.width {
+    invariant columns.size == (camera.width + lanes - 1) / lanes
+    invariant every past in camera.width..columns.size * lanes {
+      columns[past / lanes][past % lanes].is_nan()
+    }
+
     columns[x / lanes][x % lanes] = F32((F64(x) - lens.center_x) / lens.focal_x)
   }
 
@@ -77,8 +87,35 @@ pub fn Ground.new(car: Car, camera: Camera) -> Ground {
   }
 }
 
+// What a pixel sees, as one lane of a `Run`. The plain code and the vector code both claim this.
+pub spec fn Ground.lane_at(self, x: Int, y: Int) -> (F32, F32) {
+  opaque
+
+  if not (0 <= x < @width and 0 <= y < @height) { return (F32.nan(), F32.nan()) }
+  @trace(@columns[x / lanes][x % lanes], @rows[y])
+}
+
+pub spec fn Ground.sees(self, x: Int, y: Int) -> Bool {
+  claim if result { 0 <= x < @width and 0 <= y < @height }
+
+  not @lane_at(x, y).0.is_nan()
+}
+
+// Whether `run` holds what's seen from the pixel (left, y) on.
+pub spec fn Ground.has_run(self, left: Int, y: Int, run: Run) -> Bool {
+  every k in 0..lanes {
+    identical((run.right[k], run.behind[k]), @lane_at(left + k, y))
+  }
+}
+
 // Returns none for a pixel that sees no ground, or isn't in the picture.
 pub fn Ground.at(self, x: Int, y: Int) -> GroundPoint? {
+  claim (result is not none) == @sees(x, y)
+  claim if result is some(point) {
+    identical(point.right, @foot.right + F64(@lane_at(x, y).0))
+      and identical(point.behind, @foot.behind + F64(@lane_at(x, y).1))
+  }
+
   if not (0 <= x < @width and 0 <= y < @height) { return none }
 
   (right, behind) = @trace(@column(x), @rows[y])
@@ -104,14 +141,22 @@ pub fn Ground.may_see(self, left: Size, top: Size, width: Size, height: Size, ra
   not (-ray.z + play < least_dip)
 }
 
-fn Ground.column(self, x: Size) -> F32 { @columns[x / lanes][x % lanes] }
+fn Ground.column(self, x: Size) -> F32 {
+  require x < @width
+
+  @columns[x / lanes][x % lanes]
+}
 
 // Fills `runs` with what's seen from the run that starts at (left, top), and those below it.
 pub simd fn Ground.trace_runs(self, left: Size, top: Size, edit runs: [Run]) {
   require left % lanes == 0
 
+  claim every row, run in runs { @has_run(left, top + row, run) }
+
   simd.enable_gathers()
   for row, edit run in runs {
+    invariant every done in 0..row { @has_run(left, top + done, runs[done]) }
+
     if left >= @width or top + row >= @height {
       run = Run.no_ground()
       continue
@@ -119,7 +164,18 @@ pub simd fn Ground.trace_runs(self, left: Size, top: Size, edit runs: [Run]) {
 
     (u, v) = (@columns[left / lanes], @rows[top + row])
     var right = [F32(0); lanes], behind = [F32(0); lanes]
-    for k in 0..lanes { (right[k], behind[k]) = @trace(u[k], v) }
+    for k in 0..lanes {
+      invariant every j in 0..k {
+        identical((right[j], behind[j]), @lane_at(left + j, top + row))
+      }
+
+      (right[k], behind[k]) = @trace(u[k], v)
+      prove identical((right[k], behind[k]), @lane_at(left + k, top + row)) by {
+        unfold @lane_at(left + k, top + row)
+        prove identical(u[k], @columns[(left + k) / lanes][(left + k) % lanes])
+      }
+    }
+
     run = Run { right, behind }
   }
 }
@@ -137,6 +193,8 @@ pub inline fn tolerance(right: F32, behind: F32, height: F32) -> F32 {
 
 // Returns one lane of a `Run`, for the pixel that's (u, v) focal lengths from the lens's center.
 inline fn Ground.trace(self, u: F32, v: F32) -> (F32, F32) {
+  claim if u.is_nan() { result.0.is_nan() and result.1.is_nan() }
+
   radius = (u * u + v * v).sqrt()
   ray = @ray(u, v, radius)
   Optics { height, bumper, .. } = @optics
