@@ -12,12 +12,35 @@ type ShortWeight = u16 where it <= 256
 // A weight for each half of each pixel.
 type HalfWeights = [ShortWeight; 2 * lanes]
 
+// A pixel with a color mixed into it.
+pub spec fn mixed(pixel: u32, color: u32, weight: Weight) -> u32 {
+  opaque
+
+  claim result >> 24 == pixel >> 24
+  claim if weight == 0 { result == pixel }
+  claim if weight == 256 { result & 0xff_ffff == color & 0xff_ffff }
+
+  blue = mixed_byte(pixel & 0xff, color & 0xff, weight)
+  green = mixed_byte((pixel >> 8) & 0xff, (color >> 8) & 0xff, weight)
+  red = mixed_byte((pixel >> 16) & 0xff, (color >> 16) & 0xff, weight)
+  u32(blue + (green << 8) + (red << 16) + ((pixel >> 24) << 24))
+}
+
+spec fn mixed_byte(before: Int, added: Int, weight: Int) -> Int {
+  require 0 <= before <= 255, 0 <= added <= 255, 0 <= weight <= 256
+
+  claim 0 <= result <= 255
+  claim if weight == 0 { result == before }
+  claim if weight == 256 { result == added }
+
+  (before * (256 - weight) + added * weight + 128) / 256
+}
+
 // Each pixel has its own color and weight.
 pub inline fn blend(edit pixels: [u32], colors: [u32; lanes], weights: [Weight; lanes]) {
   require pixels.size == lanes
 
-  claim every k in 0..lanes { pixels[k] >> 24 == (old pixels)[k] >> 24 }
-  claim every k in 0..lanes { weights[k] > 0 or pixels[k] == (old pixels)[k] }
+  claim every k in 0..lanes { pixels[k] == mixed((old pixels)[k], colors[k], weights[k]) }
 
   mix_halves(edit pixels, colors, for_halves(weights, 1), for_halves(weights, 0))
 }
@@ -26,7 +49,7 @@ pub inline fn blend(edit pixels: [u32], colors: [u32; lanes], weights: [Weight; 
 pub inline fn tint(edit pixels: [u32], color: u32, weight: Weight) {
   require pixels.size == lanes
 
-  claim every k in 0..lanes { pixels[k] >> 24 == (old pixels)[k] >> 24 }
+  claim every k in 0..lanes { pixels[k] == mixed((old pixels)[k], color, weight) }
 
   mix_halves(edit pixels, [color; lanes], [u16(weight); 2 * lanes], for_halves([weight; lanes], 0))
 }
@@ -34,6 +57,10 @@ pub inline fn tint(edit pixels: [u32], color: u32, weight: Weight) {
 // Gives each pixel's weight to its low half, and `share` times that to its high half.
 inline fn for_halves(weights: [Weight; lanes], share: u32) -> HalfWeights {
   require share <= 1
+
+  claim every k in 0..lanes {
+    result[2 * k] == weights[k] and result[2 * k + 1] == if share == 1 { weights[k] } else { 0 }
+  }
 
   var halves = [ShortWeight(0); 2 * lanes]
   for k in 0..lanes {
@@ -53,22 +80,63 @@ inline fn mix_halves(
   high_weights: HalfWeights,
 ) {
   require pixels.size == lanes
+  proved require every k in 0..lanes {
+    low_weights[2 * k + 1] == low_weights[2 * k]
+      and high_weights[2 * k] == low_weights[2 * k]
+      and high_weights[2 * k + 1] == 0
+  }
+
+  claim every k in 0..lanes {
+    pixels[k] == mixed((old pixels)[k], colors[k], low_weights[2 * k])
+  }
 
   before = halves_of(pixels)
   added = halves_of(colors)
-  var mixed = [u16(0); 2 * lanes]
+  var halves = [u16(0); 2 * lanes]
   for k in 0..2 * lanes {
+    invariant every j in 0..k {
+      halves[j] == mixed_half(before[j], added[j], low_weights[j], high_weights[j])
+    }
+
     low = mix(before[k] & 0xff, added[k] & 0xff, low_weights[k])
     high = mix(before[k] >> 8, added[k] >> 8, high_weights[k])
-    mixed[k] = (low >> 8) | (high & 0xff00)
+    halves[k] = (low >> 8) | (high & 0xff00)
+    proof high_bytes_join(low, high)
+    prove halves[k] == mixed_half(before[k], added[k], low_weights[k], high_weights[k])
   }
 
   var joined = [u32(0); lanes]
   for k in 0..lanes {
-    joined[k] = u32(mixed[2 * k]) | (u32(mixed[2 * k + 1]) << 16)
+    invariant every j in 0..k { joined[j] == mixed(pixels[j], colors[j], low_weights[2 * j]) }
+
+    joined[k] = u32(halves[2 * k]) | (u32(halves[2 * k + 1]) << 16)
+    prove joined[k] == halves[2 * k] + halves[2 * k + 1] * 0x1_0000
+    proof halves_make_pixel(pixels[k], colors[k], low_weights[2 * k])
   }
 
   for k in 0..lanes { pixels[k] = joined[k] }
+}
+
+spec fn mixed_half(before: u16, added: u16, low: ShortWeight, high: ShortWeight) -> Int {
+  opaque
+
+  mixed_byte(before & 0xff, added & 0xff, low) + mixed_byte(before >> 8, added >> 8, high) * 256
+}
+
+proof fn high_bytes_join(low: u16, high: u16) {
+  claim ((low >> 8) | (high & 0xff00)) == low / 256 + high / 256 * 256
+}
+
+proof fn halves_make_pixel(pixel: u32, color: u32, weight: ShortWeight) {
+  claim mixed(pixel, color, weight)
+    == mixed_half(u16(pixel & 0xffff), u16(color & 0xffff), weight, weight)
+      + mixed_half(u16(pixel >> 16), u16(color >> 16), weight, 0) * 0x1_0000
+
+  unfold mixed(pixel, color, weight)
+  prove u16(pixel & 0xffff) & 0xff == pixel & 0xff, u16(color & 0xffff) & 0xff == color & 0xff
+  prove u16(pixel & 0xffff) >> 8 == (pixel >> 8) & 0xff,
+    u16(color & 0xffff) >> 8 == (color >> 8) & 0xff
+  prove u16(pixel >> 16) >> 8 == pixel >> 24
 }
 
 // The answer is in the result's high byte.
@@ -80,6 +148,10 @@ inline fn mix(before: u16, added: u16, weight: ShortWeight) -> u16 {
 
 inline fn halves_of(pixels: [u32]) -> [u16; 2 * lanes] {
   require pixels.size == lanes
+
+  claim every k in 0..lanes {
+    result[2 * k] == pixels[k] & 0xffff and result[2 * k + 1] == pixels[k] >> 16
+  }
 
   var row = [u32(0); lanes], halves = [u16(0); 2 * lanes]
   for k in 0..lanes { row[k] = pixels[k] }
