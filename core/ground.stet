@@ -101,11 +101,17 @@ pub spec fn Ground.sees(self, x: Int, y: Int) -> Bool {
   not @lane_at(x, y).0.is_nan()
 }
 
-// Whether `run` holds what's seen from the pixel (left, y) on.
-pub spec fn Ground.has_run(self, left: Int, y: Int, run: Run) -> Bool {
-  every k in 0..lanes {
-    identical((run.right[k], run.behind[k]), @lane_at(left + k, y))
+// What's seen from the pixel (left, y) on.
+pub spec fn Ground.run_at(self, left: Int, y: Int) -> Run {
+  opaque
+
+  claim every k in 0..lanes {
+    identical((result.right[k], result.behind[k]), @lane_at(left + k, y))
   }
+
+  var run = Run.no_ground()
+  for k in 0..lanes { (run.right[k], run.behind[k]) = @lane_at(left + k, y) }
+  run
 }
 
 // Returns none for a pixel that sees no ground, or isn't in the picture.
@@ -151,14 +157,19 @@ fn Ground.column(self, x: Size) -> F32 {
 pub simd fn Ground.trace_runs(self, left: Size, top: Size, edit runs: [Run]) {
   require left % lanes == 0
 
-  claim every row, run in runs { @has_run(left, top + row, run) }
+  claim every row, run in runs { identical(run, @run_at(left, top + row)) }
 
   simd.enable_gathers()
   for row, edit run in runs {
-    invariant every done in 0..row { @has_run(left, top + done, runs[done]) }
+    invariant every done in 0..row { identical(runs[done], @run_at(left, top + done)) }
 
     if left >= @width or top + row >= @height {
       run = Run.no_ground()
+      prove every k in 0..lanes {
+        identical(@lane_at(left + k, top + row), (F32.nan(), F32.nan()))
+      }
+
+      prove identical(run, @run_at(left, top + row))
       continue
     }
 
@@ -177,6 +188,7 @@ pub simd fn Ground.trace_runs(self, left: Size, top: Size, edit runs: [Run]) {
     }
 
     run = Run { right, behind }
+    prove identical(run, @run_at(left, top + row))
   }
 }
 

@@ -8,7 +8,7 @@ import parallel
 import ./boxes { Bounds, Boxes, Disk, markable_ground }
 import ./car { Car }
 import ./ground { Ground, Run, lanes }
-import ./outline { Outline }
+import ./outline { Outline, has_bit }
 import ./path { Course }
 import ./style { Style }
 
@@ -45,8 +45,96 @@ pub data Strip {
   boxes: List<Boxes>,  // Those of the groups, a vector at a time.
 }
 
+// Whether the strips follow one another down the picture, and all that they say of it is true.
+pub spec fn are_strips_of(ground: Ground, strips: [Strip]) -> Bool {
+  every i, strip in strips {
+    strip.top == strips[0].top + i * strip_height and strip.is_of(ground)
+  }
+}
+
+pub spec fn Strip.is_of(self, ground: Ground) -> Bool {
+  opaque
+
+  @top < ground.height
+    and (every group in @groups { group.is_of(ground, @top) })
+    and (every j in 0..@groups.size {
+      every i in 0..j { @groups[i].left < @groups[j].left }
+    })
+    and @has_a_box_for_each_group()
+}
+
+// The lanes after the last group's are around nothing.
+pub spec fn Strip.has_a_box_for_each_group(self) -> Bool {
+  @boxes.size == (@groups.size + lanes - 1) / lanes
+    and every i in @groups.size..@boxes.size * lanes { @boxes[i / lanes].right[i % lanes].is_nan() }
+}
+
+pub spec fn Group.is_of(self, ground: Ground, top: Int) -> Bool {
+  opaque
+
+  @left < ground.width
+    and @left % group_width == 0
+    and @kept.is_of(ground, @left, top)
+    and every tile in 0..lanes {
+      if has_bit(@whole, tile) { is_all_ground(ground, @left, top, tile) }
+    }
+}
+
+// In these, (left, top) is the group's top left pixel.
+pub spec fn Traced.is_of(self, ground: Ground, left: Int, top: Int) -> Bool {
+  opaque
+
+  every tile in 0..lanes {
+    if has_bit(@tiles, tile) {
+      rank(@tiles, tile) < @runs.size
+        and is_tile(ground, left, top, tile, @runs[rank(@tiles, tile)])
+    }
+  }
+}
+
+pub spec fn is_tile(ground: Ground, left: Int, top: Int, tile: Lane16, runs: [Run]) -> Bool {
+  opaque
+
+  runs.size == tile_height and every row, run in runs {
+    identical(run, ground.run_at(left + tile_left(tile), top + tile_top(tile) + row))
+  }
+}
+
+pub spec fn is_all_ground(ground: Ground, left: Int, top: Int, tile: Lane16) -> Bool {
+  opaque
+
+  every row in 0..tile_height {
+    every k in 0..lanes {
+      ground.sees(left + tile_left(tile) + k, top + tile_top(tile) + row)
+    }
+  }
+}
+
+// How many of the tiles come before this one.
+pub spec fn rank(tiles: u16, tile: Int) -> Int {
+  opaque
+
+  require 0 <= tile <= lanes
+
+  claim result >= 0
+
+  u16(tiles & ((1 << tile) - 1)).count_ones()
+}
+
+proof fn next_rank(tiles: u16, tile: Lane16) {
+  claim rank(tiles, 0) == 0
+  claim rank(tiles, tile + 1) == rank(tiles, tile) + Int(has_bit(tiles, tile))
+
+  unfold rank(tiles, 0)
+  unfold rank(tiles, tile)
+  unfold rank(tiles, tile + 1)
+  cases tile
+}
+
 // Returns the strips in order, from the highest that has a group to the lowest.
 pub fn make_strips(ground: Ground, car: Car, style: Style) -> List<Strip> {
+  claim are_strips_of(ground, result)
+
   markable = markable_ground(car, style, ground.foot)
   var samples = List<Outline>()
   for degrees in -usual_lock..=usual_lock by sample_degrees {
@@ -59,50 +147,116 @@ pub fn make_strips(ground: Ground, car: Car, style: Style) -> List<Strip> {
     i => Strip.new(ground, markable, samples, i * strip_height),
   )
 
+  prove every i, strip in strips { strip.top == i * strip_height and strip.is_of(ground) }
   first = strips.find_where(strip => not strip.groups.is_empty()) else return []
-  while strips[strips.size - 1].groups.is_empty() { _ = strips.pop() }
+  last = strips.find_last_where(strip => not strip.groups.is_empty()) else return []
+  strips.truncate(last + 1)
   strips.remove_range(0, first)
   strips
 }
 
 simd fn Strip.new(ground: Ground, markable: Disk, samples: [Outline], top: Size) -> Strip {
+  require top < ground.height
+
+  claim result.top == top and result.is_of(ground)
+
   var strip = Strip { top, groups: [], boxes: [] }
   var runs = [[Run.no_ground(); tile_height]; lanes]
   range = markable.range()
   for left in 0..ground.width by group_width {
+    invariant strip.top == top and strip.is_of(ground) and left % group_width == 0
+    invariant every group in strip.groups { group.left < left }
+
     if not ground.may_see(left, top, group_width, strip_height, range) { continue }
 
     var boxes = Boxes {}, whole: u16 = 0, group_bounds = Bounds {}
     for tile in 0..lanes {
-      ground.trace_runs(left + tile_left(tile), top + tile_top(tile), edit runs[tile])
+      invariant every done in 0..tile { is_tile(ground, left, top, done, runs[done]) }
+      invariant every done in 0..lanes {
+        if has_bit(whole, done) { is_all_ground(ground, left, top, done) }
+      }
+
+      trace_tile(ground, left, top, tile, edit runs[tile])
       if not markable.has_any(runs[tile]) { continue }
 
       bounds = Bounds.around(runs[tile])
       boxes.set(tile, bounds)
-      if is_whole(runs[tile]) { whole |= u16(1) << tile }
+      if is_whole(runs[tile]) {
+        proof whole_tile(ground, left, top, tile, runs[tile])
+        proof set_bit(whole, tile)
+        whole |= u16(1) << tile
+      }
+
       group_bounds = group_bounds.union(bounds)
     }
 
     if group_bounds.is_empty() { continue }
 
-    var kept = Traced.with_room(tiles_to_keep(boxes, whole, samples))
-    for_each_bit(kept.tiles, tile => kept.runs.push(runs[tile]))
-    strip.add(Group { left, boxes, whole, kept }, group_bounds)
+    kept = Traced.of(tiles_to_keep(boxes, whole, samples), runs)
+    prove kept.is_of(ground, left, top)
+    group = Group { left, boxes, whole, kept }
+    prove group.is_of(ground, top)
+    proof unfold strip.is_of(ground)
+    strip.add(group, group_bounds)
+    prove strip.is_of(ground) by { unfold strip.is_of(ground) }
   }
 
   strip
 }
 
 fn Strip.add(edit self, take group: Group, bounds: Bounds) {
+  proved require @has_a_box_for_each_group()
+
+  claim @has_a_box_for_each_group() and @top == old @top
+  claim @groups.size == old @groups.size + 1 and identical(@groups[@groups.size - 1], old group)
+  claim every i, earlier in old @groups { identical(@groups[i], earlier) }
+
   if @groups.size % lanes == 0 { @boxes.push(Boxes {}) }
   @boxes[@groups.size / lanes].set(@groups.size % lanes, bounds)
   @groups.push(group)
 }
 
 inline fn is_whole(runs: TileRuns) -> Bool {
+  claim result == every run in runs {
+    every k in 0..lanes { run.is_ground(k) }
+  }
+
   var missing: u16 = 0
   for run in runs { missing |= bitmask_x16(k => not run.is_ground(k)) }
   missing == 0
+}
+
+proof fn whole_tile(ground: Ground, left: Int, top: Int, tile: Lane16, runs: TileRuns) {
+  require is_tile(ground, left, top, tile, runs)
+  require every run in runs {
+    every k in 0..lanes { run.is_ground(k) }
+  }
+
+  claim is_all_ground(ground, left, top, tile)
+
+  unfold is_tile(ground, left, top, tile, runs)
+  unfold is_all_ground(ground, left, top, tile)
+  prove every row in 0..tile_height {
+    every k in 0..lanes {
+      ground.sees(left + tile_left(tile) + k, top + tile_top(tile) + row)
+    }
+  } by {
+    prove runs[row].is_ground(k)
+  }
+}
+
+proof fn set_bit(mask: u16, tile: Lane16) {
+  claim every k in 0..lanes {
+    has_bit(mask | (u16(1) << tile), k) == (has_bit(mask, k) or k == tile)
+  }
+}
+
+inline fn trace_tile(ground: Ground, left: Size, top: Size, tile: Lane16, edit runs: TileRuns) {
+  require left < ground.width, top < ground.height, left % group_width == 0
+
+  claim is_tile(ground, left, top, tile, runs)
+
+  ground.trace_runs(left + tile_left(tile), top + tile_top(tile), edit runs)
 }
 
 // If a tile is in one band for some angle and not for another, a line crosses it in between. So it
@@ -125,13 +279,57 @@ fn Traced.with_room(tiles: u16) -> Traced {
   Traced { tiles, runs }
 }
 
+// Keeps some of a group's tiles.
+inline fn Traced.of(tiles: u16, all: [TileRuns; lanes]) -> Traced {
+  claim every tile in 0..lanes {
+    if has_bit(tiles, tile) {
+      rank(tiles, tile) < result.runs.size and identical(result.runs[rank(tiles, tile)], all[tile])
+    }
+  }
+
+  claim result.tiles == tiles
+
+  var traced = Traced.with_room(tiles)
+  proof next_rank(tiles, 0)
+  for tile in 0..lanes {
+    invariant traced.tiles == tiles and traced.runs.size == rank(tiles, tile)
+    invariant every done in 0..tile {
+      if has_bit(tiles, done) {
+        rank(tiles, done) < traced.runs.size
+          and identical(traced.runs[rank(tiles, done)], all[done])
+      }
+    }
+
+    proof next_rank(tiles, tile)
+    if has_bit(tiles, tile) { traced.runs.push(all[tile]) }
+  }
+
+  traced
+}
+
 // (left, top) is the group's top left pixel.
 pub fn Traced.new(ground: Ground, left: Size, top: Size, tiles: u16) -> Traced {
+  require left < ground.width, top < ground.height, left % group_width == 0
+
+  claim result.tiles == tiles and result.is_of(ground, left, top)
+
   var traced = Traced.with_room(tiles), runs = [Run.no_ground(); tile_height]
-  for_each_bit(tiles, tile => {
-    ground.trace_runs(left + tile_left(tile), top + tile_top(tile), edit runs)
+  proof next_rank(tiles, 0)
+  for tile in 0..lanes {
+    invariant traced.tiles == tiles and traced.runs.size == rank(tiles, tile)
+    invariant every done in 0..tile {
+      if has_bit(tiles, done) {
+        rank(tiles, done) < traced.runs.size
+          and is_tile(ground, left, top, done, traced.runs[rank(tiles, done)])
+      }
+    }
+
+    proof next_rank(tiles, tile)
+    if not has_bit(tiles, tile) { continue }
+
+    trace_tile(ground, left, top, tile, edit runs)
     traced.runs.push(runs)
-  })
+  }
 
   traced
 }
