@@ -12,7 +12,7 @@ import ./boxes { Boxes }
 import ./car { GroundPoint }
 import ./ground { Lanes, Run, lanes }
 import ./path { Course }
-import ./style { Band }
+import ./style { Band, max_bands }
 
 // The bumper's pose at some point of the path. `color` is that of the stretch that ends here.
 type Station { right: F32, behind: F32, cos: F32, sin: F32, color: u32, has_bar: Bool }
@@ -30,7 +30,9 @@ pub type Outline {
   stations: List<Station>,  // From the nearest to the farthest.
   has_only_bars: Bool,      // False if a band turns so far that it has stations inside it.
   pub readonly half_line: F32,
-}
+} where 1 <= stations.size <= 1 + 5 * max_bands
+
+pub spec fn Outline.has_station(self, index: Int) -> Bool { 0 <= index < @stations.size }
 
 // No band's color has a top byte.
 pub const no_band: u32 = 0xff00_0000
@@ -44,14 +46,18 @@ pub data Measures {
 
 // `foot` is the point below the camera. The bands must have passed `check_style`.
 pub fn Outline.new(course: Course, bands: [Band], line_width: F64, foot: GroundPoint) -> Outline {
-  require not bands.is_empty()
+  require 1 <= bands.size <= max_bands
 
   var stations: List<Station> = [station_at(course, foot, 0.0, bands[0], has_bar: true)]
   var start = 0.0
-  for band in bands {
+  for _done, band in bands {
+    invariant 1 <= stations.size <= 1 + 5 * _done
+
     // `measure` can only tell what's between stations that are up to a quarter turn apart. After
     // four quarters, a band only covers the same ground again.
-    for quarters in 1..=4 {
+    for quarters in 1..5 {
+      invariant 1 <= stations.size <= 5 * _done + quarters
+
       travel = start + F64(quarters) * (pi / 2.0) / course.curvature.abs()
       if travel < band.until {
         stations.push(station_at(course, foot, travel, band, has_bar: false))
@@ -118,7 +124,11 @@ inline fn Station.locate(self, right: F32, behind: F32) -> (F32, F32) {
 }
 
 // The color of the stretch that ends at a station.
-pub inline fn Outline.color_at(self, station: Int) -> u32 { @stations[station].color }
+pub inline fn Outline.color_at(self, station: Int) -> u32 {
+  require 0 <= station < @stations.size
+
+  @stations[station].color
+}
 
 // It's negative until a point is level with the corner, and then positive for half a turn.
 inline fn Corner.lead(self, across: F32, along: F32) -> F32 {
@@ -210,6 +220,8 @@ pub inline fn Bar.measure(self, run: Run) -> Measures {
 pub type Bar { station: Station, near_filled: F32, far_filled: F32, far_color: u32, half_line: F32 }
 
 pub inline fn Outline.bar_at(self, station: Int) -> Bar {
+  require 0 <= station < @stations.size
+
   is_last = station == @stations.size - 1
   Bar {
     station: @stations[station],

@@ -20,6 +20,21 @@ pub inline fn Plans.touched(self) -> u16 {
   @fill | @solid | @left_arc | @right_arc | @bar | @measure
 }
 
+// No box has two plans, and one that goes by its station has a station.
+pub spec fn Plans.is_for(self, outline: Outline) -> Bool {
+  every k in 0..lanes { @is_lane_for(outline, k) }
+}
+
+pub spec fn Plans.is_lane_for(self, outline: Outline, k: Lane16) -> Bool {
+  shortcuts = Int(has_bit(@fill, k))
+    + Int(has_bit(@solid, k))
+    + Int(has_bit(@left_arc, k))
+    + Int(has_bit(@right_arc, k))
+    + Int(has_bit(@bar, k))
+  shortcuts == 0
+    or (shortcuts == 1 and not has_bit(@measure, k) and outline.has_station(@stations[k]))
+}
+
 // How each box lies against the corners' arcs. A flag is 1 or 0.
 type Sides {
   is_near_left: [u32; lanes],
@@ -38,6 +53,11 @@ type Progress {
 }
 
 pub inline fn Outline.plan(self, boxes: Boxes) -> Plans {
+  claim result.is_for(self) and result.solid == 0
+  claim every k in 0..lanes {
+    if boxes.right[k].is_nan() { not has_bit(result.touched(), k) }
+  }
+
   sides = @sides(boxes)
   progress = @progress(boxes, sides)
   count = u32(@stations.size)
@@ -73,6 +93,14 @@ pub inline fn Outline.refine(
   parts: Boxes,
   edges: Lanes,
 ) -> Plans {
+  proved require outer.is_for(self)
+
+  claim result.is_for(self)
+  claim every k in 0..lanes {
+    if has_bit(result.solid, k) { edges[k] < F32.infinity() }
+  }
+
+  prove outer.is_lane_for(self, lane)
   station = outer.stations[lane]
   if has_bit(outer.bar, lane) { return @plan_by_bar(station, parts, edges) }
   if not has_bit(outer.left_arc | outer.right_arc, lane) { return @plan(parts) }
@@ -82,7 +110,7 @@ pub inline fn Outline.refine(
   solid = bitmask_x16(k => sides.farthest[k] + edges[k] < @half_line)
   is_left = has_bit(outer.left_arc, lane)
   Plans {
-    fill: mask_of(sides.is_between) & ~near_arc,
+    fill: mask_of(sides.is_between) & ~near_arc & ~solid,
     solid,
     left_arc: if is_left { near_arc & ~solid } else { 0 },
     right_arc: if is_left { 0 } else { near_arc & ~solid },
@@ -91,20 +119,28 @@ pub inline fn Outline.refine(
 }
 
 inline fn Outline.plan_by_bar(self, index: u32, boxes: Boxes, edges: Lanes) -> Plans {
+  require index < @stations.size
+
+  claim result.is_for(self)
+  claim every k in 0..lanes {
+    if has_bit(result.solid, k) { edges[k] < F32.infinity() }
+  }
+
   station = @stations[index]
+  next = if index == @stations.size - 1 { index } else { index + 1 }
   var least = [F32(0); lanes], most = [F32(0); lanes], stations = [u32(0); lanes]
   for k in 0..lanes {
     (_, along) = station.locate(boxes.right[k], boxes.behind[k])
     (_, play) = station.play(boxes.half_width[k], boxes.half_depth[k])
     (least[k], most[k]) = (along - play, along + play)
-    stations[k] = if least[k] > @half_line { index + 1 } else { index }
+    stations[k] = if least[k] > @half_line { next } else { index }
   }
 
   short = if index == 0 { 0 } else { bitmask_x16(k => most[k] < -@half_line) }
-  past = if index == @stations.size - 1 { 0 } else { bitmask_x16(k => least[k] > @half_line) }
+  past = if next == index { 0 } else { bitmask_x16(k => least[k] > @half_line) }
   near = bitmask_x16(k => (most[k] >= -@half_line) & (least[k] <= @half_line))
   solid = bitmask_x16(k => greater(-least[k], most[k]) + edges[k] < @half_line)
-  Plans { fill: short | past, solid, bar: near & ~solid, stations }
+  Plans { fill: (short | past) & ~solid, solid, bar: near & ~solid, stations }
 }
 
 // Returns the play in each of `locate`'s answers, for a box with these half sizes.
@@ -114,10 +150,20 @@ inline fn Station.play(self, width: F32, depth: F32) -> (F32, F32) {
 
 pub inline fn has_bit(mask: u16, lane: Lane16) -> Bool { mask >> lane & 1 == 1 }
 
-inline fn mask_of(flags: [u32; lanes]) -> u16 { bitmask_x16(k => flags[k] != 0) }
+inline fn mask_of(flags: [u32; lanes]) -> u16 {
+  claim every k in 0..lanes { has_bit(result, k) == (flags[k] != 0) }
+
+  bitmask_x16(k => flags[k] != 0)
+}
 
 // A box that's around nothing is near neither arc and not between them, as its center is NaN.
 inline fn Outline.sides(self, boxes: Boxes) -> Sides {
+  claim every k in 0..lanes {
+    if boxes.right[k].is_nan() {
+      result.is_near_left[k] == 0 and result.is_near_right[k] == 0 and result.is_between[k] == 0
+    }
+  }
+
   var sides = Sides {
     is_near_left: [0; lanes],
     is_near_right: [0; lanes],
@@ -151,10 +197,29 @@ inline fn Outline.sides(self, boxes: Boxes) -> Sides {
 // To be past a station or short of it, a box has to be clear of its bar. If it's near an arc, it
 // also has to be past or short of that corner.
 inline fn Outline.progress(self, boxes: Boxes, sides: Sides) -> Progress {
+  claim every k in 0..lanes {
+    result.passed[k] + result.is_short_of_next[k] <= @stations.size
+      and result.short_of[k] <= @stations.size
+  }
+
   var passed = [u32(0); lanes], is_passing = [u32(1); lanes], is_short_of_next = [u32(0); lanes]
   var short_of = [u32(0); lanes], is_near_bar = [u32(0); lanes], is_by_center = [u32(0); lanes]
-  for station in @stations {
+  for _done, station in @stations {
+    invariant every j in 0..lanes {
+      is_passing[j] <= 1
+        and is_short_of_next[j] + is_passing[j] <= 1
+        and passed[j] + is_short_of_next[j] <= _done
+        and short_of[j] <= _done
+    }
+
     for k in 0..lanes {
+      invariant every j in 0..lanes {
+        is_passing[j] <= 1
+          and is_short_of_next[j] + is_passing[j] <= 1
+          and passed[j] + is_short_of_next[j] <= _done + Int(j < k)
+          and short_of[j] <= _done + Int(j < k)
+      }
+
       (across, along) = station.locate(boxes.right[k], boxes.behind[k])
       (across_play, along_play) = station.play(boxes.half_width[k], boxes.half_depth[k])
       is_clear = along.abs() > along_play + @half_line

@@ -5,6 +5,8 @@
 pub const min_length = 0.001
 pub const max_length = 100.0
 
+pub spec fn is_length(meters: F64) -> Bool { min_length <= meters <= max_length }
+
 // `name` is a field, such as "car.width", and `rule` is what it has to be.
 pub data BadSetting { name: Text, rule: Text }
 

@@ -1,6 +1,6 @@
 // The distance bands, and how they're drawn.
 
-import ./settings { BadSetting, check_length, check_range, max_length, min_length }
+import ./settings { BadSetting, check_length, check_range, is_length, max_length, min_length }
 
 // A band starts where the one before it ends, or else at the bumper. `until` is how many meters
 // the car has reversed when its bumper reaches the band's far end. The color has the same layout
@@ -23,7 +23,21 @@ pub data Style {
   fill_opacity: F64 = 0.2,  // Of the ground between the lines.
 }
 
+// No more than this can pass `check_style`, since each ends at least 1 mm beyond the one before.
+pub const max_bands = 101_000
+
+pub spec fn Style.is_valid(self) -> Bool {
+  1 <= @bands.size <= max_bands
+    and is_length(@line_width)
+    and 0.0 <= @line_opacity <= 1.0
+    and 0.0 <= @fill_opacity <= 1.0
+    and (every band in @bands { is_length(band.until) })
+    and (every i in 1..@bands.size { @bands[i - 1].until < @bands[i].until })
+}
+
 pub fn check_style(style: Style) {
+  claim if succeeds { style.is_valid() }
+
   check_length("style.line_width", style.line_width)
   check_range("style.line_opacity", style.line_opacity, 0.0, 1.0)
   check_range("style.fill_opacity", style.fill_opacity, 0.0, 1.0)
@@ -33,6 +47,11 @@ pub fn check_style(style: Style) {
 
   var start = 0.0
   for i, band in style.bands {
+    invariant i <= max_bands and F64(i) * 0.000999 <= start <= max_length
+    invariant identical(start, if i == 0 { 0.0 } else { style.bands[i - 1].until })
+    invariant every j in 0..i { is_length(style.bands[j].until) }
+    invariant every j in 1..i { style.bands[j - 1].until < style.bands[j].until }
+
     check_range("style.bands[{i}].until", band.until, start + min_length, max_length)
     start = band.until
   }
