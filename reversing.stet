@@ -11,11 +11,11 @@ import ./core/ground as grounds { Ground }
 import ./core/hidden { View }
 import ./core/lens
 import ./core/outline { Outline }
-import ./core/paint { paint }
+import ./core/paint { paint, painted }
 import ./core/path { Course }
 import ./core/settings
 import ./core/style as styles { check_style }
-import ./core/tiles { Strip, make_strips }
+import ./core/tiles { Strip, are_strips_of, make_strips }
 
 pub type Car = cars.Car
 pub type Camera = cameras.Camera
@@ -54,6 +54,8 @@ pub type Overlay {
   strips: List<Strip>,
   view: View,
 }
+  claim @ground.width == @camera.width and @ground.height == @camera.height
+  claim @style.is_valid() and are_strips_of(@ground, @strips)
 
 // Works out the ground that the pixels see, and keeps it where the lines are likely to pass.
 pub fn Overlay.new(car: Car, camera: Camera, take style: Style = Style {}) -> Overlay
@@ -71,14 +73,25 @@ pub fn Overlay.new(car: Car, camera: Camera, take style: Style = Style {}) -> Ov
 // The steering angle is the front wheels', and is positive to the driver's right.
 pub fn Overlay.mark(self, take picture: Picture, steering_degrees: F64) -> Marked
     fails WrongSize | BadSteering {
-  claim if succeeds { result.picture.pixels.size == (old picture).pixels.size }
+  spec before = (old picture).pixels
 
-  // Only pixels that see the ground are ever changed.
-  tested claim if succeeds {
-    every at, pixel in (old picture).pixels {
-      result.picture.pixels[at] == pixel
-        or @ground_at(at % @camera.width, at / @camera.width) is not none
-    }
+  claim succeeds
+    == ((old picture).width == @camera.width
+      and (old picture).height == @camera.height
+      and before.size == @camera.width * @camera.height
+      and Course.new(@car, steering_degrees) succeeds)
+  claim if succeeds {
+    result.picture.width == @camera.width
+      and result.picture.height == @camera.height
+      and result.picture.pixels.size == before.size
+  }
+
+  claim if succeeds {
+    @spares_all_but_ground(before, result.picture.pixels, @camera.width)
+  }
+
+  claim if succeeds {
+    @has_drawn(before, result.picture.pixels, @camera.width, steering_degrees)
   }
 
   if picture.width != @camera.width or picture.height != @camera.height { fail @wrong_size() }
@@ -91,13 +104,12 @@ pub fn Overlay.mark(self, take picture: Picture, steering_degrees: F64) -> Marke
 // above it, and the padding between rows is left alone. If it fails, nothing has been drawn.
 pub fn Overlay.draw(self, edit pixels: [u32], stride: Int, steering_degrees: F64) -> List<Hidden>
     fails WrongSize | BadSteering {
-  // Only pixels that see the ground are ever changed.
-  tested claim every at in 0..pixels.size {
-    pixels[at] == (old pixels)[at]
-      or (stride > 0 and @ground_at(at % stride, at / stride) is not none)
-  }
-
+  claim succeeds
+    == (@camera.width <= pixels.size - (@camera.height - 1) * stride <= stride
+      and Course.new(@car, steering_degrees) succeeds)
   claim if fails { pixels == old pixels }
+  claim if succeeds { @spares_all_but_ground(old pixels, pixels, stride) }
+  claim if succeeds { @has_drawn(old pixels, pixels, stride, steering_degrees) }
 
   // The last row needn't be padded.
   last_row = i128(pixels.size) - i128(@ground.height - 1) * i128(stride)
@@ -109,7 +121,35 @@ pub fn Overlay.draw(self, edit pixels: [u32], stride: Int, steering_degrees: F64
   // Only a picture of one row can have a stride that's longer than its buffer, and it isn't used.
   row_step = min(stride, pixels.size)
   paint(@ground, @strips, outline, Brush.new(@camera, @style), edit pixels, row_step)
+  prove every at in 0..pixels.size {
+    at % row_step == at % stride and at / row_step == at / stride
+  }
+
   @view.find_hidden(course)
+}
+
+// Only pixels that see the ground have changed, and so no padding has. Nor has any top byte.
+spec fn Overlay.spares_all_but_ground(self, before: [u32], after: [u32], stride: Int) -> Bool {
+  after.size == before.size and stride > 0 and every at, pixel in before {
+    after[at] >> 24 == pixel >> 24
+      and (after[at] == pixel or @ground.sees(at % stride, at / stride))
+  }
+}
+
+// Each pixel has been marked just once, as the frame's plans say for its place in the picture.
+spec fn Overlay.has_drawn(
+  self,
+  before: [u32],
+  after: [u32],
+  stride: Int,
+  steering_degrees: F64,
+) -> Bool {
+  course = Course.new(@car, steering_degrees) catch _ { return false }
+  outline = Outline.new(course, @style.bands, @style.line_width, @ground.foot)
+  brush = Brush.new(@camera, @style)
+  after.size == before.size and stride > 0 and every at, pixel in before {
+    after[at] == painted(@ground, @strips, outline, brush, at % stride, at / stride, pixel)
+  }
 }
 
 // Returns the ground point that the middle of a pixel sees. There's none for the sky, the bumper,
@@ -117,7 +157,12 @@ pub fn Overlay.draw(self, edit pixels: [u32], stride: Int, steering_degrees: F64
 //
 // A point that's d meters from a camera h meters up is within d * d / h / 100,000 meters of the
 // exact one.
-pub fn Overlay.ground_at(self, x: Int, y: Int) -> GroundPoint? { @ground.at(x, y) }
+pub fn Overlay.ground_at(self, x: Int, y: Int) -> GroundPoint? {
+  claim (result is not none) == @ground.sees(x, y)
+  claim if result is not none { 0 <= x < @camera.width and 0 <= y < @camera.height }
+
+  @ground.at(x, y)
+}
 
 fn Overlay.wrong_size(self) -> WrongSize {
   WrongSize { width: @camera.width, height: @camera.height }

@@ -1,10 +1,10 @@
 // How strongly a band's color is mixed into each pixel.
 
-import ./blend { Weight }
+import ./blend { Weight, mixed }
 import ./boxes { Boxes }
 import ./camera { Camera }
 import ./ground { Lanes, Run, lanes, meters_per_radian }
-import ./outline { Measures, greater, lesser }
+import ./outline { Measures, greater, has_bit, lesser }
 import ./style { Style }
 import ./tiles { Group }
 
@@ -25,9 +25,42 @@ pub fn Brush.new(camera: Camera, style: Style) -> Brush {
   }
 }
 
+// The pixel in one lane of a run, once it's marked.
+pub spec fn Brush.marked(
+  self,
+  run: Run,
+  found: Measures,
+  half_line: F32,
+  k: Int,
+  pixel: u32,
+) -> u32 {
+  opaque
+
+  require 0 <= k < lanes
+
+  claim result >> 24 == pixel >> 24
+  claim result == pixel or run.is_ground(k)
+
+  mixed(pixel, found.color[k], @weight_at(run, found, half_line, k))
+}
+
+pub spec fn Brush.weight_at(self, run: Run, found: Measures, half_line: F32, k: Int) -> Weight {
+  opaque
+
+  require 0 <= k < lanes
+
+  claim result == 0 or run.is_ground(k)
+
+  if not run.is_ground(k) { return 0 }
+  @weight(
+    found.filled[k],
+    @coverage(run.right[k], run.behind[k], found.line_distance[k], half_line),
+  )
+}
+
 // A point that's in no band is neither filled nor covered, so its weight comes to 0.
 pub inline fn Brush.weigh(self, run: Run, found: Measures, half_line: F32) -> [Weight; lanes] {
-  claim every k in 0..lanes { result[k] == 0 or run.is_ground(k) }
+  claim every k in 0..lanes { result[k] == @weight_at(run, found, half_line, k) }
 
   var weights = [Weight(0); lanes]
   for k in 0..lanes {
@@ -56,6 +89,10 @@ pub inline fn Brush.weight(self, filled: F32, coverage: F32) -> Weight {
 // The most that a line's edge fades over, in each tile. It's infinite if the tile can't have one
 // weight all over: if some of it isn't ground, or a line's weight rounds differently over the fill.
 pub inline fn Brush.soft_edges(self, group: Group) -> Lanes {
+  claim every k in 0..lanes {
+    if result[k] < F32.infinity() { has_bit(group.whole, k) }
+  }
+
   Boxes { right, behind, half_width, half_depth } = group.boxes
   even = if @weight(0.0, 1.0) == @weight(1.0, 1.0) { u32(group.whole) } else { 0 }
   var edges = [F32(0); lanes]

@@ -1,20 +1,21 @@
 // Blends the bands into a picture.
 
+part planned, proofs/paint
+
 import masks { Lane16 }
-import ./blend { Weight, blend, tint }
+import ./blend { Weight, blend, mixed, tint }
 import ./brush { Brush }
 import ./ground { Ground, Run, lanes }
 import ./outline { Measures, Outline, Plans, has_bit }
 import ./tiles {
-  Group, Strip, Traced, for_each_bit, group_side, group_width, strip_height, tile_height, tile_left,
-  tile_top,
+  Group, Strip, Traced, are_strips_of, is_all_ground, is_tile, rank, set_bits, group_side,
+  group_width, strip_height, tile_height, tile_left, tile_top,
 }
 
 // Waking other cores takes longer than painting a picture with fewer groups of tiles than this.
 const min_groups_for_threads = 200
 
-// Each row of the picture starts `stride` pixels after the one above it. The strips have to
-// follow one another.
+// Each row of the picture starts `stride` pixels after the one above it.
 pub fn paint(
   ground: Ground,
   strips: [Strip],
@@ -24,13 +25,33 @@ pub fn paint(
   stride: Size,
 ) {
   require ground.width <= stride, (ground.height - 1) * stride + ground.width <= pixels.size
+  proved require are_strips_of(ground, strips)
 
-  tested claim every at in 0..pixels.size {
-    pixels[at] == (old pixels)[at] or ground.at(at % stride, at / stride) is not none
+  claim every at, pixel in old pixels {
+    pixels[at] == painted(ground, strips, outline, brush, at % stride, at / stride, pixel)
+  }
+
+  if strips.is_empty() { return }
+
+  spec top = strips[0].top
+  prove every strip in strips { strip.groups.size <= 16_384 and strip.top < ground.height } by {
+    unfold strip.is_of(ground)
   }
 
   if strips.sum(strip => strip.groups.size) < min_groups_for_threads {
-    for strip in strips {
+    for _done, strip in strips {
+      invariant every at, pixel in old pixels {
+        pixels[at]
+          == if at / stride < top + _done * strip_height {
+            painted(ground, strips, outline, brush, at % stride, at / stride, pixel)
+          } else {
+            pixel
+          }
+      }
+
+      proof strip_fits(ground, strip.top, stride, pixels.size)
+      proof rows_from(stride, strip.top)
+      proof painted_by_strip(ground, strips, outline, brush, _done)
       paint_strip(ground, strip, outline, brush, edit pixels[strip.top * stride..], stride)
     }
 
@@ -39,10 +60,32 @@ pub fn paint(
 
   // Strips differ in their work, and chunks are balanced among the cores better than parts are.
   strip_size = strip_height * stride
-  edit painted = pixels[strips[0].top * stride..].first_items(strips.size * strip_size)
-  painted.parallel_chunks(strip_size, (start, edit part) => {
+  proof strip_fits(ground, top, stride, pixels.size)
+  prove strips[strips.size - 1].top < ground.height
+  prove (strips.size - 1) * strip_size <= pixels.size
+  edit covered = pixels[strips[0].top * stride..].first_items(strips.size * strip_size)
+  spec before = covered
+  covered.parallel_chunks(strip_size, (start, edit part) => {
+    invariant start % strip_size == 0 or start >= covered.size
+    invariant every at, pixel in before {
+      covered[at]
+        == if at < start {
+          painted(ground, strips, outline, brush, at % stride, top + at / stride, pixel)
+        } else {
+          pixel
+        }
+    }
+
+    spec i = start / strip_size
+    prove 0 <= i < strips.size and start == i * strip_height * stride
+    proof strip_fits(ground, strips[i].top, stride, (old pixels).size)
+    proof rows_from(stride, i * strip_height)
+    proof painted_by_strip(ground, strips, outline, brush, i)
     paint_strip(ground, strips[start / strip_size], outline, brush, edit part, stride)
   })
+
+  proof rows_from(stride, top)
+  proof rows_from(stride, top + strips.size * strip_height)
 }
 
 // `pixels` starts at the strip's top left.
@@ -54,29 +97,149 @@ simd fn paint_strip(
   edit pixels: [u32],
   stride: Size,
 ) {
-  height = min(strip_height, ground.height - strip.top)
+  proved require strip.is_of(ground), has_room_for_strip(ground, strip.top, pixels, stride)
+
+  claim every at, pixel in old pixels {
+    pixels[at] == painted_in_strip(ground, strip, outline, brush, at % stride, at / stride, pixel)
+  }
+
+  proof unfold strip.is_of(ground)
   for i, boxes in strip.boxes {
+    invariant every at, pixel in old pixels {
+      pixels[at]
+        == if group_at(strip, at % stride) < i * lanes {
+          painted_in_strip(ground, strip, outline, brush, at % stride, at / stride, pixel)
+        } else {
+          pixel
+        }
+    }
+
     plans = outline.plan(boxes)
-    for_each_bit(plans.touched(), lane => {
-      group = strip.groups[i * lanes + lane]
-      edit corner = pixels[group.left..]
-      if has_bit(plans.fill, lane) and group.whole == 0xffff {
-        fill_group(outline.color_at(plans.stations[lane]), brush, edit corner, stride)
-        return
+    for lane in set_bits(plans.touched()) {
+      invariant is_within(_rest.mask, plans.touched())
+      invariant every at, pixel in old pixels {
+        k = group_at(strip, at % stride) - i * lanes
+        pixels[at]
+          == if k < 0 or (k < lanes and not has_bit(_rest.mask, k)) {
+            painted_in_strip(ground, strip, outline, brush, at % stride, at / stride, pixel)
+          } else {
+            pixel
+          }
       }
 
-      tiles = outline.refine(plans, lane, group.boxes, brush.soft_edges(group))
-      width = min(group_width, ground.width - group.left)
-      if width == group_width and height == strip_height {
-        paint_group(ground, strip.top, group, tiles, outline, brush, edit corner, stride)
-      } else {
-        // A group that runs off the picture is painted in a copy.
-        var padded = [u32(0); group_width * strip_height]
-        copy_rows(corner, stride, edit padded, group_width, width, height)
-        paint_group(ground, strip.top, group, tiles, outline, brush, edit padded, group_width)
-        copy_rows(padded, group_width, edit corner, stride, width, height)
+      prove not boxes.right[lane].is_nan()
+      prove identical(
+        boxes.right[lane],
+        strip.boxes[(i * lanes + lane) / lanes].right[(i * lanes + lane) % lanes],
+      )
+      prove i * lanes + lane < strip.groups.size
+      group = strip.groups[i * lanes + lane]
+      proof columns_of_group(ground, strip, i * lanes + lane)
+      proof columns_from(stride, group.left)
+      spec before = pixels
+      paint_corner(
+        ground,
+        strip.top,
+        group,
+        plans,
+        lane,
+        outline,
+        brush,
+        edit pixels[group.left..],
+        stride,
+      )
+      prove every at, pixel in before {
+        pixels[at] == painted_in_group(
+          ground,
+          strip.top,
+          group,
+          tile_plans(outline, brush, group, plans, lane),
+          outline,
+          brush,
+          at % stride - group.left,
+          at / stride,
+          pixel,
+        )
       }
-    })
+    }
+  }
+}
+
+// Paints the group whose plan is in one lane of `outer`. `pixels` starts at its top left.
+inline fn paint_corner(
+  ground: Ground,
+  top: Size,
+  group: Group,
+  outer: Plans,
+  lane: Lane16,
+  outline: Outline,
+  brush: Brush,
+  edit pixels: [u32],
+  stride: Size,
+) {
+  spec plans = tile_plans(outline, brush, group, outer, lane)
+
+  proved require top < ground.height, group.is_of(ground, top), ground.width <= stride
+  proved require (min(strip_height, ground.height - top) - 1) * stride + ground.width - group.left
+    <= pixels.size
+  proved require outer.is_for(outline), has_bit(outer.touched(), lane)
+
+  claim every at, pixel in old pixels {
+    pixels[at] == painted_in_group(
+      ground,
+      top,
+      group,
+      plans,
+      outline,
+      brush,
+      at % stride,
+      at / stride,
+      pixel,
+    )
+  }
+
+  proof unfold group.is_of(ground, top)
+  proof unfold tile_plans(outline, brush, group, outer, lane)
+  prove outer.is_lane_for(outline, lane)
+  if has_bit(outer.fill, lane) and group.whole == 0xffff {
+    proof filled_group(ground, top, group, outer.stations[lane], outline, brush)
+    fill_group(outline.color_at(outer.stations[lane]), brush, edit pixels, stride)
+    return
+  }
+
+  tiles = outline.refine(outer, lane, group.boxes, brush.soft_edges(group))
+  prove identical(tiles, plans)
+  width = min(group_width, ground.width - group.left)
+  height = min(strip_height, ground.height - top)
+  if width == group_width and height == strip_height {
+    paint_group(ground, top, group, tiles, outline, brush, edit pixels, stride)
+  } else {
+    // A group that runs off the picture is painted in a copy.
+    var padded = [u32(0); group_width * strip_height]
+    copy_rows(pixels, stride, edit padded, group_width, width, height)
+    spec copied = padded
+    paint_group(ground, top, group, tiles, outline, brush, edit padded, group_width)
+    copy_rows(padded, group_width, edit pixels, stride, width, height)
+    prove every at, pixel in old pixels {
+      if at % stride < width and at / stride < height {
+        pixels[at] == painted_in_group(
+          ground,
+          top,
+          group,
+          plans,
+          outline,
+          brush,
+          at % stride,
+          at / stride,
+          pixel,
+        )
+      }
+    } by {
+      inside = at / stride * group_width + at % stride
+      prove inside / group_width == at / stride and inside % group_width == at % stride
+      prove at / stride * stride + at % stride == at
+      prove copied[inside] == pixel
+    }
   }
 }
 
@@ -88,18 +251,64 @@ fn copy_rows(
   width: Size,
   height: Size,
 ) {
-  for y in 0..height {
-    to[y * to_stride..][..width].copy_from(from[y * from_stride..][..width])
+  proved require 0 < width <= min(from_stride, to_stride)
+  proved require (height - 1) * from_stride + width <= from.size,
+    (height - 1) * to_stride + width <= to.size
+
+  claim every at, pixel in old to {
+    (x, y) = (at % to_stride, at / to_stride)
+    if x < width and y < height { from.get(y * from_stride + x) == to[at] } else { to[at] == pixel }
+  }
+
+  for row in 0..height {
+    invariant every at, pixel in old to {
+      (x, y) = (at % to_stride, at / to_stride)
+      if x < width and y < row { from.get(y * from_stride + x) == to[at] } else { to[at] == pixel }
+    }
+
+    proof run_of_pixels(to_stride, 0, row, width)
+    to[row * to_stride..][..width].copy_from(from[row * from_stride..][..width])
   }
 }
 
 inline fn fill_group(color: u32, brush: Brush, edit pixels: [u32], stride: Size) {
+  proved require has_room_for_group(pixels, stride)
+
+  claim every at, pixel in old pixels {
+    pixels[at]
+      == if is_in_group(at % stride, at / stride) {
+        mixed(pixel, color, brush.weight(1.0, 0.0))
+      } else {
+        pixel
+      }
+  }
+
   weight = brush.weight(1.0, 0.0)
   for y in 0..strip_height {
+    invariant every at, pixel in old pixels {
+      pixels[at]
+        == if at % stride < group_width and at / stride < y {
+          mixed(pixel, color, weight)
+        } else {
+          pixel
+        }
+    }
+
+    proof run_of_pixels(stride, 0, y, group_width)
     edit row = pixels[y * stride..][..group_width]
-    for i in 0..group_side { tint(edit row[i * lanes..][..lanes], color, weight) }
+    spec before = row
+    for i in 0..group_side {
+      invariant every x in 0..group_width {
+        row[x] == if x < i * lanes { mixed(before[x], color, weight) } else { before[x] }
+      }
+
+      tint(edit row[i * lanes..][..lanes], color, weight)
+    }
   }
 }
+
+// The tiles that get one color and weight all over.
+inline fn even_tiles(plans: Plans, whole: u16) -> u16 { plans.solid | (plans.fill & whole) }
 
 // `pixels` starts at the group's top left.
 simd fn paint_group(
@@ -112,29 +321,191 @@ simd fn paint_group(
   edit pixels: [u32],
   stride: Size,
 ) {
+  proved require has_room_for_group(pixels, stride), top < ground.height, group.is_of(ground, top)
+  proved require plans.is_for(outline)
+  proved require is_within(plans.solid, group.whole)
+
+  claim every at, pixel in old pixels {
+    pixels[at] == painted_in_group(
+      ground,
+      top,
+      group,
+      plans,
+      outline,
+      brush,
+      at % stride,
+      at / stride,
+      pixel,
+    )
+  }
+
+  proof unfold group.is_of(ground, top)
+  proof unfold group.kept.is_of(ground, group.left, top)
+
   // The rest need their ground positions, which can load while the even tiles are tinted.
-  even = plans.solid | (plans.fill & group.whole)
+  even = even_tiles(plans, group.whole)
   rest = plans.touched() & ~even
-  for_each_bit(rest & group.kept.tiles, tile => {
+  for tile in set_bits(rest & group.kept.tiles) {
+    invariant is_within(_rest.mask, group.kept.tiles)
+
     for row in 0..tile_height { group.kept.runs_of(tile).prefetch(row) }
-  })
+  }
 
-  (fill_weight, line_weight) = (brush.weight(1.0, 0.0), brush.weight(1.0, 1.0))
-  for_each_bit(even, tile => {
-    weight = if has_bit(plans.solid, tile) { line_weight } else { fill_weight }
-    color = outline.color_at(plans.stations[tile])
-    for row in 0..tile_height {
-      edit run = pixels[(tile_top(tile) + row) * stride + tile_left(tile)..][..lanes]
-      tint(edit run, color, weight)
+  tint_tiles(even, plans, outline, brush, edit pixels, stride)
+  spec middle = pixels
+  if rest == 0 {
+    prove every at, pixel in old pixels {
+      pixels[at] == painted_in_group(
+        ground,
+        top,
+        group,
+        plans,
+        outline,
+        brush,
+        at % stride,
+        at / stride,
+        pixel,
+      )
+    } by {
+      group_pixel(
+        ground,
+        top,
+        group,
+        group.kept,
+        plans,
+        outline,
+        brush,
+        at % stride,
+        at / stride,
+        pixel,
+      )
     }
-  })
 
-  if rest == 0 { return }
+    return
+  }
+
   if rest & ~group.kept.tiles == 0 {
+    prove is_within(rest, group.kept.tiles)
+
     measure_tiles(group.kept, plans, group.whole, outline, brush, edit pixels, stride)
+    prove every at, pixel in old pixels {
+      pixels[at] == painted_in_group(
+        ground,
+        top,
+        group,
+        plans,
+        outline,
+        brush,
+        at % stride,
+        at / stride,
+        pixel,
+      )
+    } by {
+      group_pixel(
+        ground,
+        top,
+        group,
+        group.kept,
+        plans,
+        outline,
+        brush,
+        at % stride,
+        at / stride,
+        pixel,
+      )
+    }
   } else {
     traced = Traced.new(ground, group.left, top, rest)
+    proof unfold traced.is_of(ground, group.left, top)
     measure_tiles(traced, plans, group.whole, outline, brush, edit pixels, stride)
+    prove every at, pixel in old pixels {
+      pixels[at] == painted_in_group(
+        ground,
+        top,
+        group,
+        plans,
+        outline,
+        brush,
+        at % stride,
+        at / stride,
+        pixel,
+      )
+    } by {
+      group_pixel(
+        ground,
+        top,
+        group,
+        traced,
+        plans,
+        outline,
+        brush,
+        at % stride,
+        at / stride,
+        pixel,
+      )
+    }
+  }
+}
+
+inline fn tint_tiles(
+  tiles: u16,
+  plans: Plans,
+  outline: Outline,
+  brush: Brush,
+  edit pixels: [u32],
+  stride: Size,
+) {
+  proved require has_room_for_group(pixels, stride)
+  proved require every k in 0..lanes {
+    if has_bit(tiles, k) { outline.has_station(plans.stations[k]) }
+  }
+
+  claim every at, pixel in old pixels {
+    pixels[at] == after_tinting(tiles, plans, outline, brush, at % stride, at / stride, pixel)
+  }
+
+  (fill_weight, line_weight) = (brush.weight(1.0, 0.0), brush.weight(1.0, 1.0))
+  for tile in set_bits(tiles) {
+    invariant is_within(_rest.mask, tiles)
+    invariant every at, pixel in old pixels {
+      (x, y) = (at % stride, at / stride)
+      pixels[at]
+        == if is_in_tiles(_rest.mask, x, y) {
+          pixel
+        } else {
+          after_tinting(tiles, plans, outline, brush, x, y, pixel)
+        }
+    }
+
+    weight = if has_bit(plans.solid, tile) { line_weight } else { fill_weight }
+    tint_tile(tile, outline.color_at(plans.stations[tile]), weight, edit pixels, stride)
+  }
+}
+
+inline fn tint_tile(tile: Lane16, color: u32, weight: Weight, edit pixels: [u32], stride: Size) {
+  proved require has_room_for_group(pixels, stride)
+
+  claim every at, pixel in old pixels {
+    pixels[at]
+      == if is_in_rows(tile, tile_height, at % stride, at / stride) {
+        mixed(pixel, color, weight)
+      } else {
+        pixel
+      }
+  }
+
+  for row in 0..tile_height {
+    invariant every at, pixel in old pixels {
+      pixels[at]
+        == if is_in_rows(tile, row, at % stride, at / stride) {
+          mixed(pixel, color, weight)
+        } else {
+          pixel
+        }
+    }
+
+    proof run_of_pixels(stride, tile_left(tile), tile_top(tile) + row, lanes)
+    tint(edit pixels[(tile_top(tile) + row) * stride + tile_left(tile)..][..lanes], color, weight)
   }
 }
 
@@ -147,46 +518,164 @@ simd fn measure_tiles(
   edit pixels: [u32],
   stride: Size,
 ) {
+  spec rest = plans.touched() & ~even_tiles(plans, whole)
+
+  proved require has_room_for_group(pixels, stride), plans.is_for(outline)
+  proved require every k in 0..lanes {
+    if has_bit(rest, k) { rank(traced.tiles, k) < traced.runs.size }
+  }
+
+  claim every at, pixel in old pixels {
+    pixels[at]
+      == after_measuring(rest, traced, plans, outline, brush, at % stride, at / stride, pixel)
+  }
+
   half_line = outline.half_line
-  for_each_bit(plans.left_arc | plans.right_arc, tile => {
+  arcs = plans.left_arc | plans.right_arc
+  for tile in set_bits(arcs) {
+    invariant is_within(_rest.mask, arcs)
+    invariant every at, pixel in old pixels {
+      pixels[at] == after_measuring(
+        arcs & ~_rest.mask,
+        traced,
+        plans,
+        outline,
+        brush,
+        at % stride,
+        at / stride,
+        pixel,
+      )
+    }
+
+    prove plans.is_lane_for(outline, tile) and has_bit(rest, tile)
     is_left = has_bit(plans.left_arc, tile)
     color = outline.color_at(plans.stations[tile])
-    paint_tile(brush, traced, tile, half_line, edit pixels, stride, run => {
+    paint_tile(brush, traced.runs_of(tile), tile, half_line, edit pixels, stride, run => {
       outline.measure_by_arc(run, is_left, color)
     })
-  })
+  }
 
-  for_each_bit(plans.bar, tile => {
+  for tile in set_bits(plans.bar) {
+    invariant is_within(_rest.mask, plans.bar)
+    invariant every at, pixel in old pixels {
+      pixels[at] == after_measuring(
+        (arcs | plans.bar) & ~_rest.mask,
+        traced,
+        plans,
+        outline,
+        brush,
+        at % stride,
+        at / stride,
+        pixel,
+      )
+    }
+
+    prove plans.is_lane_for(outline, tile) and has_bit(rest, tile)
     bar = outline.bar_at(plans.stations[tile])
-    paint_tile(brush, traced, tile, half_line, edit pixels, stride, run => bar.measure(run))
-  })
+    paint_tile(
+      brush,
+      traced.runs_of(tile),
+      tile,
+      half_line,
+      edit pixels,
+      stride,
+      run => bar.measure(run),
+    )
+  }
 
-  for_each_bit(plans.fill & ~whole, tile => {
+  fills = plans.fill & ~whole
+  for tile in set_bits(fills) {
+    invariant is_within(_rest.mask, fills)
+    invariant every at, pixel in old pixels {
+      pixels[at] == after_measuring(
+        (arcs | plans.bar | fills) & ~_rest.mask,
+        traced,
+        plans,
+        outline,
+        brush,
+        at % stride,
+        at / stride,
+        pixel,
+      )
+    }
+
+    prove plans.is_lane_for(outline, tile) and has_bit(rest, tile)
     inside = Measures.inside(outline.color_at(plans.stations[tile]))
-    paint_tile(brush, traced, tile, half_line, edit pixels, stride, _ => inside)
-  })
+    paint_tile(brush, traced.runs_of(tile), tile, half_line, edit pixels, stride, _ => inside)
+  }
 
-  for_each_bit(plans.measure, tile => {
-    paint_tile(brush, traced, tile, half_line, edit pixels, stride, run => outline.measure(run))
-  })
+  for tile in set_bits(plans.measure) {
+    invariant is_within(_rest.mask, plans.measure)
+    invariant every at, pixel in old pixels {
+      pixels[at] == after_measuring(
+        rest & ~_rest.mask,
+        traced,
+        plans,
+        outline,
+        brush,
+        at % stride,
+        at / stride,
+        pixel,
+      )
+    }
+
+    prove plans.is_lane_for(outline, tile) and has_bit(rest, tile)
+    paint_tile(
+      brush,
+      traced.runs_of(tile),
+      tile,
+      half_line,
+      edit pixels,
+      stride,
+      run => outline.measure(run),
+    )
+  }
 }
 
 inline fn paint_tile(
   brush: Brush,
-  traced: Traced,
+  runs: [Run],
   tile: Lane16,
   half_line: F32,
   edit pixels: [u32],
   stride: Size,
   measure: fn(Run) -> Measures,
 ) {
+  proved require has_room_for_group(pixels, stride), runs.size == tile_height
+
+  claim every at, pixel in old pixels {
+    (x, y) = (at % stride, at / stride)
+    pixels[at]
+      == if is_in_rows(tile, tile_height, x, y) {
+        brush.marked(
+          runs[y % tile_height],
+          measure(runs[y % tile_height]),
+          half_line,
+          x % lanes,
+          pixel,
+        )
+      } else {
+        pixel
+      }
+  }
+
   // Each stage is done for all the rows before the next, so that their long waits overlap.
-  runs = traced.runs_of(tile)
   var found = [Measures.blank(); tile_height], weights = [[Weight(0); lanes]; tile_height]
   for row in 0..tile_height { found[row] = measure(runs[row]) }
   for row in 0..tile_height { weights[row] = brush.weigh(runs[row], found[row], half_line) }
   for row in 0..tile_height {
-    at = (tile_top(tile) + row) * stride + tile_left(tile)
-    blend(edit pixels[at..][..lanes], found[row].color, weights[row])
+    invariant every at, pixel in old pixels {
+      (x, y) = (at % stride, at / stride)
+      pixels[at]
+        == if is_in_rows(tile, row, x, y) {
+          brush.marked(runs[y % tile_height], found[y % tile_height], half_line, x % lanes, pixel)
+        } else {
+          pixel
+        }
+    }
+
+    proof run_of_pixels(stride, tile_left(tile), tile_top(tile) + row, lanes)
+    start = (tile_top(tile) + row) * stride + tile_left(tile)
+    blend(edit pixels[start..][..lanes], found[row].color, weights[row])
   }
 }

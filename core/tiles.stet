@@ -56,6 +56,7 @@ pub spec fn Strip.is_of(self, ground: Ground) -> Bool {
   opaque
 
   @top < ground.height
+    and @groups.size <= ground.width
     and (every group in @groups { group.is_of(ground, @top) })
     and (every j in 0..@groups.size {
       every i in 0..j { @groups[i].left < @groups[j].left }
@@ -165,7 +166,7 @@ simd fn Strip.new(ground: Ground, markable: Disk, samples: [Outline], top: Size)
   range = markable.range()
   for left in 0..ground.width by group_width {
     invariant strip.top == top and strip.is_of(ground) and left % group_width == 0
-    invariant every group in strip.groups { group.left < left }
+    invariant strip.groups.size <= left and every group in strip.groups { group.left < left }
 
     if not ground.may_see(left, top, group_width, strip_height, range) { continue }
 
@@ -334,8 +335,12 @@ pub fn Traced.new(ground: Ground, left: Size, top: Size, tiles: u16) -> Traced {
   traced
 }
 
-// The tile has to be one of `tiles`.
 pub inline fn Traced.runs_of(self, tile: Lane16) -> [Run] {
+  proved require rank(@tiles, tile) < @runs.size
+
+  claim identical(result, @runs[rank(@tiles, tile)])
+
+  proof unfold rank(@tiles, tile)
   @runs[(@tiles & ((u16(1) << tile) - 1)).count_ones()]
 }
 
@@ -343,10 +348,25 @@ pub inline fn Traced.runs_of(self, tile: Lane16) -> [Run] {
 pub inline fn tile_left(tile: Lane16) -> Size { tile % group_side * lanes }
 pub inline fn tile_top(tile: Lane16) -> Size { tile / group_side * tile_height }
 
-pub inline fn for_each_bit(mask: u16, visit: fn(Lane16)) {
-  var rest = u64(mask)
-  while rest != 0 {
-    visit(first_set_bit(rest))
-    rest = clear_first_set_bit(rest)
+// Loops over the lanes whose bits are set in a mask, from the lowest.
+pub data SetBits { mask: u16 }
+
+pub inline fn set_bits(mask: u16) -> SetBits { SetBits { mask } }
+
+pub SetBits is Iterator {
+  inline fn next(edit self) -> Lane16? {
+    claim if result is some(lane) {
+      has_bit(old @mask, lane) and @mask < old @mask
+    } else {
+      old @mask == 0
+    }
+
+    claim every k in 0..lanes { has_bit(@mask, k) == (has_bit(old @mask, k) and result != k) }
+
+    if @mask == 0 { return none }
+
+    lane = first_set_bit(@mask)
+    @mask = u16(clear_first_set_bit(@mask))
+    lane
   }
 }

@@ -1,0 +1,145 @@
+// Says what becomes of each pixel of a frame, for the claims on `paint`.
+//
+// It goes by a pixel's position, and knows nothing of buffers, strides, edges or cores.
+
+part of paint
+
+// The pixel at (x, y), once the frame is painted.
+pub spec fn painted(
+  ground: Ground,
+  strips: [Strip],
+  outline: Outline,
+  brush: Brush,
+  x: Int,
+  y: Int,
+  pixel: u32,
+) -> u32 {
+  opaque
+
+  claim result >> 24 == pixel >> 24
+  claim result == pixel or ground.sees(x, y)
+
+  if strips.is_empty() or y < strips[0].top { return pixel }
+
+  below_first = y - strips[0].top
+  strip = strips.get(below_first / strip_height) else return pixel
+  painted_in_strip(ground, strip, outline, brush, x, y - strip.top, pixel)
+}
+
+// Here y is from the strip's top.
+spec fn painted_in_strip(
+  ground: Ground,
+  strip: Strip,
+  outline: Outline,
+  brush: Brush,
+  x: Int,
+  y: Int,
+  pixel: u32,
+) -> u32 {
+  opaque
+
+  claim result >> 24 == pixel >> 24
+  claim result == pixel or (0 <= y < strip_height and ground.sees(x, strip.top + y))
+
+  i = group_at(strip, x)
+  if not (0 <= i < strip.groups.size and i / lanes < strip.boxes.size) { return pixel }
+
+  group = strip.groups[i]
+  plans = tile_plans(outline, brush, group, outline.plan(strip.boxes[i / lanes]), i % lanes)
+  painted_in_group(ground, strip.top, group, plans, outline, brush, x - group.left, y, pixel)
+}
+
+// The index of the group that has a column, or -1.
+spec fn group_at(strip: Strip, x: Int) -> Int {
+  opaque
+
+  strip.groups.find_where(group => group.left <= x < group.left + group_width) else -1
+}
+
+// The plans for a group's tiles, given that its own is in one lane of `outer`.
+spec fn tile_plans(
+  outline: Outline,
+  brush: Brush,
+  group: Group,
+  outer: Plans,
+  lane: Lane16,
+) -> Plans {
+  opaque
+
+  if not (has_bit(outer.touched(), lane) and outer.is_for(outline)) {
+    return Plans { stations: [0; lanes] }
+  }
+
+  if has_bit(outer.fill, lane) and group.whole == 0xffff {
+    return Plans { fill: 0xffff, stations: [outer.stations[lane]; lanes] }
+  }
+
+  outline.refine(outer, lane, group.boxes, brush.soft_edges(group))
+}
+
+// Here (x, y) is from the group's top left.
+spec fn painted_in_group(
+  ground: Ground,
+  top: Int,
+  group: Group,
+  plans: Plans,
+  outline: Outline,
+  brush: Brush,
+  x: Int,
+  y: Int,
+  pixel: u32,
+) -> u32 {
+  opaque
+
+  claim result >> 24 == pixel >> 24
+  claim result == pixel or (is_in_group(x, y) and ground.sees(group.left + x, top + y))
+
+  if not (is_in_tiles(plans.touched(), x, y) and ground.sees(group.left + x, top + y)) {
+    return pixel
+  }
+
+  tile = tile_at(x, y)
+  if has_bit(even_tiles(plans, group.whole), tile) {
+    return tinted(plans, outline, brush, tile, pixel)
+  }
+
+  run = ground.run_at(group.left + tile_left(tile), top + y)
+  brush.marked(run, measured(plans, outline, tile, run), outline.half_line, x % lanes, pixel)
+}
+
+spec fn tinted(plans: Plans, outline: Outline, brush: Brush, tile: Lane16, pixel: u32) -> u32 {
+  opaque
+
+  claim result >> 24 == pixel >> 24
+
+  if not outline.has_station(plans.stations[tile]) { return pixel }
+
+  coverage: F32 = if has_bit(plans.solid, tile) { 1.0 } else { 0.0 }
+  mixed(pixel, outline.color_at(plans.stations[tile]), brush.weight(1.0, coverage))
+}
+
+// A run of a tile, measured against the lines that the tile is near.
+spec fn measured(plans: Plans, outline: Outline, tile: Lane16, run: Run) -> Measures {
+  opaque
+
+  station = plans.stations[tile]
+  if has_bit(plans.measure, tile) or not outline.has_station(station) {
+    return outline.measure(run)
+  }
+
+  if has_bit(plans.bar, tile) { return outline.bar_at(station).measure(run) }
+  if has_bit(plans.fill, tile) { return Measures.inside(outline.color_at(station)) }
+  outline.measure_by_arc(run, has_bit(plans.left_arc, tile), outline.color_at(station))
+}
+
+spec fn is_in_group(x: Int, y: Int) -> Bool { 0 <= x < group_width and 0 <= y < strip_height }
+
+spec fn is_in_tiles(tiles: u16, x: Int, y: Int) -> Bool {
+  is_in_group(x, y) and has_bit(tiles, tile_at(x, y))
+}
+
+spec fn tile_at(x: Int, y: Int) -> Int {
+  claim if is_in_group(x, y) { 0 <= result < lanes }
+
+  y / tile_height * group_side + x / lanes
+}

@@ -1,0 +1,217 @@
+// The terms and lemmas that the proofs about painting use.
+
+part of paint
+
+spec fn is_within(tiles: u16, others: u16) -> Bool {
+  every k in 0..lanes {
+    if has_bit(tiles, k) { has_bit(others, k) }
+  }
+}
+
+// Whether a pixel of a group is in the first few rows of a tile.
+spec fn is_in_rows(tile: Lane16, rows: Int, x: Int, y: Int) -> Bool {
+  0 <= x - tile_left(tile) < lanes and 0 <= y - tile_top(tile) < rows
+}
+
+spec fn has_room_for_strip(ground: Ground, top: Int, pixels: [u32], stride: Int) -> Bool {
+  ground.width <= stride
+    and (min(strip_height, ground.height - top) - 1) * stride + ground.width <= pixels.size
+}
+
+spec fn has_room_for_group(pixels: [u32], stride: Int) -> Bool {
+  group_width <= stride and (strip_height - 1) * stride + group_width <= pixels.size
+}
+
+spec fn after_tinting(
+  tiles: u16,
+  plans: Plans,
+  outline: Outline,
+  brush: Brush,
+  x: Int,
+  y: Int,
+  pixel: u32,
+) -> u32 {
+  if is_in_tiles(tiles, x, y) { tinted(plans, outline, brush, tile_at(x, y), pixel) } else { pixel }
+}
+
+spec fn after_measuring(
+  tiles: u16,
+  traced: Traced,
+  plans: Plans,
+  outline: Outline,
+  brush: Brush,
+  x: Int,
+  y: Int,
+  pixel: u32,
+) -> u32 {
+  if not is_in_tiles(tiles, x, y) { return pixel }
+
+  tile = tile_at(x, y)
+  runs = traced.runs.get(rank(traced.tiles, tile)) else return pixel
+  run = runs[y % tile_height]
+  brush.marked(run, measured(plans, outline, tile, run), outline.half_line, x % lanes, pixel)
+}
+
+// Which pixels a stretch of one row holds.
+proof fn run_of_pixels(stride: Size, x: Int, y: Int, count: Int) {
+  require 0 <= x, 0 <= y, 0 <= count, x + count <= stride, stride > 0
+  claim every at: Size {
+    (y * stride + x <= at < y * stride + x + count)
+      == (at / stride == y and x <= at % stride < x + count)
+  }
+
+  claim every at in y * stride + x..y * stride + x + count { at % stride == at - y * stride }
+}
+
+// Where a pixel is, in a slice that starts at a later row.
+proof fn rows_from(stride: Size, top: Int) {
+  require stride > 0, top >= 0
+  claim every at: Size { (at < top * stride) == (at / stride < top) }
+  claim every at: Size {
+    if at >= top * stride {
+      (at - top * stride) % stride == at % stride
+        and (at - top * stride) / stride == at / stride - top
+    }
+  }
+}
+
+// Where a pixel is, in a slice that starts at a later column.
+proof fn columns_from(stride: Size, left: Size) {
+  require left < stride
+  claim every at: Size {
+    if at % stride >= left {
+      at >= left
+        and (at - left) % stride == at % stride - left
+        and (at - left) / stride == at / stride
+    } else {
+      at < left or (at - left) % stride == at % stride - left + stride
+    }
+  }
+}
+
+proof fn strip_fits(ground: Ground, top: Size, stride: Size, size: Int) {
+  require top < ground.height,
+    ground.width <= stride,
+    (ground.height - 1) * stride + ground.width <= size
+  claim (top + min(strip_height, ground.height - top) - 1) * stride + ground.width <= size
+  claim top * stride < size
+}
+
+proof fn painted_by_strip(ground: Ground, strips: [Strip], outline: Outline, brush: Brush, i: Int) {
+  require are_strips_of(ground, strips), 0 <= i < strips.size
+  claim every x: Int, y: Int, pixel: u32 {
+    if 0 <= y - strips[i].top < strip_height {
+      painted(ground, strips, outline, brush, x, y, pixel)
+        == painted_in_strip(ground, strips[i], outline, brush, x, y - strips[i].top, pixel)
+    }
+  } by {
+    unfold painted(ground, strips, outline, brush, x, y, pixel)
+  }
+}
+
+proof fn columns_of_group(ground: Ground, strip: Strip, i: Int) {
+  require strip.is_of(ground), 0 <= i < strip.groups.size
+  claim strip.groups[i].left < ground.width
+  claim every x: Int {
+    (group_at(strip, x) == i) == (0 <= x - strip.groups[i].left < group_width)
+  } by {
+    unfold strip.is_of(ground)
+    unfold group_at(strip, x)
+    prove every group in strip.groups { group.left % group_width == 0 } by {
+      unfold group.is_of(ground, strip.top)
+    }
+  }
+}
+
+proof fn whole_pixel(ground: Ground, top: Int, group: Group, x: Int, y: Int) {
+  require group.is_of(ground, top), is_in_tiles(group.whole, x, y)
+  claim ground.sees(group.left + x, top + y)
+
+  tile = tile_at(x, y)
+  unfold group.is_of(ground, top)
+  unfold is_all_ground(ground, group.left, top, tile)
+  prove ground.sees(
+    group.left + tile_left(tile) + x % lanes,
+    top + tile_top(tile) + y % tile_height,
+  )
+}
+
+proof fn filled_group(
+  ground: Ground,
+  top: Int,
+  group: Group,
+  station: u32,
+  outline: Outline,
+  brush: Brush,
+) {
+  spec plans = Plans { fill: 0xffff, stations: [station; lanes] }
+
+  require group.is_of(ground, top), group.whole == 0xffff, outline.has_station(station)
+
+  claim group.left + group_width <= ground.width and top + strip_height <= ground.height
+  claim every x: Int, y: Int, pixel: u32 {
+    painted_in_group(ground, top, group, plans, outline, brush, x, y, pixel)
+      == if is_in_group(x, y) {
+        mixed(pixel, outline.color_at(station), brush.weight(1.0, 0.0))
+      } else {
+        pixel
+      }
+  } by {
+    unfold painted_in_group(ground, top, group, plans, outline, brush, x, y, pixel)
+    if is_in_group(x, y) {
+      prove has_bit(0xffff, tile_at(x, y))
+      whole_pixel(ground, top, group, x, y)
+      unfold tinted(plans, outline, brush, tile_at(x, y), pixel)
+    }
+  }
+
+  whole_pixel(ground, top, group, group_width - 1, strip_height - 1)
+}
+
+proof fn group_pixel(
+  ground: Ground,
+  top: Int,
+  group: Group,
+  traced: Traced,
+  plans: Plans,
+  outline: Outline,
+  brush: Brush,
+  x: Int,
+  y: Int,
+  pixel: u32,
+) {
+  spec even = even_tiles(plans, group.whole)
+  spec rest = plans.touched() & ~even
+
+  require group.is_of(ground, top), traced.is_of(ground, group.left, top)
+  require is_within(plans.solid, group.whole)
+
+  require is_within(rest, traced.tiles)
+
+  claim painted_in_group(ground, top, group, plans, outline, brush, x, y, pixel) == after_measuring(
+    rest,
+    traced,
+    plans,
+    outline,
+    brush,
+    x,
+    y,
+    after_tinting(even, plans, outline, brush, x, y, pixel),
+  )
+
+  unfold painted_in_group(ground, top, group, plans, outline, brush, x, y, pixel)
+  if not is_in_group(x, y) { return }
+  tile = tile_at(x, y)
+  prove x == tile_left(tile) + x % lanes and y == tile_top(tile) + y % tile_height
+  prove has_bit(rest, tile) == (has_bit(plans.touched(), tile) and not has_bit(even, tile))
+  if has_bit(even, tile) {
+    prove has_bit(group.whole, tile) and has_bit(plans.touched(), tile)
+    whole_pixel(ground, top, group, x, y)
+  } else if has_bit(rest, tile) {
+    unfold traced.is_of(ground, group.left, top)
+    runs = traced.runs[rank(traced.tiles, tile)]
+    unfold is_tile(ground, group.left, top, tile, runs)
+    prove identical(runs[y % tile_height], ground.run_at(group.left + tile_left(tile), top + y))
+    prove runs[y % tile_height].is_ground(x % lanes) == ground.sees(group.left + x, top + y)
+  }
+}
