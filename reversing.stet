@@ -56,6 +56,7 @@ pub type Overlay {
 }
   claim @ground.width == @camera.width and @ground.height == @camera.height
   claim @style.is_valid() and are_strips_of(@ground, @strips)
+  claim @view.is_for(@car, @camera, @style.reach())
 
 // Works out the ground that the pixels see, and keeps it where the lines are likely to pass.
 pub fn Overlay.new(car: Car, camera: Camera, take style: Style = Style {}) -> Overlay
@@ -110,6 +111,7 @@ pub fn Overlay.draw(self, edit pixels: [u32], stride: Int, steering_degrees: F64
   claim if fails { pixels == old pixels }
   claim if succeeds { @spares_all_but_ground(old pixels, pixels, stride) }
   claim if succeeds { @has_drawn(old pixels, pixels, stride, steering_degrees) }
+  claim if succeeds { @has_reported(result, steering_degrees) }
 
   // The last row needn't be padded.
   last_row = i128(pixels.size) - i128(@ground.height - 1) * i128(stride)
@@ -150,6 +152,13 @@ spec fn Overlay.has_drawn(
   after.size == before.size and stride > 0 and every at, pixel in before {
     after[at] == painted(@ground, @strips, outline, brush, at % stride, at / stride, pixel)
   }
+}
+
+// The report has what's out of view and nothing else, provided that the vector code's estimates
+// are right.
+spec fn Overlay.has_reported(self, report: [Hidden], steering_degrees: F64) -> Bool {
+  course = Course.new(@car, steering_degrees) catch _ { return false }
+  if @view.estimates_are_right(course) { @view.is_report(course, report) }
 }
 
 // Returns the ground point that the middle of a pixel sees. There's none for the sky, the bumper,

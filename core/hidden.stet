@@ -1,12 +1,14 @@
 // Finds the parts of the path that the camera can't see.
 
+part proofs/hidden
+
 import ./bumper { Bumper }
 import ./camera { Axes, Camera }
 import ./car { Car, GroundPoint }
 import ./estimate { Estimator, Poses, behind_bumper_bit, in_doubt_bit, outside_picture_bit }
 import ./ground { lanes, tolerance }
 import ./path { Course, Pose }
-import ./settings { min_length }
+import ./settings { is_length, min_length }
 
 // `between` is any of the ground that the bumper sweeps, right up to its corners.
 pub type Part = left_corner | between | right_corner
@@ -38,6 +40,9 @@ pub Hidden is Shown {
 const step_along = 0.02
 const step_across = 0.05
 
+// How many gaps there are between checks. The longest path has 5,000, unless rounding adds one.
+type Steps = Int where 1 <= it <= 5001
+
 // What's hidden of the bumper's edge in one pose. Each part has two bits, one for each cause.
 type Findings = u32
 
@@ -50,6 +55,10 @@ fn finding(part: Part, cause: Cause) -> Findings {
   bit << (2 * Int(part))
 }
 
+inline fn has_finding(findings: Findings, part: Part, cause: Cause) -> Bool {
+  findings & finding(part, cause) != 0
+}
+
 // All that a report needs, apart from the steering.
 pub type View {
   camera: Camera,
@@ -57,13 +66,39 @@ pub type View {
   bumper: Bumper,
   estimator: Estimator,
   reach: F64,
-  steps: Int,
+  steps: Steps,
   offsets: List<F64>,  // The points of the bumper's edge that are checked, from left to right.
   at_start: Findings,  // The path starts in the same pose for any steering.
 }
+  claim is_length(@reach)
+
+// Whether it checks this camera's view of the whole path, from corner to corner, closely enough.
+pub spec fn View.is_for(self, car: Car, camera: Camera, reach: F64) -> Bool {
+  identical(@camera, camera)
+    and identical(@axes, camera.axes())
+    and identical(@bumper, Bumper.new(car, camera.mount))
+    and identical(@estimator, Estimator.new(car, camera, reach))
+    and @at_start == @check_exactly(Pose.start())
+    and @offsets.size >= 2
+    and are_within(@offsets[0], -car.width / 2.0, 0.0)
+    and are_within(@offsets[@offsets.size - 1], car.width / 2.0, 0.0)
+    and (every i in 1..@offsets.size { are_within(@offsets[i - 1], @offsets[i], step_across) })
+    and are_within(@travel_at(0), 0.0, 0.0)
+    and are_within(@travel_at(@steps), reach, 0.0)
+    and every step in 0..@steps {
+      are_within(@travel_at(step), @travel_at(step + 1), step_along)
+    }
+}
+
+// It allows a nanometer for rounding.
+spec fn are_within(a: F64, b: F64, meters: F64) -> Bool { (a - b).abs() <= meters + 1e-9 }
 
 // The car and the camera must have passed their checks.
 pub fn View.new(car: Car, camera: Camera, reach: F64) -> View {
+  proved require is_length(car.width) and is_length(reach)
+
+  claim result.is_for(car, camera, reach)
+
   gaps = steps_in(car.width, step_across)
   var view = View {
     camera,
@@ -76,6 +111,8 @@ pub fn View.new(car: Car, camera: Camera, reach: F64) -> View {
     at_start: 0,
   }
 
+  proof shares_are_even(car.width, gaps, step_across)
+  proof shares_are_even(reach, view.steps, step_along)
   view.at_start = view.check_exactly(Pose.start())
   view
 }
@@ -83,60 +120,186 @@ pub fn View.new(car: Car, camera: Camera, reach: F64) -> View {
 // Returns the stretches in the order that they start. Each runs from the last check that was in
 // view to the next one that is, so it errs on the long side.
 pub fn View.find_hidden(self, course: Course) -> List<Hidden> {
-  var report = Report {}
-  report.note(@at_start, 0.0, 0.0, @reach)
+  proved require @at_start == @check_exactly(Pose.start())
 
-  // For the estimates, each pose is worked out from the one before, which needs no trigonometry.
+  claim if @estimates_are_right(course) { @is_report(course, result) }
+
+  checks = @check_path(course)
+  var stretches = List<Stretch>()
+  for _p, part in Part.all {
+    invariant every stretch in stretches { stretch.is_in(checks) }
+    invariant every p: Part, c: Cause {
+      if Int(p) < _p { cover(stretches, checks, p, c) }
+    }
+
+    for _c, cause in Cause.all {
+      invariant every stretch in stretches { stretch.is_in(checks) }
+      invariant every p: Part, c: Cause {
+        if Int(p) < _p or (p == part and Int(c) < _c) { cover(stretches, checks, p, c) }
+      }
+
+      add_stretches(checks, part, cause, edit stretches)
+    }
+  }
+
+  stretches.sort_by(stretch => stretch.first)
+  prove every p: Part, c: Cause { cover(stretches, checks, p, c) }
+  report = stretches.map(stretch => @in_meters(stretch))
+  proof if @estimates_are_right(course) {
+    stretches_make_report(self, course, checks, stretches, report)
+  }
+
+  report
+}
+
+// Whatever is hidden at a check is reported, and nothing else is.
+pub spec fn View.is_report(self, course: Course, report: [Hidden]) -> Bool {
+  opaque
+
+  (every step in 0..=@steps, part: Part, cause: Cause {
+    if @is_hidden(@pose_at(course, step), part, cause) { @is_reported(report, step, part, cause) }
+  }) and every hidden in report { @is_borne_out(course, hidden) }
+}
+
+// Whether a stretch has this check, and reaches the checks on each side of it.
+spec fn View.is_reported(self, report: [Hidden], step: Int, part: Part, cause: Cause) -> Bool {
+  opaque
+
+  require 0 <= step <= @steps
+
+  any hidden in report {
+    hidden.part == part
+      and hidden.cause == cause
+      and hidden.from <= @travel_at(max(step - 1, 0))
+      and hidden.to >= @travel_at(min(step + 1, @steps))
+  }
+}
+
+// Whether a stretch has a check where it's hidden, and none inside it where it isn't.
+spec fn View.is_borne_out(self, course: Course, hidden: Hidden) -> Bool {
+  Hidden { part, cause, from, to } = hidden
+  0.0 <= from < to
+    and (any step in 0..=@steps {
+      from <= @travel_at(step) <= to and @is_hidden(@pose_at(course, step), part, cause)
+    })
+    and every step in 0..=@steps {
+      if from < @travel_at(step) < to { @is_hidden(@pose_at(course, step), part, cause) }
+    }
+}
+
+// Whether any of a part's points is hidden in this pose.
+spec fn View.is_hidden(self, pose: Pose, part: Part, cause: Cause) -> Bool {
+  opaque
+
+  any i, offset in @offsets {
+    is_of_part(i, @offsets.size, part) and @why_hidden(pose.along_bumper(offset)) == cause
+  }
+}
+
+spec fn is_of_part(index: Int, count: Int, part: Part) -> Bool {
+  match part {
+    :left_corner => index == 0
+    :between => true
+    :right_corner => index == count - 1
+  }
+}
+
+// Whether each estimate that isn't in doubt is what the exact check finds. This rests on bounds for
+// the errors in trigonometry, so it's only tested.
+pub spec fn View.estimates_are_right(self, course: Course) -> Bool {
+  @agree(course, @estimate_path(course))
+}
+
+spec fn View.agree(self, course: Course, estimates: [Findings]) -> Bool {
+  estimates.size == @steps and every i in 0..@steps {
+    estimates[i] & in_doubt_bit != 0 or estimates[i] == @check_exactly(@pose_at(course, i + 1))
+  }
+}
+
+fn View.travel_at(self, step: Int) -> F64 { share_of(@reach, step, @steps) }
+
+fn View.pose_at(self, course: Course, step: Int) -> Pose {
+  if step == 0 { Pose.start() } else { course.pose_after(@travel_at(step)) }
+}
+
+// A part is hidden at the checks from `first` up to `end`, and `end` isn't one of them.
+data Stretch { part: Part, cause: Cause, first: Size, end: Size }
+
+fn add_stretches(checks: [Findings], part: Part, cause: Cause, edit stretches: List<Stretch>) {
+  proved require every stretch in stretches { stretch.is_in(checks) }
+
+  claim every stretch in stretches { stretch.is_in(checks) }
+  claim cover(stretches, checks, part, cause)
+  claim every stretch in old stretches { stretches.has(stretch) }
+
+  var first: Size = 0
+  while first < checks.size {
+    invariant first <= checks.size and every stretch in stretches { stretch.is_in(checks) }
+    invariant cover(stretches, checks[..first], part, cause)
+    invariant every stretch in old stretches { stretches.has(stretch) }
+    decreases checks.size - first
+
+    var end = first
+    while end < checks.size and has_finding(checks[end], part, cause) {
+      invariant first <= end <= checks.size
+      invariant every step in first..end { has_finding(checks[step], part, cause) }
+
+      end += 1
+    }
+
+    if end > first { stretches.push(Stretch { part, cause, first, end }) }
+    first = max(end, first + 1)
+  }
+}
+
+fn View.in_meters(self, stretch: Stretch) -> Hidden {
+  Hidden {
+    part: stretch.part,
+    cause: stretch.cause,
+    from: @travel_at(max(stretch.first - 1, 0)),
+    to: @travel_at(min(stretch.end, @steps)),
+  }
+}
+
+// Returns what's hidden at the start, and after each step.
+fn View.check_path(self, course: Course) -> List<Findings> {
+  proved require @at_start == @check_exactly(Pose.start())
+
+  claim result.size == @steps + 1
+  claim if @estimates_are_right(course) {
+    every step in 0..=@steps { result[step] == @check_exactly(@pose_at(course, step)) }
+  }
+
+  estimates = @estimate_path(course)
+  List.filled_by(@steps + 1, step => {
+    if step == 0 { return @at_start }
+
+    estimate = estimates[step - 1]
+    if estimate & in_doubt_bit == 0 { estimate } else { @check_exactly(@pose_at(course, step)) }
+  })
+}
+
+// Returns an estimate of what's hidden after each step.
+fn View.estimate_path(self, course: Course) -> List<Findings> {
+  claim result.size == @steps
+  tested claim if @is_for(course.car, @camera, @reach) { @agree(course, result) }
+
+  // Each pose is worked out from the one before, which needs no trigonometry.
   one_step = course.pose_after(@travel_at(1))
-  var pose = Pose.start(), poses = Poses {}
-  for first in 1..=@steps by lanes {
+  var pose = Pose.start(), poses = Poses {}, estimates = List<Findings>()
+  while estimates.size < @steps {
+    decreases @steps - estimates.size
+
     for k in 0..lanes {
       pose = pose.then(one_step)
       poses.set(k, pose, @camera.mount)
     }
 
-    estimates = @estimate(poses)
-    for k in 0..min(lanes, @steps + 1 - first) {
-      step = first + k
-      findings = if estimates[k] & in_doubt_bit == 0 {
-        estimates[k]
-      } else {
-        @check_exactly(course.pose_after(@travel_at(step)))
-      }
-
-      if findings != report.latest {
-        report.note(findings, @travel_at(step - 1), @travel_at(step), @reach)
-      }
-    }
+    estimates.extend(@estimate(poses))
   }
 
-  report.found
-}
-
-fn View.travel_at(self, step: Int) -> F64 { share_of(@reach, step, @steps) }
-
-// The stretches so far, and the findings of the latest check.
-type Report { found: List<Hidden> = [], latest: Findings = 0 }
-
-// Takes in the check at `travel`, which follows one at `last_travel`. A stretch runs to `reach`
-// until a check ends it.
-fn Report.note(edit self, findings: Findings, last_travel: F64, travel: F64, reach: F64) {
-  for part in Part.all {
-    for cause in Cause.all {
-      bit = finding(part, cause)
-      if findings & bit == @latest & bit { continue }
-
-      if findings & bit != 0 {
-        @found.push(Hidden { part, cause, from: last_travel, to: reach })
-      } else {
-        edit stretch = @found.last_where(hidden => hidden.part == part and hidden.cause == cause)
-          else panic("a stretch ended that hadn't started")
-        stretch.to = travel
-      }
-    }
-  }
-
-  @latest = findings
+  estimates.truncate(@steps)
+  estimates
 }
 
 // Returns each pose's findings, with `in_doubt_bit` set if they can't be trusted.
@@ -159,9 +322,20 @@ simd fn View.estimate(self, poses: Poses) -> [Findings; lanes] {
 }
 
 fn View.check_exactly(self, pose: Pose) -> Findings {
+  claim every part: Part, cause: Cause {
+    has_finding(result, part, cause) == @is_hidden(pose, part, cause)
+  }
+
   var findings: Findings = 0
   for i, offset in @offsets {
+    invariant every p: Part, c: Cause {
+      has_finding(findings, p, c) == any j in 0..i {
+        is_of_part(j, @offsets.size, p) and @why_hidden(pose.along_bumper(@offsets[j])) == c
+      }
+    }
+
     cause = @why_hidden(pose.along_bumper(offset)) else continue
+    proof add_findings(findings, i, @offsets.size, cause)
     findings |= findings_at(i, @offsets.size, cause)
   }
 
@@ -169,7 +343,7 @@ fn View.check_exactly(self, pose: Pose) -> Findings {
 }
 
 // What it means if the point with this index, of `count` along the bumper, is hidden.
-inline fn findings_at(index: Int, count: Int, cause: Cause) -> Findings {
+inline fn findings_at(index: Int, count: Size, cause: Cause) -> Findings {
   finding(:between, cause)
     | (if index == 0 { finding(:left_corner, cause) } else { 0 })
     | (if index == count - 1 { finding(:right_corner, cause) } else { 0 })
@@ -187,8 +361,12 @@ fn View.why_hidden(self, point: GroundPoint) -> Cause? {
   if @bumper.hides(right, behind, slack) { :behind_bumper } else { none }
 }
 
-fn steps_in(length: F64, longest_step: F64) -> Int {
-  (length / longest_step).ceil().to_int(1, 1 << 31) else panic("a length wasn't checked")
+fn steps_in(length: F64, longest_step: F64) -> Steps {
+  proved require is_length(length) and step_along <= longest_step <= step_across
+
+  claim length / F64(result) <= longest_step + 1e-12
+
+  Int((length / longest_step).ceil())
 }
 
 fn share_of(length: F64, step: Int, steps: Int) -> F64 { length * (F64(step) / F64(steps)) }

@@ -1,0 +1,94 @@
+// The terms and lemmas that the proofs about the report use.
+
+part of hidden
+
+spec fn Stretch.is_in(self, checks: [Findings]) -> Bool {
+  @first < @end <= checks.size
+    and every step in @first..@end { has_finding(checks[step], @part, @cause) }
+}
+
+// Whether every check with this finding is in one of the stretches.
+spec fn cover(stretches: [Stretch], checks: [Findings], part: Part, cause: Cause) -> Bool {
+  every step, findings in checks {
+    if has_finding(findings, part, cause) {
+      any s in stretches {
+        s.part == part and s.cause == cause and s.first <= step < s.end
+      }
+    }
+  }
+}
+
+proof fn add_findings(findings: Findings, index: Int, count: Size, cause: Cause) {
+  claim every p: Part, c: Cause {
+    has_finding(findings | findings_at(index, count, cause), p, c)
+      == (has_finding(findings, p, c) or (c == cause and is_of_part(index, count, p)))
+  }
+}
+
+proof fn shares_are_even(length: F64, steps: Steps, longest_step: F64) {
+  require is_length(length), step_along <= longest_step <= step_across
+  require length / F64(steps) <= longest_step + 1e-12
+  claim share_of(length, 0, steps) == 0.0, (share_of(length, steps, steps) - length).abs() <= 1e-12
+  claim every i in 0..=steps { 0.0 <= share_of(length, i, steps) <= 101.0 }
+  claim every i in 0..steps {
+    (share_of(length, i + 1, steps) - share_of(length, i, steps)).abs() <= longest_step + 1e-11
+  }
+}
+
+proof fn travel_grows(view: View, a: Int, b: Int) {
+  require 0 <= a <= b <= view.steps
+  claim 0.0 <= view.travel_at(a) <= view.travel_at(b)
+  claim if a < b { view.travel_at(a) < view.travel_at(b) }
+}
+
+proof fn stretches_make_report(
+  view: View,
+  course: Course,
+  checks: [Findings],
+  stretches: [Stretch],
+  report: [Hidden],
+) {
+  require checks.size == view.steps + 1, report.size == stretches.size
+  require every step in 0..=view.steps {
+    checks[step] == view.check_exactly(view.pose_at(course, step))
+  }
+
+  require every stretch in stretches { stretch.is_in(checks) }
+  require every p: Part, c: Cause { cover(stretches, checks, p, c) }
+  require every i, stretch in stretches { identical(report[i], view.in_meters(stretch)) }
+  claim view.is_report(course, report)
+
+  prove every step in 0..=view.steps, p: Part, c: Cause {
+    view.is_hidden(view.pose_at(course, step), p, c) == has_finding(checks[step], p, c)
+  }
+
+  prove every a in 0..=view.steps, b in 0..=view.steps {
+    if a <= b {
+      0.0 <= view.travel_at(a) <= view.travel_at(b)
+        and (a == b or view.travel_at(a) < view.travel_at(b))
+    }
+  } by {
+    travel_grows(view, a, b)
+  }
+
+  prove every i, hidden in report { view.is_borne_out(course, hidden) } by {
+    prove stretches[i].is_in(checks)
+    prove view.is_hidden(view.pose_at(course, stretches[i].first), hidden.part, hidden.cause)
+  }
+
+  prove every step in 0..=view.steps, p: Part, c: Cause {
+    if has_finding(checks[step], p, c) { view.is_reported(report, step, p, c) }
+  } by {
+    prove cover(stretches, checks, p, c)
+    if stretches.find_where(s => s.part == p and s.cause == c and s.first <= step < s.end)
+        is some(i) {
+      prove stretches[i].is_in(checks) and identical(report[i], view.in_meters(stretches[i]))
+      travel_grows(view, max(stretches[i].first - 1, 0), max(step - 1, 0))
+      travel_grows(view, min(step + 1, view.steps), min(stretches[i].end, view.steps))
+      unfold view.is_reported(report, step, p, c)
+      prove report[i].part == p and report[i].cause == c
+    }
+  }
+
+  unfold view.is_report(course, report)
+}
