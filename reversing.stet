@@ -4,6 +4,9 @@
 
 pub module
 
+// A panic while reversing would take the driver's picture away.
+must not panic
+
 import ./core/brush { Brush }
 import ./core/camera as cameras { check_camera }
 import ./core/car as cars { check_car }
@@ -61,6 +64,8 @@ pub type Overlay {
 // Works out the ground that the pixels see, and keeps it where the lines are likely to pass.
 pub fn Overlay.new(car: Car, camera: Camera, take style: Style = Style {}) -> Overlay
     fails BadSetting {
+  claim terminates
+
   check_car(car)
   check_camera(camera, car)
   check_style(style)
@@ -76,6 +81,7 @@ pub fn Overlay.mark(self, take picture: Picture, steering_degrees: F64) -> Marke
     fails WrongSize | BadSteering {
   spec before = (old picture).pixels
 
+  claim terminates
   claim succeeds
     == ((old picture).width == @camera.width
       and (old picture).height == @camera.height
@@ -105,6 +111,7 @@ pub fn Overlay.mark(self, take picture: Picture, steering_degrees: F64) -> Marke
 // above it, and the padding between rows is left alone. If it fails, nothing has been drawn.
 pub fn Overlay.draw(self, edit pixels: [u32], stride: Int, steering_degrees: F64) -> List<Hidden>
     fails WrongSize | BadSteering {
+  claim terminates
   claim succeeds
     == (@camera.width <= pixels.size - (@camera.height - 1) * stride <= stride
       and Course.new(@car, steering_degrees) succeeds)

@@ -10,7 +10,7 @@ import ./car { Car }
 import ./ground { Ground, Run, lanes }
 import ./outline { Outline, has_bit }
 import ./path { Course }
-import ./style { Style }
+import ./style { Style, max_bands }
 
 // A tile is one run wide.
 pub const tile_height = 4
@@ -134,6 +134,8 @@ proof fn next_rank(tiles: u16, tile: Lane16) {
 
 // Returns the strips in order, from the highest that has a group to the lowest.
 pub fn make_strips(ground: Ground, car: Car, style: Style) -> List<Strip> {
+  require 1 <= style.bands.size <= max_bands
+
   claim are_strips_of(ground, result)
 
   markable = markable_ground(car, style, ground.foot)
