@@ -7,16 +7,18 @@ pub module
 // A panic while reversing would take the driver's picture away.
 must not panic
 
+import vectors { Vec3 }
 import ./core/brush { Brush }
 import ./core/camera as cameras { check_camera }
 import ./core/car as cars { check_car }
-import ./core/ground as grounds { Ground }
+import ./core/ground as grounds { Ground, point_is_seen }
 import ./core/hidden { View }
 import ./core/lens
 import ./core/outline { Outline }
 import ./core/paint { paint, painted }
 import ./core/path { Course }
 import ./core/settings
+import ./core/sight { sees_point }
 import ./core/style as styles { check_style }
 import ./core/tiles { Strip, are_strips_of, make_strips }
 
@@ -57,14 +59,19 @@ pub type Overlay {
   strips: List<Strip>,
   view: View,
 }
-  claim @ground.width == @camera.width and @ground.height == @camera.height
-  claim @style.is_valid() and are_strips_of(@ground, @strips)
+  claim @car.is_valid() and @camera.mount.is_valid(@car) and @style.is_valid()
+  claim @ground.is_for(@car, @camera) and are_strips_of(@ground, @strips)
   claim @view.is_for(@car, @camera, @style.reach())
 
 // Works out the ground that the pixels see, and keeps it where the lines are likely to pass.
 pub fn Overlay.new(car: Car, camera: Camera, take style: Style = Style {}) -> Overlay
     fails BadSetting {
   claim terminates
+  claim if succeeds {
+    identical(result.car, car)
+      and identical(result.camera, camera)
+      and identical(result.style, old style)
+  }
 
   check_car(car)
   check_camera(camera, car)
@@ -176,6 +183,15 @@ spec fn Overlay.has_reported(self, report: [Hidden], steering_degrees: F64) -> B
 pub fn Overlay.ground_at(self, x: Int, y: Int) -> GroundPoint? {
   claim (result is not none) == @ground.sees(x, y)
   claim if result is not none { 0 <= x < @camera.width and 0 <= y < @camera.height }
+
+  // The pixel is below the horizon and clear of the bumper, and its point is within the tolerance.
+  claim every ray: Vec3<F64> {
+    if result is some(point) and @ground.looks_along(x, y, ray) {
+      sees_point(@car, @camera.mount, ray, point)
+    }
+  } by {
+    if result is some(point) { point_is_seen(@ground, @car, @camera, x, y, ray, point) }
+  }
 
   @ground.at(x, y)
 }

@@ -1,7 +1,10 @@
 // Which ground the bumper hides from the camera.
 
+part proofs/bumper
+
 import ./camera { Mount }
 import ./car { Car }
+import ./sight { meets_bumper }
 
 // A box as wide as the car, from the ground to the bumper's top, that runs forward without end.
 // Distances are from the camera.

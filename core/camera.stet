@@ -3,7 +3,7 @@
 import vectors { Vec3, vec3 }
 import ./car { Car, GroundPoint }
 import ./lens { Lens, check_lens }
-import ./settings { BadSetting, check_length, check_range, max_length }
+import ./settings { BadSetting, check_length, check_range, is_length, max_length }
 
 // Positions are in meters from the ground below the middle of the bumper's rear edge.
 pub data Mount {
@@ -32,7 +32,19 @@ internal data PicturePoint { x: F64, y: F64 }
 // The picture's x and y directions and the lens's axis, each as (right, behind, up).
 internal data Axes { across: Vec3<F64>, down: Vec3<F64>, ahead: Vec3<F64> }
 
+pub spec fn Mount.is_valid(self, car: Car) -> Bool {
+  is_length(@height)
+    and @behind.abs() <= max_length
+    and -car.width / 2.0 <= @right <= car.width / 2.0
+    and @pitch_degrees.abs() <= 360.0
+    and @yaw_degrees.abs() <= 360.0
+    and @roll_degrees.abs() <= 360.0
+    and (@behind >= 0.0 or @height > car.bumper_height)
+}
+
 pub fn check_camera(camera: Camera, car: Car) {
+  claim if succeeds and car.is_valid() { camera.mount.is_valid(car) }
+
   mount = camera.mount
   check_lens(camera.lens)
   check_length("mount.height", mount.height)

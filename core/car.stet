@@ -1,6 +1,6 @@
 // The car's dimensions, and positions on the ground around it.
 
-import ./settings { check_length }
+import ./settings { check_length, is_length }
 
 // All of these are in meters.
 pub data Car {
@@ -13,7 +13,16 @@ pub data Car {
 // In meters from the middle of the bumper's rear edge. `right` is the driver's right.
 pub data GroundPoint { right: F64, behind: F64 }
 
+pub spec fn Car.is_valid(self) -> Bool {
+  is_length(@width)
+    and is_length(@wheelbase)
+    and is_length(@rear_overhang)
+    and is_length(@bumper_height)
+}
+
 pub fn check_car(car: Car) {
+  claim succeeds == car.is_valid()
+
   check_length("car.width", car.width)
   check_length("car.wheelbase", car.wheelbase)
   check_length("car.rear_overhang", car.rear_overhang)

@@ -1,11 +1,14 @@
 // Finds the ground point that each pixel sees, a vector of pixels at a time.
 
+part proofs/ground
+
 import vectors { Vec3 }
 import cpu/simd
-import ./bumper { Bumper }
-import ./camera { Camera, Side }
+import ./bumper { Bumper, hides_what_it_meets }
+import ./camera { Camera, Mount, Side }
 import ./car { Car, GroundPoint }
 import ./rays { RayTable, max_steps }
+import ./sight { landing, meets_bumper, sees_point }
 
 // How many pixels the vector code takes at once.
 pub const lanes = 16
@@ -13,6 +16,10 @@ pub type Lanes = [F32; lanes]
 
 // The most that a pixel's ray is out by, in radians.
 const ray_tolerance = 1e-5
+
+// The proof of the tolerance starts from this limit on each of a ray's three parts, and the tests
+// check that the lens's table keeps to it.
+const max_ray_error = 4e-6
 
 // A ray has to point down by this many radians to count as ground. That's well over its error, so
 // the sky is never taken for ground.
@@ -50,11 +57,36 @@ pub type Ground {
 // What the vector code needs of a camera.
 type Optics { across: Vec3<F32>, down: Vec3<F32>, ahead: Vec3<F32>, height: F32, bumper: Bumper }
 
+pub spec fn Ground.is_for(self, car: Car, camera: Camera) -> Bool {
+  mount = camera.mount
+  @width == camera.width
+    and @height == camera.height
+    and identical(@foot, GroundPoint { right: mount.right, behind: mount.behind })
+    and identical(@optics.height, F32(mount.height))
+    and identical(@optics.bumper, Bumper.new(car, mount))
+}
+
+// Whether the lens's table gives this unit vector for a pixel, to within its error.
+pub spec fn Ground.looks_along(self, x: Int, y: Int, exact: Vec3<F64>) -> Bool {
+  if not (0 <= x < @width and 0 <= y < @height) { return false }
+
+  (u, v) = (@columns[x / lanes][x % lanes], @rows[y])
+  is_near_ray(@ray(u, v, (u * u + v * v).sqrt()), exact)
+}
+
+spec fn is_near_ray(ray: Vec3<F32>, exact: Vec3<F64>) -> Bool {
+  exact.x.abs() <= 1.001
+    and exact.y.abs() <= 1.001
+    and exact.z.abs() <= 1.001
+    and (exact.x * exact.x + exact.y * exact.y + exact.z * exact.z - 1.0).abs() <= 1e-9
+    and (F64(ray.x) - exact.x).abs() <= max_ray_error
+    and (F64(ray.y) - exact.y).abs() <= max_ray_error
+    and (F64(ray.z) - exact.z).abs() <= max_ray_error
+}
+
 // The car and the camera must have passed their checks.
 pub fn Ground.new(car: Car, camera: Camera) -> Ground {
-  claim if succeeds {
-    result.width == camera.width and result.height == camera.height
-  }
+  claim if succeeds { result.is_for(car, camera) }
 
   lens = camera.lens
   axes = camera.axes()

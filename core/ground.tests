@@ -24,6 +24,15 @@ fn is_in_doubt(car: Car, camera: Camera, x: F64, y: F64, point: GroundPoint) -> 
   is_on_horizon or is_on_rim or plain.is_behind_bumper(car, camera, toward_bumper)
 }
 
+// The proofs about the horizon, the bumper and the tolerance all rest on this.
+fn expect_true_ray(ground: Ground, camera: Camera, x: Size, y: Size) {
+  (right, behind, up) = plain.ray_through(camera, F64(x), F64(y)) else return
+  (u, v) = (ground.column(x), ground.rows[y])
+  ray = ground.ray(u, v, (u * u + v * v).sqrt()).to_f64()
+  exact = Vec3 { x: right, y: behind, z: up }
+  expect (ray - exact).max_abs_component() <= max_ray_error and exact.length().is_near(1.0, 1e-12)
+}
+
 // Returns how many of the compared pixels see ground.
 fn compare_with_plain(car: Car, camera: Camera, every_nth: Int = 1) -> Int {
   check_camera(camera, car)
@@ -31,6 +40,7 @@ fn compare_with_plain(car: Car, camera: Camera, every_nth: Int = 1) -> Int {
   var count = 0
   for index in 0..camera.width * camera.height by every_nth {
     (x, y) = (index % camera.width, index / camera.width)
+    expect_true_ray(ground, camera, x, y)
     seen = plain.seen_at(car, camera, F64(x), F64(y))
     if ground.at(x, y) is some(found) {
       :ground(exact) = seen else panic("({x}, {y}) was taken for ground, but is {seen}")

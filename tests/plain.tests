@@ -20,7 +20,7 @@ fn lens_radius(lens: Lens, angle: F64) -> F64 {
 }
 
 // Returns the ray through a point of the picture, as (right, behind, up).
-fn ray_through(camera: Camera, x: F64, y: F64) -> (F64, F64, F64)? {
+pub fn ray_through(camera: Camera, x: F64, y: F64) -> (F64, F64, F64)? {
   lens = camera.lens
   u = (x - lens.center_x) / lens.focal_x * if camera.is_mirrored { -1.0 } else { 1.0 }
   v = (y - lens.center_y) / lens.focal_y
