@@ -17,7 +17,7 @@
 ## Other rules
 - The ground is flat, and the steering is held still for the whole path.
 - A pixel is sky, bumper or ground by what its middle sees. One that's in doubt is left alone: within 0.0001 radians below the horizon, or within the tolerance of ground that the bumper hides.
-- Pixels outside the lens's field of view are left alone too.
+- Pixels outside the lens's field of view are left alone too, and one that's within a millionth of the circle's radius from its rim may be.
 - A band has a bar across each end. All of a line that two bands share has the nearer band's color.
 - A line's width is measured on the ground, so a far bar can be thinner than a pixel.
 - A hidden stretch is rounded outward, to the next check that's in view. The ground between the corners counts as hidden wherever a corner is.

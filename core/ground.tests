@@ -1,6 +1,6 @@
 import sim
 import /tests/plain
-import /tests/samples { any_camera, any_car, hatchback, tailgate_camera }
+import /tests/samples { any_camera, any_car, between, hatchback, tailgate_camera }
 import ./camera { Mount, check_camera }
 import ./lens { Lens }
 import ./settings { BadSetting }
@@ -10,7 +10,8 @@ import ./settings { BadSetting }
 fn is_in_doubt(car: Car, camera: Camera, x: F64, y: F64, point: GroundPoint) -> Bool {
   slant = plain.slant(camera, point)
   is_on_horizon = (camera.mount.height / slant).sqrt() < 1.1e-4
-  is_on_rim = [(1e-3, 0.0), (-1e-3, 0.0), (0.0, 1e-3), (0.0, -1e-3)].any(((dx, dy)) => {
+  hair = max(1e-3, 2e-6 * (x - camera.lens.center_x).hypot(y - camera.lens.center_y))
+  is_on_rim = [(hair, 0.0), (-hair, 0.0), (0.0, hair), (0.0, -hair)].any(((dx, dy)) => {
     plain.seen_at(car, camera, x + dx, y + dy) is :nothing
   })
 
@@ -73,6 +74,44 @@ test "the tolerance holds for the flattest and steepest lenses, at any height" {
   mount = Mount { height: each(0.001, 1.0, 100.0), behind: 0.05, pitch_degrees: 70.0 }
   camera = Camera { ..tailgate_camera, lens, mount }
   expect compare_with_plain(hatchback, camera, every_nth: 5) > 500
+}
+
+test "rays keep to their limit at the rim of the flattest lens, where rounding counts most" (
+  _seed: u32,
+) {
+  lens = Lens {
+    ..tailgate_camera.lens,
+    curve: [-0.1118, 0.0, 0.0, 0.0],
+    field_of_view_degrees: 185.0,
+  }
+
+  rim = lens.radius_at(lens.widest_angle())
+
+  // The picture is a small patch that the rim runs through.
+  (focal, around) = (between(2000.0, 20_000.0), between(0.0, 6.28))
+  (center_x, center_y) = (10.0 - focal * rim * around.cos(), 10.0 - focal * rim * around.sin())
+  camera = Camera {
+    ..any_camera(hatchback),
+    width: 21,
+    height: 21,
+    lens: Lens { ..lens, focal_x: focal, focal_y: focal, center_x, center_y },
+  }
+
+  expect compare_with_plain(hatchback, camera) >= 0
+}
+
+test "a pixel that's a hair outside the lens's circle isn't ground" {
+  var camera = Camera {
+    ..tailgate_camera,
+    mount: Mount { height: 1.0, behind: 0.1, pitch_degrees: 60.0 },
+  }
+
+  camera.lens.field_of_view_degrees = 80.0
+  rim = camera.lens.radius_at(camera.lens.widest_angle()) * camera.lens.focal_y
+  camera.lens.center_y = 60.0 + rim + 1e-9
+  ground = Ground.new(hatchback, camera)
+  expect plain.seen_at(hatchback, camera, 80.0, 60.0) == :nothing
+  expect ground.at(80, 60) is none and ground.at(80, 61) is not none
 }
 
 test "a row that's exactly on the horizon isn't ground" {

@@ -16,6 +16,11 @@ pub data RayTable {
 
 // In radians. It's a tenth of the ground's tolerance, which leaves the rest for rounding.
 const max_interpolation_error = 1e-6
+
+// As a share of the lens's radius. It's over the rounding in a pixel's radius, so a pixel outside
+// the circle is never taken to be inside it.
+const rim_margin = 5e-7
+
 const min_steps = 1 << 10
 pub const max_steps = 1 << 16
 
@@ -61,7 +66,7 @@ fn table_with(lens: Lens, steps: Int) -> RayTable? {
   RayTable {
     spreads,
     depths,
-    max_radius: F32(max_radius),
+    max_radius: F32(max_radius * (1.0 - rim_margin)),
     steps_per_radius: F32(1.0 / step),
     max_turn: F32(max_turn),
   }
