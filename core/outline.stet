@@ -4,7 +4,7 @@
 // two arcs, and a bar along the bumper at each end. Positions are measured from below the camera,
 // as a `Run`'s are.
 
-part plans
+part plans, precedence
 
 import masks { Lane16, bitmask_x16 }
 import math { pi }
@@ -31,6 +31,7 @@ pub type Outline {
   has_only_bars: Bool,      // False if a band turns so far that it has stations inside it.
   pub readonly half_line: F32,
 } where 1 <= stations.size <= 1 + 5 * max_bands
+  claim every station in @stations { station.color != no_band }
 
 pub spec fn Outline.has_station(self, index: Int) -> Bool { 0 <= index < @stations.size }
 
@@ -48,24 +49,35 @@ pub data Measures {
 pub fn Outline.new(course: Course, bands: [Band], line_width: F64, foot: GroundPoint) -> Outline {
   require 1 <= bands.size <= max_bands
 
+  claim result.has_bands(course, bands, foot)
+
   var stations: List<Station> = [station_at(course, foot, 0.0, bands[0], has_bar: true)]
   var start = 0.0
+  proof first_station(course, bands, foot)
   for _done, band in bands {
     invariant 1 <= stations.size <= 1 + 5 * _done
+    invariant bars_in(stations) == _done + 1 and are_stations_of(stations, course, bands, foot)
 
     // `measure` can only tell what's between stations that are up to a quarter turn apart. After
     // four quarters, a band only covers the same ground again.
     for quarters in 1..5 {
       invariant 1 <= stations.size <= 5 * _done + quarters
+      invariant bars_in(stations) == _done + 1 and are_stations_of(stations, course, bands, foot)
 
       travel = start + F64(quarters) * (pi / 2.0) / course.curvature.abs()
       if travel < band.until {
+        proof add_station(stations, course, bands, foot, travel, false)
         stations.push(station_at(course, foot, travel, band, has_bar: false))
       }
     }
 
+    proof add_station(stations, course, bands, foot, band.until, true)
     stations.push(station_at(course, foot, band.until, band, has_bar: true))
     start = band.until
+  }
+
+  prove every station in stations { station.color != no_band } by {
+    unfold are_stations_of(stations, course, bands, foot)
   }
 
   Outline {
@@ -137,6 +149,11 @@ inline fn Corner.lead(self, across: F32, along: F32) -> F32 {
 
 // A point that isn't ground is in no band, since its NaNs fail every comparison.
 pub inline fn Outline.measure(self, run: Run) -> Measures {
+  claim every k in 0..lanes {
+    result.color[k] == @first_color(run.right[k], run.behind[k], @stations.size)
+      and result.filled[k] == @filled_by(run.right[k], run.behind[k], @stations.size)
+  }
+
   var arc = [F32(0); lanes]
   for k in 0..lanes {
     arc[k] = arc_offset(@curvature, run.right[k] - @axle_right, run.behind[k] - @axle_behind)
@@ -146,9 +163,31 @@ pub inline fn Outline.measure(self, run: Run) -> Measures {
   // it's past the station that starts it, and not past the one that ends it.
   var past_left = [F32(-1); lanes], past_right = [F32(-1); lanes], past_bumper = [F32(-1); lanes]
   var color = [no_band; lanes], filled = [F32(0); lanes], closest = [F32.infinity(); lanes]
-  for station in @stations {
+  for _done, station in @stations {
+    invariant every j in 0..lanes {
+      @has_measured(
+        run.right[j],
+        run.behind[j],
+        _done,
+        color[j],
+        filled[j],
+        (past_left[j], past_right[j], past_bumper[j]),
+      )
+    }
+
     no_bar = if station.has_bar { F32(0) } else { F32.infinity() }
     for k in 0..lanes {
+      invariant every j in 0..lanes {
+        @has_measured(
+          run.right[j],
+          run.behind[j],
+          _done + Int(j < k),
+          color[j],
+          filled[j],
+          (past_left[j], past_right[j], past_bumper[j]),
+        )
+      }
+
       (across, along) = station.locate(run.right[k], run.behind[k])
       left_lead = @left.lead(across, along)
       right_lead = @right.lead(across, along)
@@ -176,6 +215,8 @@ pub inline fn Outline.measure(self, run: Run) -> Measures {
 
       // The stations come nearest first, so keeping the first color lets the nearer warning win.
       is_touched = is_inside | (to_line < square(@half_line))
+      prove is_inside == @is_inside(_done, run.right[k], run.behind[k])
+      prove is_touched == @is_touched(_done, run.right[k], run.behind[k])
       color[k] = if is_touched & (color[k] == no_band) { station.color } else { color[k] }
       filled[k] = if is_inside { 1.0 } else { filled[k] }
       closest[k] = lesser(to_line, closest[k])
@@ -205,6 +246,11 @@ pub inline fn Outline.measure_by_arc(self, run: Run, is_left: Bool, color: u32) 
 }
 
 pub inline fn Bar.measure(self, run: Run) -> Measures {
+  // All of a line that two bands share has the nearer one's color.
+  claim every k in 0..lanes {
+    if result.line_distance[k] < @half_line { result.color[k] == @station.color }
+  }
+
   var found = Measures.blank()
   for k in 0..lanes {
     (_, along) = @station.locate(run.right[k], run.behind[k])
@@ -221,6 +267,8 @@ pub type Bar { station: Station, near_filled: F32, far_filled: F32, far_color: u
 
 pub inline fn Outline.bar_at(self, station: Int) -> Bar {
   require 0 <= station < @stations.size
+
+  claim identical(result.station, @stations[station]) and identical(result.half_line, @half_line)
 
   is_last = station == @stations.size - 1
   Bar {
