@@ -86,6 +86,19 @@ pub inline fn Brush.weight(self, filled: F32, coverage: F32) -> Weight {
   u32((fill + (@line_opacity - fill) * coverage + 0.5).to_int_clamped(0, 256))
 }
 
+// A line and the ground inside a band get the style's opacities, to the nearest 256th, and other
+// ground gets nothing.
+pub proof fn weights_are_the_styles(camera: Camera, style: Style) {
+  spec brush = Brush.new(camera, style)
+
+  require style.is_valid()
+
+  claim (F64(brush.weight(0.0, 1.0)) - 256.0 * style.line_opacity).abs() <= 0.501
+  claim (F64(brush.weight(1.0, 1.0)) - 256.0 * style.line_opacity).abs() <= 0.501
+  claim (F64(brush.weight(1.0, 0.0)) - 256.0 * style.fill_opacity).abs() <= 0.501
+  claim brush.weight(0.0, 0.0) == 0
+}
+
 // The most that a line's edge fades over, in each tile. It's infinite if the tile can't have one
 // weight all over: if some of it isn't ground, or a line's weight rounds differently over the fill.
 pub inline fn Brush.soft_edges(self, group: Group) -> Lanes {
