@@ -205,6 +205,16 @@ test "a rectangle is only ruled out if none of it sees ground in range" (_seed: 
   }
 }
 
+test "a rectangle whose middle is far outside the lens's circle isn't ruled out for that" {
+  var camera = tailgate_camera
+  camera.mount = Mount { height: 1.0, behind: 0.1, pitch_degrees: 30.0, roll_degrees: 90.0 }
+  (camera.lens.focal_x, camera.lens.focal_y) = (1.0, 1.0)
+  camera.lens.field_of_view_degrees = each(20.0, 100.0, 170.0)
+  ground = Ground.new(hatchback, camera)
+  expect ground.at(80, 60) is not none
+  for left in 17..=80 { expect ground.may_see(left, 45, 64, 16, 1.8) }
+}
+
 test "a patch of sky is ruled out" {
   expect not Ground.new(hatchback, tailgate_camera).may_see(72, 0, 16, 8, 100.0)
 }
