@@ -196,3 +196,43 @@ test "a check that's a hair from the picture's edge is settled exactly" {
 
   expect reports[0] != reports[1]
 }
+
+test "a check that's a hair from any edge of any camera's picture is settled exactly" (_seed: u32) {
+  car = any_car()
+  var camera = any_camera(car)
+  course = Course.new(car, any_steering())
+  travel = share_of(0.5, 1 + Sim.below(25), 25)
+  corner = course.pose_after(travel).along_bumper(car.width * sim.one_of([-0.5, 0.5]))
+  pixel = camera.project(camera.axes(), corner) else return
+
+  hair = sim.one_of([-1e-9, 1e-9])
+  if Sim.below(2) == 0 {
+    camera.lens.center_x += sim.one_of([0.0, F64(camera.width)]) - 0.5 - pixel.x + hair
+  } else {
+    camera.lens.center_y += sim.one_of([0.0, F64(camera.height)]) - 0.5 - pixel.y + hair
+  }
+
+  expect find_hidden(camera, course, 0.5) == plain_find_hidden(camera, course, 0.5)
+}
+
+test "a check that's a hair from the end of the bumper's shadow is settled exactly" (_seed: u32) {
+  steering = between(-40.0, 40.0)
+  corner = Course.new(hatchback, steering)
+    .pose_after(share_of(0.5, 12 + Sim.below(14), 25))
+    .along_bumper(sim.one_of([-0.9, 0.9]))
+
+  // The first of these bumpers leaves the corner in view, and the second hides it.
+  var low = Car { ..hatchback, bumper_height: 0.01 }
+  var high = Car { ..hatchback, bumper_height: 0.99 }
+  for _ in 0..30 {
+    middle = Car { ..hatchback, bumper_height: (low.bumper_height + high.bumper_height) / 2.0 }
+    cause = View.new(middle, tailgate_camera, 0.5).why_hidden(corner)
+    if cause is none { low = middle } else { high = middle }
+  }
+
+  for car in [low, high] {
+    course = Course.new(car, steering)
+    expect find_hidden(tailgate_camera, course, 0.5)
+      == plain_find_hidden(tailgate_camera, course, 0.5)
+  }
+}

@@ -24,6 +24,15 @@ test "a curve that folds back is refused, unless the fold is outside the field o
   expect check_lens(Lens { ..folded, field_of_view_degrees: 120.0 }) succeeds
 }
 
+test "a curve that nearly flattens inside the field of view is refused" {
+  lens = Lens { ..fisheye, curve: [-0.1118, 0.0, 0.0, 0.0], field_of_view_degrees: 185.0 }
+  expect check_lens(lens) succeeds
+  expect check_lens(Lens { ..lens, field_of_view_degrees: 187.0 }) fails BadSetting {
+    name: "lens.curve",
+    ..,
+  }
+}
+
 test "a number that isn't finite is refused" {
   bad = each(F64.nan(), F64.infinity(), -F64.infinity())
   lens = each(

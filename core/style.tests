@@ -9,6 +9,12 @@ test "each band has to end farther away than the one before it" {
   expect check_style(style) fails BadSetting { name: "style.bands[1].until", .. }
 }
 
+test "a band can be as short as 1 mm, and no shorter" {
+  (until, is_accepted) = each((0.501, true), (0.5009, false))
+  style = Style { bands: [Band { until: 0.5, color: red }, Band { until, color: green }] }
+  expect (check_style(style) succeeds) == is_accepted
+}
+
 test "a style that can't be drawn is refused" {
   style = each(
     Style { bands: [] },
