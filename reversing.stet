@@ -137,9 +137,6 @@ pub fn Overlay.draw(self, edit pixels: [u32], stride: Int, steering_degrees: F64
   // Only a picture of one row can have a stride that's longer than its buffer, and it isn't used.
   row_step = min(stride, pixels.size)
   paint(@ground, @strips, outline, Brush.new(@camera, @style), edit pixels, row_step)
-  prove every at in 0..pixels.size {
-    at % row_step == at % stride and at / row_step == at / stride
-  }
 
   @view.find_hidden(course)
 }

@@ -131,12 +131,6 @@ proof fn halves_make_pixel(pixel: u32, color: u32, weight: ShortWeight) {
   claim mixed(pixel, color, weight)
     == mixed_half(u16(pixel & 0xffff), u16(color & 0xffff), weight, weight)
       + mixed_half(u16(pixel >> 16), u16(color >> 16), weight, 0) * 0x1_0000
-
-  unfold mixed(pixel, color, weight)
-  prove u16(pixel & 0xffff) & 0xff == pixel & 0xff, u16(color & 0xffff) & 0xff == color & 0xff
-  prove u16(pixel & 0xffff) >> 8 == (pixel >> 8) & 0xff,
-    u16(color & 0xffff) >> 8 == (color >> 8) & 0xff
-  prove u16(pixel >> 16) >> 8 == pixel >> 24
 }
 
 // The answer is in the result's high byte.

@@ -100,11 +100,6 @@ pub fn Ground.new(car: Car, camera: Camera) -> Ground {
 
   var columns = List.filled(camera.width.ceil_div(lanes), [F32.nan(); lanes])
   for x in 0..camera.width {
-    invariant columns.size == (camera.width + lanes - 1) / lanes
-    invariant every past in camera.width..columns.size * lanes {
-      columns[past / lanes][past % lanes].is_nan()
-    }
-
     columns[x / lanes][x % lanes] = F32((F64(x) - lens.center_x) / lens.focal_x)
   }
 
@@ -193,13 +188,8 @@ pub simd fn Ground.trace_runs(self, left: Size, top: Size, edit runs: [Run]) {
 
   simd.enable_gathers()
   for row, edit run in runs {
-    invariant every done in 0..row { identical(runs[done], @run_at(left, top + done)) }
-
     if left >= @width or top + row >= @height {
       run = Run.no_ground()
-      prove every k in 0..lanes {
-        identical(@lane_at(left + k, top + row), (F32.nan(), F32.nan()))
-      }
 
       prove identical(run, @run_at(left, top + row))
       continue
@@ -214,13 +204,11 @@ pub simd fn Ground.trace_runs(self, left: Size, top: Size, edit runs: [Run]) {
 
       (right[k], behind[k]) = @trace(u[k], v)
       prove identical((right[k], behind[k]), @lane_at(left + k, top + row)) by {
-        unfold @lane_at(left + k, top + row)
         prove identical(u[k], @columns[(left + k) / lanes][(left + k) % lanes])
       }
     }
 
     run = Run { right, behind }
-    prove identical(run, @run_at(left, top + row))
   }
 }
 

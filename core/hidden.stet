@@ -127,13 +127,11 @@ pub fn View.find_hidden(self, course: Course) -> List<Hidden> {
   checks = @check_path(course)
   var stretches = List<Stretch>()
   for _p, part in Part.all {
-    invariant every stretch in stretches { stretch.is_in(checks) }
     invariant every p: Part, c: Cause {
       if Int(p) < _p { cover(stretches, checks, p, c) }
     }
 
     for _c, cause in Cause.all {
-      invariant every stretch in stretches { stretch.is_in(checks) }
       invariant every p: Part, c: Cause {
         if Int(p) < _p or (p == part and Int(c) < _c) { cover(stretches, checks, p, c) }
       }
@@ -234,14 +232,10 @@ fn add_stretches(checks: [Findings], part: Part, cause: Cause, edit stretches: L
 
   var first: Size = 0
   while first < checks.size {
-    invariant first <= checks.size and every stretch in stretches { stretch.is_in(checks) }
-    invariant cover(stretches, checks[..first], part, cause)
-    invariant every stretch in old stretches { stretches.has(stretch) }
     decreases checks.size - first
 
     var end = first
     while end < checks.size and has_finding(checks[end], part, cause) {
-      invariant first <= end <= checks.size
       invariant every step in first..end { has_finding(checks[step], part, cause) }
 
       end += 1

@@ -53,15 +53,12 @@ pub fn Outline.new(course: Course, bands: [Band], line_width: F64, foot: GroundP
 
   var stations: List<Station> = [station_at(course, foot, 0.0, bands[0], has_bar: true)]
   var start = 0.0
-  proof first_station(course, bands, foot)
   for _done, band in bands {
-    invariant 1 <= stations.size <= 1 + 5 * _done
     invariant bars_in(stations) == _done + 1 and are_stations_of(stations, course, bands, foot)
 
     // `measure` can only tell what's between stations that are up to a quarter turn apart. After
     // four quarters, a band only covers the same ground again.
     for quarters in 1..5 {
-      invariant 1 <= stations.size <= 5 * _done + quarters
       invariant bars_in(stations) == _done + 1 and are_stations_of(stations, course, bands, foot)
 
       travel = start + F64(quarters) * (pi / 2.0) / course.curvature.abs()
@@ -71,14 +68,11 @@ pub fn Outline.new(course: Course, bands: [Band], line_width: F64, foot: GroundP
       }
     }
 
-    proof add_station(stations, course, bands, foot, band.until, true)
     stations.push(station_at(course, foot, band.until, band, has_bar: true))
     start = band.until
   }
 
-  prove every station in stations { station.color != no_band } by {
-    unfold are_stations_of(stations, course, bands, foot)
-  }
+  prove every station in stations { station.color != no_band }
 
   Outline {
     curvature: F32(course.curvature),
@@ -164,17 +158,6 @@ pub inline fn Outline.measure(self, run: Run) -> Measures {
   var past_left = [F32(-1); lanes], past_right = [F32(-1); lanes], past_bumper = [F32(-1); lanes]
   var color = [no_band; lanes], filled = [F32(0); lanes], closest = [F32.infinity(); lanes]
   for _done, station in @stations {
-    invariant every j in 0..lanes {
-      @has_measured(
-        run.right[j],
-        run.behind[j],
-        _done,
-        color[j],
-        filled[j],
-        (past_left[j], past_right[j], past_bumper[j]),
-      )
-    }
-
     no_bar = if station.has_bar { F32(0) } else { F32.infinity() }
     for k in 0..lanes {
       invariant every j in 0..lanes {

@@ -51,7 +51,6 @@ pub fn paint(
 
       proof strip_fits(ground, strip.top, stride, pixels.size)
       proof rows_from(stride, strip.top)
-      proof painted_by_strip(ground, strips, outline, brush, _done)
       paint_strip(ground, strip, outline, brush, edit pixels[strip.top * stride..], stride)
     }
 
@@ -61,12 +60,9 @@ pub fn paint(
   // Strips differ in their work, and chunks are balanced among the cores better than parts are.
   strip_size = strip_height * stride
   proof strip_fits(ground, top, stride, pixels.size)
-  prove strips[strips.size - 1].top < ground.height
-  prove (strips.size - 1) * strip_size <= pixels.size
   edit covered = pixels[strips[0].top * stride..].first_items(strips.size * strip_size)
   spec before = covered
   covered.parallel_chunks(strip_size, (start, edit part) => {
-    invariant start % strip_size == 0 or start >= covered.size
     invariant every at, pixel in before {
       covered[at]
         == if at < start {
@@ -77,15 +73,11 @@ pub fn paint(
     }
 
     spec i = start / strip_size
-    prove 0 <= i < strips.size and start == i * strip_height * stride
-    proof strip_fits(ground, strips[i].top, stride, (old pixels).size)
-    proof rows_from(stride, i * strip_height)
     proof painted_by_strip(ground, strips, outline, brush, i)
     paint_strip(ground, strips[start / strip_size], outline, brush, edit part, stride)
   })
 
   proof rows_from(stride, top)
-  proof rows_from(stride, top + strips.size * strip_height)
 }
 
 // `pixels` starts at the strip's top left.
@@ -132,11 +124,9 @@ simd fn paint_strip(
         boxes.right[lane],
         strip.boxes[(i * lanes + lane) / lanes].right[(i * lanes + lane) % lanes],
       )
-      prove i * lanes + lane < strip.groups.size
       group = strip.groups[i * lanes + lane]
       proof columns_of_group(ground, strip, i * lanes + lane)
       proof columns_from(stride, group.left)
-      spec before = pixels
       paint_corner(
         ground,
         strip.top,
@@ -148,19 +138,6 @@ simd fn paint_strip(
         edit pixels[group.left..],
         stride,
       )
-      prove every at, pixel in before {
-        pixels[at] == painted_in_group(
-          ground,
-          strip.top,
-          group,
-          tile_plans(outline, brush, group, plans, lane),
-          outline,
-          brush,
-          at % stride - group.left,
-          at / stride,
-          pixel,
-        )
-      }
     }
   }
 }
@@ -198,9 +175,6 @@ inline fn paint_corner(
     )
   }
 
-  proof unfold group.is_of(ground, top)
-  proof unfold tile_plans(outline, brush, group, outer, lane)
-  prove outer.is_lane_for(outline, lane)
   if has_bit(outer.fill, lane) and group.whole == 0xffff {
     proof filled_group(ground, top, group, outer.stations[lane], outline, brush)
     fill_group(outline.color_at(outer.stations[lane]), brush, edit pixels, stride)
@@ -208,7 +182,6 @@ inline fn paint_corner(
   }
 
   tiles = outline.refine(outer, lane, group.boxes, brush.soft_edges(group))
-  prove identical(tiles, plans)
   width = min(group_width, ground.width - group.left)
   height = min(strip_height, ground.height - top)
   if width == group_width and height == strip_height {
@@ -236,8 +209,6 @@ inline fn paint_corner(
       }
     } by {
       inside = at / stride * group_width + at % stride
-      prove inside / group_width == at / stride and inside % group_width == at % stride
-      prove at / stride * stride + at % stride == at
       prove copied[inside] == pixel
     }
   }
@@ -261,12 +232,6 @@ fn copy_rows(
   }
 
   for row in 0..height {
-    invariant every at, pixel in old to {
-      (x, y) = (at % to_stride, at / to_stride)
-      if x < width and y < row { from.get(y * from_stride + x) == to[at] } else { to[at] == pixel }
-    }
-
-    proof run_of_pixels(to_stride, 0, row, width)
     to[row * to_stride..][..width].copy_from(from[row * from_stride..][..width])
   }
 }
@@ -285,25 +250,8 @@ inline fn fill_group(color: u32, brush: Brush, edit pixels: [u32], stride: Size)
 
   weight = brush.weight(1.0, 0.0)
   for y in 0..strip_height {
-    invariant every at, pixel in old pixels {
-      pixels[at]
-        == if at % stride < group_width and at / stride < y {
-          mixed(pixel, color, weight)
-        } else {
-          pixel
-        }
-    }
-
-    proof run_of_pixels(stride, 0, y, group_width)
     edit row = pixels[y * stride..][..group_width]
-    spec before = row
-    for i in 0..group_side {
-      invariant every x in 0..group_width {
-        row[x] == if x < i * lanes { mixed(before[x], color, weight) } else { before[x] }
-      }
-
-      tint(edit row[i * lanes..][..lanes], color, weight)
-    }
+    for i in 0..group_side { tint(edit row[i * lanes..][..lanes], color, weight) }
   }
 }
 
@@ -385,8 +333,6 @@ simd fn paint_group(
   }
 
   if rest & ~group.kept.tiles == 0 {
-    prove is_within(rest, group.kept.tiles)
-
     measure_tiles(group.kept, plans, group.whole, outline, brush, edit pixels, stride)
     prove every at, pixel in old pixels {
       pixels[at] == painted_in_group(
@@ -416,7 +362,6 @@ simd fn paint_group(
     }
   } else {
     traced = Traced.new(ground, group.left, top, rest)
-    proof unfold traced.is_of(ground, group.left, top)
     measure_tiles(traced, plans, group.whole, outline, brush, edit pixels, stride)
     prove every at, pixel in old pixels {
       pixels[at] == painted_in_group(
@@ -495,16 +440,6 @@ inline fn tint_tile(tile: Lane16, color: u32, weight: Weight, edit pixels: [u32]
   }
 
   for row in 0..tile_height {
-    invariant every at, pixel in old pixels {
-      pixels[at]
-        == if is_in_rows(tile, row, at % stride, at / stride) {
-          mixed(pixel, color, weight)
-        } else {
-          pixel
-        }
-    }
-
-    proof run_of_pixels(stride, tile_left(tile), tile_top(tile) + row, lanes)
     tint(edit pixels[(tile_top(tile) + row) * stride + tile_left(tile)..][..lanes], color, weight)
   }
 }

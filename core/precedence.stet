@@ -30,7 +30,6 @@ pub proof fn nearer_band_wins(
     == every i in 0..bands.size { not outline.is_on_band(i, run.right[k], run.behind[k]) }
 
   (right, behind, stations) = (run.right[k], run.behind[k], outline.stations)
-  unfold are_stations_of(stations, course, bands, foot)
   first = outline.first_touched(right, behind, stations.size)
   if first < stations.size {
     prove outline.is_on_band(band_of(stations, first), right, behind)
@@ -159,11 +158,6 @@ spec fn Outline.has_measured(
     and identical(leads, @leads(count - 1, right, behind))
 }
 
-proof fn first_station(course: Course, bands: [Band], foot: GroundPoint) {
-  require bands.size > 0
-  claim are_stations_of([station_at(course, foot, 0.0, bands[0], true)], course, bands, foot)
-}
-
 proof fn add_station(
   stations: [Station],
   course: Course,
@@ -181,8 +175,4 @@ proof fn add_station(
   claim are_stations_of(longer, course, bands, foot)
 
   unfold are_stations_of(stations, course, bands, foot)
-  unfold are_stations_of(longer, course, bands, foot)
-  prove every i in 0..=stations.size {
-    identical(longer[..i], stations[..i]) and band_of(longer, i) == band_of(stations, i)
-  }
 }

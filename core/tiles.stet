@@ -125,11 +125,6 @@ pub spec fn rank(tiles: u16, tile: Int) -> Int {
 proof fn next_rank(tiles: u16, tile: Lane16) {
   claim rank(tiles, 0) == 0
   claim rank(tiles, tile + 1) == rank(tiles, tile) + Int(has_bit(tiles, tile))
-
-  unfold rank(tiles, 0)
-  unfold rank(tiles, tile)
-  unfold rank(tiles, tile + 1)
-  cases tile
 }
 
 // Returns the strips in order, from the highest that has a group to the lowest.
@@ -150,7 +145,6 @@ pub fn make_strips(ground: Ground, car: Car, style: Style) -> List<Strip> {
     i => Strip.new(ground, markable, samples, i * strip_height),
   )
 
-  prove every i, strip in strips { strip.top == i * strip_height and strip.is_of(ground) }
   first = strips.find_where(strip => not strip.groups.is_empty()) else return []
   last = strips.find_last_where(strip => not strip.groups.is_empty()) else return []
   strips.truncate(last + 1)
@@ -186,7 +180,6 @@ simd fn Strip.new(ground: Ground, markable: Disk, samples: [Outline], top: Size)
       boxes.set(tile, bounds)
       if is_whole(runs[tile]) {
         proof whole_tile(ground, left, top, tile, runs[tile])
-        proof set_bit(whole, tile)
         whole |= u16(1) << tile
       }
 
@@ -196,12 +189,9 @@ simd fn Strip.new(ground: Ground, markable: Disk, samples: [Outline], top: Size)
     if group_bounds.is_empty() { continue }
 
     kept = Traced.of(tiles_to_keep(boxes, whole, samples), runs)
-    prove kept.is_of(ground, left, top)
     group = Group { left, boxes, whole, kept }
-    prove group.is_of(ground, top)
-    proof unfold strip.is_of(ground)
     strip.add(group, group_bounds)
-    prove strip.is_of(ground) by { unfold strip.is_of(ground) }
+    prove strip.is_of(ground)
   }
 
   strip
@@ -236,22 +226,6 @@ proof fn whole_tile(ground: Ground, left: Int, top: Int, tile: Lane16, runs: Til
   }
 
   claim is_all_ground(ground, left, top, tile)
-
-  unfold is_tile(ground, left, top, tile, runs)
-  unfold is_all_ground(ground, left, top, tile)
-  prove every row in 0..tile_height {
-    every k in 0..lanes {
-      ground.sees(left + tile_left(tile) + k, top + tile_top(tile) + row)
-    }
-  } by {
-    prove runs[row].is_ground(k)
-  }
-}
-
-proof fn set_bit(mask: u16, tile: Lane16) {
-  claim every k in 0..lanes {
-    has_bit(mask | (u16(1) << tile), k) == (has_bit(mask, k) or k == tile)
-  }
 }
 
 inline fn trace_tile(ground: Ground, left: Size, top: Size, tile: Lane16, edit runs: TileRuns) {
@@ -293,15 +267,8 @@ inline fn Traced.of(tiles: u16, all: [TileRuns; lanes]) -> Traced {
   claim result.tiles == tiles
 
   var traced = Traced.with_room(tiles)
-  proof next_rank(tiles, 0)
   for tile in 0..lanes {
     invariant traced.tiles == tiles and traced.runs.size == rank(tiles, tile)
-    invariant every done in 0..tile {
-      if has_bit(tiles, done) {
-        rank(tiles, done) < traced.runs.size
-          and identical(traced.runs[rank(tiles, done)], all[done])
-      }
-    }
 
     proof next_rank(tiles, tile)
     if has_bit(tiles, tile) { traced.runs.push(all[tile]) }
@@ -317,15 +284,8 @@ pub fn Traced.new(ground: Ground, left: Size, top: Size, tiles: u16) -> Traced {
   claim result.tiles == tiles and result.is_of(ground, left, top)
 
   var traced = Traced.with_room(tiles), runs = [Run.no_ground(); tile_height]
-  proof next_rank(tiles, 0)
   for tile in 0..lanes {
     invariant traced.tiles == tiles and traced.runs.size == rank(tiles, tile)
-    invariant every done in 0..tile {
-      if has_bit(tiles, done) {
-        rank(tiles, done) < traced.runs.size
-          and is_tile(ground, left, top, done, traced.runs[rank(tiles, done)])
-      }
-    }
 
     proof next_rank(tiles, tile)
     if not has_bit(tiles, tile) { continue }
@@ -342,7 +302,6 @@ pub inline fn Traced.runs_of(self, tile: Lane16) -> [Run] {
 
   claim identical(result, @runs[rank(@tiles, tile)])
 
-  proof unfold rank(@tiles, tile)
   @runs[(@tiles & ((u16(1) << tile) - 1)).count_ones()]
 }
 

@@ -80,8 +80,6 @@ proof fn inside_width(car: Car, mount: Mount, across: F64) {
 proof fn stays_under(distance: F64, limit: F64) {
   require distance.abs() <= 101.0, limit.abs() <= 100.5, distance < limit - 0.99e-6
   claim is_under(distance, F32(limit))
-
-  cases limit >= 0.0, F32(limit) >= 0.0
 }
 
 proof fn clear_of_zero(exact: F64, rough: F32, slack: F32, to_side: F32) {
@@ -89,10 +87,6 @@ proof fn clear_of_zero(exact: F64, rough: F32, slack: F32, to_side: F32) {
   require (F64(rough) - exact).abs() <= 0.91 * F64(slack), -1e-12 <= to_side < rough.abs() - slack
   claim (rough > 0.0) == (exact > 0.0)
   claim (F64(rough.abs()) - exact.abs()).abs() <= 0.915 * F64(slack)
-
-  prove F64(rough.abs()) >= 0.99 * F64(slack)
-
-  cases rough > 0.0
 }
 
 proof fn less_slack(exact: F64, rough: F32, slack: F32) {
@@ -109,9 +103,6 @@ proof fn leaves_later(share: F64, exact: F64, sideways: F32, to_side: F32) {
   require 0.0 <= share <= 1.0, to_side < sideways, exact >= 0.0
   require is_under(share * exact, to_side), is_short_of(sideways, exact)
   claim share * (1.0 + 0.5e-6) <= F64(to_side / sideways) <= 1.01
-
-  prove to_side > 0.8e-6
-  prove share * F64(sideways) <= F64(to_side) * (1.0 - 0.8e-6)
 }
 
 proof fn ahead_of_rear(
@@ -128,16 +119,7 @@ proof fn ahead_of_rear(
   require is_under(share * exact, to_rear), is_short_of(backward, exact)
   claim enters * backward < to_rear or leaves * backward < to_rear
 
-  if exact >= 0.0 {
-    prove to_rear > 0.0
-    if backward >= 0.0 {
-      prove F64(enters) * F64(backward) <= share * exact * (1.0 - 0.8e-6) + 1e-12
-    }
-
-    prove enters * backward < to_rear
-  } else {
-    prove F64(leaves) * F64(backward) <= share * exact * (1.0 + 0.8e-6) + 1e-12
-    prove F64(leaves * backward) <= share * exact * (1.0 + 0.6e-6) + 1e-11
+  if exact >= 0.0 {} else {
     prove leaves * backward < to_rear by { cases to_rear >= 0.0 }
   }
 }

@@ -25,9 +25,7 @@ pub proof fn point_is_seen(
   ray = ground.ray(u, v, (u * u + v * v).sqrt())
   (right, behind) = (rough_landing(mount, ray.x, ray.z), rough_landing(mount, ray.y, ray.z))
   slack = tolerance(right, behind, F32(mount.height))
-  unfold ground.lane_at(x, y)
   prove ray.z < -horizon_margin and not Bumper.new(car, mount).hides(right, behind, slack)
-  prove identical(ground.lane_at(x, y), (right, behind))
   ray_is_seen(car, mount, ray, exact, point)
 }
 

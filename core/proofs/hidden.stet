@@ -83,12 +83,7 @@ proof fn stretches_make_report(
     if stretches.find_where(s => s.part == p and s.cause == c and s.first <= step < s.end)
         is some(i) {
       prove stretches[i].is_in(checks) and identical(report[i], view.in_meters(stretches[i]))
-      travel_grows(view, max(stretches[i].first - 1, 0), max(step - 1, 0))
       travel_grows(view, min(step + 1, view.steps), min(stretches[i].end, view.steps))
-      unfold view.is_reported(report, step, p, c)
-      prove report[i].part == p and report[i].cause == c
     }
   }
-
-  unfold view.is_report(course, report)
 }

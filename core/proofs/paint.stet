@@ -104,8 +104,6 @@ proof fn painted_by_strip(ground: Ground, strips: [Strip], outline: Outline, bru
       painted(ground, strips, outline, brush, x, y, pixel)
         == painted_in_strip(ground, strips[i], outline, brush, x, y - strips[i].top, pixel)
     }
-  } by {
-    unfold painted(ground, strips, outline, brush, x, y, pixel)
   }
 }
 
@@ -114,26 +112,12 @@ proof fn columns_of_group(ground: Ground, strip: Strip, i: Int) {
   claim strip.groups[i].left < ground.width
   claim every x: Int {
     (group_at(strip, x) == i) == (0 <= x - strip.groups[i].left < group_width)
-  } by {
-    unfold strip.is_of(ground)
-    unfold group_at(strip, x)
-    prove every group in strip.groups { group.left % group_width == 0 } by {
-      unfold group.is_of(ground, strip.top)
-    }
   }
 }
 
 proof fn whole_pixel(ground: Ground, top: Int, group: Group, x: Int, y: Int) {
   require group.is_of(ground, top), is_in_tiles(group.whole, x, y)
   claim ground.sees(group.left + x, top + y)
-
-  tile = tile_at(x, y)
-  unfold group.is_of(ground, top)
-  unfold is_all_ground(ground, group.left, top, tile)
-  prove ground.sees(
-    group.left + tile_left(tile) + x % lanes,
-    top + tile_top(tile) + y % tile_height,
-  )
 }
 
 proof fn filled_group(
@@ -157,15 +141,8 @@ proof fn filled_group(
         pixel
       }
   } by {
-    unfold painted_in_group(ground, top, group, plans, outline, brush, x, y, pixel)
-    if is_in_group(x, y) {
-      prove has_bit(0xffff, tile_at(x, y))
-      whole_pixel(ground, top, group, x, y)
-      unfold tinted(plans, outline, brush, tile_at(x, y), pixel)
-    }
+    if is_in_group(x, y) { whole_pixel(ground, top, group, x, y) }
   }
-
-  whole_pixel(ground, top, group, group_width - 1, strip_height - 1)
 }
 
 proof fn group_pixel(
@@ -199,19 +176,13 @@ proof fn group_pixel(
     after_tinting(even, plans, outline, brush, x, y, pixel),
   )
 
-  unfold painted_in_group(ground, top, group, plans, outline, brush, x, y, pixel)
   if not is_in_group(x, y) { return }
   tile = tile_at(x, y)
-  prove x == tile_left(tile) + x % lanes and y == tile_top(tile) + y % tile_height
-  prove has_bit(rest, tile) == (has_bit(plans.touched(), tile) and not has_bit(even, tile))
   if has_bit(even, tile) {
-    prove has_bit(group.whole, tile) and has_bit(plans.touched(), tile)
     whole_pixel(ground, top, group, x, y)
   } else if has_bit(rest, tile) {
-    unfold traced.is_of(ground, group.left, top)
     runs = traced.runs[rank(traced.tiles, tile)]
     unfold is_tile(ground, group.left, top, tile, runs)
     prove identical(runs[y % tile_height], ground.run_at(group.left + tile_left(tile), top + y))
-    prove runs[y % tile_height].is_ground(x % lanes) == ground.sees(group.left + x, top + y)
   }
 }
