@@ -58,7 +58,7 @@ pub fn Outline.new(course: Course, bands: [Band], line_width: F64, foot: GroundP
 
     // `measure` can only tell what's between stations that are up to a quarter turn apart. After
     // four quarters, a band only covers the same ground again.
-    for quarters in 1..5 {
+    for quarters in 1..=4 {
       invariant bars_in(stations) == _done + 1 and are_stations_of(stations, course, bands, foot)
 
       travel = start + F64(quarters) * (pi / 2.0) / course.curvature.abs()

@@ -8,8 +8,8 @@ import ./brush { Brush }
 import ./ground { Ground, Run, lanes }
 import ./outline { Measures, Outline, Plans, has_bit }
 import ./tiles {
-  Group, Strip, Traced, are_strips_of, is_all_ground, is_tile, rank, set_bits, group_side,
-  group_width, strip_height, tile_height, tile_left, tile_top,
+  Group, Strip, Traced, are_strips_of, group_side, group_width, is_all_ground, is_tile, rank,
+  set_bits, strip_height, tile_height, tile_left, tile_top,
 }
 
 // Waking other cores takes longer than painting a picture with fewer groups of tiles than this.
@@ -127,23 +127,14 @@ simd fn paint_strip(
       group = strip.groups[i * lanes + lane]
       proof columns_of_group(ground, strip, i * lanes + lane)
       proof columns_from(stride, group.left)
-      paint_corner(
-        ground,
-        strip.top,
-        group,
-        plans,
-        lane,
-        outline,
-        brush,
-        edit pixels[group.left..],
-        stride,
-      )
+      edit corner = pixels[group.left..]
+      plan_and_paint(ground, strip.top, group, plans, lane, outline, brush, edit corner, stride)
     }
   }
 }
 
 // Paints the group whose plan is in one lane of `outer`. `pixels` starts at its top left.
-inline fn paint_corner(
+inline fn plan_and_paint(
   ground: Ground,
   top: Size,
   group: Group,
@@ -155,25 +146,14 @@ inline fn paint_corner(
   stride: Size,
 ) {
   spec plans = tile_plans(outline, brush, group, outer, lane)
+  spec job = GroupJob { ground, top, group, plans, outline, brush }
 
   proved require top < ground.height, group.is_of(ground, top), ground.width <= stride
   proved require (min(strip_height, ground.height - top) - 1) * stride + ground.width - group.left
     <= pixels.size
   proved require outer.is_for(outline), has_bit(outer.touched(), lane)
 
-  claim every at, pixel in old pixels {
-    pixels[at] == painted_in_group(
-      ground,
-      top,
-      group,
-      plans,
-      outline,
-      brush,
-      at % stride,
-      at / stride,
-      pixel,
-    )
-  }
+  claim job.has_painted(old pixels, pixels, stride)
 
   if has_bit(outer.fill, lane) and group.whole == 0xffff {
     proof filled_group(ground, top, group, outer.stations[lane], outline, brush)
@@ -195,17 +175,7 @@ inline fn paint_corner(
     copy_rows(padded, group_width, edit pixels, stride, width, height)
     prove every at, pixel in old pixels {
       if at % stride < width and at / stride < height {
-        pixels[at] == painted_in_group(
-          ground,
-          top,
-          group,
-          plans,
-          outline,
-          brush,
-          at % stride,
-          at / stride,
-          pixel,
-        )
+        pixels[at] == job.painted(at % stride, at / stride, pixel)
       }
     } by {
       inside = at / stride * group_width + at % stride
@@ -269,23 +239,13 @@ simd fn paint_group(
   edit pixels: [u32],
   stride: Size,
 ) {
+  spec job = GroupJob { ground, top, group, plans, outline, brush }
+
   proved require has_room_for_group(pixels, stride), top < ground.height, group.is_of(ground, top)
   proved require plans.is_for(outline)
   proved require is_within(plans.solid, group.whole)
 
-  claim every at, pixel in old pixels {
-    pixels[at] == painted_in_group(
-      ground,
-      top,
-      group,
-      plans,
-      outline,
-      brush,
-      at % stride,
-      at / stride,
-      pixel,
-    )
-  }
+  claim job.has_painted(old pixels, pixels, stride)
 
   proof unfold group.is_of(ground, top)
   proof unfold group.kept.is_of(ground, group.left, top)
@@ -302,93 +262,18 @@ simd fn paint_group(
   tint_tiles(even, plans, outline, brush, edit pixels, stride)
   spec middle = pixels
   if rest == 0 {
-    prove every at, pixel in old pixels {
-      pixels[at] == painted_in_group(
-        ground,
-        top,
-        group,
-        plans,
-        outline,
-        brush,
-        at % stride,
-        at / stride,
-        pixel,
-      )
-    } by {
-      group_pixel(
-        ground,
-        top,
-        group,
-        group.kept,
-        plans,
-        outline,
-        brush,
-        at % stride,
-        at / stride,
-        pixel,
-      )
-    }
+    proof tiles_make_group(job, group.kept, old pixels, middle, pixels, stride)
 
     return
   }
 
   if rest & ~group.kept.tiles == 0 {
     measure_tiles(group.kept, plans, group.whole, outline, brush, edit pixels, stride)
-    prove every at, pixel in old pixels {
-      pixels[at] == painted_in_group(
-        ground,
-        top,
-        group,
-        plans,
-        outline,
-        brush,
-        at % stride,
-        at / stride,
-        pixel,
-      )
-    } by {
-      group_pixel(
-        ground,
-        top,
-        group,
-        group.kept,
-        plans,
-        outline,
-        brush,
-        at % stride,
-        at / stride,
-        pixel,
-      )
-    }
+    proof tiles_make_group(job, group.kept, old pixels, middle, pixels, stride)
   } else {
     traced = Traced.new(ground, group.left, top, rest)
     measure_tiles(traced, plans, group.whole, outline, brush, edit pixels, stride)
-    prove every at, pixel in old pixels {
-      pixels[at] == painted_in_group(
-        ground,
-        top,
-        group,
-        plans,
-        outline,
-        brush,
-        at % stride,
-        at / stride,
-        pixel,
-      )
-    } by {
-      group_pixel(
-        ground,
-        top,
-        group,
-        traced,
-        plans,
-        outline,
-        brush,
-        at % stride,
-        at / stride,
-        pixel,
-      )
-    }
+    proof tiles_make_group(job, traced, old pixels, middle, pixels, stride)
   }
 }
 
@@ -454,33 +339,20 @@ simd fn measure_tiles(
   stride: Size,
 ) {
   spec rest = plans.touched() & ~even_tiles(plans, whole)
+  spec measuring = Measuring { traced, plans, outline, brush }
 
   proved require has_room_for_group(pixels, stride), plans.is_for(outline)
   proved require every k in 0..lanes {
     if has_bit(rest, k) { rank(traced.tiles, k) < traced.runs.size }
   }
 
-  claim every at, pixel in old pixels {
-    pixels[at]
-      == after_measuring(rest, traced, plans, outline, brush, at % stride, at / stride, pixel)
-  }
+  claim measuring.has_done(rest, old pixels, pixels, stride)
 
   half_line = outline.half_line
   arcs = plans.left_arc | plans.right_arc
   for tile in set_bits(arcs) {
     invariant is_within(_rest.mask, arcs)
-    invariant every at, pixel in old pixels {
-      pixels[at] == after_measuring(
-        arcs & ~_rest.mask,
-        traced,
-        plans,
-        outline,
-        brush,
-        at % stride,
-        at / stride,
-        pixel,
-      )
-    }
+    invariant measuring.has_done(arcs & ~_rest.mask, old pixels, pixels, stride)
 
     prove plans.is_lane_for(outline, tile) and has_bit(rest, tile)
     is_left = has_bit(plans.left_arc, tile)
@@ -492,47 +364,23 @@ simd fn measure_tiles(
 
   for tile in set_bits(plans.bar) {
     invariant is_within(_rest.mask, plans.bar)
-    invariant every at, pixel in old pixels {
-      pixels[at] == after_measuring(
-        (arcs | plans.bar) & ~_rest.mask,
-        traced,
-        plans,
-        outline,
-        brush,
-        at % stride,
-        at / stride,
-        pixel,
-      )
-    }
+    invariant measuring.has_done((arcs | plans.bar) & ~_rest.mask, old pixels, pixels, stride)
 
     prove plans.is_lane_for(outline, tile) and has_bit(rest, tile)
     bar = outline.bar_at(plans.stations[tile])
-    paint_tile(
-      brush,
-      traced.runs_of(tile),
-      tile,
-      half_line,
-      edit pixels,
-      stride,
-      run => bar.measure(run),
-    )
+    runs = traced.runs_of(tile)
+    paint_tile(brush, runs, tile, half_line, edit pixels, stride, run => bar.measure(run))
   }
 
   fills = plans.fill & ~whole
   for tile in set_bits(fills) {
     invariant is_within(_rest.mask, fills)
-    invariant every at, pixel in old pixels {
-      pixels[at] == after_measuring(
-        (arcs | plans.bar | fills) & ~_rest.mask,
-        traced,
-        plans,
-        outline,
-        brush,
-        at % stride,
-        at / stride,
-        pixel,
-      )
-    }
+    invariant measuring.has_done(
+      (arcs | plans.bar | fills) & ~_rest.mask,
+      old pixels,
+      pixels,
+      stride,
+    )
 
     prove plans.is_lane_for(outline, tile) and has_bit(rest, tile)
     inside = Measures.inside(outline.color_at(plans.stations[tile]))
@@ -541,29 +389,11 @@ simd fn measure_tiles(
 
   for tile in set_bits(plans.measure) {
     invariant is_within(_rest.mask, plans.measure)
-    invariant every at, pixel in old pixels {
-      pixels[at] == after_measuring(
-        rest & ~_rest.mask,
-        traced,
-        plans,
-        outline,
-        brush,
-        at % stride,
-        at / stride,
-        pixel,
-      )
-    }
+    invariant measuring.has_done(rest & ~_rest.mask, old pixels, pixels, stride)
 
     prove plans.is_lane_for(outline, tile) and has_bit(rest, tile)
-    paint_tile(
-      brush,
-      traced.runs_of(tile),
-      tile,
-      half_line,
-      edit pixels,
-      stride,
-      run => outline.measure(run),
-    )
+    runs = traced.runs_of(tile)
+    paint_tile(brush, runs, tile, half_line, edit pixels, stride, run => outline.measure(run))
   }
 }
 
@@ -582,13 +412,8 @@ inline fn paint_tile(
     (x, y) = (at % stride, at / stride)
     pixels[at]
       == if is_in_rows(tile, tile_height, x, y) {
-        brush.marked(
-          runs[y % tile_height],
-          measure(runs[y % tile_height]),
-          half_line,
-          x % lanes,
-          pixel,
-        )
+        run = runs[y % tile_height]
+        brush.marked(run, measure(run), half_line, x % lanes, pixel)
       } else {
         pixel
       }

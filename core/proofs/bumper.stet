@@ -119,7 +119,7 @@ proof fn ahead_of_rear(
   require is_under(share * exact, to_rear), is_short_of(backward, exact)
   claim enters * backward < to_rear or leaves * backward < to_rear
 
-  if exact >= 0.0 {} else {
+  if exact < 0.0 {
     prove leaves * backward < to_rear by { cases to_rear >= 0.0 }
   }
 }

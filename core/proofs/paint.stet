@@ -22,6 +22,37 @@ spec fn has_room_for_group(pixels: [u32], stride: Int) -> Bool {
   group_width <= stride and (strip_height - 1) * stride + group_width <= pixels.size
 }
 
+// What `paint_group` is given.
+spec data GroupJob {
+  ground: Ground,
+  top: Int,
+  group: Group,
+  plans: Plans,
+  outline: Outline,
+  brush: Brush,
+}
+
+spec fn GroupJob.painted(self, x: Int, y: Int, pixel: u32) -> u32 {
+  painted_in_group(@ground, @top, @group, @plans, @outline, @brush, x, y, pixel)
+}
+
+spec fn GroupJob.has_painted(self, before: [u32], after: [u32], stride: Int) -> Bool {
+  after.size == before.size
+    and stride > 0
+    and every at, pixel in before { after[at] == @painted(at % stride, at / stride, pixel) }
+}
+
+// What `measure_tiles` is given.
+spec data Measuring { traced: Traced, plans: Plans, outline: Outline, brush: Brush }
+
+// Whether just these tiles have been measured and marked.
+spec fn Measuring.has_done(self, tiles: u16, before: [u32], after: [u32], stride: Int) -> Bool {
+  after.size == before.size and stride > 0 and every at, pixel in before {
+    after[at]
+      == after_measuring(tiles, @traced, @plans, @outline, @brush, at % stride, at / stride, pixel)
+  }
+}
+
 spec fn after_tinting(
   tiles: u16,
   plans: Plans,
@@ -184,5 +215,34 @@ proof fn group_pixel(
     runs = traced.runs[rank(traced.tiles, tile)]
     unfold is_tile(ground, group.left, top, tile, runs)
     prove identical(runs[y % tile_height], ground.run_at(group.left + tile_left(tile), top + y))
+  }
+}
+
+// The tiles that are tinted and those that are measured make up the group.
+proof fn tiles_make_group(
+  job: GroupJob,
+  traced: Traced,
+  before: [u32],
+  middle: [u32],
+  after: [u32],
+  stride: Size,
+) {
+  spec even = even_tiles(job.plans, job.group.whole)
+  spec rest = job.plans.touched() & ~even
+  spec measuring = Measuring { traced, plans: job.plans, outline: job.outline, brush: job.brush }
+
+  require job.group.is_of(job.ground, job.top), traced.is_of(job.ground, job.group.left, job.top)
+  require is_within(job.plans.solid, job.group.whole), is_within(rest, traced.tiles)
+  require stride > 0, middle.size == before.size, measuring.has_done(rest, middle, after, stride)
+  require every at, pixel in before {
+    middle[at]
+      == after_tinting(even, job.plans, job.outline, job.brush, at % stride, at / stride, pixel)
+  }
+
+  claim job.has_painted(before, after, stride)
+
+  GroupJob { ground, top, group, plans, outline, brush } = job
+  prove every at, pixel in before { after[at] == job.painted(at % stride, at / stride, pixel) } by {
+    group_pixel(ground, top, group, traced, plans, outline, brush, at % stride, at / stride, pixel)
   }
 }
