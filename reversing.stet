@@ -108,6 +108,8 @@ pub fn Overlay.mark(self, take picture: Picture, steering_degrees: F64) -> Marke
     @has_drawn(before, result.picture.pixels, @camera.width, steering_degrees)
   }
 
+  claim if succeeds { @has_reported(result.hidden, steering_degrees) }
+
   if picture.width != @camera.width or picture.height != @camera.height { fail @wrong_size() }
 
   hidden_parts = @draw(edit picture.pixels, picture.width, steering_degrees)
