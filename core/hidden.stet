@@ -125,6 +125,9 @@ pub fn View.find_hidden(self, course: Course) -> List<Hidden> {
   claim if @estimates_are_right(course) { @is_report(course, result) }
 
   checks = @check_path(course)
+
+  // Most of a path is in view, so the searches stop after the last check that isn't.
+  count = (checks.find_last_where(findings => findings != 0) else 0) + 1
   var stretches = List<Stretch>()
   for _p, part in Part.all {
     invariant every p: Part, c: Cause {
@@ -136,7 +139,7 @@ pub fn View.find_hidden(self, course: Course) -> List<Hidden> {
         if Int(p) < _p or (p == part and Int(c) < _c) { cover(stretches, checks, p, c) }
       }
 
-      add_stretches(checks, part, cause, edit stretches)
+      add_stretches(checks, count, part, cause, edit stretches)
     }
   }
 
@@ -223,7 +226,15 @@ fn View.pose_at(self, course: Course, step: Int) -> Pose {
 // A part is hidden at the checks from `first` up to `end`, and `end` isn't one of them.
 data Stretch { part: Part, cause: Cause, first: Size, end: Size }
 
-fn add_stretches(checks: [Findings], part: Part, cause: Cause, edit stretches: List<Stretch>) {
+fn add_stretches(
+  checks: [Findings],
+  count: Size,
+  part: Part,
+  cause: Cause,
+  edit stretches: List<Stretch>,
+) {
+  require count <= checks.size
+  proved require every step in count..checks.size { checks[step] == 0 }
   proved require every stretch in stretches { stretch.is_in(checks) }
 
   claim every stretch in stretches { stretch.is_in(checks) }
@@ -231,11 +242,11 @@ fn add_stretches(checks: [Findings], part: Part, cause: Cause, edit stretches: L
   claim every stretch in old stretches { stretches.has(stretch) }
 
   var first: Size = 0
-  while first < checks.size {
-    decreases checks.size - first
+  while first < count {
+    decreases count - first
 
     var end = first
-    while end < checks.size and has_finding(checks[end], part, cause) {
+    while end < count and has_finding(checks[end], part, cause) {
       invariant every step in first..end { has_finding(checks[step], part, cause) }
 
       end += 1
@@ -281,6 +292,7 @@ fn View.estimate_path(self, course: Course) -> List<Findings> {
   // Each pose is worked out from the one before, which needs no trigonometry.
   one_step = course.pose_after(@travel_at(1))
   var pose = Pose.start(), poses = Poses {}, estimates = List<Findings>()
+  estimates.reserve(@steps + lanes)
   while estimates.size < @steps {
     decreases @steps - estimates.size
 
