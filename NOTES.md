@@ -13,6 +13,7 @@
 4. If I can't see part of the path, I'm told which part.
 5. The SIMD ground positions agree with a plain calculation, within the tolerance that README.md states.
 6. A setting, a steering angle or a picture that makes no sense is refused, and nothing is drawn from it.
+7. My picture is never lost to a panic or a hang in this package.
 
 ## Other rules
 - The ground is flat, and the steering is held still for the whole path.

@@ -77,16 +77,21 @@ The demo marks a made-up parking lot for the steering angle that you give it. be
 - **Ground points** are only kept where a line can pass with the wheels turned up to 40 degrees. A tighter turn works out the others in each frame, which takes two or three times as long. `ground_at` always works its point out, in about 12 ns.
 
 ## What's proved, and what's tested
-Proved, for calls that return:
-- If `draw` fails, it has drawn nothing.
-- `mark` returns as many pixels as it was given.
-- In the steps that paint 16 pixels: a measured pixel with no ground point gets a weight of 0, a weight of 0 changes nothing, and blending keeps a pixel's top byte. That those steps are given the right pixels and ground points is only tested.
+The claims on the public calls are in reversing.stet. These hold for every input, stride and number of cores.
 
-Only tested, mostly against the plain calculations in tests/plain.tests, for generated cars, cameras, bands and steering:
-- `mark` and `draw` never change a pixel for which `ground_at` has no point, nor the padding between rows. `ground_at` has none for the sky and the bumper.
-- Ground points are within the tolerance, and the SIMD code finds exactly those that `ground_at` returns.
-- Distances from the arcs are right to 0.1 mm, and each marked pixel has the right color, with its top byte kept.
-- The nearer band wins where two meet or overlap.
-- What's out of view is reported, and a corner that's in view isn't.
+| Proved | Where the proof stops |
+|-|-|
+| **No call panics or runs forever.** | It can still run out of memory. A `Camera` whose width or height isn't from 1 to 16,384 panics in your own code as you build it, so pass a number from outside through `Side.of`. |
+| **`mark` and `draw` only change pixels for which `ground_at` has a point.** They never change padding, or a pixel's top byte. | |
+| **A pixel that has a point is below the horizon and clear of the bumper, and its point is within the tolerance.** The SIMD code finds exactly the points that `ground_at` returns. | That's given that the lens's table has the pixel's ray right, to 0.000004 in each direction, which is only tested. A ray may graze the bumper by a micron. |
+| **Each pixel that the frame plans to mark is blended exactly once,** to the nearest value, and padding makes no difference to the picture. Lines and fills have the style's opacities. | Choosing the tiles to mark, and a shortcut for each, is only tested. So only a test would notice a missing line. core/planned.stet says what a plan does to a pixel. |
+| **The nearer band wins.** A point that's measured against all the lines gets the color of the nearest band that it's on, and a bar that's measured by itself has the nearer band's color. | That the other shortcuts give the same color is only tested, and so are the formulas for whether a point is on a band. See core/precedence.stet. |
+| **Whatever is hidden at a check is reported,** under its part and cause, as far as the checks on each side. Each stretch has a check that's hidden, and none in view inside it. The checks cover the whole path, at most 2 cm along and 5 cm across apart. | That's given that the SIMD estimates agree with the F64 check where they aren't in doubt, which is a `tested claim`. Working out where a check's point is, and whether the camera sees it, is only tested. |
+| **`mark` and `draw` succeed just when the size is right and the steering angle is accepted.** If `draw` fails, it has drawn nothing. `Overlay.new` refuses a car, a mount or a style whose numbers are out of range, and bands that are out of order. | Which angles and lenses are refused, the 1 mm between bands, and that good settings are accepted, are only tested. |
+
+The tests cover the right-hand column, mostly against the plain calculations in tests/plain.tests, for generated cars, cameras, bands and steering. They also check that:
+- The lines lie where the corners go, to 0.1 mm, and each marked pixel has the right color.
+- A pixel that sees the ground has a point, unless it's in doubt. One outside the lens's circle has none.
 - The shortcuts change no answer. A picture is exactly what measuring every pixel against every line gives, and a report is exactly what checking every point in F64 gives.
-- Bad settings, angles and sizes are refused, with no panic. Some fifty indexes and sums inside the package are still checked at run time.
+
+No rule rests on a check at run time. Some indexes are still tested as the code runs, but those tests are proved never to fail.
