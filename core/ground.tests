@@ -79,6 +79,7 @@ test "the tolerance holds for the flattest and steepest lenses, at any height" {
 test "rays keep to their limit at the rim of the flattest lens, where rounding counts most" (
   _seed: u32,
 ) {
+  set_time_limit(120s)  // Each run makes a large table.
   lens = Lens {
     ..tailgate_camera.lens,
     curve: [-0.1118, 0.0, 0.0, 0.0],
