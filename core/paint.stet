@@ -49,8 +49,6 @@ pub fn paint(
           }
       }
 
-      proof strip_fits(ground, strip.top, stride, pixels.size)
-      proof rows_from(stride, strip.top)
       paint_strip(ground, strip, outline, brush, edit pixels[strip.top * stride..], stride)
     }
 
@@ -59,7 +57,6 @@ pub fn paint(
 
   // Strips differ in their work, and chunks are balanced among the cores better than parts are.
   strip_size = strip_height * stride
-  proof strip_fits(ground, top, stride, pixels.size)
   edit covered = pixels[strips[0].top * stride..].first_items(strips.size * strip_size)
   spec before = covered
   covered.parallel_chunks(strip_size, (start, edit part) => {
@@ -72,12 +69,8 @@ pub fn paint(
         }
     }
 
-    spec i = start / strip_size
-    proof painted_by_strip(ground, strips, outline, brush, i)
     paint_strip(ground, strips[start / strip_size], outline, brush, edit part, stride)
   })
-
-  proof rows_from(stride, top)
 }
 
 // `pixels` starts at the strip's top left.
@@ -248,7 +241,6 @@ simd fn paint_group(
   claim job.has_painted(old pixels, pixels, stride)
 
   proof unfold group.is_of(ground, top)
-  proof unfold group.kept.is_of(ground, group.left, top)
 
   // The rest need their ground positions, which can load while the even tiles are tinted.
   even = even_tiles(plans, group.whole)

@@ -33,9 +33,6 @@ pub proof fn nearer_band_wins(
   first = outline.first_touched(right, behind, stations.size)
   if first < stations.size {
     prove outline.is_on_band(band_of(stations, first), right, behind)
-    prove every later in first..stations.size {
-      band_of(stations, first) <= band_of(stations, later)
-    }
   }
 }
 

@@ -82,7 +82,6 @@ proof fn stretches_make_report(
     prove cover(stretches, checks, p, c)
     if stretches.find_where(s => s.part == p and s.cause == c and s.first <= step < s.end)
         is some(i) {
-      prove stretches[i].is_in(checks) and identical(report[i], view.in_meters(stretches[i]))
       travel_grows(view, min(step + 1, view.steps), min(stretches[i].end, view.steps))
     }
   }

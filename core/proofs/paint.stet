@@ -94,18 +94,6 @@ proof fn run_of_pixels(stride: Size, x: Int, y: Int, count: Int) {
   claim every at in y * stride + x..y * stride + x + count { at % stride == at - y * stride }
 }
 
-// Where a pixel is, in a slice that starts at a later row.
-proof fn rows_from(stride: Size, top: Int) {
-  require stride > 0, top >= 0
-  claim every at: Size { (at < top * stride) == (at / stride < top) }
-  claim every at: Size {
-    if at >= top * stride {
-      (at - top * stride) % stride == at % stride
-        and (at - top * stride) / stride == at / stride - top
-    }
-  }
-}
-
 // Where a pixel is, in a slice that starts at a later column.
 proof fn columns_from(stride: Size, left: Size) {
   require left < stride
@@ -116,24 +104,6 @@ proof fn columns_from(stride: Size, left: Size) {
         and (at - left) / stride == at / stride
     } else {
       at < left or (at - left) % stride == at % stride - left + stride
-    }
-  }
-}
-
-proof fn strip_fits(ground: Ground, top: Size, stride: Size, size: Int) {
-  require top < ground.height,
-    ground.width <= stride,
-    (ground.height - 1) * stride + ground.width <= size
-  claim (top + min(strip_height, ground.height - top) - 1) * stride + ground.width <= size
-  claim top * stride < size
-}
-
-proof fn painted_by_strip(ground: Ground, strips: [Strip], outline: Outline, brush: Brush, i: Int) {
-  require are_strips_of(ground, strips), 0 <= i < strips.size
-  claim every x: Int, y: Int, pixel: u32 {
-    if 0 <= y - strips[i].top < strip_height {
-      painted(ground, strips, outline, brush, x, y, pixel)
-        == painted_in_strip(ground, strips[i], outline, brush, x, y - strips[i].top, pixel)
     }
   }
 }
