@@ -3,6 +3,11 @@ test "the default style is accepted" {
   expect Style {}.reach() == 3.0
 }
 
+test "a style reaches as far as its last band, and nowhere if it has none" {
+  (count, reach) = each((0, 0.0), (1, 0.5), (2, 1.5))
+  expect Style { bands: Style {}.bands.first_items(count) }.reach() == reach
+}
+
 test "each band has to end farther away than the one before it" {
   until = each(0.5, 0.4, F64.nan(), 3000.0)
   style = Style { bands: [Band { until: 0.5, color: red }, Band { until, color: green }] }
