@@ -59,8 +59,6 @@ pub type Disk { right: F32, behind: F32, radius: F32 }
 // The ground that can be marked, for any steering. The rear axle's middle ends up no farther from
 // its start than it has traveled, and takes the bumper with it.
 pub fn markable_ground(car: Car, style: Style, foot: GroundPoint) -> Disk {
-  require not style.bands.is_empty()
-
   radius = style.reach() + car.rear_overhang.hypot(car.width / 2.0) + style.line_width / 2.0
   Disk {
     right: F32(-foot.right),

@@ -57,9 +57,7 @@ pub fn check_style(style: Style) {
   }
 }
 
-// How far the path goes. The style must have passed `check_style`.
+// How far the path goes. With no bands, there's no path.
 pub fn Style.reach(self) -> F64 {
-  require not @bands.is_empty()
-
-  @bands[@bands.size - 1].until
+  if @bands.is_empty() { 0.0 } else { @bands[@bands.size - 1].until }
 }
