@@ -20,6 +20,11 @@ test "a band can be as short as 1 mm, and no shorter" {
   expect (check_style(style) succeeds) == is_accepted
 }
 
+test "a band of 1 mm is accepted where adding 0.001 to its start rounds up" {
+  bands = [Band { until: 0.281, color: red }, Band { until: 0.282, color: green }]
+  expect check_style(Style { bands }) succeeds
+}
+
 test "a style that can't be drawn is refused" {
   style = each(
     Style { bands: [] },
