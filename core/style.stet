@@ -35,8 +35,15 @@ pub spec fn Style.is_valid(self) -> Bool {
     and (every i in 1..@bands.size { @bands[i - 1].until < @bands[i].until })
 }
 
+// Whether each band ends at least this many meters beyond the one before it.
+spec fn Style.has_gaps_of(self, meters: F64) -> Bool {
+  every i in 1..@bands.size { @bands[i].until - @bands[i - 1].until >= meters }
+}
+
 pub fn check_style(style: Style) {
-  claim if succeeds { style.is_valid() }
+  // Bands that are 1 mm apart are accepted, however their distances were rounded.
+  claim if style.is_valid() and style.has_gaps_of(min_length - 1e-12) { succeeds }
+  claim if succeeds { style.is_valid() and style.has_gaps_of(min_length - 1e-6) }
 
   check_length("style.line_width", style.line_width)
   check_range("style.line_opacity", style.line_opacity, 0.0, 1.0)

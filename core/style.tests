@@ -25,6 +25,11 @@ test "a band of 1 mm is accepted where adding 0.001 to its start rounds up" {
   expect check_style(Style { bands }) succeeds
 }
 
+test "a band for every millimeter of the longest path is accepted" {
+  bands = List.filled_by(100_000, i => Band { until: F64(i + 1) / 1000.0, color: red })
+  expect check_style(Style { bands }) succeeds
+}
+
 test "a style that can't be drawn is refused" {
   style = each(
     Style { bands: [] },
