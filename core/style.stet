@@ -23,6 +23,9 @@ pub data Style {
   fill_opacity: F64 = 0.2,  // Of the ground between the lines.
 }
 
+// It's a nanometer under 1 mm, since a difference such as 0.009 - 0.008 can round down.
+const min_gap = min_length - 1e-9
+
 // No more than this can pass `check_style`, since each ends at least 1 mm beyond the one before.
 pub const max_bands = 101_000
 
@@ -59,7 +62,12 @@ pub fn check_style(style: Style) {
     invariant every j in 0..i { is_length(style.bands[j].until) }
     invariant every j in 1..i { style.bands[j - 1].until < style.bands[j].until }
 
-    check_range("style.bands[{i}].until", band.until, start + min_length, max_length)
+    name = "style.bands[{i}].until"
+    check_length(name, band.until)
+    if band.until - start < min_gap {
+      fail BadSetting { name, rule: "at least {min_length} beyond the band before it" }
+    }
+
     start = band.until
   }
 }
