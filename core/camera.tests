@@ -59,7 +59,12 @@ test "a point outside the lens's circle or the picture has no pixel" {
 }
 
 test "a camera inside the bumper or beside the car is refused" {
-  mount = each(Mount { ..level, height: 0.5, behind: -0.1 }, Mount { ..level, right: 0.91 })
+  mount = each(
+    Mount { ..level, height: 0.5, behind: -0.1 },
+    Mount { ..level, height: hatchback.bumper_height, behind: -0.1 },
+    Mount { ..level, right: 0.91 },
+  )
+
   expect check_camera(Camera { ..tailgate_camera, mount }, hatchback) fails BadSetting { .. }
 }
 

@@ -1,4 +1,5 @@
 import sim
+import vectors { vec3 }
 import /tests/plain
 import /tests/samples { any_camera, any_car, any_steering, between, hatchback, tailgate_camera }
 import ./camera { Mount }
@@ -212,6 +213,21 @@ test "a check that's a hair from any edge of any camera's picture is settled exa
     camera.lens.center_y += sim.one_of([0.0, F64(camera.height)]) - 0.5 - pixel.y + hair
   }
 
+  expect find_hidden(camera, course, 0.5) == plain_find_hidden(camera, course, 0.5)
+}
+
+// From so far away, the allowance for a point's own error no longer covers the arctangent's too.
+test "a distant check that's a hair from the lens's rim is settled exactly" (_seed: u32) {
+  mount = Mount { height: between(30.0, 100.0), behind: 0.1, pitch_degrees: between(20.0, 80.0) }
+  var camera = Camera { ..tailgate_camera, height: 161, mount }
+  camera.lens.center_y = 80.0
+  course = Course.new(hatchback, any_steering())
+  corner =
+    course.pose_after(share_of(0.5, 1 + Sim.below(25), 25)).along_bumper(sim.one_of([-0.9, 0.9]))
+
+  ray = vec3(corner.right, corner.behind - mount.behind, -mount.height)
+  angle = (ray.dot(camera.axes().ahead) / ray.length()).acos()
+  camera.lens.field_of_view_degrees = 2.0 * (angle + sim.one_of([-1e-9, 1e-9])).to_degrees()
   expect find_hidden(camera, course, 0.5) == plain_find_hidden(camera, course, 0.5)
 }
 
