@@ -1,10 +1,12 @@
 # Notes
 
 ## Open questions
-- **Which corners?** Only the two rear corners' arcs are drawn, since a rear camera can't see where the front ones go. In a turn the nose swings wide of the outer line, and the inner rear wheel cuts inside the inner one (by about 13 cm, for a family car at full lock). Should those be warned of too?
+- **Should a line always be at least a pixel thick?** Its width is measured on the ground, so a far bar can fall between two rows of pixels, and nothing reports that. With the default style and a 640 x 480 camera 0.45 m up, the 3 m bar is missing from 40% of its length when the camera is pitched down 30 degrees, and from all of it at 8 degrees. The tint still ends in the right place. Widening such a line would keep it visible, but it would then cover more ground than `line_width` says.
+- **Which corners?** Only the two rear corners' arcs are drawn, since a rear camera can't see where the front ones go. For a family car at full lock, the nose swings over a meter wide of the outer line, and the inner rear wheel cuts about 13 cm inside the inner one. Should those be warned of too?
 - **Which steering angle?** It's taken to be the front wheels' mean angle, since the steering wheel's ratio differs by model and isn't constant.
 - **What's a band's distance?** It's taken to be how far the middle of the rear axle travels before the bumper gets there, and not the distance in a straight line.
-- **What shape is the bumper?** It's taken to be a box as wide as the car, so a tow bar that sticks out of it is drawn over.
+- **What shape is the bumper?** It's taken to be a box as wide as the car, so a tow bar or a trunk lid that sticks out of it is drawn over, and the ground that it hides isn't reported.
+- **Should a picture size of 0 be a `BadSetting`?** A `Camera`'s sides have a ranged type, so a size outside 1 to 16,384 panics in the caller's code unless they use `Side.of`. Plain Ints would let `Overlay.new` refuse it as it does any other setting, but would change the interface.
 
 ## Rules that must always hold
 1. The sky and my bumper are never drawn on: those pixels stay exactly as they were.
@@ -20,10 +22,11 @@
 - A pixel is sky, bumper or ground by what its middle sees. One that's in doubt is left alone: within 0.0001 radians below the horizon, or within the tolerance of ground that the bumper hides.
 - Pixels outside the lens's field of view are left alone too, and one that's within a millionth of the circle's radius from its rim may be.
 - A band has a bar across each end. All of a line that two bands share has the nearer band's color.
-- A line's width is measured on the ground, so a far bar can be thinner than a pixel.
+- A line fades out over about a pixel, just inside each edge.
 - A hidden stretch is rounded outward, to the next check that's in view. The ground between the corners counts as hidden wherever a corner is.
 - A length has to be from 1 mm to 100 m, and a picture's side at most 16,384 pixels.
 - Each band has to end at least 1 mm beyond the one before it.
+- `draw` refuses a buffer that's longer than the picture's padded rows, since that's how a wrong stride shows. One with spare rows has to be sliced first.
 - The camera has to be within the car's width, and not inside the bumper.
 - A lens curve is refused if it folds back, nearly flattens, or is too steep to tabulate, inside its field of view.
 - A steering angle is refused if the car would turn about a point beneath itself. There's no other limit, so a reading a little past full lock is still drawn.
