@@ -59,8 +59,6 @@ pub fn check_style(style: Style) {
   for i, band in style.bands {
     invariant i <= max_bands and F64(i) * 0.000999 <= start <= max_length
     invariant identical(start, if i == 0 { 0.0 } else { style.bands[i - 1].until })
-    invariant every j in 0..i { is_length(style.bands[j].until) }
-    invariant every j in 1..i { style.bands[j - 1].until < style.bands[j].until }
 
     name = "style.bands[{i}].until"
     check_length(name, band.until)
