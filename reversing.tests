@@ -173,6 +173,21 @@ test "a bad car, camera or style is refused" {
   }
 }
 
+test "a picture size that makes no sense is refused, and the width is named first" {
+  bad = each(0, -1, 16_385)
+  (width, height, name) =
+    each((bad, 121, "camera.width"), (161, bad, "camera.height"), (bad, bad, "camera.width"))
+
+  expect Overlay.new(hatchback, Camera { ..tailgate_camera, width, height }) fails BadSetting(e)
+    and "{e}" == "{name} must be from 1 to 16384"
+}
+
+test "the smallest and largest sides are accepted" {
+  (width, height) = each((1, 1), (16_384, 1), (1, 16_384))
+  camera = Camera { ..tailgate_camera, width, height }
+  expect Overlay.new(hatchback, camera).mark(noise(camera), 0.0) succeeds
+}
+
 type Setting =
   | car_width
   | wheelbase
