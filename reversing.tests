@@ -182,6 +182,19 @@ test "a picture size that makes no sense is refused, and the width is named firs
     and "{e}" == "{name} must be from 1 to 16384"
 }
 
+test "whatever whole numbers a picture's sides are, a bad one is refused by name" (
+  width: Int,
+  height: Int,
+) {
+  check_camera(Camera { ..tailgate_camera, width, height }, hatchback) catch e {
+    expect e.name == if 1 <= width <= 16_384 { "camera.height" } else { "camera.width" }
+    expect not (1 <= width <= 16_384 and 1 <= height <= 16_384)
+    return
+  }
+
+  expect 1 <= width <= 16_384 and 1 <= height <= 16_384
+}
+
 test "the smallest and largest sides are accepted" {
   (width, height) = each((1, 1), (16_384, 1), (1, 16_384))
   camera = Camera { ..tailgate_camera, width, height }
