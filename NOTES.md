@@ -6,7 +6,6 @@
 - **Which steering angle?** It's taken to be the front wheels' mean angle, since the steering wheel's ratio differs by model and isn't constant.
 - **What's a band's distance?** It's taken to be how far the middle of the rear axle travels before the bumper gets there, and not the distance in a straight line.
 - **What shape is the bumper?** It's taken to be a box as wide as the car, so a tow bar or a trunk lid that sticks out of it is drawn over, and the ground that it hides isn't reported.
-- **Should a picture size of 0 be a `BadSetting`?** A `Camera`'s sides have a ranged type, so a size outside 1 to 16,384 panics in the caller's code unless they use `Side.of`. Plain Ints would let `Overlay.new` refuse it as it does any other setting, but would change the interface.
 
 ## Rules that must always hold
 1. The sky and my bumper are never drawn on: those pixels stay exactly as they were.
@@ -14,7 +13,7 @@
 3. Where two bands meet or overlap, I see the nearer warning.
 4. If I can't see part of the path, I'm told which part.
 5. The SIMD ground positions agree with a plain calculation, within the tolerance that README.md states.
-6. A setting, a steering angle or a picture that makes no sense is refused, and nothing is drawn from it.
+6. A setting, a picture size, a steering angle or a picture that makes no sense is refused, and nothing is drawn from it.
 7. My picture is never lost to a panic or a hang in this package.
 
 ## Other rules
@@ -24,7 +23,7 @@
 - A band has a bar across each end. All of a line that two bands share has the nearer band's color.
 - A line fades out over about a pixel, just inside each edge.
 - A hidden stretch is rounded outward, to the next check that's in view. The ground between the corners counts as hidden wherever a corner is.
-- A length has to be from 1 mm to 100 m, and a picture's side at most 16,384 pixels.
+- A length has to be from 1 mm to 100 m.
 - Each band has to end at least 1 mm beyond the one before it.
 - `draw` refuses a buffer that's longer than the picture's padded rows, since that's how a wrong stride shows. One with spare rows has to be sliced first.
 - The camera has to be within the car's width, and not inside the bumper.

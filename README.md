@@ -49,6 +49,7 @@ the right corner's path is behind the bumper from 0.00 m to 0.16 m
 | `draw(edit pixels, stride, steering_degrees)` | Does the same in your own buffer, whose rows may be padded. |
 | `ground_at(x, y)` | Returns the ground point that a pixel sees, or none for the sky or the bumper. |
 
+- **The camera's width and height** can be any whole numbers. `Overlay.new` refuses one that isn't from 1 to 16,384, and names `camera.width` first if both are bad.
 - **The lens** is given as OpenCV's fisheye calibration gives it: two focal lengths, a center, and k1 to k4. They're for the picture as you pass it in, after any mirroring.
 - **The mount** is measured from the ground below the middle of the bumper's rear edge. It can also have `right`, `yaw_degrees` and `roll_degrees`.
 - **The style** is optional. By default the bands are red to 0.5 m of travel, yellow to 1.5 m and green to 3 m. For others, pass a `Style { bands: [Band { until: 1.0, color: 0xff_00_00 }] }`, which also has `line_width`, `line_opacity` and `fill_opacity`.
@@ -82,13 +83,13 @@ The claims on the public calls are in reversing.stet. These hold for every input
 
 | Proved | Where the proof stops |
 |-|-|
-| **No call panics or runs forever.** | It can still run out of memory. A `Camera` whose width or height isn't from 1 to 16,384 panics in your own code as you build it, so pass a number from outside through `Side.of`. |
+| **No call panics or runs forever.** | It can still run out of memory. |
 | **`mark` and `draw` only change pixels for which `ground_at` has a point.** They never change padding, or a pixel's top byte. | |
 | **A pixel that has a point is below the horizon and clear of the bumper, and its point is within the tolerance.** The SIMD code finds exactly the points that `ground_at` returns. | That's given that the lens's table has the pixel's ray right, to 0.000004 in each direction, which is only tested. A ray may graze the bumper by a micron. |
 | **Each pixel that the frame plans to mark is blended exactly once,** to the nearest value, and padding makes no difference to the picture. A fill, and a pixel that a line fully covers, have the style's opacities. | Choosing the tiles to mark, a shortcut for each, and how much of a pixel a line covers, is only tested. So only a test would notice a missing or faint line. core/planned.stet says what a plan does to a pixel. |
 | **The nearer band wins.** A point that's measured against all the lines gets the color of the nearest band that it's on, and a bar that's measured by itself has the nearer band's color. | That the other shortcuts give the same color is only tested, and so are the formulas for whether a point is on a band. See core/precedence.stet. |
 | **Whatever is hidden at a check is reported,** under its part and cause, as far as the checks on each side. Each stretch has a check that's hidden, and none in view inside it. The checks cover the whole path, at most 2 cm of travel and 5 cm across apart. | That's given that the SIMD estimates agree with the F64 check where they aren't in doubt, which is a `tested claim`. Working out where a check's point is, and whether the camera sees it, is only tested. |
-| **`mark` and `draw` succeed just when the size is right and the steering angle is accepted.** If `draw` fails, it has drawn nothing. `Overlay.new` refuses a car, a mount or a style whose numbers are out of range, and bands that are out of order. The check on a style passes every other one whose bands are at least 1 mm apart, and refuses closer ones. | Which angles and lenses are refused, and that `Overlay.new` as a whole accepts good settings, are only tested. |
+| **`mark` and `draw` succeed just when the size is right and the steering angle is accepted.** If `draw` fails, it has drawn nothing. `Overlay.new` refuses a car, a picture size, a mount or a style whose numbers are out of range, and bands that are out of order. The check on a style passes every other one whose bands are at least 1 mm apart, and refuses closer ones. | Which angles and lenses are refused, and that `Overlay.new` as a whole accepts good settings, are only tested. |
 
 The tests cover the right-hand column, mostly against the plain calculations in tests/plain.tests, for generated cars, cameras, bands and steering. They also check that:
 - The lines lie where the corners go, to 0.1 mm, and each marked pixel has the right color.

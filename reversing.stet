@@ -73,6 +73,8 @@ pub fn Overlay.new(car: Car, camera: Camera, take style: Style = Style {}) -> Ov
       and identical(result.style, old style)
   }
 
+  claim if succeeds { 1 <= camera.width <= 16_384 and 1 <= camera.height <= 16_384 }
+
   check_car(car)
   check_camera(camera, car)
   check_style(style)

@@ -15,12 +15,14 @@ pub data Mount {
   roll_degrees: F64 = 0.0,  // Clockwise, to someone who looks the way that the camera does.
 }
 
-// A picture's width or height.
-pub type Side = Int where 1 <= it <= 16_384
+const max_side = 16_384
+
+// A picture's width or height that `Overlay.new` accepts.
+pub type Side = Int where 1 <= it <= max_side
 
 pub data Camera {
-  width: Side,
-  height: Side,
+  width: Int,  // In pixels.
+  height: Int,
   is_mirrored: Bool,  // True if the driver's right is on the picture's right, as in a mirror.
   lens: Lens,         // Measured in the picture as it's given, after any mirroring.
   mount: Mount,
@@ -44,6 +46,13 @@ pub spec fn Mount.is_valid(self, car: Car) -> Bool {
 
 pub fn check_camera(camera: Camera, car: Car) {
   claim if succeeds and car.is_valid() { camera.mount.is_valid(car) }
+  claim if succeeds {
+    Side.of(camera.width) is not none and Side.of(camera.height) is not none
+  }
+
+  // The size comes first, since a lens is often worked out from it.
+  check_side("camera.width", camera.width)
+  check_side("camera.height", camera.height)
 
   mount = camera.mount
   check_lens(camera.lens)
@@ -57,6 +66,10 @@ pub fn check_camera(camera: Camera, car: Car) {
   if mount.behind < 0.0 and mount.height <= car.bumper_height {
     fail BadSetting { name: "mount", rule: "above the bumper or behind it, and not inside it" }
   }
+}
+
+fn check_side(name: Str, pixels: Int) {
+  if Side.of(pixels) is none { fail BadSetting { name, rule: "from 1 to {max_side}" } }
 }
 
 internal fn Camera.axes(self) -> Axes {

@@ -86,6 +86,8 @@ spec fn is_near_ray(ray: Vec3<F32>, exact: Vec3<F64>) -> Bool {
 
 // The car and the camera must have passed their checks.
 pub fn Ground.new(car: Car, camera: Camera) -> Ground {
+  require Side.of(camera.width) is not none, Side.of(camera.height) is not none
+
   claim if succeeds { result.is_for(car, camera) }
 
   lens = camera.lens
