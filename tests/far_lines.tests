@@ -1,0 +1,113 @@
+// Lines that are too far away or too narrow to show, unless they're widened.
+
+import reversing { Band, Camera, Car, Lens, Mount, Overlay, Picture, Style }
+import ./samples { hatchback }
+import /core/style { green, red, yellow }
+
+const readme_camera = Camera {
+  width: 1280,
+  height: 800,
+  is_mirrored: true,
+  lens: Lens {
+    focal_x: 440.0,
+    focal_y: 440.0,
+    center_x: 639.5,
+    center_y: 399.5,
+    curve: [-0.03, 0.002, 0.0, 0.0],
+    field_of_view_degrees: 190.0,
+  },
+  mount: Mount { height: 1.0, behind: -0.1, pitch_degrees: 34.0 },
+}
+
+// By a number plate.
+const low_camera = Camera {
+  width: 640,
+  height: 480,
+  is_mirrored: true,
+  lens: Lens {
+    ..readme_camera.lens,
+    focal_x: 220.0,
+    focal_y: 220.0,
+    center_x: 319.5,
+    center_y: 239.5,
+  },
+  mount: Mount { height: 0.45, pitch_degrees: 8.0 },
+}
+
+// A black picture, once it's marked.
+type Drawing { overlay: Overlay, picture: Picture, colors: List<u32> }
+
+fn Drawing.new(car: Car, camera: Camera, style: Style, steering: F64) -> Drawing {
+  overlay = Overlay.new(car, camera, style)
+  pixels = List.filled(camera.width * camera.height, u32(0))
+  black = Picture { width: camera.width, height: camera.height, pixels }
+  picture = overlay.mark(black, steering).picture
+  Drawing { overlay, picture, colors: style.bands.map(band => band.color) }
+}
+
+fn Drawing.pixel(self, x: Int, y: Int) -> u32 { @picture.pixels[y * @picture.width + x] }
+
+// Returns none unless the pixel has that color.
+fn Drawing.opacity_of(self, color: u32, x: Int, y: Int) -> F64? {
+  (found, full) = (@pixel(x, y).le_bytes(), color.le_bytes())
+  opacity = F64(found.max() else 0) / F64(full.max() else 0)
+  for i in 0..3 {
+    if not F64(found[i]).is_near(F64(full[i]) * opacity, 1.5) { return none }
+  }
+
+  opacity
+}
+
+// Whether the pixel is at least half covered by a line of that color, with the default opacities.
+fn Drawing.shows(self, color: u32, x: Int, y: Int) -> Bool {
+  @opacity_of(color, x, y) is some(opacity) and opacity >= 0.45
+}
+
+fn reaching(red_end: F64, yellow_end: F64, green_end: F64) -> Style {
+  Style {
+    bands: [
+      Band { until: red_end, color: red },
+      Band { until: yellow_end, color: yellow },
+      Band { until: green_end, color: green },
+    ],
+  }
+}
+
+test "a low camera's far bar shows, and is no wider than it needs to be" {
+  drawing = Drawing.new(hatchback, low_camera, Style {}, 0.0)
+  expect drawing.shows(green, 319, 241) or drawing.shows(green, 319, 242)
+  expect drawing.pixel(319, 238) == 0
+  expect drawing.opacity_of(green, 319, 245) is some(tint) and tint.is_near(0.2, 0.004)
+}
+
+test "a bar at 10 m shows, and the side lines don't flare out to meet it" {
+  drawing = Drawing.new(hatchback, readme_camera, reaching(0.5, 5.0, 10.0), 0.0)
+  expect drawing.shows(green, 639, 183) or drawing.shows(green, 639, 184)
+  expect drawing.pixel(689, 189) == 0
+}
+
+test "where two widened bars fall on one pixel, the nearer one wins" {
+  drawing = Drawing.new(hatchback, low_camera, reaching(0.5, 3.0, 3.01), 0.0)
+  (above, below) = (drawing.opacity_of(yellow, 319, 241), drawing.opacity_of(yellow, 319, 242))
+  expect above is some(a) and below is some(b) and max(a, b) >= 0.45
+}
+
+test "a bar at 100 m shows, and doesn't spread to the sky or along the horizon" {
+  drawing = Drawing.new(hatchback, low_camera, reaching(0.5, 1.5, 100.0), 0.0)
+  expect [(319, 209), (320, 209), (319, 210), (320, 210)].any(
+    ((x, y)) => drawing.shows(green, x, y)
+  )
+  expect drawing.overlay.ground_at(319, 208) is none and drawing.pixel(319, 208) == 0
+  expect drawing.overlay.ground_at(340, 209) is not none and drawing.pixel(340, 209) == 0
+}
+
+test "the README's example prints what it says" {
+  frame = Picture { width: 1280, height: 800, pixels: List.filled(1280 * 800, u32(0x60_60_60)) }
+  marked = Overlay.new(hatchback, readme_camera).mark(frame, 25.0)
+  expect marked.picture.pixels[400 * 1280 + 640] == 0x80_77_4d
+  expect marked.hidden.map(hidden => "{hidden}") == [
+    "the left corner's path is behind the bumper from 0.00 m to 0.12 m",
+    "ground between the corners is behind the bumper from 0.00 m to 0.16 m",
+    "the right corner's path is behind the bumper from 0.00 m to 0.16 m",
+  ]
+}
