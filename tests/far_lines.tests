@@ -1,7 +1,9 @@
 // Lines that are too far away or too narrow to show, unless they're widened.
 
 import reversing { Band, Camera, Car, Lens, Mount, Overlay, Picture, Style }
-import ./samples { hatchback }
+import sim
+import ./plain
+import ./samples { any_bands, any_camera, any_car, any_close_up, any_steering, between, hatchback }
 import /core/style { green, red, yellow }
 
 const readme_camera = Camera {
@@ -35,14 +37,14 @@ const low_camera = Camera {
 }
 
 // A black picture, once it's marked.
-type Drawing { overlay: Overlay, picture: Picture, colors: List<u32> }
+type Drawing { overlay: Overlay, picture: Picture }
 
 fn Drawing.new(car: Car, camera: Camera, style: Style, steering: F64) -> Drawing {
   overlay = Overlay.new(car, camera, style)
   pixels = List.filled(camera.width * camera.height, u32(0))
   black = Picture { width: camera.width, height: camera.height, pixels }
   picture = overlay.mark(black, steering).picture
-  Drawing { overlay, picture, colors: style.bands.map(band => band.color) }
+  Drawing { overlay, picture }
 }
 
 fn Drawing.pixel(self, x: Int, y: Int) -> u32 { @picture.pixels[y * @picture.width + x] }
@@ -99,6 +101,58 @@ test "a bar at 100 m shows, and doesn't spread to the sky or along the horizon" 
   )
   expect drawing.overlay.ground_at(319, 208) is none and drawing.pixel(319, 208) == 0
   expect drawing.overlay.ground_at(340, 209) is not none and drawing.pixel(340, 209) == 0
+}
+
+// At each point of a line's middle whose four pixels have ground points, one of them has to show
+// its band or a nearer one. Returns how many such squares of pixels there are.
+fn expect_unbroken(car: Car, camera: Camera, style: Style, steering: F64) -> Int {
+  drawing = Drawing.new(car, camera, style, steering)
+  var squares = Set<(Int, Int, Int)>()
+  for dot in plain.middles(car, camera, steering, style.bands) {
+    if dot.spot.is_in_circle
+        and dot.spot.x.floor().to_int() is some(x)
+        and dot.spot.y.floor().to_int() is some(y) {
+      squares.add((x, y, dot.band))
+    }
+  }
+
+  var count = 0
+  for (left, top, band) in squares {
+    four = [(left, top), (left + 1, top), (left, top + 1), (left + 1, top + 1)]
+    if four.any(((x, y)) => drawing.overlay.ground_at(x, y) is none) { continue }
+
+    nearer = style.bands[..band + 1]
+    if not four.any(((x, y)) => nearer.any(near => drawing.shows(near.color, x, y))) {
+      panic("band {band} has a gap by ({left}, {top})")
+    }
+
+    count += 1
+  }
+
+  count
+}
+
+test "a low camera's lines are unbroken" {
+  (pitch_degrees, steering) = each((8.0, 0.0), (30.0, 0.0), (30.0, 25.0), (30.0, -35.0))
+  camera = Camera { ..low_camera, mount: Mount { ..low_camera.mount, pitch_degrees } }
+  expect expect_unbroken(hatchback, camera, Style {}, steering) > 1000
+}
+
+test "lines that are 5 mm wide are unbroken" {
+  style = Style { line_width: 0.005 }
+  expect expect_unbroken(hatchback, readme_camera, style, each(0.0, 25.0, -35.0)) > 2000
+}
+
+test "lines that run along the horizon and turn back are unbroken" {
+  style = reaching(0.5, 30.0, 100.0)
+  expect expect_unbroken(hatchback, low_camera, style, each(0.0, 1.0, -4.0, 35.0)) > 1000
+}
+
+test "any line that's in view is unbroken" (_seed: u32) {
+  (car, steering, bands) = (any_car(), any_steering(), any_bands())
+  camera = if Sim.below(3) == 0 { any_camera(car) } else { any_close_up(car, steering, bands) }
+  style = Style { bands, line_width: between(0.001, sim.one_of([0.01, 0.3])) }
+  expect expect_unbroken(car, camera, style, steering) >= 0
 }
 
 test "the README's example prints what it says" {

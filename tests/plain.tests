@@ -5,6 +5,7 @@ import math { tau }
 import /core/camera { Camera }
 import /core/car { Car, GroundPoint }
 import /core/lens { Lens }
+import /core/style { Band }
 
 pub type Seen = ground(GroundPoint) | sky | bumper | nothing
 
@@ -94,8 +95,10 @@ pub fn bumper_point(car: Car, steering: F64, offset: F64, travel: F64) -> Ground
   GroundPoint { right: right + radius, behind: behind - car.rear_overhang }
 }
 
-// Whether the point is inside the lens's circle and the picture, whatever is in the way.
-pub fn is_in_picture(camera: Camera, point: GroundPoint) -> Bool {
+// Where a point falls, even if it's past the picture's edge or outside the lens's circle.
+pub data Spot { x: F64, y: F64, is_in_circle: Bool }
+
+pub fn spot_of(camera: Camera, point: GroundPoint) -> Spot {
   Camera { lens, mount, .. } = camera
   (level, right) = turn(point.behind - mount.behind, point.right - mount.right, -mount.yaw_degrees)
   (ahead, down) = turn(level, mount.height, -mount.pitch_degrees)
@@ -103,9 +106,19 @@ pub fn is_in_picture(camera: Camera, point: GroundPoint) -> Bool {
   around = down.atan2(-right) - mount.roll_degrees.to_radians()
   u = lens_radius(lens, angle) * around.cos() * if camera.is_mirrored { -1.0 } else { 1.0 }
   v = lens_radius(lens, angle) * around.sin()
-  angle.to_degrees() <= lens.field_of_view_degrees / 2.0
-    and 0.0 <= lens.center_x + lens.focal_x * u + 0.5 <= F64(camera.width)
-    and 0.0 <= lens.center_y + lens.focal_y * v + 0.5 <= F64(camera.height)
+  Spot {
+    x: lens.center_x + lens.focal_x * u,
+    y: lens.center_y + lens.focal_y * v,
+    is_in_circle: angle.to_degrees() <= lens.field_of_view_degrees / 2.0,
+  }
+}
+
+// Whether the point is inside the lens's circle and the picture, whatever is in the way.
+pub fn is_in_picture(camera: Camera, point: GroundPoint) -> Bool {
+  spot = spot_of(camera, point)
+  spot.is_in_circle
+    and 0.0 <= spot.x + 0.5 <= F64(camera.width)
+    and 0.0 <= spot.y + 0.5 <= F64(camera.height)
 }
 
 fn distance_to_bar(car: Car, steering: F64, travel: F64, point: GroundPoint) -> F64 {
@@ -157,4 +170,56 @@ pub fn line_distance(car: Car, steering: F64, from: F64, to: F64, point: GroundP
   }
 
   closest
+}
+
+// A point on the middle of one of a band's lines.
+pub data Dot { band: Int, spot: Spot }
+
+// Returns dots along the middle of every line, at most a quarter of a pixel apart, wherever it's
+// within 4 pixels of the picture. A bar that two bands share is the nearer one's.
+pub fn middles(car: Car, camera: Camera, steering: F64, bands: [Band]) -> List<Dot> {
+  var dots = List<Dot>(), from = 0.0
+  for band, Band { until, .. } in bands {
+    var spots = List<Spot>()
+    for travel in [0.0, until][min(band, 1)..] {
+      follow(camera, edit spots, share => {
+        bumper_point(car, steering, (share - 0.5) * car.width, travel)
+      })
+    }
+
+    for offset in [-car.width / 2.0, car.width / 2.0] {
+      follow(camera, edit spots, share => {
+        bumper_point(car, steering, offset, from + (until - from) * share)
+      })
+    }
+
+    dots.append(spots.map(spot => Dot { band, spot }))
+    from = until
+  }
+
+  dots
+}
+
+// Walks along a line, from a share of 0 to 1. Its steps are longer far outside the picture.
+fn follow(camera: Camera, edit spots: List<Spot>, point_at: fn(F64) -> GroundPoint) {
+  var share = 0.0, step = 1e-3, spot = spot_of(camera, point_at(0.0))
+  loop {
+    (right, bottom) = (F64(camera.width - 1), F64(camera.height - 1))
+    outside = max(max(-spot.x, spot.x - right), max(-spot.y, spot.y - bottom))
+    if outside <= 4.0 { spots.push(spot) }
+    if share == 1.0 { return }
+
+    allowed = max(0.25, (outside - 4.0) / 4.0)
+    loop {
+      next = spot_of(camera, point_at(min(share + step, 1.0)))
+      moved = (next.x - spot.x).hypot(next.y - spot.y)
+      if moved <= allowed or step < 1e-12 {
+        (share, spot) = (min(share + step, 1.0), next)
+        if moved < allowed / 2.0 { step = min(step * 1.5, 0.02) }
+        break
+      }
+
+      step /= 2.0
+    }
+  }
 }

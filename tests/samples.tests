@@ -1,6 +1,7 @@
 // Cars and cameras that the tests share.
 
 import sim
+import ./plain
 import /core/camera { Camera, Mount }
 import /core/car { Car }
 import /core/lens { Lens }
@@ -67,6 +68,21 @@ pub fn any_camera(car: Car) -> Camera {
   }
 
   Camera { width, height, is_mirrored: Sim.below(2) == 0, lens, mount: any_mount(car) }
+}
+
+// A patch of a picture that may be far larger, around some point of a line.
+pub fn any_close_up(car: Car, steering: F64, bands: [Band]) -> Camera {
+  var camera = any_camera(car)
+  times = sim.one_of([2.0, 5.0, 20.0, 100.0, 1500.0])
+  camera.lens.focal_x *= times
+  camera.lens.focal_y *= times * sim.one_of([1.0, 1.0, 1.0, 0.3, 3.0])
+
+  (until, side) = (sim.one_of(bands).until, sim.one_of([-0.5, 0.5]))
+  (across, travel) = sim.one_of([(between(-0.5, 0.5), until), (side, between(0.0, until))])
+  spot = plain.spot_of(camera, plain.bumper_point(car, steering, across * car.width, travel))
+  camera.lens.center_x += F64(camera.width) * between(0.3, 0.7) - spot.x
+  camera.lens.center_y += F64(camera.height) * between(0.3, 0.7) - spot.y
+  camera
 }
 
 // Nearly straight wheels are where a radius would be huge.
