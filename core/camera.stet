@@ -15,7 +15,7 @@ pub data Mount {
   roll_degrees: F64 = 0.0,  // Clockwise, to someone who looks the way that the camera does.
 }
 
-const max_side = 16_384
+internal const max_side = 16_384
 
 // A picture's width or height that `Overlay.new` accepts.
 pub type Side = Int where 1 <= it <= max_side
@@ -92,16 +92,20 @@ internal fn Camera.axes(self) -> Axes {
 // Returns none if the point falls outside the picture or the lens's circle. It takes no account of
 // the bumper. `axes` is `@axes()`, which is too slow to work out for each point.
 internal fn Camera.project(self, axes: Axes, point: GroundPoint) -> PicturePoint? {
+  (found, angle) = @place(axes, point)
+  is_in_picture = -0.5 <= found.x <= F64(@width) - 0.5 and -0.5 <= found.y <= F64(@height) - 0.5
+  if angle <= @lens.widest_angle() and is_in_picture { found } else { none }
+}
+
+// Returns where a point falls even if it's out of view, and its angle from the lens's axis.
+internal fn Camera.place(self, axes: Axes, point: GroundPoint) -> (PicturePoint, F64) {
   ray = vec3(point.right - @mount.right, point.behind - @mount.behind, -@mount.height)
   across = ray.dot(axes.across)
   down = ray.dot(axes.down)
   off_axis = (across * across + down * down).sqrt()
   angle = off_axis.atan2(ray.dot(axes.ahead))
-  if not (angle <= @lens.widest_angle()) { return none }
-
-  scale = if off_axis > 0.0 { @lens.radius_at(angle) / off_axis } else { 0.0 }
+  scale = if off_axis > 0.0 { @lens.extended_radius_at(angle) / off_axis } else { 0.0 }
   x = @lens.center_x + @lens.focal_x * across * scale
   y = @lens.center_y + @lens.focal_y * down * scale
-  is_in_picture = -0.5 <= x <= F64(@width) - 0.5 and -0.5 <= y <= F64(@height) - 0.5
-  if is_in_picture { PicturePoint { x, y } } else { none }
+  (PicturePoint { x, y }, angle)
 }

@@ -44,6 +44,9 @@ pub type Ground {
   pub readonly width: Side,
   pub readonly height: Side,
   pub readonly foot: GroundPoint,  // The point below the camera.
+
+  // The most radians between a point's ray and the one that's found for a pixel 1 away from it.
+  pub readonly pixel_angle: F64,
   optics: Optics,
   rays: RayTable,
 
@@ -105,12 +108,14 @@ pub fn Ground.new(car: Car, camera: Camera) -> Ground {
     columns[x / lanes][x % lanes] = F32((F64(x) - lens.center_x) / lens.focal_x)
   }
 
+  rays = RayTable.new(lens)
   Ground {
     width: camera.width,
     height: camera.height,
     foot: GroundPoint { right: camera.mount.right, behind: camera.mount.behind },
+    pixel_angle: F64(rays.max_turn) / min(lens.focal_x, lens.focal_y) + ray_tolerance,
     optics,
-    rays: RayTable.new(lens),
+    rays,
     columns,
     rows: List.filled_by(camera.height, y => F32((F64(y) - lens.center_y) / lens.focal_y)),
   }

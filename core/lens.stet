@@ -44,6 +44,13 @@ internal fn Lens.radius_at(self, angle: F64) -> F64 {
   angle * (1.0 + square * (k[0] + square * (k[1] + square * (k[2] + square * k[3]))))
 }
 
+// Past the field of view the curve may fold back into the picture, so this goes straight on
+// instead.
+internal fn Lens.extended_radius_at(self, angle: F64) -> F64 {
+  rim = @widest_angle()
+  if angle <= rim { @radius_at(angle) } else { @radius_at(rim) + @slope_at(rim) * (angle - rim) }
+}
+
 fn Lens.slope_at(self, angle: F64) -> F64 {
   k = @curve
   square = angle * angle

@@ -1,0 +1,122 @@
+// Follows the lines through the picture, wherever they may be too thin to show.
+//
+// A line's width is measured on the ground, so a far one can fall between two rows of pixels. Near
+// the horizon, one pixel's ground says little about the next one's, so this starts from the line.
+
+import vectors { Vec2, vec2 }
+import ./camera { Axes, Camera }
+import ./car { GroundPoint }
+import ./ground { Ground }
+import ./path { Course }
+import ./strokes { Strokes, reach }
+
+// A line that's this many pixels wide needs no widening. Some pixel is within 0.71 pixels of any
+// point on its middle, and is half covered if it's another half a pixel in from the edge.
+const ample_width = 2.6
+
+// A line is cut into pieces, and each half of a piece becomes a stroke. These limits on a half keep
+// it from bending in ways that the piece's ends and middle don't show.
+const max_angle = 0.125  // In radians, as seen from the camera.
+const max_length = 16.0  // In pixels.
+
+// How many pixels a piece's middle may be from halfway between its ends. Its two strokes stray from
+// the line by about a quarter of that.
+const max_bend = 0.2
+
+// A piece that's this short and still can't be drawn is left out. It's the rays' own tolerance, so
+// that only happens with a lens that's too extreme for its ground points to place a line either.
+const min_angle = 1e-5
+
+// Positions along a line go from 0 to this.
+const line_end = 1 << 40
+
+pub type Pen {
+  camera: Camera,
+  axes: Axes,
+  foot: GroundPoint,
+  ample_range: F64,  // A line that's closer than this to the foot is wide enough as it is.
+}
+
+pub fn Pen.new(camera: Camera, ground: Ground, line_width: F64) -> Pen {
+  // This undoes `meters_per_radian`, for the ground at the line's far edge.
+  height = camera.mount.height
+  meters_per_radian = line_width / (ample_width * ground.pixel_angle)
+  range = (height * max(meters_per_radian - height, 0.0)).sqrt()
+  Pen { camera, axes: camera.axes(), foot: ground.foot, ample_range: range - line_width / 2.0 }
+}
+
+// Adds the strokes for the bar that's `travel` meters along the path.
+pub fn Pen.follow_bar(self, course: Course, travel: F64, station: u32, edit strokes: Strokes) {
+  pose = course.pose_after(travel)
+  @follow(station, edit strokes, share => pose.along_bumper((share - 0.5) * course.car.width))
+}
+
+// Adds the strokes for both corners' arcs between two distances, up to a quarter turn apart.
+pub fn Pen.follow_arcs(
+  self,
+  course: Course,
+  from: F64,
+  to: F64,
+  station: u32,
+  edit strokes: Strokes,
+) {
+  for offset in [-course.car.width / 2.0, course.car.width / 2.0] {
+    @follow(station, edit strokes, share => {
+      course.pose_after(from + (to - from) * share).along_bumper(offset)
+    })
+  }
+}
+
+// `point_at` gives the point that's some share of the way along a line's middle.
+fn Pen.follow(self, station: u32, edit strokes: Strokes, point_at: fn(F64) -> GroundPoint) {
+  var done = 0, step = line_end
+  while done < line_end {
+    invariant 0 <= done and 1 <= step <= line_end
+    decreases (line_end - done, step)
+
+    (from, to) = (F64(done) / F64(line_end), F64(min(done + step, line_end)) / F64(line_end))
+    match @judge(point_at(from), point_at((from + to) / 2.0), point_at(to)) {
+      :too_long if step > 1 => {
+        step /= 2
+        continue
+      }
+      :straight(start, middle, end) => {
+        strokes.add(start, middle, station)
+        strokes.add(middle, end, station)
+      }
+      :too_long | :left_out => {}
+    }
+
+    (done, step) = (min(done + step, line_end), min(2 * step, line_end))
+  }
+}
+
+type Piece = straight(Vec2<F64>, Vec2<F64>, Vec2<F64>) | too_long | left_out
+
+fn Pen.judge(self, start: GroundPoint, middle: GroundPoint, end: GroundPoint) -> Piece {
+  extent = max(distance(middle, start), distance(middle, end))
+  range = distance(middle, @foot)
+  if range + extent < @ample_range { return :left_out }
+
+  angle = extent / vec2(range, @camera.mount.height).length()
+  if angle > max_angle { return :too_long }
+
+  (a, b, c) = (@place(start), @place(middle), @place(end))
+  length = max((a - b).length(), (c - b).length())
+  corner = vec2(F64(@camera.width) - 1.0, F64(@camera.height) - 1.0)
+  outside = max(max(-b.x, b.x - corner.x), max(-b.y, b.y - corner.y))
+  if not (outside <= 2.0 * length + F64(reach)) { return :left_out }
+
+  bend = (a.mix(c, 0.5) - b).length()
+  if length <= max_length and bend <= max_bend { return :straight(a, b, c) }
+  if angle > min_angle { :too_long } else { :left_out }
+}
+
+fn Pen.place(self, point: GroundPoint) -> Vec2<F64> {
+  (found, _) = @camera.place(@axes, point)
+  vec2(found.x, found.y)
+}
+
+fn distance(a: GroundPoint, b: GroundPoint) -> F64 {
+  vec2(a.right - b.right, a.behind - b.behind).length()
+}
