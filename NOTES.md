@@ -1,16 +1,15 @@
 # Notes
 
 ## Open questions
-- **Should a line always be at least a pixel thick?** Its width is measured on the ground, so a far bar can fall between two rows of pixels, and nothing reports that. With the default style and a 640 x 480 camera 0.45 m up, the 3 m bar is missing from 40% of its length when the camera is pitched down 30 degrees, and from all of it at 8 degrees. The tint still ends in the right place. Widening such a line would keep it visible, but it would then cover more ground than `line_width` says.
 - **Which corners?** Only the two rear corners' arcs are drawn, since a rear camera can't see where the front ones go. For a family car at full lock, the nose swings over a meter wide of the outer line, and the inner rear wheel cuts about 13 cm inside the inner one. Should those be warned of too?
 - **Which steering angle?** It's taken to be the front wheels' mean angle, since the steering wheel's ratio differs by model and isn't constant.
 - **What's a band's distance?** It's taken to be how far the middle of the rear axle travels before the bumper gets there, and not the distance in a straight line.
 - **What shape is the bumper?** It's taken to be a box as wide as the car, so a tow bar or a trunk lid that sticks out of it is drawn over, and the ground that it hides isn't reported.
 
 ## Rules that must always hold
-1. The sky and my bumper are never drawn on: those pixels stay exactly as they were.
-2. The lines lie where my rear corners will really go, for my steering and my lens.
-3. Where two bands meet or overlap, I see the nearer warning.
+1. The sky and my bumper are never drawn on, however much a line is widened: those pixels stay exactly as they were.
+2. The lines lie where my rear corners will really go, for my steering and my lens. One that's in view can always be seen.
+3. Where two bands meet or overlap, I see the nearer warning. A widened line never hides one.
 4. If I can't see part of the path, I'm told which part.
 5. The SIMD ground positions agree with a plain calculation, within the tolerance that README.md states.
 6. A setting, a picture size, a steering angle or a picture that makes no sense is refused, and nothing is drawn from it.
@@ -22,6 +21,8 @@
 - Pixels outside the lens's field of view are left alone too, and one that's within a millionth of the circle's radius from its rim may be.
 - A band has a bar across each end. All of a line that two bands share has the nearer band's color.
 - A line fades out over about a pixel, just inside each edge.
+- Where a line is widened, it covers a pixel by 1.1, less the pixel's distance from its middle. That distance is the greater of how far it is across and down.
+- A widened line whose middle is just out of view still shows its edge, as a wide one does.
 - A hidden stretch is rounded outward, to the next check that's in view. The ground between the corners counts as hidden wherever a corner is.
 - A length has to be from 1 mm to 100 m.
 - Each band has to end at least 1 mm beyond the one before it.

@@ -53,9 +53,17 @@ the right corner's path is behind the bumper from 0.00 m to 0.16 m
 - **The lens** is given as OpenCV's fisheye calibration gives it: two focal lengths, a center, and k1 to k4. They're for the picture as you pass it in, after any mirroring.
 - **The mount** is measured from the ground below the middle of the bumper's rear edge. It can also have `right`, `yaw_degrees` and `roll_degrees`.
 - **The style** is optional. By default the bands are red to 0.5 m of travel, yellow to 1.5 m and green to 3 m. For others, pass a `Style { bands: [Band { until: 1.0, color: 0xff_00_00 }] }`, which also has `line_width`, `line_opacity` and `fill_opacity`.
-- **A line's width** is measured on the ground, so a far bar can be faint or missing. To keep one that's d meters from a camera h meters up, make `line_width` at least 2 d² / h / `focal_y`.
+- **A line's width** is measured on the ground, but one that's too thin to show is widened in the picture, as the next section says.
 - **A pixel** is a u32, 0xAARRGGBB. For another order of the three low bytes, give the bands' colors in that order too.
 - **A hidden stretch** has a `part` (either corner's path, or the ground between), a `cause` (behind the bumper, or outside the picture), and `from` and `to` in meters of travel. The path is checked every 2 cm of travel and every 5 cm across, so a smaller gap can be missed.
+
+## Thin lines
+A bar or a side line that's too far or too narrow to show is widened to a little over a pixel, whatever `line_width` is.
+- At any point of its middle that's in view, if the four pixels around it have ground points, one of them is at least half covered.
+- A pixel that's more than 3 pixels from every line's middle is unaffected, and no pixel is less covered than it would be without widening.
+- The widened part has soft edges and its band's color, and the nearer band wins there too.
+
+That holds for any lens, except where it spreads one degree over more than 50,000 pixels, as a focal length in the millions does. There a line may be left as thin as it is.
 
 ## The tolerance
 The SIMD code works in F32. For a camera h meters up, a ground point that's d meters from it is within **d² / h / 100,000 meters** of the plain F64 calculation. With the camera 1 m up, that's 0.1 mm at 3 m, and 1 mm at 10 m.
@@ -76,6 +84,7 @@ The demo marks a made-up parking lot for the steering angle that you give it. be
 
 - **Cores.** Setup and the frames of a large picture use every core, and give the same answers on any number. Four cores take half the time of one, but nearly twice the CPU. Set `STET_CORES=1` to keep a program on one.
 - **Real video** leaves the cores and their caches idle between frames. At 30 frames a second, a 1080p frame took 0.35 ms on four cores and 0.47 ms on one.
+- **Widening** takes time where it's needed. These sessions' frames take up to a fifth longer for it. A 640 x 480 camera that's 0.45 m up takes twice as long, at about 0.12 ms, and lines that are thin from end to end take three or four times as long.
 - **Ground points** are only kept where a line can pass with the wheels turned up to 40 degrees. A tighter turn works out the others in each frame, which takes two or three times as long. `ground_at` always works its point out, in about 12 ns.
 
 ## What's proved, and what's tested
@@ -86,13 +95,14 @@ The claims on the public calls are in reversing.stet. These hold for every input
 | **No call panics or runs forever.** | It can still run out of memory. |
 | **`mark` and `draw` only change pixels for which `ground_at` has a point.** They never change padding, or a pixel's top byte. | |
 | **A pixel that has a point is below the horizon and clear of the bumper, and its point is within the tolerance.** The SIMD code finds exactly the points that `ground_at` returns. | That's given that the lens's table has the pixel's ray right, to 0.000004 in each direction, which is only tested. A ray may graze the bumper by a micron. |
-| **Each pixel that the frame plans to mark is blended exactly once,** to the nearest value, and padding makes no difference to the picture. A fill, and a pixel that a line fully covers, have the style's opacities. | Choosing the tiles to mark, a shortcut for each, and how much of a pixel a line covers, is only tested. So only a test would notice a missing or faint line. core/planned.stet says what a plan does to a pixel. |
-| **The nearer band wins.** A point that's measured against all the lines gets the color of the nearest band that it's on, and a bar that's measured by itself has the nearer band's color. | That the other shortcuts give the same color is only tested, and so are the formulas for whether a point is on a band. See core/precedence.stet. |
+| **Each pixel that the frame plans to mark is blended exactly once,** to the nearest value, and padding makes no difference to the picture. A fill, and a pixel that a line fully covers, have the style's opacities. The formula that adds a line's widening never lowers a pixel's coverage. | Choosing the tiles to mark, a shortcut for each, and how much of a pixel a line covers, is only tested. So is where a line is widened, and only a test would notice a missing or faint line. core/planned.stet says what a plan does to a pixel. |
+| **The nearer band wins.** A point that's measured against all the lines gets the color of the nearest band that it's on, counting widened lines. A bar that's measured by itself has the nearer band's color, widened or not. | That the other shortcuts give the same color is only tested. So are the formulas for whether a point is on a band, and finding the nearest band whose widened line covers a pixel. See core/precedence.stet. |
 | **Whatever is hidden at a check is reported,** under its part and cause, as far as the checks on each side. Each stretch has a check that's hidden, and none in view inside it. The checks cover the whole path, at most 2 cm of travel and 5 cm across apart. | That's given that the SIMD estimates agree with the F64 check where they aren't in doubt, which is a `tested claim`. Working out where a check's point is, and whether the camera sees it, is only tested. |
 | **`mark` and `draw` succeed just when the size is right and the steering angle is accepted.** If `draw` fails, it has drawn nothing. `Overlay.new` refuses a car, a picture size, a mount or a style whose numbers are out of range, and bands that are out of order. The check on a style passes every other one whose bands are at least 1 mm apart, and refuses closer ones. | Which angles and lenses are refused, and that `Overlay.new` as a whole accepts good settings, are only tested. |
 
 The tests cover the right-hand column, mostly against the plain calculations in tests/plain.tests, for generated cars, cameras, bands and steering. They also check that:
 - The lines lie where the corners go, to 0.1 mm, and each marked pixel has the right color.
+- Every line that's in view is unbroken, and widening stays within 3 pixels of its middle.
 - A pixel that sees the ground has a point, unless it's in doubt. One outside the lens's circle has none.
 - The shortcuts change no answer. A picture is exactly what measuring every pixel against every line gives, and a report is exactly what checking every point in F64 gives.
 

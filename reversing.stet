@@ -17,6 +17,7 @@ import ./core/lens
 import ./core/outline { Outline }
 import ./core/paint { paint, painted }
 import ./core/path { Course }
+import ./core/pen { Pen }
 import ./core/settings
 import ./core/sight { sees_point }
 import ./core/style as styles { check_style }
@@ -57,6 +58,7 @@ pub type Overlay {
   style: Style,
   ground: Ground,
   strips: List<Strip>,
+  pen: Pen,
   view: View,
 }
   claim @car.is_valid() and @camera.mount.is_valid(@car) and @style.is_valid()
@@ -80,8 +82,9 @@ pub fn Overlay.new(car: Car, camera: Camera, take style: Style = Style {}) -> Ov
   check_style(style)
   ground = Ground.new(car, camera)
   strips = make_strips(ground, car, style)
+  pen = Pen.new(camera, ground, style.line_width)
   view = View.new(car, camera, style.reach())
-  Overlay { car, camera, style, ground, strips, view }
+  Overlay { car, camera, style, ground, strips, pen, view }
 }
 
 // Returns the picture with the path drawn on it, and the parts of the path that are out of view.
@@ -136,7 +139,7 @@ pub fn Overlay.draw(self, edit pixels: [u32], stride: Int, steering_degrees: F64
   if not (@ground.width <= last_row <= stride) { fail @wrong_size() }
 
   course = Course.new(@car, steering_degrees)
-  outline = Outline.new(course, @style.bands, @style.line_width, @ground.foot)
+  outline = Outline.new(course, @style.bands, @style.line_width, @ground.foot).widened(course, @pen)
 
   // Only a picture of one row can have a stride that's longer than its buffer, and it isn't used.
   row_step = min(stride, pixels.size)
@@ -162,7 +165,7 @@ spec fn Overlay.has_drawn(
   steering_degrees: F64,
 ) -> Bool {
   course = Course.new(@car, steering_degrees) catch _ { return false }
-  outline = Outline.new(course, @style.bands, @style.line_width, @ground.foot)
+  outline = Outline.new(course, @style.bands, @style.line_width, @ground.foot).widened(course, @pen)
   brush = Brush.new(@camera, @style)
   after.size == before.size and stride > 0 and every at, pixel in before {
     after[at] == painted(@ground, @strips, outline, brush, at % stride, at / stride, pixel)

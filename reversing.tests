@@ -1,7 +1,7 @@
 import random
 import ./tests/plain
 import ./tests/samples {
-  any_bands, any_camera, any_car, any_steering, between, hatchback, tailgate_camera,
+  any_bands, any_camera, any_car, any_close_up, any_steering, between, hatchback, tailgate_camera,
 }
 
 fn noise(camera: Camera) -> Picture {
@@ -10,30 +10,75 @@ fn noise(camera: Camera) -> Picture {
   Picture { width: camera.width, height: camera.height, pixels }
 }
 
-// The color and opacity that a ground point should get. Returns none if it's so close to the edge
-// of a line that the ground's tolerance could change its color.
-fn plain_mark(
-  car: Car,
-  camera: Camera,
-  style: Style,
-  steering: F64,
-  point: GroundPoint,
-) -> (u32, F64)? {
+// `band` is the nearest that the point is on, or the number of bands if there's none.
+data Mark { band: Int, fill: F64, coverage: F64 }
+
+// The mark that a ground point should get if no line is widened. Returns none if it's so close to
+// the edge of a line that the ground's tolerance could change its color.
+fn plain_mark(car: Car, camera: Camera, style: Style, steering: F64, point: GroundPoint) -> Mark? {
   half_line = style.line_width / 2.0
-  var color: u32? = none, closest = F64.infinity(), fill = 0.0, from = 0.0
-  for band in style.bands {
+  var nearest = style.bands.size, closest = F64.infinity(), fill = 0.0, from = 0.0
+  for i, band in style.bands {
     distance = plain.line_distance(car, steering, from, band.until, point)
     if distance.is_near(half_line, 1e-5 * (plain.slant(camera, point) + 10.0)) { return none }
 
     is_swept = plain.is_swept(car, steering, from, band.until, point)
-    if color is none and (is_swept or distance < half_line) { color = band.color }
+    if is_swept or distance < half_line { nearest = min(nearest, i) }
     if is_swept { fill = style.fill_opacity }
     (closest, from) = (min(closest, distance), band.until)
   }
 
   pixel_size = plain.slant(camera, point) / max(camera.lens.focal_x, camera.lens.focal_y)
   coverage = ((half_line - closest) / min(pixel_size, half_line)).clamp(0.0, 1.0)
-  (color else 0, fill + (style.line_opacity - fill) * coverage)
+  Mark { band: nearest, fill, coverage }
+}
+
+// For each pixel that's within 3 pixels of some line's middle, how far it is from each band's.
+fn distances_to_middles(
+  car: Car,
+  camera: Camera,
+  style: Style,
+  steering: F64,
+) -> Map<(Int, Int), List<F64>> {
+  var distances = Map<(Int, Int), List<F64>>()
+  for dot in plain.middles(car, camera, steering, style.bands) {
+    (left, top) =
+      (dot.spot.x.floor().to_int_clamped(-9, 99_999), dot.spot.y.floor().to_int_clamped(-9, 99_999))
+    for y in top - 3..=top + 3 {
+      for x in left - 3..=left + 3 {
+        distance = (F64(x) - dot.spot.x).hypot(F64(y) - dot.spot.y)
+        if distance > 3.0 { continue }
+
+        edit by_band =
+          distances.get_or_insert_by((x, y), () => List.filled(style.bands.size, F64.infinity()))
+        by_band[dot.band] = min(by_band[dot.band], distance)
+      }
+    }
+  }
+
+  distances
+}
+
+// Whether a pixel has the mark, or else one that widening could make of it. That may give it a
+// nearer band's color, and cover more of it, by a share that fades to nothing at 3 pixels.
+fn has_mark(before: u32, after: u32, style: Style, mark: Mark, distances: [F64]) -> Bool {
+  most = (1.5 - (distances.min() else 3.0) / 2.0).clamp(mark.coverage, 1.0)
+  opacities =
+    [mark.coverage, most].map(share => mark.fill + (style.line_opacity - mark.fill) * share)
+  if after == before and opacities[0] == 0.0 { return true }
+
+  for i, band in style.bands {
+    may_win = i == mark.band or (i < mark.band and distances.get(i) is some(d) and d <= 3.0)
+    is_mixed = [0, 1, 2].all(k => {
+      (from, to) = (F64(before.le_bytes()[k]), F64(band.color.le_bytes()[k]))
+      (a, b) = (from + (to - from) * opacities[0], from + (to - from) * opacities[1])
+      min(a, b) - 2.0 <= F64(after.le_bytes()[k]) <= max(a, b) + 2.0
+    })
+
+    if may_win and is_mixed and opacities != [0.0, 0.0] { return true }
+  }
+
+  false
 }
 
 // Returns how many of the compared pixels were marked.
@@ -47,19 +92,17 @@ fn compare_with_plain(
   overlay = Overlay.new(car, camera, style)
   picture = noise(camera)
   marked = overlay.mark(picture, steering).picture
+  distances = distances_to_middles(car, camera, style, steering)
   var count = 0
   for index in 0..picture.pixels.size by every_nth {
     (x, y) = (index % camera.width, index / camera.width)
     (before, after) = (picture.pixels[index], marked.pixels[index])
     seen = plain.seen_at(car, camera, F64(x), F64(y))
     if seen is :ground(point) and overlay.ground_at(x, y) is not none {
-      (color, opacity) = plain_mark(car, camera, style, steering, point) else continue
-      if opacity == 0.0 { expect after == before } else { count += 1 }
+      mark = plain_mark(car, camera, style, steering, point) else continue
       expect after >> 24 == before >> 24
-      for i in 0..3 {
-        (from, to) = (F64(before.le_bytes()[i]), F64(color.le_bytes()[i]))
-        expect F64(after.le_bytes()[i]).is_near(from + (to - from) * opacity, 2.0)
-      }
+      expect has_mark(before, after, style, mark, distances.get((x, y)) else [])
+      count += Int(after != before)
     } else {
       expect after == before
     }
@@ -83,6 +126,13 @@ test "any picture is marked as the plain calculation would mark it" (_seed: u32)
   }
 
   expect compare_with_plain(car, any_camera(car), style, any_steering(), every_nth: 3) >= 0
+}
+
+test "so is a close-up of any line, however thin" (_seed: u32) {
+  (car, steering, bands) = (any_car(), any_steering(), any_bands())
+  style = Style { bands, line_width: between(0.001, 0.1) }
+  camera = any_close_up(car, steering, bands)
+  expect compare_with_plain(car, camera, style, steering, every_nth: 3) >= 0
 }
 
 test "the sky and the bumper are untouched, even by lines that cover all the ground" {

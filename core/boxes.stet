@@ -1,9 +1,10 @@
 // Boxes on the ground, each around all that some part of the picture sees.
 
 import masks { bitmask_x16 }
-import ./car { Car, GroundPoint }
-import ./ground { Lanes, Run, lanes }
+import ./car { Car }
+import ./ground { Ground, Lanes, Run, lanes }
 import ./outline { greater, lesser }
+import ./strokes { max_widening }
 import ./style { Style }
 
 // In meters, and as a share of a box's size. It's well over the rounding errors in a box and in a
@@ -58,13 +59,17 @@ pub type Disk { right: F32, behind: F32, radius: F32 }
 
 // The ground that can be marked, for any steering. The rear axle's middle ends up no farther from
 // its start than it has traveled, and takes the bumper with it.
-pub fn markable_ground(car: Car, style: Style, foot: GroundPoint) -> Disk {
+pub fn markable_ground(car: Car, style: Style, ground: Ground) -> Disk {
+  (right, behind) = (-ground.foot.right, -ground.foot.behind - car.rear_overhang)
   radius = style.reach() + car.rear_overhang.hypot(car.width / 2.0) + style.line_width / 2.0
-  Disk {
-    right: F32(-foot.right),
-    behind: F32(-foot.behind - car.rear_overhang),
-    radius: F32(radius) + margin,
-  }
+
+  // A widened line also marks pixels that see past that. By the law of sines, what one sees is past
+  // it by at most this share of its distance from the camera. By the horizon, there's no limit.
+  height = ground.camera_height()
+  to_center = right.hypot(behind) + height
+  share = max_widening * ground.pixel_angle * (to_center + radius) / height
+  widened = if share < 1.0 { (radius + share * to_center) / (1.0 - share) } else { F64.infinity() }
+  Disk { right: F32(right), behind: F32(behind), radius: F32(widened) + margin }
 }
 
 pub inline fn Disk.has_any(self, runs: [Run]) -> Bool {

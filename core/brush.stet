@@ -21,7 +21,7 @@ pub fn Brush.new(camera: Camera, style: Style) -> Brush {
     line_opacity: F32(style.line_opacity * 256.0),
     fill_opacity: F32(style.fill_opacity * 256.0),
     camera_height: F32(camera.mount.height),
-    radians_per_pixel: F32(1.0 / max(camera.lens.focal_x, camera.lens.focal_y)),
+    radians_per_pixel: F32(camera.lens.radians_per_pixel()),
   }
 }
 
@@ -54,7 +54,13 @@ pub spec fn Brush.weight_at(self, run: Run, found: Measures, half_line: F32, k: 
   if not run.is_ground(k) { return 0 }
   @weight(
     found.filled[k],
-    @coverage(run.right[k], run.behind[k], found.line_distance[k], half_line),
+    @coverage(
+      run.right[k],
+      run.behind[k],
+      found.line_distance[k],
+      half_line,
+      found.least_coverage[k],
+    ),
   )
 }
 
@@ -64,7 +70,13 @@ pub inline fn Brush.weigh(self, run: Run, found: Measures, half_line: F32) -> [W
 
   var weights = [Weight(0); lanes]
   for k in 0..lanes {
-    coverage = @coverage(run.right[k], run.behind[k], found.line_distance[k], half_line)
+    coverage = @coverage(
+      run.right[k],
+      run.behind[k],
+      found.line_distance[k],
+      half_line,
+      found.least_coverage[k],
+    )
     weights[k] = if run.is_ground(k) { @weight(found.filled[k], coverage) } else { 0 }
   }
 
@@ -72,9 +84,34 @@ pub inline fn Brush.weigh(self, run: Run, found: Measures, half_line: F32) -> [W
 }
 
 // From 0 off a line to 1 on it. A line fades out over about a pixel just inside its edge, so that
-// it doesn't look jagged.
-pub inline fn Brush.coverage(self, right: F32, behind: F32, distance: F32, half_line: F32) -> F32 {
-  lesser(greater((half_line - distance) / lesser(@pixel_size(right, behind), half_line), 0.0), 1.0)
+// it doesn't look jagged. `least` is what a widened line covers, or 0.
+pub inline fn Brush.coverage(
+  self,
+  right: F32,
+  behind: F32,
+  distance: F32,
+  half_line: F32,
+  least: F32,
+) -> F32 {
+  fade = lesser(@pixel_size(right, behind), half_line)
+  lesser(greater((half_line - distance) / fade, least), 1.0)
+}
+
+// Widening never makes a pixel less covered, and gives it at least the stroke's coverage.
+pub proof fn widening_only_adds(
+  brush: Brush,
+  right: F32,
+  behind: F32,
+  distance: F32,
+  half_line: F32,
+  least: F32,
+) {
+  spec widened = brush.coverage(right, behind, distance, half_line, least)
+
+  require least >= 0.0
+
+  claim brush.coverage(right, behind, distance, half_line, 0.0) <= widened <= 1.0
+  claim widened >= least or widened == 1.0
 }
 
 inline fn Brush.pixel_size(self, right: F32, behind: F32) -> F32 {

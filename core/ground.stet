@@ -45,7 +45,7 @@ pub type Ground {
   pub readonly height: Side,
   pub readonly foot: GroundPoint,  // The point below the camera.
 
-  // The most radians between a point's ray and the one that's found for a pixel 1 away from it.
+  // The most radians that a ray turns from one pixel to the next, counting the error in each.
   pub readonly pixel_angle: F64,
   optics: Optics,
   rays: RayTable,
@@ -113,13 +113,15 @@ pub fn Ground.new(car: Car, camera: Camera) -> Ground {
     width: camera.width,
     height: camera.height,
     foot: GroundPoint { right: camera.mount.right, behind: camera.mount.behind },
-    pixel_angle: F64(rays.max_turn) / min(lens.focal_x, lens.focal_y) + ray_tolerance,
+    pixel_angle: F64(rays.max_turn) / min(lens.focal_x, lens.focal_y) + 2.0 * ray_tolerance,
     optics,
     rays,
     columns,
     rows: List.filled_by(camera.height, y => F32((F64(y) - lens.center_y) / lens.focal_y)),
   }
 }
+
+pub fn Ground.camera_height(self) -> F64 { F64(@optics.height) }
 
 // What a pixel sees, as one lane of a `Run`. The plain code and the vector code both claim this.
 pub spec fn Ground.lane_at(self, x: Int, y: Int) -> (F32, F32) {

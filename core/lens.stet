@@ -38,6 +38,9 @@ pub fn check_lens(lens: Lens) {
 
 internal fn Lens.widest_angle(self) -> F64 { (@field_of_view_degrees / 2.0).to_radians() }
 
+// At the center, in the direction where pixels are finest.
+internal fn Lens.radians_per_pixel(self) -> F64 { 1.0 / max(@focal_x, @focal_y) }
+
 internal fn Lens.radius_at(self, angle: F64) -> F64 {
   k = @curve
   square = angle * angle

@@ -7,15 +7,16 @@
 part plans, precedence
 
 import masks { Lane16, bitmask_x16 }
-import math { pi }
 import ./boxes { Boxes }
 import ./car { GroundPoint }
 import ./ground { Lanes, Run, lanes }
 import ./path { Course }
+import ./pen { Pen }
+import ./strokes { Strokes, Widening }
 import ./style { Band, max_bands }
 
 // The bumper's pose at some point of the path. `color` is that of the stretch that ends here.
-type Station { right: F32, behind: F32, cos: F32, sin: F32, color: u32, has_bar: Bool }
+type Station { travel: F64, right: F32, behind: F32, cos: F32, sin: F32, color: u32, has_bar: Bool }
 
 // A corner's offset from the bumper's middle, the direction that it moves in as (across, along)
 // from the car, and its arc as an `arc_offset`.
@@ -30,6 +31,7 @@ pub type Outline {
   stations: List<Station>,  // From the nearest to the farthest.
   has_only_bars: Bool,      // False if a band turns so far that it has stations inside it.
   pub readonly half_line: F32,
+  pub readonly strokes: Strokes,  // There are none until it's `widened`.
 } where 1 <= stations.size <= 1 + 5 * max_bands
   claim every station in @stations { station.color != no_band }
 
@@ -43,6 +45,7 @@ pub data Measures {
   color: [u32; lanes],  // Of the nearest band whose lines or inside the point is on, or `no_band`.
   filled: [F32; lanes],  // 1 inside a band, and 0 outside them all.
   line_distance: [F32; lanes],  // To the middle of the closest line.
+  least_coverage: [F32; lanes],  // What a widened line covers of its pixel.
 }
 
 // `foot` is the point below the camera. The bands must have passed `check_style`.
@@ -61,7 +64,7 @@ pub fn Outline.new(course: Course, bands: [Band], line_width: F64, foot: GroundP
     for quarters in 1..=4 {
       invariant bars_in(stations) == _done + 1 and are_stations_of(stations, course, bands, foot)
 
-      travel = start + F64(quarters) * (pi / 2.0) / course.curvature.abs()
+      travel = start + F64(quarters) * course.quarter_turn()
       if travel < band.until {
         proof add_station(stations, course, bands, foot, travel, false)
         stations.push(station_at(course, foot, travel, band, has_bar: false))
@@ -83,7 +86,24 @@ pub fn Outline.new(course: Course, bands: [Band], line_width: F64, foot: GroundP
     has_only_bars: stations.all(station => station.has_bar),
     stations,
     half_line: F32(line_width / 2.0),
+    strokes: Strokes.new(),
   }
+}
+
+// Adds strokes along the lines, wherever they may be too thin to show.
+pub fn Outline.widened(take self, course: Course, pen: Pen) -> Outline {
+  claim identical(result, Outline { ..old self, strokes: result.strokes })
+
+  var strokes = Strokes.new(), start = 0.0
+  for i, station in @stations {
+    // A stretch is only longer than a quarter turn if its band has already gone all the way around.
+    end = min(station.travel, start + course.quarter_turn())
+    if i > 0 { pen.follow_arcs(course, start, end, u32(i), edit strokes) }
+    if station.has_bar { pen.follow_bar(course, station.travel, u32(i), edit strokes) }
+    start = station.travel
+  }
+
+  Outline { ..self, strokes }
 }
 
 fn station_at(
@@ -95,6 +115,7 @@ fn station_at(
 ) -> Station {
   pose = course.pose_after(travel)
   Station {
+    travel,
     right: F32(pose.bumper.right - foot.right),
     behind: F32(pose.bumper.behind - foot.behind),
     cos: F32(pose.cos),
@@ -142,10 +163,12 @@ inline fn Corner.lead(self, across: F32, along: F32) -> F32 {
 }
 
 // A point that isn't ground is in no band, since its NaNs fail every comparison.
-pub inline fn Outline.measure(self, run: Run) -> Measures {
+pub inline fn Outline.measure(self, run: Run, widening: Widening) -> Measures {
   claim every k in 0..lanes {
-    result.color[k] == @first_color(run.right[k], run.behind[k], @stations.size)
+    result.color[k]
+        == @first_color(run.right[k], run.behind[k], widening.station[k], @stations.size)
       and result.filled[k] == @filled_by(run.right[k], run.behind[k], @stations.size)
+      and identical(result.least_coverage[k], widening.coverage[k])
   }
 
   var arc = [F32(0); lanes]
@@ -157,14 +180,15 @@ pub inline fn Outline.measure(self, run: Run) -> Measures {
   // it's past the station that starts it, and not past the one that ends it.
   var past_left = [F32(-1); lanes], past_right = [F32(-1); lanes], past_bumper = [F32(-1); lanes]
   var color = [no_band; lanes], filled = [F32(0); lanes], closest = [F32.infinity(); lanes]
-  for _done, station in @stations {
+  for i, station in @stations {
     no_bar = if station.has_bar { F32(0) } else { F32.infinity() }
     for k in 0..lanes {
       invariant every j in 0..lanes {
         @has_measured(
           run.right[j],
           run.behind[j],
-          _done + Int(j < k),
+          widening.station[j],
+          i + Int(j < k),
           color[j],
           filled[j],
           (past_left[j], past_right[j], past_bumper[j]),
@@ -198,9 +222,15 @@ pub inline fn Outline.measure(self, run: Run) -> Measures {
 
       // The stations come nearest first, so keeping the first color lets the nearer warning win.
       is_touched = is_inside | (to_line < square(@half_line))
-      prove is_inside == @is_inside(_done, run.right[k], run.behind[k])
-      prove is_touched == @is_touched(_done, run.right[k], run.behind[k])
-      color[k] = if is_touched & (color[k] == no_band) { station.color } else { color[k] }
+      prove is_inside == @is_inside(i, run.right[k], run.behind[k])
+      prove is_touched == @is_touched(i, run.right[k], run.behind[k])
+      is_widened = widening.station[k] == u32(i)
+      color[k] = if (is_touched | is_widened) & (color[k] == no_band) {
+        station.color
+      } else {
+        color[k]
+      }
+
       filled[k] = if is_inside { 1.0 } else { filled[k] }
       closest[k] = lesser(to_line, closest[k])
       (past_left[k], past_right[k], past_bumper[k]) = (left_lead, right_lead, bumper_lead)
@@ -208,12 +238,13 @@ pub inline fn Outline.measure(self, run: Run) -> Measures {
   }
 
   for k in 0..lanes { closest[k] = closest[k].sqrt() }
-  Measures { color, filled, line_distance: closest }
+  Measures { color, filled, line_distance: closest, least_coverage: widening.coverage }
 }
 
-// The next two give the same marks as `measure` does, for a run whose box has that plan. They leave
-// out the lines that are too far away to show, and may give a color to a point that's in no band,
-// where it has no weight. The root of a square is exactly the number's absolute value.
+// The next two give the same marks as `measure` does, for a run whose box has that plan and which
+// no other line's stroke reaches. They leave out the lines that are too far away to show, and may
+// give a color to a point that's in no band, where it has no weight. The root of a square is
+// exactly the number's absolute value.
 pub inline fn Outline.measure_by_arc(self, run: Run, is_left: Bool, color: u32) -> Measures {
   line = if is_left { @left.arc } else { @right.arc }
   var found = Measures.blank()
@@ -228,18 +259,23 @@ pub inline fn Outline.measure_by_arc(self, run: Run, is_left: Bool, color: u32) 
   found
 }
 
-pub inline fn Bar.measure(self, run: Run) -> Measures {
+// `widened` is what the bar's own strokes cover of each pixel.
+pub inline fn Bar.measure(self, run: Run, widened: Lanes) -> Measures {
   // All of a line that two bands share has the nearer one's color.
   claim every k in 0..lanes {
-    if result.line_distance[k] < @half_line { result.color[k] == @station.color }
+    if result.line_distance[k] < @half_line or result.least_coverage[k] > 0.0 {
+      result.color[k] == @station.color
+    }
   }
 
   var found = Measures.blank()
   for k in 0..lanes {
     (_, along) = @station.locate(run.right[k], run.behind[k])
-    found.color[k] = if along < @half_line { @station.color } else { @far_color }
+    is_nearer = (along < @half_line) | (widened[k] > 0.0)
+    found.color[k] = if is_nearer { @station.color } else { @far_color }
     found.filled[k] = if along < 0.0 { @near_filled } else { @far_filled }
     found.line_distance[k] = along.abs()
+    found.least_coverage[k] = widened[k]
   }
 
   found
@@ -265,11 +301,21 @@ pub inline fn Outline.bar_at(self, station: Int) -> Bar {
 
 // For a run that's inside a band, and near no line.
 pub inline fn Measures.inside(color: u32) -> Measures {
-  Measures { color: [color; lanes], filled: [1.0; lanes], line_distance: [F32.infinity(); lanes] }
+  Measures {
+    color: [color; lanes],
+    filled: [1.0; lanes],
+    line_distance: [F32.infinity(); lanes],
+    least_coverage: [0.0; lanes],
+  }
 }
 
 pub inline fn Measures.blank() -> Measures {
-  Measures { color: [no_band; lanes], filled: [0.0; lanes], line_distance: [0.0; lanes] }
+  Measures {
+    color: [no_band; lanes],
+    filled: [0.0; lanes],
+    line_distance: [0.0; lanes],
+    least_coverage: [0.0; lanes],
+  }
 }
 
 inline fn is_reached(past_start: F32, past_end: F32) -> Bool {

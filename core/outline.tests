@@ -6,7 +6,7 @@ import ./style { Style, green, red, yellow }
 const origin = GroundPoint { right: 0.0, behind: 0.0 }
 
 fn measure_one(outline: Outline, right: F64, behind: F64) -> Measures {
-  outline.measure(Run { right: [F32(right); lanes], behind: [F32(behind); lanes] })
+  outline.measure(Run { right: [F32(right); lanes], behind: [F32(behind); lanes] }, Widening {})
 }
 
 fn color_at(steering: F64, bands: [Band], point: GroundPoint) -> u32 {

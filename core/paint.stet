@@ -4,9 +4,12 @@ part planned, proofs/paint
 
 import masks { Lane16 }
 import ./blend { Weight, blend, mixed, tint }
+import ./boxes { Boxes }
 import ./brush { Brush }
+import ./camera { max_side }
 import ./ground { Ground, Run, lanes }
 import ./outline { Measures, Outline, Plans, has_bit }
+import ./strokes { Widening }
 import ./tiles {
   Group, Strip, Traced, are_strips_of, group_side, group_width, is_all_ground, is_tile, rank,
   set_bits, strip_height, tile_height, tile_left, tile_top,
@@ -99,7 +102,7 @@ simd fn paint_strip(
         }
     }
 
-    plans = outline.plan(boxes)
+    plans = plan_groups(outline, boxes, strip.widened_groups(i * lanes, outline.strokes))
     for lane in set_bits(plans.touched()) {
       invariant is_within(_rest.mask, plans.touched())
       invariant every at, pixel in old pixels {
@@ -112,7 +115,7 @@ simd fn paint_strip(
           }
       }
 
-      prove not boxes.right[lane].is_nan()
+      prove not boxes.right[lane].is_nan() or i * lanes + lane < strip.groups.size
       prove identical(
         boxes.right[lane],
         strip.boxes[(i * lanes + lane) / lanes].right[(i * lanes + lane) % lanes],
@@ -124,6 +127,13 @@ simd fn paint_strip(
       plan_and_paint(ground, strip.top, group, plans, lane, outline, brush, edit corner, stride)
     }
   }
+}
+
+// A group that strokes reach can't be skipped or filled. If it's near a line, its tiles are going
+// to be planned anyway, and that's quicker with the plan that it has.
+inline fn plan_groups(outline: Outline, boxes: Boxes, widened: u16) -> Plans {
+  plans = outline.plan(boxes)
+  plans.measuring(widened & ~(plans.left_arc | plans.right_arc | plans.bar))
 }
 
 // Paints the group whose plan is in one lane of `outer`. `pixels` starts at its top left.
@@ -138,7 +148,7 @@ inline fn plan_and_paint(
   edit pixels: [u32],
   stride: Size,
 ) {
-  spec plans = tile_plans(outline, brush, group, outer, lane)
+  spec plans = tile_plans(outline, brush, top, group, outer, lane)
   spec job = GroupJob { ground, top, group, plans, outline, brush }
 
   proved require top < ground.height, group.is_of(ground, top), ground.width <= stride
@@ -154,7 +164,8 @@ inline fn plan_and_paint(
     return
   }
 
-  tiles = outline.refine(outer, lane, group.boxes, brush.soft_edges(group))
+  refined = outline.refine(outer, lane, group.boxes, brush.soft_edges(group))
+  tiles = refined.measuring(group.widened_tiles(top, outline.strokes, refined))
   width = min(group_width, ground.width - group.left)
   height = min(strip_height, ground.height - top)
   if width == group_width and height == strip_height {
@@ -260,11 +271,21 @@ simd fn paint_group(
   }
 
   if rest & ~group.kept.tiles == 0 {
-    measure_tiles(group.kept, plans, group.whole, outline, brush, edit pixels, stride)
+    measure_tiles(
+      group.kept,
+      group.left,
+      top,
+      plans,
+      group.whole,
+      outline,
+      brush,
+      edit pixels,
+      stride,
+    )
     proof tiles_make_group(job, group.kept, old pixels, middle, pixels, stride)
   } else {
     traced = Traced.new(ground, group.left, top, rest)
-    measure_tiles(traced, plans, group.whole, outline, brush, edit pixels, stride)
+    measure_tiles(traced, group.left, top, plans, group.whole, outline, brush, edit pixels, stride)
     proof tiles_make_group(job, traced, old pixels, middle, pixels, stride)
   }
 }
@@ -321,8 +342,11 @@ inline fn tint_tile(tile: Lane16, color: u32, weight: Weight, edit pixels: [u32]
   }
 }
 
+// (left, top) is the group's top left pixel.
 simd fn measure_tiles(
   traced: Traced,
+  left: Size,
+  top: Size,
   plans: Plans,
   whole: u16,
   outline: Outline,
@@ -331,9 +355,10 @@ simd fn measure_tiles(
   stride: Size,
 ) {
   spec rest = plans.touched() & ~even_tiles(plans, whole)
-  spec measuring = Measuring { traced, plans, outline, brush }
+  spec measuring = Measuring { traced, left, top, plans, outline, brush }
 
   proved require has_room_for_group(pixels, stride), plans.is_for(outline)
+  proved require left < max_side, top < max_side
   proved require every k in 0..lanes {
     if has_bit(rest, k) { rank(traced.tiles, k) < traced.runs.size }
   }
@@ -349,7 +374,7 @@ simd fn measure_tiles(
     prove plans.is_lane_for(outline, tile) and has_bit(rest, tile)
     is_left = has_bit(plans.left_arc, tile)
     color = outline.color_at(plans.stations[tile])
-    paint_tile(brush, traced.runs_of(tile), tile, half_line, edit pixels, stride, run => {
+    paint_tile(brush, traced.runs_of(tile), tile, half_line, edit pixels, stride, (run, _) => {
       outline.measure_by_arc(run, is_left, color)
     })
   }
@@ -361,7 +386,10 @@ simd fn measure_tiles(
     prove plans.is_lane_for(outline, tile) and has_bit(rest, tile)
     bar = outline.bar_at(plans.stations[tile])
     runs = traced.runs_of(tile)
-    paint_tile(brush, runs, tile, half_line, edit pixels, stride, run => bar.measure(run))
+    widening = outline.strokes.widening(left + tile_left(tile), top + tile_top(tile))
+    paint_tile(brush, runs, tile, half_line, edit pixels, stride, (run, row) => {
+      bar.measure(run, widening[row].coverage)
+    })
   }
 
   fills = plans.fill & ~whole
@@ -376,7 +404,7 @@ simd fn measure_tiles(
 
     prove plans.is_lane_for(outline, tile) and has_bit(rest, tile)
     inside = Measures.inside(outline.color_at(plans.stations[tile]))
-    paint_tile(brush, traced.runs_of(tile), tile, half_line, edit pixels, stride, _ => inside)
+    paint_tile(brush, traced.runs_of(tile), tile, half_line, edit pixels, stride, (_, _) => inside)
   }
 
   for tile in set_bits(plans.measure) {
@@ -385,9 +413,14 @@ simd fn measure_tiles(
 
     prove plans.is_lane_for(outline, tile) and has_bit(rest, tile)
     runs = traced.runs_of(tile)
-    paint_tile(brush, runs, tile, half_line, edit pixels, stride, run => outline.measure(run))
+    widening = outline.strokes.widening(left + tile_left(tile), top + tile_top(tile))
+    paint_tile(brush, runs, tile, half_line, edit pixels, stride, (run, row) => {
+      outline.measure(run, widening[row])
+    })
   }
 }
+
+type TileRow = Int where 0 <= it < tile_height
 
 inline fn paint_tile(
   brush: Brush,
@@ -396,7 +429,7 @@ inline fn paint_tile(
   half_line: F32,
   edit pixels: [u32],
   stride: Size,
-  measure: fn(Run) -> Measures,
+  measure: fn(Run, TileRow) -> Measures,
 ) {
   proved require has_room_for_group(pixels, stride), runs.size == tile_height
 
@@ -405,7 +438,7 @@ inline fn paint_tile(
     pixels[at]
       == if is_in_rows(tile, tile_height, x, y) {
         run = runs[y % tile_height]
-        brush.marked(run, measure(run), half_line, x % lanes, pixel)
+        brush.marked(run, measure(run, y % tile_height), half_line, x % lanes, pixel)
       } else {
         pixel
       }
@@ -413,7 +446,7 @@ inline fn paint_tile(
 
   // Each stage is done for all the rows before the next, so that their long waits overlap.
   var found = [Measures.blank(); tile_height], weights = [[Weight(0); lanes]; tile_height]
-  for row in 0..tile_height { found[row] = measure(runs[row]) }
+  for row in 0..tile_height { found[row] = measure(runs[row], row) }
   for row in 0..tile_height { weights[row] = brush.weigh(runs[row], found[row], half_line) }
   for row in 0..tile_height {
     invariant every at, pixel in old pixels {

@@ -1,13 +1,14 @@
 import sim
 import /tests/samples {
-  any_bands, any_camera, any_car, any_steering, between, hatchback, tailgate_camera,
+  any_bands, any_camera, any_car, any_close_up, any_steering, between, hatchback, tailgate_camera,
 }
 import ./camera { Camera, Mount }
 import ./car { Car }
 import ./lens { Lens }
 import ./outline { no_band }
 import ./path { Course }
-import ./style { Style }
+import ./pen { Pen }
+import ./style { Band, Style }
 import ./tiles { make_strips }
 
 // The same view with more pixels, so that a tile covers less ground.
@@ -34,7 +35,13 @@ fn plain_mark(
 ) -> u32 {
   if not run.is_ground(k) or found.color[k] == no_band { return pixel }
 
-  coverage = brush.coverage(run.right[k], run.behind[k], found.line_distance[k], half_line)
+  coverage = brush.coverage(
+    run.right[k],
+    run.behind[k],
+    found.line_distance[k],
+    half_line,
+    found.least_coverage[k],
+  )
   fill = brush.fill_opacity * found.filled[k]
   weight = u32((fill + (brush.line_opacity - fill) * coverage + 0.5).to_int_clamped(0, 256))
   color = found.color[k]
@@ -49,7 +56,8 @@ fn plain_paint(ground: Ground, outline: Outline, brush: Brush, edit pixels: [u32
   for column in 0..ground.width.ceil_div(lanes) {
     ground.trace_runs(column * lanes, 0, edit runs)
     for y, run in runs {
-      found = outline.measure(run)
+      widening = outline.strokes.widening(column * lanes, y - y % tile_height)
+      found = outline.measure(run, widening[y % tile_height])
       for k, edit pixel in pixels[y * stride..][..ground.width].chunk_up_to(column, lanes) {
         pixel = plain_mark(brush, outline.half_line, run, found, k, pixel)
       }
@@ -68,7 +76,9 @@ fn compare_with_no_tiles(
 ) -> List<Plans> {
   ground = Ground.new(car, camera)
   strips = make_strips(ground, car, style)
-  outline = Outline.new(Course.new(car, steering), style.bands, style.line_width, ground.foot)
+  course = Course.new(car, steering)
+  pen = Pen.new(camera, ground, style.line_width)
+  outline = Outline.new(course, style.bands, style.line_width, ground.foot).widened(course, pen)
   brush = Brush.new(camera, style)
   stride = camera.width + padding
 
@@ -154,4 +164,21 @@ test "tiles change no pixel of any picture" (_seed: u32) {
   style = Style { bands: any_bands(), line_width: between(0.01, 0.3) }
   padding = sim.one_of([0, 0, 1, 15, 70])
   _ = compare_with_no_tiles(car, enlarged(any_camera(car), 3), style, any_steering(), padding)
+}
+
+test "tiles change no pixel of a widened line, even past the ground that the car can reach" (
+  _seed: u32,
+) {
+  (car, steering, bands) = (any_car(), any_steering(), any_bands())
+  style = Style { bands, line_width: between(0.001, 0.05) }
+  _ = compare_with_no_tiles(car, enlarged(any_close_up(car, steering, bands), 2), style, steering)
+}
+
+test "a widened line is drawn in a strip that only sees ground beyond the path" {
+  // The bar falls between rows 15 and 16, and row 15 sees ground that's about 20 m past it.
+  var camera = Camera { ..tailgate_camera, mount: Mount { height: 1.0, pitch_degrees: 0.0 } }
+  camera.lens.center_y = 14.0
+  style = Style { bands: [Band { until: 40.0, color: 0xff }] }
+  _ = compare_with_no_tiles(hatchback, camera, style, 0.0)
+  expect make_strips(Ground.new(hatchback, camera), hatchback, style)[0].top == 0
 }

@@ -1,5 +1,6 @@
 // Where the car goes when it reverses with the steering held still.
 
+import math { pi }
 import ./car { Car, GroundPoint }
 
 pub data BadSteering { degrees: F64 }
@@ -29,6 +30,9 @@ pub fn Course.new(car: Car, steering_degrees: F64) -> Course {
 
   Course { car, curvature }
 }
+
+// How far the car travels in a quarter of a turn. It's infinite if the wheels are straight.
+pub fn Course.quarter_turn(self) -> F64 { pi / 2.0 / @curvature.abs() }
 
 // `travel` is how far the middle of the rear axle has gone, in meters.
 pub fn Course.pose_after(self, travel: F64) -> Pose {

@@ -10,14 +10,10 @@ import ./ground { Ground }
 import ./path { Course }
 import ./strokes { Strokes, reach }
 
-// A line that's this many pixels wide needs no widening. Some pixel is within 0.71 pixels of any
-// point on its middle, and is half covered if it's another half a pixel in from the edge.
-const ample_width = 2.6
-
 // A line is cut into pieces, and each half of a piece becomes a stroke. These limits on a half keep
 // it from bending in ways that the piece's ends and middle don't show.
 const max_angle = 0.125  // In radians, as seen from the camera.
-const max_length = 16.0  // In pixels.
+const max_length = 48.0  // In pixels.
 
 // How many pixels a piece's middle may be from halfway between its ends. Its two strokes stray from
 // the line by about a quarter of that.
@@ -38,11 +34,14 @@ pub type Pen {
 }
 
 pub fn Pen.new(camera: Camera, ground: Ground, line_width: F64) -> Pen {
+  // Any point of a line's middle has a pixel within 0.71 of it, which is half covered if it's also
+  // halfway in from where the line's edge fades. So half of the line has to span this many radians.
+  needed = 0.72 * ground.pixel_angle + 0.52 * camera.lens.radians_per_pixel()
+
   // This undoes `meters_per_radian`, for the ground at the line's far edge.
-  height = camera.mount.height
-  meters_per_radian = line_width / (ample_width * ground.pixel_angle)
-  range = (height * max(meters_per_radian - height, 0.0)).sqrt()
-  Pen { camera, axes: camera.axes(), foot: ground.foot, ample_range: range - line_width / 2.0 }
+  (height, half_line) = (camera.mount.height, line_width / 2.0)
+  range = (height * max(half_line / needed - height, 0.0)).sqrt()
+  Pen { camera, axes: camera.axes(), foot: ground.foot, ample_range: range - half_line }
 }
 
 // Adds the strokes for the bar that's `travel` meters along the path.
@@ -69,25 +68,28 @@ pub fn Pen.follow_arcs(
 
 // `point_at` gives the point that's some share of the way along a line's middle.
 fn Pen.follow(self, station: u32, edit strokes: Strokes, point_at: fn(F64) -> GroundPoint) {
-  var done = 0, step = line_end
+  var done = 0, step = line_end, start = point_at(0.0)
   while done < line_end {
     invariant 0 <= done and 1 <= step <= line_end
     decreases (line_end - done, step)
 
-    (from, to) = (F64(done) / F64(line_end), F64(min(done + step, line_end)) / F64(line_end))
-    match @judge(point_at(from), point_at((from + to) / 2.0), point_at(to)) {
+    next = min(done + step, line_end)
+    (from, to) = (F64(done) / F64(line_end), F64(next) / F64(line_end))
+    end = point_at(to)
+    match @judge(start, point_at((from + to) / 2.0), end) {
       :too_long if step > 1 => {
         step /= 2
         continue
       }
-      :straight(start, middle, end) => {
-        strokes.add(start, middle, station)
-        strokes.add(middle, end, station)
+      :straight(a, b, c) => {
+        strokes.add(a, b, station)
+        strokes.add(b, c, station)
       }
       :too_long | :left_out => {}
     }
 
-    (done, step) = (min(done + step, line_end), min(2 * step, line_end))
+    // The step grows slowly, since each piece that turns out too long is wasted work.
+    (done, start, step) = (next, end, min(step + step / 4 + 1, line_end))
   }
 }
 
@@ -102,10 +104,12 @@ fn Pen.judge(self, start: GroundPoint, middle: GroundPoint, end: GroundPoint) ->
   if angle > max_angle { return :too_long }
 
   (a, b, c) = (@place(start), @place(middle), @place(end))
-  length = max((a - b).length(), (c - b).length())
+  length = max((a - b).max_abs_component(), (c - b).max_abs_component())
+
+  // No point of the piece is farther from its middle than twice that.
   corner = vec2(F64(@camera.width) - 1.0, F64(@camera.height) - 1.0)
   outside = max(max(-b.x, b.x - corner.x), max(-b.y, b.y - corner.y))
-  if not (outside <= 2.0 * length + F64(reach)) { return :left_out }
+  if not (outside - 2.0 * length <= F64(reach)) { return :left_out }
 
   bend = (a.mix(c, 0.5) - b).length()
   if length <= max_length and bend <= max_bend { return :straight(a, b, c) }

@@ -1,4 +1,3 @@
-import math { pi }
 import sim
 import /tests/plain
 import /tests/samples {
@@ -7,6 +6,7 @@ import /tests/samples {
 import ./car { Car }
 import ./ground { lanes }
 import ./style { Band }
+import ./tiles { tile_height }
 
 // The strokes for the lines of one band.
 fn strokes_of(car: Car, camera: Camera, line_width: F64, steering: F64, until: F64) -> Strokes {
@@ -18,9 +18,13 @@ fn strokes_of(car: Car, camera: Camera, line_width: F64, steering: F64, until: F
   strokes
 }
 
+fn coverage_at(strokes: Strokes, x: Size, y: Size) -> F32 {
+  strokes.widening(x - x % lanes, y - y % tile_height)[y % tile_height].coverage[x % lanes]
+}
+
 test "all of a thin line's middle is within a tenth of a pixel of a stroke" (_seed: u32) {
   (car, steering) = (any_car(), any_steering())
-  quarter_turn = pi / 2.0 / Course.new(car, steering).curvature.abs()
+  quarter_turn = Course.new(car, steering).quarter_turn()
   bands = [Band { until: min(between(0.05, 100.0), quarter_turn), color: 0 }]
   camera = if Sim.below(3) == 0 { any_camera(car) } else { any_close_up(car, steering, bands) }
   strokes = strokes_of(car, camera, 0.0, steering, bands[0].until)
@@ -28,7 +32,7 @@ test "all of a thin line's middle is within a tenth of a pixel of a stroke" (_se
     x = dot.spot.x.round().to_int(0, camera.width - 1) else continue
     y = dot.spot.y.round().to_int(0, camera.height - 1) else continue
     away = max((dot.spot.x - F64(x)).abs(), (dot.spot.y - F64(y)).abs())
-    coverage = strokes.widening(x - x % lanes, y).coverage[x % lanes]
+    coverage = coverage_at(strokes, x, y)
     expect F64(coverage) > 1.01 - away or not dot.spot.is_in_circle
   }
 }
@@ -44,6 +48,6 @@ test "a line that passes straight behind the lens doesn't cross the picture" {
   camera.lens.field_of_view_degrees = 60.0
   strokes = strokes_of(hatchback, camera, 0.07, 0.0, 0.9)
   for y in 35..86 {
-    for left in [64, 80] { expect strokes.widening(left, y).coverage == [0.0; lanes] }
+    for x in 64..96 { expect coverage_at(strokes, x, y) == 0.0 }
   }
 }

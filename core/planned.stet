@@ -45,7 +45,9 @@ spec fn painted_in_strip(
   if not (0 <= i < strip.groups.size and i / lanes < strip.boxes.size) { return pixel }
 
   group = strip.groups[i]
-  plans = tile_plans(outline, brush, group, outline.plan(strip.boxes[i / lanes]), i % lanes)
+  widened = strip.widened_groups(i / lanes * lanes, outline.strokes)
+  outer = plan_groups(outline, strip.boxes[i / lanes], widened)
+  plans = tile_plans(outline, brush, strip.top, group, outer, i % lanes)
   painted_in_group(ground, strip.top, group, plans, outline, brush, x - group.left, y, pixel)
 }
 
@@ -60,6 +62,7 @@ spec fn group_at(strip: Strip, x: Int) -> Int {
 spec fn tile_plans(
   outline: Outline,
   brush: Brush,
+  top: Size,
   group: Group,
   outer: Plans,
   lane: Lane16,
@@ -74,7 +77,8 @@ spec fn tile_plans(
     return Plans { fill: 0xffff, stations: [outer.stations[lane]; lanes] }
   }
 
-  outline.refine(outer, lane, group.boxes, brush.soft_edges(group))
+  refined = outline.refine(outer, lane, group.boxes, brush.soft_edges(group))
+  refined.measuring(group.widened_tiles(top, outline.strokes, refined))
 }
 
 // Here (x, y) is from the group's top left.
@@ -104,7 +108,8 @@ spec fn painted_in_group(
   }
 
   run = ground.run_at(group.left + tile_left(tile), top + y)
-  brush.marked(run, measured(plans, outline, tile, run), outline.half_line, x % lanes, pixel)
+  found = measured(plans, outline, tile, group.left, top, run, y % tile_height)
+  brush.marked(run, found, outline.half_line, x % lanes, pixel)
 }
 
 spec fn tinted(plans: Plans, outline: Outline, brush: Brush, tile: Lane16, pixel: u32) -> u32 {
@@ -118,18 +123,36 @@ spec fn tinted(plans: Plans, outline: Outline, brush: Brush, tile: Lane16, pixel
   mixed(pixel, outline.color_at(plans.stations[tile]), brush.weight(1.0, coverage))
 }
 
-// A run of a tile, measured against the lines that the tile is near.
-spec fn measured(plans: Plans, outline: Outline, tile: Lane16, run: Run) -> Measures {
+// A run of a tile, measured against the lines that the tile is near. (left, top) is its group's
+// top left pixel.
+spec fn measured(
+  plans: Plans,
+  outline: Outline,
+  tile: Lane16,
+  left: Int,
+  top: Int,
+  run: Run,
+  row: TileRow,
+) -> Measures {
   opaque
 
   station = plans.stations[tile]
+  widening = widening_of(outline, left + tile_left(tile), top + tile_top(tile), row)
   if has_bit(plans.measure, tile) or not outline.has_station(station) {
-    return outline.measure(run)
+    return outline.measure(run, widening)
   }
 
-  if has_bit(plans.bar, tile) { return outline.bar_at(station).measure(run) }
+  if has_bit(plans.bar, tile) {
+    return outline.bar_at(station).measure(run, widening.coverage)
+  }
+
   if has_bit(plans.fill, tile) { return Measures.inside(outline.color_at(station)) }
   outline.measure_by_arc(run, has_bit(plans.left_arc, tile), outline.color_at(station))
+}
+
+spec fn widening_of(outline: Outline, left: Int, top: Int, row: TileRow) -> Widening {
+  if Size.of(left) is none or Size.of(top) is none { return Widening {} }
+  outline.strokes.widening(left, top)[row]
 }
 
 spec fn is_in_group(x: Int, y: Int) -> Bool { 0 <= x < group_width and 0 <= y < strip_height }

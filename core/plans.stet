@@ -12,12 +12,25 @@ pub data Plans {
   left_arc: u16 = 0,  // It's level with that stretch, and near just this line.
   right_arc: u16 = 0,
   bar: u16 = 0,            // It's between the arcs, and near just its station's bar.
-  measure: u16 = 0,        // Any other, such as one where two lines meet.
+  measure: u16 = 0,        // Any other, such as one where two lines meet, or a line is widened.
   stations: [u32; lanes],  // For each box, the first station that some of it isn't past.
 }
 
 pub inline fn Plans.touched(self) -> u16 {
   @fill | @solid | @left_arc | @right_arc | @bar | @measure
+}
+
+// Takes away the shortcuts of some boxes, so that all of their pixels are measured.
+pub inline fn Plans.measuring(self, boxes: u16) -> Plans {
+  Plans {
+    fill: @fill & ~boxes,
+    solid: @solid & ~boxes,
+    left_arc: @left_arc & ~boxes,
+    right_arc: @right_arc & ~boxes,
+    bar: @bar & ~boxes,
+    measure: @measure | boxes,
+    stations: @stations,
+  }
 }
 
 // No box has two plans, and one that goes by its station has a station.

@@ -13,33 +13,38 @@ pub proof fn nearer_band_wins(
   bands: [Band],
   foot: GroundPoint,
   run: Run,
+  widening: Widening,
   k: Lane16,
 ) {
-  spec color = outline.measure(run).color[k]
+  spec color = outline.measure(run, widening).color[k]
+  spec right = run.right[k]
+  spec behind = run.behind[k]
+  spec widened = widening.station[k]
 
   require outline.has_bands(course, bands, foot)
 
   claim every i, band in bands {
-    if outline.is_on_band(i, run.right[k], run.behind[k])
-        and (every nearer in 0..i { not outline.is_on_band(nearer, run.right[k], run.behind[k]) }) {
+    if outline.is_on_band(i, right, behind, widened)
+        and (every nearer in 0..i { not outline.is_on_band(nearer, right, behind, widened) }) {
       color == band.color & ~no_band
     }
   }
 
   claim (color == no_band)
-    == every i in 0..bands.size { not outline.is_on_band(i, run.right[k], run.behind[k]) }
+    == every i in 0..bands.size { not outline.is_on_band(i, right, behind, widened) }
 
-  (right, behind, stations) = (run.right[k], run.behind[k], outline.stations)
-  first = outline.first_touched(right, behind, stations.size)
+  stations = outline.stations
+  first = min(outline.first_touched(right, behind, stations.size), widened)
   if first < stations.size {
-    prove outline.is_on_band(band_of(stations, first), right, behind)
+    prove outline.is_on_band(band_of(stations, first), right, behind, widened)
   }
 }
 
-// Whether a point is inside a band or on one of its lines.
-pub spec fn Outline.is_on_band(self, band: Int, right: F32, behind: F32) -> Bool {
+// Whether a point is inside a band or on one of its lines. `widened` is the first station whose
+// strokes cover any of the point's pixel.
+pub spec fn Outline.is_on_band(self, band: Int, right: F32, behind: F32, widened: u32) -> Bool {
   any i in 0..@stations.size {
-    band_of(@stations, i) == band and @is_touched(i, right, behind)
+    band_of(@stations, i) == band and (@is_touched(i, right, behind) or i == widened)
   }
 }
 
@@ -126,10 +131,10 @@ spec fn Outline.first_touched(self, right: F32, behind: F32, count: Int) -> Int 
   if first < count - 1 or @is_touched(first, right, behind) { first } else { count }
 }
 
-spec fn Outline.first_color(self, right: F32, behind: F32, count: Int) -> u32 {
+spec fn Outline.first_color(self, right: F32, behind: F32, widened: u32, count: Int) -> u32 {
   require 0 <= count <= @stations.size
 
-  first = @first_touched(right, behind, count)
+  first = min(@first_touched(right, behind, count), widened)
   if first < count { @stations[first].color } else { no_band }
 }
 
@@ -143,6 +148,7 @@ spec fn Outline.has_measured(
   self,
   right: F32,
   behind: F32,
+  widened: u32,
   count: Int,
   color: u32,
   filled: F32,
@@ -150,7 +156,7 @@ spec fn Outline.has_measured(
 ) -> Bool {
   require 0 <= count <= @stations.size
 
-  color == @first_color(right, behind, count)
+  color == @first_color(right, behind, widened, count)
     and identical(filled, @filled_by(right, behind, count))
     and identical(leads, @leads(count - 1, right, behind))
 }

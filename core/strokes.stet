@@ -8,11 +8,16 @@ import vectors { Vec2, vec2 }
 import ./camera { max_side }
 import ./ground { Lanes, lanes }
 import ./outline { greater }
-import ./tiles { strip_height }
+import ./tiles { strip_height, tile_height }
 
 // A pixel is covered by this much, less its distance from a stroke. It has a tenth to spare over
 // what half covers a pixel at 0.5, since a stroke isn't quite on its line.
 pub const reach: F32 = 1.1
+
+// No pixel that's covered is this far from its line's middle, even on a diagonal.
+pub const max_widening = 2.0
+
+pub const no_station = u32.max_value()
 
 type Stroke {
   center: Vec2<F32>,
@@ -29,7 +34,7 @@ pub fn Strokes.new() -> Strokes { Strokes { strips: [] } }
 // What the strokes add to each pixel of a run.
 pub data Widening {
   coverage: Lanes = [0.0; lanes],
-  station: [u32; lanes] = [u32.max_value(); lanes],  // The first whose lines cover any of it.
+  station: [u32; lanes] = [no_station; lanes],  // The first whose lines cover any of it.
 }
 
 // The stroke is on a line of the stretch that ends at `station`.
@@ -47,10 +52,13 @@ pub fn Strokes.add(edit self, from: Vec2<F64>, to: Vec2<F64>, station: u32) {
 
 fn strip_at(y: F32) -> Size { y.to_int_clamped(0, max_side) / strip_height }
 
-inline fn Strokes.by_row(self, y: Size) -> [Stroke] { @strips.get(y / strip_height) else [] }
+// `y` is any of the strip's rows.
+inline fn Strokes.in_strip(self, y: Size) -> [Stroke] { @strips.get(y / strip_height) else [] }
+
+pub inline fn Strokes.are_in_strip(self, y: Size) -> Bool { not @in_strip(y).is_empty() }
 
 // Returns a bit for each of a vector of rectangles, which is set if a stroke may cover any of it.
-// They're all in the strip that has the row `y`, and `corner` gives each one's top left pixel.
+// They're all in the strip that has the row `y`, and each ignores the strokes of one station.
 pub inline fn Strokes.reached(
   self,
   y: Size,
@@ -58,36 +66,51 @@ pub inline fn Strokes.reached(
   tops: Lanes,
   width: Size,
   height: Size,
+  ignored: [u32; lanes] = [no_station; lanes],
 ) -> u16 {
-  half = vec2(F32(width - 1), F32(height - 1)).scale(0.5)
   var mask: u16 = 0
-  for stroke in @by_row(y) {
-    (center, limit) = (stroke.center - half, stroke.half_size + half + vec2(reach, reach))
+  for stroke in @in_strip(y) {
     mask |= bitmask_x16(k => {
-      ((lefts[k] - center.x).abs() <= limit.x) & ((tops[k] - center.y).abs() <= limit.y)
+      stroke.may_cover(vec2(lefts[k], tops[k]), width, height) & (stroke.station != ignored[k])
     })
   }
 
   mask
 }
 
-// For the run that starts at the pixel (left, y).
-pub inline fn Strokes.widening(self, left: Size, y: Size) -> Widening {
-  var found = Widening {}
-  for stroke in @by_row(y) {
-    (right, down) = (F32(left) - stroke.center.x, F32(y) - stroke.center.y)
-    past_y = down.abs() - stroke.half_size.y
-    if past_y >= reach or (right + 7.5).abs() >= stroke.half_size.x + 7.5 + reach { continue }
+// For each run of the tile whose top left pixel is (left, top).
+pub inline fn Strokes.widening(self, left: Size, top: Size) -> [Widening; tile_height] {
+  var found = [Widening {}; tile_height]
+  for stroke in @in_strip(top) {
+    if not stroke.may_cover(vec2(F32(left), F32(top)), lanes, tile_height) { continue }
 
-    for k in 0..lanes {
-      across = right + F32(k)
-      beside = (across * stroke.normal.x + down * stroke.normal.y).abs()
-      coverage = reach - greater(beside, greater(across.abs() - stroke.half_size.x, past_y))
-      found.coverage[k] = greater(coverage, found.coverage[k])
-      is_nearer = (coverage > 0.0) & (stroke.station < found.station[k])
-      found.station[k] = if is_nearer { stroke.station } else { found.station[k] }
+    for row in 0..tile_height {
+      for k in 0..lanes {
+        coverage = stroke.coverage(vec2(F32(left) + F32(k), F32(top) + F32(row)))
+        is_nearer = (coverage > 0.0) & (stroke.station < found[row].station[k])
+        found[row].coverage[k] = greater(coverage, found[row].coverage[k])
+        found[row].station[k] = if is_nearer { stroke.station } else { found[row].station[k] }
+      }
     }
   }
 
   found
+}
+
+// It's 0 or less for a pixel that the stroke doesn't reach, and 1 or more for one that it fills.
+inline fn Stroke.coverage(self, pixel: Vec2<F32>) -> F32 {
+  offset = pixel - @center
+  past = offset.abs() - @half_size
+  reach - greater(offset.dot(@normal).abs(), greater(past.x, past.y))
+}
+
+// Whether it may cover any of the rectangle whose top left pixel is `corner`.
+inline fn Stroke.may_cover(self, corner: Vec2<F32>, width: Size, height: Size) -> Bool {
+  half = vec2(F32(width - 1), F32(height - 1)).scale(0.5)
+  offset = corner + half - @center
+  past = offset.abs() - @half_size - half
+  beside = offset.dot(@normal).abs() - @normal.abs().dot(half)
+
+  // The hundredth is for rounding.
+  greater(beside, greater(past.x, past.y)) < reach + 0.01
 }

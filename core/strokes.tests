@@ -1,8 +1,12 @@
 import sim
 import /tests/samples { between }
 
+fn run_at(strokes: Strokes, x: Size, y: Size) -> Widening {
+  strokes.widening(x - x % lanes, y - y % tile_height)[y % tile_height]
+}
+
 fn coverage_at(strokes: Strokes, x: Size, y: Size) -> F32 {
-  strokes.widening(x - x % lanes, y).coverage[x % lanes]
+  run_at(strokes, x, y).coverage[x % lanes]
 }
 
 fn any_point() -> Vec2<F64> { vec2(between(-3.0, 34.0), between(-3.0, 34.0)) }
@@ -30,7 +34,7 @@ test "a pixel's coverage goes by the closest point of any stroke, even one of no
   strokes.add(from, to, 7)
   for y in 0..32 {
     for left in [0, lanes] {
-      found = strokes.widening(left, y)
+      found = run_at(strokes, left, y)
       for k in 0..lanes {
         pixel = vec2(F64(left + k), F64(y))
         var closest = (pixel - from).max_abs_component()
@@ -53,8 +57,8 @@ test "a pixel goes to the nearest station that covers any of it, in either order
     strokes.add(vec2(0.0, y), vec2(15.0, y), u32(station))
   }
 
-  expect strokes.widening(0, 4).station[8] == 2
-  expect strokes.widening(0, 5).station[8] == 1 and coverage_at(strokes, 8, 5) >= 1.0
+  expect run_at(strokes, 0, 4).station[8] == 2
+  expect run_at(strokes, 0, 5).station[8] == 1 and coverage_at(strokes, 8, 5) >= 1.0
 }
 
 test "a rectangle is reached if a stroke covers any of it" (_seed: u32) {

@@ -10,8 +10,9 @@ import parallel
 import ./boxes { Bounds, Boxes, Disk, markable_ground }
 import ./car { Car }
 import ./ground { Ground, Run, lanes }
-import ./outline { Outline, has_bit }
+import ./outline { Outline, Plans, has_bit }
 import ./path { Course }
+import ./strokes { Strokes, no_station }
 import ./style { Style, max_bands }
 
 // A tile is one run wide.
@@ -60,7 +61,7 @@ pub fn make_strips(ground: Ground, car: Car, style: Style) -> List<Strip> {
 
   claim are_strips_of(ground, result)
 
-  markable = markable_ground(car, style, ground.foot)
+  markable = markable_ground(car, style, ground)
   var samples = List<Outline>()
   for degrees in -usual_lock..=usual_lock by sample_degrees {
     course = Course.new(car, F64(degrees)) catch _ { continue }  // This car can't turn so far.
@@ -221,6 +222,37 @@ pub inline fn Traced.runs_of(self, tile: Lane16) -> [Run] {
   claim identical(result, @runs[rank(@tiles, tile)])
 
   @runs[(@tiles & ((u16(1) << tile) - 1)).count_ones()]
+}
+
+// Which of a vector of a strip's groups the strokes reach. It starts at the group `first`.
+pub inline fn Strip.widened_groups(self, first: Size, strokes: Strokes) -> u16 {
+  claim every k in 0..lanes {
+    if has_bit(result, k) { first + k < @groups.size }
+  }
+
+  if not strokes.are_in_strip(@top) { return 0 }
+
+  var lefts = [F32(0); lanes]
+  for k in 0..lanes {
+    if @groups.get(first + k) is some(group) { lefts[k] = F32(group.left) }
+  }
+
+  strokes.reached(@top, lefts, [F32(@top); lanes], group_width, strip_height)
+    & bitmask_x16(k => first + k < @groups.size)
+}
+
+// Which of its tiles the strokes reach, apart from a bar's own strokes in a tile that's planned to
+// be measured against that bar. `top` is its strip's.
+pub inline fn Group.widened_tiles(self, top: Size, strokes: Strokes, plans: Plans) -> u16 {
+  if not strokes.are_in_strip(top) { return 0 }
+
+  var lefts = [F32(0); lanes], tops = [F32(0); lanes], bars = [no_station; lanes]
+  for k in 0..lanes {
+    bars[k] = if u32(plans.bar) & (u32(1) << k) != 0 { plans.stations[k] } else { no_station }
+    (lefts[k], tops[k]) = (F32(@left) + F32(tile_left(k)), F32(top) + F32(tile_top(k)))
+  }
+
+  strokes.reached(top, lefts, tops, lanes, tile_height, ignored: bars)
 }
 
 // These two say where a tile is in its group, in pixels.

@@ -155,6 +155,14 @@ test "any line that's in view is unbroken" (_seed: u32) {
   expect expect_unbroken(car, camera, style, steering) >= 0
 }
 
+test "a lens that's too extreme to follow doesn't hold up a frame" {
+  focal = each(1e-300, 1e9, 1e15, 1e300, F64.max_value())
+  var camera = Camera { ..low_camera, width: 8, height: 8 }
+  (camera.lens.focal_x, camera.lens.focal_y) = (focal, each(focal, 220.0))
+  (camera.lens.center_x, camera.lens.center_y, camera.mount.right) = (4.0, 4.0, 0.9)
+  expect Drawing.new(hatchback, camera, reaching(0.5, 1.5, 100.0), 0.0) succeeds
+}
+
 test "the README's example prints what it says" {
   frame = Picture { width: 1280, height: 800, pixels: List.filled(1280 * 800, u32(0x60_60_60)) }
   marked = Overlay.new(hatchback, readme_camera).mark(frame, 25.0)

@@ -10,6 +10,7 @@ import /core/car { Car, GroundPoint }
 import /core/ground { Run, lanes }
 import /core/outline { Measures, Outline, Plans, has_bit }
 import /core/path { Course }
+import /core/strokes { Widening }
 import /core/style { Band }
 
 // What shows of a point's measures: its color, its fill, and how far it is into a line.
@@ -21,7 +22,7 @@ fn mark_of(outline: Outline, found: Measures, k: Lane16) -> (u32, F32, F32)? {
 
 // Each lane of the run is a point in that lane's box.
 fn expect_same_marks(outline: Outline, plans: Plans, run: Run) {
-  found = outline.measure(run)
+  found = outline.measure(run, Widening {})
   for k in 0..lanes {
     (expected, station) = (mark_of(outline, found, k), plans.stations[k])
     if not has_bit(plans.touched(), k) {
@@ -33,7 +34,7 @@ fn expect_same_marks(outline: Outline, plans: Plans, run: Run) {
     } else if has_bit(plans.fill, k) {
       expect expected == (outline.color_at(station), 1.0, 0.0)
     } else if has_bit(plans.bar, k) {
-      expect expected == mark_of(outline, outline.bar_at(station).measure(run), k)
+      expect expected == mark_of(outline, outline.bar_at(station).measure(run, [0.0; lanes]), k)
     } else if not has_bit(plans.measure, k) {
       by_arc = outline.measure_by_arc(run, has_bit(plans.left_arc, k), outline.color_at(station))
       expect expected == mark_of(outline, by_arc, k)

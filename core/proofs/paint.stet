@@ -43,14 +43,20 @@ spec fn GroupJob.has_painted(self, before: [u32], after: [u32], stride: Int) -> 
 }
 
 // What `measure_tiles` is given.
-spec data Measuring { traced: Traced, plans: Plans, outline: Outline, brush: Brush }
+spec data Measuring {
+  traced: Traced,
+  left: Int,
+  top: Int,
+  plans: Plans,
+  outline: Outline,
+  brush: Brush,
+}
 
 // Whether just these tiles have been measured and marked.
 spec fn Measuring.has_done(self, tiles: u16, before: [u32], after: [u32], stride: Int) -> Bool {
-  after.size == before.size and stride > 0 and every at, pixel in before {
-    after[at]
-      == after_measuring(tiles, @traced, @plans, @outline, @brush, at % stride, at / stride, pixel)
-  }
+  after.size == before.size
+    and stride > 0
+    and every at, pixel in before { after[at] == @marked(tiles, at % stride, at / stride, pixel) }
 }
 
 spec fn after_tinting(
@@ -65,22 +71,14 @@ spec fn after_tinting(
   if is_in_tiles(tiles, x, y) { tinted(plans, outline, brush, tile_at(x, y), pixel) } else { pixel }
 }
 
-spec fn after_measuring(
-  tiles: u16,
-  traced: Traced,
-  plans: Plans,
-  outline: Outline,
-  brush: Brush,
-  x: Int,
-  y: Int,
-  pixel: u32,
-) -> u32 {
+spec fn Measuring.marked(self, tiles: u16, x: Int, y: Int, pixel: u32) -> u32 {
   if not is_in_tiles(tiles, x, y) { return pixel }
 
   tile = tile_at(x, y)
-  runs = traced.runs.get(rank(traced.tiles, tile)) else return pixel
+  runs = @traced.runs.get(rank(@traced.tiles, tile)) else return pixel
   run = runs[y % tile_height]
-  brush.marked(run, measured(plans, outline, tile, run), outline.half_line, x % lanes, pixel)
+  found = measured(@plans, @outline, tile, @left, @top, run, y % tile_height)
+  @brush.marked(run, found, @outline.half_line, x % lanes, pixel)
 }
 
 // Which pixels a stretch of one row holds.
@@ -160,22 +158,15 @@ proof fn group_pixel(
 ) {
   spec even = even_tiles(plans, group.whole)
   spec rest = plans.touched() & ~even
+  spec measuring = Measuring { traced, left: group.left, top, plans, outline, brush }
 
   require group.is_of(ground, top), traced.is_of(ground, group.left, top)
   require is_within(plans.solid, group.whole)
 
   require is_within(rest, traced.tiles)
 
-  claim painted_in_group(ground, top, group, plans, outline, brush, x, y, pixel) == after_measuring(
-    rest,
-    traced,
-    plans,
-    outline,
-    brush,
-    x,
-    y,
-    after_tinting(even, plans, outline, brush, x, y, pixel),
-  )
+  claim painted_in_group(ground, top, group, plans, outline, brush, x, y, pixel)
+    == measuring.marked(rest, x, y, after_tinting(even, plans, outline, brush, x, y, pixel))
 
   if not is_in_group(x, y) { return }
   tile = tile_at(x, y)
@@ -199,7 +190,14 @@ proof fn tiles_make_group(
 ) {
   spec even = even_tiles(job.plans, job.group.whole)
   spec rest = job.plans.touched() & ~even
-  spec measuring = Measuring { traced, plans: job.plans, outline: job.outline, brush: job.brush }
+  spec measuring = Measuring {
+    traced,
+    left: job.group.left,
+    top: job.top,
+    plans: job.plans,
+    outline: job.outline,
+    brush: job.brush,
+  }
 
   require job.group.is_of(job.ground, job.top), traced.is_of(job.ground, job.group.left, job.top)
   require is_within(job.plans.solid, job.group.whole), is_within(rest, traced.tiles)
