@@ -95,8 +95,8 @@ The claims on the public calls are in reversing.stet. These hold for every input
 | **No call panics or runs forever.** | It can still run out of memory. |
 | **`mark` and `draw` only change pixels for which `ground_at` has a point.** They never change padding, or a pixel's top byte. | |
 | **A pixel that has a point is below the horizon and clear of the bumper, and its point is within the tolerance.** The SIMD code finds exactly the points that `ground_at` returns. | That's given that the lens's table has the pixel's ray right, to 0.000004 in each direction, which is only tested. A ray may graze the bumper by a micron. |
-| **Each pixel that the frame plans to mark is blended exactly once,** to the nearest value, and padding makes no difference to the picture. A fill, and a pixel that a line fully covers, have the style's opacities. The formula that adds a line's widening never lowers a pixel's coverage. | Choosing the tiles to mark, a shortcut for each, and how much of a pixel a line covers, is only tested. So is where a line is widened, and only a test would notice a missing or faint line. core/planned.stet says what a plan does to a pixel. |
-| **The nearer band wins.** A point that's measured against all the lines gets the color of the nearest band that it's on, counting widened lines. A bar that's measured by itself has the nearer band's color, widened or not. | That the other shortcuts give the same color is only tested. So are the formulas for whether a point is on a band, and finding the nearest band whose widened line covers a pixel. See core/precedence.stet. |
+| **Each pixel that the frame plans to mark is blended exactly once,** to the nearest value, and padding makes no difference to the picture. A fill, and a pixel that a line fully covers, have the style's opacities. Widening never lowers the coverage that's worked out for a pixel. | Choosing the tiles to mark, a shortcut for each, and how much of a pixel a line covers, is only tested. So is where a line is widened, and only a test would notice a missing or faint line. core/planned.stet says what a plan does to a pixel. |
+| **The nearer band wins.** A point that's measured against all the lines gets the color of the nearest band that it's on, counting widened lines. Where those overlap, a farther one never takes a nearer one's pixel. A bar that's measured by itself has the nearer band's color, widened or not. | That the other shortcuts give the same color is only tested. So are the formulas for whether a point is on a band, and for which tiles and pixels a widened line covers. See core/precedence.stet. |
 | **Whatever is hidden at a check is reported,** under its part and cause, as far as the checks on each side. Each stretch has a check that's hidden, and none in view inside it. The checks cover the whole path, at most 2 cm of travel and 5 cm across apart. | That's given that the SIMD estimates agree with the F64 check where they aren't in doubt, which is a `tested claim`. Working out where a check's point is, and whether the camera sees it, is only tested. |
 | **`mark` and `draw` succeed just when the size is right and the steering angle is accepted.** If `draw` fails, it has drawn nothing. `Overlay.new` refuses a car, a picture size, a mount or a style whose numbers are out of range, and bands that are out of order. The check on a style passes every other one whose bands are at least 1 mm apart, and refuses closer ones. | Which angles and lenses are refused, and that `Overlay.new` as a whole accepts good settings, are only tested. |
 

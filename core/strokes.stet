@@ -80,12 +80,32 @@ pub inline fn Strokes.reached(
 
 // For each run of the tile whose top left pixel is (left, top).
 pub inline fn Strokes.widening(self, left: Size, top: Size) -> [Widening; tile_height] {
+  spec all = @in_strip(top)
+
+  claim every y in 0..tile_height, x in 0..lanes {
+    has_all(all, left, top, x, y, result[y].coverage[x], result[y].station[x])
+  }
+
   var found = [Widening {}; tile_height]
-  for stroke in @in_strip(top) {
+  for _done, stroke in @in_strip(top) {
+    invariant every y in 0..tile_height, x in 0..lanes {
+      has_all(all[.._done], left, top, x, y, found[y].coverage[x], found[y].station[x])
+    }
+
     if not stroke.may_cover(vec2(F32(left), F32(top)), lanes, tile_height) { continue }
 
     for row in 0..tile_height {
+      invariant every y in 0..tile_height, x in 0..lanes {
+        count = _done + Int(y < row)
+        has_all(all[..count], left, top, x, y, found[y].coverage[x], found[y].station[x])
+      }
+
       for k in 0..lanes {
+        invariant every y in 0..tile_height, x in 0..lanes {
+          count = _done + Int(y < row or (y == row and x < k))
+          has_all(all[..count], left, top, x, y, found[y].coverage[x], found[y].station[x])
+        }
+
         coverage = stroke.coverage(vec2(F32(left) + F32(k), F32(top) + F32(row)))
         is_nearer = (coverage > 0.0) & (stroke.station < found[row].station[k])
         found[row].coverage[k] = greater(coverage, found[row].coverage[k])
@@ -95,6 +115,25 @@ pub inline fn Strokes.widening(self, left: Size, top: Size) -> [Widening; tile_h
   }
 
   found
+}
+
+// Whether the pixel (x, y) of a tile is as covered as any stroke near the tile makes it, and goes
+// to no farther station than a stroke that covers any of it.
+spec fn has_all(
+  all: [Stroke],
+  left: Size,
+  top: Size,
+  x: Size,
+  y: Size,
+  most: F32,
+  station: u32,
+) -> Bool {
+  most >= 0.0 and every stroke in all {
+    coverage = stroke.coverage(vec2(F32(left) + F32(x), F32(top) + F32(y)))
+    if stroke.may_cover(vec2(F32(left), F32(top)), lanes, tile_height) and coverage > 0.0 {
+      most >= coverage and station <= stroke.station
+    }
+  }
 }
 
 // It's 0 or less for a pixel that the stroke doesn't reach, and 1 or more for one that it fills.
