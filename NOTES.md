@@ -1,10 +1,7 @@
 # Notes
 
 ## Open questions
-- **Which corners?** Only the two rear corners' arcs are drawn, since a rear camera can't see where the front ones go. For a family car at full lock, the nose swings over a meter wide of the outer line, and the inner rear wheel cuts about 13 cm inside the inner one. Should those be warned of too?
-- **Which steering angle?** It's taken to be the front wheels' mean angle, since the steering wheel's ratio differs by model and isn't constant.
-- **What's a band's distance?** It's taken to be how far the middle of the rear axle travels before the bumper gets there, and not the distance in a straight line.
-- **What shape is the bumper?** It's taken to be a box as wide as the car, so a tow bar or a trunk lid that sticks out of it is drawn over, and the ground that it hides isn't reported.
+There are none.
 
 ## Rules that must always hold
 1. The sky and my bumper are never drawn on, however much a line is widened: those pixels stay exactly as they were.
@@ -26,7 +23,5 @@
 - A hidden stretch is rounded outward, to the next check that's in view. The ground between the corners counts as hidden wherever a corner is.
 - A length has to be from 1 mm to 100 m.
 - Each band has to end at least 1 mm beyond the one before it.
-- `draw` refuses a buffer that's longer than the picture's padded rows, since that's how a wrong stride shows. One with spare rows has to be sliced first.
 - The camera has to be within the car's width, and not inside the bumper.
 - A lens curve is refused if it folds back, nearly flattens, or is too steep to tabulate, inside its field of view.
-- A steering angle is refused if the car would turn about a point beneath itself. There's no other limit, so a reading a little past full lock is still drawn.

@@ -46,12 +46,16 @@ the right corner's path is behind the bumper from 0.00 m to 0.16 m
 |-|-|
 | `Overlay.new(car, camera, style)` | Checks the settings, and finds the ground that the pixels see. It fails with `BadSetting`, which names the field. |
 | `mark(picture, steering_degrees)` | Returns the marked picture, and the parts of the path that are out of view. It fails with `WrongSize` or `BadSteering`. |
-| `draw(edit pixels, stride, steering_degrees)` | Does the same in your own buffer, whose rows may be padded. |
+| `draw(edit pixels, stride, steering_degrees)` | Does the same in your own buffer, whose rows may be padded. It refuses a buffer with spare rows, since that's how a wrong stride shows, so slice those off first. |
 | `ground_at(x, y)` | Returns the ground point that a pixel sees, or none for the sky or the bumper. |
 
 - **The camera's width and height** can be any whole numbers. `Overlay.new` refuses one that isn't from 1 to 16,384, and names `camera.width` first if both are bad.
-- **The lens** is given as OpenCV's fisheye calibration gives it: two focal lengths, a center, and k1 to k4. They're for the picture as you pass it in, after any mirroring.
+- **The lens** is given as OpenCV's fisheye calibration gives it: two focal lengths, a center, and k1 to k4. They're for the picture as you pass it in, after any mirroring. The focal lengths are in pixels, and one that's given in millimeters isn't detected.
 - **The mount** is measured from the ground below the middle of the bumper's rear edge. It can also have `right`, `yaw_degrees` and `roll_degrees`.
+- **The bumper** is a box as wide as the car. A tow bar or a trunk lid that sticks out of it is drawn over, and the ground that it hides isn't reported.
+- **The steering angle** is the front wheels' mean angle, not the steering wheel's, and is positive to the right. An angle is only refused if the car would turn about a point beneath itself, so a reading a little past full lock is still drawn.
+- **The lines** follow the two rear corners alone. They don't warn of the nose, which can swing over a meter wide of them, or of the inner rear wheel.
+- **A band's distance** is how far the middle of the rear axle travels before the bumper gets there, and not the distance in a straight line.
 - **The style** is optional. By default the bands are red to 0.5 m of travel, yellow to 1.5 m and green to 3 m. For others, pass a `Style { bands: [Band { until: 1.0, color: 0xff_00_00 }] }`, which also has `line_width`, `line_opacity` and `fill_opacity`.
 - **A line's width** is measured on the ground, but one that's too thin to show is widened in the picture, as the next section says.
 - **A pixel** is a u32, 0xAARRGGBB. For another order of the three low bytes, give the bands' colors in that order too.
