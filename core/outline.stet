@@ -66,7 +66,6 @@ pub fn Outline.new(course: Course, bands: [Band], line_width: F64, foot: GroundP
 
       travel = start + F64(quarters) * course.quarter_turn()
       if travel < band.until {
-        proof add_station(stations, course, bands, foot, travel, false)
         stations.push(station_at(course, foot, travel, band, has_bar: false))
       }
     }

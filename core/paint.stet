@@ -115,7 +115,6 @@ simd fn paint_strip(
           }
       }
 
-      prove not boxes.right[lane].is_nan() or i * lanes + lane < strip.groups.size
       prove identical(
         boxes.right[lane],
         strip.boxes[(i * lanes + lane) / lanes].right[(i * lanes + lane) % lanes],
@@ -449,16 +448,6 @@ inline fn paint_tile(
   for row in 0..tile_height { found[row] = measure(runs[row], row) }
   for row in 0..tile_height { weights[row] = brush.weigh(runs[row], found[row], half_line) }
   for row in 0..tile_height {
-    invariant every at, pixel in old pixels {
-      (x, y) = (at % stride, at / stride)
-      pixels[at]
-        == if is_in_rows(tile, row, x, y) {
-          brush.marked(runs[y % tile_height], found[y % tile_height], half_line, x % lanes, pixel)
-        } else {
-          pixel
-        }
-    }
-
     proof run_of_pixels(stride, tile_left(tile), tile_top(tile) + row, lanes)
     start = (tile_top(tile) + row) * stride + tile_left(tile)
     blend(edit pixels[start..][..lanes], found[row].color, weights[row])

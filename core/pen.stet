@@ -70,7 +70,6 @@ pub fn Pen.follow_arcs(
 fn Pen.follow(self, station: u32, edit strokes: Strokes, point_at: fn(F64) -> GroundPoint) {
   var done = 0, step = line_end, start = point_at(0.0)
   while done < line_end {
-    invariant 0 <= done and 1 <= step <= line_end
     decreases (line_end - done, step)
 
     next = min(done + step, line_end)

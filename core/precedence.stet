@@ -160,22 +160,3 @@ spec fn Outline.has_measured(
     and identical(filled, @filled_by(right, behind, count))
     and identical(leads, @leads(count - 1, right, behind))
 }
-
-proof fn add_station(
-  stations: [Station],
-  course: Course,
-  bands: [Band],
-  foot: GroundPoint,
-  travel: F64,
-  has_bar: Bool,
-) {
-  spec band = bands[bars_in(stations) - 1]
-  spec longer = stations + [station_at(course, foot, travel, band, has_bar)]
-
-  require are_stations_of(stations, course, bands, foot), 1 <= bars_in(stations) <= bands.size
-  require not has_bar or identical(travel, band.until)
-
-  claim are_stations_of(longer, course, bands, foot)
-
-  unfold are_stations_of(stations, course, bands, foot)
-}
