@@ -46,6 +46,7 @@ test "a line that passes straight behind the lens doesn't cross the picture" {
   var camera = tailgate_camera
   (camera.mount.pitch_degrees, camera.mount.yaw_degrees) = (-45.0, 180.0)
   camera.lens.field_of_view_degrees = 60.0
+  camera.lens.curve[0] = each(-0.03, -0.2)  // The second folds back, outside the field of view.
   strokes = strokes_of(hatchback, camera, 0.07, 0.0, 0.9)
   for y in 35..86 {
     for x in 64..96 { expect coverage_at(strokes, x, y) == 0.0 }

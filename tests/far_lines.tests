@@ -106,7 +106,8 @@ test "a bar at 100 m shows, and doesn't spread to the sky or along the horizon" 
 // At each point of a line's middle whose four pixels have ground points, one of them has to show
 // its band or a nearer one. Returns how many such squares of pixels there are.
 fn expect_unbroken(car: Car, camera: Camera, style: Style, steering: F64) -> Int {
-  drawing = Drawing.new(car, camera, style, steering)
+  // A tint would make up for a line that covers less than half.
+  drawing = Drawing.new(car, camera, Style { ..style, fill_opacity: 0.0 }, steering)
   var squares = Set<(Int, Int, Int)>()
   for dot in plain.middles(car, camera, steering, style.bands) {
     if dot.spot.is_in_circle
@@ -141,6 +142,16 @@ test "a low camera's lines are unbroken" {
 test "lines that are 5 mm wide are unbroken" {
   style = Style { line_width: 0.005 }
   expect expect_unbroken(hatchback, readme_camera, style, each(0.0, 25.0, -35.0)) > 2000
+}
+
+test "a bar that's halfway between two rows shows at every width, from thin to ample" {
+  var camera = Camera { ..low_camera, width: 8, height: 8 }
+  (camera.lens.focal_x, camera.lens.focal_y) = (20_000.0, 20_000.0)  // A row is 1 mm of ground.
+  spot = plain.spot_of(camera, plain.bumper_point(hatchback, 0.0, 0.0, 3.0))
+  camera.lens.center_x += 3.5 - spot.x
+  camera.lens.center_y += 3.5 - spot.y
+  style = Style { line_width: F64(each(10..40)) / 10_000.0 }
+  expect expect_unbroken(hatchback, camera, style, 0.0) == 7
 }
 
 test "lines that run along the horizon and turn back are unbroken" {
