@@ -82,7 +82,7 @@ pub fn Overlay.new(car: Car, camera: Camera, take style: Style = Style {}) -> Ov
   check_style(style)
   ground = Ground.new(car, camera)
   strips = make_strips(ground, car, style)
-  pen = Pen.new(camera, ground, style.line_width)
+  pen = Pen.new(car, camera, ground, style.line_width)
   view = View.new(car, camera, style.reach())
   Overlay { car, camera, style, ground, strips, pen, view }
 }

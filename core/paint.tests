@@ -77,7 +77,7 @@ fn compare_with_no_tiles(
   ground = Ground.new(car, camera)
   strips = make_strips(ground, car, style)
   course = Course.new(car, steering)
-  pen = Pen.new(camera, ground, style.line_width)
+  pen = Pen.new(car, camera, ground, style.line_width)
   outline = Outline.new(course, style.bands, style.line_width, ground.foot).widened(course, pen)
   brush = Brush.new(camera, style)
   stride = camera.width + padding

@@ -5,7 +5,7 @@
 
 import vectors { Vec2, vec2 }
 import ./camera { Axes, Camera }
-import ./car { GroundPoint }
+import ./car { Car, GroundPoint }
 import ./ground { Ground }
 import ./path { Course }
 import ./strokes { Strokes, reach }
@@ -33,13 +33,16 @@ pub type Pen {
   ample_range: F64,  // A line that's closer than this to the foot is wide enough as it is.
 }
 
-pub fn Pen.new(camera: Camera, ground: Ground, line_width: F64) -> Pen {
-  // Any point of a line's middle has a pixel within 0.71 of it, which is half covered if it's also
-  // halfway in from where the line's edge fades. So half of the line has to span this many radians.
-  needed = 0.72 * ground.pixel_angle + 0.52 * camera.lens.radians_per_pixel()
+pub fn Pen.new(car: Car, camera: Camera, ground: Ground, line_width: F64) -> Pen {
+  // A line's middle leaves a square of four pixels within 0.5 of one of them. That one is half
+  // covered if it's also halfway in from where the edge fades, which takes this many radians.
+  needed = 0.51 * ground.pixel_angle + 0.52 * camera.lens.radians_per_pixel()
+
+  // A bar that's shorter than it's wide might never leave the square.
+  half_line = min(line_width, car.width) / 2.0
 
   // This undoes `meters_per_radian`, for the ground at the line's far edge.
-  (height, half_line) = (camera.mount.height, line_width / 2.0)
+  height = camera.mount.height
   range = (height * max(half_line / needed - height, 0.0)).sqrt()
   Pen { camera, axes: camera.axes(), foot: ground.foot, ample_range: range - half_line }
 }

@@ -10,7 +10,7 @@ import ./tiles { tile_height }
 
 // The strokes for the lines of one band.
 fn strokes_of(car: Car, camera: Camera, line_width: F64, steering: F64, until: F64) -> Strokes {
-  pen = Pen.new(camera, Ground.new(car, camera), line_width)
+  pen = Pen.new(car, camera, Ground.new(car, camera), line_width)
   course = Course.new(car, steering)
   var strokes = Strokes.new()
   for travel in [0.0, until] { pen.follow_bar(course, travel, 0, edit strokes) }

@@ -8,9 +8,9 @@ trap 'rm -rf "$folder"' EXIT
 
 cat > "$folder/expected" <<'END'
 762111860b6d77ce
-81ef4b91cb75ba30
-0fd9b45a524685b7
-a529b04c26a6557e
+98ffa02554d3d19b
+9a6d0e90d8751d16
+d7649bfcba358af5
 2b42a95969433796
 d8ff0449e479c2a6
 END

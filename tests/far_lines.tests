@@ -154,6 +154,15 @@ test "a bar that's halfway between two rows shows at every width, from thin to a
   expect expect_unbroken(hatchback, camera, style, 0.0) == 7
 }
 
+test "a path that fits between four pixels shows, however wide its lines are" {
+  car = Car { ..hatchback, width: 0.001 }
+  lens = Lens { ..low_camera.lens, center_x: 3.5, center_y: 3.5, field_of_view_degrees: 10.0 }
+  mount = Mount { height: 10.0, pitch_degrees: 90.0 }
+  camera = Camera { width: 8, height: 8, is_mirrored: true, lens, mount }
+  style = Style { bands: [Band { until: 0.001, color: red }], line_width: F64(each(5..15)) / 100.0 }
+  expect expect_unbroken(car, camera, style, 0.0) == 1
+}
+
 test "lines that run along the horizon and turn back are unbroken" {
   style = reaching(0.5, 30.0, 100.0)
   expect expect_unbroken(hatchback, low_camera, style, each(0.0, 1.0, -4.0, 35.0)) > 1000
