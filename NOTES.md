@@ -4,12 +4,12 @@
 There are none.
 
 ## Rules that must always hold
-1. The sky and my bumper are never drawn on, however much a line is widened: those pixels stay exactly as they were.
+1. The sky and my bumper are never drawn on, however much a line is widened: no byte that they have any share in is changed, in any format.
 2. The lines lie where my rear corners will really go, for my steering and my lens. One that's in view can always be seen.
-3. Where two bands meet or overlap, I see the nearer warning. A widened line never hides one.
+3. Where two bands meet or overlap, I see the nearer warning. A widened line never hides one. Where pixels share a color, I see the nearest of their warnings.
 4. If I can't see part of the path, I'm told which part.
 5. The SIMD ground positions agree with a plain calculation, within the tolerance that README.md states.
-6. A setting, a picture size, a steering angle or a picture that makes no sense is refused, and nothing is drawn from it.
+6. A setting, a picture size, a steering angle or a picture that makes no sense is refused, and nothing is drawn from it. If a frame is refused, none of its planes has been drawn on.
 7. My picture is never lost to a panic or a hang in this package.
 
 ## Other rules
@@ -25,3 +25,9 @@ There are none.
 - Each band has to end at least 1 mm beyond the one before it.
 - The camera has to be within the car's width, and not inside the bumper.
 - A lens curve is refused if it folds back, nearly flattens, or is too steep to tabulate, inside its field of view.
+- In a YUV frame, each pixel has the band and the opacity that it has in a 32-bit frame, and its Y is blended by those alone.
+- A shared U and V are blended once, toward the nearest band that any of their pixels is on, at the greatest opacity that any of their pixels has. If any of the pixels has no ground point, they're left alone.
+- That band and that opacity may come from different pixels, and a pixel is on its band even where its opacity is 0.
+- A band's Y, U and V are each rounded to the nearest byte, and a half is rounded up.
+- A YUV frame needs an even width, and an NV12 frame an even height too. Each plane's stride and size are checked as a 32-bit buffer's are, but in bytes.
+- If several things are wrong with a YUV frame, the first of these is named: its width, its height, the Y plane, the UV plane, the steering angle.
