@@ -1,6 +1,6 @@
 // Blends the bands into a picture.
 
-part planned, proofs/paint
+part marks, planned, proofs/paint
 
 import masks { Lane16 }
 import ./blend { Weight, blend, mixed, tint }

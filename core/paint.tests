@@ -44,7 +44,10 @@ fn plain_mark(
   )
   fill = brush.fill_opacity * found.filled[k]
   weight = u32((fill + (brush.line_opacity - fill) * coverage + 0.5).to_int_clamped(0, 256))
-  color = found.color[k]
+  plain_mix(pixel, found.color[k], weight)
+}
+
+fn plain_mix(pixel: u32, color: u32, weight: u32) -> u32 {
   outer = (pixel & 0xff_00ff) * (256 - weight) + (color & 0xff_00ff) * weight + 0x80_0080
   middle = (pixel & 0xff00) * (256 - weight) + (color & 0xff00) * weight + 0x8000
   (pixel & 0xff00_0000) | ((outer >> 8) & 0xff_00ff) | ((middle >> 8) & 0xff00)
@@ -60,6 +63,40 @@ fn plain_paint(ground: Ground, outline: Outline, brush: Brush, edit pixels: [u32
       found = outline.measure(run, widening[y % tile_height])
       for k, edit pixel in pixels[y * stride..][..ground.width].chunk_up_to(column, lanes) {
         pixel = plain_mark(brush, outline.half_line, run, found, k, pixel)
+      }
+    }
+  }
+}
+
+// Blends each tile's marks into a picture, a pixel at a time.
+fn paint_by_marks(
+  ground: Ground,
+  strip: Strip,
+  outline: Outline,
+  brush: Brush,
+  edit pixels: [u32],
+  stride: Size,
+) {
+  for i, plans in plan_strip(strip, outline, brush) {
+    group = strip.groups[i]
+    for tile in set_bits(plans.touched()) {
+      marks = if even_mark(group, plans, tile, outline, brush) is some(Mark { color, weight }) {
+        [Marks {
+          color: [color; lanes],
+          weight: [weight; lanes],
+          is_ground: [1; lanes],
+        }; tile_height]
+      } else {
+        measure_marks(ground, strip.top, group, plans, tile, outline, brush)
+      }
+
+      for row, run in marks {
+        for k in 0..lanes {
+          if run.is_ground[k] == 0 { continue }
+
+          (x, y) = (group.left + tile_left(tile) + k, strip.top + tile_top(tile) + row)
+          pixels[y * stride + x] = plain_mix(pixels[y * stride + x], run.color[k], run.weight[k])
+        }
       }
     }
   }
@@ -84,10 +121,16 @@ fn compare_with_no_tiles(
 
   // No two pixels are alike, so one that's copied to the wrong place is noticed.
   var pixels = List.filled_by(stride * camera.height - padding, at => u32(at) *% 0x9e37_79b1)
-  var expected = copy pixels
+  var expected = copy pixels, by_marks = copy pixels
   paint(ground, strips, outline, brush, edit pixels, stride)
   plain_paint(ground, outline, brush, edit expected, stride)
   expect pixels == expected
+
+  for strip in strips {
+    paint_by_marks(ground, strip, outline, brush, edit by_marks, stride)
+  }
+
+  expect by_marks == expected
 
   strips.flat_map(strip => strip.groups.map(group => outline.plan(group.boxes)))
 }
