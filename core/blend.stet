@@ -7,7 +7,7 @@ import ./ground { lanes }
 
 // How much of a band's color is mixed in, in 256ths.
 pub type Weight = u32 where it <= 256
-type ShortWeight = u16 where it <= 256
+pub type ShortWeight = u16 where it <= 256
 
 // A weight for each half of each pixel.
 type HalfWeights = [ShortWeight; 2 * lanes]
