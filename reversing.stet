@@ -1,6 +1,7 @@
 // Draws a car's reversing path over the picture from its rear camera.
 //
 // Make an `Overlay` once for a car and its camera, and then call `mark` or `draw` for each frame.
+// For a YUV frame, call `draw_yuyv` or `draw_uyvy`.
 
 pub module
 
@@ -11,6 +12,8 @@ import vectors { Vec3 }
 import ./core/brush { Brush }
 import ./core/camera as cameras { check_camera }
 import ./core/car as cars { check_car }
+import ./core/coats { Palette, numbered }
+import ./core/encoding as encodings
 import ./core/ground as grounds { Ground, point_is_seen }
 import ./core/hidden { View }
 import ./core/lens
@@ -18,10 +21,12 @@ import ./core/outline { Outline }
 import ./core/paint { paint, painted }
 import ./core/path { Course }
 import ./core/pen { Pen }
+import ./core/planes { check_plane }
 import ./core/settings
 import ./core/sight { sees_point }
 import ./core/style as styles { check_style }
 import ./core/tiles { Strip, are_strips_of, make_strips }
+import ./core/video { Drawing }
 
 pub type Car = cars.Car
 pub type Camera = cameras.Camera
@@ -34,6 +39,12 @@ pub type GroundPoint = cars.GroundPoint
 pub type Hidden = hidden.Hidden
 pub type Part = hidden.Part
 pub type Cause = hidden.Cause
+pub type Encoding = encodings.Encoding
+pub type Standard = encodings.Standard
+pub type Range = encodings.Range
+pub type Plane = planes.Plane
+pub type PlaneSize = planes.PlaneSize
+pub type BadFrame = planes.BadFrame
 pub type BadSetting = settings.BadSetting
 pub type BadSteering = path.BadSteering
 
@@ -146,6 +157,54 @@ pub fn Overlay.draw(self, edit pixels: [u32], stride: Int, steering_degrees: F64
   paint(@ground, @strips, outline, Brush.new(@camera, @style), edit pixels, row_step)
 
   @view.find_hidden(course)
+}
+
+// Does what `draw` does, on a frame that has the bytes Y, U, Y, V for each two pixels of a row.
+// The stride is in bytes, and the bands' colors are read as 0xRRGGBB.
+pub fn Overlay.draw_yuyv(
+  self,
+  edit bytes: [u8],
+  stride: Int,
+  encoding: Encoding,
+  steering_degrees: F64,
+) -> List<Hidden> fails BadFrame | BadSteering {
+  @draw_packed(:yuyv, edit bytes, stride, encoding, steering_degrees)
+}
+
+// The same, for the bytes U, Y, V, Y.
+pub fn Overlay.draw_uyvy(
+  self,
+  edit bytes: [u8],
+  stride: Int,
+  encoding: Encoding,
+  steering_degrees: F64,
+) -> List<Hidden> fails BadFrame | BadSteering {
+  @draw_packed(:uyvy, edit bytes, stride, encoding, steering_degrees)
+}
+
+fn Overlay.draw_packed(
+  self,
+  plane: Plane,
+  edit bytes: [u8],
+  stride: Int,
+  encoding: Encoding,
+  steering_degrees: F64,
+) -> List<Hidden> {
+  check_plane(plane, @ground.width, @ground.height, bytes.size, stride)
+  course = Course.new(@car, steering_degrees)
+  @drawing(course, encoding).paint_packed(plane, edit bytes, min(stride, bytes.size))
+  @view.find_hidden(course)
+}
+
+fn Overlay.drawing(self, course: Course, encoding: Encoding) -> Drawing {
+  outline = Outline.new(course, numbered(@style.bands), @style.line_width, @ground.foot)
+  Drawing {
+    ground: @ground,
+    strips: @strips,
+    outline: outline.widened(course, @pen),
+    brush: Brush.new(@camera, @style),
+    palette: Palette.new(@style.bands, encoding),
+  }
 }
 
 // Only pixels that see the ground have changed, and so no padding has. Nor has any top byte.

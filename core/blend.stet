@@ -134,7 +134,7 @@ proof fn halves_make_pixel(pixel: u32, color: u32, weight: ShortWeight) {
 }
 
 // The answer is in the result's high byte.
-inline fn mix(before: u16, added: u16, weight: ShortWeight) -> u16 {
+pub inline fn mix(before: u16, added: u16, weight: ShortWeight) -> u16 {
   require before <= 255, added <= 255
 
   before * (256 - weight) + (added * weight + 128)

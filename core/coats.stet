@@ -35,8 +35,10 @@ pub fn Palette.new(bands: [Band], encoding: Encoding) -> Palette {
 // A pixel that's on no band reads the last color, and gives it no weight.
 inline fn Palette.at(self, band: u32) -> u32 { @colors[min(band, u32(@colors.size - 1))] }
 
+type Sample = u16 where it <= 255
+
 // For each pixel of a run, the value that one of its samples is blended toward, and how far.
-pub data Coat { values: [u16; lanes], weights: [ShortWeight; lanes] }
+pub data Coat { values: [Sample; lanes], weights: [ShortWeight; lanes] }
 
 // `chroma` has the U in each even pixel's lane, and the V in each odd one's.
 pub data Coats { luma: Coat, chroma: Coat }

@@ -18,6 +18,10 @@ import ./tiles {
 // Waking other cores takes longer than painting a picture with fewer groups of tiles than this.
 const min_groups_for_threads = 200
 
+pub inline fn is_worth_threads(strips: [Strip]) -> Bool {
+  strips.sum(strip => strip.groups.size) >= min_groups_for_threads
+}
+
 // Each row of the picture starts `stride` pixels after the one above it.
 pub fn paint(
   ground: Ground,
@@ -41,7 +45,7 @@ pub fn paint(
     unfold strip.is_of(ground)
   }
 
-  if strips.sum(strip => strip.groups.size) < min_groups_for_threads {
+  if not is_worth_threads(strips) {
     for _done, strip in strips {
       invariant every at, pixel in old pixels {
         pixels[at]

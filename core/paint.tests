@@ -1,28 +1,15 @@
 import sim
 import /tests/samples {
-  any_bands, any_camera, any_car, any_close_up, any_steering, between, hatchback, tailgate_camera,
+  any_bands, any_camera, any_car, any_close_up, any_steering, between, enlarged, hatchback,
+  tailgate_camera,
 }
 import ./camera { Camera, Mount }
 import ./car { Car }
-import ./lens { Lens }
 import ./outline { no_band }
 import ./path { Course }
 import ./pen { Pen }
 import ./style { Band, Style }
 import ./tiles { make_strips }
-
-// The same view with more pixels, so that a tile covers less ground.
-fn enlarged(camera: Camera, times: Int) -> Camera {
-  lens = Lens {
-    ..camera.lens,
-    focal_x: camera.lens.focal_x * F64(times),
-    focal_y: camera.lens.focal_y * F64(times),
-    center_x: camera.lens.center_x * F64(times),
-    center_y: camera.lens.center_y * F64(times),
-  }
-
-  Camera { ..camera, width: camera.width * times, height: camera.height * times, lens }
-}
 
 // The marking of one pixel, as it was first written.
 fn plain_mark(

@@ -3,38 +3,11 @@
 import reversing { Band, Camera, Car, Lens, Mount, Overlay, Picture, Style }
 import sim
 import ./plain
-import ./samples { any_bands, any_camera, any_car, any_close_up, any_steering, between, hatchback }
+import ./samples {
+  any_bands, any_camera, any_car, any_close_up, any_steering, between, hatchback, low_camera,
+  readme_camera,
+}
 import /core/style { green, red, yellow }
-
-const readme_camera = Camera {
-  width: 1280,
-  height: 800,
-  is_mirrored: true,
-  lens: Lens {
-    focal_x: 440.0,
-    focal_y: 440.0,
-    center_x: 639.5,
-    center_y: 399.5,
-    curve: [-0.03, 0.002, 0.0, 0.0],
-    field_of_view_degrees: 190.0,
-  },
-  mount: Mount { height: 1.0, behind: -0.1, pitch_degrees: 34.0 },
-}
-
-// By a number plate.
-const low_camera = Camera {
-  width: 640,
-  height: 480,
-  is_mirrored: true,
-  lens: Lens {
-    ..readme_camera.lens,
-    focal_x: 220.0,
-    focal_y: 220.0,
-    center_x: 319.5,
-    center_y: 239.5,
-  },
-  mount: Mount { height: 0.45, pitch_degrees: 8.0 },
-}
 
 // A black picture, once it's marked.
 type Drawing { overlay: Overlay, picture: Picture }

@@ -25,6 +25,49 @@ pub const tailgate_camera = Camera {
   mount: Mount { height: 1.0, behind: -0.1, pitch_degrees: 35.0 },
 }
 
+pub const readme_camera = Camera {
+  width: 1280,
+  height: 800,
+  is_mirrored: true,
+  lens: Lens {
+    focal_x: 440.0,
+    focal_y: 440.0,
+    center_x: 639.5,
+    center_y: 399.5,
+    curve: [-0.03, 0.002, 0.0, 0.0],
+    field_of_view_degrees: 190.0,
+  },
+  mount: Mount { height: 1.0, behind: -0.1, pitch_degrees: 34.0 },
+}
+
+// By a number plate.
+pub const low_camera = Camera {
+  width: 640,
+  height: 480,
+  is_mirrored: true,
+  lens: Lens {
+    ..readme_camera.lens,
+    focal_x: 220.0,
+    focal_y: 220.0,
+    center_x: 319.5,
+    center_y: 239.5,
+  },
+  mount: Mount { height: 0.45, pitch_degrees: 8.0 },
+}
+
+// The same view with more pixels, so that a tile covers less ground.
+pub fn enlarged(camera: Camera, times: Int) -> Camera {
+  lens = Lens {
+    ..camera.lens,
+    focal_x: camera.lens.focal_x * F64(times),
+    focal_y: camera.lens.focal_y * F64(times),
+    center_x: camera.lens.center_x * F64(times),
+    center_y: camera.lens.center_y * F64(times),
+  }
+
+  Camera { ..camera, width: camera.width * times, height: camera.height * times, lens }
+}
+
 // The ends of the range come up often.
 pub fn between(low: F64, high: F64) -> F64 {
   share = (F64(Sim.below(1201) - 100) / 1000.0).clamp(0.0, 1.0)

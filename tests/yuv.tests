@@ -1,0 +1,134 @@
+// Examples of drawing on YUV frames, and of those that are refused.
+
+import reversing { BadSteering, Band, Camera, Encoding, Overlay, Style }
+import ./frames { Format, Frame }
+import ./samples { hatchback, low_camera, readme_camera, tailgate_camera }
+
+const usual = Encoding { standard: :bt601, range: :limited }
+const gray: [u8; 3] = [60, 128, 128]
+
+// A gray frame, with the wheels straight.
+fn drawn(
+  format: Format,
+  camera: Camera,
+  style: Style = Style {},
+  encoding: Encoding = usual,
+) -> Frame {
+  var frame = Frame.gray(format, camera)
+  _ = frame.draw(Overlay.new(hatchback, camera, style), encoding, 0.0)
+  frame
+}
+
+// A sample that changes may be 1 off.
+fn Frame.shows(self, x: Int, y: Int, expected: [u8; 3]) -> Bool {
+  found = @pixel(x, y)
+  [0, 1, 2].all(i => (Int(found[i]) - expected[i]).abs() <= Int(expected[i] != gray[i]))
+}
+
+test "a bar and the tints are drawn, and the sky, the bumper and other ground aren't" {
+  frame = drawn(each(Format.all), readme_camera)
+  expect frame.shows(640, 590, [101, 99, 213])
+  expect frame.shows(640, 500, [85, 108, 135]) and frame.shows(640, 330, [77, 121, 114])
+  expect [(640, 100), (640, 760), (100, 400)].all(((x, y)) => frame.pixel(x, y) == gray)
+}
+
+test "one overlay serves every format in turn, with the same report" {
+  overlay = Overlay.new(hatchback, readme_camera)
+  for format in Format.all {
+    var frame = Frame.gray(format, readme_camera)
+    expect frame.draw(overlay, usual, 25.0).map(hidden => "{hidden}") == [
+      "the left corner's path is behind the bumper from 0.00 m to 0.12 m",
+      "ground between the corners is behind the bumper from 0.00 m to 0.16 m",
+      "the right corner's path is behind the bumper from 0.00 m to 0.16 m",
+    ]
+  }
+}
+
+test "a band's color is converted to the frame's encoding" {
+  (encoding, expected): (Encoding, [u8; 3]) = each(
+    (Encoding { standard: :bt601, range: :full }, [100, 96, 225]),
+    (Encoding { standard: :bt709, range: :limited }, [87, 108, 213]),
+    (Encoding { standard: :bt709, range: :full }, [83, 106, 225]),
+  )
+
+  expect drawn(each(Format.all), readme_camera, Style {}, encoding).shows(640, 590, expected)
+}
+
+test "an opaque blue line has the greatest U that fits in a byte" {
+  style = Style { bands: [Band { until: 0.5, color: 0x00_00_ff }], line_opacity: 1.0 }
+  frame = drawn(each(Format.all), readme_camera, style, Encoding { ..usual, range: :full })
+  expect frame.pixel(640, 590) == [29, 255, 107]
+}
+
+test "where yellow and red share a U and V, they're red's" {
+  frame = drawn(each(Format.all), readme_camera)
+  for x in [922, 923] {
+    expect frame.shows(x, 552, [174, 39, 160])
+    expect frame.shows(x, 553, [101, 99, 213])
+  }
+
+  expect frame.shows(924, 552, [174, 99, 213]) and frame.shows(925, 552, [101, 99, 213])
+}
+
+test "a pixel that shares its U and V with the bumper changes only in Y" {
+  frame = drawn(each(Format.all), readme_camera)
+  expect frame.shows(844, 704, [69, 128, 128]) and frame.pixel(845, 704) == gray
+}
+
+test "a widened line keeps its color" {
+  frame = drawn(each(Format.all), low_camera)
+  expect frame.shows(318, 241, [103, 110, 93])
+  expect frame.shows(318, 240, gray)
+}
+
+test "a bar on the horizon doesn't color the sky" {
+  var style = Style {}
+  style.bands[2].until = 100.0
+  frame = drawn(each(Format.all), low_camera, style)
+  expect frame.shows(318, 209, [84, 118, 109])
+  expect frame.pixel(318, 208) == gray
+}
+
+test "a packed frame's stride has to be a row's length or more" {
+  var frame = Frame.gray(each(:yuyv, :uyvy), readme_camera)
+  frame.planes[0].stride = 2559
+  before = frame
+  expect frame.draw(Overlay.new(hatchback, readme_camera), usual, 0.0) fails :short_stride(_)
+  expect frame == before
+}
+
+test "nothing is drawn for a bad steering angle" {
+  format = each(Format.all)
+  var frame = Frame.gray(format, low_camera)
+  expect frame.draw(
+    Overlay.new(hatchback, low_camera),
+    usual,
+    each(90.0, F64.nan()),
+  ) fails BadSteering { .. }
+  expect frame == Frame.gray(format, low_camera)
+}
+
+test "an odd width is refused, though the overlay still draws 32-bit frames" {
+  camera = Camera { ..low_camera, width: 641 }
+  overlay = Overlay.new(hatchback, camera)
+  var frame = Frame.gray(each(Format.all), camera), pixels = List.filled(641 * 480, u32(0))
+  expect frame.draw(overlay, usual, 0.0) fails :odd_width(641)
+  expect frame == Frame.gray(frame.format, camera)
+  _ = overlay.draw(edit pixels, 641, 0.0)
+  expect pixels[241 * 641 + 318] != 0
+}
+
+test "a packed frame can have an odd height" {
+  frame = drawn(each(:yuyv, :uyvy), Camera { ..low_camera, height: 481 })
+  expect frame.shows(318, 241, [103, 110, 93])
+}
+
+test "a plane of one row can have any stride" {
+  var camera = Camera { ..tailgate_camera, width: 160, height: 1 }
+  camera.lens.center_y = 0.0
+  var frame = Frame.gray(each(Format.all), camera)
+  frame.planes[0].stride = each(1 << 56, Int.max_value())
+  _ = frame.draw(Overlay.new(hatchback, camera), usual, 0.0)
+  expect frame.planes[0].bytes == drawn(frame.format, camera).planes[0].bytes
+  expect frame.planes[0].bytes != Frame.gray(frame.format, camera).planes[0].bytes
+}
