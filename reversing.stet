@@ -1,7 +1,7 @@
 // Draws a car's reversing path over the picture from its rear camera.
 //
 // Make an `Overlay` once for a car and its camera, and then call `mark` or `draw` for each frame.
-// For a YUV frame, call `draw_yuyv` or `draw_uyvy`.
+// For a YUV frame, call `draw_nv12`, `draw_yuyv` or `draw_uyvy`.
 
 pub module
 
@@ -159,8 +159,29 @@ pub fn Overlay.draw(self, edit pixels: [u32], stride: Int, steering_degrees: F64
   @view.find_hidden(course)
 }
 
-// Does what `draw` does, on a frame that has the bytes Y, U, Y, V for each two pixels of a row.
-// The stride is in bytes, and the bands' colors are read as 0xRRGGBB.
+// Does what `draw` does, on a plane of Y and a plane that has a U and a V for each block of 2 by 2
+// pixels. The strides are in bytes, and the bands' colors are read as 0xRRGGBB. If it fails,
+// neither plane has been drawn on.
+pub fn Overlay.draw_nv12(
+  self,
+  edit y: [u8],
+  y_stride: Int,
+  edit uv: [u8],
+  uv_stride: Int,
+  encoding: Encoding,
+  steering_degrees: F64,
+) -> List<Hidden> fails BadFrame | BadSteering {
+  check_plane(:y, @ground.width, @ground.height, y.size, y_stride)
+  check_plane(:uv, @ground.width, @ground.height, uv.size, uv_stride)
+  course = Course.new(@car, steering_degrees)
+
+  // As in `draw`, only a plane of one row can have a stride that's longer than it is.
+  (y_step, uv_step) = (min(y_stride, y.size), min(uv_stride, uv.size))
+  @drawing(course, encoding).paint_nv12(edit y, y_step, edit uv, uv_step)
+  @view.find_hidden(course)
+}
+
+// The same, on one plane that has the bytes Y, U, Y, V for each two pixels of a row.
 pub fn Overlay.draw_yuyv(
   self,
   edit bytes: [u8],

@@ -54,12 +54,24 @@ pub inline fn even_coats(mark: Mark, palette: Palette) -> Coats {
   Coats { luma: luma_coat(colors, weights), chroma: chroma_coat(colors, weights) }
 }
 
-// A U and V are shared by two pixels of a row.
-pub inline fn tile_coats(marks: [Marks; tile_height], palette: Palette) -> [Coats; tile_height] {
+// A U and V are shared by two pixels of a row, and with `shares_rows` by the two below them too.
+pub inline fn tile_coats(
+  marks: [Marks; tile_height],
+  palette: Palette,
+  shares_rows: Bool,
+) -> [Coats; tile_height] {
   var coats = [Coats.blank(); tile_height]
   for row in 0..tile_height {
     coats[row].luma = luma_coat(colors_of(marks[row], palette), marks[row].weight)
-    coats[row].chroma = shared_coat(marks[row], palette)
+  }
+
+  if shares_rows {
+    for half in 0..tile_height / 2 {
+      chroma = shared_coat(joined(marks[2 * half], marks[2 * half + 1]), palette)
+      (coats[2 * half].chroma, coats[2 * half + 1].chroma) = (chroma, chroma)
+    }
+  } else {
+    for row in 0..tile_height { coats[row].chroma = shared_coat(marks[row], palette) }
   }
 
   coats

@@ -3,7 +3,7 @@
 import arrays
 import reversing { Camera, Encoding, Hidden, Overlay }
 
-pub type Format = yuyv | uyvy
+pub type Format = nv12 | yuyv | uyvy
 
 pub data Buffer { bytes: List<u8>, stride: Int }
 
@@ -14,14 +14,27 @@ fn Buffer.of_noise(row_length: Int, rows: Int, padding: Int) -> Buffer {
   Buffer { bytes, stride }
 }
 
+// NV12 has its Y plane and then its UV plane.
 pub data Frame { format: Format, planes: List<Buffer> }
 
-pub fn Frame.of_noise(format: Format, camera: Camera, padding: Int = 0) -> Frame {
-  Frame { format, planes: [Buffer.of_noise(2 * camera.width, camera.height, padding)] }
+pub fn Frame.of_noise(format: Format, camera: Camera, padding: [Int; 2] = [0, 0]) -> Frame {
+  if format == :nv12 {
+    y = Buffer.of_noise(camera.width, camera.height, padding[0])
+    uv = Buffer.of_noise(camera.width, camera.height / 2, padding[1])
+    return Frame { format, planes: [y, uv] }
+  }
+
+  Frame { format, planes: [Buffer.of_noise(2 * camera.width, camera.height, padding[0])] }
 }
 
 // Every pixel is (60, 128, 128).
 pub fn Frame.gray(format: Format, camera: Camera) -> Frame {
+  if format == :nv12 {
+    y = Buffer { bytes: List.filled(camera.width * camera.height, 60), stride: camera.width }
+    uv = Buffer { bytes: List.filled(y.bytes.size / 2, 128), stride: camera.width }
+    return Frame { format, planes: [y, uv] }
+  }
+
   pixel: [u8; 2] = if format == :yuyv { [60, 128] } else { [128, 60] }
   bytes = pixel.repeat(camera.width * camera.height)
   Frame { format, planes: [Buffer { bytes, stride: 2 * camera.width }] }
@@ -31,6 +44,10 @@ pub fn Frame.gray(format: Format, camera: Camera) -> Frame {
 pub fn Frame.places(self, x: Int, y: Int) -> [(Int, Int); 3] {
   pair = y * @planes[0].stride + x / 2 * 4
   match @format {
+    :nv12 => {
+      u = y / 2 * @planes[1].stride + x / 2 * 2
+      [(0, y * @planes[0].stride + x), (1, u), (1, u + 1)]
+    }
     :yuyv => [(0, pair + x % 2 * 2), (0, pair + 1), (0, pair + 3)]
     :uyvy => [(0, pair + x % 2 * 2 + 1), (0, pair), (0, pair + 2)]
   }
@@ -41,9 +58,12 @@ pub fn Frame.pixel(self, x: Int, y: Int) -> [u8; 3] {
 }
 
 pub fn Frame.draw(edit self, overlay: Overlay, encoding: Encoding, steering: F64) -> List<Hidden> {
-  edit first = @planes[0]
+  stride = @planes[0].stride
   match @format {
-    :yuyv => overlay.draw_yuyv(edit first.bytes, first.stride, encoding, steering)
-    :uyvy => overlay.draw_uyvy(edit first.bytes, first.stride, encoding, steering)
+    :nv12 => @planes.edit_two(0, 1, (y, uv) => {
+      overlay.draw_nv12(edit y.bytes, stride, edit uv.bytes, uv.stride, encoding, steering)
+    })
+    :yuyv => overlay.draw_yuyv(edit @planes[0].bytes, stride, encoding, steering)
+    :uyvy => overlay.draw_uyvy(edit @planes[0].bytes, stride, encoding, steering)
   }
 }
