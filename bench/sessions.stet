@@ -1,9 +1,10 @@
-// Times a dashboard's reversing sessions, for three cars and two sizes of picture.
+// Times a dashboard's reversing sessions, for three cars, two sizes of picture and each format.
 //
-// The checksum covers each report and a sample of each frame, or with `every-pixel` all of it.
+// The checksum covers each report and a sample of each frame, or with `every-pixel` all of it. That
+// takes far longer, so it's for the 32-bit frames, or with `yuv` for the others.
 
 import math { pi }
-import reversing { Camera, Car, Lens, Mount, Overlay, Picture, Side }
+import reversing { Camera, Car, Encoding, Hidden, Lens, Mount, Overlay, Picture, Side }
 
 data Model { name: Text, car: Car, mount: Mount }
 
@@ -31,6 +32,14 @@ const models: List<Model> = [
   },
 ]
 
+table Format | title: Str {
+  argb       | "32-bit"
+  nv12       | "NV12"
+  yuyv       | "YUYV"
+  uyvy       | "UYVY"
+}
+
+const encoding = Encoding { standard: :bt601, range: :limited }
 const sizes: [(Side, Side); 2] = [(1920, 1080), (1280, 800)]
 const frames = 600
 const full_lock = 35.0
@@ -39,11 +48,12 @@ const full_lock = 35.0
 data Totals { setup: Duration = 0s, marking: Duration = 0s, checksum: u64 = 0 }
 
 fn main() -> u8 {
-  (rounds, sample_step) = match Env.args() {
-    [] => (3, 4099)
-    ["every-pixel"] => (1, 1)
+  (rounds, sample_step, formats) = match Env.args() {
+    [] => (3, 4099, Format.all[..])
+    ["every-pixel"] => (1, 1, Format.all[..1])
+    ["every-pixel", "yuv"] => (1, 1, Format.all[1..])
     else => {
-      Log.line("usage: sessions [every-pixel]")
+      Log.line("usage: sessions [every-pixel [yuv]]")
       return 2
     }
   }
@@ -52,12 +62,17 @@ fn main() -> u8 {
   for model in models {
     for (width, height) in sizes {
       camera = camera_for(model, width, height)
-      var totals = Totals {}
-      for _ in 0..rounds { run_session(model.car, camera, sample_step, edit totals) }
+      for format in formats {
+        var totals = Totals {}
+        for _ in 0..rounds {
+          run_session(model.car, camera, format, sample_step, edit totals)
+        }
 
-      in_package += totals.setup + totals.marking
-      times = "setup {totals.setup / rounds}, frame {totals.marking / (rounds * frames)}"
-      Console.print("{model.name} {width} x {height}: {times}, checksum {totals.checksum.hex(16)}")
+        in_package += totals.setup + totals.marking
+        name = "{model.name} {width} x {height} {format.title}"
+        times = "setup {totals.setup / rounds}, frame {totals.marking / (rounds * frames)}"
+        Console.print("{name}: {times}, checksum {totals.checksum.hex(16)}")
+      }
     }
   }
 
@@ -79,12 +94,22 @@ fn camera_for(model: Model, width: Side, height: Side) -> Camera {
   Camera { width, height, is_mirrored: true, lens, mount: model.mount }
 }
 
-fn run_session(car: Car, camera: Camera, sample_step: Int, edit totals: Totals) {
+fn run_session(car: Car, camera: Camera, format: Format, sample_step: Int, edit totals: Totals) {
   require sample_step > 0
 
   start = Clock.monotonic()
   overlay = Overlay.new(car, camera)
   totals.setup += Clock.monotonic() - start
+
+  if format == :argb {
+    mark_pictures(overlay, camera, sample_step, edit totals)
+  } else {
+    draw_yuv_frames(overlay, camera, format, sample_step, edit totals)
+  }
+}
+
+fn mark_pictures(overlay: Overlay, camera: Camera, sample_step: Int, edit totals: Totals) {
+  require sample_step > 0
 
   pixels = List.filled(camera.width * camera.height, u32(0))
   var picture = Picture { width: camera.width, height: camera.height, pixels }
@@ -94,14 +119,48 @@ fn run_session(car: Car, camera: Camera, sample_step: Int, edit totals: Totals) 
     marked = overlay.mark(picture, steering_at(frame))
     totals.marking += Clock.monotonic() - frame_start
 
-    for hidden in marked.hidden {
-      totals.note(u64(Int(hidden.part) * 2 + Int(hidden.cause)))
-      totals.note(hidden.from.bits())
-      totals.note(hidden.to.bits())
-    }
-
+    totals.note_report(marked.hidden)
     picture = marked.picture
     for at in 0..picture.pixels.size by sample_step { totals.note(picture.pixels[at]) }
+  }
+}
+
+// NV12's planes are in one buffer, as a camera's often are.
+fn draw_yuv_frames(
+  overlay: Overlay,
+  camera: Camera,
+  format: Format,
+  sample_step: Int,
+  edit totals: Totals,
+) {
+  require sample_step > 0
+
+  (width, area) = (camera.width, camera.width * camera.height)
+  var bytes = List.filled(if format == :nv12 { area * 3 / 2 } else { area * 2 }, u8(0))
+  for frame in 0..frames {
+    capture_bytes(frame, edit bytes)
+    steering = steering_at(frame)
+    frame_start = Clock.monotonic()
+    report = if format == :nv12 {
+      overlay.draw_nv12(edit bytes[..area], width, edit bytes[area..], width, encoding, steering)
+    } else if format == :yuyv {
+      overlay.draw_yuyv(edit bytes, 2 * width, encoding, steering)
+    } else {
+      overlay.draw_uyvy(edit bytes, 2 * width, encoding, steering)
+    }
+
+    totals.marking += Clock.monotonic() - frame_start
+
+    totals.note_report(report)
+    for at in 0..bytes.size / 8 by sample_step { totals.note(bytes.load_le64(8 * at)) }
+  }
+}
+
+fn Totals.note_report(edit self, report: [Hidden]) {
+  for hidden in report {
+    @note(u64(Int(hidden.part) * 2 + Int(hidden.cause)))
+    @note(hidden.from.bits())
+    @note(hidden.to.bits())
   }
 }
 
@@ -112,6 +171,10 @@ fn Totals.note(edit self, value: u64) {
 // Stands in for the camera, which writes a new picture over the last one.
 simd fn capture(frame: Int, edit pixels: [u32]) {
   for at in 0..pixels.size { pixels[at] = u32.wrap(at) *% 0x9e37_79b1 +% u32.wrap(frame) }
+}
+
+simd fn capture_bytes(frame: Int, edit bytes: [u8]) {
+  for at in 0..bytes.size { bytes[at] = u8.wrap(at) *% 0x9d +% u8.wrap(frame) }
 }
 
 // The wheel sweeps to each lock and back. It's held still for the last 50 frames of every 150.

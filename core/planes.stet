@@ -3,12 +3,7 @@
 import ./camera { Side }
 
 // NV12 has the first two, and each packed format has one of its own.
-pub table Plane | title: Str {
-  y             | "Y"
-  uv            | "UV"
-  yuyv          | "YUYV"
-  uyvy          | "UYVY"
-}
+pub type Plane = y | uv | yuyv | uyvy
 
 // What a plane was given with, and the rows that it has to hold. All but `rows` are in bytes.
 pub data PlaneSize { plane: Plane, size: Int, stride: Int, rows: Int, row_length: Int }
@@ -25,7 +20,7 @@ pub BadFrame is Shown {
     match self {
       :odd_width(width) => "a YUV frame needs an even width, and the camera's is {width}"
       :odd_height(height) => "an NV12 frame needs an even height, and the camera's is {height}"
-      :short_stride(PlaneSize { plane, stride, row_length, .. }) => "the {plane.title} plane's stride is {stride}, which is less than a row's {row_length} bytes"
+      :short_stride(found) => found.describe("has a stride that's shorter than a row")
       :too_short(found) => found.describe("is too short")
       :spare_rows(found) => found.describe("has spare rows")
     }
@@ -34,7 +29,7 @@ pub BadFrame is Shown {
 
 fn PlaneSize.describe(self, fault: Str) -> Text {
   needed = "{@rows} rows of {@row_length} with a stride of {@stride}"
-  "the {@plane.title} plane {fault}: it has {@size} bytes, for {needed}"
+  "the {@plane.name.upper_ascii()} plane {fault}: it has {@size} bytes, for {needed}"
 }
 
 // How many bytes a row has for each pixel across the picture.

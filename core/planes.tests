@@ -15,7 +15,8 @@ test "a refusal says what's wrong, and in which plane" {
   expect refusal(:y, 1280, 800, 1_024_001, 1280)
     == "the Y plane has spare rows: it has 1024001 bytes, for 800 rows of 1280 with a stride of 1280"
   expect refusal(:yuyv, 1280, 800, 2559 * 800, 2559)
-    == "the YUYV plane's stride is 2559, which is less than a row's 2560 bytes"
+    == "the YUYV plane has a stride that's shorter than a row: "
+      + "it has 2047200 bytes, for 800 rows of 2560 with a stride of 2559"
   expect refusal(each(Plane.all), 641, 481, 0, 0)
     == "a YUV frame needs an even width, and the camera's is 641"
   expect refusal(each(:y, :uv), 640, 481, 0, 0)
