@@ -43,15 +43,17 @@ pub data Coat { values: [Sample; lanes], weights: [ShortWeight; lanes] }
 // `chroma` has the U in each even pixel's lane, and the V in each odd one's.
 pub data Coats { luma: Coat, chroma: Coat }
 
-pub inline fn Coats.blank() -> Coats {
+pub type TileCoats = [Coats; tile_height]
+
+inline fn Coats.blank() -> Coats {
   nothing = Coat { values: [0; lanes], weights: [0; lanes] }
   Coats { luma: nothing, chroma: nothing }
 }
 
 // For a tile that's all ground, and has one mark all over.
-pub inline fn even_coats(mark: Mark, palette: Palette) -> Coats {
+pub inline fn even_coats(mark: Mark, palette: Palette) -> TileCoats {
   (colors, weights) = ([palette.at(mark.color); lanes], [mark.weight; lanes])
-  Coats { luma: luma_coat(colors, weights), chroma: chroma_coat(colors, weights) }
+  [Coats { luma: luma_coat(colors, weights), chroma: chroma_coat(colors, weights) }; tile_height]
 }
 
 // A U and V are shared by two pixels of a row, and with `shares_rows` by the two below them too.
@@ -59,7 +61,7 @@ pub inline fn tile_coats(
   marks: [Marks; tile_height],
   palette: Palette,
   shares_rows: Bool,
-) -> [Coats; tile_height] {
+) -> TileCoats {
   var coats = [Coats.blank(); tile_height]
   for row in 0..tile_height {
     coats[row].luma = luma_coat(colors_of(marks[row], palette), marks[row].weight)

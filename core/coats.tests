@@ -46,5 +46,5 @@ test "an even tile's coats are those of any tile with its mark" {
   mark = Mark { color: each(0, 1, 2), weight: each(0, 51, 256) }
   run = Marks { color: [mark.color; lanes], weight: [mark.weight; lanes], is_ground: [1; lanes] }
   expect tile_coats([run; tile_height], default_palette(), each(false, true))
-    == [even_coats(mark, default_palette()); tile_height]
+    == even_coats(mark, default_palette())
 }

@@ -42,6 +42,16 @@ internal inline fn Plane.rows_down(self) -> Size {
   if self is :uv { 2 } else { 1 }
 }
 
+// Whether the byte that's this far along a row is a Y.
+internal inline fn Plane.is_luma(self, column: Int) -> Bool {
+  match self {
+    :y => true
+    :uv => false
+    :yuyv => column % 2 == 0
+    :uyvy => column % 2 == 1
+  }
+}
+
 // Whether a plane of this size and stride holds a picture's rows, and no more. The last row needn't
 // be padded.
 pub spec fn is_plane_of(plane: Plane, width: Int, height: Int, size: Int, stride: Int) -> Bool {

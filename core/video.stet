@@ -2,9 +2,9 @@
 
 import masks { Lane16 }
 import parallel
-import ./blend { mix }
+import ./blend_planes { Area, blend_tile, blend_whole_tile }
 import ./brush { Brush }
-import ./coats { Coat, Coats, Palette, even_coats, tile_coats }
+import ./coats { Palette, even_coats, tile_coats }
 import ./ground { Ground, lanes }
 import ./outline { Outline, Plans }
 import ./paint { even_mark, is_worth_threads, measure_marks, plan_strip }
@@ -71,10 +71,17 @@ simd fn Drawing.paint_nv12_strip(
   for i, plans in plan_strip(strip, @outline, @brush) {
     group = strip.groups[i]
     for tile in set_bits(plans.touched()) {
-      coats = @coats_of(strip.top, group, plans, tile, shares_rows: true)
-      (left, top) = (group.left + tile_left(tile), tile_top(tile))
-      @blend_tile(coats, :y, left, top, @ground.height - strip.top, edit y, y_stride)
-      @blend_tile(coats, :uv, left, top, @ground.height - strip.top, edit uv, uv_stride)
+      area = @area_of(strip.top, group, tile)
+      if even_mark(group, plans, tile, @outline, @brush) is some(mark) {
+        coats = even_coats(mark, @palette)
+        blend_whole_tile(coats, :y, area, edit y, y_stride)
+        blend_whole_tile(coats, :uv, area, edit uv, uv_stride)
+      } else {
+        marks = measure_marks(@ground, strip.top, group, plans, tile, @outline, @brush)
+        coats = tile_coats(marks, @palette, shares_rows: true)
+        blend_tile(coats, :y, area, edit y, y_stride)
+        blend_tile(coats, :uv, area, edit uv, uv_stride)
+      }
     }
   }
 }
@@ -90,98 +97,23 @@ simd fn Drawing.paint_packed_strip(
   for i, plans in plan_strip(strip, @outline, @brush) {
     group = strip.groups[i]
     for tile in set_bits(plans.touched()) {
-      coats = @coats_of(strip.top, group, plans, tile, shares_rows: false)
-      (left, top) = (group.left + tile_left(tile), tile_top(tile))
-      @blend_tile(coats, plane, left, top, @ground.height - strip.top, edit bytes, stride)
+      area = @area_of(strip.top, group, tile)
+      if even_mark(group, plans, tile, @outline, @brush) is some(mark) {
+        blend_whole_tile(even_coats(mark, @palette), plane, area, edit bytes, stride)
+      } else {
+        marks = measure_marks(@ground, strip.top, group, plans, tile, @outline, @brush)
+        blend_tile(tile_coats(marks, @palette, shares_rows: false), plane, area, edit bytes, stride)
+      }
     }
   }
 }
 
-// `top` is the strip's.
-inline fn Drawing.coats_of(
-  self,
-  top: Size,
-  group: Group,
-  plans: Plans,
-  tile: Lane16,
-  shares_rows: Bool,
-) -> [Coats; tile_height] {
-  if even_mark(group, plans, tile, @outline, @brush) is some(mark) {
-    return [even_coats(mark, @palette); tile_height]
+inline fn Drawing.area_of(self, top: Size, group: Group, tile: Lane16) -> Area {
+  left = group.left + tile_left(tile)
+  Area {
+    left,
+    top: tile_top(tile),
+    width: min(lanes, @ground.width - left),
+    height: min(tile_height, @ground.height - top - tile_top(tile)),
   }
-
-  tile_coats(
-    measure_marks(@ground, top, group, plans, tile, @outline, @brush),
-    @palette,
-    shares_rows,
-  )
-}
-
-// (left, top) is the tile's top left pixel in its strip, and the picture ends `height` rows below
-// the strip's top.
-inline fn Drawing.blend_tile(
-  self,
-  coats: [Coats; tile_height],
-  plane: Plane,
-  left: Size,
-  top: Size,
-  height: Size,
-  edit bytes: [u8],
-  stride: Size,
-) {
-  if left >= @ground.width { return }
-
-  count = min(lanes, @ground.width - left)
-  (across, down) = (plane.bytes_across(), plane.rows_down())
-  for row in 0..tile_height {
-    if top + row >= height { return }
-    if row % down != 0 { continue }
-
-    edit run = bytes[(top + row) / down * stride + across * left..][..across * count]
-    if count == lanes {
-      blend_run(coats[row], plane, edit run)
-    } else {
-      // A run that's cut off by the picture's edge is blended in a copy.
-      var padded = [u8(0); 2 * lanes]
-      padded[..run.size].copy_from(run)
-      blend_run(coats[row], plane, edit padded[..across * lanes])
-      run.copy_from(padded[..run.size])
-    }
-  }
-}
-
-inline fn blend_run(coats: Coats, plane: Plane, edit run: [u8]) {
-  match plane {
-    :y => blend_bytes(coats.luma, edit run)
-    :uv => blend_bytes(coats.chroma, edit run)
-    :yuyv => blend_pairs(coats.luma, coats.chroma, edit run)
-    :uyvy => blend_pairs(coats.chroma, coats.luma, edit run)
-  }
-}
-
-inline fn blend_bytes(coat: Coat, edit run: [u8]) {
-  require run.size == lanes
-
-  var samples = [u16(0); lanes]
-  for k in 0..lanes { samples[k] = run[k] }
-  for k in 0..lanes {
-    samples[k] = mix(samples[k], coat.values[k], coat.weights[k])
-  }
-
-  for k in 0..lanes { run[k] = u8(samples[k] >> 8) }
-}
-
-// Each pixel has two bytes, and there's a coat for each.
-inline fn blend_pairs(first: Coat, second: Coat, edit run: [u8]) {
-  require run.size == 2 * lanes
-
-  var pairs = [u16(0); lanes]
-  for k in 0..lanes { pairs[k] = run.load_le16(2 * k) }
-  for k in 0..lanes {
-    low = mix(pairs[k] & 0xff, first.values[k], first.weights[k])
-    high = mix(pairs[k] >> 8, second.values[k], second.weights[k])
-    pairs[k] = (low >> 8) | (high & 0xff00)
-  }
-
-  for k in 0..lanes { run.store_le16(2 * k, pairs[k]) }
 }
