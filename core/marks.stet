@@ -10,11 +10,42 @@ pub data Mark { color: u32, weight: Weight }
 // What each pixel of a run gets.
 pub data Marks { color: [u32; lanes], weight: [Weight; lanes], is_ground: [u32; lanes] }
 
+// Whether one lane has a pixel's mark. Only a pixel that sees the ground has a color.
+pub spec fn Marks.has(self, k: Lane16, mark: Mark, sees_ground: Bool) -> Bool {
+  @weight[k] == mark.weight
+    and (@is_ground[k] != 0) == sees_ground
+    and if sees_ground { @color[k] == mark.color }
+}
+
+// Whether each tile has at most one plan, and only those that are all ground are solid.
+pub spec fn are_plans_for(plans: Plans, group: Group, outline: Outline) -> Bool {
+  plans.is_for(outline) and is_within(plans.solid, group.whole)
+}
+
 // Returns the plans for the tiles of each of a strip's groups.
 pub simd fn plan_strip(strip: Strip, outline: Outline, brush: Brush) -> List<Plans> {
+  proved require strip.has_a_box_for_each_group()
+
+  claim result.size == strip.groups.size
+  claim every i, plans in result {
+    identical(plans, group_plans(strip, outline, brush, i))
+      and are_plans_for(plans, strip.groups[i], outline)
+  }
+
   var outer = Plans { stations: [0; lanes] }, all = List<Plans>()
   all.reserve(strip.groups.size)
   for i, group in strip.groups {
+    invariant all.size == i and outer.is_for(outline)
+    invariant if i % lanes != 0 {
+      widened = strip.widened_groups(i / lanes * lanes, outline.strokes)
+      identical(outer, plan_groups(outline, strip.boxes[i / lanes], widened))
+    }
+
+    invariant every j, plans in all {
+      identical(plans, group_plans(strip, outline, brush, j))
+        and are_plans_for(plans, strip.groups[j], outline)
+    }
+
     if i % lanes == 0 {
       outer = plan_groups(outline, strip.boxes[i / lanes], strip.widened_groups(i, outline.strokes))
     }
@@ -36,6 +67,9 @@ inline fn plan_tiles(
 ) -> Plans {
   proved require outer.is_for(outline)
 
+  claim identical(result, tile_plans(outline, brush, top, group, outer, lane))
+  claim are_plans_for(result, group, outline)
+
   if not has_bit(outer.touched(), lane) { return Plans { stations: [0; lanes] } }
   if has_bit(outer.fill, lane) and group.whole == 0xffff {
     return Plans { fill: 0xffff, stations: [outer.stations[lane]; lanes] }
@@ -53,6 +87,12 @@ pub inline fn even_mark(
   outline: Outline,
   brush: Brush,
 ) -> Mark? {
+  proved require plans.is_for(outline)
+
+  claim (result is not none) == has_bit(even_tiles(plans, group.whole), tile)
+  claim if result is some(mark) { mark == tint_of(plans, outline, brush, tile) }
+
+  prove plans.is_lane_for(outline, tile)
   if not has_bit(even_tiles(plans, group.whole), tile) { return none }
 
   coverage: F32 = if has_bit(plans.solid, tile) { 1.0 } else { 0.0 }
@@ -69,14 +109,82 @@ pub inline fn measure_marks(
   outline: Outline,
   brush: Brush,
 ) -> [Marks; tile_height] {
-  (x, y) = (group.left + tile_left(tile), top + tile_top(tile))
-  var runs = [Run.no_ground(); tile_height], found = [Measures.blank(); tile_height]
-  if has_bit(group.kept.tiles, tile) {
-    for row in 0..tile_height { runs[row] = group.kept.runs_of(tile)[row] }
-  } else {
-    ground.trace_runs(x, y, edit runs)
+  proved require top < ground.height, group.is_of(ground, top), plans.is_for(outline)
+  proved require has_bit(plans.touched(), tile), not has_bit(even_tiles(plans, group.whole), tile)
+
+  claim every row in 0..tile_height, k in 0..lanes {
+    (x, y) = (tile_left(tile) + k, tile_top(tile) + row)
+    mark = mark_in_group(ground, top, group, plans, outline, brush, x, y)
+    result[row].has(k, mark, ground.sees(group.left + x, top + y))
   }
 
+  runs = tile_runs(ground, top, group, tile)
+  found = measure_tile(runs, group.left, top, plans, tile, outline)
+  var marks = [Marks { color: [0; lanes], weight: [0; lanes], is_ground: [0; lanes] }; tile_height]
+  for row in 0..tile_height {
+    invariant every done in 0..row, k in 0..lanes {
+      marks[done].color[k] == found[done].color[k]
+        and marks[done].weight[k] == brush.weight_at(runs[done], found[done], outline.half_line, k)
+        and (marks[done].is_ground[k] != 0) == runs[done].is_ground(k)
+    }
+
+    marks[row] = Marks.of(runs[row], found[row], brush, outline.half_line)
+  }
+
+  marks
+}
+
+inline fn Marks.of(run: Run, found: Measures, brush: Brush, half_line: F32) -> Marks {
+  claim every k in 0..lanes {
+    result.color[k] == found.color[k]
+      and result.weight[k] == brush.weight_at(run, found, half_line, k)
+      and (result.is_ground[k] != 0) == run.is_ground(k)
+  }
+
+  var is_ground = [u32(0); lanes]
+  for k in 0..lanes { is_ground[k] = u32(run.is_ground(k)) }
+  Marks { color: found.color, weight: brush.weigh(run, found, half_line), is_ground }
+}
+
+inline fn tile_runs(ground: Ground, top: Size, group: Group, tile: Lane16) -> [Run; tile_height] {
+  proved require top < ground.height, group.is_of(ground, top)
+
+  claim every row, run in result {
+    identical(run, ground.run_at(group.left + tile_left(tile), top + tile_top(tile) + row))
+  }
+
+  proof unfold group.is_of(ground, top)
+  proof unfold group.kept.is_of(ground, group.left, top)
+  var runs = [Run.no_ground(); tile_height]
+  if has_bit(group.kept.tiles, tile) {
+    kept = group.kept.runs_of(tile)
+    proof unfold is_tile(ground, group.left, top, tile, kept)
+    for row in 0..tile_height { runs[row] = kept[row] }
+  } else {
+    ground.trace_runs(group.left + tile_left(tile), top + tile_top(tile), edit runs)
+  }
+
+  runs
+}
+
+// (left, top) is the group's top left pixel.
+inline fn measure_tile(
+  runs: [Run; tile_height],
+  left: Size,
+  top: Size,
+  plans: Plans,
+  tile: Lane16,
+  outline: Outline,
+) -> [Measures; tile_height] {
+  proved require left < max_side, top < max_side
+  proved require plans.is_lane_for(outline, tile), has_bit(plans.touched(), tile)
+
+  claim every row, found in result {
+    identical(found, measured(plans, outline, tile, left, top, runs[row], row))
+  }
+
+  (x, y) = (left + tile_left(tile), top + tile_top(tile))
+  var found = [Measures.blank(); tile_height]
   station = plans.stations[tile]
   if has_bit(plans.measure, tile) {
     widening = outline.strokes.widening(x, y)
@@ -93,12 +201,5 @@ pub inline fn measure_marks(
     }
   }
 
-  var marks = [Marks { color: [0; lanes], weight: [0; lanes], is_ground: [0; lanes] }; tile_height]
-  for row in 0..tile_height {
-    marks[row].color = found[row].color
-    marks[row].weight = brush.weigh(runs[row], found[row], outline.half_line)
-    for k in 0..lanes { marks[row].is_ground[k] = u32(runs[row].is_ground(k)) }
-  }
-
-  marks
+  found
 }

@@ -8,7 +8,7 @@ import ./boxes { Boxes }
 import ./brush { Brush }
 import ./camera { max_side }
 import ./ground { Ground, Run, lanes }
-import ./outline { Measures, Outline, Plans, has_bit }
+import ./outline { Measures, Outline, Plans, has_bit, no_band }
 import ./strokes { Widening }
 import ./tiles {
   Group, Strip, Traced, are_strips_of, group_side, group_width, is_all_ground, is_tile, rank,
@@ -19,6 +19,8 @@ import ./tiles {
 const min_groups_for_threads = 200
 
 pub inline fn is_worth_threads(strips: [Strip]) -> Bool {
+  proved require strips.size <= max_side, every strip in strips { strip.groups.size <= max_side }
+
   strips.sum(strip => strip.groups.size) >= min_groups_for_threads
 }
 
@@ -92,7 +94,7 @@ simd fn paint_strip(
   proved require strip.is_of(ground), has_room_for_strip(ground, strip.top, pixels, stride)
 
   claim every at, pixel in old pixels {
-    pixels[at] == painted_in_strip(ground, strip, outline, brush, at % stride, at / stride, pixel)
+    pixels[at] == mark_in_strip(ground, strip, outline, brush, at % stride, at / stride).on(pixel)
   }
 
   proof unfold strip.is_of(ground)
@@ -100,7 +102,7 @@ simd fn paint_strip(
     invariant every at, pixel in old pixels {
       pixels[at]
         == if group_at(strip, at % stride) < i * lanes {
-          painted_in_strip(ground, strip, outline, brush, at % stride, at / stride, pixel)
+          mark_in_strip(ground, strip, outline, brush, at % stride, at / stride).on(pixel)
         } else {
           pixel
         }
@@ -113,7 +115,7 @@ simd fn paint_strip(
         k = group_at(strip, at % stride) - i * lanes
         pixels[at]
           == if k < 0 or (k < lanes and not has_bit(_rest.mask, k)) {
-            painted_in_strip(ground, strip, outline, brush, at % stride, at / stride, pixel)
+            mark_in_strip(ground, strip, outline, brush, at % stride, at / stride).on(pixel)
           } else {
             pixel
           }

@@ -5,7 +5,6 @@ import /tests/samples {
 }
 import ./camera { Camera, Mount }
 import ./car { Car }
-import ./outline { no_band }
 import ./path { Course }
 import ./pen { Pen }
 import ./style { Band, Style }

@@ -14,41 +14,63 @@ pub spec fn painted(
   y: Int,
   pixel: u32,
 ) -> u32 {
-  opaque
-
   claim result >> 24 == pixel >> 24
   claim result == pixel or ground.sees(x, y)
 
-  if strips.is_empty() or y < strips[0].top { return pixel }
+  mark_at(ground, strips, outline, brush, x, y).on(pixel)
+}
+
+spec fn Mark.on(self, pixel: u32) -> u32 { mixed(pixel, @color, @weight) }
+
+spec fn no_mark() -> Mark { Mark { color: no_band, weight: 0 } }
+
+// What the pixel at (x, y) gets, in a frame of any format.
+pub spec fn mark_at(
+  ground: Ground,
+  strips: [Strip],
+  outline: Outline,
+  brush: Brush,
+  x: Int,
+  y: Int,
+) -> Mark {
+  opaque
+
+  claim result.weight == 0 or ground.sees(x, y)
+
+  if strips.is_empty() or y < strips[0].top { return no_mark() }
 
   below_first = y - strips[0].top
-  strip = strips.get(below_first / strip_height) else return pixel
-  painted_in_strip(ground, strip, outline, brush, x, y - strip.top, pixel)
+  strip = strips.get(below_first / strip_height) else return no_mark()
+  mark_in_strip(ground, strip, outline, brush, x, y - strip.top)
 }
 
 // Here y is from the strip's top.
-spec fn painted_in_strip(
+spec fn mark_in_strip(
   ground: Ground,
   strip: Strip,
   outline: Outline,
   brush: Brush,
   x: Int,
   y: Int,
-  pixel: u32,
-) -> u32 {
+) -> Mark {
   opaque
 
-  claim result >> 24 == pixel >> 24
-  claim result == pixel or (0 <= y < strip_height and ground.sees(x, strip.top + y))
+  claim result.weight == 0 or (0 <= y < strip_height and ground.sees(x, strip.top + y))
 
   i = group_at(strip, x)
-  if not (0 <= i < strip.groups.size and i / lanes < strip.boxes.size) { return pixel }
+  if not (0 <= i < strip.groups.size and i / lanes < strip.boxes.size) { return no_mark() }
 
-  group = strip.groups[i]
+  (group, plans) = (strip.groups[i], group_plans(strip, outline, brush, i))
+  mark_in_group(ground, strip.top, group, plans, outline, brush, x - group.left, y)
+}
+
+// The plans for the tiles of one of a strip's groups.
+pub spec fn group_plans(strip: Strip, outline: Outline, brush: Brush, i: Int) -> Plans {
+  require 0 <= i < strip.groups.size, i / lanes < strip.boxes.size
+
   widened = strip.widened_groups(i / lanes * lanes, outline.strokes)
   outer = plan_groups(outline, strip.boxes[i / lanes], widened)
-  plans = tile_plans(outline, brush, strip.top, group, outer, i % lanes)
-  painted_in_group(ground, strip.top, group, plans, outline, brush, x - group.left, y, pixel)
+  tile_plans(outline, brush, strip.top, strip.groups[i], outer, i % lanes)
 }
 
 // The index of the group that has a column, or -1.
@@ -82,7 +104,7 @@ spec fn tile_plans(
 }
 
 // Here (x, y) is from the group's top left.
-spec fn painted_in_group(
+pub spec fn mark_in_group(
   ground: Ground,
   top: Int,
   group: Group,
@@ -91,36 +113,31 @@ spec fn painted_in_group(
   brush: Brush,
   x: Int,
   y: Int,
-  pixel: u32,
-) -> u32 {
+) -> Mark {
   opaque
 
-  claim result >> 24 == pixel >> 24
-  claim result == pixel or (is_in_group(x, y) and ground.sees(group.left + x, top + y))
+  claim result.weight == 0 or (is_in_group(x, y) and ground.sees(group.left + x, top + y))
 
   if not (is_in_tiles(plans.touched(), x, y) and ground.sees(group.left + x, top + y)) {
-    return pixel
+    return no_mark()
   }
 
   tile = tile_at(x, y)
-  if has_bit(even_tiles(plans, group.whole), tile) {
-    return tinted(plans, outline, brush, tile, pixel)
-  }
+  if has_bit(even_tiles(plans, group.whole), tile) { return tint_of(plans, outline, brush, tile) }
 
   run = ground.run_at(group.left + tile_left(tile), top + y)
   found = measured(plans, outline, tile, group.left, top, run, y % tile_height)
-  brush.marked(run, found, outline.half_line, x % lanes, pixel)
+  k = x % lanes
+  Mark { color: found.color[k], weight: brush.weight_at(run, found, outline.half_line, k) }
 }
 
-spec fn tinted(plans: Plans, outline: Outline, brush: Brush, tile: Lane16, pixel: u32) -> u32 {
+spec fn tint_of(plans: Plans, outline: Outline, brush: Brush, tile: Lane16) -> Mark {
   opaque
 
-  claim result >> 24 == pixel >> 24
-
-  if not outline.has_station(plans.stations[tile]) { return pixel }
+  if not outline.has_station(plans.stations[tile]) { return no_mark() }
 
   coverage: F32 = if has_bit(plans.solid, tile) { 1.0 } else { 0.0 }
-  mixed(pixel, outline.color_at(plans.stations[tile]), brush.weight(1.0, coverage))
+  Mark { color: outline.color_at(plans.stations[tile]), weight: brush.weight(1.0, coverage) }
 }
 
 // A run of a tile, measured against the lines that the tile is near. (left, top) is its group's

@@ -33,7 +33,7 @@ spec data GroupJob {
 }
 
 spec fn GroupJob.painted(self, x: Int, y: Int, pixel: u32) -> u32 {
-  painted_in_group(@ground, @top, @group, @plans, @outline, @brush, x, y, pixel)
+  mark_in_group(@ground, @top, @group, @plans, @outline, @brush, x, y).on(pixel)
 }
 
 spec fn GroupJob.has_painted(self, before: [u32], after: [u32], stride: Int) -> Bool {
@@ -68,7 +68,11 @@ spec fn after_tinting(
   y: Int,
   pixel: u32,
 ) -> u32 {
-  if is_in_tiles(tiles, x, y) { tinted(plans, outline, brush, tile_at(x, y), pixel) } else { pixel }
+  if is_in_tiles(tiles, x, y) {
+    tint_of(plans, outline, brush, tile_at(x, y)).on(pixel)
+  } else {
+    pixel
+  }
 }
 
 spec fn Measuring.marked(self, tiles: u16, x: Int, y: Int, pixel: u32) -> u32 {
@@ -133,7 +137,7 @@ proof fn filled_group(
 
   claim group.left + group_width <= ground.width and top + strip_height <= ground.height
   claim every x: Int, y: Int, pixel: u32 {
-    painted_in_group(ground, top, group, plans, outline, brush, x, y, pixel)
+    mark_in_group(ground, top, group, plans, outline, brush, x, y).on(pixel)
       == if is_in_group(x, y) {
         mixed(pixel, outline.color_at(station), brush.weight(1.0, 0.0))
       } else {
@@ -165,7 +169,7 @@ proof fn group_pixel(
 
   require is_within(rest, traced.tiles)
 
-  claim painted_in_group(ground, top, group, plans, outline, brush, x, y, pixel)
+  claim mark_in_group(ground, top, group, plans, outline, brush, x, y).on(pixel)
     == measuring.marked(rest, x, y, after_tinting(even, plans, outline, brush, x, y, pixel))
 
   if not is_in_group(x, y) { return }
