@@ -26,7 +26,7 @@ pub spec fn mixed(pixel: u32, color: u32, weight: Weight) -> u32 {
   u32(blue + (green << 8) + (red << 16) + ((pixel >> 24) << 24))
 }
 
-spec fn mixed_byte(before: Int, added: Int, weight: Int) -> Int {
+pub spec fn mixed_byte(before: Int, added: Int, weight: Int) -> Int {
   require 0 <= before <= 255, 0 <= added <= 255, 0 <= weight <= 256
 
   claim 0 <= result <= 255
@@ -123,7 +123,7 @@ spec fn mixed_half(before: u16, added: u16, low: ShortWeight, high: ShortWeight)
   mixed_byte(before & 0xff, added & 0xff, low) + mixed_byte(before >> 8, added >> 8, high) * 256
 }
 
-proof fn high_bytes_join(low: u16, high: u16) {
+pub proof fn high_bytes_join(low: u16, high: u16) {
   claim ((low >> 8) | (high & 0xff00)) == low / 256 + high / 256 * 256
 }
 

@@ -1,6 +1,8 @@
 // Mixes a tile's coats into the bytes of a plane.
 
-import ./blend { mix }
+part proofs/blend_planes
+
+import ./blend { high_bytes_join, mix }
 import ./coats { Coat, Coats, TileCoats }
 import ./ground { lanes }
 import ./planes { Plane }
@@ -10,6 +12,8 @@ import ./tiles { tile_height }
 // in pixels.
 pub data Area { left: Size, top: Size, width: Int, height: Int }
 
+pub inline fn Area.is_whole(self) -> Bool { @width == lanes and @height == tile_height }
+
 // `bytes` starts at the strip's top left.
 pub inline fn blend_tile(
   coats: TileCoats,
@@ -18,10 +22,14 @@ pub inline fn blend_tile(
   edit bytes: [u8],
   stride: Size,
 ) {
-  if area.width < lanes or area.height < tile_height {
-    blend_by_bytes(coats, plane, area, edit bytes, stride)
-  } else {
+  proved require area.is_in(plane, bytes, stride)
+
+  claim has_blended(coats, plane, area, old bytes, bytes, stride)
+
+  if area.is_whole() {
     blend_whole_tile(coats, plane, area, edit bytes, stride)
+  } else {
+    blend_by_bytes(coats, plane, area, edit bytes, stride)
   }
 }
 
@@ -34,6 +42,10 @@ pub inline fn blend_whole_tile(
   edit bytes: [u8],
   stride: Size,
 ) {
+  proved require area.is_in(plane, bytes, stride), area.is_whole()
+
+  claim has_blended(coats, plane, area, old bytes, bytes, stride)
+
   // Each arm is compiled for its own plane.
   match plane {
     :y => blend_by_runs(coats, :y, area, edit bytes, stride)
@@ -45,6 +57,10 @@ pub inline fn blend_whole_tile(
 
 // For a tile that the picture's edge cuts off.
 fn blend_by_bytes(coats: TileCoats, plane: Plane, area: Area, edit bytes: [u8], stride: Size) {
+  proved require area.is_in(plane, bytes, stride)
+
+  claim has_blended(coats, plane, area, old bytes, bytes, stride)
+
   if area.width <= 0 { return }
 
   (across, down) = (plane.bytes_across(), plane.rows_down())
@@ -64,6 +80,10 @@ inline fn blend_by_runs(
   edit bytes: [u8],
   stride: Size,
 ) {
+  proved require area.is_in(plane, bytes, stride), area.is_whole()
+
+  claim has_blended(coats, plane, area, old bytes, bytes, stride)
+
   (across, down) = (plane.bytes_across(), plane.rows_down())
   for row in 0..tile_height / down {
     edit run = bytes[(area.top / down + row) * stride + area.left * across..][..lanes * across]
@@ -72,6 +92,10 @@ inline fn blend_by_runs(
 }
 
 inline fn blend_run(coats: Coats, plane: Plane, edit run: [u8]) {
+  require run.size == lanes * plane.bytes_across()
+
+  claim every column, byte in old run { run[column] == coated(coats, plane, column, byte) }
+
   match plane {
     :y => blend_singles(coats.luma, edit run)
     :uv => blend_singles(coats.chroma, edit run)
@@ -82,6 +106,8 @@ inline fn blend_run(coats: Coats, plane: Plane, edit run: [u8]) {
 
 inline fn blend_singles(coat: Coat, edit run: [u8]) {
   require run.size == lanes
+
+  claim every k in 0..lanes { run[k] == coat.on(k, (old run)[k]) }
 
   var samples = [u16(0); lanes]
   for k in 0..lanes { samples[k] = run[k] }
@@ -96,13 +122,30 @@ inline fn blend_singles(coat: Coat, edit run: [u8]) {
 inline fn blend_pairs(first: Coat, second: Coat, edit run: [u8]) {
   require run.size == 2 * lanes
 
-  var pairs = [u16(0); lanes]
-  for k in 0..lanes { pairs[k] = run.load_le16(2 * k) }
-  for k in 0..lanes {
-    low = mix(pairs[k] & 0xff, first.values[k], first.weights[k])
-    high = mix(pairs[k] >> 8, second.values[k], second.weights[k])
-    pairs[k] = (low >> 8) | (high & 0xff00)
+  claim every k in 0..lanes {
+    run[2 * k] == first.on(k, (old run)[2 * k])
+      and run[2 * k + 1] == second.on(k, (old run)[2 * k + 1])
   }
 
-  for k in 0..lanes { run.store_le16(2 * k, pairs[k]) }
+  var pairs = [u16(0); lanes], blended = [u16(0); lanes]
+  for k in 0..lanes { pairs[k] = run.load_le16(2 * k) }
+  for k in 0..lanes {
+    invariant every j in 0..k {
+      blended[j] == first.on(j, run[2 * j]) + second.on(j, run[2 * j + 1]) * 256
+    }
+
+    prove pairs[k] & 0xff == run[2 * k] and pairs[k] >> 8 == run[2 * k + 1]
+    low = mix(pairs[k] & 0xff, first.values[k], first.weights[k])
+    high = mix(pairs[k] >> 8, second.values[k], second.weights[k])
+    blended[k] = (low >> 8) | (high & 0xff00)
+    proof high_bytes_join(low, high)
+  }
+
+  for k in 0..lanes {
+    invariant every j in 0..k {
+      run[2 * j] == blended[j] % 256 and run[2 * j + 1] == blended[j] / 256
+    }
+
+    run.store_le16(2 * k, blended[k])
+  }
 }

@@ -3,9 +3,10 @@
 // Shared samples go by the bands' order, which their colors don't tell. So a YUV frame's outline
 // is made of `numbered` bands, and a mark's color is its band's place in a `Palette`.
 
+import masks { Lane16 }
 import cpu/simd
-import ./blend { ShortWeight, Weight }
-import ./encoding { Encoding, encode }
+import ./blend { ShortWeight, Weight, mixed_byte }
+import ./encoding { Encoding, Yuv, encode }
 import ./ground { lanes }
 import ./paint { Mark, Marks }
 import ./style { Band, max_bands }
@@ -14,6 +15,9 @@ import ./tiles { tile_height }
 // The same bands, each with its index for a color. The nearer of two then has the lesser.
 pub fn numbered(bands: [Band]) -> List<Band> {
   require bands.size <= max_bands
+
+  claim result.size == bands.size
+  claim every i, band in result { band.color == i and identical(band.until, bands[i].until) }
 
   List.filled_by(bands.size, i => Band { until: bands[i].until, color: u32(i) })
 }
@@ -24,21 +28,41 @@ pub type Palette { colors: List<u32> } where 1 <= colors.size <= max_bands
 pub fn Palette.new(bands: [Band], encoding: Encoding) -> Palette {
   require 1 <= bands.size <= max_bands
 
-  colors = bands.map(band => {
-    yuv = encode(band.color, encoding)
-    u32(yuv.y) + u32(yuv.u) * 0x100 + u32(yuv.v) * 0x1_0000
-  })
+  claim every i, band in bands {
+    Yuv { y, u, v } = encode(band.color, encoding)
+    result.luma(u32(i)) == y and result.chroma(u32(i), 0) == u and result.chroma(u32(i), 1) == v
+  }
 
-  Palette { colors }
+  Palette { colors: bands.map(band => packed(encode(band.color, encoding))) }
+}
+
+fn packed(color: Yuv) -> u32 {
+  claim result & 0xff == color.y
+  claim (result >> 8) & 0xff == color.u and (result >> 16) & 0xff == color.v
+
+  u32(color.y) | (u32(color.u) << 8) | (u32(color.v) << 16)
+}
+
+pub spec fn Palette.luma(self, band: u32) -> Sample { u16(@at(band) & 0xff) }
+
+// It's the U for a pixel in an even column, and the V for one in an odd column.
+pub spec fn Palette.chroma(self, band: u32, x: Int) -> Sample {
+  u16(if x % 2 == 0 { (@at(band) >> 8) & 0xff } else { (@at(band) >> 16) & 0xff })
 }
 
 // A pixel that's on no band reads the last color, and gives it no weight.
 inline fn Palette.at(self, band: u32) -> u32 { @colors[min(band, u32(@colors.size - 1))] }
 
-type Sample = u16 where it <= 255
+pub type Sample = u16 where it <= 255
 
 // For each pixel of a run, the value that one of its samples is blended toward, and how far.
 pub data Coat { values: [Sample; lanes], weights: [ShortWeight; lanes] }
+
+pub spec fn Coat.has(self, k: Lane16, value: Sample, weight: Weight) -> Bool {
+  @values[k] == value and @weights[k] == weight
+}
+
+pub spec fn Coat.on(self, k: Lane16, byte: u8) -> Int { mixed_byte(byte, @values[k], @weights[k]) }
 
 // `chroma` has the U in each even pixel's lane, and the V in each odd one's.
 pub data Coats { luma: Coat, chroma: Coat }
@@ -52,6 +76,13 @@ inline fn Coats.blank() -> Coats {
 
 // For a tile that's all ground, and has one mark all over.
 pub inline fn even_coats(mark: Mark, palette: Palette) -> TileCoats {
+  claim every coats in result {
+    every k in 0..lanes {
+      coats.luma.has(k, palette.luma(mark.color), mark.weight)
+        and coats.chroma.has(k, palette.chroma(mark.color, k), mark.weight)
+    }
+  }
+
   (colors, weights) = ([palette.at(mark.color); lanes], [mark.weight; lanes])
   [Coats { luma: luma_coat(colors, weights), chroma: chroma_coat(colors, weights) }; tile_height]
 }
@@ -62,6 +93,14 @@ pub inline fn tile_coats(
   palette: Palette,
   shares_rows: Bool,
 ) -> TileCoats {
+  claim every row, coats in result {
+    both = joined(marks[row], marks[if shares_rows { partner(row) } else { row }])
+    every k in 0..lanes {
+      coats.luma.has(k, palette.luma(marks[row].color[k]), marks[row].weight[k])
+        and coats.chroma.is_shared(k, both, palette)
+    }
+  }
+
   var coats = [Coats.blank(); tile_height]
   for row in 0..tile_height {
     coats[row].luma = luma_coat(colors_of(marks[row], palette), marks[row].weight)
@@ -79,7 +118,21 @@ pub inline fn tile_coats(
   coats
 }
 
+// The other row or column of a pair.
+pub spec fn partner(i: Int) -> Int {
+  if i % 2 == 0 { i + 1 } else { i - 1 }
+}
+
+pub spec fn Coat.is_shared(self, k: Lane16, marks: Marks, palette: Palette) -> Bool {
+  nearest = min(marks.color[k], marks.color[partner(k)])
+  greatest = max(marks.weight[k], marks.weight[partner(k)])
+  is_ground = marks.is_ground[k] != 0 and marks.is_ground[partner(k)] != 0
+  @has(k, palette.chroma(nearest, k), if is_ground { greatest } else { 0 })
+}
+
 inline fn shared_coat(marks: Marks, palette: Palette) -> Coat {
+  claim every k in 0..lanes { result.is_shared(k, marks, palette) }
+
   pairs = joined(marks, with_pairs_swapped(marks))
   var weights = [Weight(0); lanes]
   for k in 0..lanes {
@@ -90,7 +143,13 @@ inline fn shared_coat(marks: Marks, palette: Palette) -> Coat {
 }
 
 // Two pixels together have the nearer band and the greater weight, and are ground if both are.
-inline fn joined(a: Marks, b: Marks) -> Marks {
+pub inline fn joined(a: Marks, b: Marks) -> Marks {
+  claim every k in 0..lanes {
+    result.color[k] == min(a.color[k], b.color[k])
+      and result.weight[k] == max(a.weight[k], b.weight[k])
+      and result.is_ground[k] == min(a.is_ground[k], b.is_ground[k])
+  }
+
   var both = a
   for k in 0..lanes {
     both.color[k] = min(a.color[k], b.color[k])
@@ -102,6 +161,12 @@ inline fn joined(a: Marks, b: Marks) -> Marks {
 }
 
 inline fn with_pairs_swapped(marks: Marks) -> Marks {
+  claim every k in 0..lanes {
+    result.color[k] == marks.color[partner(k)]
+      and result.weight[k] == marks.weight[partner(k)]
+      and result.is_ground[k] == marks.is_ground[partner(k)]
+  }
+
   var swapped = marks
   for k in 0..lanes {
     swapped.color[k] = marks.color[k ^ 1]
@@ -113,6 +178,8 @@ inline fn with_pairs_swapped(marks: Marks) -> Marks {
 }
 
 inline fn colors_of(marks: Marks, palette: Palette) -> [u32; lanes] {
+  claim every k in 0..lanes { result[k] == palette.at(marks.color[k]) }
+
   simd.enable_gathers()
   var colors = [u32(0); lanes]
   for k in 0..lanes { colors[k] = palette.at(marks.color[k]) }
@@ -120,6 +187,8 @@ inline fn colors_of(marks: Marks, palette: Palette) -> [u32; lanes] {
 }
 
 inline fn luma_coat(colors: [u32; lanes], weights: [Weight; lanes]) -> Coat {
+  claim every k in 0..lanes { result.has(k, u16(colors[k] & 0xff), weights[k]) }
+
   var coat = Coat { values: [0; lanes], weights: [0; lanes] }
   for k in 0..lanes {
     (coat.values[k], coat.weights[k]) = (u16(colors[k] & 0xff), u16(weights[k]))
@@ -129,6 +198,11 @@ inline fn luma_coat(colors: [u32; lanes], weights: [Weight; lanes]) -> Coat {
 }
 
 inline fn chroma_coat(colors: [u32; lanes], weights: [Weight; lanes]) -> Coat {
+  claim every k in 0..lanes {
+    sample = if k % 2 == 0 { colors[k] >> 8 } else { colors[k] >> 16 }
+    result.has(k, u16(sample & 0xff), weights[k])
+  }
+
   var samples = [u32(0); lanes]
   for k in 0..lanes {
     samples[k] = if k % 2 == 0 { colors[k] >> 8 } else { colors[k] >> 16 }

@@ -42,6 +42,16 @@ internal inline fn Plane.rows_down(self) -> Size {
   if self is :uv { 2 } else { 1 }
 }
 
+// These two give the pixel that a byte goes by. For a U it's the top left of those that share it,
+// and for a V it's the top right.
+internal spec fn Plane.x_of(self, column: Int) -> Int {
+  if self is :y | :uv { column } else { column / 2 }
+}
+
+internal spec fn Plane.y_of(self, row: Int) -> Int {
+  if self is :uv { 2 * row } else { row }
+}
+
 // Whether the byte that's this far along a row is a Y.
 internal inline fn Plane.is_luma(self, column: Int) -> Bool {
   match self {
