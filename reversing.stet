@@ -21,12 +21,12 @@ import ./core/outline { Outline }
 import ./core/paint { paint, painted }
 import ./core/path { Course }
 import ./core/pen { Pen }
-import ./core/planes { check_plane }
+import ./core/planes { check_plane, is_plane_of }
 import ./core/settings
 import ./core/sight { sees_point }
 import ./core/style as styles { check_style }
 import ./core/tiles { Strip, are_strips_of, make_strips }
-import ./core/video { Drawing }
+import ./core/video { Drawing, only_ground_changes, spares_all_but_ground }
 
 pub type Car = cars.Car
 pub type Camera = cameras.Camera
@@ -171,13 +171,34 @@ pub fn Overlay.draw_nv12(
   encoding: Encoding,
   steering_degrees: F64,
 ) -> List<Hidden> fails BadFrame | BadSteering {
+  claim terminates
+  claim succeeds
+    == (@fits(:y, y, y_stride)
+      and @fits(:uv, uv, uv_stride)
+      and Course.new(@car, steering_degrees) succeeds)
+  claim if fails { y == old y and uv == old uv }
+  claim if succeeds {
+    spares_all_but_ground(@ground, :y, old y, y, y_stride)
+      and spares_all_but_ground(@ground, :uv, old uv, uv, uv_stride)
+  }
+
+  claim if succeeds {
+    @has_drawn_plane(:y, old y, y, y_stride, encoding, steering_degrees)
+      and @has_drawn_plane(:uv, old uv, uv, uv_stride, encoding, steering_degrees)
+  }
+
+  claim if succeeds { @has_reported(result, steering_degrees) }
+
   check_plane(:y, @ground.width, @ground.height, y.size, y_stride)
   check_plane(:uv, @ground.width, @ground.height, uv.size, uv_stride)
   course = Course.new(@car, steering_degrees)
 
   // As in `draw`, only a plane of one row can have a stride that's longer than it is.
   (y_step, uv_step) = (min(y_stride, y.size), min(uv_stride, uv.size))
-  @drawing(course, encoding).paint_nv12(edit y, y_step, edit uv, uv_step)
+  drawing = @drawing(course, encoding)
+  drawing.paint_nv12(edit y, y_step, edit uv, uv_step)
+  proof only_ground_changes(drawing, :y, old y, y, y_stride)
+  proof only_ground_changes(drawing, :uv, old uv, uv, uv_stride)
   @view.find_hidden(course)
 }
 
@@ -189,6 +210,19 @@ pub fn Overlay.draw_yuyv(
   encoding: Encoding,
   steering_degrees: F64,
 ) -> List<Hidden> fails BadFrame | BadSteering {
+  claim terminates
+  claim succeeds == (@fits(:yuyv, bytes, stride) and Course.new(@car, steering_degrees) succeeds)
+  claim if fails { bytes == old bytes }
+  claim if succeeds {
+    spares_all_but_ground(@ground, :yuyv, old bytes, bytes, stride)
+  }
+
+  claim if succeeds {
+    @has_drawn_plane(:yuyv, old bytes, bytes, stride, encoding, steering_degrees)
+  }
+
+  claim if succeeds { @has_reported(result, steering_degrees) }
+
   @draw_packed(:yuyv, edit bytes, stride, encoding, steering_degrees)
 }
 
@@ -200,6 +234,19 @@ pub fn Overlay.draw_uyvy(
   encoding: Encoding,
   steering_degrees: F64,
 ) -> List<Hidden> fails BadFrame | BadSteering {
+  claim terminates
+  claim succeeds == (@fits(:uyvy, bytes, stride) and Course.new(@car, steering_degrees) succeeds)
+  claim if fails { bytes == old bytes }
+  claim if succeeds {
+    spares_all_but_ground(@ground, :uyvy, old bytes, bytes, stride)
+  }
+
+  claim if succeeds {
+    @has_drawn_plane(:uyvy, old bytes, bytes, stride, encoding, steering_degrees)
+  }
+
+  claim if succeeds { @has_reported(result, steering_degrees) }
+
   @draw_packed(:uyvy, edit bytes, stride, encoding, steering_degrees)
 }
 
@@ -211,9 +258,26 @@ fn Overlay.draw_packed(
   encoding: Encoding,
   steering_degrees: F64,
 ) -> List<Hidden> {
+  proved require plane is :yuyv | :uyvy
+
+  claim terminates
+  claim succeeds == (@fits(plane, bytes, stride) and Course.new(@car, steering_degrees) succeeds)
+  claim if fails { bytes == old bytes }
+  claim if succeeds {
+    spares_all_but_ground(@ground, plane, old bytes, bytes, stride)
+  }
+
+  claim if succeeds {
+    @has_drawn_plane(plane, old bytes, bytes, stride, encoding, steering_degrees)
+  }
+
+  claim if succeeds { @has_reported(result, steering_degrees) }
+
   check_plane(plane, @ground.width, @ground.height, bytes.size, stride)
   course = Course.new(@car, steering_degrees)
-  @drawing(course, encoding).paint_packed(plane, edit bytes, min(stride, bytes.size))
+  drawing = @drawing(course, encoding)
+  drawing.paint_packed(plane, edit bytes, min(stride, bytes.size))
+  proof only_ground_changes(drawing, plane, old bytes, bytes, stride)
   @view.find_hidden(course)
 }
 
@@ -226,6 +290,24 @@ fn Overlay.drawing(self, course: Course, encoding: Encoding) -> Drawing {
     brush: Brush.new(@camera, @style),
     palette: Palette.new(@style.bands, encoding),
   }
+}
+
+spec fn Overlay.fits(self, plane: Plane, bytes: [u8], stride: Int) -> Bool {
+  is_plane_of(plane, @camera.width, @camera.height, bytes.size, stride)
+}
+
+// Each byte has been blended just once, as the marks of the pixels that share it say.
+spec fn Overlay.has_drawn_plane(
+  self,
+  plane: Plane,
+  before: [u8],
+  after: [u8],
+  stride: Int,
+  encoding: Encoding,
+  steering_degrees: F64,
+) -> Bool {
+  course = Course.new(@car, steering_degrees) catch _ { return false }
+  @drawing(course, encoding).has_drawn(plane, before, after, stride, 0)
 }
 
 // Only pixels that see the ground have changed, and so no padding has. Nor has any top byte.

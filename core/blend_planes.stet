@@ -67,7 +67,8 @@ fn blend_by_bytes(coats: TileCoats, plane: Plane, area: Area, edit bytes: [u8], 
   for row in 0..area.height / down {
     edit run = bytes[(area.top / down + row) * stride + area.left * across..][..area.width * across]
     for column, edit byte in run {
-      coat = if plane.is_luma(column) { coats[row * down].luma } else { coats[row * down].chroma }
+      is_luma = if across == 1 { plane is :y } else { (column % 2 == 0) == (plane is :yuyv) }
+      coat = if is_luma { coats[row * down].luma } else { coats[row * down].chroma }
       byte = u8(mix(byte, coat.values[column / across], coat.weights[column / across]) >> 8)
     }
   }

@@ -62,6 +62,11 @@ pub spec fn Coat.has(self, k: Lane16, value: Sample, weight: Weight) -> Bool {
   @values[k] == value and @weights[k] == weight
 }
 
+// The same, except that a value with no weight can be anything.
+pub spec fn Coat.blends(self, k: Lane16, value: Sample, weight: Weight) -> Bool {
+  @weights[k] == weight and (weight == 0 or @values[k] == value)
+}
+
 pub spec fn Coat.on(self, k: Lane16, byte: u8) -> Int { mixed_byte(byte, @values[k], @weights[k]) }
 
 // `chroma` has the U in each even pixel's lane, and the V in each odd one's.

@@ -79,27 +79,22 @@ inline fn plan_tiles(
   refined.measuring(group.widened_tiles(top, outline.strokes, refined))
 }
 
-// The mark of a tile that's all ground and has one all over, or none if it has to be measured.
-pub inline fn even_mark(
-  group: Group,
-  plans: Plans,
-  tile: Lane16,
-  outline: Outline,
-  brush: Brush,
-) -> Mark? {
-  proved require plans.is_for(outline)
+// Whether a tile is all ground, and has one mark all over.
+pub inline fn is_even(group: Group, plans: Plans, tile: Lane16) -> Bool {
+  has_bit(even_tiles(plans, group.whole), tile)
+}
 
-  claim (result is not none) == has_bit(even_tiles(plans, group.whole), tile)
-  claim if result is some(mark) { mark == tint_of(plans, outline, brush, tile) }
+pub inline fn even_mark(plans: Plans, tile: Lane16, outline: Outline, brush: Brush) -> Mark {
+  proved require plans.is_for(outline), has_bit(plans.fill | plans.solid, tile)
+
+  claim result == tint_of(plans, outline, brush, tile)
 
   prove plans.is_lane_for(outline, tile)
-  if not has_bit(even_tiles(plans, group.whole), tile) { return none }
-
   coverage: F32 = if has_bit(plans.solid, tile) { 1.0 } else { 0.0 }
   Mark { color: outline.color_at(plans.stations[tile]), weight: brush.weight(1.0, coverage) }
 }
 
-// For any other tile that the plans touch. `top` is its strip's.
+// For a tile that the plans touch, and that isn't even. `top` is its strip's.
 pub inline fn measure_marks(
   ground: Ground,
   top: Size,
@@ -110,7 +105,7 @@ pub inline fn measure_marks(
   brush: Brush,
 ) -> [Marks; tile_height] {
   proved require top < ground.height, group.is_of(ground, top), plans.is_for(outline)
-  proved require has_bit(plans.touched(), tile), not has_bit(even_tiles(plans, group.whole), tile)
+  proved require has_bit(plans.touched(), tile), not is_even(group, plans, tile)
 
   claim every row in 0..tile_height, k in 0..lanes {
     (x, y) = (tile_left(tile) + k, tile_top(tile) + row)

@@ -1,6 +1,6 @@
 // Blends the bands into a picture.
 
-part marks, planned, proofs/paint
+part marks, planned, proofs/marks, proofs/paint
 
 import masks { Lane16 }
 import ./blend { Weight, blend, mixed, tint }
@@ -43,10 +43,7 @@ pub fn paint(
   if strips.is_empty() { return }
 
   spec top = strips[0].top
-  prove every strip in strips { strip.groups.size <= 16_384 and strip.top < ground.height } by {
-    unfold strip.is_of(ground)
-  }
-
+  proof strips_are_bounded(ground, strips)
   if not is_worth_threads(strips) {
     for _done, strip in strips {
       invariant every at, pixel in old pixels {

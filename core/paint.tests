@@ -66,7 +66,8 @@ fn paint_by_marks(
   for i, plans in plan_strip(strip, outline, brush) {
     group = strip.groups[i]
     for tile in set_bits(plans.touched()) {
-      marks = if even_mark(group, plans, tile, outline, brush) is some(Mark { color, weight }) {
+      marks = if is_even(group, plans, tile) {
+        Mark { color, weight } = even_mark(plans, tile, outline, brush)
         [Marks {
           color: [color; lanes],
           weight: [weight; lanes],

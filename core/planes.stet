@@ -53,12 +53,23 @@ internal spec fn Plane.y_of(self, row: Int) -> Int {
 }
 
 // Whether the byte that's this far along a row is a Y.
-internal inline fn Plane.is_luma(self, column: Int) -> Bool {
+internal spec fn Plane.is_luma(self, column: Int) -> Bool {
   match self {
     :y => true
     :uv => false
     :yuyv => column % 2 == 0
     :uyvy => column % 2 == 1
+  }
+}
+
+// Whether a pixel has a share in a byte, as the formats define them. It may be past the picture's
+// right or bottom edge.
+pub spec fn has_share(plane: Plane, column: Int, row: Int, x: Int, y: Int) -> Bool {
+  x >= 0 and y >= 0 and match plane {
+    :y => column == x and row == y
+    :uv => column / 2 == x / 2 and row == y / 2
+    :yuyv => row == y and (column == 2 * x or (column % 2 == 1 and column / 4 == x / 2))
+    :uyvy => row == y and (column == 2 * x + 1 or (column % 2 == 0 and column / 4 == x / 2))
   }
 }
 

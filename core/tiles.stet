@@ -81,7 +81,7 @@ pub fn make_strips(ground: Ground, car: Car, style: Style) -> List<Strip> {
 }
 
 simd fn Strip.new(ground: Ground, markable: Disk, samples: [Outline], top: Size) -> Strip {
-  require top < ground.height
+  require top < ground.height, top % strip_height == 0
 
   claim result.top == top and result.is_of(ground)
 

@@ -2,14 +2,14 @@
 
 part of paint
 
-spec fn is_within(tiles: u16, others: u16) -> Bool {
+pub spec fn is_within(tiles: u16, others: u16) -> Bool {
   every k in 0..lanes {
     if has_bit(tiles, k) { has_bit(others, k) }
   }
 }
 
 // Whether a pixel of a group is in the first few rows of a tile.
-spec fn is_in_rows(tile: Lane16, rows: Int, x: Int, y: Int) -> Bool {
+pub spec fn is_in_rows(tile: Lane16, rows: Int, x: Int, y: Int) -> Bool {
   0 <= x - tile_left(tile) < lanes and 0 <= y - tile_top(tile) < rows
 }
 

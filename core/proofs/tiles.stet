@@ -6,6 +6,7 @@ pub spec fn Strip.is_of(self, ground: Ground) -> Bool {
   opaque
 
   @top < ground.height
+    and @top % strip_height == 0
     and @groups.size <= ground.width
     and (every group in @groups { group.is_of(ground, @top) })
     and (every j in 0..@groups.size {

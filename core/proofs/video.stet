@@ -1,0 +1,205 @@
+// The terms and lemmas that the proofs about drawing a YUV frame use.
+
+part of video
+
+// Whether a plane has all of the picture's rows from `top` on, or from there to `bottom`.
+spec fn Drawing.has_rows(
+  self,
+  plane: Plane,
+  top: Int,
+  bottom: Int,
+  size: Int,
+  stride: Int,
+) -> Bool {
+  (width, rows) = (@ground.width, min(bottom, @ground.height) - top)
+  match plane {
+    :y => width <= stride and (rows - 1) * stride + width <= size
+    :uv => rows % 2 == 0 and width <= stride and (rows / 2 - 1) * stride + width <= size
+    :yuyv | :uyvy => 2 * width <= stride and (rows - 1) * stride + 2 * width <= size
+  }
+}
+
+// One plane from the top of a strip, and what it held at first.
+spec data Job { drawing: Drawing, strip: Strip, plane: Plane, before: [u8], stride: Size }
+
+spec fn Job.first_row(self) -> Int {
+  if @plane is :uv { @strip.top / 2 } else { @strip.top }
+}
+
+spec fn Job.strip_size(self) -> Int {
+  if @plane is :uv { strip_height / 2 * @stride } else { strip_height * @stride }
+}
+
+// Whether just the first few strips have been drawn.
+spec fn Job.has_done_strips(self, count: Int, after: [u8]) -> Bool {
+  after.size == @before.size and @stride > 0 and every at, byte in @before {
+    after[at]
+      == if at < count * @strip_size() {
+        @drawing.drawn(@plane, at % @stride, @first_row() + at / @stride, byte)
+      } else {
+        byte
+      }
+  }
+}
+
+// Nothing is drawn above the first strip, or below the last.
+proof fn outside_strips(drawing: Drawing, plane: Plane) {
+  spec strips = drawing.strips
+
+  require strips.is_empty() or strips[0].top % 2 == 0
+
+  claim every column: Size, row: Size, byte: u8 {
+    if strips.is_empty()
+        or not (0 <= plane.y_of(row) - strips[0].top < strips.size * strip_height) {
+      drawing.drawn(plane, column, row, byte) == byte
+    }
+  }
+}
+
+// Whether it has the rows of its one strip, and no more.
+spec fn Job.is_valid(self) -> Bool {
+  is_strip_in(@drawing.ground, @drawing.strips, @strip)
+    and @drawing.has_rows(@plane, @strip.top, @strip.top + strip_height, @before.size, @stride)
+    and @before.size <= @strip_size()
+}
+
+spec fn Job.is_done(self, after: [u8]) -> Bool {
+  @drawing.has_drawn(@plane, @before, after, @stride, @first_row())
+}
+
+// Whether all is done but these tiles of group i, and the groups after it.
+spec fn Job.is_partway(self, i: Int, tiles: u16, after: [u8]) -> Bool {
+  after.size == @before.size and @stride > 0 and every at, byte in @before {
+    (column, row) = (at % @stride, at / @stride)
+    (x, y) = (@plane.x_of(column), @plane.y_of(row))
+    after[at]
+      == if is_pending(@strip, @drawing.outline, @drawing.brush, i, tiles, x, y) {
+        byte
+      } else {
+        @drawing.drawn(@plane, column, @first_row() + row, byte)
+      }
+  }
+}
+
+// Whether just one tile has been drawn.
+spec fn Job.has_done_tile(self, group: Group, tile: Lane16, after: [u8]) -> Bool {
+  after.size == @before.size and @stride > 0 and every at, byte in @before {
+    (column, row) = (at % @stride, at / @stride)
+    after[at]
+      == if is_in_rows(tile, tile_height, @plane.x_of(column) - group.left, @plane.y_of(row)) {
+        @drawing.drawn(@plane, column, @first_row() + row, byte)
+      } else {
+        byte
+      }
+  }
+}
+
+// A byte that no planned tile has is already as it should be.
+proof fn start_job(job: Job) {
+  require job.is_valid()
+
+  claim job.is_partway(-1, 0, job.before)
+
+  Drawing { ground, strips, outline, brush, .. } = job.drawing
+  unplanned_is_unmarked(ground, strips, job.strip, outline, brush)
+  prove every at in 0..job.before.size { 0 <= job.plane.y_of(at / job.stride) < strip_height }
+}
+
+// Whether the coats are those of the tile whose top left pixel is (left, top).
+spec fn Drawing.are_coats_at(
+  self,
+  coats: TileCoats,
+  left: Int,
+  top: Int,
+  shares_rows: Bool,
+) -> Bool {
+  opaque
+
+  every row in 0..tile_height, k in 0..lanes {
+    (own, both) = (@mark(left + k, top + row), @shared_mark(left + k, top + row, shares_rows))
+    coats[row].luma.blends(k, @palette.luma(own.color), own.weight)
+      and coats[row].chroma.blends(k, @palette.chroma(both.color, k), both.weight)
+  }
+}
+
+// Whether a tile is one that a strip's plans touch.
+spec fn Drawing.is_planned(self, strip: Strip, group: Group, plans: Plans, tile: Lane16) -> Bool {
+  strip.top < @ground.height
+    and strip.top % strip_height == 0
+    and group.is_of(@ground, strip.top)
+    and group.left < @ground.width
+    and group.left % group_width == 0
+    and are_plans_for(plans, group, @outline)
+    and has_bit(plans.touched(), tile)
+    and has_marks_of(@ground, @strips, @outline, @brush, strip.top, group, plans)
+}
+
+proof fn blended_is_drawn(
+  job: Job,
+  group: Group,
+  tile: Lane16,
+  coats: TileCoats,
+  shares_rows: Bool,
+  after: [u8],
+) {
+  spec area = job.drawing.area_of(job.strip.top, group, tile)
+
+  require job.strip.top < job.drawing.ground.height, job.strip.top % strip_height == 0
+  require group.left < job.drawing.ground.width, group.left % group_width == 0
+  require job.plane is :y or shares_rows == (job.plane is :uv)
+  require job.drawing.are_coats_at(coats, area.left, job.strip.top + area.top, shares_rows)
+  require has_blended(coats, job.plane, area, job.before, after, job.stride)
+
+  claim job.has_done_tile(group, tile, after)
+
+  Job { drawing, plane, stride, .. } = job
+  prove every at, byte in job.before {
+    (column, row) = (at % stride, at / stride)
+    after[at]
+      == if is_in_rows(tile, tile_height, plane.x_of(column) - group.left, plane.y_of(row)) {
+        drawing.drawn(plane, column, job.first_row() + row, byte)
+      } else {
+        byte
+      }
+  } by {
+    byte_is_drawn(job, area, coats, shares_rows, at % stride, at / stride, byte)
+  }
+}
+
+proof fn byte_is_drawn(
+  job: Job,
+  area: Area,
+  coats: TileCoats,
+  shares_rows: Bool,
+  column: Size,
+  row: Size,
+  byte: u8,
+) {
+  spec x = job.plane.x_of(column) - area.left
+  spec y = job.plane.y_of(row) - area.top
+
+  require area.left % 2 == 0, job.strip.top % 2 == 0
+  require area.width == min(lanes, job.drawing.ground.width - area.left)
+  require area.height == min(tile_height, job.drawing.ground.height - job.strip.top - area.top)
+  require job.plane is :y or shares_rows == (job.plane is :uv)
+  require job.drawing.are_coats_at(coats, area.left, job.strip.top + area.top, shares_rows)
+
+  claim area.blended(coats, job.plane, column, row, byte)
+    == if 0 <= x < lanes and 0 <= y < tile_height {
+      job.drawing.drawn(job.plane, column, job.first_row() + row, byte)
+    } else {
+      byte
+    }
+
+  unfold area.blended(coats, job.plane, column, row, byte)
+  if not (0 <= x < lanes and 0 <= y < tile_height) { return }
+
+  (left, top) = (area.left, job.strip.top + area.top)
+  unfold job.drawing.are_coats_at(coats, left, top, shares_rows)
+  unfold job.drawing.drawn(job.plane, column, job.first_row() + row, byte)
+  prove job.plane.y_of(job.first_row() + row) == top + y
+  (own, both) =
+    (job.drawing.mark(left + x, top + y), job.drawing.shared_mark(left + x, top + y, shares_rows))
+  prove coats[y].luma.blends(x, job.drawing.palette.luma(own.color), own.weight)
+  prove coats[y].chroma.blends(x, job.drawing.palette.chroma(both.color, x), both.weight)
+}
