@@ -69,6 +69,8 @@ pub fn Drawing.paint_nv12(self, edit y: [u8], y_stride: Size, edit uv: [u8], uv_
 
       prove @strips[i].top == @strips[0].top + i * strip_height and @strips[i].top < @ground.height
       prove i * y_size < y_strips.size and i * uv_size < uv_strips.size
+      proof rows_from(y_stride, i * strip_height)
+      proof rows_from(uv_stride, i * strip_height / 2)
       edit y_part = y_strips.chunk_up_to(i, y_size)
       edit uv_part = uv_strips.chunk_up_to(i, uv_size)
       @paint_nv12_strip(@strips[i], edit y_part, y_stride, edit uv_part, uv_stride)
@@ -77,11 +79,16 @@ pub fn Drawing.paint_nv12(self, edit y: [u8], y_stride: Size, edit uv: [u8], uv_
     for i, strip in @strips {
       invariant luma.has_done_strips(i, y_strips) and chroma.has_done_strips(i, uv_strips)
 
+      proof rows_from(y_stride, i * strip_height)
+      proof rows_from(uv_stride, i * strip_height / 2)
       edit y_part = y_strips.chunk_up_to(i, y_size)
       edit uv_part = uv_strips.chunk_up_to(i, uv_size)
       @paint_nv12_strip(strip, edit y_part, y_stride, edit uv_part, uv_stride)
     }
   }
+
+  proof strips_make_plane(luma, old y, y)
+  proof strips_make_plane(chroma, old uv, uv)
 }
 
 // For YUYV or UYVY.
@@ -102,15 +109,19 @@ pub fn Drawing.paint_packed(self, plane: Plane, edit bytes: [u8], stride: Size) 
     parallel.each_index(@strips.size, i => {
       invariant job.has_done_strips(i, covered)
 
+      proof rows_from(stride, i * strip_height)
       @paint_packed_strip(@strips[i], plane, edit covered.chunk_up_to(i, strip_size), stride)
     })
   } else {
     for i, strip in @strips {
       invariant job.has_done_strips(i, covered)
 
+      proof rows_from(stride, i * strip_height)
       @paint_packed_strip(strip, plane, edit covered.chunk_up_to(i, strip_size), stride)
     }
   }
+
+  proof strips_make_plane(job, old bytes, bytes)
 }
 
 // Each plane starts at the strip's top left.
@@ -163,7 +174,9 @@ inline fn Drawing.paint_nv12_tile(
 
   proved require luma.is_valid(), chroma.is_valid(), @is_planned(strip, group, plans, tile)
 
-  claim luma.has_done_tile(group, tile, y) and chroma.has_done_tile(group, tile, uv)
+  claim if @goes_by(strip, group, plans) {
+    luma.has_done_tile(group, tile, y) and chroma.has_done_tile(group, tile, uv)
+  }
 
   area = @area_of(strip.top, group, tile)
   if is_even(group, plans, tile) {
@@ -226,7 +239,7 @@ inline fn Drawing.paint_packed_tile(
 
   proved require job.is_valid(), plane is :yuyv | :uyvy, @is_planned(strip, group, plans, tile)
 
-  claim job.has_done_tile(group, tile, bytes)
+  claim if @goes_by(strip, group, plans) { job.has_done_tile(group, tile, bytes) }
 
   area = @area_of(strip.top, group, tile)
   if is_even(group, plans, tile) {
@@ -252,13 +265,16 @@ inline fn Drawing.coat_evenly(
 
   proved require @is_planned(strip, group, plans, tile), is_even(group, plans, tile)
 
-  claim @are_coats_at(result, left, top, true) and @are_coats_at(result, left, top, false)
+  claim if @goes_by(strip, group, plans) {
+    @are_coats_at(result, left, top, true) and @are_coats_at(result, left, top, false)
+  }
+
   claim left + lanes <= @ground.width and top + tile_height <= @ground.height
 
   mark = even_mark(plans, tile, @outline, @brush)
   proof even_tile(@ground, strip.top, group, plans, tile, @outline, @brush)
   prove every x in left..left + lanes, y in top..top + tile_height {
-    @ground.sees(x, y) and @mark(x, y) == mark
+    @ground.sees(x, y) and if @goes_by(strip, group, plans) { @mark(x, y) == mark }
   } by {
     prove is_in_rows(tile, tile_height, x - group.left, y - strip.top)
   }
@@ -280,11 +296,13 @@ inline fn Drawing.coat_by_measuring(
 
   proved require @is_planned(strip, group, plans, tile), not is_even(group, plans, tile)
 
-  claim @are_coats_at(result, left, top, shares_rows)
+  claim if @goes_by(strip, group, plans) { @are_coats_at(result, left, top, shares_rows) }
 
   marks = measure_marks(@ground, strip.top, group, plans, tile, @outline, @brush)
   prove every row in 0..tile_height, k in 0..lanes {
-    marks[row].has(k, @mark(left + k, top + row), @ground.sees(left + k, top + row))
+    if @goes_by(strip, group, plans) {
+      marks[row].has(k, @mark(left + k, top + row), @ground.sees(left + k, top + row))
+    }
   }
 
   tile_coats(marks, @palette, shares_rows)

@@ -56,6 +56,46 @@ proof fn outside_strips(drawing: Drawing, plane: Plane) {
   }
 }
 
+// Where a byte is, in a slice that starts at a later row.
+proof fn rows_from(stride: Size, rows: Int) {
+  require stride > 0, rows >= 0
+
+  claim every at: Size {
+    (at >= rows * stride) == (at / stride >= rows)
+      and if at >= rows * stride {
+        (at - rows * stride) % stride == at % stride
+          and (at - rows * stride) / stride == at / stride - rows
+      }
+  }
+}
+
+// The job starts at the first strip, and `before` and `after` are all of the plane.
+proof fn strips_make_plane(job: Job, before: [u8], after: [u8]) {
+  spec strips = job.drawing.strips
+  spec start = job.first_row() * job.stride
+
+  require not strips.is_empty(), job.strip.top == strips[0].top, job.strip.top % 2 == 0
+  require start <= before.size, after.size == before.size, Size.of(before.size) is not none
+  require job.before == before[start..], after[..start] == before[..start]
+  require job.has_done_strips(strips.size, after[start..])
+
+  claim job.drawing.has_drawn(job.plane, before, after, job.stride, 0)
+
+  Job { drawing, plane, stride, .. } = job
+  outside_strips(drawing, plane)
+  rows_from(stride, job.first_row())
+  rows_from(stride, strips.size * if plane is :uv { strip_height / 2 } else { strip_height })
+  prove every at, byte in before {
+    after[at] == drawing.drawn(plane, at % stride, at / stride, byte)
+  } by {
+    if at < start {
+      prove after[at] == after[..start][at] and plane.y_of(at / stride) < job.strip.top
+    } else {
+      prove after[at] == after[start..][at - start] and byte == job.before[at - start]
+    }
+  }
+}
+
 // Whether it has the rows of its one strip, and no more.
 spec fn Job.is_valid(self) -> Bool {
   is_strip_in(@drawing.ground, @drawing.strips, @strip)
@@ -131,7 +171,12 @@ spec fn Drawing.is_planned(self, strip: Strip, group: Group, plans: Plans, tile:
     and group.left % group_width == 0
     and are_plans_for(plans, group, @outline)
     and has_bit(plans.touched(), tile)
-    and has_marks_of(@ground, @strips, @outline, @brush, strip.top, group, plans)
+}
+
+// Claims suppose this, since a `proved require` of it would leave each guard's proof assuming that
+// all the code behind `mark_at` returns.
+spec fn Drawing.goes_by(self, strip: Strip, group: Group, plans: Plans) -> Bool {
+  has_marks_of(@ground, @strips, @outline, @brush, strip.top, group, plans)
 }
 
 proof fn blended_is_drawn(
@@ -143,14 +188,16 @@ proof fn blended_is_drawn(
   after: [u8],
 ) {
   spec area = job.drawing.area_of(job.strip.top, group, tile)
+  spec is_right = job.drawing.are_coats_at(coats, area.left, job.strip.top + area.top, shares_rows)
 
   require job.strip.top < job.drawing.ground.height, job.strip.top % strip_height == 0
   require group.left < job.drawing.ground.width, group.left % group_width == 0
   require job.plane is :y or shares_rows == (job.plane is :uv)
-  require job.drawing.are_coats_at(coats, area.left, job.strip.top + area.top, shares_rows)
   require has_blended(coats, job.plane, area, job.before, after, job.stride)
 
-  claim job.has_done_tile(group, tile, after)
+  claim if is_right { job.has_done_tile(group, tile, after) }
+
+  if not is_right { return }
 
   Job { drawing, plane, stride, .. } = job
   prove every at, byte in job.before {
