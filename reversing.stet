@@ -307,7 +307,16 @@ spec fn Overlay.has_drawn_plane(
   steering_degrees: F64,
 ) -> Bool {
   course = Course.new(@car, steering_degrees) catch _ { return false }
-  @drawing(course, encoding).has_drawn(plane, before, after, stride, 0)
+  outline = Outline.new(course, numbered(@style.bands), @style.line_width, @ground.foot)
+  drawing = Drawing {
+    ground: @ground,
+    strips: @strips,
+    outline: outline.widened(course, @pen),
+    brush: Brush.new(@camera, @style),
+    palette: Palette.new(@style.bands, encoding),
+  }
+
+  drawing.has_drawn(plane, before, after, stride, 0)
 }
 
 // Only pixels that see the ground have changed, and so no padding has. Nor has any top byte.

@@ -5,19 +5,19 @@ part drawn, proofs/video
 import masks { Lane16 }
 import parallel
 import ./blend { mixed_byte }
-import ./blend_planes { has_blended, Area, blend_tile, blend_whole_tile }
+import ./blend_planes { Area, blend_tile, blend_whole_tile, has_blended }
 import ./brush { Brush }
-import ./coats { TileCoats, partner, Palette, even_coats, tile_coats }
+import ./coats { Palette, TileCoats, even_coats, partner, tile_coats }
 import ./ground { Ground, lanes }
-import ./outline { has_bit, Outline, Plans }
+import ./outline { Outline, Plans, has_bit }
 import ./paint {
-  Mark, are_plans_for, enter_group, even_tile, has_marks_of, is_even, is_in_rows, is_pending,
-  is_strip_in, is_within, mark_at, nothing_is_pending, strips_are_bounded, unplanned_is_unmarked,
-  even_mark, is_worth_threads, measure_marks, plan_strip,
+  Mark, are_plans_for, enter_group, even_mark, even_tile, has_marks_of, is_even, is_in_rows,
+  is_pending, is_strip_in, is_within, is_worth_threads, mark_at, measure_marks, nothing_is_pending,
+  plan_strip, strips_are_bounded, unplanned_is_unmarked,
 }
 import ./planes { Plane, has_share }
 import ./tiles {
-  are_strips_of, group_width, Group, Strip, set_bits, strip_height, tile_height, tile_left,
+  Group, Strip, are_strips_of, group_width, set_bits, strip_height, tile_height, tile_left,
   tile_top,
 }
 

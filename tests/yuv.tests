@@ -1,6 +1,6 @@
 // Examples of drawing on YUV frames, and of those that are refused.
 
-import reversing { BadFrame, Plane, BadSteering, Band, Camera, Encoding, Overlay, Style }
+import reversing { BadFrame, BadSteering, Band, Camera, Encoding, Overlay, Plane, Style }
 import ./frames { Buffer, Format, Frame }
 import ./samples { hatchback, low_camera, readme_camera, tailgate_camera }
 

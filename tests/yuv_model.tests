@@ -1,6 +1,6 @@
 // Compares every byte of a YUV frame with what a plain model makes of it, a pixel at a time.
 
-import reversing { Band, Camera, Car, Encoding, Mount, Overlay, Range, Standard, Style }
+import reversing { Band, Camera, Car, Encoding, Mount, Overlay, Style }
 import sim
 import ./frames { Format, Frame }
 import ./plain
