@@ -197,6 +197,8 @@ pub fn Overlay.draw_nv12(
   (y_step, uv_step) = (min(y_stride, y.size), min(uv_stride, uv.size))
   drawing = @drawing(course, encoding)
   drawing.paint_nv12(edit y, y_step, edit uv, uv_step)
+
+  // In each plane, a byte only has a weight if every pixel that shares it is ground.
   proof only_ground_changes(drawing, :y, old y, y, y_stride)
   proof only_ground_changes(drawing, :uv, old uv, uv, uv_stride)
   @view.find_hidden(course)

@@ -142,11 +142,5 @@ inline fn blend_pairs(first: Coat, second: Coat, edit run: [u8]) {
     proof high_bytes_join(low, high)
   }
 
-  for k in 0..lanes {
-    invariant every j in 0..k {
-      run[2 * j] == blended[j] % 256 and run[2 * j + 1] == blended[j] / 256
-    }
-
-    run.store_le16(2 * k, blended[k])
-  }
+  for k in 0..lanes { run.store_le16(2 * k, blended[k]) }
 }

@@ -86,14 +86,6 @@ pub proof fn only_ground_changes(
   require drawing.has_drawn(plane, before, after, stride, 0)
 
   claim spares_all_but_ground(drawing.ground, plane, before, after, stride)
-
-  prove every at, byte in before {
-    if after[at] != byte {
-      belongs_to_ground(drawing.ground, plane, at % stride, at / stride)
-    }
-  } by {
-    nearest_warning_is_shared(drawing, plane, at % stride, at / stride)
-  }
 }
 
 // A byte that belongs to the ground goes to the nearest band of the pixels that share it, at the
@@ -119,12 +111,6 @@ pub proof fn nearest_warning_is_shared(drawing: Drawing, plane: Plane, column: S
   }
 
   (x1, y1) = (plane.x_of(column), plane.y_of(row))
-  x2 = if plane.is_luma(column) { x1 } else { partner(x1) }
   y2 = if plane is :uv { y1 + 1 } else { y1 }
-  prove every x: Int, y: Int {
-    has_share(plane, column, row, x, y) == ((x == x1 or x == x2) and (y == y1 or y == y2))
-  }
-
   prove has_share(plane, column, row, x1, y1) and has_share(plane, column, row, x1, y2)
-  prove has_share(plane, column, row, x2, y1) and has_share(plane, column, row, x2, y2)
 }

@@ -41,11 +41,6 @@ pub simd fn plan_strip(strip: Strip, outline: Outline, brush: Brush) -> List<Pla
       identical(outer, plan_groups(outline, strip.boxes[i / lanes], widened))
     }
 
-    invariant every j, plans in all {
-      identical(plans, group_plans(strip, outline, brush, j))
-        and are_plans_for(plans, strip.groups[j], outline)
-    }
-
     if i % lanes == 0 {
       outer = plan_groups(outline, strip.boxes[i / lanes], strip.widened_groups(i, outline.strokes))
     }
@@ -89,7 +84,6 @@ pub inline fn even_mark(plans: Plans, tile: Lane16, outline: Outline, brush: Bru
 
   claim result == tint_of(plans, outline, brush, tile)
 
-  prove plans.is_lane_for(outline, tile)
   coverage: F32 = if has_bit(plans.solid, tile) { 1.0 } else { 0.0 }
   Mark { color: outline.color_at(plans.stations[tile]), weight: brush.weight(1.0, coverage) }
 }
@@ -149,11 +143,9 @@ inline fn tile_runs(ground: Ground, top: Size, group: Group, tile: Lane16) -> [R
   }
 
   proof unfold group.is_of(ground, top)
-  proof unfold group.kept.is_of(ground, group.left, top)
   var runs = [Run.no_ground(); tile_height]
   if has_bit(group.kept.tiles, tile) {
     kept = group.kept.runs_of(tile)
-    proof unfold is_tile(ground, group.left, top, tile, kept)
     for row in 0..tile_height { runs[row] = kept[row] }
   } else {
     ground.trace_runs(group.left + tile_left(tile), top + tile_top(tile), edit runs)

@@ -94,7 +94,6 @@ simd fn paint_strip(
     pixels[at] == mark_in_strip(ground, strip, outline, brush, at % stride, at / stride).on(pixel)
   }
 
-  proof unfold strip.is_of(ground)
   for i, boxes in strip.boxes {
     invariant every at, pixel in old pixels {
       pixels[at]

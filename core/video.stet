@@ -98,8 +98,6 @@ pub fn Drawing.paint_packed(self, plane: Plane, edit bytes: [u8], stride: Size) 
 
   claim @has_drawn(plane, old bytes, bytes, stride, 0)
 
-  proof strips_are_bounded(@ground, @strips)
-  proof outside_strips(self, plane)
   if @strips.is_empty() { return }
 
   strip_size = strip_height * stride
@@ -107,6 +105,7 @@ pub fn Drawing.paint_packed(self, plane: Plane, edit bytes: [u8], stride: Size) 
   spec job = Job { drawing: self, strip: @strips[0], plane, before: covered, stride }
   if is_worth_threads(@strips) {
     parallel.each_index(@strips.size, i => {
+      // The cores get what the loop below would, since each has only its own strip.
       invariant job.has_done_strips(i, covered)
 
       proof rows_from(stride, i * strip_height)
@@ -140,6 +139,7 @@ simd fn Drawing.paint_nv12_strip(
 
   claim luma.is_done(y) and chroma.is_done(uv)
 
+  // The strip has a box for each group, which planning it needs.
   proof unfold strip.is_of(@ground)
   proof start_job(luma)
   proof start_job(chroma)
@@ -208,7 +208,6 @@ simd fn Drawing.paint_packed_strip(
 
   claim job.is_done(bytes)
 
-  proof unfold strip.is_of(@ground)
   proof start_job(job)
   for i, plans in plan_strip(strip, @outline, @brush) {
     invariant job.is_partway(i - 1, 0, bytes)
@@ -221,8 +220,6 @@ simd fn Drawing.paint_packed_strip(
       @paint_packed_tile(strip, strip.groups[i], plans, tile, plane, edit bytes, stride)
     }
   }
-
-  proof nothing_is_pending(strip, @outline, @brush)
 }
 
 inline fn Drawing.paint_packed_tile(

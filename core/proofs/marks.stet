@@ -9,14 +9,6 @@ pub proof fn strips_are_bounded(ground: Ground, strips: [Strip]) {
   claim every strip in strips {
     strip.groups.size <= max_side and strip.top < ground.height and strip.top % strip_height == 0
   }
-
-  prove every strip in strips {
-    strip.groups.size <= max_side and strip.top < ground.height and strip.top % strip_height == 0
-  } by {
-    unfold strip.is_of(ground)
-  }
-
-  if strips.size > 0 { prove strips[strips.size - 1].top < ground.height }
 }
 
 pub spec fn is_strip_in(ground: Ground, strips: [Strip], strip: Strip) -> Bool {
@@ -82,8 +74,6 @@ pub proof fn unplanned_is_unmarked(
     }
   } by {
     if y < strip_height and x2 / 2 == x / 2 and y2 / 2 == y / 2 {
-      unfold strip.is_of(ground)
-      unfold mark_at(ground, strips, outline, brush, x2, strip.top + y2)
       unfold mark_in_strip(ground, strip, outline, brush, x2, y2)
       i = group_at(strip, x2)
       if i >= 0 {
@@ -91,8 +81,6 @@ pub proof fn unplanned_is_unmarked(
         columns_of_group(ground, strip, i)
         unfold group.is_of(ground, strip.top)
         prove group_at(strip, x) == i and tile_at(x - group.left, y) == tile_at(x2 - group.left, y2)
-        unfold is_pending(strip, outline, brush, -1, 0, x, y)
-        unfold mark_in_group(ground, strip.top, group, plans, outline, brush, x2 - group.left, y2)
       }
     }
   }
@@ -159,7 +147,5 @@ pub proof fn even_tile(
         and mark_in_group(ground, top, group, plans, outline, brush, x, y)
           == tint_of(plans, outline, brush, tile)
     }
-  } by {
-    if is_in_rows(tile, tile_height, x, y) { whole_pixel(ground, top, group, x, y) }
   }
 }

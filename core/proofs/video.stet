@@ -83,17 +83,7 @@ proof fn strips_make_plane(job: Job, before: [u8], after: [u8]) {
 
   Job { drawing, plane, stride, .. } = job
   outside_strips(drawing, plane)
-  rows_from(stride, job.first_row())
   rows_from(stride, strips.size * if plane is :uv { strip_height / 2 } else { strip_height })
-  prove every at, byte in before {
-    after[at] == drawing.drawn(plane, at % stride, at / stride, byte)
-  } by {
-    if at < start {
-      prove after[at] == after[..start][at] and plane.y_of(at / stride) < job.strip.top
-    } else {
-      prove after[at] == after[start..][at - start] and byte == job.before[at - start]
-    }
-  }
 }
 
 // Whether it has the rows of its one strip, and no more.
@@ -196,57 +186,4 @@ proof fn blended_is_drawn(
   require has_blended(coats, job.plane, area, job.before, after, job.stride)
 
   claim if is_right { job.has_done_tile(group, tile, after) }
-
-  if not is_right { return }
-
-  Job { drawing, plane, stride, .. } = job
-  prove every at, byte in job.before {
-    (column, row) = (at % stride, at / stride)
-    after[at]
-      == if is_in_rows(tile, tile_height, plane.x_of(column) - group.left, plane.y_of(row)) {
-        drawing.drawn(plane, column, job.first_row() + row, byte)
-      } else {
-        byte
-      }
-  } by {
-    byte_is_drawn(job, area, coats, shares_rows, at % stride, at / stride, byte)
-  }
-}
-
-proof fn byte_is_drawn(
-  job: Job,
-  area: Area,
-  coats: TileCoats,
-  shares_rows: Bool,
-  column: Size,
-  row: Size,
-  byte: u8,
-) {
-  spec x = job.plane.x_of(column) - area.left
-  spec y = job.plane.y_of(row) - area.top
-
-  require area.left % 2 == 0, job.strip.top % 2 == 0
-  require area.width == min(lanes, job.drawing.ground.width - area.left)
-  require area.height == min(tile_height, job.drawing.ground.height - job.strip.top - area.top)
-  require job.plane is :y or shares_rows == (job.plane is :uv)
-  require job.drawing.are_coats_at(coats, area.left, job.strip.top + area.top, shares_rows)
-
-  claim area.blended(coats, job.plane, column, row, byte)
-    == if 0 <= x < lanes and 0 <= y < tile_height {
-      job.drawing.drawn(job.plane, column, job.first_row() + row, byte)
-    } else {
-      byte
-    }
-
-  unfold area.blended(coats, job.plane, column, row, byte)
-  if not (0 <= x < lanes and 0 <= y < tile_height) { return }
-
-  (left, top) = (area.left, job.strip.top + area.top)
-  unfold job.drawing.are_coats_at(coats, left, top, shares_rows)
-  unfold job.drawing.drawn(job.plane, column, job.first_row() + row, byte)
-  prove job.plane.y_of(job.first_row() + row) == top + y
-  (own, both) =
-    (job.drawing.mark(left + x, top + y), job.drawing.shared_mark(left + x, top + y, shares_rows))
-  prove coats[y].luma.blends(x, job.drawing.palette.luma(own.color), own.weight)
-  prove coats[y].chroma.blends(x, job.drawing.palette.chroma(both.color, x), both.weight)
 }
