@@ -67,10 +67,8 @@ pub fn Drawing.paint_nv12(self, edit y: [u8], y_stride: Size, edit uv: [u8], uv_
     parallel.each_index(@strips.size, i => {
       invariant luma.has_done_strips(i, y_strips) and chroma.has_done_strips(i, uv_strips)
 
-      prove @strips[i].top == @strips[0].top + i * strip_height and @strips[i].top < @ground.height
-      prove i * y_size < y_strips.size and i * uv_size < uv_strips.size
-      proof rows_from(y_stride, i * strip_height)
-      proof rows_from(uv_stride, i * strip_height / 2)
+      proof enter_strip(luma, i)
+      proof enter_strip(chroma, i)
       edit y_part = y_strips.chunk_up_to(i, y_size)
       edit uv_part = uv_strips.chunk_up_to(i, uv_size)
       @paint_nv12_strip(@strips[i], edit y_part, y_stride, edit uv_part, uv_stride)
@@ -79,8 +77,8 @@ pub fn Drawing.paint_nv12(self, edit y: [u8], y_stride: Size, edit uv: [u8], uv_
     for i, strip in @strips {
       invariant luma.has_done_strips(i, y_strips) and chroma.has_done_strips(i, uv_strips)
 
-      proof rows_from(y_stride, i * strip_height)
-      proof rows_from(uv_stride, i * strip_height / 2)
+      proof enter_strip(luma, i)
+      proof enter_strip(chroma, i)
       edit y_part = y_strips.chunk_up_to(i, y_size)
       edit uv_part = uv_strips.chunk_up_to(i, uv_size)
       @paint_nv12_strip(strip, edit y_part, y_stride, edit uv_part, uv_stride)
@@ -108,14 +106,14 @@ pub fn Drawing.paint_packed(self, plane: Plane, edit bytes: [u8], stride: Size) 
       // The cores get what the loop below would, since each has only its own strip.
       invariant job.has_done_strips(i, covered)
 
-      proof rows_from(stride, i * strip_height)
+      proof enter_strip(job, i)
       @paint_packed_strip(@strips[i], plane, edit covered.chunk_up_to(i, strip_size), stride)
     })
   } else {
     for i, strip in @strips {
       invariant job.has_done_strips(i, covered)
 
-      proof rows_from(stride, i * strip_height)
+      proof enter_strip(job, i)
       @paint_packed_strip(strip, plane, edit covered.chunk_up_to(i, strip_size), stride)
     }
   }

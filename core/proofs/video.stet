@@ -69,6 +69,33 @@ proof fn rows_from(stride: Size, rows: Int) {
   }
 }
 
+// The job starts at the first strip. Strip i's chunk of it has that strip's rows.
+proof fn enter_strip(job: Job, i: Int) {
+  spec drawing = job.drawing
+  spec top = drawing.strips[i].top
+  spec start = i * job.strip_size()
+  spec size = min(job.strip_size(), job.before.size - start)
+
+  require are_strips_of(drawing.ground, drawing.strips), 0 <= i < drawing.strips.size
+  require job.strip.top == drawing.strips[0].top
+  require drawing.has_rows(
+    job.plane, job.strip.top, drawing.ground.height, job.before.size, job.stride,
+  )
+
+  claim i <= start < job.before.size
+    and is_strip_in(drawing.ground, drawing.strips, drawing.strips[i])
+  claim drawing.has_rows(job.plane, top, top + strip_height, size, job.stride)
+  claim every at in start..start + size {
+    (at - start) % job.stride == at % job.stride
+      and job.plane.y_of((at - start) / job.stride) + top
+        == job.plane.y_of(at / job.stride) + job.strip.top
+  }
+
+  strips_are_bounded(drawing.ground, drawing.strips)
+  prove top == job.strip.top + i * strip_height and top < drawing.ground.height
+  rows_from(job.stride, i * if job.plane is :uv { strip_height / 2 } else { strip_height })
+}
+
 // The job starts at the first strip, and `before` and `after` are all of the plane.
 proof fn strips_make_plane(job: Job, before: [u8], after: [u8]) {
   spec strips = job.drawing.strips
