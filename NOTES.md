@@ -25,9 +25,6 @@ There are none.
 - Each band has to end at least 1 mm beyond the one before it.
 - The camera has to be within the car's width, and not inside the bumper.
 - A lens curve is refused if it folds back, nearly flattens, or is too steep to tabulate, inside its field of view.
-- In a YUV frame, each pixel has the band and the opacity that it has in a 32-bit frame, and its Y is blended by those alone.
-- A shared U and V are blended once, toward the nearest band that any of their pixels is on, at the greatest opacity that any of their pixels has. If any of the pixels has no ground point, they're left alone.
-- That band and that opacity may come from different pixels, and a pixel is on its band even where its opacity is 0.
+- A shared U and V may get their band from one pixel and their opacity from another, and a pixel is on its band even where its opacity is 0.
 - A band's Y, U and V are each rounded to the nearest byte, and a half is rounded up.
-- A YUV frame needs an even width, and an NV12 frame an even height too. Each plane's stride and size are checked as a 32-bit buffer's are, but in bytes.
 - If several things are wrong with a YUV frame, the first of these is named: its width, its height, the Y plane, the UV plane, the steering angle.

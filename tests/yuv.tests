@@ -132,6 +132,15 @@ test "a plane that's a byte short or over is named, and neither is drawn on" {
   expect frame == before
 }
 
+test "of several faults, the Y plane's is named first, and the steering angle's last" {
+  (first, plane) = each((0, Plane.y), (1, Plane.uv))
+  var frame = Frame.gray(:nv12, low_camera)
+  for i in first..2 { frame.planes[i].stride = 639 }
+  expect frame.draw(Overlay.new(hatchback, low_camera), usual, 90.0) fails BadFrame(e)
+    and e is :short_stride(found)
+    and found.plane == plane
+}
+
 test "a packed frame's stride has to be a row's length or more" {
   var frame = Frame.gray(each(:yuyv, :uyvy), readme_camera)
   frame.planes[0].stride = 2559
@@ -182,4 +191,14 @@ test "a plane of one row can have any stride" {
   _ = frame.draw(Overlay.new(hatchback, camera), usual, 0.0)
   expect frame.planes[i].bytes == drawn(format, camera).planes[i].bytes
   expect frame.planes[i].bytes != Frame.gray(format, camera).planes[i].bytes
+}
+
+test "the README's NV12 example prints what it says" {
+  overlay = Overlay.new(hatchback, readme_camera)
+  y_size = 1280 * 800
+  var bytes = List.filled(y_size, u8(60)) + List.filled(y_size / 2, u8(128))
+  hidden = overlay.draw_nv12(edit bytes[..y_size], 1280, edit bytes[y_size..], 1280, usual, 0.0)
+  u_at = y_size + 295 * 1280 + 640
+  expect [bytes[590 * 1280 + 640], bytes[u_at], bytes[u_at + 1]] == [101, 99, 212]
+  expect hidden.size == 3
 }
