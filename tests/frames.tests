@@ -1,6 +1,5 @@
 // YUV frames in each format, which the tests read and write by a pixel's position.
 
-import arrays
 import reversing { Camera, Encoding, Hidden, Overlay }
 
 pub type Format = nv12 | yuyv | uyvy
@@ -54,8 +53,11 @@ pub fn Frame.places(self, x: Int, y: Int) -> [(Int, Int); 3] {
 }
 
 pub fn Frame.pixel(self, x: Int, y: Int) -> [u8; 3] {
-  arrays.map(@places(x, y), ((plane, at)) => @planes[plane].bytes[at])
+  [luma, u, v] = @places(x, y)
+  [@byte_at(luma), @byte_at(u), @byte_at(v)]
 }
+
+fn Frame.byte_at(self, place: (Int, Int)) -> u8 { @planes[place.0].bytes[place.1] }
 
 pub fn Frame.draw(edit self, overlay: Overlay, encoding: Encoding, steering: F64) -> List<Hidden> {
   stride = @planes[0].stride

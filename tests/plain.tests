@@ -1,7 +1,6 @@
 // The plain calculations that the package is compared with. They work in F64, a pixel at a time,
 // and call none of the package's code.
 
-import arrays
 import math { tau }
 import /core/camera { Camera }
 import /core/car { Car, GroundPoint }
@@ -228,7 +227,8 @@ fn follow(camera: Camera, edit spots: List<Spot>, point_at: fn(F64) -> GroundPoi
 
 // A color's Y, U and V, by the standards' own formulas.
 pub fn yuv_of(color: u32, encoding: Encoding) -> [u8; 3] {
-  [blue, green, red, _] = arrays.map(color.le_bytes(), byte => F64(byte) / 255.0)
+  bytes = color.le_bytes()
+  (blue, green, red) = (F64(bytes[0]) / 255.0, F64(bytes[1]) / 255.0, F64(bytes[2]) / 255.0)
   (y, u_scale, v_scale) = match encoding.standard {
     :bt601 => (0.299 * red + 0.587 * green + 0.114 * blue, 1.772, 1.402)
     :bt709 => (0.2126 * red + 0.7152 * green + 0.0722 * blue, 1.8556, 1.5748)
@@ -240,6 +240,8 @@ pub fn yuv_of(color: u32, encoding: Encoding) -> [u8; 3] {
     :full => [255.0 * y, 128.0 + 255.0 * u, 128.0 + 255.0 * v]
   }
 
-  // The nudge keeps a half from falling short by a float's error.
-  arrays.map(exact, sample => u8((sample + 1e-9).round().to_int_clamped(0, 255)))
+  [nearest_byte(exact[0]), nearest_byte(exact[1]), nearest_byte(exact[2])]
 }
+
+// The nudge keeps a half from falling short by a float's error.
+fn nearest_byte(sample: F64) -> u8 { u8((sample + 1e-9).round().to_int_clamped(0, 255)) }
