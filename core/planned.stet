@@ -20,7 +20,12 @@ pub spec fn painted(
   mark_at(ground, strips, outline, brush, x, y).on(pixel)
 }
 
-spec fn Mark.on(self, pixel: u32) -> u32 { mixed(pixel, @color, @weight) }
+spec fn Mark.on(self, pixel: u32) -> u32 {
+  claim result >> 24 == pixel >> 24
+  claim result == pixel or @weight > 0
+
+  mixed(pixel, @color, @weight)
+}
 
 spec fn no_mark() -> Mark { Mark { color: no_band, weight: 0 } }
 
