@@ -1,16 +1,18 @@
 # Notes
 
 ## Open questions
-There are none.
+- **Should the report say when a panel hides the path?** The ticket on panels doesn't mention the report, but a panel is opaque, and rule 4 says that I'm told what I can't see. So it's reported, as `:outside_picture`. A cause of its own would read better, but would break every program that matches on `Cause`, and the ticket says that those need no change.
 
 ## Rules that must always hold
 1. The sky and my bumper are never drawn on, however much a line is widened: no byte that they have any share in is changed, in any format.
 2. The lines lie where my rear corners will really go, for my steering and my lens. One that's in view can always be seen.
 3. Where two bands meet or overlap, I see the nearer warning. A widened line never hides one. Where pixels share a color, I see the nearest of their warnings.
-4. If I can't see part of the path, I'm told which part.
+4. If I can't see part of the path, I'm told which part, even if it's my own panel that hides it.
 5. The SIMD ground positions agree with a plain calculation, within the tolerance that README.md states.
 6. A setting, a picture size, a steering angle or a picture that makes no sense is refused, and nothing is drawn from it. If a frame is refused, none of its planes has been drawn on.
 7. My picture is never lost to a panic or a hang in this package.
+8. My panels come out exactly as I painted them: no byte that they have any share in is changed, in any format.
+9. A panel never moves a line, or changes which warning a pixel outside it has.
 
 ## Other rules
 - The ground is flat, and the steering is held still for the whole path.
@@ -28,3 +30,5 @@ There are none.
 - A shared U and V may get their band from one pixel and their opacity from another, and a pixel is on its band even where its opacity is 0.
 - A band's Y, U and V are each rounded to the nearest byte, and a half is rounded up.
 - If several things are wrong with a YUV frame, the first of these is named: its width, its height, the Y plane, the UV plane, the steering angle.
+- For the report, a panel reaches to the outer edges of its pixels. A point that's both under a panel and behind the bumper is reported as behind the bumper.
+- The car, the camera and the style are checked before the panels, and the number of panels before any one of them. Of one panel's faults, the first of these is named: its width, its height, its place.
