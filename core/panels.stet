@@ -1,0 +1,34 @@
+// The dashboard's own panels, which it has painted over the camera's picture.
+
+import ./camera { Side }
+import ./settings { BadSetting }
+
+// A rectangle of whole pixels, in the picture as it's given, after any mirroring.
+pub data Panel { left: Int, top: Int, width: Int, height: Int }
+
+const max_panels = 8
+
+// Whether they can be the panels of a picture of this size.
+pub spec fn are_panels_of(panels: [Panel], width: Int, height: Int) -> Bool {
+  panels.size <= 8 and every panel in panels {
+    0 <= panel.left < panel.left + panel.width <= width
+      and 0 <= panel.top < panel.top + panel.height <= height
+  }
+}
+
+pub fn check_panels(panels: [Panel], width: Side, height: Side) {
+  claim succeeds == are_panels_of(panels, width, height)
+
+  if panels.size > max_panels {
+    fail BadSetting { name: "panels", rule: "{max_panels} or fewer" }
+  }
+
+  for i, panel in panels {
+    name = "panels[{i}]"
+    if panel.width < 1 { fail BadSetting { name: "{name}.width", rule: "1 or more" } }
+    if panel.height < 1 { fail BadSetting { name: "{name}.height", rule: "1 or more" } }
+    if not (0 <= panel.left <= width - panel.width and 0 <= panel.top <= height - panel.height) {
+      fail BadSetting { name, rule: "all inside the picture, which is {width} by {height} pixels" }
+    }
+  }
+}
