@@ -19,6 +19,7 @@ import ./core/hidden { View }
 import ./core/lens
 import ./core/outline { Outline }
 import ./core/paint { paint, painted }
+import ./core/panels as dashboard { check_panels }
 import ./core/path { Course }
 import ./core/pen { Pen }
 import ./core/planes { check_plane, is_plane_of }
@@ -35,6 +36,7 @@ pub type Mount = cameras.Mount
 pub type Side = cameras.Side
 pub type Style = styles.Style
 pub type Band = styles.Band
+pub type Panel = dashboard.Panel
 pub type GroundPoint = cars.GroundPoint
 pub type Hidden = hidden.Hidden
 pub type Part = hidden.Part
@@ -77,8 +79,13 @@ pub type Overlay {
   claim @view.is_for(@car, @camera, @style.reach())
 
 // Works out the ground that the pixels see, and keeps it where the lines are likely to pass.
-pub fn Overlay.new(car: Car, camera: Camera, take style: Style = Style {}) -> Overlay
-    fails BadSetting {
+// There can be up to 8 panels, which are never drawn on.
+pub fn Overlay.new(
+  car: Car,
+  camera: Camera,
+  take style: Style = Style {},
+  panels: [Panel] = [],
+) -> Overlay fails BadSetting {
   claim terminates
   claim if succeeds {
     identical(result.car, car)
@@ -91,7 +98,8 @@ pub fn Overlay.new(car: Car, camera: Camera, take style: Style = Style {}) -> Ov
   check_car(car)
   check_camera(camera, car)
   check_style(style)
-  ground = Ground.new(car, camera)
+  check_panels(panels, camera.width, camera.height)
+  ground = Ground.new(car, camera, panels)
   strips = make_strips(ground, car, style)
   pen = Pen.new(car, camera, ground, style.line_width)
   view = View.new(car, camera, style.reach())
@@ -353,7 +361,7 @@ spec fn Overlay.has_reported(self, report: [Hidden], steering_degrees: F64) -> B
 }
 
 // Returns the ground point that the middle of a pixel sees. There's none for the sky, the bumper,
-// or a pixel that's outside the lens's circle or the picture.
+// or a pixel that's under a panel, or outside the lens's circle or the picture.
 //
 // A point that's d meters from a camera h meters up is within d * d / h / 100,000 meters of the
 // exact one.

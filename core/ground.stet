@@ -7,6 +7,7 @@ import cpu/simd
 import ./bumper { Bumper, hides_what_it_meets }
 import ./camera { Camera, Mount, Side }
 import ./car { Car, GroundPoint }
+import ./panels { Panel, is_under_panel }
 import ./rays { RayTable, max_steps }
 import ./sight { landing, meets_bumper, sees_point }
 
@@ -54,6 +55,9 @@ pub type Ground {
   // are NaN.
   columns: List<Lanes>,
   rows: List<F32>,
+
+  // A pixel that's under one of these sees no ground, which is what keeps it from being drawn on.
+  pub readonly panels: List<Panel>,
 } where columns.size == (width + lanes - 1) / lanes and rows.size == height
   claim every x in @width..@columns.size * lanes { @columns[x / lanes][x % lanes].is_nan() }
 
@@ -88,10 +92,10 @@ spec fn is_near_ray(ray: Vec3<F32>, exact: Vec3<F64>) -> Bool {
 }
 
 // The car and the camera must have passed their checks.
-pub fn Ground.new(car: Car, camera: Camera) -> Ground {
+pub fn Ground.new(car: Car, camera: Camera, panels: [Panel] = []) -> Ground {
   require Side.of(camera.width) is not none, Side.of(camera.height) is not none
 
-  claim if succeeds { result.is_for(car, camera) }
+  claim if succeeds { result.is_for(car, camera) and result.panels == panels }
 
   lens = camera.lens
   axes = camera.axes()
@@ -118,6 +122,7 @@ pub fn Ground.new(car: Car, camera: Camera) -> Ground {
     rays,
     columns,
     rows: List.filled_by(camera.height, y => F32((F64(y) - lens.center_y) / lens.focal_y)),
+    panels,
   }
 }
 
@@ -128,6 +133,7 @@ pub spec fn Ground.lane_at(self, x: Int, y: Int) -> (F32, F32) {
   opaque
 
   if not (0 <= x < @width and 0 <= y < @height) { return (F32.nan(), F32.nan()) }
+  if is_under_panel(@panels, x, y) { return (F32.nan(), F32.nan()) }
   @trace(@columns[x / lanes][x % lanes], @rows[y])
 }
 
@@ -159,6 +165,7 @@ pub fn Ground.at(self, x: Int, y: Int) -> GroundPoint? {
   }
 
   if not (0 <= x < @width and 0 <= y < @height) { return none }
+  if @panels.any(panel => panel.has_column(x) and panel.has_row(y)) { return none }
 
   (right, behind) = @trace(@column(x), @rows[y])
   if right.is_nan() { return none }
@@ -204,7 +211,7 @@ pub simd fn Ground.trace_runs(self, left: Size, top: Size, edit runs: [Run]) {
       continue
     }
 
-    (u, v) = (@columns[left / lanes], @rows[top + row])
+    (u, v) = (@uncovered_columns(left, top + row), @rows[top + row])
     var right = [F32(0); lanes], behind = [F32(0); lanes]
     for k in 0..lanes {
       invariant every j in 0..k {
@@ -219,6 +226,22 @@ pub simd fn Ground.trace_runs(self, left: Size, top: Size, edit runs: [Run]) {
 
     run = Run { right, behind }
   }
+}
+
+// The columns of the run that starts at (left, y), with a NaN for each pixel that's under a panel.
+inline fn Ground.uncovered_columns(self, left: Size, y: Size) -> Lanes {
+  require left < @width
+
+  var columns = @columns[left / lanes]
+  for panel in @panels {
+    if not panel.has_row(y) { continue }
+
+    for k in 0..lanes {
+      columns[k] = if panel.has_column(left + k) { F32.nan() } else { columns[k] }
+    }
+  }
+
+  columns
 }
 
 // How many meters of ground a radian of view covers at most, at a point measured from below the

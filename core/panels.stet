@@ -8,6 +8,15 @@ pub data Panel { left: Int, top: Int, width: Int, height: Int }
 
 const max_panels = 8
 
+pub spec fn is_under_panel(panels: [Panel], x: Int, y: Int) -> Bool {
+  any panel in panels {
+    panel.left <= x < panel.left + panel.width and panel.top <= y < panel.top + panel.height
+  }
+}
+
+internal inline fn Panel.has_column(self, x: Size) -> Bool { @left <= x < i128(@left) + @width }
+internal inline fn Panel.has_row(self, y: Size) -> Bool { @top <= y < i128(@top) + @height }
+
 // Whether they can be the panels of a picture of this size.
 pub spec fn are_panels_of(panels: [Panel], width: Int, height: Int) -> Bool {
   panels.size <= 8 and every panel in panels {

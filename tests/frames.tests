@@ -4,6 +4,8 @@ import reversing { Camera, Encoding, Hidden, Overlay }
 
 pub type Format = nv12 | yuyv | uyvy
 
+pub const gray: [u8; 3] = [60, 128, 128]
+
 pub data Buffer { bytes: List<u8>, stride: Int }
 
 // Every row but the last is padded. No byte is like its neighbors, and all values come up.
@@ -55,6 +57,12 @@ pub fn Frame.places(self, x: Int, y: Int) -> [(Int, Int); 3] {
 pub fn Frame.pixel(self, x: Int, y: Int) -> [u8; 3] {
   [luma, u, v] = @places(x, y)
   [@byte_at(luma), @byte_at(u), @byte_at(v)]
+}
+
+// A sample that has changed from gray may be 1 off.
+pub fn Frame.shows(self, x: Int, y: Int, expected: [u8; 3]) -> Bool {
+  found = @pixel(x, y)
+  [0, 1, 2].all(i => (Int(found[i]) - expected[i]).abs() <= Int(expected[i] != gray[i]))
 }
 
 fn Frame.byte_at(self, place: (Int, Int)) -> u8 { @planes[place.0].bytes[place.1] }

@@ -1,11 +1,10 @@
 // Examples of drawing on YUV frames, and of those that are refused.
 
 import reversing { BadFrame, BadSteering, Band, Camera, Encoding, Overlay, Plane, Style }
-import ./frames { Buffer, Format, Frame }
+import ./frames { Buffer, Format, Frame, gray }
 import ./samples { hatchback, low_camera, readme_camera, tailgate_camera }
 
 const usual = Encoding { standard: :bt601, range: :limited }
-const gray: [u8; 3] = [60, 128, 128]
 
 // A gray frame, with the wheels straight.
 fn drawn(
@@ -17,12 +16,6 @@ fn drawn(
   var frame = Frame.gray(format, camera)
   _ = frame.draw(Overlay.new(hatchback, camera, style), encoding, 0.0)
   frame
-}
-
-// A sample that changes may be 1 off.
-fn Frame.shows(self, x: Int, y: Int, expected: [u8; 3]) -> Bool {
-  found = @pixel(x, y)
-  [0, 1, 2].all(i => (Int(found[i]) - expected[i]).abs() <= Int(expected[i] != gray[i]))
 }
 
 test "a bar and the tints are drawn, and the sky, the bumper and other ground aren't" {
