@@ -6,6 +6,11 @@ pub type Format = nv12 | yuyv | uyvy
 
 pub const gray: [u8; 3] = [60, 128, 128]
 
+pub fn sized_for(format: Format, camera: Camera) -> Camera {
+  height = if format == :nv12 { camera.height.round_up(2) } else { camera.height }
+  Camera { ..camera, width: camera.width.round_up(2), height }
+}
+
 pub data Buffer { bytes: List<u8>, stride: Int }
 
 // Every row but the last is padded. No byte is like its neighbors, and all values come up.

@@ -6,6 +6,7 @@ import /core/camera { Camera }
 import /core/car { Car, GroundPoint }
 import /core/encoding { Encoding }
 import /core/lens { Lens }
+import /core/panels { Panel }
 import /core/style { Band }
 
 pub type Seen = ground(GroundPoint) | sky | bumper | nothing
@@ -73,6 +74,10 @@ pub fn seen_at(car: Car, camera: Camera, x: F64, y: F64) -> Seen {
   }
 
   if is_behind_bumper(car, camera, point) { :bumper } else { :ground(point) }
+}
+
+pub fn is_covered(panels: [Panel], x: Int, y: Int) -> Bool {
+  panels.any(p => p.left <= x <= p.left + p.width - 1 and p.top <= y <= p.top + p.height - 1)
 }
 
 pub fn distance(a: GroundPoint, b: GroundPoint) -> F64 {

@@ -5,6 +5,7 @@ import ./plain
 import /core/camera { Camera, Mount }
 import /core/car { Car }
 import /core/lens { Lens }
+import /core/panels { Panel }
 import /core/style { Band }
 
 pub const hatchback = Car { width: 1.8, wheelbase: 2.7, rear_overhang: 0.9, bumper_height: 0.55 }
@@ -144,4 +145,18 @@ pub fn any_bands() -> List<Band> {
   }
 
   bands
+}
+
+// The start and the length of some of a picture's rows or columns. Many are thin, or at an edge.
+fn any_span(side: Int) -> (Int, Int) {
+  length = 1 + Sim.below(sim.one_of([3, side / 4, side / 2, side]))
+  room = side - length
+  (sim.one_of([0, room, Sim.below(room + 1), Sim.below(room + 1)]), length)
+}
+
+pub fn any_panels(camera: Camera) -> List<Panel> {
+  List.filled_by(1 + Sim.below(8), _ => {
+    ((left, width), (top, height)) = (any_span(camera.width), any_span(camera.height))
+    Panel { left, top, width, height }
+  })
 }

@@ -2,7 +2,7 @@
 
 import reversing { Band, Camera, Car, Encoding, Mount, Overlay, Style }
 import sim
-import ./frames { Format, Frame }
+import ./frames { Format, Frame, sized_for }
 import ./plain
 import ./samples {
   any_bands, any_camera, any_car, any_close_up, any_steering, between, enlarged, hatchback,
@@ -113,11 +113,6 @@ fn lumas_of(frame: Frame, camera: Camera) -> List<u32> {
   List.filled_by(camera.width * camera.height, at => {
     u32(frame.pixel(at % camera.width, at / camera.width)[0])
   })
-}
-
-fn sized_for(format: Format, camera: Camera) -> Camera {
-  height = if format == :nv12 { camera.height.round_up(2) } else { camera.height }
-  Camera { ..camera, width: camera.width.round_up(2), height }
 }
 
 // Colors repeat, are in no order and may have a top byte, and either opacity may be the greater.
