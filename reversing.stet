@@ -76,7 +76,7 @@ pub type Overlay {
 }
   claim @car.is_valid() and @camera.mount.is_valid(@car) and @style.is_valid()
   claim @ground.is_for(@car, @camera) and are_strips_of(@ground, @strips)
-  claim @view.is_for(@car, @camera, @style.reach())
+  claim @view.is_for(@car, @camera, @style.reach(), @ground.panels)
 
 // Works out the ground that the pixels see, and keeps it where the lines are likely to pass.
 // There can be up to 8 panels, which are never drawn on.
@@ -102,7 +102,7 @@ pub fn Overlay.new(
   ground = Ground.new(car, camera, panels)
   strips = make_strips(ground, car, style)
   pen = Pen.new(car, camera, ground, style.line_width)
-  view = View.new(car, camera, style.reach())
+  view = View.new(car, camera, style.reach(), panels)
   Overlay { car, camera, style, ground, strips, pen, view }
 }
 

@@ -11,6 +11,7 @@ import ./camera { Camera, Mount }
 import ./car { Car }
 import ./ground { Lanes, lanes, tolerance }
 import ./outline { greater, lesser }
+import ./panels { Panel }
 import ./path { Pose }
 
 // A verdict is one of these, or 0 for a point that's in view.
@@ -38,20 +39,33 @@ pub fn Poses.set(edit self, lane: Int, pose: Pose, mount: Mount) {
   @sin[lane] = F32(pose.sin)
 }
 
-// The picture's two edges along one of its axes, in focal lengths from the lens's center. `error`
-// is how far the exact check's own rounding can move them.
+// The picture's or a panel's two edges along one axis, in focal lengths from the lens's center.
+// `error` is how far the exact check's own rounding can move them.
 type Edges { low: F32, high: F32, error: F32 }
 
-fn Edges.new(pixels: Int, center: F64, focal: F64) -> Edges {
+fn Edges.new(first: Int, pixels: Int, center: F64, focal: F64) -> Edges {
+  end = F64(first) + F64(pixels)
   Edges {
-    low: F32((-0.5 - center) / focal),
-    high: F32((F64(pixels) - 0.5 - center) / focal),
-    error: F32(1e-15 * (center.abs() + F64(pixels)) / focal),
+    low: F32((F64(first) - 0.5 - center) / focal),
+    high: F32((end - 0.5 - center) / focal),
+    error: F32(1e-15 * (center.abs() + end) / focal),
   }
 }
 
 // It's negative outside the edges.
 inline fn Edges.clearance(self, at: F32) -> F32 { lesser(at - @low, @high - at) }
+
+type PanelEdges { columns: Edges, rows: Edges }
+
+// Where a ray falls, in focal lengths from the lens's center, and the most that it's out by.
+type Spot { across: F32, down: F32, slack: F32 }
+
+// The verdict on a point that would be in view but for this panel.
+inline fn PanelEdges.judge(self, spot: Spot) -> u32 {
+  depth = lesser(@columns.clearance(spot.across), @rows.clearance(spot.down))
+  slack = spot.slack + @columns.error + @rows.error
+  if depth > slack { outside_picture_bit } else if depth < -slack { 0 } else { in_doubt_bit }
+}
 
 pub type Estimator {
   across: Vec3<F32>,
@@ -63,6 +77,7 @@ pub type Estimator {
   slope_limit: F32,
   columns: Edges,
   rows: Edges,
+  panels: List<PanelEdges>,
   cone_cos: F32,  // A ray whose cosine with the lens's axis is greater is in the picture.
   bumper: Bumper,
   half_width: F32,
@@ -71,11 +86,11 @@ pub type Estimator {
 }
 
 // `reach` is the longest travel that it will be asked about.
-pub fn Estimator.new(car: Car, camera: Camera, reach: F64) -> Estimator {
+pub fn Estimator.new(car: Car, camera: Camera, reach: F64, panels: [Panel]) -> Estimator {
   Camera { lens, mount, .. } = camera
   axes = camera.axes()
-  columns = Edges.new(camera.width, lens.center_x, lens.focal_x)
-  rows = Edges.new(camera.height, lens.center_y, lens.focal_y)
+  columns = Edges.new(0, camera.width, lens.center_x, lens.focal_x)
+  rows = Edges.new(0, camera.height, lens.center_y, lens.focal_y)
 
   // The cone keeps well inside the nearest edge, and is narrower than a half space.
   radius = min(columns.clearance(0.0) - columns.error, rows.clearance(0.0) - rows.error)
@@ -93,6 +108,10 @@ pub fn Estimator.new(car: Car, camera: Camera, reach: F64) -> Estimator {
     slope_limit: F32(lens.slope_limit()),
     columns,
     rows,
+    panels: panels.map(panel => PanelEdges {
+      columns: Edges.new(panel.left, panel.width, lens.center_x, lens.focal_x),
+      rows: Edges.new(panel.top, panel.height, lens.center_y, lens.focal_y),
+    }),
     cone_cos: F32(cone_angle.cos()),
     bumper: Bumper.new(car, mount),
     half_width: F32(car.width / 2.0),
@@ -104,6 +123,9 @@ pub fn Estimator.new(car: Car, camera: Camera, reach: F64) -> Estimator {
 // Whether the whole bumper is in view in every pose, as it is for most of a path. The ground that's
 // inside the cone and past the bumper's shadow is convex, so only the corners have to be checked.
 pub inline fn Estimator.is_plainly_in_view(self, poses: Poses) -> Bool {
+  // A panel may be inside the cone.
+  if not @panels.is_empty() { return false }
+
   shadow = @bumper.shadow_length()
   var unclear: u16 = 0
   for offset in [-@half_width, @half_width] {
@@ -123,11 +145,13 @@ pub inline fn Estimator.is_plainly_in_view(self, poses: Poses) -> Bool {
 // Returns a verdict for each pose, on the point that's `offset` to the right of the bumper's
 // middle.
 pub inline fn Estimator.judge(self, poses: Poses, offset: F32) -> [u32; lanes] {
-  var verdicts = [u32(0); lanes]
+  var verdicts = [u32(0); lanes], across = [F32(0); lanes], down = [F32(0); lanes]
+  var slacks = [F32(0); lanes]
   for k in 0..lanes {
     right = poses.right[k] + offset * poses.cos[k]
     behind = poses.behind[k] - offset * poses.sin[k]
-    (is_inside, is_outside) = @judge_picture(vec3(right, behind, -@height))
+    (is_inside, is_outside, spot) = @judge_picture(vec3(right, behind, -@height))
+    (across[k], down[k], slacks[k]) = (spot.across, spot.down, spot.slack)
     (is_clear, is_hidden) = @judge_bumper(right, behind)
     verdicts[k] = if is_outside {
       outside_picture_bit
@@ -140,11 +164,18 @@ pub inline fn Estimator.judge(self, poses: Poses, offset: F32) -> [u32; lanes] {
     }
   }
 
+  for panel in @panels {
+    for k in 0..lanes {
+      verdict = panel.judge(Spot { across: across[k], down: down[k], slack: slacks[k] })
+      verdicts[k] = if verdicts[k] == 0 { verdict } else { verdicts[k] }
+    }
+  }
+
   verdicts
 }
 
-// Says whether the ray is surely inside the picture, and whether it's surely outside.
-inline fn Estimator.judge_picture(self, ray: Vec3<F32>) -> (Bool, Bool) {
+// Says whether the ray is surely inside the picture, whether it's surely outside, and where it is.
+inline fn Estimator.judge_picture(self, ray: Vec3<F32>) -> (Bool, Bool, Spot) {
   across = ray.dot(@across)
   down = ray.dot(@down)
   depth = ray.dot(@ahead)
@@ -161,12 +192,14 @@ inline fn Estimator.judge_picture(self, ray: Vec3<F32>) -> (Bool, Bool) {
   radius = seen * (1.0 + square * (k[0] + square * (k[1] + square * (k[2] + square * k[3]))))
   scale = radius / off_axis
   slack = @slope_limit * angle_slack + 2.0 * @error * scale.abs()
-  (to_side, side_slack) = (@columns.clearance(across * scale), slack + @columns.error)
-  (to_end, end_slack) = (@rows.clearance(down * scale), slack + @rows.error)
+  spot = Spot { across: across * scale, down: down * scale, slack }
+  (to_side, side_slack) = (@columns.clearance(spot.across), slack + @columns.error)
+  (to_end, end_slack) = (@rows.clearance(spot.down), slack + @rows.error)
   to_rim = @widest_angle - angle
   (
     (to_rim > angle_slack) & (to_side > side_slack) & (to_end > end_slack),
     (to_rim < -angle_slack) | (to_side < -side_slack) | (to_end < -end_slack),
+    spot,
   )
 }
 

@@ -7,13 +7,14 @@ import ./camera { Axes, Camera }
 import ./car { Car, GroundPoint }
 import ./estimate { Estimator, Poses, behind_bumper_bit, in_doubt_bit, outside_picture_bit }
 import ./ground { lanes, tolerance }
+import ./panels { Panel }
 import ./path { Course, Pose }
 import ./settings { is_length, min_length }
 
 // `between` is any of the ground that the bumper sweeps, right up to its corners.
 pub type Part = left_corner | between | right_corner
 
-// `outside_picture` includes what's outside the lens's circle.
+// `outside_picture` includes what's outside the lens's circle, or under a panel.
 pub type Cause = behind_bumper | outside_picture
 
 // A part of the path that's out of view. `from` and `to` are meters of travel, as a band's are.
@@ -64,6 +65,7 @@ pub type View {
   camera: Camera,
   axes: Axes,
   bumper: Bumper,
+  panels: List<Panel>,
   estimator: Estimator,
   reach: F64,
   steps: Steps,
@@ -73,11 +75,12 @@ pub type View {
   claim is_length(@reach)
 
 // Whether it checks this camera's view of the whole path, from corner to corner, closely enough.
-pub spec fn View.is_for(self, car: Car, camera: Camera, reach: F64) -> Bool {
+pub spec fn View.is_for(self, car: Car, camera: Camera, reach: F64, panels: [Panel]) -> Bool {
   identical(@camera, camera)
+    and @panels == panels
     and identical(@axes, camera.axes())
     and identical(@bumper, Bumper.new(car, camera.mount))
-    and identical(@estimator, Estimator.new(car, camera, reach))
+    and identical(@estimator, Estimator.new(car, camera, reach, panels))
     and @at_start == @check_exactly(Pose.start())
     and @offsets.size >= 2
     and are_within(@offsets[0], -car.width / 2.0, 0.0)
@@ -94,17 +97,18 @@ pub spec fn View.is_for(self, car: Car, camera: Camera, reach: F64) -> Bool {
 spec fn are_within(a: F64, b: F64, meters: F64) -> Bool { (a - b).abs() <= meters + 1e-9 }
 
 // The car and the camera must have passed their checks.
-pub fn View.new(car: Car, camera: Camera, reach: F64) -> View {
+pub fn View.new(car: Car, camera: Camera, reach: F64, panels: [Panel] = []) -> View {
   proved require is_length(car.width) and is_length(reach)
 
-  claim result.is_for(car, camera, reach)
+  claim result.is_for(car, camera, reach, panels)
 
   gaps = steps_in(car.width, step_across)
   var view = View {
     camera,
     axes: camera.axes(),
     bumper: Bumper.new(car, camera.mount),
-    estimator: Estimator.new(car, camera, reach),
+    panels,
+    estimator: Estimator.new(car, camera, reach, panels),
     reach,
     steps: steps_in(reach, step_along),
     offsets: List.filled_by(gaps + 1, i => share_of(car.width, i, gaps) - car.width / 2.0),
@@ -287,7 +291,7 @@ fn View.check_path(self, course: Course) -> List<Findings> {
 // Returns an estimate of what's hidden after each step.
 fn View.estimate_path(self, course: Course) -> List<Findings> {
   claim result.size == @steps
-  tested claim if @is_for(course.car, @camera, @reach) { @agree(course, result) }
+  tested claim if @is_for(course.car, @camera, @reach, @panels) { @agree(course, result) }
 
   // Each pose is worked out from the one before, which needs no trigonometry.
   one_step = course.pose_after(@travel_at(1))
@@ -356,7 +360,7 @@ inline fn findings_at(index: Int, count: Size, cause: Cause) -> Findings {
 }
 
 fn View.why_hidden(self, point: GroundPoint) -> Cause? {
-  if @camera.project(@axes, point) is none { return :outside_picture }
+  spot = @camera.project(@axes, point) else return :outside_picture
 
   mount = @camera.mount
   right = F32(point.right - mount.right)
@@ -364,7 +368,8 @@ fn View.why_hidden(self, point: GroundPoint) -> Cause? {
   // The bumper would always hide its own edge, so that's judged by the ground just clear of it.
   behind = F32((if point.behind == 0.0 { min_length } else { point.behind }) - mount.behind)
   slack = tolerance(right, behind, F32(mount.height))
-  if @bumper.hides(right, behind, slack) { :behind_bumper } else { none }
+  if @bumper.hides(right, behind, slack) { return :behind_bumper }
+  if @panels.any(panel => panel.has_point(spot)) { :outside_picture } else { none }
 }
 
 fn steps_in(length: F64, longest_step: F64) -> Steps {

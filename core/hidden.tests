@@ -1,12 +1,14 @@
 import sim
 import vectors { vec3 }
 import /tests/plain
-import /tests/samples { any_camera, any_car, any_steering, between, hatchback, tailgate_camera }
+import /tests/samples {
+  any_camera, any_car, any_panels, any_steering, between, hatchback, tailgate_camera,
+}
 import ./camera { Mount }
 import ./lens { Lens }
 
-fn find_hidden(camera: Camera, course: Course, reach: F64) -> List<Hidden> {
-  View.new(course.car, camera, reach).find_hidden(course)
+fn find_hidden(camera: Camera, course: Course, reach: F64, panels: [Panel] = []) -> List<Hidden> {
+  View.new(course.car, camera, reach, panels).find_hidden(course)
 }
 
 fn report(camera: Camera, steering: F64) -> List<Text> {
@@ -130,8 +132,13 @@ test "a corner is only reported where it's hidden, and for the right cause" (_se
 }
 
 // The report as it was first written, which checks every point exactly.
-fn plain_find_hidden(camera: Camera, course: Course, reach: F64) -> List<Hidden> {
-  view = View.new(course.car, camera, reach)
+fn plain_find_hidden(
+  camera: Camera,
+  course: Course,
+  reach: F64,
+  panels: [Panel] = [],
+) -> List<Hidden> {
+  view = View.new(course.car, camera, reach, panels)
   steps = steps_in(reach, step_along)
   var found = List<Hidden>()
 
@@ -251,4 +258,53 @@ test "a check that's a hair from the end of the bumper's shadow is settled exact
     expect find_hidden(tailgate_camera, course, 0.5)
       == plain_find_hidden(tailgate_camera, course, 0.5)
   }
+}
+
+test "panels add just the checks that fall on their pixels to a report" (_seed: u32) {
+  (car, steering) = (any_car(), any_steering())
+  (camera, course) = (any_camera(car), Course.new(car, steering))
+  panels = any_panels(camera)
+  (found, bare) = (find_hidden(camera, course, 3.0, panels), find_hidden(camera, course, 3.0))
+  expect found.filter(h => h.cause == :behind_bumper) == bare.filter(h => h.cause == :behind_bumper)
+
+  for (part, side) in [(Part.left_corner, -0.5), (Part.right_corner, 0.5)] {
+    for step in 1..150 {
+      travel = F64(step) * 0.02
+      spot = plain.spot_of(camera, plain.bumper_point(car, steering, side * car.width, travel))
+      if [spot.x, spot.y].any(at => at.floor_mod(1.0).is_near(0.5, 1e-4)) { continue }
+
+      (x, y) = (spot.x.round().to_int_clamped(-1, 999), spot.y.round().to_int_clamped(-1, 999))
+      is_hidden = plain.is_covered(panels, x, y) or has_check(bare, part, travel)
+      expect has_check(found, part, travel) == is_hidden
+    }
+  }
+}
+
+// A stretch ends at checks that are in view, so those don't count.
+fn has_check(stretches: [Hidden], part: Part, travel: F64) -> Bool {
+  stretches.any(h => h.part == part and h.from + 0.01 < travel < h.to - 0.01)
+}
+
+test "the estimates change no report that has panels" (_seed: u32) {
+  car = any_car()
+  (camera, course) = (any_camera(car), Course.new(car, any_steering()))
+  (reach, panels) = (between(0.001, sim.one_of([1.0, 3.0, 12.0])), any_panels(camera))
+  expect find_hidden(camera, course, reach, panels)
+    == plain_find_hidden(camera, course, reach, panels)
+}
+
+test "a check that's a hair from any edge of a panel is settled exactly" (_seed: u32) {
+  car = any_car()
+  var camera = any_camera(car)
+  course = Course.new(car, any_steering())
+  travel = share_of(0.5, 1 + Sim.below(25), 25)
+  corner = course.pose_after(travel).along_bumper(car.width * sim.one_of([-0.5, 0.5]))
+  pixel = camera.project(camera.axes(), corner) else return
+
+  panels = [Panel { left: 5, top: 3, width: 10, height: 8 }]
+  (x, y) = sim.one_of([(4.5, 7.0), (14.5, 7.0), (9.0, 2.5), (9.0, 10.5)])
+  hair = sim.one_of([-1e-9, 1e-9])
+  camera.lens.center_x += x - pixel.x + hair
+  camera.lens.center_y += y - pixel.y + hair
+  expect find_hidden(camera, course, 0.5, panels) == plain_find_hidden(camera, course, 0.5, panels)
 }

@@ -1,6 +1,6 @@
 // The dashboard's own panels, which it has painted over the camera's picture.
 
-import ./camera { Side }
+import ./camera { PicturePoint, Side }
 import ./settings { BadSetting }
 
 // A rectangle of whole pixels, in the picture as it's given, after any mirroring.
@@ -16,6 +16,12 @@ pub spec fn is_under_panel(panels: [Panel], x: Int, y: Int) -> Bool {
 
 internal inline fn Panel.has_column(self, x: Size) -> Bool { @left <= x < i128(@left) + @width }
 internal inline fn Panel.has_row(self, y: Size) -> Bool { @top <= y < i128(@top) + @height }
+
+// A panel reaches to the outer edges of its pixels, so two that touch have no gap between them.
+internal fn Panel.has_point(self, point: PicturePoint) -> Bool {
+  (left, top) = (F64(@left) - 0.5, F64(@top) - 0.5)
+  left <= point.x <= left + F64(@width) and top <= point.y <= top + F64(@height)
+}
 
 // Whether they can be the panels of a picture of this size.
 pub spec fn are_panels_of(panels: [Panel], width: Int, height: Int) -> Bool {

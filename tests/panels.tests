@@ -79,3 +79,29 @@ test "a bad style is named before a bad panel" {
     ..,
   }
 }
+
+fn report(panels: [Panel], steering: F64) -> List<Text> {
+  overlay = Overlay.new(hatchback, readme_camera, panels: panels)
+  var pixels = List.filled(1280 * 800, untouched)
+  var frame = Frame.gray(each(Format.all), readme_camera)
+  hidden = overlay.draw(edit pixels, 1280, steering)
+  expect frame.draw(overlay, usual, steering) == hidden
+  hidden.map(stretch => "{stretch}")
+}
+
+test "a banner that's clear of the path adds nothing to the report" {
+  steering = each(0.0, 25.0)
+  expect report([banner], steering) == report([], steering)
+}
+
+test "the path that a panel hides is reported, in every format" {
+  expect report([Panel { left: 900, top: 0, width: 380, height: 800 }], 0.0)[3..] == [
+    "ground between the corners is outside the picture from 0.12 m to 0.80 m",
+    "the right corner's path is outside the picture from 0.12 m to 0.80 m",
+  ]
+}
+
+test "so is ground between the corners, where both of them are in view" {
+  expect report([Panel { left: 600, top: 400, width: 80, height: 100 }], 0.0)
+    == report([], 0.0) + ["ground between the corners is outside the picture from 0.82 m to 1.40 m"]
+}
