@@ -236,8 +236,11 @@ inline fn Ground.uncovered_columns(self, left: Size, y: Size) -> Lanes {
   for panel in @panels {
     if not panel.has_row(y) { continue }
 
+    // The lanes that it covers, in numbers that are narrow enough for a vector to compare.
+    start = i128(panel.left) - left
+    (first, end) = (i32(start.clamp(0, lanes)), i32((start + panel.width).clamp(0, lanes)))
     for k in 0..lanes {
-      columns[k] = if panel.has_column(left + k) { F32.nan() } else { columns[k] }
+      columns[k] = if (first <= i32(k)) & (i32(k) < end) { F32.nan() } else { columns[k] }
     }
   }
 
