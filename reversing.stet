@@ -19,10 +19,10 @@ import ./core/hidden { View }
 import ./core/lens
 import ./core/outline { Outline }
 import ./core/paint { paint, painted }
-import ./core/panels as dashboard { check_panels }
+import ./core/panels as dashboard { are_panels_of, check_panels, is_under_panel }
 import ./core/path { Course }
 import ./core/pen { Pen }
-import ./core/planes { check_plane, is_plane_of }
+import ./core/planes { check_plane, has_share, is_plane_of }
 import ./core/settings
 import ./core/sight { sees_point }
 import ./core/style as styles { check_style }
@@ -91,15 +91,24 @@ pub fn Overlay.new(
     identical(result.car, car)
       and identical(result.camera, camera)
       and identical(result.style, old style)
+      and result.ground.panels == panels
   }
 
   claim if succeeds { 1 <= camera.width <= 16_384 and 1 <= camera.height <= 16_384 }
+  claim if succeeds { are_panels_of(panels, camera.width, camera.height) }
+
+  // A pixel that's under no panel has the ground point that it would have if there were none.
+  claim every x: Int, y: Int {
+    if succeeds and not is_under_panel(panels, x, y) {
+      identical(result.ground.at(x, y), Ground.new(car, camera).at(x, y))
+    }
+  }
 
   check_car(car)
   check_camera(camera, car)
   check_style(style)
   check_panels(panels, camera.width, camera.height)
-  ground = Ground.new(car, camera, panels)
+  ground = Ground.new(car, camera).with_panels(panels)
   strips = make_strips(ground, car, style)
   pen = Pen.new(car, camera, ground, style.line_width)
   view = View.new(car, camera, style.reach(), panels)
@@ -126,6 +135,7 @@ pub fn Overlay.mark(self, take picture: Picture, steering_degrees: F64) -> Marke
 
   claim if succeeds {
     @spares_all_but_ground(before, result.picture.pixels, @camera.width)
+      and @spares_panels(before, result.picture.pixels, @camera.width)
   }
 
   claim if succeeds {
@@ -150,6 +160,7 @@ pub fn Overlay.draw(self, edit pixels: [u32], stride: Int, steering_degrees: F64
       and Course.new(@car, steering_degrees) succeeds)
   claim if fails { pixels == old pixels }
   claim if succeeds { @spares_all_but_ground(old pixels, pixels, stride) }
+  claim if succeeds { @spares_panels(old pixels, pixels, stride) }
   claim if succeeds { @has_drawn(old pixels, pixels, stride, steering_degrees) }
   claim if succeeds { @has_reported(result, steering_degrees) }
 
@@ -191,6 +202,10 @@ pub fn Overlay.draw_nv12(
   }
 
   claim if succeeds {
+    @spares_panels_in(:y, old y, y, y_stride) and @spares_panels_in(:uv, old uv, uv, uv_stride)
+  }
+
+  claim if succeeds {
     @has_drawn_plane(:y, old y, y, y_stride, encoding, steering_degrees)
       and @has_drawn_plane(:uv, old uv, uv, uv_stride, encoding, steering_degrees)
   }
@@ -227,6 +242,7 @@ pub fn Overlay.draw_yuyv(
     spares_all_but_ground(@ground, :yuyv, old bytes, bytes, stride)
   }
 
+  claim if succeeds { @spares_panels_in(:yuyv, old bytes, bytes, stride) }
   claim if succeeds {
     @has_drawn_plane(:yuyv, old bytes, bytes, stride, encoding, steering_degrees)
   }
@@ -251,6 +267,7 @@ pub fn Overlay.draw_uyvy(
     spares_all_but_ground(@ground, :uyvy, old bytes, bytes, stride)
   }
 
+  claim if succeeds { @spares_panels_in(:uyvy, old bytes, bytes, stride) }
   claim if succeeds {
     @has_drawn_plane(:uyvy, old bytes, bytes, stride, encoding, steering_degrees)
   }
@@ -337,6 +354,28 @@ spec fn Overlay.spares_all_but_ground(self, before: [u32], after: [u32], stride:
   }
 }
 
+// No pixel that's under a panel has changed.
+spec fn Overlay.spares_panels(self, before: [u32], after: [u32], stride: Int) -> Bool {
+  after.size == before.size and stride > 0 and every at, pixel in before {
+    if is_under_panel(@ground.panels, at % stride, at / stride) { after[at] == pixel }
+  }
+}
+
+// Nor has any byte of a plane that such a pixel has a share in.
+spec fn Overlay.spares_panels_in(
+  self,
+  plane: Plane,
+  before: [u8],
+  after: [u8],
+  stride: Int,
+) -> Bool {
+  after.size == before.size and stride > 0 and every at in 0..before.size, x: Int, y: Int {
+    if is_under_panel(@ground.panels, x, y) and has_share(plane, at % stride, at / stride, x, y) {
+      after[at] == before[at]
+    }
+  }
+}
+
 // Each pixel has been marked just once, as the frame's plans say for its place in the picture.
 spec fn Overlay.has_drawn(
   self,
@@ -368,6 +407,7 @@ spec fn Overlay.has_reported(self, report: [Hidden], steering_degrees: F64) -> B
 pub fn Overlay.ground_at(self, x: Int, y: Int) -> GroundPoint? {
   claim (result is not none) == @ground.sees(x, y)
   claim if result is not none { 0 <= x < @camera.width and 0 <= y < @camera.height }
+  claim if is_under_panel(@ground.panels, x, y) { result is none }
 
   // The pixel is below the horizon and clear of the bumper, and its point is within the tolerance.
   claim every ray: Vec3<F64> {

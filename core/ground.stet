@@ -92,10 +92,10 @@ spec fn is_near_ray(ray: Vec3<F32>, exact: Vec3<F64>) -> Bool {
 }
 
 // The car and the camera must have passed their checks.
-pub fn Ground.new(car: Car, camera: Camera, panels: [Panel] = []) -> Ground {
+pub fn Ground.new(car: Car, camera: Camera) -> Ground {
   require Side.of(camera.width) is not none, Side.of(camera.height) is not none
 
-  claim if succeeds { result.is_for(car, camera) and result.panels == panels }
+  claim if succeeds { result.is_for(car, camera) and result.panels.is_empty() }
 
   lens = camera.lens
   axes = camera.axes()
@@ -122,8 +122,14 @@ pub fn Ground.new(car: Car, camera: Camera, panels: [Panel] = []) -> Ground {
     rays,
     columns,
     rows: List.filled_by(camera.height, y => F32((F64(y) - lens.center_y) / lens.focal_y)),
-    panels,
+    panels: [],
   }
+}
+
+pub fn Ground.with_panels(take self, panels: [Panel]) -> Ground {
+  claim identical(result, Ground { ..old self, panels: result.panels }) and result.panels == panels
+
+  Ground { ..self, panels }
 }
 
 pub fn Ground.camera_height(self) -> F64 { F64(@optics.height) }
@@ -138,7 +144,9 @@ pub spec fn Ground.lane_at(self, x: Int, y: Int) -> (F32, F32) {
 }
 
 pub spec fn Ground.sees(self, x: Int, y: Int) -> Bool {
-  claim if result { 0 <= x < @width and 0 <= y < @height }
+  claim if result {
+    0 <= x < @width and 0 <= y < @height and not is_under_panel(@panels, x, y)
+  }
 
   not @lane_at(x, y).0.is_nan()
 }
@@ -220,7 +228,8 @@ pub simd fn Ground.trace_runs(self, left: Size, top: Size, edit runs: [Run]) {
 
       (right[k], behind[k]) = @trace(u[k], v)
       prove identical((right[k], behind[k]), @lane_at(left + k, top + row)) by {
-        prove identical(u[k], @columns[(left + k) / lanes][(left + k) % lanes])
+        prove is_under_panel(@panels, left + k, top + row)
+          or identical(u[k], @columns[(left + k) / lanes][(left + k) % lanes])
       }
     }
 
@@ -230,10 +239,21 @@ pub simd fn Ground.trace_runs(self, left: Size, top: Size, edit runs: [Run]) {
 
 // The columns of the run that starts at (left, y), with a NaN for each pixel that's under a panel.
 inline fn Ground.uncovered_columns(self, left: Size, y: Size) -> Lanes {
+  spec all = @columns[left / lanes]
+
   require left < @width
 
+  claim every k in 0..lanes {
+    identical(result[k], if is_under_panel(@panels, left + k, y) { F32.nan() } else { all[k] })
+  }
+
   var columns = @columns[left / lanes]
-  for panel in @panels {
+  for _done, panel in @panels {
+    invariant every k in 0..lanes {
+      is_covered = is_under_panel(@panels[.._done], left + k, y)
+      identical(columns[k], if is_covered { F32.nan() } else { all[k] })
+    }
+
     if not panel.has_row(y) { continue }
 
     // The lanes that it covers, in numbers that are narrow enough for a vector to compare.

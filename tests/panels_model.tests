@@ -78,7 +78,8 @@ test "so do those in a picture that's shared among cores, even in the tightest t
   ]
 
   style = Style { line_width }
-  expect is_worth_threads(make_strips(Ground.new(hatchback, camera, panels), hatchback, style))
+  ground = Ground.new(hatchback, camera).with_panels(panels)
+  expect is_worth_threads(make_strips(ground, hatchback, style))
   compare_with_putting_back(format, hatchback, camera, style, panels, steering)
 }
 
