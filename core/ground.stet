@@ -138,8 +138,14 @@ pub fn Ground.camera_height(self) -> F64 { F64(@optics.height) }
 pub spec fn Ground.lane_at(self, x: Int, y: Int) -> (F32, F32) {
   opaque
 
+  if is_under_panel(@panels, x, y) { (F32.nan(), F32.nan()) } else { @bare_lane_at(x, y) }
+}
+
+// What it would see if there were no panels.
+spec fn Ground.bare_lane_at(self, x: Int, y: Int) -> (F32, F32) {
+  opaque
+
   if not (0 <= x < @width and 0 <= y < @height) { return (F32.nan(), F32.nan()) }
-  if is_under_panel(@panels, x, y) { return (F32.nan(), F32.nan()) }
   @trace(@columns[x / lanes][x % lanes], @rows[y])
 }
 
@@ -162,6 +168,29 @@ pub spec fn Ground.run_at(self, left: Int, y: Int) -> Run {
   var run = Run.no_ground()
   for k in 0..lanes { (run.right[k], run.behind[k]) = @lane_at(left + k, y) }
   run
+}
+
+// Whether a run has what would be seen from (left, y) on, if there were just these panels.
+spec fn Ground.is_run_under(self, panels: [Panel], left: Int, y: Int, run: Run) -> Bool {
+  every k in 0..lanes {
+    identical(
+      (run.right[k], run.behind[k]),
+      if is_under_panel(panels, left + k, y) {
+        (F32.nan(), F32.nan())
+      } else {
+        @bare_lane_at(left + k, y)
+      },
+    )
+  }
+}
+
+// Whether a run has lost the ground that a panel covers, and no other.
+spec fn has_covered(panel: Panel, left: Int, y: Int, before: Run, after: Run) -> Bool {
+  every k in 0..lanes {
+    is_covered = panel.covers(left + k, y)
+    identical(after.right[k], if is_covered { F32.nan() } else { before.right[k] })
+      and identical(after.behind[k], if is_covered { F32.nan() } else { before.behind[k] })
+  }
 }
 
 // Returns none for a pixel that sees no ground, or isn't in the picture.
@@ -215,56 +244,61 @@ pub simd fn Ground.trace_runs(self, left: Size, top: Size, edit runs: [Run]) {
     if left >= @width or top + row >= @height {
       run = Run.no_ground()
 
-      prove identical(run, @run_at(left, top + row))
+      prove @is_run_under([], left, top + row, run)
       continue
     }
 
-    (u, v) = (@uncovered_columns(left, top + row), @rows[top + row])
+    (u, v) = (@columns[left / lanes], @rows[top + row])
     var right = [F32(0); lanes], behind = [F32(0); lanes]
     for k in 0..lanes {
       invariant every j in 0..k {
-        identical((right[j], behind[j]), @lane_at(left + j, top + row))
+        identical((right[j], behind[j]), @bare_lane_at(left + j, top + row))
       }
 
       (right[k], behind[k]) = @trace(u[k], v)
-      prove identical((right[k], behind[k]), @lane_at(left + k, top + row)) by {
-        prove is_under_panel(@panels, left + k, top + row)
-          or identical(u[k], @columns[(left + k) / lanes][(left + k) % lanes])
+      prove identical((right[k], behind[k]), @bare_lane_at(left + k, top + row)) by {
+        prove identical(u[k], @columns[(left + k) / lanes][(left + k) % lanes])
       }
     }
 
     run = Run { right, behind }
   }
+
+  // This is a pass of its own, so that the one above is no slower for a picture with no panels.
+  for _done, panel in @panels {
+    invariant every row, run in runs { @is_run_under(@panels[.._done], left, top + row, run) }
+
+    cover(panel, left, top, edit runs)
+  }
 }
 
-// The columns of the run that starts at (left, y), with a NaN for each pixel that's under a panel.
-inline fn Ground.uncovered_columns(self, left: Size, y: Size) -> Lanes {
-  spec all = @columns[left / lanes]
+// Takes away the ground that a panel covers, in the run at (left, top) and those below it.
+inline fn cover(panel: Panel, left: Size, top: Size, edit runs: [Run]) {
+  claim every row, before in old runs { has_covered(panel, left, top + row, before, runs[row]) }
 
-  require left < @width
+  // The lanes that it covers, in numbers that are narrow enough for a vector to compare.
+  start = i128(panel.left) - left
+  (first, end) = (i32(start.clamp(0, lanes)), i32((start + panel.width).clamp(0, lanes)))
+  if first >= end { return }
 
+  for row, edit run in runs {
+    if panel.has_row(top + row) {
+      run = Run { right: blanked(run.right, first, end), behind: blanked(run.behind, first, end) }
+    }
+  }
+}
+
+inline fn blanked(values: Lanes, first: i32, end: i32) -> Lanes {
   claim every k in 0..lanes {
-    identical(result[k], if is_under_panel(@panels, left + k, y) { F32.nan() } else { all[k] })
+    identical(result[k], if first <= k < end { F32.nan() } else { values[k] })
   }
 
-  var columns = @columns[left / lanes]
-  for _done, panel in @panels {
-    invariant every k in 0..lanes {
-      is_covered = is_under_panel(@panels[.._done], left + k, y)
-      identical(columns[k], if is_covered { F32.nan() } else { all[k] })
-    }
-
-    if not panel.has_row(y) { continue }
-
-    // The lanes that it covers, in numbers that are narrow enough for a vector to compare.
-    start = i128(panel.left) - left
-    (first, end) = (i32(start.clamp(0, lanes)), i32((start + panel.width).clamp(0, lanes)))
-    for k in 0..lanes {
-      columns[k] = if (first <= i32(k)) & (i32(k) < end) { F32.nan() } else { columns[k] }
-    }
+  var kept = values
+  for k in 0..lanes {
+    kept[k] = if (first <= i32(k)) & (i32(k) < end) { F32.nan() } else { values[k] }
   }
 
-  columns
+  kept
 }
 
 // How many meters of ground a radian of view covers at most, at a point measured from below the

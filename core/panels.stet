@@ -9,13 +9,15 @@ pub data Panel { left: Int, top: Int, width: Int, height: Int }
 const max_panels = 8
 
 pub spec fn is_under_panel(panels: [Panel], x: Int, y: Int) -> Bool {
-  any panel in panels {
-    panel.left <= x < panel.left + panel.width and panel.top <= y < panel.top + panel.height
-  }
+  any panel in panels { panel.covers(x, y) }
 }
 
-internal inline fn Panel.has_column(self, x: Size) -> Bool { @left <= x < i128(@left) + @width }
-internal inline fn Panel.has_row(self, y: Size) -> Bool { @top <= y < i128(@top) + @height }
+internal spec fn Panel.covers(self, x: Int, y: Int) -> Bool {
+  @left <= x < @left + @width and @top <= y < @top + @height
+}
+
+internal inline fn Panel.has_column(self, x: Int) -> Bool { @left <= x < i128(@left) + @width }
+internal inline fn Panel.has_row(self, y: Int) -> Bool { @top <= y < i128(@top) + @height }
 
 // A panel reaches to the outer edges of its pixels, so two that touch have no gap between them.
 internal fn Panel.has_point(self, point: PicturePoint) -> Bool {
