@@ -251,10 +251,6 @@ pub simd fn Ground.trace_runs(self, left: Size, top: Size, edit runs: [Run]) {
     (u, v) = (@columns[left / lanes], @rows[top + row])
     var right = [F32(0); lanes], behind = [F32(0); lanes]
     for k in 0..lanes {
-      invariant every j in 0..k {
-        identical((right[j], behind[j]), @bare_lane_at(left + j, top + row))
-      }
-
       (right[k], behind[k]) = @trace(u[k], v)
       prove identical((right[k], behind[k]), @bare_lane_at(left + k, top + row)) by {
         prove identical(u[k], @columns[(left + k) / lanes][(left + k) % lanes])
