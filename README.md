@@ -44,12 +44,12 @@ the right corner's path is behind the bumper from 0.00 m to 0.16 m
 
 | Call | What it does |
 |-|-|
-| `Overlay.new(car, camera, style)` | Checks the settings, and finds the ground that the pixels see. It fails with `BadSetting`, which names the field. |
+| `Overlay.new(car, camera, style, panels)` | Checks the settings, and finds the ground that the pixels see. It fails with `BadSetting`, which names the field. |
 | `mark(picture, steering_degrees)` | Returns the marked picture, and the parts of the path that are out of view. It fails with `WrongSize` or `BadSteering`. |
 | `draw(edit pixels, stride, steering_degrees)` | Does the same in your own buffer, whose rows may be padded. It refuses a buffer with spare rows, since that's how a wrong stride shows, so slice those off first. |
 | `draw_nv12(edit y, y_stride, edit uv, uv_stride, encoding, steering_degrees)` | Does the same on an NV12 frame's two planes. It fails with `BadFrame` or `BadSteering`, and then neither plane has been drawn on. |
 | `draw_yuyv(edit bytes, stride, encoding, steering_degrees)`, `draw_uyvy(…)` | Do the same on a YUYV or a UYVY frame. |
-| `ground_at(x, y)` | Returns the ground point that a pixel sees, or none for the sky or the bumper. |
+| `ground_at(x, y)` | Returns the ground point that a pixel sees, or none for the sky, the bumper or a panel. |
 
 - **The camera's width and height** can be any whole numbers. `Overlay.new` refuses one that isn't from 1 to 16,384, and names `camera.width` first if both are bad.
 - **The lens** is given as OpenCV's fisheye calibration gives it: two focal lengths, a center, and k1 to k4. They're for the picture as you pass it in, after any mirroring. The focal lengths are in pixels, and one that's given in millimeters isn't detected.
@@ -61,7 +61,7 @@ the right corner's path is behind the bumper from 0.00 m to 0.16 m
 - **The style** is optional. By default the bands are red to 0.5 m of travel, yellow to 1.5 m and green to 3 m. For others, pass a `Style { bands: [Band { until: 1.0, color: 0xff_00_00 }] }`, which also has `line_width`, `line_opacity` and `fill_opacity`.
 - **A line's width** is measured on the ground, but one that's too thin to show is widened in the picture, as the next section says.
 - **A pixel** is a u32, 0xAARRGGBB. For another order of the three low bytes, give the bands' colors in that order too.
-- **A hidden stretch** has a `part` (either corner's path, or the ground between), a `cause` (behind the bumper, or outside the picture), and `from` and `to` in meters of travel. The path is checked every 2 cm of travel and every 5 cm across, so a smaller gap can be missed.
+- **A hidden stretch** has a `part` (either corner's path, or the ground between), a `cause` (behind the bumper, or outside the picture, which includes under a panel), and `from` and `to` in meters of travel. The path is checked every 2 cm of travel and every 5 cm across, so a smaller gap can be missed.
 
 ## YUV frames
 One overlay draws on NV12, YUYV, UYVY and 32-bit frames, in any order, and its report is the same in all. Here both of NV12's planes are in one buffer, but they needn't be. Add `Encoding` to the import above.
@@ -85,10 +85,34 @@ the red bar is (101, 99, 212)
 
 - **The encoding** has a `standard`, `:bt601` or `:bt709`, and a `range`, `:limited` or `:full`. A band's color is read as 0xRRGGBB, and converted to it. A sample that's outside the limited range is blended as it is.
 - **A pixel's Y** is blended toward its own band's, at the opacity that it has in a 32-bit frame.
-- **A shared U and V** are blended once, toward the nearest band that any of their pixels is on, at the greatest opacity that any of them has. If one of those pixels has no ground point they're left alone, so beside the sky or the bumper a pixel may change only in Y.
+- **A shared U and V** are blended once, toward the nearest band that any of their pixels is on, at the greatest opacity that any of them has. If one of those pixels has no ground point they're left alone, so beside the sky, the bumper or a panel a pixel may change only in Y.
 - **A stride** is in bytes, and can be any number that's at least a row's length. Padding is never changed, and a plane's last row needn't have any.
 - **The camera's width** has to be even, and for NV12 its height too. An overlay of another size still draws 32-bit frames.
 - **A `BadFrame`** is `:odd_width`, `:odd_height`, `:short_stride`, `:too_short` or `:spare_rows`. The last three hold a `PlaneSize`, whose `plane` says which one is wrong.
+
+## Panels
+If the dashboard has painted panels of its own on the frame, say where they are, and the overlay keeps off them in every format. Add `Panel` to the import above.
+
+```stet
+banner = Panel { left: 0, top: 0, width: 1280, height: 200 }
+buttons = Panel { left: 900, top: 0, width: 380, height: 800 }
+with_panels = Overlay.new(car, camera, panels: [banner, buttons])
+
+Console.print("a tap on the banner is on the road: {with_panels.ground_at(640, 199) is not none}")
+for hidden in with_panels.mark(frame, 0.0).hidden {
+  if hidden.cause == :outside_picture { Console.print("{hidden}") }
+}
+```
+```text
+a tap on the banner is on the road: false
+ground between the corners is outside the picture from 0.12 m to 0.80 m
+the right corner's path is outside the picture from 0.12 m to 0.80 m
+```
+
+- **A panel** covers the columns from `left` to `left + width - 1`, and the rows from `top` to `top + height - 1`, in the picture as you pass it in, after any mirroring. There can be up to 8. They may touch or overlap, and may start and end on odd pixels.
+- **A pixel that's under one** has no ground point, and is never changed. Nor is a U or a V that it has a share in. Every other pixel keeps its ground point, and is otherwise drawn exactly as it would be with no panels.
+- **The path that a panel hides** is reported with the cause `:outside_picture`. As with any other gap, a panel that's small enough to fall between the checks can be missed.
+- **`Overlay.new` refuses** more than 8, a width or a height that's less than 1, and a panel that's partly outside the picture. Its `BadSetting` names the first bad one, counting from 0, as in "panels[1].width must be 1 or more".
 
 ## Thin lines
 A bar or a side line that's too far or too narrow to show is widened to a little over a pixel, whatever `line_width` is.
@@ -128,6 +152,7 @@ These are its frames in each format, with AVX-512 and then with AVX2, from the b
 - **Cores.** Setup and the frames of a large picture use every core, and give the same answers on any number. Four cores take half the time of one, but nearly twice the CPU. Set `STET_CORES=1` to keep a program on one.
 - **Real video** leaves the cores and their caches idle between frames. At 30 frames a second, a 1080p frame took 0.35 ms on four cores and 0.47 ms on one.
 - **Widening** takes time where it's needed. These sessions' frames take up to a fifth longer for it. A 640 x 480 camera that's 0.45 m up takes twice as long, at about 0.12 ms, and lines that are thin from end to end take three or four times as long.
+- **Panels** add about 0.01 ms to a 1280 x 800 frame on one core, mostly for its report. Eight thin ones that run all down the path about double its time.
 - **Ground points** are only kept where a line can pass with the wheels turned up to 40 degrees. A tighter turn works out the others in each frame, which takes two or three times as long. `ground_at` always works its point out, in about 12 ns.
 
 ## What's proved, and what's tested
@@ -141,16 +166,18 @@ The claims on the public calls are in reversing.stet. These hold for every input
 | **Each pixel that the frame plans to mark is blended exactly once,** to the nearest value, and padding makes no difference to the picture. A fill, and a pixel that a line fully covers, have the style's opacities. Widening never lowers the coverage that's worked out for a pixel. | Choosing the tiles to mark, a shortcut for each, and how much of a pixel a line covers, is only tested. So is where a line is widened, and only a test would notice a missing or faint line. core/planned.stet says what a plan does to a pixel. |
 | **In a YUV frame, a byte only changes if `ground_at` has a point for every pixel that shares it.** Padding never changes. | |
 | **Each byte of a YUV frame is blended exactly once,** to the nearest value. A Y goes by its pixel's band and opacity. A U or a V whose pixels all have points goes by the nearest of their bands, and the greatest of their opacities. | A pixel's band and opacity come from the same plans as in a 32-bit frame, made with the bands' numbers in place of their colors, so the limits on those apply here too. That the colors make no difference to them is only tested, and so is converting a color to Y, U and V. core/drawn.stet says what becomes of a byte. |
+| **A pixel that's under a panel has no ground point, and no byte that it has a share in is changed,** in any format. Every other pixel has the ground point that it would have with no panels. | That the other pixels are drawn exactly as they would be with no panels is only tested. |
 | **The nearer band wins.** A point that's measured against all the lines gets the color of the nearest band that it's on, counting widened lines. Where those overlap, a farther one never takes a nearer one's pixel. A bar that's measured by itself has the nearer band's color, widened or not. | That the other shortcuts give the same color is only tested. So are the formulas for whether a point is on a band, and for which tiles and pixels a widened line covers. See core/precedence.stet. |
-| **Whatever is hidden at a check is reported,** under its part and cause, as far as the checks on each side. Each stretch has a check that's hidden, and none in view inside it. The checks cover the whole path, at most 2 cm of travel and 5 cm across apart. | That's given that the SIMD estimates agree with the F64 check where they aren't in doubt, which is a `tested claim`. Working out where a check's point is, and whether the camera sees it, is only tested. |
-| **`mark` and `draw` succeed just when the size is right and the steering angle is accepted.** If `draw` fails, it has drawn nothing. `Overlay.new` refuses a car, a picture size, a mount or a style whose numbers are out of range, and bands that are out of order. The check on a style passes every other one whose bands are at least 1 mm apart, and refuses closer ones. | Which angles and lenses are refused, and that `Overlay.new` as a whole accepts good settings, are only tested. |
+| **Whatever is hidden at a check is reported,** under its part and cause, as far as the checks on each side. Each stretch has a check that's hidden, and none in view inside it. The checks cover the whole path, at most 2 cm of travel and 5 cm across apart. | That's given that the SIMD estimates agree with the F64 check where they aren't in doubt, which is a `tested claim`. Working out where a check's point is, and whether the camera sees it or a panel hides it, is only tested. |
+| **`mark` and `draw` succeed just when the size is right and the steering angle is accepted.** If `draw` fails, it has drawn nothing. `Overlay.new` refuses a car, a picture size, a mount or a style whose numbers are out of range, and bands that are out of order. The check on a style passes every other one whose bands are at least 1 mm apart, and refuses closer ones. `Overlay.new` also refuses more than 8 panels, or one that's empty or partly outside the picture, and the check on panels passes all others. | Which angles and lenses are refused, which panel a refusal names, and that `Overlay.new` as a whole accepts good settings, are only tested. |
 | **A YUV frame is drawn just when its sides are even where they need to be, each plane's stride and size are right, and the steering angle is accepted.** If it's refused, no plane has changed. Its report meets the same claim as any other. | Which fault and which plane a refusal names is only tested. |
 
 The tests cover the right-hand column, mostly against the plain calculations in tests/plain.tests, for generated cars, cameras, bands and steering. They also check that:
 - The lines lie where the corners go, to 0.1 mm, and each marked pixel has the right color.
 - Every line that's in view is unbroken, and widening stays within 3 pixels of its middle.
-- A pixel that sees the ground has a point, unless it's in doubt. One outside the lens's circle has none.
+- A pixel that sees the ground has a point, unless it's in doubt or under a panel. One outside the lens's circle has none.
 - Every byte of a YUV frame is what a plain model gives, and its Y and its report are exactly a 32-bit frame's.
+- A frame with panels is, byte for byte, what drawing with none and putting their pixels back gives.
 - The shortcuts change no answer. A picture is exactly what measuring every pixel against every line gives, and a report is exactly what checking every point in F64 gives.
 
 No rule rests on a check at run time. Some indexes are still tested as the code runs, but those tests are proved never to fail.
