@@ -156,23 +156,24 @@ These are its frames in each format, with AVX-512 and then with AVX2, from the b
 - **Ground points** are only kept where a line can pass with the wheels turned up to 40 degrees. A tighter turn works out the others in each frame, which takes two or three times as long. `ground_at` always works its point out, in about 12 ns.
 
 ## What's proved, and what's tested
-The claims on the public calls are in reversing.stet. These hold for every input, stride and number of cores.
+What's proved holds for every input, stride and number of cores. The claims on the public calls are in reversing.stet.
 
-| Proved | Where the proof stops |
+**That the lines are there, and in the right place, is only tested.** That covers working out each pixel's band and opacity, and widening a thin line. The proofs say which pixels are left alone, and that the others are blended with the band and opacity that were worked out. core/planned.stet and core/drawn.stet have the details.
+
+| Proved | Only tested, or not covered |
 |-|-|
-| **No call panics or runs forever.** | It can still run out of memory. |
-| **`mark` and `draw` only change pixels for which `ground_at` has a point.** They never change padding, or a pixel's top byte. | |
-| **A pixel that has a point is below the horizon and clear of the bumper, and its point is within the tolerance.** The SIMD code finds exactly the points that `ground_at` returns. | That's given that the lens's table has the pixel's ray right, to 0.000004 in each direction, which is only tested. A ray may graze the bumper by a micron. |
-| **Each pixel that the frame plans to mark is blended exactly once,** to the nearest value, and padding makes no difference to the picture. A fill, and a pixel that a line fully covers, have the style's opacities. Widening never lowers the coverage that's worked out for a pixel. | Choosing the tiles to mark, a shortcut for each, and how much of a pixel a line covers, is only tested. So is where a line is widened, and only a test would notice a missing or faint line. core/planned.stet says what a plan does to a pixel. |
-| **In a YUV frame, a byte only changes if `ground_at` has a point for every pixel that shares it.** Padding never changes. | |
-| **Each byte of a YUV frame is blended exactly once,** to the nearest value. A Y goes by its pixel's band and opacity. A U or a V whose pixels all have points goes by the nearest of their bands, and the greatest of their opacities. | A pixel's band and opacity come from the same plans as in a 32-bit frame, made with the bands' numbers in place of their colors, so the limits on those apply here too. That the colors make no difference to them is only tested, and so is converting a color to Y, U and V. core/drawn.stet says what becomes of a byte. |
-| **A pixel that's under a panel has no ground point, and no byte that it has a share in is changed,** in any format. Every other pixel has the ground point that it would have with no panels. | That the other pixels are drawn exactly as they would be with no panels is only tested. |
-| **The nearer band wins.** A point that's measured against all the lines gets the color of the nearest band that it's on, counting widened lines. Where those overlap, a farther one never takes a nearer one's pixel. A bar that's measured by itself has the nearer band's color, widened or not. | That the other shortcuts give the same color is only tested. So are the formulas for whether a point is on a band, and for which tiles and pixels a widened line covers. See core/precedence.stet. |
-| **Whatever is hidden at a check is reported,** under its part and cause, as far as the checks on each side. Each stretch has a check that's hidden, and none in view inside it. The checks cover the whole path, at most 2 cm of travel and 5 cm across apart. | That's given that the SIMD estimates agree with the F64 check where they aren't in doubt, which is a `tested claim`. Working out where a check's point is, and whether the camera sees it or a panel hides it, is only tested. |
-| **`mark` and `draw` succeed just when the size is right and the steering angle is accepted.** If `draw` fails, it has drawn nothing. `Overlay.new` refuses a car, a picture size, a mount or a style whose numbers are out of range, and bands that are out of order. The check on a style passes every other one whose bands are at least 1 mm apart, and refuses closer ones. `Overlay.new` also refuses more than 8 panels, or one that's empty or partly outside the picture, and the check on panels passes all others. | Which angles and lenses are refused, which panel a refusal names, and that `Overlay.new` as a whole accepts good settings, are only tested. |
-| **A YUV frame is drawn just when its sides are even where they need to be, each plane's stride and size are right, and the steering angle is accepted.** If it's refused, no plane has changed. Its report meets the same claim as any other. | Which fault and which plane a refusal names is only tested. |
+| **No call panics.** Making an overlay and drawing a frame always finish. | A call can still run out of memory. |
+| **Only the ground is drawn on.** A byte only changes if `ground_at` has a point for every pixel that shares it, in any format. Padding and a 32-bit pixel's top byte never change. | |
+| **A pixel that has a ground point is below the horizon and clear of the bumper,** to a micron, and its point is within the tolerance. The SIMD code finds exactly the points that `ground_at` returns. | This assumes that the direction in which the pixel looks is right, to 0.000004 on each axis. Working that out from the lens, the mount's angles and the mirroring is only tested. |
+| **A panel is never drawn on.** A pixel that's under one has no ground point, and no byte that it has a share in changes, in any format. Every other pixel keeps its ground point. | That the other pixels are drawn exactly as with no panels is only tested. |
+| **A marked pixel is blended just once,** to the nearest value, however the rows are padded. A fill, and a pixel that a line fully covers, have the style's opacities, to the nearest 256th. | |
+| **In a YUV frame, each byte is blended just once too.** A Y goes by its own pixel. A shared U or V gets the nearest band and the greatest opacity of its pixels. | That a pixel has the same band and opacity as in a 32-bit frame is only tested. So is converting a color to Y, U and V. |
+| **The nearer band wins, for a pixel that's compared with all the lines.** It gets the color of the nearest band that it's found to be on, counting widened lines. Widening never leaves it less covered. | For speed, most pixels are compared with just one line, or none. That those get the same color is only tested, though a bar that two bands share is proved to have the nearer one's. See core/precedence.stet. |
+| **The path is checked at least every 2 cm of travel and 5 cm across, and what's found hidden is reported,** with its part and cause, in every format. A stretch reaches to the checks on each side, and has no check inside it that's in view. | Finding whether a point of the path is hidden, by the bumper, the picture's edge or a panel, is only tested. That includes the quick SIMD estimate that settles most checks. |
+| **A frame is drawn just when its sizes and strides are right and the steering angle is accepted.** For YUV, its sides also have to be even where the format needs that. If it's refused, nothing has been drawn. | Which angles are accepted, and which fault and plane a refusal names, are only tested. |
+| **`Overlay.new` refuses bad settings:** a car, a picture size, a mount or a style whose numbers are out of range, bands that are out of order or under 1 mm apart, more than 8 panels, and a panel that's empty or partly outside the picture. Any other style or list of panels passes its check. | Which lenses are refused, which setting a refusal names, and that `Overlay.new` as a whole accepts good settings, are only tested. |
 
-The tests cover the right-hand column, mostly against the plain calculations in tests/plain.tests, for generated cars, cameras, bands and steering. They also check that:
+Most tests compare the package with the plain calculations in tests/plain.tests, for generated cars, cameras, bands and steering. Among other things, they check that:
 - The lines lie where the corners go, to 0.1 mm, and each marked pixel has the right color.
 - Every line that's in view is unbroken, and widening stays within 3 pixels of its middle.
 - A pixel that sees the ground has a point, unless it's in doubt or under a panel. One outside the lens's circle has none.
