@@ -1,7 +1,13 @@
 // What the report says of the path that panels hide, however small they are.
 
-import reversing { Hidden, Overlay, Panel, Part }
-import ./samples { hatchback, readme_camera }
+import reversing { Camera, Car, Hidden, Overlay, Panel, Part }
+import sim
+import ./plain
+import ./samples {
+  any_camera, any_car, any_panels, any_steering, between, enlarged, hatchback, readme_camera,
+}
+import /core/hidden { View }
+import /core/path { Course }
 
 // The stretches that are outside the README's picture. Its panels mustn't change any others.
 fn outside_picture(panels: [Panel], steering: F64) -> List<Hidden> {
@@ -46,4 +52,120 @@ test "one pixel between the corners is reported once, however many panels are on
   expect found.map(hidden => hidden.part) == [Part.between]
   expect 0.96 <= found[0].from <= 1.007 and 1.012 <= found[0].to <= 1.06
   expect outside_picture(List.filled(8, panel), 25.0) == found
+}
+
+data Scene { car: Car, camera: Camera, steering: F64, reach: F64 }
+
+// Some are at the tightest turn that's accepted, and some go all the way around.
+fn any_scene() -> Scene {
+  car = any_car()
+  tightest = (2.0 * car.wheelbase / car.width).atan().to_degrees() - 0.01
+  steering = sim.one_of([any_steering(), any_steering(), between(-tightest, tightest)])
+  reach = between(0.001, sim.one_of([0.5, 3.0, 3.0, 25.0]))
+  Scene { car, camera: any_camera(car), steering, reach }
+}
+
+fn Scene.report(self, panels: [Panel]) -> List<Hidden> {
+  View.new(@car, @camera, @reach, panels).find_hidden(Course.new(@car, @steering))
+}
+
+// A point of the path, and a small or thin panel that's over it.
+data Target { part: Part, travel: F64, is_behind_bumper: Bool, panel: Panel }
+
+// Returns none if the point that it drew isn't in the picture.
+fn Scene.any_target(self) -> Target? {
+  (part, side) = sim.one_of([
+    (Part.left_corner, -0.5),
+    (Part.between, between(-0.5, 0.5)),
+    (Part.right_corner, 0.5),
+  ])
+  travel = between(0.0, @reach) * sim.one_of([1.0, 1.0, 0.1])
+  point = plain.bumper_point(@car, @steering, side * @car.width, travel)
+  if not plain.is_in_picture(@camera, point) { return none }
+
+  spot = plain.spot_of(@camera, point)
+  (left, width) = any_span_over(spot.x, @camera.width)
+  (top, height) = any_span_over(spot.y, @camera.height)
+
+  // The bumper's own edge could be taken either way.
+  is_behind_bumper = travel == 0.0 or plain.is_behind_bumper(@car, @camera, point)
+  Target { part, travel, is_behind_bumper, panel: Panel { left, top, width, height } }
+}
+
+// The start and the length of some rows or columns, which have this place in their first or last.
+fn any_span_over(place: F64, side: Int) -> (Int, Int) {
+  at = place.round().to_int_clamped(0, side - 1)
+  sim.one_of([(at, 1), (at, 1), (at, 1), (at, 1), (0, at + 1), (at, side - at)])
+}
+
+test "whatever point of the path a panel hides, its part is reported there" (_seed: u32) {
+  var scene = any_scene()
+  scene.camera = enlarged(scene.camera, sim.one_of([1, 16, 200]))
+  for _ in 0..6 {
+    target = scene.any_target() else continue
+    causes = scene.report([target.panel])
+      .filter(h => h.part == target.part and h.from <= target.travel <= h.to)
+      .map(h => h.cause)
+
+    expect causes.has(:outside_picture) or (target.is_behind_bumper and causes.has(:behind_bumper))
+  }
+}
+
+// Whether a panel that was a pixel larger would hide some of a part, within 4 cm of this travel.
+fn Scene.has_panel_near(self, panels: [Panel], part: Part, travel: F64) -> Bool {
+  (from, to) = (max(travel - 0.04, 0.0), min(travel + 0.04, @reach))
+  for count in [16, 100, 800] {
+    sides: List<F64> = match part {
+      :left_corner => [-0.5]
+      :between => List.filled_by(4 * count + 1, i => F64(i) / F64(4 * count) - 0.5)
+      :right_corner => [0.5]
+    }
+
+    for i in 0..=count {
+      for side in sides {
+        at = from + (to - from) * F64(i) / F64(count)
+        point = plain.bumper_point(@car, @steering, side * @car.width, at)
+        spot = plain.spot_of(@camera, point)
+        is_under = panels.any(p => {
+          F64(p.left) - 1.5 <= spot.x <= F64(p.left + p.width) + 0.5
+            and F64(p.top) - 1.5 <= spot.y <= F64(p.top + p.height) + 0.5
+        })
+
+        if is_under and not plain.is_behind_bumper(@car, @camera, point) { return true }
+      }
+    }
+  }
+
+  false
+}
+
+test "panels add nothing to a report that's over a pixel and 4 cm from them" (_seed: u32) {
+  scene = any_scene()
+  on_path = [0; 8].filter_map(_ => scene.any_target()?.panel)
+  panels = sim.one_of([on_path, any_panels(scene.camera)])
+  found = scene.report(panels).filter(h => h.cause == :outside_picture)
+  bare = scene.report([]).filter(h => h.cause == :outside_picture)
+  for Hidden { part, from, to, .. } in found {
+    for travel in [from, between(from, to), to] {
+      expect bare.any(h => h.part == part and h.from <= travel <= h.to)
+        or scene.has_panel_near(panels, part, travel)
+    }
+  }
+}
+
+test "panels take nothing from a report, and stretches that overlap are one" (_seed: u32) {
+  var scene = any_scene()
+  scene.camera = enlarged(scene.camera, sim.one_of([1, 16]))
+  panels = [0; 8].filter_map(_ => scene.any_target()?.panel)
+  found = scene.report(panels)
+  for h in scene.report(panels[..Sim.below(panels.size + 1)]) {
+    expect found.any(
+      f => f.part == h.part and f.cause == h.cause and f.from <= h.from < h.to <= f.to
+    )
+  }
+
+  expect found.map(h => h.from).is_sorted()
+  for i, h in found {
+    expect found[..i].all(f => f.part != h.part or f.cause != h.cause or f.to <= h.from)
+  }
 }
