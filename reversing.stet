@@ -392,8 +392,8 @@ spec fn Overlay.has_drawn(
   }
 }
 
-// The report has what's out of view and nothing else, provided that the vector code's estimates
-// are right.
+// The report has what's out of view and nothing that's far from it, provided that the vector code's
+// estimates are right.
 spec fn Overlay.has_reported(self, report: [Hidden], steering_degrees: F64) -> Bool {
   course = Course.new(@car, steering_degrees) catch _ { return false }
   if @view.estimates_are_right(course) { @view.is_report(course, report) }

@@ -72,6 +72,11 @@ fn check_side(name: Str, pixels: Int) {
   if Side.of(pixels) is none { fail BadSetting { name, rule: "from 1 to {max_side}" } }
 }
 
+// From the camera to a point, as (right, behind, up).
+internal fn Mount.ray_to(self, point: GroundPoint) -> Vec3<F64> {
+  vec3(point.right - @right, point.behind - @behind, -@height)
+}
+
 internal fn Camera.axes(self) -> Axes {
   pitch = @mount.pitch_degrees.to_radians()
   yaw = @mount.yaw_degrees.to_radians()
@@ -99,7 +104,7 @@ internal fn Camera.project(self, axes: Axes, point: GroundPoint) -> PicturePoint
 
 // Returns where a point falls even if it's out of view, and its angle from the lens's axis.
 internal fn Camera.place(self, axes: Axes, point: GroundPoint) -> (PicturePoint, F64) {
-  ray = vec3(point.right - @mount.right, point.behind - @mount.behind, -@mount.height)
+  ray = @mount.ray_to(point)
   across = ray.dot(axes.across)
   down = ray.dot(axes.down)
   off_axis = (across * across + down * down).sqrt()

@@ -1,5 +1,6 @@
 // The car's dimensions, and positions on the ground around it.
 
+import vectors { vec2 }
 import ./settings { check_length, is_length }
 
 // All of these are in meters.
@@ -12,6 +13,10 @@ pub data Car {
 
 // In meters from the middle of the bumper's rear edge. `right` is the driver's right.
 pub data GroundPoint { right: F64, behind: F64 }
+
+internal fn GroundPoint.distance_to(self, other: GroundPoint) -> F64 {
+  vec2(@right - other.right, @behind - other.behind).length()
+}
 
 pub spec fn Car.is_valid(self) -> Bool {
   is_length(@width)

@@ -1,6 +1,6 @@
 // Finds the parts of the path that the camera can't see.
 
-part proofs/hidden
+part search, proofs/hidden, proofs/search
 
 import ./bumper { Bumper }
 import ./camera { Axes, Camera }
@@ -10,6 +10,7 @@ import ./ground { lanes, tolerance }
 import ./panels { Panel }
 import ./path { Course, Pose }
 import ./settings { is_length, min_length }
+import ./survey { Survey, Surveyor }
 
 // `between` is any of the ground that the bumper sweeps, right up to its corners.
 pub type Part = left_corner | between | right_corner
@@ -67,6 +68,7 @@ pub type View {
   bumper: Bumper,
   panels: List<Panel>,
   estimator: Estimator,
+  surveyor: Surveyor,
   reach: F64,
   steps: Steps,
   offsets: List<F64>,  // The points of the bumper's edge that are checked, from left to right.
@@ -81,6 +83,7 @@ pub spec fn View.is_for(self, car: Car, camera: Camera, reach: F64, panels: [Pan
     and identical(@axes, camera.axes())
     and identical(@bumper, Bumper.new(car, camera.mount))
     and identical(@estimator, Estimator.new(car, camera, reach, panels))
+    and identical(@surveyor, Surveyor.new(car, camera, panels))
     and @at_start == @check_exactly(Pose.start())
     and @offsets.size >= 2
     and are_within(@offsets[0], -car.width / 2.0, 0.0)
@@ -109,6 +112,7 @@ pub fn View.new(car: Car, camera: Camera, reach: F64, panels: [Panel] = []) -> V
     bumper: Bumper.new(car, camera.mount),
     panels,
     estimator: Estimator.new(car, camera, reach, panels),
+    surveyor: Surveyor.new(car, camera, panels),
     reach,
     steps: steps_in(reach, step_along),
     offsets: List.filled_by(gaps + 1, i => share_of(car.width, i, gaps) - car.width / 2.0),
@@ -121,14 +125,14 @@ pub fn View.new(car: Car, camera: Camera, reach: F64, panels: [Panel] = []) -> V
   view
 }
 
-// Returns the stretches in the order that they start. Each runs from the last check that was in
-// view to the next one that is, so it errs on the long side.
+// Returns the stretches in the order that they start. Each reaches to the checks on either side of
+// what was found hidden, so it errs on the long side.
 pub fn View.find_hidden(self, course: Course) -> List<Hidden> {
   proved require @at_start == @check_exactly(Pose.start())
 
   claim if @estimates_are_right(course) { @is_report(course, result) }
 
-  checks = @check_path(course)
+  checks = @findings(course)
 
   // Most of a path is in view, so the searches stop after the last check that isn't.
   count = (checks.find_last_where(findings => findings != 0) else 0) + 1
@@ -157,13 +161,27 @@ pub fn View.find_hidden(self, course: Course) -> List<Hidden> {
   report
 }
 
-// Whatever is hidden at a check is reported, and nothing else is.
+// Whatever is hidden at a check or by a panel is reported, and nothing else is.
 pub spec fn View.is_report(self, course: Course, report: [Hidden]) -> Bool {
   opaque
 
   (every step in 0..=@steps, part: Part, cause: Cause {
     if @is_hidden(@pose_at(course, step), part, cause) { @is_reported(report, step, part, cause) }
-  }) and every hidden in report { @is_borne_out(course, hidden) }
+  })
+    and (every part: Part, across: Tick, along: Tick {
+      if @is_on(part, across, along) and @is_surveyed(course, across, along) {
+        @has_point(report, part, :outside_picture, along)
+          or (@has_point(report, part, :behind_bumper, along)
+            and @is_fair_cause(course, across, along, :behind_bumper))
+      }
+    })
+    and every hidden in report { @is_borne_out(course, hidden) }
+}
+
+// Whether a stretch reaches the checks on each side of a position.
+spec fn View.has_point(self, report: [Hidden], part: Part, cause: Cause, along: Tick) -> Bool {
+  gap = min(along / ticks, @steps - 1)
+  @is_reported(report, gap, part, cause) or @is_reported(report, gap + 1, part, cause)
 }
 
 // Whether a stretch has this check, and reaches the checks on each side of it.
@@ -180,16 +198,37 @@ spec fn View.is_reported(self, report: [Hidden], step: Int, part: Part, cause: C
   }
 }
 
-// Whether a stretch has a check where it's hidden, and none inside it where it isn't.
+// Whether a stretch has a check that belongs in it, and none inside it that doesn't.
 spec fn View.is_borne_out(self, course: Course, hidden: Hidden) -> Bool {
   Hidden { part, cause, from, to } = hidden
   0.0 <= from < to
     and (any step in 0..=@steps {
-      from <= @travel_at(step) <= to and @is_hidden(@pose_at(course, step), part, cause)
+      from <= @travel_at(step) <= to and @belongs_in_stretch(course, step, part, cause)
     })
     and every step in 0..=@steps {
-      if from < @travel_at(step) < to { @is_hidden(@pose_at(course, step), part, cause) }
+      if from < @travel_at(step) < to { @belongs_in_stretch(course, step, part, cause) }
     }
+}
+
+// With panels, a check also belongs if it's all that parts two stretches outside the picture.
+spec fn View.belongs_in_stretch(self, course: Course, step: Int, part: Part, cause: Cause) -> Bool {
+  @is_hidden_near(course, step, part, cause)
+    or (not @panels.is_empty()
+      and cause == :outside_picture
+      and @is_hidden_near(course, step - 1, part, cause)
+      and @is_hidden_near(course, step + 1, part, cause))
+}
+
+// Whether a part is hidden at a check, or is by a panel within half a step of it.
+spec fn View.is_hidden_near(self, course: Course, step: Int, part: Part, cause: Cause) -> Bool {
+  opaque
+
+  0 <= step <= @steps
+    and (@is_hidden(@pose_at(course, step), part, cause) or any across: Tick, along: Tick {
+      @is_on(part, across, along)
+        and nearest_check(along) == step
+        and @surveyor.is_by_panel(@point_at(course, across, along), cause)
+    })
 }
 
 // Whether any of a part's points is hidden in this pose.
@@ -268,6 +307,20 @@ fn View.in_meters(self, stretch: Stretch) -> Hidden {
     from: @travel_at(max(stretch.first - 1, 0)),
     to: @travel_at(min(stretch.end, @steps)),
   }
+}
+
+// Returns what's hidden at each check, or by a panel that's near it.
+fn View.findings(self, course: Course) -> List<Findings> {
+  proved require @at_start == @check_exactly(Pose.start())
+
+  claim result.size == @steps + 1
+  claim if @estimates_are_right(course) { @are_findings(course, result) }
+
+  var checks = @check_path(course)
+  if @panels.is_empty() { return checks }
+
+  @search(course, edit checks)
+  joined(checks)
 }
 
 // Returns what's hidden at the start, and after each step.

@@ -132,13 +132,8 @@ test "a corner is only reported where it's hidden, and for the right cause" (_se
 }
 
 // The report as it was first written, which checks every point exactly.
-fn plain_find_hidden(
-  camera: Camera,
-  course: Course,
-  reach: F64,
-  panels: [Panel] = [],
-) -> List<Hidden> {
-  view = View.new(course.car, camera, reach, panels)
+fn plain_find_hidden(camera: Camera, course: Course, reach: F64) -> List<Hidden> {
+  view = View.new(course.car, camera, reach)
   steps = steps_in(reach, step_along)
   var found = List<Hidden>()
 
@@ -260,13 +255,14 @@ test "a check that's a hair from the end of the bumper's shadow is settled exact
   }
 }
 
-test "panels add just the checks that fall on their pixels to a report" (_seed: u32) {
+test "panels hide just the checks that fall on their pixels, and those are reported" (_seed: u32) {
   (car, steering) = (any_car(), any_steering())
   (camera, course) = (any_camera(car), Course.new(car, steering))
   panels = any_panels(camera)
   (found, bare) = (find_hidden(camera, course, 3.0, panels), find_hidden(camera, course, 3.0))
   expect found.filter(h => h.cause == :behind_bumper) == bare.filter(h => h.cause == :behind_bumper)
 
+  checks = View.new(car, camera, 3.0, panels).check_path(course)
   for (part, side) in [(Part.left_corner, -0.5), (Part.right_corner, 0.5)] {
     for step in 1..150 {
       travel = F64(step) * 0.02
@@ -275,7 +271,8 @@ test "panels add just the checks that fall on their pixels to a report" (_seed: 
 
       (x, y) = (spot.x.round().to_int_clamped(-1, 999), spot.y.round().to_int_clamped(-1, 999))
       is_hidden = plain.is_covered(panels, x, y) or has_check(bare, part, travel)
-      expect has_check(found, part, travel) == is_hidden
+      expect Cause.all.any(cause => has_finding(checks[step], part, cause)) == is_hidden
+      expect has_check(found, part, travel) or not is_hidden
     }
   }
 }
@@ -285,12 +282,24 @@ fn has_check(stretches: [Hidden], part: Part, travel: F64) -> Bool {
   stretches.any(h => h.part == part and h.from + 0.01 < travel < h.to - 0.01)
 }
 
-test "the estimates change no report that has panels" (_seed: u32) {
+fn expect_exact_checks(camera: Camera, course: Course, reach: F64, panels: [Panel]) {
+  view = View.new(course.car, camera, reach, panels)
+  for step, findings in view.check_path(course) {
+    pose = course.pose_after(share_of(reach, step, view.steps))
+    is_hidden = plain_check(view, pose, course.car.width)
+    for part in Part.all {
+      for cause in Cause.all {
+        expect has_finding(findings, part, cause) == is_hidden[Int(part)][Int(cause)]
+      }
+    }
+  }
+}
+
+test "the estimates change no check when there are panels" (_seed: u32) {
   car = any_car()
   (camera, course) = (any_camera(car), Course.new(car, any_steering()))
   (reach, panels) = (between(0.001, sim.one_of([1.0, 3.0, 12.0])), any_panels(camera))
-  expect find_hidden(camera, course, reach, panels)
-    == plain_find_hidden(camera, course, reach, panels)
+  expect_exact_checks(camera, course, reach, panels)
 }
 
 test "a check that's a hair from any edge of a panel is settled exactly" (_seed: u32) {
@@ -306,5 +315,5 @@ test "a check that's a hair from any edge of a panel is settled exactly" (_seed:
   hair = sim.one_of([-1e-9, 1e-9])
   camera.lens.center_x += x - pixel.x + hair
   camera.lens.center_y += y - pixel.y + hair
-  expect find_hidden(camera, course, 0.5, panels) == plain_find_hidden(camera, course, 0.5, panels)
+  expect_exact_checks(camera, course, 0.5, panels)
 }

@@ -2,6 +2,7 @@
 //
 // Here an angle is in radians from the lens's axis, and a radius is in focal lengths.
 
+import math { pi }
 import ./settings { BadSetting, check_finite, check_positive, check_range }
 
 // The Kannala-Brandt model, whose numbers OpenCV's fisheye calibration gives. A ray at the angle a
@@ -66,6 +67,27 @@ internal fn Lens.slope_limit(self) -> F64 {
   var steepest = self
   for edit k in steepest.curve { k = k.abs() }
   steepest.slope_at(@widest_angle())
+}
+
+// As a ray turns in a plane, its spot moves through the picture. Returns limits on that spot's
+// first and second derivatives, for as long as the ray is within this angle of the axis.
+internal fn Lens.motion_limits(self, angle: F64) -> (F64, F64) {
+  // With no curve, they're at most this and its square. It has no limit straight behind the lens,
+  // where a ray has no one spot, so the last millionth of a radian is left out.
+  widest = angle.clamp(1e-6, pi - 1e-6)
+  stretch = widest / widest.sin()
+
+  // The curve's own derivatives are at most what they'd be if none of its terms were negative.
+  seen = min(widest, @widest_angle())
+  var slope = 1.0, bend = 0.0, odd_power = seen
+  for i, k in @curve {
+    degree = F64(2 * i + 3)
+    slope += k.abs() * degree * odd_power * seen
+    bend += k.abs() * degree * (degree - 1.0) * odd_power
+    odd_power *= seen * seen
+  }
+
+  (slope * stretch, (slope + bend) * stretch * stretch)
 }
 
 // Undoes `radius_at`, for a radius inside the lens's circle. Bisection works on any rising curve.

@@ -1,3 +1,6 @@
+import vectors { vec2 }
+import /tests/samples { between }
+
 const fisheye = Lens {
   focal_x: 100.0,
   focal_y: 100.0,
@@ -16,6 +19,24 @@ test "the curve follows the Kannala-Brandt formula" {
 test "an angle is found again from its radius" (share: u16) {
   angle = fisheye.widest_angle() * F64(share) / 65_535.0
   expect fisheye.angle_at(fisheye.radius_at(angle)).is_near(angle, 1e-12)
+}
+
+test "a turning ray's spot stays within the limits on its motion" (_seed: u32) {
+  curve = [between(-0.05, 0.3), between(-0.01, 0.1), between(-0.001, 0.01), between(0.0, 0.001)]
+  lens = Lens { ..fisheye, curve, field_of_view_degrees: between(20.0, 360.0) }
+  check_lens(lens) catch _ { return }
+
+  // The ray's plane is tilted from the axis, and it's seen at three turns that are a step apart.
+  (tilt, middle, step) = (between(0.01, 1.57), between(0.0, 3.1), 1e-4)
+  rays = [middle - step, middle, middle + step].map(turn => {
+    off_axis = vec2(turn.sin(), turn.cos() * tilt.sin())
+    (off_axis, off_axis.length().atan2(turn.cos() * tilt.cos()))
+  })
+
+  spots = rays.map(((off, angle)) => off.scale(lens.extended_radius_at(angle) / off.length()))
+  (speed, bend) = lens.motion_limits(rays[1].1 + step)
+  expect (spots[2] - spots[0]).length() <= speed * 2.0 * step
+  expect (spots[0] + spots[2] - spots[1].scale(2.0)).length() <= bend * step * step
 }
 
 test "a curve that folds back is refused, unless the fold is outside the field of view" {

@@ -1,6 +1,7 @@
 // Where the car goes when it reverses with the steering held still.
 
 import math { pi }
+import vectors { vec2 }
 import ./car { Car, GroundPoint }
 
 pub data BadSteering { degrees: F64 }
@@ -48,6 +49,13 @@ pub fn Course.pose_after(self, travel: F64) -> Pose {
   }
 
   Pose { bumper, cos: turn.cos(), sin: turn.sin() }
+}
+
+// The most that any point of the bumper's edge strays from a straight line, over this much travel.
+pub fn Course.bulge(self, travel: F64) -> F64 {
+  // The outer corner goes this far for each meter of travel.
+  speed = vec2(1.0 + @curvature.abs() * @car.width / 2.0, @curvature * @car.rear_overhang).length()
+  speed * @curvature.abs() * travel * travel / 8.0
 }
 
 pub fn Pose.start() -> Pose {

@@ -37,6 +37,16 @@ test "the corners end up where a car that's rolled back in small steps puts them
   expect plain.distance(found, corner) < 0.005
 }
 
+test "no point of the bumper strays from a straight line by more than the bulge" (_seed: u32) {
+  car = any_car()
+  (course, offset) = (Course.new(car, between(-50.0, 50.0)), between(-0.5, 0.5) * car.width)
+  (travel, share) = (between(0.0, 6.0), between(0.0, 1.0))
+  end = course.pose_after(travel).along_bumper(offset)
+  on_line = GroundPoint { right: offset + (end.right - offset) * share, behind: end.behind * share }
+  found = course.pose_after(travel * share).along_bumper(offset)
+  expect plain.distance(found, on_line) <= course.bulge(travel) + 1e-12
+}
+
 test "an angle that no front wheels could have is refused" {
   // The hatchback's inner wheel is at a right angle at 71.57 degrees.
   expect Course.new(hatchback, each(71.5, -71.5)) succeeds

@@ -98,8 +98,8 @@ fn Pen.follow(self, station: u32, edit strokes: Strokes, point_at: fn(F64) -> Gr
 type Piece = straight(Vec2<F64>, Vec2<F64>, Vec2<F64>) | too_long | left_out
 
 fn Pen.judge(self, start: GroundPoint, middle: GroundPoint, end: GroundPoint) -> Piece {
-  extent = max(distance(middle, start), distance(middle, end))
-  range = distance(middle, @foot)
+  extent = max(middle.distance_to(start), middle.distance_to(end))
+  range = middle.distance_to(@foot)
   if range + extent < @ample_range { return :left_out }
 
   angle = extent / vec2(range, @camera.mount.height).length()
@@ -121,8 +121,4 @@ fn Pen.judge(self, start: GroundPoint, middle: GroundPoint, end: GroundPoint) ->
 fn Pen.place(self, point: GroundPoint) -> Vec2<F64> {
   (found, _) = @camera.place(@axes, point)
   vec2(found.x, found.y)
-}
-
-fn distance(a: GroundPoint, b: GroundPoint) -> F64 {
-  vec2(a.right - b.right, a.behind - b.behind).length()
 }

@@ -1,6 +1,6 @@
 // What the report says of the path that panels hide, however small they are.
 
-import reversing { Camera, Car, Hidden, Overlay, Panel, Part }
+import reversing { Camera, Car, GroundPoint, Hidden, Overlay, Panel, Part }
 import sim
 import ./plain
 import ./samples {
@@ -87,8 +87,14 @@ fn Scene.any_target(self) -> Target? {
   (left, width) = any_span_over(spot.x, @camera.width)
   (top, height) = any_span_over(spot.y, @camera.height)
 
-  // The bumper's own edge could be taken either way.
-  is_behind_bumper = travel == 0.0 or plain.is_behind_bumper(@car, @camera, point)
+  // Ground that's within the tolerance of what the bumper hides may be put down to the bumper.
+  slack = 1.01e-5 * plain.slant(@camera, point)
+  toward_bumper = GroundPoint {
+    right: point.right - point.right.clamp(-slack, slack),
+    behind: point.behind - slack,
+  }
+
+  is_behind_bumper = plain.is_behind_bumper(@car, @camera, toward_bumper)
   Target { part, travel, is_behind_bumper, panel: Panel { left, top, width, height } }
 }
 
@@ -98,16 +104,20 @@ fn any_span_over(place: F64, side: Int) -> (Int, Int) {
   sim.one_of([(at, 1), (at, 1), (at, 1), (at, 1), (0, at + 1), (at, side - at)])
 }
 
+fn Target.is_in(self, report: [Hidden]) -> Bool {
+  report.any(h => {
+    h.part == @part
+      and h.from <= @travel <= h.to
+      and (h.cause == :outside_picture or @is_behind_bumper)
+  })
+}
+
 test "whatever point of the path a panel hides, its part is reported there" (_seed: u32) {
   var scene = any_scene()
   scene.camera = enlarged(scene.camera, sim.one_of([1, 16, 200]))
   for _ in 0..6 {
     target = scene.any_target() else continue
-    causes = scene.report([target.panel])
-      .filter(h => h.part == target.part and h.from <= target.travel <= h.to)
-      .map(h => h.cause)
-
-    expect causes.has(:outside_picture) or (target.is_behind_bumper and causes.has(:behind_bumper))
+    expect target.is_in(scene.report([target.panel]))
   }
 }
 
@@ -131,7 +141,9 @@ fn Scene.has_panel_near(self, panels: [Panel], part: Part, travel: F64) -> Bool 
             and F64(p.top) - 1.5 <= spot.y <= F64(p.top + p.height) + 0.5
         })
 
-        if is_under and not plain.is_behind_bumper(@car, @camera, point) { return true }
+        // The bumper only counts as hiding its own edge if it hides the first millimeter too.
+        judged = if at == 0.0 { GroundPoint { ..point, behind: 0.001 } } else { point }
+        if is_under and not plain.is_behind_bumper(@car, @camera, judged) { return true }
       }
     }
   }
@@ -156,9 +168,10 @@ test "panels add nothing to a report that's over a pixel and 4 cm from them" (_s
 test "panels take nothing from a report, and stretches that overlap are one" (_seed: u32) {
   var scene = any_scene()
   scene.camera = enlarged(scene.camera, sim.one_of([1, 16]))
-  panels = [0; 8].filter_map(_ => scene.any_target()?.panel)
-  found = scene.report(panels)
-  for h in scene.report(panels[..Sim.below(panels.size + 1)]) {
+  targets = [0; 8].filter_map(_ => scene.any_target())
+  found = scene.report(targets.map(target => target.panel))
+  expect targets.all(target => target.is_in(found))
+  for h in scene.report([]) {
     expect found.any(
       f => f.part == h.part and f.cause == h.cause and f.from <= h.from < h.to <= f.to
     )
@@ -168,4 +181,14 @@ test "panels take nothing from a report, and stretches that overlap are one" (_s
   for i, h in found {
     expect found[..i].all(f => f.part != h.part or f.cause != h.cause or f.to <= h.from)
   }
+}
+
+test "a lens that's too extreme to follow doesn't hold up the search" {
+  var camera = readme_camera
+  (camera.lens.focal_x, camera.lens.focal_y) = (each(1e9, 1e300), each(440.0, 1e15))
+  scene = Scene { car: hatchback, camera, steering: each(0.0, 25.0), reach: 3.0 }
+  column = Panel { left: 641, top: 0, width: 1, height: 800 }
+  row = Panel { left: 0, top: 401, width: 1280, height: 1 }
+  outside = scene.report([column, row]).filter(h => h.cause == :outside_picture)
+  expect outside.map(h => (h.part, h.from, h.to)) == Part.all.map(part => (part, 0.0, 3.0))
 }

@@ -18,6 +18,19 @@ spec fn cover(stretches: [Stretch], checks: [Findings], part: Part, cause: Cause
   }
 }
 
+// Whether they have all that has to be reported, and nothing else.
+spec fn View.are_findings(self, course: Course, checks: [Findings]) -> Bool {
+  checks.size == @steps + 1
+    and (every part: Part { @accounts_for(course, part, checks, []) })
+    and every step in 0..=@steps, part: Part, cause: Cause {
+      if has_finding(checks[step], part, cause) {
+        @belongs_in_stretch(course, step, part, cause)
+      } else {
+        not @is_hidden(@pose_at(course, step), part, cause)
+      }
+    }
+}
+
 proof fn add_findings(findings: Findings, index: Int, count: Size, cause: Cause) {
   claim every p: Part, c: Cause {
     has_finding(findings | findings_at(index, count, cause), p, c)
@@ -49,18 +62,11 @@ proof fn stretches_make_report(
   report: [Hidden],
 ) {
   require checks.size == view.steps + 1, report.size == stretches.size
-  require every step in 0..=view.steps {
-    checks[step] == view.check_exactly(view.pose_at(course, step))
-  }
-
+  require view.are_findings(course, checks)
   require every stretch in stretches { stretch.is_in(checks) }
   require every p: Part, c: Cause { cover(stretches, checks, p, c) }
   require every i, stretch in stretches { identical(report[i], view.in_meters(stretch)) }
   claim view.is_report(course, report)
-
-  prove every step in 0..=view.steps, p: Part, c: Cause {
-    view.is_hidden(view.pose_at(course, step), p, c) == has_finding(checks[step], p, c)
-  }
 
   prove every a in 0..=view.steps, b in 0..=view.steps {
     if a <= b {
@@ -73,7 +79,7 @@ proof fn stretches_make_report(
 
   prove every i, hidden in report { view.is_borne_out(course, hidden) } by {
     prove stretches[i].is_in(checks)
-    prove view.is_hidden(view.pose_at(course, stretches[i].first), hidden.part, hidden.cause)
+    prove view.belongs_in_stretch(course, stretches[i].first, hidden.part, hidden.cause)
   }
 
   prove every step in 0..=view.steps, p: Part, c: Cause {
