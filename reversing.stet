@@ -97,6 +97,9 @@ pub fn Overlay.new(
   claim if succeeds { 1 <= camera.width <= 16_384 and 1 <= camera.height <= 16_384 }
   claim if succeeds { are_panels_of(panels, camera.width, camera.height) }
 
+  // Nothing is ever drawn from a setting that's so far out that it must be in the wrong unit.
+  claim if succeeds { result.style.line_width <= 0.5 }
+
   // A pixel that's under no panel has the ground point that it would have if there were none.
   claim every x: Int, y: Int {
     if succeeds and not is_under_panel(panels, x, y) {
