@@ -4,6 +4,14 @@ import ./tests/samples {
   any_bands, any_camera, any_car, any_close_up, any_steering, between, hatchback, tailgate_camera,
 }
 
+// For settings that `Overlay.new` refuses as slips of units, which are the hardest to draw safely.
+pub fn overlay_past_limits(car: Car, camera: Camera, style: Style) -> Overlay fails BadSetting {
+  ground = Ground.new(car, camera)
+  strips = make_strips(ground, car, style)
+  pen = Pen.new(car, camera, ground, style.line_width)
+  Overlay { car, camera, style, ground, strips, pen, view: View.new(car, camera, style.reach()) }
+}
+
 fn noise(camera: Camera) -> Picture {
   var rng = random.new(1)
   pixels = List.filled_by(camera.width * camera.height, _ => u32(rng.below(1 << 32)))
@@ -138,7 +146,7 @@ test "so is a close-up of any line, however thin" (_seed: u32) {
 test "the sky and the bumper are untouched, even by lines that cover all the ground" {
   style = Style { bands: [Band { until: 100.0, color: 0 }], line_width: 100.0, line_opacity: 1.0 }
   picture = noise(tailgate_camera)
-  marked = Overlay.new(hatchback, tailgate_camera, style).mark(picture, 30.0).picture
+  marked = overlay_past_limits(hatchback, tailgate_camera, style).mark(picture, 30.0).picture
   var kept = 0, changed = 0
   for index, pixel in marked.pixels {
     (x, y) = (F64(index % picture.width), F64(index / picture.width))

@@ -23,6 +23,15 @@ pub fn check_range(name: Str, value: F64, low: F64, high: F64) {
 
 pub fn check_length(name: Str, meters: F64) { check_range(name, meters, min_length, max_length) }
 
+// For a length that has a tighter limit, since a slip of units would pass `check_length`.
+pub fn check_length_up_to(name: Str, meters: F64, longest: F64) {
+  claim succeeds == (min_length <= meters <= longest)
+
+  if not (min_length <= meters <= longest) {
+    fail BadSetting { name, rule: "from {min_length} m to {longest} m" }
+  }
+}
+
 pub fn check_finite(name: Str, value: F64) {
   if not value.is_finite() { fail BadSetting { name, rule: "a finite number" } }
 }

@@ -1,6 +1,8 @@
 // The distance bands, and how they're drawn.
 
-import ./settings { BadSetting, check_length, check_range, is_length, max_length, min_length }
+import ./settings {
+  BadSetting, check_length, check_length_up_to, check_range, is_length, max_length, min_length,
+}
 
 // A band starts where the one before it ends, or else at the bumper. `until` is how many meters
 // the car has reversed when its bumper reaches the band's far end. The color has the same layout
@@ -22,6 +24,9 @@ pub data Style {
   line_opacity: F64 = 0.9,
   fill_opacity: F64 = 0.2,  // Of the ground between the lines.
 }
+
+// In meters. A wider line has most likely been given in centimeters or pixels.
+const max_line_width = 0.5
 
 // It's a nanometer under 1 mm, since a difference such as 0.009 - 0.008 can round down.
 const min_gap = min_length - 1e-9
@@ -45,10 +50,13 @@ spec fn Style.has_gaps_of(self, meters: F64) -> Bool {
 
 pub fn check_style(style: Style) {
   // Bands that are 1 mm apart are accepted, however their distances were rounded.
-  claim if style.is_valid() and style.has_gaps_of(min_length - 1e-12) { succeeds }
+  claim if style.is_valid() and style.has_gaps_of(min_length - 1e-12) {
+    succeeds == (style.line_width <= 0.5)
+  }
+
   claim if succeeds { style.is_valid() and style.has_gaps_of(min_length - 1e-6) }
 
-  check_length("style.line_width", style.line_width)
+  check_length_up_to("style.line_width", style.line_width, max_line_width)
   check_range("style.line_opacity", style.line_opacity, 0.0, 1.0)
   check_range("style.fill_opacity", style.fill_opacity, 0.0, 1.0)
   if style.bands.is_empty() {

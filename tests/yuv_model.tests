@@ -1,6 +1,6 @@
 // Compares every byte of a YUV frame with what a plain model makes of it, a pixel at a time.
 
-import reversing { Band, Camera, Car, Encoding, Mount, Overlay, Style }
+import reversing { Band, Camera, Car, Encoding, Mount, Overlay, Style, overlay_past_limits }
 import sim
 import ./frames { Format, Frame, sized_for }
 import ./plain
@@ -172,7 +172,7 @@ test "no byte of the sky or the bumper changes, even under lines that cover all 
   camera = sized_for(format, tailgate_camera)
   before = Frame.of_noise(format, camera)
   var frame = copy before, kept = 0, changed = 0
-  _ = frame.draw(Overlay.new(hatchback, camera, style), usual, 30.0)
+  _ = frame.draw(overlay_past_limits(hatchback, camera, style), usual, 30.0)
   for y in 0..camera.height {
     for x in 0..camera.width {
       if plain.seen_at(hatchback, camera, F64(x), F64(y)) is :ground(_) {
