@@ -1,6 +1,6 @@
 // Which settings `Overlay.new` refuses, and what it says of them.
 
-import reversing { BadSetting, Camera, Car, Overlay, Panel, Style }
+import reversing { BadSetting, Camera, Car, Lens, Overlay, Panel, Style }
 import ./samples { hatchback, readme_camera }
 
 // Returns none if the settings are accepted.
@@ -18,4 +18,23 @@ test "a line can be half a meter wide, and one in centimeters or pixels is refus
   expect refusal(style: Style { line_width: 0.5 }) is none
   expect refusal(style: Style { line_width: each(0.501, 1.0, 7.0) }) is some(e)
     and "{e}" == "style.line_width must be from 0.001 m to 0.5 m"
+}
+
+fn with_focal_lengths(focal_x: F64, focal_y: F64) -> Camera {
+  Camera { ..readme_camera, lens: Lens { ..readme_camera.lens, focal_x, focal_y } }
+}
+
+test "a focal length can be 1/64 of its side, and one in millimeters is refused" {
+  expect refusal(camera: with_focal_lengths(20.0, 12.5)) is none
+
+  across = "lens.focal_x must be at least 20 pixels, which is 1/64 of the picture's width"
+  down = "lens.focal_y must be at least 12.5 pixels, which is 1/64 of the picture's height"
+  (x, y, message) = each((19.9, 440.0, across), (440.0, 12.4, down), (1.3, 1.3, across))
+  expect refusal(camera: with_focal_lengths(x, y)) is some(e) and "{e}" == message
+}
+
+test "a bad picture size is named ahead of the focal lengths that are measured against it" {
+  camera = with_focal_lengths(1.3, 1.3)
+  expect refusal(camera: Camera { ..camera, width: 0 })?.name == "camera.width"
+  expect refusal(camera: Camera { ..camera, height: 0 })?.name == "camera.height"
 }
