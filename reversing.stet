@@ -99,6 +99,10 @@ pub fn Overlay.new(
 
   // Nothing is ever drawn from a setting that's so far out that it must be in the wrong unit.
   claim if succeeds { result.style.line_width <= 0.5 }
+  claim if succeeds {
+    result.camera.lens.focal_x >= F64(result.camera.width) / 64.0
+      and result.camera.lens.focal_y >= F64(result.camera.height) / 64.0
+  }
 
   // A pixel that's under no panel has the ground point that it would have if there were none.
   claim every x: Int, y: Int {
