@@ -240,11 +240,14 @@ test "a picture size that makes no sense is refused, and the width is named firs
     and "{e}" == "{name} must be from 1 to 16384"
 }
 
+// Its focal lengths are long enough for a picture of any size.
+const long_lens = Lens { ..tailgate_camera.lens, focal_x: 256.0, focal_y: 256.0 }
+
 test "whatever whole numbers a picture's sides are, a bad one is refused by name" (
   width: Int,
   height: Int,
 ) {
-  check_camera(Camera { ..tailgate_camera, width, height }, hatchback) catch e {
+  check_camera(Camera { ..tailgate_camera, width, height, lens: long_lens }, hatchback) catch e {
     expect e.name == if 1 <= width <= 16_384 { "camera.height" } else { "camera.width" }
     expect not (1 <= width <= 16_384 and 1 <= height <= 16_384)
     return
@@ -256,7 +259,9 @@ test "whatever whole numbers a picture's sides are, a bad one is refused by name
 test "the smallest and largest sides are accepted" {
   (width, height) = each((1, 1), (16_384, 1), (1, 16_384))
   camera = Camera { ..tailgate_camera, width, height }
-  expect Overlay.new(hatchback, camera).mark(noise(camera), 0.0) succeeds
+  overlay = Overlay.new(hatchback, Camera { ..camera, lens: long_lens })
+  expect overlay.mark(noise(camera), 0.0) succeeds
+  expect overlay_past_limits(hatchback, camera, Style {}).mark(noise(camera), 0.0) succeeds
 }
 
 type Setting =

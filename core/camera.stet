@@ -50,12 +50,12 @@ pub fn check_camera(camera: Camera, car: Car) {
     Side.of(camera.width) is not none and Side.of(camera.height) is not none
   }
 
-  // The size comes first, since a lens is often worked out from it.
+  // The size comes first, since the lens is checked against it.
   check_side("camera.width", camera.width)
   check_side("camera.height", camera.height)
 
   mount = camera.mount
-  check_lens(camera.lens)
+  check_lens(camera.lens, camera.width, camera.height)
   check_length("mount.height", mount.height)
   check_range("mount.behind", mount.behind, -max_length, max_length)
   check_range("mount.right", mount.right, -car.width / 2.0, car.width / 2.0)

@@ -3,7 +3,7 @@
 // Here an angle is in radians from the lens's axis, and a radius is in focal lengths.
 
 import math { pi }
-import ./settings { BadSetting, check_finite, check_positive, check_range }
+import ./settings { BadSetting, check_finite, check_range }
 
 // The Kannala-Brandt model, whose numbers OpenCV's fisheye calibration gives. A ray at the angle a
 // lands at the radius a * (1 + k1 a^2 + k2 a^4 + k3 a^6 + k4 a^8).
@@ -21,9 +21,13 @@ pub data Lens {
 const max_flatness = 10.0
 const curve_samples = 1024
 
-pub fn check_lens(lens: Lens) {
-  check_positive("lens.focal_x", lens.focal_x)
-  check_positive("lens.focal_y", lens.focal_y)
+// If a side of the picture spans more than this, its focal length is most likely in millimeters.
+const max_focal_lengths_per_side = 64.0
+
+// The width and the height are the picture's.
+pub fn check_lens(lens: Lens, width: Int, height: Int) {
+  check_focal_length("lens.focal_x", lens.focal_x, "width", width)
+  check_focal_length("lens.focal_y", lens.focal_y, "height", height)
   check_finite("lens.center_x", lens.center_x)
   check_finite("lens.center_y", lens.center_y)
   check_range("lens.field_of_view_degrees", lens.field_of_view_degrees, 1.0, 360.0)
@@ -34,6 +38,15 @@ pub fn check_lens(lens: Lens) {
     if not (radius.is_finite() and 0.0 < radius <= max_flatness * lens.slope_at(angle)) {
       fail BadSetting { name: "lens.curve", rule: "rising all the way across the field of view" }
     }
+  }
+}
+
+fn check_focal_length(name: Str, pixels: F64, side_name: Str, side: Int) {
+  check_finite(name, pixels)
+  least = F64(side) / max_focal_lengths_per_side
+  if pixels < least {
+    share = "1/{max_focal_lengths_per_side} of the picture's {side_name}"
+    fail BadSetting { name, rule: "at least {least} pixels, which is {share}" }
   }
 }
 

@@ -24,7 +24,7 @@ test "an angle is found again from its radius" (share: u16) {
 test "a turning ray's spot stays within the limits on its motion" (_seed: u32) {
   curve = [between(-0.05, 0.3), between(-0.01, 0.1), between(-0.001, 0.01), between(0.0, 0.001)]
   lens = Lens { ..fisheye, curve, field_of_view_degrees: between(20.0, 360.0) }
-  check_lens(lens) catch _ { return }
+  check_lens(lens, 320, 180) catch _ { return }
 
   // The ray's plane is tilted from the axis, and it's seen at three turns that are a step apart.
   (tilt, middle, step) = (between(0.01, 1.57), between(0.0, 3.1), 1e-4)
@@ -41,14 +41,14 @@ test "a turning ray's spot stays within the limits on its motion" (_seed: u32) {
 
 test "a curve that folds back is refused, unless the fold is outside the field of view" {
   folded = Lens { ..fisheye, curve: [-0.2, 0.0, 0.0, 0.0] }
-  expect check_lens(folded) fails BadSetting { name: "lens.curve", .. }
-  expect check_lens(Lens { ..folded, field_of_view_degrees: 120.0 }) succeeds
+  expect check_lens(folded, 320, 180) fails BadSetting { name: "lens.curve", .. }
+  expect check_lens(Lens { ..folded, field_of_view_degrees: 120.0 }, 320, 180) succeeds
 }
 
 test "a curve that nearly flattens inside the field of view is refused" {
   lens = Lens { ..fisheye, curve: [-0.1118, 0.0, 0.0, 0.0], field_of_view_degrees: 185.0 }
-  expect check_lens(lens) succeeds
-  expect check_lens(Lens { ..lens, field_of_view_degrees: 187.0 }) fails BadSetting {
+  expect check_lens(lens, 320, 180) succeeds
+  expect check_lens(Lens { ..lens, field_of_view_degrees: 187.0 }, 320, 180) fails BadSetting {
     name: "lens.curve",
     ..,
   }
@@ -65,12 +65,13 @@ test "a number that isn't finite is refused" {
     Lens { ..fisheye, field_of_view_degrees: bad },
   )
 
-  expect check_lens(lens) fails BadSetting { .. }
+  expect check_lens(lens, 320, 180) fails BadSetting { .. }
 }
 
 test "a refusal names the setting" {
-  check_lens(Lens { ..fisheye, focal_y: 0.0 }) catch e {
-    expect "{e}" == "lens.focal_y must be above 0"
+  check_lens(Lens { ..fisheye, focal_y: 0.0 }, 320, 180) catch e {
+    expect "{e}"
+      == "lens.focal_y must be at least 2.8125 pixels, which is 1/64 of the picture's height"
     return
   }
 

@@ -35,8 +35,3 @@ pub fn check_length_up_to(name: Str, meters: F64, longest: F64) {
 pub fn check_finite(name: Str, value: F64) {
   if not value.is_finite() { fail BadSetting { name, rule: "a finite number" } }
 }
-
-pub fn check_positive(name: Str, value: F64) {
-  check_finite(name, value)
-  if value <= 0.0 { fail BadSetting { name, rule: "above 0" } }
-}

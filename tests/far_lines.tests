@@ -1,6 +1,6 @@
 // Lines that are too far away or too narrow to show, unless they're widened.
 
-import reversing { Band, Camera, Car, Lens, Mount, Overlay, Picture, Style }
+import reversing { Band, Camera, Car, Lens, Mount, Overlay, Picture, Style, overlay_past_limits }
 import sim
 import ./plain
 import ./samples {
@@ -153,7 +153,17 @@ test "a lens that's too extreme to follow doesn't hold up a frame" {
   var camera = Camera { ..low_camera, width: 8, height: 8 }
   (camera.lens.focal_x, camera.lens.focal_y) = (focal, each(focal, 220.0))
   (camera.lens.center_x, camera.lens.center_y, camera.mount.right) = (4.0, 4.0, 0.9)
-  expect Drawing.new(hatchback, camera, reaching(0.5, 1.5, 100.0), 0.0) succeeds
+  style = reaching(0.5, 1.5, 100.0)
+  overlay = if focal < 1.0 {
+    overlay_past_limits(hatchback, camera, style)
+  } else {
+    Overlay.new(hatchback, camera, style)
+  }
+
+  expect overlay.mark(
+    Picture { width: 8, height: 8, pixels: List.filled(64, u32(0)) },
+    0.0,
+  ) succeeds
 }
 
 test "the README's example prints what it says" {
