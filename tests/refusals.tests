@@ -1,6 +1,6 @@
 // Which settings `Overlay.new` refuses, and what it says of them.
 
-import reversing { BadSetting, Camera, Car, Lens, Overlay, Panel, Style }
+import reversing { BadSetting, Camera, Car, Lens, Mount, Overlay, Panel, Style }
 import ./samples { hatchback, readme_camera }
 
 // Returns none if the settings are accepted.
@@ -37,4 +37,14 @@ test "a bad picture size is named ahead of the focal lengths that are measured a
   camera = with_focal_lengths(1.3, 1.3)
   expect refusal(camera: Camera { ..camera, width: 0 })?.name == "camera.width"
   expect refusal(camera: Camera { ..camera, height: 0 })?.name == "camera.height"
+}
+
+fn at_height(height: F64) -> Camera {
+  Camera { ..readme_camera, mount: Mount { ..readme_camera.mount, height } }
+}
+
+test "a camera can be 10 m up, and a height in centimeters is refused" {
+  expect refusal(camera: at_height(10.0)) is none
+  expect refusal(camera: at_height(each(10.01, 45.0, 100.0))) is some(e)
+    and "{e}" == "mount.height must be from 0.001 m to 10 m"
 }
