@@ -99,6 +99,7 @@ pub fn Overlay.new(
 
   // Nothing is ever drawn from a setting that's so far out that it must be in the wrong unit.
   claim if succeeds { result.style.line_width <= 0.5 }
+  claim if succeeds { result.camera.mount.height <= 10.0 }
   claim if succeeds {
     result.camera.lens.focal_x >= F64(result.camera.width) / 64.0
       and result.camera.lens.focal_y >= F64(result.camera.height) / 64.0
