@@ -3,7 +3,7 @@
 import vectors { Vec3, vec3 }
 import ./car { Car, GroundPoint }
 import ./lens { Lens, check_lens }
-import ./settings { BadSetting, check_length, check_range, is_length, max_length }
+import ./settings { BadSetting, check_length_up_to, check_range, is_length, max_length }
 
 // Positions are in meters from the ground below the middle of the bumper's rear edge.
 pub data Mount {
@@ -14,6 +14,9 @@ pub data Mount {
   yaw_degrees: F64 = 0.0,   // From straight back, toward the driver's right.
   roll_degrees: F64 = 0.0,  // Clockwise, to someone who looks the way that the camera does.
 }
+
+// In meters. A higher camera has most likely been given in centimeters.
+const max_mount_height = 10.0
 
 internal const max_side = 16_384
 
@@ -56,7 +59,7 @@ pub fn check_camera(camera: Camera, car: Car) {
 
   mount = camera.mount
   check_lens(camera.lens, camera.width, camera.height)
-  check_length("mount.height", mount.height)
+  check_length_up_to("mount.height", mount.height, max_mount_height)
   check_range("mount.behind", mount.behind, -max_length, max_length)
   check_range("mount.right", mount.right, -car.width / 2.0, car.width / 2.0)
   check_range("mount.pitch_degrees", mount.pitch_degrees, -360.0, 360.0)

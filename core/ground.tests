@@ -36,7 +36,10 @@ fn expect_true_ray(ground: Ground, camera: Camera, x: Size, y: Size) {
 
 // Returns how many of the compared pixels see ground.
 fn compare_with_plain(car: Car, camera: Camera, every_nth: Int = 1) -> Int {
-  check_camera(camera, car)
+  // The tolerance also has to hold for a camera that would be refused as too high.
+  mount = Mount { ..camera.mount, height: min(camera.mount.height, 10.0) }
+  check_camera(Camera { ..camera, mount }, car)
+
   ground = Ground.new(car, camera)
   var count = 0
   for index in 0..camera.width * camera.height by every_nth {
