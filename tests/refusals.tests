@@ -48,3 +48,15 @@ test "a camera can be 10 m up, and a height in centimeters is refused" {
   expect refusal(camera: at_height(each(10.01, 45.0, 100.0))) is some(e)
     and "{e}" == "mount.height must be from 0.001 m to 10 m"
 }
+
+// It rises all the way, but is too steep to tabulate.
+const steep_curve: [F64; 4] = [-0.03, 0.002, 0.0, 5.0]
+
+test "a lens that's too steep is named after the car, and ahead of the style and the panels" {
+  camera = Camera { ..readme_camera, lens: Lens { ..readme_camera.lens, curve: steep_curve } }
+  panel = Panel { left: 0, top: 0, width: 10, height: 10 }
+  expect refusal(camera: camera, panels: [Panel { ..panel, width: 0 }])?.name == "lens.curve"
+  expect refusal(camera: camera, panels: List.filled(9, panel))?.name == "lens.curve"
+  expect refusal(camera: camera, style: Style { line_width: 0.0 })?.name == "lens.curve"
+  expect refusal(Car { ..hatchback, width: 0.0 }, camera)?.name == "car.width"
+}
