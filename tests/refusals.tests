@@ -1,7 +1,8 @@
 // Which settings `Overlay.new` refuses, and what it says of them.
 
-import reversing { BadSetting, Camera, Car, Lens, Mount, Overlay, Panel, Style }
-import ./samples { hatchback, readme_camera }
+import reversing { BadSetting, Band, Camera, Car, Lens, Mount, Overlay, Panel, Style }
+import sim
+import ./samples { hatchback, readme_camera, tailgate_camera }
 
 // Returns none if the settings are accepted.
 fn refusal(
@@ -59,4 +60,67 @@ test "a lens that's too steep is named after the car, and ahead of the style and
   expect refusal(camera: camera, panels: List.filled(9, panel))?.name == "lens.curve"
   expect refusal(camera: camera, style: Style { line_width: 0.0 })?.name == "lens.curve"
   expect refusal(Car { ..hatchback, width: 0.0 }, camera)?.name == "car.width"
+}
+
+// These have a case of each way that a car, a camera, a style or some panels can be refused.
+fn any_bad_car() -> Car {
+  bad = sim.one_of([0.0, 2700.0, F64.nan()])
+  sim.one_of([
+    Car { ..hatchback, width: bad },
+    Car { ..hatchback, wheelbase: bad },
+    Car { ..hatchback, rear_overhang: bad },
+    Car { ..hatchback, bumper_height: bad },
+  ])
+}
+
+fn any_bad_camera() -> Camera {
+  var camera = tailgate_camera
+  match Sim.below(16) {
+    0 => camera.width = 0
+    1 => camera.height = 16_385
+    2 => camera.lens.focal_x = 1.3
+    3 => camera.lens.focal_y = F64.nan()
+    4 => camera.lens.center_x = F64.nan()
+    5 => camera.lens.center_y = F64.infinity()
+    6 => camera.lens.field_of_view_degrees = 361.0
+    7 => camera.lens.curve[0] = -0.2
+    8 => camera.lens.curve = steep_curve
+    9 => camera.mount.height = 100.0
+    10 => camera.mount.height = 0.5
+    11 => camera.mount.behind = 101.0
+    12 => camera.mount.right = 1.0
+    13 => camera.mount.pitch_degrees = 361.0
+    14 => camera.mount.yaw_degrees = 361.0
+    else => camera.mount.roll_degrees = 361.0
+  }
+
+  camera
+}
+
+fn any_bad_style() -> Style {
+  sim.one_of([
+    Style { line_width: 7.0 },
+    Style { line_opacity: 90.0 },
+    Style { fill_opacity: 20.0 },
+    Style { bands: [] },
+    Style { bands: [Band { until: 300.0, color: 0 }] },
+    Style { bands: Style {}.bands.reversed() },
+  ])
+}
+
+fn any_bad_panels() -> List<Panel> {
+  panel = Panel { left: 0, top: 0, width: 10, height: 10 }
+  bad = [Panel { ..panel, width: 0 }, Panel { ..panel, height: 0 }, Panel { ..panel, left: -1 }]
+  sim.one_of([[sim.one_of(bad)], List.filled(9, panel)])
+}
+
+test "any fault of the car is named first, then the camera's, the style's and the panels'" (
+  _seed: u32,
+) {
+  (car, camera, style, panels) =
+    (any_bad_car(), any_bad_camera(), any_bad_style(), any_bad_panels())
+  expect refusal(car) is some(e) and refusal(car, camera, style, panels) == e
+  expect refusal(hatchback, camera) is some(e) and refusal(hatchback, camera, style, panels) == e
+  expect refusal(hatchback, tailgate_camera, style) is some(e)
+    and refusal(hatchback, tailgate_camera, style, panels) == e
 }
