@@ -114,9 +114,11 @@ pub fn Overlay.new(
 
   check_car(car)
   check_camera(camera, car)
+  bare_ground = Ground.new(car, camera)  // This is what refuses a lens that's too steep.
   check_style(style)
   check_panels(panels, camera.width, camera.height)
-  ground = Ground.new(car, camera).with_panels(panels)
+
+  ground = bare_ground.with_panels(panels)
   strips = make_strips(ground, car, style)
   pen = Pen.new(car, camera, ground, style.line_width)
   view = View.new(car, camera, style.reach(), panels)
