@@ -1,15 +1,12 @@
 # Notes
 
-## Open questions
-- **Should the report say when a panel hides the path?** The ticket on panels doesn't mention the report, but a panel is opaque, and rule 4 says that I'm told what I can't see. So it's reported, as `:outside_picture`. A cause of its own would read better, but would break every program that matches on `Cause`, and the ticket says that those need no change.
-
 ## Rules that must always hold
 1. The sky and my bumper are never drawn on, however much a line is widened: no byte that they have any share in is changed, in any format.
 2. The lines lie where my rear corners will really go, for my steering and my lens. One that's in view can always be seen.
 3. Where two bands meet or overlap, I see the nearer warning. A widened line never hides one. Where pixels share a color, I see the nearest of their warnings.
-4. If I can't see part of the path, I'm told which part, even if it's my own panel that hides it.
+4. If I can't see part of the path, I'm told which part. That includes whatever my own panel hides, however small the panel is.
 5. The SIMD ground positions agree with a plain calculation, within the tolerance that README.md states.
-6. A setting, a picture size, a steering angle or a picture that makes no sense is refused, and nothing is drawn from it. If a frame is refused, none of its planes has been drawn on.
+6. A setting, a picture size, a steering angle or a picture that makes no sense is refused, and nothing is drawn from it. A setting that's beyond its limit is refused by name. If a frame is refused, none of its planes has been drawn on.
 7. My picture is never lost to a panic or a hang in this package.
 8. My panels come out exactly as I painted them: no byte that they have any share in is changed, in any format.
 9. A panel never moves a line, or changes which warning a pixel outside it has.
@@ -19,16 +16,18 @@
 - A pixel is sky, bumper or ground by what its middle sees. One that's in doubt is left alone: within 0.0001 radians below the horizon, or within the tolerance of ground that the bumper hides.
 - Pixels outside the lens's field of view are left alone too, and one that's within a millionth of the circle's radius from its rim may be.
 - A band has a bar across each end. All of a line that two bands share has the nearer band's color.
-- A line fades out over about a pixel, just inside each edge.
+- A line fades out just inside each edge. That takes about a pixel nearby, but a far side line's edge may fade over several, most of all from a low camera.
 - Where a line is widened, it covers a pixel by 1.1, less the pixel's distance from its middle. That distance is the greater of how far it is across and down.
 - A widened line whose middle is just out of view still shows its edge, as a wide one does.
-- A hidden stretch is rounded outward, to the next check that's in view. The ground between the corners counts as hidden wherever a corner is.
-- A length has to be from 1 mm to 100 m.
+- A hidden stretch is rounded outward, to a check. The ground between the corners counts as hidden wherever a corner is.
+- A length has to be from 1 mm to 100 m, unless README.md gives it a tighter limit.
 - Each band has to end at least 1 mm beyond the one before it.
 - The camera has to be within the car's width, and not inside the bumper.
 - A lens curve is refused if it folds back, nearly flattens, or is too steep to tabulate, inside its field of view.
 - A shared U and V may get their band from one pixel and their opacity from another, and a pixel is on its band even where its opacity is 0.
 - A band's Y, U and V are each rounded to the nearest byte, and a half is rounded up.
 - If several things are wrong with a YUV frame, the first of these is named: its width, its height, the Y plane, the UV plane, the steering angle.
-- For the report, a panel reaches to the outer edges of its pixels. A point that's both under a panel and behind the bumper is reported as behind the bumper.
-- The car, the camera and the style are checked before the panels, and the number of panels before any one of them. Of one panel's faults, the first of these is named: its width, its height, its place.
+- For the report, a panel reaches to the outer edges of its pixels, and may be taken to reach half a pixel farther, or a ten-millionth of the focal length if that's more. Its stretch runs at most 3 cm of travel beyond that.
+- A point that's both under a panel and behind the bumper is reported as behind the bumper, even in a sliver of the bumper's shadow that the checks alone would miss.
+- If there are panels, two stretches of a part that are outside the picture are reported as one where they meet, as well as where they overlap.
+- The picture's size is checked before the lens, the horizontal focal length before the vertical, and the number of panels before any one of them. Of one panel's faults, the first of these is named: its width, its height, its place.

@@ -52,16 +52,18 @@ the right corner's path is behind the bumper from 0.00 m to 0.16 m
 | `ground_at(x, y)` | Returns the ground point that a pixel sees, or none for the sky, the bumper or a panel. |
 
 - **The camera's width and height** can be any whole numbers. `Overlay.new` refuses one that isn't from 1 to 16,384, and names `camera.width` first if both are bad.
-- **The lens** is given as OpenCV's fisheye calibration gives it: two focal lengths, a center, and k1 to k4. They're for the picture as you pass it in, after any mirroring. The focal lengths are in pixels, and one that's given in millimeters isn't detected.
+- **The lens** is given as OpenCV's fisheye calibration gives it: two focal lengths, a center, and k1 to k4. They're for the picture as you pass it in, after any mirroring. The focal lengths are in pixels.
 - **The mount** is measured from the ground below the middle of the bumper's rear edge. It can also have `right`, `yaw_degrees` and `roll_degrees`.
-- **The bumper** is a box as wide as the car. A tow bar or a trunk lid that sticks out of it is drawn over, and the ground that it hides isn't reported.
+- **The bumper** is a box as wide as the car. There's no setting for a tow bar or a trunk lid that sticks out of it, so that's drawn over, and the ground that it hides isn't reported. A [panel](#panels) over a tow bar keeps the lines off it, and has the ground behind it reported.
 - **The steering angle** is the front wheels' mean angle, not the steering wheel's, and is positive to the right. An angle is only refused if the car would turn about a point beneath itself, so a reading a little past full lock is still drawn.
 - **The lines** follow the two rear corners alone. They don't warn of the nose, which can swing over a meter wide of them, or of the inner rear wheel.
 - **A band's distance** is how far the middle of the rear axle travels before the bumper gets there, and not the distance in a straight line.
 - **The style** is optional. By default the bands are red to 0.5 m of travel, yellow to 1.5 m and green to 3 m. For others, pass a `Style { bands: [Band { until: 1.0, color: 0xff_00_00 }] }`, which also has `line_width`, `line_opacity` and `fill_opacity`.
 - **A line's width** is measured on the ground, but one that's too thin to show is widened in the picture, as the next section says.
+- **Three limits catch slips of units.** `Overlay.new` refuses a `line_width` above 0.5 m, a mount whose `height` is above 10 m, and a focal length that's below 1/64 of the picture's width (for `focal_x`) or height (for `focal_y`). A slip that stays inside those limits isn't detected.
+- **If several settings are bad,** any fault of the car's is named first, then any of the camera's, then the style's, and then the panels'.
 - **A pixel** is a u32, 0xAARRGGBB. For another order of the three low bytes, give the bands' colors in that order too.
-- **A hidden stretch** has a `part` (either corner's path, or the ground between), a `cause` (behind the bumper, or outside the picture, which includes under a panel), and `from` and `to` in meters of travel. The path is checked every 2 cm of travel and every 5 cm across, so a smaller gap can be missed.
+- **A hidden stretch** has a `part` (either corner's path, or the ground between), a `cause` (behind the bumper, or outside the picture, which includes under a panel), and `from` and `to` in meters of travel. The path is checked every 2 cm of travel and every 5 cm across, so a smaller gap can be missed, unless it's a panel that hides it.
 
 ## YUV frames
 One overlay draws on NV12, YUYV, UYVY and 32-bit frames, in any order, and its report is the same in all. Here both of NV12's planes are in one buffer, but they needn't be. Add `Encoding` to the import above.
@@ -99,8 +101,8 @@ buttons = Panel { left: 900, top: 0, width: 380, height: 800 }
 with_panels = Overlay.new(car, camera, panels: [banner, buttons])
 
 Console.print("a tap on the banner is on the road: {with_panels.ground_at(640, 199) is not none}")
-for hidden in with_panels.mark(frame, 0.0).hidden {
-  if hidden.cause == :outside_picture { Console.print("{hidden}") }
+for stretch in with_panels.mark(frame, 0.0).hidden {
+  if stretch.cause == :outside_picture { Console.print("{stretch}") }
 }
 ```
 ```text
@@ -111,7 +113,7 @@ the right corner's path is outside the picture from 0.12 m to 0.80 m
 
 - **A panel** covers the columns from `left` to `left + width - 1`, and the rows from `top` to `top + height - 1`, in the picture as you pass it in, after any mirroring. There can be up to 8. They may touch or overlap, and may start and end on odd pixels.
 - **A pixel that's under one** has no ground point, and is never changed. Nor is a U or a V that it has a share in. Every other pixel keeps its ground point, and is otherwise drawn exactly as it would be with no panels.
-- **The path that a panel hides** is reported with the cause `:outside_picture`. As with any other gap, a panel that's small enough to fall between the checks can be missed.
+- **The path that a panel hides** is always reported, even if the panel is one pixel. Its cause is `:outside_picture`, unless it's also behind the bumper. The report errs on the long side: it may take a panel to be a pixel larger on every side, and run up to 4 cm of travel beyond that at each end. Stretches that overlap, and have the same part and cause, are reported as one.
 - **`Overlay.new` refuses** more than 8, a width or a height that's less than 1, and a panel that's partly outside the picture. Its `BadSetting` names the first bad one, counting from 0, as in "panels[1].width must be 1 or more".
 
 ## Thin lines
@@ -152,7 +154,7 @@ These are its frames in each format, with AVX-512 and then with AVX2, from the b
 - **Cores.** Setup and the frames of a large picture use every core, and give the same answers on any number. Four cores take half the time of one, but nearly twice the CPU. Set `STET_CORES=1` to keep a program on one.
 - **Real video** leaves the cores and their caches idle between frames. At 30 frames a second, a 1080p frame took 0.35 ms on four cores and 0.47 ms on one.
 - **Widening** takes time where it's needed. These sessions' frames take up to a fifth longer for it. A 640 x 480 camera that's 0.45 m up takes twice as long, at about 0.12 ms, and lines that are thin from end to end take three or four times as long.
-- **Panels** add about 0.01 ms to a 1280 x 800 frame on one core, mostly for its report. Eight thin ones that run all down the path about double its time.
+- **Panels** usually add 0.01 to 0.03 ms to a 1280 x 800 frame on one core, mostly for its report. Long, thin ones that cross the path add the most: about 0.12 ms for a column that's one pixel wide, and 0.35 ms for eight such rows.
 - **Ground points** are only kept where a line can pass with the wheels turned up to 40 degrees. A tighter turn works out the others in each frame, which takes two or three times as long. `ground_at` always works its point out, in about 12 ns.
 
 ## What's proved, and what's tested
@@ -169,9 +171,10 @@ What's proved holds for every input, stride and number of cores. The claims on t
 | **A marked pixel is blended just once,** to the nearest value, however the rows are padded. A fill, and a pixel that a line fully covers, have the style's opacities, to the nearest 256th. | |
 | **In a YUV frame, each byte is blended just once too.** A Y goes by its own pixel. A shared U or V gets the nearest band and the greatest opacity of its pixels. | That a pixel has the same band and opacity as in a 32-bit frame is only tested. So is converting a color to Y, U and V. |
 | **The nearer band wins, for a pixel that's compared with all the lines.** It gets the color of the nearest band that it's found to be on, counting widened lines. Widening never leaves it less covered. | For speed, most pixels are compared with just one line, or none. That those get the same color is only tested, though a bar that two bands share is proved to have the nearer one's. See core/precedence.stet. |
-| **The path is checked at least every 2 cm of travel and 5 cm across, and what's found hidden is reported,** with its part and cause, in every format. A stretch reaches to the checks on each side, and has no check inside it that's in view. | Finding whether a point of the path is hidden, by the bumper, the picture's edge or a panel, is only tested. That includes the quick SIMD estimate that settles most checks. |
+| **The path is checked at least every 2 cm of travel and 5 cm across, and what's found hidden is reported,** with its part and cause, in every format. A stretch reaches to the checks on each side. Each check inside it is hidden, or is within 1 cm of travel of a point that was found to be under or just beside a panel. If there are panels, it may also lie between two such checks. | Finding whether a point of the path is hidden, by the bumper, the picture's edge or a panel, is only tested. That includes the quick SIMD estimate that settles most checks. |
+| **The search for panels between the checks leaves out none of the path.** It cuts the path into patches, down to a trillionth of the car's width and of a step if it has to. A point that's under a panel is in a reported stretch of its part, provided that each patch that has it is judged rightly. | Judging a patch is only tested: whether it's clear of the panels, has a corner by one, or is behind the bumper. So is the limit of a pixel and 4 cm. |
 | **A frame is drawn just when its sizes and strides are right and the steering angle is accepted.** For YUV, its sides also have to be even where the format needs that. If it's refused, nothing has been drawn. | Which angles are accepted, and which fault and plane a refusal names, are only tested. |
-| **`Overlay.new` refuses bad settings:** a car, a picture size, a mount or a style whose numbers are out of range, bands that are out of order or under 1 mm apart, more than 8 panels, and a panel that's empty or partly outside the picture. Any other style or list of panels passes its check. | Which lenses are refused, which setting a refusal names, and that `Overlay.new` as a whole accepts good settings, are only tested. |
+| **`Overlay.new` refuses bad settings:** a car, a picture size, a mount or a style whose numbers are out of range, a line width, a camera's height or a focal length that's beyond the limits above, bands that are out of order or under 1 mm apart, more than 8 panels, and a panel that's empty or partly outside the picture. Any other style or list of panels passes its check. | Which other lenses are refused, which setting a refusal names, and that `Overlay.new` as a whole accepts good settings, are only tested. |
 
 Most tests compare the package with the plain calculations in tests/plain.tests, for generated cars, cameras, bands and steering. Among other things, they check that:
 - The lines lie where the corners go, to 0.1 mm, and each marked pixel has the right color.
@@ -179,6 +182,7 @@ Most tests compare the package with the plain calculations in tests/plain.tests,
 - A pixel that sees the ground has a point, unless it's in doubt or under a panel. One outside the lens's circle has none.
 - Every byte of a YUV frame is what a plain model gives, and its Y and its report are exactly a 32-bit frame's.
 - A frame with panels is, byte for byte, what drawing with none and putting their pixels back gives.
-- The shortcuts change no answer. A picture is exactly what measuring every pixel against every line gives, and a report is exactly what checking every point in F64 gives.
+- A panel that's put over any point of the path has that point reported, and adds nothing that's over a pixel and 4 cm from it.
+- The shortcuts change no answer. A picture is exactly what measuring every pixel against every line gives, and each of a report's checks is exactly what it would be in F64.
 
 No rule rests on a check at run time. Some indexes are still tested as the code runs, but those tests are proved never to fail.

@@ -83,8 +83,8 @@ pub inline fn Brush.weigh(self, run: Run, found: Measures, half_line: F32) -> [W
   weights
 }
 
-// From 0 off a line to 1 on it. A line fades out over about a pixel just inside its edge, so that
-// it doesn't look jagged. `least` is what a widened line covers, or 0.
+// From 0 off a line to 1 on it. A line fades out just inside its edge, so that it doesn't look
+// jagged. `least` is what a widened line covers, or 0.
 pub inline fn Brush.coverage(
   self,
   right: F32,
