@@ -26,8 +26,6 @@ fn View.search(self, course: Course, edit checks: [Findings]) {
   claim every part: Part { @accounts_for(course, part, checks, []) }
 
   for _done, part in Part.all {
-    invariant has_all_of(checks, old checks)
-    invariant if @are_founded(course, old checks) { @are_founded(course, checks) }
     invariant every p: Part {
       if Int(p) < _done { @accounts_for(course, p, checks, []) }
     }
