@@ -1,7 +1,8 @@
 import random
 import ./tests/plain
 import ./tests/samples {
-  any_bands, any_camera, any_car, any_close_up, any_steering, between, hatchback, tailgate_camera,
+  any_bands, any_camera, any_car, any_close_up, any_steering, between, hatchback, readme_camera,
+  tailgate_camera,
 }
 
 // For settings that `Overlay.new` refuses as slips of units, which are the hardest to draw safely.
@@ -165,6 +166,32 @@ test "the marked picture comes with the parts that are out of view" {
   marked = Overlay.new(hatchback, tailgate_camera).mark(noise(tailgate_camera), 0.0)
   expect marked.hidden.map(h => (h.part, h.cause, h.from, h.to.round_to(3)))
     == Part.all.map(part => (part, Cause.behind_bumper, 0.0, 0.14))
+}
+
+const gray: u32 = 0x60_60_60
+
+// A gray picture, with the wheels turned 25 degrees.
+fn marked_gray(camera: Camera, style: Style = Style {}) -> Marked {
+  pixels = List.filled(camera.width * camera.height, gray)
+  Overlay.new(hatchback, camera, style)
+    .mark(Picture { width: camera.width, height: camera.height, pixels }, 25.0)
+}
+
+test "a style that can't be seen changes no pixel, and has the same report" {
+  marked = marked_gray(readme_camera, Style { line_opacity: 0.0, fill_opacity: 0.0 })
+  expect marked.picture.pixels.all(pixel => pixel == gray)
+  expect marked.hidden == marked_gray(readme_camera).hidden
+}
+
+test "mirroring moves a line to the picture's other side, and names the same corners" {
+  (is_mirrored, on_line, opposite) = each((true, 967, 312), (false, 312, 967))
+  camera = Camera { ..readme_camera, is_mirrored }
+  Marked { picture, hidden } = marked_gray(camera)
+  expect picture.pixels[594 * 1280 + on_line] == 0xef_2e_2e
+  expect picture.pixels[594 * 1280 + opposite] == gray
+  expect hidden == marked_gray(readme_camera).hidden
+  expect Overlay.new(hatchback, camera).ground_at(on_line, 594) is some(point)
+    and (point.right.round_to(3), point.behind.round_to(3)) == (0.976, 0.345)
 }
 
 test "padding between rows is left alone, and the last row needs none" {

@@ -105,3 +105,30 @@ test "so is ground between the corners, where both of them are in view" {
   expect report([Panel { left: 600, top: 400, width: 80, height: 100 }], 0.0)
     == report([], 0.0) + ["ground between the corners is outside the picture from 0.82 m to 1.40 m"]
 }
+
+test "panels that touch act as one" {
+  (width, height, left, top) = each((40, 100, 640, 400), (80, 50, 600, 450))
+  panels = [Panel { left: 600, top: 400, width, height }, Panel { left, top, width, height }]
+  expect report(panels, 0.0)
+    == report([], 0.0) + ["ground between the corners is outside the picture from 0.82 m to 1.40 m"]
+}
+
+const behind_bumper: List<Text> = [
+  "the left corner's path is behind the bumper from 0.00 m to 0.14 m",
+  "ground between the corners is behind the bumper from 0.00 m to 0.14 m",
+  "the right corner's path is behind the bumper from 0.00 m to 0.14 m",
+]
+
+test "a panel over a tow bar has the ground behind it reported" {
+  expect report([Panel { left: 600, top: 660, width: 80, height: 140 }], 0.0)
+    == behind_bumper + ["ground between the corners is outside the picture from 0.12 m to 0.32 m"]
+}
+
+test "a panel over the whole picture hides all of the path that the bumper doesn't" {
+  expect report([Panel { left: 0, top: 0, width: 1280, height: 800 }], 0.0)
+    == behind_bumper + [
+      "the left corner's path is outside the picture from 0.12 m to 3.00 m",
+      "ground between the corners is outside the picture from 0.12 m to 3.00 m",
+      "the right corner's path is outside the picture from 0.12 m to 3.00 m",
+    ]
+}

@@ -1,6 +1,8 @@
 // Which settings `Overlay.new` refuses, and what it says of them.
 
-import reversing { BadSetting, Band, Camera, Car, Lens, Mount, Overlay, Panel, Style }
+import reversing {
+  BadSetting, Band, Camera, Car, Lens, Mount, Overlay, Panel, Style, BadSteering, WrongSize,
+}
 import sim
 import ./samples { hatchback, readme_camera, tailgate_camera }
 
@@ -13,6 +15,29 @@ fn refusal(
 ) -> BadSetting? {
   _ = Overlay.new(car, camera, style, panels) catch e { return e }
   none
+}
+
+fn message(car: Car = hatchback, camera: Camera = readme_camera, style: Style = Style {}) -> Text? {
+  "{try refusal(car, camera, style)}"
+}
+
+test "a bad car is refused in these words" {
+  expect message(Car { ..hatchback, width: 0.0 }) == "car.width must be from 0.001 to 100"
+  expect message(Car { ..hatchback, wheelbase: 2700.0, rear_overhang: 900.0 })
+    == "car.wheelbase must be from 0.001 to 100"
+}
+
+test "so is a mount that's beside the car or inside the bumper" {
+  beside = Camera { ..readme_camera, mount: Mount { ..readme_camera.mount, right: 1.0 } }
+  expect message(camera: beside) == "mount.right must be from -0.9 to 0.9"
+  expect message(camera: at_height(0.5))
+    == "mount must be above the bumper or behind it, and not inside it"
+}
+
+test "so are an opacity in percent, and bands that are out of order" {
+  expect message(style: Style { line_opacity: 90.0 }) == "style.line_opacity must be from 0 to 1"
+  expect message(style: Style { bands: [0.5, 0.4].map(until => Band { until, color: 0 }) })
+    == "style.bands[1].until must be at least 0.001 beyond the band before it"
 }
 
 test "a line can be half a meter wide, and one in centimeters or pixels is refused" {
@@ -52,6 +77,21 @@ test "a camera can be 10 m up, and a height in centimeters is refused" {
 
 // It rises all the way, but is too steep to tabulate.
 const steep_curve: [F64; 4] = [-0.03, 0.002, 0.0, 5.0]
+
+test "a curve that folds back is named ahead of the mount, and one that's too steep after it" {
+  (curve, height, expected): ([F64; 4], F64, Text) = each(
+    (steep_curve, 1.0, "lens.curve must be smooth enough to interpolate in 65536 steps"),
+    (steep_curve, 100.0, "mount.height must be from 0.001 m to 10 m"),
+    (
+      [-0.2, 0.0, 0.0, 0.0],
+      100.0,
+      "lens.curve must be rising all the way across the field of view",
+    ),
+  )
+
+  camera = Camera { ..at_height(height), lens: Lens { ..readme_camera.lens, curve } }
+  expect message(camera: camera) == expected
+}
 
 test "a lens that's too steep is named after the car, and ahead of the style and the panels" {
   camera = Camera { ..readme_camera, lens: Lens { ..readme_camera.lens, curve: steep_curve } }
@@ -123,4 +163,14 @@ test "any fault of the car is named first, then the camera's, the style's and th
   expect refusal(hatchback, camera) is some(e) and refusal(hatchback, camera, style, panels) == e
   expect refusal(hatchback, tailgate_camera, style) is some(e)
     and refusal(hatchback, tailgate_camera, style, panels) == e
+}
+
+test "a bad stride is named ahead of a bad steering angle, and neither changes a pixel" {
+  overlay = Overlay.new(hatchback, readme_camera)
+  var pixels = List.filled(1280 * 800, u32(0x60_60_60))
+  expect overlay.draw(edit pixels, 1279, 72.0) fails WrongSize(e)
+    and "{e}" == "the picture must be 1280 by 800 pixels, as the camera's are"
+  expect overlay.draw(edit pixels, 1280, 72.0) fails BadSteering(e)
+    and "{e}" == "the car's front wheels can't be turned by 72 degrees"
+  expect pixels.all(pixel => pixel == 0x60_60_60)
 }
