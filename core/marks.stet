@@ -36,19 +36,24 @@ pub simd fn plan_strip(strip: Strip, outline: Outline, brush: Brush) -> List<Pla
   all.reserve(strip.groups.size)
   for i, group in strip.groups {
     invariant all.size == i and outer.is_for(outline)
-    invariant if i % lanes != 0 {
-      widened = strip.widened_groups(i / lanes * lanes, outline.strokes)
-      identical(outer, plan_groups(outline, strip.boxes[i / lanes], widened))
-    }
+    invariant if i % lanes != 0 { identical(outer, plan_groups(strip, i / lanes, outline)) }
 
-    if i % lanes == 0 {
-      outer = plan_groups(outline, strip.boxes[i / lanes], strip.widened_groups(i, outline.strokes))
-    }
-
+    if i % lanes == 0 { outer = plan_groups(strip, i / lanes, outline) }
     all.push(plan_tiles(outline, brush, strip.top, group, outer, i % lanes))
   }
 
   all
+}
+
+// Returns the plans for one vector of a strip's groups.
+inline fn plan_groups(strip: Strip, vector: Int, outline: Outline) -> Plans {
+  require 0 <= vector < strip.boxes.size
+
+  // A group that strokes reach can't be skipped or filled. If it's near a line, its tiles are going
+  // to be planned anyway, and that's quicker with the plan that it has.
+  widened = strip.widened_groups(vector * lanes, outline.strokes)
+  plans = outline.plan(strip.boxes[vector])
+  plans.measuring(widened & ~(plans.left_arc | plans.right_arc | plans.bar))
 }
 
 // The group's own plan is in one lane of `outer`.

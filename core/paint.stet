@@ -2,7 +2,7 @@
 
 part marks, planned, proofs/marks, proofs/paint
 
-import masks { Lane16 }
+import masks { Lane16, bitmask_x16 }
 import ./blend { Weight, blend, mixed, tint }
 import ./boxes { Boxes }
 import ./brush { Brush }
@@ -94,6 +94,7 @@ simd fn paint_strip(
     pixels[at] == mark_in_strip(ground, strip, outline, brush, at % stride, at / stride).on(pixel)
   }
 
+  // Looping over `plan_strip` instead takes up to 4% longer, as it lists the untouched groups too.
   for i, boxes in strip.boxes {
     invariant every at, pixel in old pixels {
       pixels[at]
@@ -104,9 +105,9 @@ simd fn paint_strip(
         }
     }
 
-    plans = plan_groups(outline, boxes, strip.widened_groups(i * lanes, outline.strokes))
-    for lane in set_bits(plans.touched()) {
-      invariant is_within(_rest.mask, plans.touched())
+    outer = plan_groups(strip, i, outline)
+    for lane in set_bits(outer.touched()) {
+      invariant is_within(_rest.mask, outer.touched())
       invariant every at, pixel in old pixels {
         k = group_at(strip, at % stride) - i * lanes
         pixels[at]
@@ -124,59 +125,49 @@ simd fn paint_strip(
       group = strip.groups[i * lanes + lane]
       proof columns_of_group(ground, strip, i * lanes + lane)
       proof columns_from(stride, group.left)
+      plans = plan_tiles(outline, brush, strip.top, group, outer, lane)
       edit corner = pixels[group.left..]
-      plan_and_paint(ground, strip.top, group, plans, lane, outline, brush, edit corner, stride)
+      paint_clipped(ground, strip.top, group, plans, outline, brush, edit corner, stride)
     }
   }
 }
 
-// A group that strokes reach can't be skipped or filled. If it's near a line, its tiles are going
-// to be planned anyway, and that's quicker with the plan that it has.
-inline fn plan_groups(outline: Outline, boxes: Boxes, widened: u16) -> Plans {
-  plans = outline.plan(boxes)
-  plans.measuring(widened & ~(plans.left_arc | plans.right_arc | plans.bar))
-}
-
-// Paints the group whose plan is in one lane of `outer`. `pixels` starts at its top left.
-inline fn plan_and_paint(
+// Paints as much of a group as is in the picture. `pixels` starts at its top left.
+inline fn paint_clipped(
   ground: Ground,
   top: Size,
   group: Group,
-  outer: Plans,
-  lane: Lane16,
+  plans: Plans,
   outline: Outline,
   brush: Brush,
   edit pixels: [u32],
   stride: Size,
 ) {
-  spec plans = tile_plans(outline, brush, top, group, outer, lane)
   spec job = GroupJob { ground, top, group, plans, outline, brush }
 
   proved require top < ground.height, group.is_of(ground, top), ground.width <= stride
   proved require (min(strip_height, ground.height - top) - 1) * stride + ground.width - group.left
     <= pixels.size
-  proved require outer.is_for(outline), has_bit(outer.touched(), lane)
+  proved require are_plans_for(plans, group, outline)
 
   claim job.has_painted(old pixels, pixels, stride)
 
-  if has_bit(outer.fill, lane) and group.whole == 0xffff {
-    proof filled_group(ground, top, group, outer.stations[lane], outline, brush)
-    fill_group(outline.color_at(outer.stations[lane]), brush, edit pixels, stride)
+  if is_one_fill(group, plans) {
+    proof filled_group(ground, top, group, plans, outline, brush)
+    fill_group(outline.color_at(plans.stations[0]), brush, edit pixels, stride)
     return
   }
 
-  refined = outline.refine(outer, lane, group.boxes, brush.soft_edges(group))
-  tiles = refined.measuring(group.widened_tiles(top, outline.strokes, refined))
   width = min(group_width, ground.width - group.left)
   height = min(strip_height, ground.height - top)
   if width == group_width and height == strip_height {
-    paint_group(ground, top, group, tiles, outline, brush, edit pixels, stride)
+    paint_group(ground, top, group, plans, outline, brush, edit pixels, stride)
   } else {
     // A group that runs off the picture is painted in a copy.
     var padded = [u32(0); group_width * strip_height]
     copy_rows(pixels, stride, edit padded, group_width, width, height)
     spec copied = padded
-    paint_group(ground, top, group, tiles, outline, brush, edit padded, group_width)
+    paint_group(ground, top, group, plans, outline, brush, edit padded, group_width)
     copy_rows(padded, group_width, edit pixels, stride, width, height)
     prove every at, pixel in old pixels {
       if at % stride < width and at / stride < height {
@@ -209,6 +200,12 @@ fn copy_rows(
   for row in 0..height {
     to[row * to_stride..][..width].copy_from(from[row * from_stride..][..width])
   }
+}
+
+// Whether all of a group is ground that's inside one stretch, and near no line.
+inline fn is_one_fill(group: Group, plans: Plans) -> Bool {
+  plans.fill & group.whole == 0xffff
+    and bitmask_x16(k => plans.stations[k] != plans.stations[0]) == 0
 }
 
 inline fn fill_group(color: u32, brush: Brush, edit pixels: [u32], stride: Size) {

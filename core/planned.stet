@@ -73,8 +73,7 @@ spec fn mark_in_strip(
 pub spec fn group_plans(strip: Strip, outline: Outline, brush: Brush, i: Int) -> Plans {
   require 0 <= i < strip.groups.size, i / lanes < strip.boxes.size
 
-  widened = strip.widened_groups(i / lanes * lanes, outline.strokes)
-  outer = plan_groups(outline, strip.boxes[i / lanes], widened)
+  outer = plan_groups(strip, i / lanes, outline)
   tile_plans(outline, brush, strip.top, strip.groups[i], outer, i % lanes)
 }
 

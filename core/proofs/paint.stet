@@ -127,19 +127,17 @@ proof fn filled_group(
   ground: Ground,
   top: Int,
   group: Group,
-  station: u32,
+  plans: Plans,
   outline: Outline,
   brush: Brush,
 ) {
-  spec plans = Plans { fill: 0xffff, stations: [station; lanes] }
-
-  require group.is_of(ground, top), group.whole == 0xffff, outline.has_station(station)
+  require group.is_of(ground, top), plans.is_for(outline), is_one_fill(group, plans)
 
   claim group.left + group_width <= ground.width and top + strip_height <= ground.height
   claim every x: Int, y: Int, pixel: u32 {
     mark_in_group(ground, top, group, plans, outline, brush, x, y).on(pixel)
       == if is_in_group(x, y) {
-        mixed(pixel, outline.color_at(station), brush.weight(1.0, 0.0))
+        mixed(pixel, outline.color_at(plans.stations[0]), brush.weight(1.0, 0.0))
       } else {
         pixel
       }
