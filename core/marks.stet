@@ -113,7 +113,7 @@ pub inline fn measure_marks(
   }
 
   runs = tile_runs(ground, top, group, tile)
-  found = measure_tile(runs, group.left, top, plans, tile, outline)
+  found = measure_tile(runs, group.left, top, plans, tile, plans.lines_near(tile), outline)
   var marks = [Marks { color: [0; lanes], weight: [0; lanes], is_ground: [0; lanes] }; tile_height]
   for row in 0..tile_height {
     invariant every done in 0..row, k in 0..lanes {
@@ -140,7 +140,7 @@ inline fn Marks.of(run: Run, found: Measures, brush: Brush, half_line: F32) -> M
   Marks { color: found.color, weight: brush.weigh(run, found, half_line), is_ground }
 }
 
-inline fn tile_runs(ground: Ground, top: Size, group: Group, tile: Lane16) -> [Run; tile_height] {
+inline fn tile_runs(ground: Ground, top: Size, group: Group, tile: Lane16) -> TileRuns {
   proved require top < ground.height, group.is_of(ground, top)
 
   claim every row, run in result {
@@ -161,15 +161,16 @@ inline fn tile_runs(ground: Ground, top: Size, group: Group, tile: Lane16) -> [R
 
 // (left, top) is the group's top left pixel.
 inline fn measure_tile(
-  runs: [Run; tile_height],
+  runs: TileRuns,
   left: Size,
   top: Size,
   plans: Plans,
   tile: Lane16,
+  lines: Lines,
   outline: Outline,
 ) -> [Measures; tile_height] {
   proved require left < max_side, top < max_side
-  proved require plans.is_lane_for(outline, tile), has_bit(plans.touched(), tile)
+  proved require plans.is_lane_for(outline, tile), has_bit(plans.boxes_near(lines), tile)
 
   claim every row, found in result {
     identical(found, measured(plans, outline, tile, left, top, runs[row], row))
@@ -178,18 +179,21 @@ inline fn measure_tile(
   (x, y) = (left + tile_left(tile), top + tile_top(tile))
   var found = [Measures.blank(); tile_height]
   station = plans.stations[tile]
-  if has_bit(plans.measure, tile) {
-    widening = outline.strokes.widening(x, y)
-    for row in 0..tile_height { found[row] = outline.measure(runs[row], widening[row]) }
-  } else if has_bit(plans.bar, tile) {
-    (bar, widening) = (outline.bar_at(station), outline.strokes.widening(x, y))
-    for row in 0..tile_height { found[row] = bar.measure(runs[row], widening[row].coverage) }
-  } else if has_bit(plans.fill, tile) {
-    found = [Measures.inside(outline.color_at(station)); tile_height]
-  } else {
-    (is_left, color) = (has_bit(plans.left_arc, tile), outline.color_at(station))
-    for row in 0..tile_height {
-      found[row] = outline.measure_by_arc(runs[row], is_left, color)
+  match lines {
+    :one_arc => {
+      (is_left, color) = (has_bit(plans.left_arc, tile), outline.color_at(station))
+      for row in 0..tile_height {
+        found[row] = outline.measure_by_arc(runs[row], is_left, color)
+      }
+    }
+    :one_bar => {
+      (bar, widening) = (outline.bar_at(station), outline.strokes.widening(x, y))
+      for row in 0..tile_height { found[row] = bar.measure(runs[row], widening[row].coverage) }
+    }
+    :no_line => found = [Measures.inside(outline.color_at(station)); tile_height]
+    :every_line => {
+      widening = outline.strokes.widening(x, y)
+      for row in 0..tile_height { found[row] = outline.measure(runs[row], widening[row]) }
     }
   }
 

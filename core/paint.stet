@@ -8,11 +8,11 @@ import ./boxes { Boxes }
 import ./brush { Brush }
 import ./camera { max_side }
 import ./ground { Ground, Run, lanes }
-import ./outline { Measures, Outline, Plans, has_bit, no_band }
+import ./outline { Lines, Measures, Outline, Plans, has_bit, no_band }
 import ./strokes { Widening }
 import ./tiles {
-  Group, Strip, Traced, are_strips_of, group_side, group_width, is_all_ground, is_tile, rank,
-  set_bits, strip_height, tile_height, tile_left, tile_top,
+  Group, Strip, TileRuns, Traced, are_strips_of, group_side, group_width, is_all_ground, is_tile,
+  rank, set_bits, strip_height, tile_height, tile_left, tile_top,
 }
 
 // Waking other cores takes longer than painting a picture with fewer groups of tiles than this.
@@ -269,21 +269,11 @@ simd fn paint_group(
   }
 
   if rest & ~group.kept.tiles == 0 {
-    measure_tiles(
-      group.kept,
-      group.left,
-      top,
-      plans,
-      group.whole,
-      outline,
-      brush,
-      edit pixels,
-      stride,
-    )
+    Measuring { group, top, traced: group.kept, plans, outline, brush }.paint(edit pixels, stride)
     proof tiles_make_group(job, group.kept, old pixels, middle, pixels, stride)
   } else {
     traced = Traced.new(ground, group.left, top, rest)
-    measure_tiles(traced, group.left, top, plans, group.whole, outline, brush, edit pixels, stride)
+    Measuring { group, top, traced, plans, outline, brush }.paint(edit pixels, stride)
     proof tiles_make_group(job, traced, old pixels, middle, pixels, stride)
   }
 }
@@ -340,111 +330,70 @@ inline fn tint_tile(tile: Lane16, color: u32, weight: Weight, edit pixels: [u32]
   }
 }
 
-// (left, top) is the group's top left pixel.
-simd fn measure_tiles(
-  traced: Traced,
-  left: Size,
+// What's needed to paint those of a group's tiles that aren't even. `top` is its strip's.
+data Measuring {
+  group: read Group,
   top: Size,
-  plans: Plans,
-  whole: u16,
-  outline: Outline,
-  brush: Brush,
-  edit pixels: [u32],
-  stride: Size,
-) {
-  spec rest = plans.touched() & ~even_tiles(plans, whole)
-  spec measuring = Measuring { traced, left, top, plans, outline, brush }
+  traced: read Traced,
+  plans: read Plans,
+  outline: read Outline,
+  brush: read Brush,
+}
 
-  proved require has_room_for_group(pixels, stride), plans.is_for(outline)
-  proved require left < max_side, top < max_side
-  proved require every k in 0..lanes {
-    if has_bit(rest, k) { rank(traced.tiles, k) < traced.runs.size }
-  }
+inline fn Measuring.tiles(self) -> u16 { @plans.touched() & ~even_tiles(@plans, @group.whole) }
 
-  claim measuring.has_done(rest, old pixels, pixels, stride)
+simd fn Measuring.paint(self, edit pixels: [u32], stride: Size) {
+  proved require has_room_for_group(pixels, stride), @is_ready()
 
-  half_line = outline.half_line
-  arcs = plans.left_arc | plans.right_arc
-  for tile in set_bits(arcs) {
-    invariant is_within(_rest.mask, arcs)
-    invariant measuring.has_done(arcs & ~_rest.mask, old pixels, pixels, stride)
+  claim @has_done(@tiles(), old pixels, pixels, stride)
 
-    prove plans.is_lane_for(outline, tile) and has_bit(rest, tile)
-    is_left = has_bit(plans.left_arc, tile)
-    color = outline.color_at(plans.stations[tile])
-    paint_tile(brush, traced.runs_of(tile), tile, half_line, edit pixels, stride, (run, _) => {
-      outline.measure_by_arc(run, is_left, color)
-    })
-  }
+  // Each call is compiled for its own kind of tile, which is about 2% faster than one loop.
+  @paint_near(:one_arc, edit pixels, stride)
+  @paint_near(:one_bar, edit pixels, stride)
+  @paint_near(:no_line, edit pixels, stride)
+  @paint_near(:every_line, edit pixels, stride)
+}
 
-  for tile in set_bits(plans.bar) {
-    invariant is_within(_rest.mask, plans.bar)
-    invariant measuring.has_done((arcs | plans.bar) & ~_rest.mask, old pixels, pixels, stride)
+inline fn Measuring.paint_near(self, lines: Lines, edit pixels: [u32], stride: Size) {
+  proved require has_room_for_group(pixels, stride), @is_ready()
 
-    prove plans.is_lane_for(outline, tile) and has_bit(rest, tile)
-    bar = outline.bar_at(plans.stations[tile])
-    runs = traced.runs_of(tile)
-    widening = outline.strokes.widening(left + tile_left(tile), top + tile_top(tile))
-    paint_tile(brush, runs, tile, half_line, edit pixels, stride, (run, row) => {
-      bar.measure(run, widening[row].coverage)
-    })
-  }
+  claim @has_done(@tiles() & @plans.boxes_near(lines), old pixels, pixels, stride)
 
-  fills = plans.fill & ~whole
-  for tile in set_bits(fills) {
-    invariant is_within(_rest.mask, fills)
-    invariant measuring.has_done(
-      (arcs | plans.bar | fills) & ~_rest.mask,
-      old pixels,
-      pixels,
-      stride,
-    )
+  tiles = @tiles() & @plans.boxes_near(lines)
+  for tile in set_bits(tiles) {
+    invariant is_within(_rest.mask, tiles)
+    invariant @has_done(tiles & ~_rest.mask, old pixels, pixels, stride)
 
-    prove plans.is_lane_for(outline, tile) and has_bit(rest, tile)
-    inside = Measures.inside(outline.color_at(plans.stations[tile]))
-    paint_tile(brush, traced.runs_of(tile), tile, half_line, edit pixels, stride, (_, _) => inside)
-  }
-
-  for tile in set_bits(plans.measure) {
-    invariant is_within(_rest.mask, plans.measure)
-    invariant measuring.has_done(rest & ~_rest.mask, old pixels, pixels, stride)
-
-    prove plans.is_lane_for(outline, tile) and has_bit(rest, tile)
-    runs = traced.runs_of(tile)
-    widening = outline.strokes.widening(left + tile_left(tile), top + tile_top(tile))
-    paint_tile(brush, runs, tile, half_line, edit pixels, stride, (run, row) => {
-      outline.measure(run, widening[row])
-    })
+    prove @plans.is_lane_for(@outline, tile) and has_bit(@tiles(), tile)
+    runs = @traced.runs_of(tile)
+    found = measure_tile(runs, @group.left, @top, @plans, tile, lines, @outline)
+    paint_tile(@brush, runs, found, tile, @outline.half_line, edit pixels, stride)
   }
 }
 
-type TileRow = Int where 0 <= it < tile_height
-
 inline fn paint_tile(
   brush: Brush,
-  runs: [Run],
+  runs: TileRuns,
+  found: [Measures; tile_height],
   tile: Lane16,
   half_line: F32,
   edit pixels: [u32],
   stride: Size,
-  measure: fn(Run, TileRow) -> Measures,
 ) {
-  proved require has_room_for_group(pixels, stride), runs.size == tile_height
+  proved require has_room_for_group(pixels, stride)
 
   claim every at, pixel in old pixels {
     (x, y) = (at % stride, at / stride)
     pixels[at]
       == if is_in_rows(tile, tile_height, x, y) {
-        run = runs[y % tile_height]
-        brush.marked(run, measure(run, y % tile_height), half_line, x % lanes, pixel)
+        brush.marked(runs[y % tile_height], found[y % tile_height], half_line, x % lanes, pixel)
       } else {
         pixel
       }
   }
 
   // Each stage is done for all the rows before the next, so that their long waits overlap.
-  var found = [Measures.blank(); tile_height], weights = [[Weight(0); lanes]; tile_height]
-  for row in 0..tile_height { found[row] = measure(runs[row], row) }
+  var weights = [[Weight(0); lanes]; tile_height]
   for row in 0..tile_height { weights[row] = brush.weigh(runs[row], found[row], half_line) }
   for row in 0..tile_height {
     proof run_of_pixels(stride, tile_left(tile), tile_top(tile) + row, lanes)

@@ -144,6 +144,8 @@ spec fn tint_of(plans: Plans, outline: Outline, brush: Brush, tile: Lane16) -> M
   Mark { color: outline.color_at(plans.stations[tile]), weight: brush.weight(1.0, coverage) }
 }
 
+type TileRow = Int where 0 <= it < tile_height
+
 // A run of a tile, measured against the lines that the tile is near. (left, top) is its group's
 // top left pixel.
 spec fn measured(

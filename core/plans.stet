@@ -20,6 +20,26 @@ pub inline fn Plans.touched(self) -> u16 {
   @fill | @solid | @left_arc | @right_arc | @bar | @measure
 }
 
+// What a box's points have to be measured against.
+pub type Lines = one_arc | one_bar | no_line | every_line
+
+pub inline fn Plans.boxes_near(self, lines: Lines) -> u16 {
+  match lines {
+    :one_arc => @left_arc | @right_arc
+    :one_bar => @bar
+    :no_line => @fill
+    :every_line => @measure
+  }
+}
+
+pub inline fn Plans.lines_near(self, lane: Lane16) -> Lines {
+  for lines in [Lines.every_line, :one_bar, :no_line] {
+    if has_bit(@boxes_near(lines), lane) { return lines }
+  }
+
+  :one_arc
+}
+
 // Takes away the shortcuts of some boxes, so that all of their pixels are measured.
 pub inline fn Plans.measuring(self, boxes: u16) -> Plans {
   Plans {

@@ -216,7 +216,7 @@ pub fn Traced.new(ground: Ground, left: Size, top: Size, tiles: u16) -> Traced {
   traced
 }
 
-pub inline fn Traced.runs_of(self, tile: Lane16) -> [Run] {
+pub inline fn Traced.runs_of(self, tile: Lane16) -> read TileRuns {
   proved require rank(@tiles, tile) < @runs.size
 
   claim identical(result, @runs[rank(@tiles, tile)])

@@ -25,7 +25,7 @@ spec fn has_room_for_group(pixels: [u32], stride: Int) -> Bool {
 // What `paint_group` is given.
 spec data GroupJob {
   ground: Ground,
-  top: Int,
+  top: Size,
   group: Group,
   plans: Plans,
   outline: Outline,
@@ -42,14 +42,10 @@ spec fn GroupJob.has_painted(self, before: [u32], after: [u32], stride: Int) -> 
     and every at, pixel in before { after[at] == @painted(at % stride, at / stride, pixel) }
 }
 
-// What `measure_tiles` is given.
-spec data Measuring {
-  traced: Traced,
-  left: Int,
-  top: Int,
-  plans: Plans,
-  outline: Outline,
-  brush: Brush,
+spec fn Measuring.is_ready(self) -> Bool {
+  @plans.is_for(@outline) and @group.left < max_side and @top < max_side and every k in 0..lanes {
+    if has_bit(@tiles(), k) { rank(@traced.tiles, k) < @traced.runs.size }
+  }
 }
 
 // Whether just these tiles have been measured and marked.
@@ -81,7 +77,7 @@ spec fn Measuring.marked(self, tiles: u16, x: Int, y: Int, pixel: u32) -> u32 {
   tile = tile_at(x, y)
   runs = @traced.runs.get(rank(@traced.tiles, tile)) else return pixel
   run = runs[y % tile_height]
-  found = measured(@plans, @outline, tile, @left, @top, run, y % tile_height)
+  found = measured(@plans, @outline, tile, @group.left, @top, run, y % tile_height)
   @brush.marked(run, found, @outline.half_line, x % lanes, pixel)
 }
 
@@ -148,7 +144,7 @@ proof fn filled_group(
 
 proof fn group_pixel(
   ground: Ground,
-  top: Int,
+  top: Size,
   group: Group,
   traced: Traced,
   plans: Plans,
@@ -160,7 +156,7 @@ proof fn group_pixel(
 ) {
   spec even = even_tiles(plans, group.whole)
   spec rest = plans.touched() & ~even
-  spec measuring = Measuring { traced, left: group.left, top, plans, outline, brush }
+  spec measuring = Measuring { group, top, traced, plans, outline, brush }
 
   require group.is_of(ground, top), traced.is_of(ground, group.left, top)
   require is_within(plans.solid, group.whole)
@@ -193,9 +189,9 @@ proof fn tiles_make_group(
   spec even = even_tiles(job.plans, job.group.whole)
   spec rest = job.plans.touched() & ~even
   spec measuring = Measuring {
-    traced,
-    left: job.group.left,
+    group: job.group,
     top: job.top,
+    traced,
     plans: job.plans,
     outline: job.outline,
     brush: job.brush,
