@@ -12,7 +12,7 @@ import vectors { Vec3 }
 import ./core/brush { Brush }
 import ./core/camera as cameras { check_camera }
 import ./core/car as cars { check_car }
-import ./core/coats { Palette, numbered }
+import ./core/coats { Palette }
 import ./core/encoding as encodings
 import ./core/ground as grounds { Ground, point_is_seen }
 import ./core/hidden { View }
@@ -319,7 +319,7 @@ fn Overlay.draw_packed(
 }
 
 fn Overlay.drawing(self, course: Course, encoding: Encoding) -> Drawing {
-  outline = Outline.new(course, numbered(@style.bands), @style.line_width, @ground.foot)
+  outline = Outline.new(course, @style.bands, @style.line_width, @ground.foot, :by_index)
   Drawing {
     ground: @ground,
     strips: @strips,
@@ -344,7 +344,7 @@ spec fn Overlay.has_drawn_plane(
   steering_degrees: F64,
 ) -> Bool {
   course = Course.new(@car, steering_degrees) catch _ { return false }
-  outline = Outline.new(course, numbered(@style.bands), @style.line_width, @ground.foot)
+  outline = Outline.new(course, @style.bands, @style.line_width, @ground.foot, :by_index)
   drawing = Drawing {
     ground: @ground,
     strips: @strips,

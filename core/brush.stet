@@ -41,7 +41,7 @@ pub spec fn Brush.marked(
   claim result >> 24 == pixel >> 24
   claim result == pixel or run.is_ground(k)
 
-  mixed(pixel, found.color[k], @weight_at(run, found, half_line, k))
+  mixed(pixel, found.tag[k], @weight_at(run, found, half_line, k))
 }
 
 pub spec fn Brush.weight_at(self, run: Run, found: Measures, half_line: F32, k: Int) -> Weight {

@@ -1,7 +1,6 @@
 // Turns the pixels' marks into what's blended into their Y, U and V.
 //
-// Shared samples go by the bands' order, which their colors don't tell. So a YUV frame's outline
-// is made of `numbered` bands, and a mark's color is its band's place in a `Palette`.
+// The marks are tagged `:by_index`, so each tag is its band's place in a `Palette`.
 
 import masks { Lane16 }
 import cpu/simd
@@ -11,16 +10,6 @@ import ./ground { lanes }
 import ./paint { Mark, Marks }
 import ./style { Band, max_bands }
 import ./tiles { tile_height }
-
-// The same bands, each with its index for a color. The nearer of two then has the lesser.
-pub fn numbered(bands: [Band]) -> List<Band> {
-  require bands.size <= max_bands
-
-  claim result.size == bands.size
-  claim every i, band in result { band.color == i and identical(band.until, bands[i].until) }
-
-  List.filled_by(bands.size, i => Band { until: bands[i].until, color: u32(i) })
-}
 
 // Each band's color as 0xVVUUYY, so that one load fetches all three.
 pub type Palette { colors: List<u32> } where 1 <= colors.size <= max_bands
@@ -83,12 +72,12 @@ inline fn Coats.blank() -> Coats {
 pub inline fn even_coats(mark: Mark, palette: Palette) -> TileCoats {
   claim every coats in result {
     every k in 0..lanes {
-      coats.luma.has(k, palette.luma(mark.color), mark.weight)
-        and coats.chroma.has(k, palette.chroma(mark.color, k), mark.weight)
+      coats.luma.has(k, palette.luma(mark.tag), mark.weight)
+        and coats.chroma.has(k, palette.chroma(mark.tag, k), mark.weight)
     }
   }
 
-  (colors, weights) = ([palette.at(mark.color); lanes], [mark.weight; lanes])
+  (colors, weights) = ([palette.at(mark.tag); lanes], [mark.weight; lanes])
   [Coats { luma: luma_coat(colors, weights), chroma: chroma_coat(colors, weights) }; tile_height]
 }
 
@@ -101,7 +90,7 @@ pub inline fn tile_coats(
   claim every row, coats in result {
     both = joined(marks[row], marks[if shares_rows { partner(row) } else { row }])
     every k in 0..lanes {
-      coats.luma.has(k, palette.luma(marks[row].color[k]), marks[row].weight[k])
+      coats.luma.has(k, palette.luma(marks[row].tag[k]), marks[row].weight[k])
         and coats.chroma.is_shared(k, both, palette)
     }
   }
@@ -129,7 +118,7 @@ pub spec fn partner(i: Int) -> Int {
 }
 
 pub spec fn Coat.is_shared(self, k: Lane16, marks: Marks, palette: Palette) -> Bool {
-  nearest = min(marks.color[k], marks.color[partner(k)])
+  nearest = min(marks.tag[k], marks.tag[partner(k)])
   greatest = max(marks.weight[k], marks.weight[partner(k)])
   is_ground = marks.is_ground[k] != 0 and marks.is_ground[partner(k)] != 0
   @has(k, palette.chroma(nearest, k), if is_ground { greatest } else { 0 })
@@ -150,14 +139,14 @@ inline fn shared_coat(marks: Marks, palette: Palette) -> Coat {
 // Two pixels together have the nearer band and the greater weight, and are ground if both are.
 pub inline fn joined(a: Marks, b: Marks) -> Marks {
   claim every k in 0..lanes {
-    result.color[k] == min(a.color[k], b.color[k])
+    result.tag[k] == min(a.tag[k], b.tag[k])
       and result.weight[k] == max(a.weight[k], b.weight[k])
       and result.is_ground[k] == min(a.is_ground[k], b.is_ground[k])
   }
 
   var both = a
   for k in 0..lanes {
-    both.color[k] = min(a.color[k], b.color[k])
+    both.tag[k] = min(a.tag[k], b.tag[k])
     both.weight[k] = max(a.weight[k], b.weight[k])
     both.is_ground[k] = min(a.is_ground[k], b.is_ground[k])
   }
@@ -167,14 +156,14 @@ pub inline fn joined(a: Marks, b: Marks) -> Marks {
 
 inline fn with_pairs_swapped(marks: Marks) -> Marks {
   claim every k in 0..lanes {
-    result.color[k] == marks.color[partner(k)]
+    result.tag[k] == marks.tag[partner(k)]
       and result.weight[k] == marks.weight[partner(k)]
       and result.is_ground[k] == marks.is_ground[partner(k)]
   }
 
   var swapped = marks
   for k in 0..lanes {
-    swapped.color[k] = marks.color[k ^ 1]
+    swapped.tag[k] = marks.tag[k ^ 1]
     swapped.weight[k] = marks.weight[k ^ 1]
     swapped.is_ground[k] = marks.is_ground[k ^ 1]
   }
@@ -183,11 +172,11 @@ inline fn with_pairs_swapped(marks: Marks) -> Marks {
 }
 
 inline fn colors_of(marks: Marks, palette: Palette) -> [u32; lanes] {
-  claim every k in 0..lanes { result[k] == palette.at(marks.color[k]) }
+  claim every k in 0..lanes { result[k] == palette.at(marks.tag[k]) }
 
   simd.enable_gathers()
   var colors = [u32(0); lanes]
-  for k in 0..lanes { colors[k] = palette.at(marks.color[k]) }
+  for k in 0..lanes { colors[k] = palette.at(marks.tag[k]) }
   colors
 }
 

@@ -8,9 +8,9 @@ fn default_palette() -> Palette {
 
 // Each pixel is a band and a weight, or none for one that isn't ground. The rest are on no band.
 fn run_of(pixels: [(u32, Weight)?]) -> Marks {
-  var marks = Marks { color: [no_band; lanes], weight: [0; lanes], is_ground: [1; lanes] }
+  var marks = Marks { tag: [no_band; lanes], weight: [0; lanes], is_ground: [1; lanes] }
   for k, pixel in pixels {
-    (marks.color[k], marks.weight[k]) = pixel else (no_band, 0)
+    (marks.tag[k], marks.weight[k]) = pixel else (no_band, 0)
     marks.is_ground[k] = u32(pixel is not none)
   }
 
@@ -43,8 +43,8 @@ test "a block of four goes by all of its pixels, and by no others" {
 }
 
 test "an even tile's coats are those of any tile with its mark" {
-  mark = Mark { color: each(0, 1, 2), weight: each(0, 51, 256) }
-  run = Marks { color: [mark.color; lanes], weight: [mark.weight; lanes], is_ground: [1; lanes] }
+  mark = Mark { tag: each(0, 1, 2), weight: each(0, 51, 256) }
+  run = Marks { tag: [mark.tag; lanes], weight: [mark.weight; lanes], is_ground: [1; lanes] }
   expect tile_coats([run; tile_height], default_palette(), each(false, true))
     == even_coats(mark, default_palette())
 }

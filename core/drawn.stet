@@ -23,11 +23,11 @@ pub spec fn Drawing.drawn(self, plane: Plane, column: Int, row: Int, byte: u8) -
 
   claim result == byte or @mark_of_byte(plane, column, row).weight > 0
 
-  Mark { color, weight } = @mark_of_byte(plane, column, row)
+  Mark { tag, weight } = @mark_of_byte(plane, column, row)
   value = if plane.is_luma(column) {
-    @palette.luma(color)
+    @palette.luma(tag)
   } else {
-    @palette.chroma(color, plane.x_of(column))
+    @palette.chroma(tag, plane.x_of(column))
   }
 
   mixed_byte(byte, value, weight)
@@ -49,7 +49,7 @@ spec fn Drawing.shared_mark(self, x: Int, y: Int, shares_rows: Bool) -> Mark {
   is_ground =
     @ground.sees(x, y) and @ground.sees(x, y2) and @ground.sees(x2, y) and @ground.sees(x2, y2)
   Mark {
-    color: min(min(a.color, b.color), min(c.color, d.color)),
+    tag: min(min(a.tag, b.tag), min(c.tag, d.tag)),
     weight: if is_ground { max(max(a.weight, b.weight), max(c.weight, d.weight)) } else { 0 },
   }
 }
@@ -89,8 +89,7 @@ pub proof fn only_ground_changes(
 }
 
 // A byte that belongs to the ground goes to the nearest band of the pixels that share it, at the
-// greatest of their weights. Any other has no weight. The outline's bands are numbered from the
-// nearest.
+// greatest of their weights. Any other has no weight. The nearest band has the least tag.
 pub proof fn nearest_warning_is_shared(drawing: Drawing, plane: Plane, column: Size, row: Size) {
   spec mark = drawing.mark_of_byte(plane, column, row)
   spec is_ground = belongs_to_ground(drawing.ground, plane, column, row)
@@ -98,12 +97,12 @@ pub proof fn nearest_warning_is_shared(drawing: Drawing, plane: Plane, column: S
   claim is_ground or mark.weight == 0
   claim every x: Int, y: Int {
     if has_share(plane, column, row, x, y) and is_ground {
-      mark.color <= drawing.mark(x, y).color and mark.weight >= drawing.mark(x, y).weight
+      mark.tag <= drawing.mark(x, y).tag and mark.weight >= drawing.mark(x, y).weight
     }
   }
 
   claim any x: Int, y: Int {
-    has_share(plane, column, row, x, y) and drawing.mark(x, y).color == mark.color
+    has_share(plane, column, row, x, y) and drawing.mark(x, y).tag == mark.tag
   }
 
   claim mark.weight == 0 or any x: Int, y: Int {

@@ -1,20 +1,21 @@
-// Works out the color and weight that `paint` would give each pixel, without blending them in.
+// Plans and measures a strip's tiles, for frames of every format.
 //
-// It's for frames whose pixels share bytes, and so can't be blended one at a time.
+// A YUV frame's pixels share bytes, and can't be blended one at a time. So it takes their marks
+// from here, and blends those in itself.
 
 part of paint
 
-// What one pixel gets. Its color is `no_band` if it's on none, unless its tile has a shortcut.
-pub data Mark { color: u32, weight: Weight }
+// What one pixel gets. Its tag is `no_band` if it's on none, unless its tile has a shortcut.
+pub data Mark { tag: Tag, weight: Weight }
 
 // What each pixel of a run gets.
-pub data Marks { color: [u32; lanes], weight: [Weight; lanes], is_ground: [u32; lanes] }
+pub data Marks { tag: [Tag; lanes], weight: [Weight; lanes], is_ground: [u32; lanes] }
 
-// Whether one lane has a pixel's mark. Only a pixel that sees the ground has a color.
+// Whether one lane has a pixel's mark. Only a pixel that sees the ground has a tag.
 pub spec fn Marks.has(self, k: Lane16, mark: Mark, sees_ground: Bool) -> Bool {
   @weight[k] == mark.weight
     and (@is_ground[k] != 0) == sees_ground
-    and if sees_ground { @color[k] == mark.color }
+    and if sees_ground { @tag[k] == mark.tag }
 }
 
 // Whether each tile has at most one plan, and only those that are all ground are solid.
@@ -90,7 +91,7 @@ pub inline fn even_mark(plans: Plans, tile: Lane16, outline: Outline, brush: Bru
   claim result == tint_of(plans, outline, brush, tile)
 
   coverage: F32 = if has_bit(plans.solid, tile) { 1.0 } else { 0.0 }
-  Mark { color: outline.color_at(plans.stations[tile]), weight: brush.weight(1.0, coverage) }
+  Mark { tag: outline.tag_at(plans.stations[tile]), weight: brush.weight(1.0, coverage) }
 }
 
 // For a tile that the plans touch, and that isn't even. `top` is its strip's.
@@ -114,10 +115,10 @@ pub inline fn measure_marks(
 
   runs = tile_runs(ground, top, group, tile)
   found = measure_tile(runs, group.left, top, plans, tile, plans.lines_near(tile), outline)
-  var marks = [Marks { color: [0; lanes], weight: [0; lanes], is_ground: [0; lanes] }; tile_height]
+  var marks = [Marks { tag: [0; lanes], weight: [0; lanes], is_ground: [0; lanes] }; tile_height]
   for row in 0..tile_height {
     invariant every done in 0..row, k in 0..lanes {
-      marks[done].color[k] == found[done].color[k]
+      marks[done].tag[k] == found[done].tag[k]
         and marks[done].weight[k] == brush.weight_at(runs[done], found[done], outline.half_line, k)
         and (marks[done].is_ground[k] != 0) == runs[done].is_ground(k)
     }
@@ -130,14 +131,14 @@ pub inline fn measure_marks(
 
 inline fn Marks.of(run: Run, found: Measures, brush: Brush, half_line: F32) -> Marks {
   claim every k in 0..lanes {
-    result.color[k] == found.color[k]
+    result.tag[k] == found.tag[k]
       and result.weight[k] == brush.weight_at(run, found, half_line, k)
       and (result.is_ground[k] != 0) == run.is_ground(k)
   }
 
   var is_ground = [u32(0); lanes]
   for k in 0..lanes { is_ground[k] = u32(run.is_ground(k)) }
-  Marks { color: found.color, weight: brush.weigh(run, found, half_line), is_ground }
+  Marks { tag: found.tag, weight: brush.weigh(run, found, half_line), is_ground }
 }
 
 inline fn tile_runs(ground: Ground, top: Size, group: Group, tile: Lane16) -> TileRuns {
@@ -181,16 +182,14 @@ inline fn measure_tile(
   station = plans.stations[tile]
   match lines {
     :one_arc => {
-      (is_left, color) = (has_bit(plans.left_arc, tile), outline.color_at(station))
-      for row in 0..tile_height {
-        found[row] = outline.measure_by_arc(runs[row], is_left, color)
-      }
+      (is_left, tag) = (has_bit(plans.left_arc, tile), outline.tag_at(station))
+      for row in 0..tile_height { found[row] = outline.measure_by_arc(runs[row], is_left, tag) }
     }
     :one_bar => {
       (bar, widening) = (outline.bar_at(station), outline.strokes.widening(x, y))
       for row in 0..tile_height { found[row] = bar.measure(runs[row], widening[row].coverage) }
     }
-    :no_line => found = [Measures.inside(outline.color_at(station)); tile_height]
+    :no_line => found = [Measures.inside(outline.tag_at(station)); tile_height]
     :every_line => {
       widening = outline.strokes.widening(x, y)
       for row in 0..tile_height { found[row] = outline.measure(runs[row], widening[row]) }

@@ -15,8 +15,28 @@ import ./pen { Pen }
 import ./strokes { Strokes, Widening }
 import ./style { Band, max_bands }
 
-// The bumper's pose at some point of the path. `color` is that of the stretch that ends here.
-type Station { travel: F64, right: F32, behind: F32, cos: F32, sin: F32, color: u32, has_bar: Bool }
+// What stands for a band while a frame is drawn. A 32-bit frame blends the band's color straight
+// in. A YUV frame needs its index, since shared samples go to the nearest band, which has the
+// least.
+pub type Tag = u32
+pub type Tagging = by_color | by_index
+
+// No band's tag has a top byte.
+pub const no_band: Tag = 0xff00_0000
+
+fn Tagging.tag_of(self, index: Size, band: Band) -> Tag {
+  require index <= max_bands
+
+  claim result == if self is :by_color { band.color & 0xff_ffff } else { index }
+
+  match self {
+    :by_color => band.color & ~no_band
+    :by_index => u32(index)
+  }
+}
+
+// The bumper's pose at some point of the path. `tag` is that of the stretch that ends here.
+type Station { travel: F64, right: F32, behind: F32, cos: F32, sin: F32, tag: Tag, has_bar: Bool }
 
 // A corner's offset from the bumper's middle, the direction that it moves in as (across, along)
 // from the car, and its arc as an `arc_offset`.
@@ -33,48 +53,56 @@ pub type Outline {
   pub readonly half_line: F32,
   pub readonly strokes: Strokes,  // There are none until it's `widened`.
 } where 1 <= stations.size <= 1 + 5 * max_bands
-  claim every station in @stations { station.color != no_band }
+  claim every station in @stations { station.tag != no_band }
 
 pub spec fn Outline.has_station(self, index: Int) -> Bool { 0 <= index < @stations.size }
 
-// No band's color has a top byte.
-pub const no_band: u32 = 0xff00_0000
-
 // What's been found out about each point of a run.
 pub data Measures {
-  color: [u32; lanes],  // Of the nearest band whose lines or inside the point is on, or `no_band`.
+  tag: [Tag; lanes],  // Of the nearest band whose lines or inside the point is on, or `no_band`.
   filled: [F32; lanes],  // 1 inside a band, and 0 outside them all.
   line_distance: [F32; lanes],  // To the middle of the closest line.
   least_coverage: [F32; lanes],  // What a widened line covers of its pixel.
 }
 
 // `foot` is the point below the camera. The bands must have passed `check_style`.
-pub fn Outline.new(course: Course, bands: [Band], line_width: F64, foot: GroundPoint) -> Outline {
+pub fn Outline.new(
+  course: Course,
+  bands: [Band],
+  line_width: F64,
+  foot: GroundPoint,
+  tagging: Tagging = :by_color,
+) -> Outline {
   require 1 <= bands.size <= max_bands
 
-  claim result.has_bands(course, bands, foot)
+  claim result.has_bands(course, bands, foot, tagging)
 
-  var stations: List<Station> = [station_at(course, foot, 0.0, bands[0], has_bar: true)]
+  var stations: List<Station> = [
+    station_at(course, foot, 0.0, tagging.tag_of(0, bands[0]), has_bar: true),
+  ]
   var start = 0.0
-  for _done, band in bands {
-    invariant bars_in(stations) == _done + 1 and are_stations_of(stations, course, bands, foot)
+  for i, band in bands {
+    invariant bars_in(stations) == i + 1 and are_stations_of(stations, course, bands, foot, tagging)
+
+    tag = tagging.tag_of(i, band)
 
     // `measure` can only tell what's between stations that are up to a quarter turn apart. After
     // four quarters, a band only covers the same ground again.
     for quarters in 1..=4 {
-      invariant bars_in(stations) == _done + 1 and are_stations_of(stations, course, bands, foot)
+      invariant bars_in(stations) == i + 1
+        and are_stations_of(stations, course, bands, foot, tagging)
 
       travel = start + F64(quarters) * course.quarter_turn()
       if travel < band.until {
-        stations.push(station_at(course, foot, travel, band, has_bar: false))
+        stations.push(station_at(course, foot, travel, tag, has_bar: false))
       }
     }
 
-    stations.push(station_at(course, foot, band.until, band, has_bar: true))
+    stations.push(station_at(course, foot, band.until, tag, has_bar: true))
     start = band.until
   }
 
-  prove every station in stations { station.color != no_band }
+  prove every station in stations { station.tag != no_band }
 
   Outline {
     curvature: F32(course.curvature),
@@ -105,13 +133,7 @@ pub fn Outline.widened(take self, course: Course, pen: Pen) -> Outline {
   Outline { ..self, strokes }
 }
 
-fn station_at(
-  course: Course,
-  foot: GroundPoint,
-  travel: F64,
-  band: Band,
-  has_bar: Bool,
-) -> Station {
+fn station_at(course: Course, foot: GroundPoint, travel: F64, tag: Tag, has_bar: Bool) -> Station {
   pose = course.pose_after(travel)
   Station {
     travel,
@@ -119,7 +141,7 @@ fn station_at(
     behind: F32(pose.bumper.behind - foot.behind),
     cos: F32(pose.cos),
     sin: F32(pose.sin),
-    color: band.color & ~no_band,
+    tag,
     has_bar,
   }
 }
@@ -149,11 +171,11 @@ inline fn Station.locate(self, right: F32, behind: F32) -> (F32, F32) {
   (x * @cos - y * @sin, x * @sin + y * @cos)
 }
 
-// The color of the stretch that ends at a station.
-pub inline fn Outline.color_at(self, station: Int) -> u32 {
+// The tag of the stretch that ends at a station.
+pub inline fn Outline.tag_at(self, station: Int) -> Tag {
   require 0 <= station < @stations.size
 
-  @stations[station].color
+  @stations[station].tag
 }
 
 // It's negative until a point is level with the corner, and then positive for half a turn.
@@ -164,8 +186,7 @@ inline fn Corner.lead(self, across: F32, along: F32) -> F32 {
 // A point that isn't ground is in no band, since its NaNs fail every comparison.
 pub inline fn Outline.measure(self, run: Run, widening: Widening) -> Measures {
   claim every k in 0..lanes {
-    result.color[k]
-        == @first_color(run.right[k], run.behind[k], widening.station[k], @stations.size)
+    result.tag[k] == @first_tag(run.right[k], run.behind[k], widening.station[k], @stations.size)
       and result.filled[k] == @filled_by(run.right[k], run.behind[k], @stations.size)
       and identical(result.least_coverage[k], widening.coverage[k])
   }
@@ -178,7 +199,7 @@ pub inline fn Outline.measure(self, run: Run, widening: Widening) -> Measures {
   // How far each point is past the last station's corners and bumper. A point is in a stretch if
   // it's past the station that starts it, and not past the one that ends it.
   var past_left = [F32(-1); lanes], past_right = [F32(-1); lanes], past_bumper = [F32(-1); lanes]
-  var color = [no_band; lanes], filled = [F32(0); lanes], closest = [F32.infinity(); lanes]
+  var tag = [no_band; lanes], filled = [F32(0); lanes], closest = [F32.infinity(); lanes]
   for i, station in @stations {
     no_bar = if station.has_bar { F32(0) } else { F32.infinity() }
     for k in 0..lanes {
@@ -188,7 +209,7 @@ pub inline fn Outline.measure(self, run: Run, widening: Widening) -> Measures {
           run.behind[j],
           widening.station[j],
           i + Int(j < k),
-          color[j],
+          tag[j],
           filled[j],
           (past_left[j], past_right[j], past_bumper[j]),
         )
@@ -219,16 +240,12 @@ pub inline fn Outline.measure(self, run: Run, widening: Widening) -> Measures {
       is_inside =
         is_reached(past_bumper[k], bumper_lead) & (@left.arc <= arc[k]) & (arc[k] <= @right.arc)
 
-      // The stations come nearest first, so keeping the first color lets the nearer warning win.
+      // The stations come nearest first, so keeping the first tag lets the nearer warning win.
       is_touched = is_inside | (to_line < square(@half_line))
       prove is_inside == @is_inside(i, run.right[k], run.behind[k])
       prove is_touched == @is_touched(i, run.right[k], run.behind[k])
       is_widened = widening.station[k] == u32(i)
-      color[k] = if (is_touched | is_widened) & (color[k] == no_band) {
-        station.color
-      } else {
-        color[k]
-      }
+      tag[k] = if (is_touched | is_widened) & (tag[k] == no_band) { station.tag } else { tag[k] }
 
       filled[k] = if is_inside { 1.0 } else { filled[k] }
       closest[k] = lesser(to_line, closest[k])
@@ -237,20 +254,20 @@ pub inline fn Outline.measure(self, run: Run, widening: Widening) -> Measures {
   }
 
   for k in 0..lanes { closest[k] = closest[k].sqrt() }
-  Measures { color, filled, line_distance: closest, least_coverage: widening.coverage }
+  Measures { tag, filled, line_distance: closest, least_coverage: widening.coverage }
 }
 
 // The next two give the same marks as `measure` does, for a run whose box has that plan and which
 // no other line's stroke reaches. They leave out the lines that are too far away to show, and may
-// give a color to a point that's in no band, where it has no weight. The root of a square is
+// give a tag to a point that's in no band, where it has no weight. The root of a square is
 // exactly the number's absolute value.
-pub inline fn Outline.measure_by_arc(self, run: Run, is_left: Bool, color: u32) -> Measures {
+pub inline fn Outline.measure_by_arc(self, run: Run, is_left: Bool, tag: Tag) -> Measures {
   line = if is_left { @left.arc } else { @right.arc }
   var found = Measures.blank()
   for k in 0..lanes {
     arc = arc_offset(@curvature, run.right[k] - @axle_right, run.behind[k] - @axle_behind)
     is_inside = (@left.arc <= arc) & (arc <= @right.arc)
-    found.color[k] = color
+    found.tag[k] = tag
     found.filled[k] = if is_inside { 1.0 } else { 0.0 }
     found.line_distance[k] = (arc - line).abs()
   }
@@ -260,10 +277,10 @@ pub inline fn Outline.measure_by_arc(self, run: Run, is_left: Bool, color: u32) 
 
 // `widened` is what the bar's own strokes cover of each pixel.
 pub inline fn Bar.measure(self, run: Run, widened: Lanes) -> Measures {
-  // All of a line that two bands share has the nearer one's color.
+  // All of a line that two bands share has the nearer one's tag.
   claim every k in 0..lanes {
     if result.line_distance[k] < @half_line or result.least_coverage[k] > 0.0 {
-      result.color[k] == @station.color
+      result.tag[k] == @station.tag
     }
   }
 
@@ -271,7 +288,7 @@ pub inline fn Bar.measure(self, run: Run, widened: Lanes) -> Measures {
   for k in 0..lanes {
     (_, along) = @station.locate(run.right[k], run.behind[k])
     is_nearer = (along < @half_line) | (widened[k] > 0.0)
-    found.color[k] = if is_nearer { @station.color } else { @far_color }
+    found.tag[k] = if is_nearer { @station.tag } else { @far_tag }
     found.filled[k] = if along < 0.0 { @near_filled } else { @far_filled }
     found.line_distance[k] = along.abs()
     found.least_coverage[k] = widened[k]
@@ -281,7 +298,7 @@ pub inline fn Bar.measure(self, run: Run, widened: Lanes) -> Measures {
 }
 
 // A station, and what's on each side of it.
-pub type Bar { station: Station, near_filled: F32, far_filled: F32, far_color: u32, half_line: F32 }
+pub type Bar { station: Station, near_filled: F32, far_filled: F32, far_tag: Tag, half_line: F32 }
 
 pub inline fn Outline.bar_at(self, station: Int) -> Bar {
   require 0 <= station < @stations.size
@@ -293,15 +310,15 @@ pub inline fn Outline.bar_at(self, station: Int) -> Bar {
     station: @stations[station],
     near_filled: if station == 0 { 0.0 } else { 1.0 },
     far_filled: if is_last { 0.0 } else { 1.0 },
-    far_color: if is_last { no_band } else { @color_at(station + 1) },
+    far_tag: if is_last { no_band } else { @tag_at(station + 1) },
     half_line: @half_line,
   }
 }
 
 // For a run that's inside a band, and near no line.
-pub inline fn Measures.inside(color: u32) -> Measures {
+pub inline fn Measures.inside(tag: Tag) -> Measures {
   Measures {
-    color: [color; lanes],
+    tag: [tag; lanes],
     filled: [1.0; lanes],
     line_distance: [F32.infinity(); lanes],
     least_coverage: [0.0; lanes],
@@ -310,7 +327,7 @@ pub inline fn Measures.inside(color: u32) -> Measures {
 
 pub inline fn Measures.blank() -> Measures {
   Measures {
-    color: [no_band; lanes],
+    tag: [no_band; lanes],
     filled: [0.0; lanes],
     line_distance: [0.0; lanes],
     least_coverage: [0.0; lanes],

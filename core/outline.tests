@@ -11,7 +11,7 @@ fn measure_one(outline: Outline, right: F64, behind: F64) -> Measures {
 
 fn color_at(steering: F64, bands: [Band], point: GroundPoint) -> u32 {
   outline = Outline.new(Course.new(hatchback, steering), bands, 0.1, origin)
-  measure_one(outline, point.right, point.behind).color[0]
+  measure_one(outline, point.right, point.behind).tag[0]
 }
 
 test "where two bands meet, the whole of their line has the nearer one's color" {
@@ -60,7 +60,7 @@ fn compare_with_plain(car: Car, steering: F64, bands: [Band]) {
     }
 
     expect F64(found.line_distance[0]).is_near(closest, 1e-4)
-    expect found.color[0] == color or is_close_call
+    expect found.tag[0] == color or is_close_call
     expect (found.filled[0] == 1.0) == is_filled or closest < 1e-4
   }
 }

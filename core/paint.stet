@@ -8,7 +8,7 @@ import ./boxes { Boxes }
 import ./brush { Brush }
 import ./camera { max_side }
 import ./ground { Ground, Run, lanes }
-import ./outline { Lines, Measures, Outline, Plans, has_bit, no_band }
+import ./outline { Lines, Measures, Outline, Plans, Tag, has_bit, no_band }
 import ./strokes { Widening }
 import ./tiles {
   Group, Strip, TileRuns, Traced, are_strips_of, group_side, group_width, is_all_ground, is_tile,
@@ -24,7 +24,8 @@ pub inline fn is_worth_threads(strips: [Strip]) -> Bool {
   strips.sum(strip => strip.groups.size) >= min_groups_for_threads
 }
 
-// Each row of the picture starts `stride` pixels after the one above it.
+// Each row of the picture starts `stride` pixels after the one above it. The outline is tagged
+// `:by_color`.
 pub fn paint(
   ground: Ground,
   strips: [Strip],
@@ -154,7 +155,7 @@ inline fn paint_clipped(
 
   if is_one_fill(group, plans) {
     proof filled_group(ground, top, group, plans, outline, brush)
-    fill_group(outline.color_at(plans.stations[0]), brush, edit pixels, stride)
+    fill_group(outline.tag_at(plans.stations[0]), brush, edit pixels, stride)
     return
   }
 
@@ -309,7 +310,7 @@ inline fn tint_tiles(
     }
 
     weight = if has_bit(plans.solid, tile) { line_weight } else { fill_weight }
-    tint_tile(tile, outline.color_at(plans.stations[tile]), weight, edit pixels, stride)
+    tint_tile(tile, outline.tag_at(plans.stations[tile]), weight, edit pixels, stride)
   }
 }
 
@@ -398,6 +399,6 @@ inline fn paint_tile(
   for row in 0..tile_height {
     proof run_of_pixels(stride, tile_left(tile), tile_top(tile) + row, lanes)
     start = (tile_top(tile) + row) * stride + tile_left(tile)
-    blend(edit pixels[start..][..lanes], found[row].color, weights[row])
+    blend(edit pixels[start..][..lanes], found[row].tag, weights[row])
   }
 }

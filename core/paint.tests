@@ -19,7 +19,7 @@ fn plain_mark(
   k: Lane16,
   pixel: u32,
 ) -> u32 {
-  if not run.is_ground(k) or found.color[k] == no_band { return pixel }
+  if not run.is_ground(k) or found.tag[k] == no_band { return pixel }
 
   coverage = brush.coverage(
     run.right[k],
@@ -30,7 +30,7 @@ fn plain_mark(
   )
   fill = brush.fill_opacity * found.filled[k]
   weight = u32((fill + (brush.line_opacity - fill) * coverage + 0.5).to_int_clamped(0, 256))
-  plain_mix(pixel, found.color[k], weight)
+  plain_mix(pixel, found.tag[k], weight)
 }
 
 fn plain_mix(pixel: u32, color: u32, weight: u32) -> u32 {
@@ -67,12 +67,8 @@ fn paint_by_marks(
     group = strip.groups[i]
     for tile in set_bits(plans.touched()) {
       marks = if is_even(group, plans, tile) {
-        Mark { color, weight } = even_mark(plans, tile, outline, brush)
-        [Marks {
-          color: [color; lanes],
-          weight: [weight; lanes],
-          is_ground: [1; lanes],
-        }; tile_height]
+        Mark { tag, weight } = even_mark(plans, tile, outline, brush)
+        [Marks { tag: [tag; lanes], weight: [weight; lanes], is_ground: [1; lanes] }; tile_height]
       } else {
         measure_marks(ground, strip.top, group, plans, tile, outline, brush)
       }
@@ -82,7 +78,7 @@ fn paint_by_marks(
           if run.is_ground[k] == 0 { continue }
 
           (x, y) = (group.left + tile_left(tile) + k, strip.top + tile_top(tile) + row)
-          pixels[y * stride + x] = plain_mix(pixels[y * stride + x], run.color[k], run.weight[k])
+          pixels[y * stride + x] = plain_mix(pixels[y * stride + x], run.tag[k], run.weight[k])
         }
       }
     }

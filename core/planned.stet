@@ -24,10 +24,10 @@ spec fn Mark.on(self, pixel: u32) -> u32 {
   claim result >> 24 == pixel >> 24
   claim result == pixel or @weight > 0
 
-  mixed(pixel, @color, @weight)
+  mixed(pixel, @tag, @weight)
 }
 
-spec fn no_mark() -> Mark { Mark { color: no_band, weight: 0 } }
+spec fn no_mark() -> Mark { Mark { tag: no_band, weight: 0 } }
 
 // What the pixel at (x, y) gets, in a frame of any format.
 pub spec fn mark_at(
@@ -132,7 +132,7 @@ pub spec fn mark_in_group(
   run = ground.run_at(group.left + tile_left(tile), top + y)
   found = measured(plans, outline, tile, group.left, top, run, y % tile_height)
   k = x % lanes
-  Mark { color: found.color[k], weight: brush.weight_at(run, found, outline.half_line, k) }
+  Mark { tag: found.tag[k], weight: brush.weight_at(run, found, outline.half_line, k) }
 }
 
 spec fn tint_of(plans: Plans, outline: Outline, brush: Brush, tile: Lane16) -> Mark {
@@ -141,7 +141,7 @@ spec fn tint_of(plans: Plans, outline: Outline, brush: Brush, tile: Lane16) -> M
   if not outline.has_station(plans.stations[tile]) { return no_mark() }
 
   coverage: F32 = if has_bit(plans.solid, tile) { 1.0 } else { 0.0 }
-  Mark { color: outline.color_at(plans.stations[tile]), weight: brush.weight(1.0, coverage) }
+  Mark { tag: outline.tag_at(plans.stations[tile]), weight: brush.weight(1.0, coverage) }
 }
 
 type TileRow = Int where 0 <= it < tile_height
@@ -169,8 +169,8 @@ spec fn measured(
     return outline.bar_at(station).measure(run, widening.coverage)
   }
 
-  if has_bit(plans.fill, tile) { return Measures.inside(outline.color_at(station)) }
-  outline.measure_by_arc(run, has_bit(plans.left_arc, tile), outline.color_at(station))
+  if has_bit(plans.fill, tile) { return Measures.inside(outline.tag_at(station)) }
+  outline.measure_by_arc(run, has_bit(plans.left_arc, tile), outline.tag_at(station))
 }
 
 spec fn widening_of(outline: Outline, left: Int, top: Int, row: TileRow) -> Widening {

@@ -5,32 +5,33 @@
 
 part of outline
 
-// If a point is on a band, it gets that band's color or a nearer one's. If it's on none, it gets
+// If a point is on a band, it gets that band's tag or a nearer one's. If it's on none, it gets
 // none.
 pub proof fn nearer_band_wins(
   outline: Outline,
   course: Course,
   bands: [Band],
   foot: GroundPoint,
+  tagging: Tagging,
   run: Run,
   widening: Widening,
   k: Lane16,
 ) {
-  spec color = outline.measure(run, widening).color[k]
+  spec tag = outline.measure(run, widening).tag[k]
   spec right = run.right[k]
   spec behind = run.behind[k]
   spec widened = widening.station[k]
 
-  require outline.has_bands(course, bands, foot)
+  require outline.has_bands(course, bands, foot, tagging)
 
   claim every i, band in bands {
     if outline.is_on_band(i, right, behind, widened)
         and (every nearer in 0..i { not outline.is_on_band(nearer, right, behind, widened) }) {
-      color == band.color & ~no_band
+      tag == tagging.tag_of(i, band)
     }
   }
 
-  claim (color == no_band)
+  claim (tag == no_band)
     == every i in 0..bands.size { not outline.is_on_band(i, right, behind, widened) }
 
   stations = outline.stations
@@ -49,8 +50,14 @@ pub spec fn Outline.is_on_band(self, band: Int, right: F32, behind: F32, widened
 }
 
 // Whether the stations go through the bands in order, and each band ends in a bar at its distance.
-pub spec fn Outline.has_bands(self, course: Course, bands: [Band], foot: GroundPoint) -> Bool {
-  are_stations_of(@stations, course, bands, foot) and bars_in(@stations) == bands.size + 1
+pub spec fn Outline.has_bands(
+  self,
+  course: Course,
+  bands: [Band],
+  foot: GroundPoint,
+  tagging: Tagging,
+) -> Bool {
+  are_stations_of(@stations, course, bands, foot, tagging) and bars_in(@stations) == bands.size + 1
 }
 
 spec fn are_stations_of(
@@ -58,16 +65,17 @@ spec fn are_stations_of(
   course: Course,
   bands: [Band],
   foot: GroundPoint,
+  tagging: Tagging,
 ) -> Bool {
   opaque
 
-  every i, station in stations {
+  bands.size <= max_bands and every i, station in stations {
     bands.get(band_of(stations, i)) is some(band)
-      and station.color == band.color & ~no_band
+      and station.tag == tagging.tag_of(band_of(stations, i), band)
       and if station.has_bar {
         identical(
           station,
-          station_at(course, foot, if i == 0 { 0.0 } else { band.until }, band, true),
+          station_at(course, foot, if i == 0 { 0.0 } else { band.until }, station.tag, true),
         )
       }
   }
@@ -131,11 +139,11 @@ spec fn Outline.first_touched(self, right: F32, behind: F32, count: Int) -> Int 
   if first < count - 1 or @is_touched(first, right, behind) { first } else { count }
 }
 
-spec fn Outline.first_color(self, right: F32, behind: F32, widened: u32, count: Int) -> u32 {
+spec fn Outline.first_tag(self, right: F32, behind: F32, widened: u32, count: Int) -> Tag {
   require 0 <= count <= @stations.size
 
   first = min(@first_touched(right, behind, count), widened)
-  if first < count { @stations[first].color } else { no_band }
+  if first < count { @stations[first].tag } else { no_band }
 }
 
 spec fn Outline.filled_by(self, right: F32, behind: F32, count: Int) -> F32 {
@@ -150,13 +158,13 @@ spec fn Outline.has_measured(
   behind: F32,
   widened: u32,
   count: Int,
-  color: u32,
+  tag: Tag,
   filled: F32,
   leads: (F32, F32, F32),
 ) -> Bool {
   require 0 <= count <= @stations.size
 
-  color == @first_color(right, behind, widened, count)
+  tag == @first_tag(right, behind, widened, count)
     and identical(filled, @filled_by(right, behind, count))
     and identical(leads, @leads(count - 1, right, behind))
 }

@@ -21,7 +21,7 @@ import ./tiles {
   tile_top,
 }
 
-// What's to be drawn on one frame. The outline's bands are `numbered`.
+// What's to be drawn on one frame. The outline is tagged `:by_index`.
 pub data Drawing {
   ground: read Ground,
   strips: [Strip],

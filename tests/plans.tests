@@ -13,11 +13,11 @@ import /core/path { Course }
 import /core/strokes { Widening }
 import /core/style { Band }
 
-// What shows of a point's measures: its color, its fill, and how far it is into a line.
+// What shows of a point's measures: its band, its fill, and how far it is into a line.
 fn mark_of(outline: Outline, found: Measures, k: Lane16) -> (u32, F32, F32)? {
   depth = max(outline.half_line - found.line_distance[k], 0.0)
   if found.filled[k] == 0.0 and depth == 0.0 { return none }
-  (found.color[k], found.filled[k], depth)
+  (found.tag[k], found.filled[k], depth)
 }
 
 // Each lane of the run is a point in that lane's box.
@@ -29,14 +29,14 @@ fn expect_same_marks(outline: Outline, plans: Plans, run: Run) {
       expect expected is none
     } else if has_bit(plans.solid, k) {
       expect expected is some((color, _, depth))
-        and color == outline.color_at(station)
+        and color == outline.tag_at(station)
         and depth > 0.0
     } else if has_bit(plans.fill, k) {
-      expect expected == (outline.color_at(station), 1.0, 0.0)
+      expect expected == (outline.tag_at(station), 1.0, 0.0)
     } else if has_bit(plans.bar, k) {
       expect expected == mark_of(outline, outline.bar_at(station).measure(run, [0.0; lanes]), k)
     } else if not has_bit(plans.measure, k) {
-      by_arc = outline.measure_by_arc(run, has_bit(plans.left_arc, k), outline.color_at(station))
+      by_arc = outline.measure_by_arc(run, has_bit(plans.left_arc, k), outline.tag_at(station))
       expect expected == mark_of(outline, by_arc, k)
     }
   }

@@ -37,8 +37,8 @@ fn warnings_of(car: Car, camera: Camera, style: Style, steering: F64) -> List<Wa
       widening = outline.strokes.widening(left, y - y % tile_height)[y % tile_height]
       found = outline.measure(run, widening)
       for k, weight in brush.weigh(run, found, outline.half_line) {
-        if run.is_ground(k) and found.color[k] != no_band {
-          warnings[y * camera.width + left + k] = Warning { band: found.color[k], weight }
+        if run.is_ground(k) and found.tag[k] != no_band {
+          warnings[y * camera.width + left + k] = Warning { band: found.tag[k], weight }
         }
       }
     }

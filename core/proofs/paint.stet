@@ -133,7 +133,7 @@ proof fn filled_group(
   claim every x: Int, y: Int, pixel: u32 {
     mark_in_group(ground, top, group, plans, outline, brush, x, y).on(pixel)
       == if is_in_group(x, y) {
-        mixed(pixel, outline.color_at(plans.stations[0]), brush.weight(1.0, 0.0))
+        mixed(pixel, outline.tag_at(plans.stations[0]), brush.weight(1.0, 0.0))
       } else {
         pixel
       }

@@ -174,8 +174,8 @@ spec fn Drawing.are_coats_at(
 
   every row in 0..tile_height, k in 0..lanes {
     (own, both) = (@mark(left + k, top + row), @shared_mark(left + k, top + row, shares_rows))
-    coats[row].luma.blends(k, @palette.luma(own.color), own.weight)
-      and coats[row].chroma.blends(k, @palette.chroma(both.color, k), both.weight)
+    coats[row].luma.blends(k, @palette.luma(own.tag), own.weight)
+      and coats[row].chroma.blends(k, @palette.chroma(both.tag, k), both.weight)
   }
 }
 
