@@ -7,6 +7,7 @@ import parallel
 import ./blend { mixed_byte }
 import ./blend_planes { Area, blend_tile, blend_whole_tile, has_blended }
 import ./brush { Brush }
+import ./camera { max_side }
 import ./coats { Palette, TileCoats, even_coats, partner, tile_coats }
 import ./ground { Ground, lanes }
 import ./outline { Outline, Plans, has_bit }
@@ -44,46 +45,24 @@ pub fn Drawing.paint_nv12(self, edit y: [u8], y_stride: Size, edit uv: [u8], uv_
   proof outside_strips(self, :uv)
   if @strips.is_empty() { return }
 
-  (y_size, uv_size) = (strip_height * y_stride, strip_height / 2 * uv_stride)
+  count = strips_per_task(@strips)
+  (y_size, uv_size) = (count * strip_size(:y, y_stride), count * strip_size(:uv, uv_stride))
   edit y_strips = y[@strips[0].top * y_stride..]
   edit uv_strips = uv[@strips[0].top / 2 * uv_stride..]
-  spec luma = Job {
-    drawing: self,
-    strip: @strips[0],
-    plane: :y,
-    before: y_strips,
-    stride: y_stride,
-  }
+  spec luma = @job(0, :y, y_strips, y_stride)
+  spec chroma = @job(0, :uv, uv_strips, uv_stride)
+  proof strips_fit(luma, count)
+  proof strips_fit(chroma, count)
+  parallel.each_index(@strips.size / count, task => {
+    invariant luma.has_done_strips(task * count, y_strips)
+    invariant chroma.has_done_strips(task * count, uv_strips)
 
-  spec chroma = Job {
-    drawing: self,
-    strip: @strips[0],
-    plane: :uv,
-    before: uv_strips,
-    stride: uv_stride,
-  }
-
-  if is_worth_threads(@strips) {
-    parallel.each_index(@strips.size, i => {
-      invariant luma.has_done_strips(i, y_strips) and chroma.has_done_strips(i, uv_strips)
-
-      proof enter_strip(luma, i)
-      proof enter_strip(chroma, i)
-      edit y_part = y_strips.chunk_up_to(i, y_size)
-      edit uv_part = uv_strips.chunk_up_to(i, uv_size)
-      @paint_nv12_strip(@strips[i], edit y_part, y_stride, edit uv_part, uv_stride)
-    })
-  } else {
-    for i, strip in @strips {
-      invariant luma.has_done_strips(i, y_strips) and chroma.has_done_strips(i, uv_strips)
-
-      proof enter_strip(luma, i)
-      proof enter_strip(chroma, i)
-      edit y_part = y_strips.chunk_up_to(i, y_size)
-      edit uv_part = uv_strips.chunk_up_to(i, uv_size)
-      @paint_nv12_strip(strip, edit y_part, y_stride, edit uv_part, uv_stride)
-    }
-  }
+    proof enter_strips(luma, 0, task * count, count)
+    proof enter_strips(chroma, 0, task * count, count)
+    edit y_part = y_strips.chunk_up_to(task, y_size)
+    edit uv_part = uv_strips.chunk_up_to(task, uv_size)
+    @paint_strips(task * count, count, :y, edit y_part, y_stride, edit uv_part, uv_stride)
+  })
 
   proof strips_make_plane(luma, old y, y)
   proof strips_make_plane(chroma, old uv, uv)
@@ -96,155 +75,153 @@ pub fn Drawing.paint_packed(self, plane: Plane, edit bytes: [u8], stride: Size) 
 
   claim @has_drawn(plane, old bytes, bytes, stride, 0)
 
+  proof strips_are_bounded(@ground, @strips)
   if @strips.is_empty() { return }
 
-  strip_size = strip_height * stride
+  count = strips_per_task(@strips)
+  size = count * strip_size(plane, stride)
   edit covered = bytes[@strips[0].top * stride..]
-  spec job = Job { drawing: self, strip: @strips[0], plane, before: covered, stride }
-  if is_worth_threads(@strips) {
-    parallel.each_index(@strips.size, i => {
-      // The cores get what the loop below would, since each has only its own strip.
-      invariant job.has_done_strips(i, covered)
+  spec job = @job(0, plane, covered, stride)
+  proof strips_fit(job, count)
+  parallel.each_index(@strips.size / count, task => {
+    invariant job.has_done_strips(task * count, covered)
 
-      proof enter_strip(job, i)
-      @paint_packed_strip(@strips[i], plane, edit covered.chunk_up_to(i, strip_size), stride)
-    })
-  } else {
-    for i, strip in @strips {
-      invariant job.has_done_strips(i, covered)
-
-      proof enter_strip(job, i)
-      @paint_packed_strip(strip, plane, edit covered.chunk_up_to(i, strip_size), stride)
-    }
-  }
+    proof enter_strips(job, 0, task * count, count)
+    edit part = covered.chunk_up_to(task, size)
+    var no_uv = [u8(0); 0]
+    @paint_strips(task * count, count, plane, edit part, stride, edit no_uv, 0)
+  })
 
   proof strips_make_plane(job, old bytes, bytes)
 }
 
-// Each plane starts at the strip's top left.
-simd fn Drawing.paint_nv12_strip(
+// A small picture is all one task, so it stays on this core.
+inline fn strips_per_task(strips: [Strip]) -> Size {
+  proved require strips.size <= max_side, every strip in strips { strip.groups.size <= max_side }
+
+  claim result == 1 or result == strips.size
+
+  if is_worth_threads(strips) { 1 } else { strips.size }
+}
+
+// How many bytes it is from the top of one strip to the top of the next.
+inline fn strip_size(plane: Plane, stride: Size) -> Int {
+  strip_height / plane.rows_down() * stride
+}
+
+// Paints `count` strips, from the one whose index is `first`. Each plane starts at that one's top
+// left. `bytes` is the plane that has the Ys, and `uv` is empty unless the frame is NV12.
+simd fn Drawing.paint_strips(
   self,
-  strip: Strip,
-  edit y: [u8],
-  y_stride: Size,
+  first: Size,
+  count: Size,
+  plane: Plane,
+  edit bytes: [u8],
+  stride: Size,
   edit uv: [u8],
   uv_stride: Size,
 ) {
-  spec luma = Job { drawing: self, strip, plane: :y, before: old y, stride: y_stride }
-  spec chroma = Job { drawing: self, strip, plane: :uv, before: old uv, stride: uv_stride }
+  spec job = @job(first, plane, old bytes, stride)
+  spec uv_job = @job(first, :uv, old uv, uv_stride)
 
-  proved require luma.is_valid(), chroma.is_valid()
+  proved require are_strips_of(@ground, @strips), first < first + count <= @strips.size
+  proved require stride <= max_stride, uv_stride <= max_stride
+  proved require plane is not :uv, job.holds(count), if plane is :y { uv_job.holds(count) }
 
-  claim luma.is_done(y) and chroma.is_done(uv)
+  claim job.is_done(bytes) and if plane is :y { uv_job.is_done(uv) }
+
+  for i, strip in @strips[first..][..count] {
+    invariant job.has_done_strips(i, bytes) and if plane is :y { uv_job.has_done_strips(i, uv) }
+
+    proof enter_strips(job, first, i, 1)
+    edit part = bytes.chunk_up_to(i, strip_size(plane, stride))
+
+    // NV12 is compiled apart from the packed formats, or it would take up to 5% longer.
+    if plane is :y {
+      proof enter_strips(uv_job, first, i, 1)
+      edit uv_part = uv.chunk_up_to(i, strip_size(:uv, uv_stride))
+      @paint_strip(strip, :y, edit part, stride, edit uv_part, uv_stride)
+    } else {
+      @paint_strip(strip, plane, edit part, stride, edit uv, uv_stride)
+    }
+  }
+}
+
+// Here each plane starts at the strip's top left.
+inline fn Drawing.paint_strip(
+  self,
+  strip: Strip,
+  plane: Plane,
+  edit bytes: [u8],
+  stride: Size,
+  edit uv: [u8],
+  uv_stride: Size,
+) {
+  spec job = Job { drawing: self, strip, plane, before: old bytes, stride }
+  spec uv_job = Job { drawing: self, strip, plane: :uv, before: old uv, stride: uv_stride }
+
+  proved require plane is not :uv, job.holds(1), if plane is :y { uv_job.holds(1) }
+
+  claim job.is_done(bytes) and if plane is :y { uv_job.is_done(uv) }
 
   // The strip has a box for each group, which planning it needs.
   proof unfold strip.is_of(@ground)
-  proof start_job(luma)
-  proof start_job(chroma)
+  proof start_job(job)
+  proof if plane is :y { start_job(uv_job) }
   for i, plans in plan_strip(strip, @outline, @brush) {
-    invariant luma.is_partway(i - 1, 0, y) and chroma.is_partway(i - 1, 0, uv)
+    invariant job.is_partway(i - 1, 0, bytes)
+    invariant if plane is :y { uv_job.is_partway(i - 1, 0, uv) }
 
     proof enter_group(@ground, @strips, strip, @outline, @brush, i)
+    group = strip.groups[i]
     for tile in set_bits(plans.touched()) {
       invariant is_within(_rest.mask, plans.touched())
-      invariant luma.is_partway(i, _rest.mask, y) and chroma.is_partway(i, _rest.mask, uv)
+      invariant job.is_partway(i, _rest.mask, bytes)
+      invariant if plane is :y { uv_job.is_partway(i, _rest.mask, uv) }
 
-      @paint_nv12_tile(strip, strip.groups[i], plans, tile, edit y, y_stride, edit uv, uv_stride)
+      @paint_tile(strip, group, plans, tile, plane, edit bytes, stride, edit uv, uv_stride)
     }
   }
 
   proof nothing_is_pending(strip, @outline, @brush)
 }
 
-inline fn Drawing.paint_nv12_tile(
+inline fn Drawing.paint_tile(
   self,
   strip: Strip,
   group: Group,
   plans: Plans,
   tile: Lane16,
-  edit y: [u8],
-  y_stride: Size,
+  plane: Plane,
+  edit bytes: [u8],
+  stride: Size,
   edit uv: [u8],
   uv_stride: Size,
 ) {
-  spec luma = Job { drawing: self, strip, plane: :y, before: old y, stride: y_stride }
-  spec chroma = Job { drawing: self, strip, plane: :uv, before: old uv, stride: uv_stride }
+  spec job = Job { drawing: self, strip, plane, before: old bytes, stride }
+  spec uv_job = Job { drawing: self, strip, plane: :uv, before: old uv, stride: uv_stride }
 
-  proved require luma.is_valid(), chroma.is_valid(), @is_planned(strip, group, plans, tile)
+  proved require plane is not :uv, job.holds(1), if plane is :y { uv_job.holds(1) }
+  proved require @is_planned(strip, group, plans, tile)
 
   claim if @goes_by(strip, group, plans) {
-    luma.has_done_tile(group, tile, y) and chroma.has_done_tile(group, tile, uv)
+    job.has_done_tile(group, tile, bytes)
+      and if plane is :y { uv_job.has_done_tile(group, tile, uv) }
   }
 
-  area = @area_of(strip.top, group, tile)
-  if is_even(group, plans, tile) {
-    coats = @coat_evenly(strip, group, plans, tile)
-    blend_whole_tile(coats, :y, area, edit y, y_stride)
-    blend_whole_tile(coats, :uv, area, edit uv, uv_stride)
-    proof blended_is_drawn(luma, group, tile, coats, true, y)
-    proof blended_is_drawn(chroma, group, tile, coats, true, uv)
-  } else {
-    coats = @coat_by_measuring(strip, group, plans, tile, shares_rows: true)
-    blend_tile(coats, :y, area, edit y, y_stride)
-    blend_tile(coats, :uv, area, edit uv, uv_stride)
-    proof blended_is_drawn(luma, group, tile, coats, true, y)
-    proof blended_is_drawn(chroma, group, tile, coats, true, uv)
-  }
-}
-
-// `bytes` starts at the strip's top left.
-simd fn Drawing.paint_packed_strip(
-  self,
-  strip: Strip,
-  plane: Plane,
-  edit bytes: [u8],
-  stride: Size,
-) {
-  spec job = Job { drawing: self, strip, plane, before: old bytes, stride }
-
-  proved require job.is_valid(), plane is :yuyv | :uyvy
-
-  claim job.is_done(bytes)
-
-  proof start_job(job)
-  for i, plans in plan_strip(strip, @outline, @brush) {
-    invariant job.is_partway(i - 1, 0, bytes)
-
-    proof enter_group(@ground, @strips, strip, @outline, @brush, i)
-    for tile in set_bits(plans.touched()) {
-      invariant is_within(_rest.mask, plans.touched())
-      invariant job.is_partway(i, _rest.mask, bytes)
-
-      @paint_packed_tile(strip, strip.groups[i], plans, tile, plane, edit bytes, stride)
-    }
-  }
-}
-
-inline fn Drawing.paint_packed_tile(
-  self,
-  strip: Strip,
-  group: Group,
-  plans: Plans,
-  tile: Lane16,
-  plane: Plane,
-  edit bytes: [u8],
-  stride: Size,
-) {
-  spec job = Job { drawing: self, strip, plane, before: old bytes, stride }
-
-  proved require job.is_valid(), plane is :yuyv | :uyvy, @is_planned(strip, group, plans, tile)
-
-  claim if @goes_by(strip, group, plans) { job.has_done_tile(group, tile, bytes) }
-
-  area = @area_of(strip.top, group, tile)
+  (area, is_nv12) = (@area_of(strip.top, group, tile), plane is :y)
   if is_even(group, plans, tile) {
     coats = @coat_evenly(strip, group, plans, tile)
     blend_whole_tile(coats, plane, area, edit bytes, stride)
-    proof blended_is_drawn(job, group, tile, coats, false, bytes)
+    if is_nv12 { blend_whole_tile(coats, :uv, area, edit uv, uv_stride) }
+    proof blended_is_drawn(job, group, tile, coats, is_nv12, bytes)
+    proof if is_nv12 { blended_is_drawn(uv_job, group, tile, coats, true, uv) }
   } else {
-    coats = @coat_by_measuring(strip, group, plans, tile, shares_rows: false)
+    coats = @coat_by_measuring(strip, group, plans, tile, shares_rows: is_nv12)
     blend_tile(coats, plane, area, edit bytes, stride)
-    proof blended_is_drawn(job, group, tile, coats, false, bytes)
+    if is_nv12 { blend_tile(coats, :uv, area, edit uv, uv_stride) }
+    proof blended_is_drawn(job, group, tile, coats, is_nv12, bytes)
+    proof if is_nv12 { blended_is_drawn(uv_job, group, tile, coats, true, uv) }
   }
 }
 

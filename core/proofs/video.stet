@@ -22,6 +22,12 @@ spec fn Drawing.has_rows(
 // One plane from the top of a strip, and what it held at first.
 spec data Job { drawing: Drawing, strip: Strip, plane: Plane, before: [u8], stride: Size }
 
+spec fn Drawing.job(self, first: Int, plane: Plane, before: [u8], stride: Size) -> Job {
+  require 0 <= first < @strips.size
+
+  Job { drawing: self, strip: @strips[first], plane, before, stride }
+}
+
 spec fn Job.first_row(self) -> Int {
   if @plane is :uv { @strip.top / 2 } else { @strip.top }
 }
@@ -69,31 +75,49 @@ proof fn rows_from(stride: Size, rows: Int) {
   }
 }
 
-// The job starts at the first strip. Strip i's chunk of it has that strip's rows.
-proof fn enter_strip(job: Job, i: Int) {
-  spec drawing = job.drawing
-  spec top = drawing.strips[i].top
-  spec start = i * job.strip_size()
-  spec size = min(job.strip_size(), job.before.size - start)
+// No stride is longer than its plane, and no plane is longer than this.
+const max_stride = 1 << 48
 
-  require are_strips_of(drawing.ground, drawing.strips), 0 <= i < drawing.strips.size
+// The job starts at the first strip. The size of `count` strips doesn't overflow.
+proof fn strips_fit(job: Job, count: Int) {
+  spec drawing = job.drawing
+
+  require are_strips_of(drawing.ground, drawing.strips), 0 < count <= drawing.strips.size
   require job.strip.top == drawing.strips[0].top
   require drawing.has_rows(
     job.plane, job.strip.top, drawing.ground.height, job.before.size, job.stride,
   )
 
-  claim i <= start < job.before.size
-    and is_strip_in(drawing.ground, drawing.strips, drawing.strips[i])
-  claim drawing.has_rows(job.plane, top, top + strip_height, size, job.stride)
+  claim 0 < count * job.strip_size() <= job.before.size + strip_height * job.stride
+
+  enter_strips(job, 0, count - 1, 1)
+}
+
+// The job starts at strip `first`. Its chunk that leaves out `skipped` strips has the rows of the
+// next `count`.
+proof fn enter_strips(job: Job, first: Int, skipped: Int, count: Int) {
+  spec drawing = job.drawing
+  spec strip = drawing.strips[first + skipped]
+  spec start = skipped * job.strip_size()
+  spec size = min(count * job.strip_size(), job.before.size - start)
+  spec bottom = strip.top + count * strip_height
+
+  require are_strips_of(drawing.ground, drawing.strips), first >= 0, skipped >= 0, count > 0
+  require first + skipped + count <= drawing.strips.size
+  require job.strip.top == drawing.strips[first].top
+  require drawing.has_rows(job.plane, job.strip.top, bottom, job.before.size, job.stride)
+
+  claim skipped <= start < job.before.size and is_strip_in(drawing.ground, drawing.strips, strip)
+  claim drawing.has_rows(job.plane, strip.top, bottom, size, job.stride)
   claim every at in start..start + size {
     (at - start) % job.stride == at % job.stride
-      and job.plane.y_of((at - start) / job.stride) + top
+      and job.plane.y_of((at - start) / job.stride) + strip.top
         == job.plane.y_of(at / job.stride) + job.strip.top
   }
 
   strips_are_bounded(drawing.ground, drawing.strips)
-  prove top == job.strip.top + i * strip_height and top < drawing.ground.height
-  rows_from(job.stride, i * if job.plane is :uv { strip_height / 2 } else { strip_height })
+  prove strip.top == job.strip.top + skipped * strip_height and strip.top < drawing.ground.height
+  rows_from(job.stride, skipped * if job.plane is :uv { strip_height / 2 } else { strip_height })
 }
 
 // The job starts at the first strip, and `before` and `after` are all of the plane.
@@ -113,11 +137,17 @@ proof fn strips_make_plane(job: Job, before: [u8], after: [u8]) {
   rows_from(stride, strips.size * if plane is :uv { strip_height / 2 } else { strip_height })
 }
 
-// Whether it has the rows of its one strip, and no more.
-spec fn Job.is_valid(self) -> Bool {
+// Whether it has the rows of this many strips, and no more.
+spec fn Job.holds(self, count: Int) -> Bool {
   is_strip_in(@drawing.ground, @drawing.strips, @strip)
-    and @drawing.has_rows(@plane, @strip.top, @strip.top + strip_height, @before.size, @stride)
-    and @before.size <= @strip_size()
+    and @drawing.has_rows(
+      @plane,
+      @strip.top,
+      @strip.top + count * strip_height,
+      @before.size,
+      @stride,
+    )
+    and @before.size <= count * @strip_size()
 }
 
 spec fn Job.is_done(self, after: [u8]) -> Bool {
@@ -153,7 +183,7 @@ spec fn Job.has_done_tile(self, group: Group, tile: Lane16, after: [u8]) -> Bool
 
 // A byte that no planned tile has is already as it should be.
 proof fn start_job(job: Job) {
-  require job.is_valid()
+  require job.holds(1)
 
   claim job.is_partway(-1, 0, job.before)
 
