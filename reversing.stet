@@ -15,7 +15,7 @@ import ./core/car as cars { check_car }
 import ./core/coats { Palette }
 import ./core/encoding as encodings
 import ./core/ground as grounds { Ground, point_is_seen }
-import ./core/hidden { View }
+import ./core/hidden
 import ./core/lens
 import ./core/outline { Outline }
 import ./core/paint { paint, painted }
@@ -23,6 +23,7 @@ import ./core/panels as dashboard { are_panels_of, check_panels, is_under_panel 
 import ./core/path { Course }
 import ./core/pen { Pen }
 import ./core/planes { check_plane, has_share, is_plane_of }
+import ./core/report { Reporter }
 import ./core/settings
 import ./core/sight { sees_point }
 import ./core/style as styles { check_style }
@@ -72,11 +73,11 @@ pub type Overlay {
   ground: Ground,
   strips: List<Strip>,
   pen: Pen,
-  view: View,
+  reporter: Reporter,
 }
   claim @car.is_valid() and @camera.mount.is_valid(@car) and @style.is_valid()
   claim @ground.is_for(@car, @camera) and are_strips_of(@ground, @strips)
-  claim @view.is_for(@car, @camera, @style.reach(), @ground.panels)
+  claim @reporter.is_for(@car, @camera, @style.reach(), @ground.panels)
 
 // Works out the ground that the pixels see, and keeps it where the lines are likely to pass.
 // There can be up to 8 panels, which are never drawn on.
@@ -121,8 +122,8 @@ pub fn Overlay.new(
   ground = bare_ground.with_panels(panels)
   strips = make_strips(ground, car, style)
   pen = Pen.new(car, camera, ground, style.line_width)
-  view = View.new(car, camera, style.reach(), panels)
-  Overlay { car, camera, style, ground, strips, pen, view }
+  reporter = Reporter.new(car, camera, style.reach(), panels)
+  Overlay { car, camera, style, ground, strips, pen, reporter }
 }
 
 // Returns the picture with the path drawn on it, and the parts of the path that are out of view.
@@ -185,7 +186,7 @@ pub fn Overlay.draw(self, edit pixels: [u32], stride: Int, steering_degrees: F64
   row_step = min(stride, pixels.size)
   paint(@ground, @strips, outline, Brush.new(@camera, @style), edit pixels, row_step)
 
-  @view.find_hidden(course)
+  @reporter.find_hidden(course)
 }
 
 // Does what `draw` does, on a plane of Y and a plane that has a U and a V for each block of 2 by 2
@@ -234,7 +235,7 @@ pub fn Overlay.draw_nv12(
   // In each plane, a byte only has a weight if every pixel that shares it is ground.
   proof only_ground_changes(drawing, :y, old y, y, y_stride)
   proof only_ground_changes(drawing, :uv, old uv, uv, uv_stride)
-  @view.find_hidden(course)
+  @reporter.find_hidden(course)
 }
 
 // The same, on one plane that has the bytes Y, U, Y, V for each two pixels of a row.
@@ -315,7 +316,7 @@ fn Overlay.draw_packed(
   drawing = @drawing(course, encoding)
   drawing.paint_packed(plane, edit bytes, min(stride, bytes.size))
   proof only_ground_changes(drawing, plane, old bytes, bytes, stride)
-  @view.find_hidden(course)
+  @reporter.find_hidden(course)
 }
 
 fn Overlay.drawing(self, course: Course, encoding: Encoding) -> Drawing {
@@ -406,7 +407,7 @@ spec fn Overlay.has_drawn(
 // estimates are right.
 spec fn Overlay.has_reported(self, report: [Hidden], steering_degrees: F64) -> Bool {
   course = Course.new(@car, steering_degrees) catch _ { return false }
-  if @view.estimates_are_right(course) { @view.is_report(course, report) }
+  if @reporter.estimates_are_right(course) { @reporter.is_report(course, report) }
 }
 
 // Returns the ground point that the middle of a pixel sees. There's none for the sky, the bumper,

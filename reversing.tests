@@ -10,7 +10,15 @@ pub fn overlay_past_limits(car: Car, camera: Camera, style: Style) -> Overlay fa
   ground = Ground.new(car, camera)
   strips = make_strips(ground, car, style)
   pen = Pen.new(car, camera, ground, style.line_width)
-  Overlay { car, camera, style, ground, strips, pen, view: View.new(car, camera, style.reach()) }
+  Overlay {
+    car,
+    camera,
+    style,
+    ground,
+    strips,
+    pen,
+    reporter: Reporter.new(car, camera, style.reach()),
+  }
 }
 
 fn noise(camera: Camera) -> Picture {

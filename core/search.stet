@@ -4,7 +4,7 @@
 // corner under one. What's found is put down to the nearest check, so its stretch runs at most a
 // step and a half beyond it.
 
-part of hidden
+part of report
 
 // The search's positions. There are this many across the bumper, and in each step along the path.
 const ticks = 1 << 40
@@ -18,7 +18,7 @@ type Patch { left: Tick, right: Tick, near: Tick, far: Tick } where left <= righ
 inline fn nearest_check(along: Tick) -> Int { (along + half_step) / ticks }
 
 // Adds what the panels hide between the checks to their findings.
-fn View.search(self, course: Course, edit checks: [Findings]) {
+fn Reporter.search(self, course: Course, edit checks: [Findings]) {
   proved require checks.size == @steps + 1
 
   claim has_all_of(checks, old checks)
@@ -34,7 +34,7 @@ fn View.search(self, course: Course, edit checks: [Findings]) {
   }
 }
 
-fn View.search_part(self, course: Course, part: Part, edit checks: [Findings]) {
+fn Reporter.search_part(self, course: Course, part: Part, edit checks: [Findings]) {
   proved require checks.size == @steps + 1
 
   claim has_all_of(checks, old checks)
@@ -58,7 +58,7 @@ fn View.search_part(self, course: Course, part: Part, edit checks: [Findings]) {
 }
 
 // Returns two halves to look at in the patch's place, or none once the checks account for it.
-fn View.settle(
+fn Reporter.settle(
   self,
   course: Course,
   part: Part,
@@ -95,7 +95,7 @@ fn View.settle(
   }
 }
 
-fn View.survey(self, course: Course, patch: Patch) -> Survey {
+fn Reporter.survey(self, course: Course, patch: Patch) -> Survey {
   claim if result.is_found {
     any across in [patch.left, patch.right], along in [patch.near, patch.far] {
       @surveyor.is_by_panel(@point_at(course, across, along), result.cause)
@@ -116,7 +116,7 @@ fn View.survey(self, course: Course, patch: Patch) -> Survey {
   )
 }
 
-fn View.travel_of(self, along: Tick) -> F64 { share_of(@reach, along, @steps * ticks) }
+fn Reporter.travel_of(self, along: Tick) -> F64 { share_of(@reach, along, @steps * ticks) }
 
 fn offset_of(car: Car, across: Tick) -> F64 { share_of(car.width, across, ticks) - car.width / 2.0 }
 
@@ -185,27 +185,4 @@ fn Patch.shorter_halves(self) -> (Patch, Patch)? {
   (first, last) = (@near / half_step, @far / half_step)
   cut = if first < last { (first + last + 1) / 2 * half_step } else { (@near + @far + 1) / 2 }
   (Patch { ..self, far: cut - 1 }, Patch { ..self, near: cut })
-}
-
-// Makes one stretch of two that are outside the picture and meet at a check, since a panel may pass
-// between that check's points.
-fn joined(checks: [Findings]) -> List<Findings> {
-  claim result.size == checks.size
-  claim every step, findings in result, part: Part, cause: Cause {
-    has_finding(findings, part, cause)
-      == (has_finding(checks[step], part, cause)
-        or (cause == :outside_picture
-          and 0 < step < checks.size - 1
-          and has_finding(checks[step - 1], part, cause)
-          and has_finding(checks[step + 1], part, cause)))
-  }
-
-  outside = finding(:left_corner, :outside_picture)
-    | finding(:between, :outside_picture)
-    | finding(:right_corner, :outside_picture)
-
-  List.filled_by(checks.size, step => {
-    if step == 0 or step == checks.size - 1 { return checks[step] }
-    checks[step] | (checks[step - 1] & checks[step + 1] & outside)
-  })
 }

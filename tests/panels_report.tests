@@ -6,8 +6,8 @@ import ./plain
 import ./samples {
   any_camera, any_car, any_panels, any_steering, between, enlarged, hatchback, readme_camera,
 }
-import /core/hidden { View }
 import /core/path { Course }
+import /core/report { Reporter }
 
 // The stretches that are outside the README's picture. Its panels mustn't change any others.
 fn outside_picture(panels: [Panel], steering: F64) -> List<Hidden> {
@@ -66,7 +66,7 @@ fn any_scene() -> Scene {
 }
 
 fn Scene.report(self, panels: [Panel]) -> List<Hidden> {
-  View.new(@car, @camera, @reach, panels).find_hidden(Course.new(@car, @steering))
+  Reporter.new(@car, @camera, @reach, panels).find_hidden(Course.new(@car, @steering))
 }
 
 // A point of the path, and a small or thin panel that's over it.

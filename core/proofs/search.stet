@@ -1,6 +1,6 @@
 // The terms that the claims about the search for panels use.
 
-part of hidden
+part of report
 
 spec fn Patch.has(self, across: Int, along: Int) -> Bool {
   @left <= across <= @right and @near <= along <= @far
@@ -25,21 +25,21 @@ spec fn Patch.is_cut_into(self, first: Patch, second: Patch) -> Bool {
       or (first.far + 1 == second.near and first.right == @right and second.left == @left))
 }
 
-spec fn View.is_on(self, part: Part, across: Int, along: Int) -> Bool {
+spec fn Reporter.is_on(self, part: Part, across: Int, along: Int) -> Bool {
   0 <= across <= ticks and is_of_part(across, ticks + 1, part) and 0 <= along <= @steps * ticks
 }
 
-spec fn View.has_patch(self, part: Part, patch: Patch) -> Bool {
+spec fn Reporter.has_patch(self, part: Part, patch: Patch) -> Bool {
   @is_on(part, patch.left, patch.near) and @is_on(part, patch.right, patch.far)
 }
 
-spec fn View.point_at(self, course: Course, across: Tick, along: Tick) -> GroundPoint {
+spec fn Reporter.point_at(self, course: Course, across: Tick, along: Tick) -> GroundPoint {
   opaque
 
   course.pose_after(@travel_of(along)).along_bumper(offset_of(course.car, across))
 }
 
-spec fn View.is_under_panel(self, point: GroundPoint) -> Bool {
+spec fn Reporter.is_under_panel(self, point: GroundPoint) -> Bool {
   opaque
 
   claim if result { not @panels.is_empty() }
@@ -49,7 +49,7 @@ spec fn View.is_under_panel(self, point: GroundPoint) -> Bool {
 
 // Whether no survey overlooks this point, or blames the bumper unless that hides it. For a point
 // that's under a panel, it rests on how far a patch can bend in the picture, so it's only tested.
-spec fn View.is_surveyed(self, course: Course, across: Tick, along: Tick) -> Bool {
+spec fn Reporter.is_surveyed(self, course: Course, across: Tick, along: Tick) -> Bool {
   @is_under_panel(@point_at(course, across, along)) and every patch: Patch {
     if patch.has(across, along) {
       survey = @survey(course, patch)
@@ -60,7 +60,13 @@ spec fn View.is_surveyed(self, course: Course, across: Tick, along: Tick) -> Boo
   }
 }
 
-spec fn View.is_fair_cause(self, course: Course, across: Tick, along: Tick, cause: Cause) -> Bool {
+spec fn Reporter.is_fair_cause(
+  self,
+  course: Course,
+  across: Tick,
+  along: Tick,
+  cause: Cause,
+) -> Bool {
   cause == :outside_picture or @why_hidden(@point_at(course, across, along)) == cause
 }
 
@@ -69,7 +75,7 @@ spec fn is_in_stretch(checks: [Findings], part: Part, cause: Cause, along: Int) 
   gap >= 0 and (has_finding(checks[gap], part, cause) or has_finding(checks[gap + 1], part, cause))
 }
 
-spec fn View.is_noted(
+spec fn Reporter.is_noted(
   self,
   course: Course,
   part: Part,
@@ -85,7 +91,7 @@ spec fn View.is_noted(
 }
 
 // Whether each of a part's points is either noted, or still to be looked at.
-spec fn View.accounts_for(
+spec fn Reporter.accounts_for(
   self,
   course: Course,
   part: Part,
@@ -106,7 +112,7 @@ spec fn has_all_of(checks: [Findings], before: [Findings]) -> Bool {
   }
 }
 
-spec fn View.are_founded(self, course: Course, checks: [Findings]) -> Bool {
+spec fn Reporter.are_founded(self, course: Course, checks: [Findings]) -> Bool {
   checks.size == @steps + 1 and every step, findings in checks, part: Part, cause: Cause {
     if has_finding(findings, part, cause) { @is_hidden_near(course, step, part, cause) }
   }

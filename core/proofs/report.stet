@@ -1,6 +1,6 @@
 // The terms and lemmas that the proofs about the report use.
 
-part of hidden
+part of report
 
 spec fn Stretch.is_in(self, checks: [Findings]) -> Bool {
   @first < @end <= checks.size
@@ -19,7 +19,7 @@ spec fn cover(stretches: [Stretch], checks: [Findings], part: Part, cause: Cause
 }
 
 // Whether they have all that has to be reported, and nothing else.
-spec fn View.are_findings(self, course: Course, checks: [Findings]) -> Bool {
+spec fn Reporter.are_findings(self, course: Course, checks: [Findings]) -> Bool {
   checks.size == @steps + 1
     and (every part: Part { @accounts_for(course, part, checks, []) })
     and every step in 0..=@steps, part: Part, cause: Cause {
@@ -48,47 +48,47 @@ proof fn shares_are_even(length: F64, steps: Steps, longest_step: F64) {
   }
 }
 
-proof fn travel_grows(view: View, a: Int, b: Int) {
-  require 0 <= a <= b <= view.steps
-  claim 0.0 <= view.travel_at(a) <= view.travel_at(b)
-  claim if a < b { view.travel_at(a) < view.travel_at(b) }
+proof fn travel_grows(reporter: Reporter, a: Int, b: Int) {
+  require 0 <= a <= b <= reporter.steps
+  claim 0.0 <= reporter.travel_at(a) <= reporter.travel_at(b)
+  claim if a < b { reporter.travel_at(a) < reporter.travel_at(b) }
 }
 
 proof fn stretches_make_report(
-  view: View,
+  reporter: Reporter,
   course: Course,
   checks: [Findings],
   stretches: [Stretch],
   report: [Hidden],
 ) {
-  require checks.size == view.steps + 1, report.size == stretches.size
-  require view.are_findings(course, checks)
+  require checks.size == reporter.steps + 1, report.size == stretches.size
+  require reporter.are_findings(course, checks)
   require every stretch in stretches { stretch.is_in(checks) }
   require every p: Part, c: Cause { cover(stretches, checks, p, c) }
-  require every i, stretch in stretches { identical(report[i], view.in_meters(stretch)) }
-  claim view.is_report(course, report)
+  require every i, stretch in stretches { identical(report[i], reporter.in_meters(stretch)) }
+  claim reporter.is_report(course, report)
 
-  prove every a in 0..=view.steps, b in 0..=view.steps {
+  prove every a in 0..=reporter.steps, b in 0..=reporter.steps {
     if a <= b {
-      0.0 <= view.travel_at(a) <= view.travel_at(b)
-        and (a == b or view.travel_at(a) < view.travel_at(b))
+      0.0 <= reporter.travel_at(a) <= reporter.travel_at(b)
+        and (a == b or reporter.travel_at(a) < reporter.travel_at(b))
     }
   } by {
-    travel_grows(view, a, b)
+    travel_grows(reporter, a, b)
   }
 
-  prove every i, hidden in report { view.is_borne_out(course, hidden) } by {
+  prove every i, hidden in report { reporter.is_borne_out(course, hidden) } by {
     prove stretches[i].is_in(checks)
-    prove view.belongs_in_stretch(course, stretches[i].first, hidden.part, hidden.cause)
+    prove reporter.belongs_in_stretch(course, stretches[i].first, hidden.part, hidden.cause)
   }
 
-  prove every step in 0..=view.steps, p: Part, c: Cause {
-    if has_finding(checks[step], p, c) { view.is_reported(report, step, p, c) }
+  prove every step in 0..=reporter.steps, p: Part, c: Cause {
+    if has_finding(checks[step], p, c) { reporter.is_reported(report, step, p, c) }
   } by {
     prove cover(stretches, checks, p, c)
     if stretches.find_where(s => s.part == p and s.cause == c and s.first <= step < s.end)
         is some(i) {
-      travel_grows(view, min(step + 1, view.steps), min(stretches[i].end, view.steps))
+      travel_grows(reporter, min(step + 1, reporter.steps), min(stretches[i].end, reporter.steps))
     }
   }
 }

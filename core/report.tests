@@ -8,7 +8,7 @@ import ./camera { Mount }
 import ./lens { Lens }
 
 fn find_hidden(camera: Camera, course: Course, reach: F64, panels: [Panel] = []) -> List<Hidden> {
-  View.new(course.car, camera, reach, panels).find_hidden(course)
+  Reporter.new(course.car, camera, reach, panels).find_hidden(course)
 }
 
 fn report(camera: Camera, steering: F64) -> List<Text> {
@@ -133,14 +133,15 @@ test "a corner is only reported where it's hidden, and for the right cause" (_se
 
 // The report as it was first written, which checks every point exactly.
 fn plain_find_hidden(camera: Camera, course: Course, reach: F64) -> List<Hidden> {
-  view = View.new(course.car, camera, reach)
+  reporter = Reporter.new(course.car, camera, reach)
   steps = steps_in(reach, step_along)
   var found = List<Hidden>()
 
   // For each part and cause, the stretch of `found` that the last check was in.
   var open: [[Size?; 2]; 3] = [[none; 2]; 3]
   for step in 0..=steps {
-    is_hidden = plain_check(view, course.pose_after(share_of(reach, step, steps)), course.car.width)
+    is_hidden =
+      plain_check(reporter, course.pose_after(share_of(reach, step, steps)), course.car.width)
     from = share_of(reach, max(step - 1, 0), steps)
     to = share_of(reach, min(step + 1, steps), steps)
     for part in Part.all {
@@ -162,12 +163,12 @@ fn plain_find_hidden(camera: Camera, course: Course, reach: F64) -> List<Hidden>
 }
 
 // Says, by part and then by cause, what's hidden of the bumper's edge in this pose.
-fn plain_check(view: View, pose: Pose, width: F64) -> [[Bool; 2]; 3] {
+fn plain_check(reporter: Reporter, pose: Pose, width: F64) -> [[Bool; 2]; 3] {
   var is_hidden = [[false; 2]; 3]
   steps = steps_in(width, step_across)
   for step in 0..=steps {
     point = pose.along_bumper(share_of(width, step, steps) - width / 2.0)
-    cause = view.why_hidden(point) else continue
+    cause = reporter.why_hidden(point) else continue
     is_hidden[Int(Part.between)][Int(cause)] = true
     if step == 0 { is_hidden[Int(Part.left_corner)][Int(cause)] = true }
     if step == steps { is_hidden[Int(Part.right_corner)][Int(cause)] = true }
@@ -244,7 +245,7 @@ test "a check that's a hair from the end of the bumper's shadow is settled exact
   var high = Car { ..hatchback, bumper_height: 0.99 }
   for _ in 0..30 {
     middle = Car { ..hatchback, bumper_height: (low.bumper_height + high.bumper_height) / 2.0 }
-    cause = View.new(middle, tailgate_camera, 0.5).why_hidden(corner)
+    cause = Reporter.new(middle, tailgate_camera, 0.5).why_hidden(corner)
     if cause is none { low = middle } else { high = middle }
   }
 
@@ -262,7 +263,7 @@ test "panels hide just the checks that fall on their pixels, and those are repor
   (found, bare) = (find_hidden(camera, course, 3.0, panels), find_hidden(camera, course, 3.0))
   expect found.filter(h => h.cause == :behind_bumper) == bare.filter(h => h.cause == :behind_bumper)
 
-  checks = View.new(car, camera, 3.0, panels).check_path(course)
+  checks = Reporter.new(car, camera, 3.0, panels).check_path(course)
   for (part, side) in [(Part.left_corner, -0.5), (Part.right_corner, 0.5)] {
     for step in 1..150 {
       travel = F64(step) * 0.02
@@ -283,10 +284,10 @@ fn has_check(stretches: [Hidden], part: Part, travel: F64) -> Bool {
 }
 
 fn expect_exact_checks(camera: Camera, course: Course, reach: F64, panels: [Panel]) {
-  view = View.new(course.car, camera, reach, panels)
-  for step, findings in view.check_path(course) {
-    pose = course.pose_after(share_of(reach, step, view.steps))
-    is_hidden = plain_check(view, pose, course.car.width)
+  reporter = Reporter.new(course.car, camera, reach, panels)
+  for step, findings in reporter.check_path(course) {
+    pose = course.pose_after(share_of(reach, step, reporter.steps))
+    is_hidden = plain_check(reporter, pose, course.car.width)
     for part in Part.all {
       for cause in Cause.all {
         expect has_finding(findings, part, cause) == is_hidden[Int(part)][Int(cause)]
