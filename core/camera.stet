@@ -1,6 +1,6 @@
 // Where the camera is and which way it looks, and where a point on the ground is in its picture.
 
-import vectors { Vec3, vec3 }
+import vectors { Vec2, Vec3, vec2, vec3 }
 import ./car { Car, GroundPoint }
 import ./lens { Lens, check_lens }
 import ./settings { BadSetting, check_length_up_to, check_range, is_length, max_length }
@@ -107,13 +107,22 @@ internal fn Camera.project(self, axes: Axes, point: GroundPoint) -> PicturePoint
 
 // Returns where a point falls even if it's out of view, and its angle from the lens's axis.
 internal fn Camera.place(self, axes: Axes, point: GroundPoint) -> (PicturePoint, F64) {
+  Bearing { offset, scale, angle } = @bearing_of(axes, point)
+  x = @lens.center_x + @lens.focal_x * offset.x * scale
+  y = @lens.center_y + @lens.focal_y * offset.y * scale
+  (PicturePoint { x, y }, angle)
+}
+
+// How a point lies from the lens's axis. `offset` is in meters across and down the picture, and the
+// point falls `scale` times that many focal lengths from the center.
+internal data Bearing { offset: Vec2<F64>, scale: F64, angle: F64 }
+
+internal inline fn Camera.bearing_of(self, axes: Axes, point: GroundPoint) -> Bearing {
   ray = @mount.ray_to(point)
   across = ray.dot(axes.across)
   down = ray.dot(axes.down)
   off_axis = (across * across + down * down).sqrt()
   angle = off_axis.atan2(ray.dot(axes.ahead))
   scale = if off_axis > 0.0 { @lens.extended_radius_at(angle) / off_axis } else { 0.0 }
-  x = @lens.center_x + @lens.focal_x * across * scale
-  y = @lens.center_y + @lens.focal_y * down * scale
-  (PicturePoint { x, y }, angle)
+  Bearing { offset: vec2(across, down), scale, angle }
 }

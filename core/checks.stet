@@ -41,7 +41,7 @@ fn Reporter.check_path(self, course: Course) -> List<Findings> {
 // Returns an estimate of what's hidden after each step.
 fn Reporter.estimate_path(self, course: Course) -> List<Findings> {
   claim result.size == @steps
-  tested claim if @is_for(course.car, @camera, @reach, @panels) { @agree(course, result) }
+  tested claim if @is_for(course.car, @view.camera, @reach, @view.panels) { @agree(course, result) }
 
   // Each pose is worked out from the one before, which needs no trigonometry.
   one_step = course.pose_after(@travel_at(1))
@@ -52,7 +52,7 @@ fn Reporter.estimate_path(self, course: Course) -> List<Findings> {
 
     for k in 0..lanes {
       pose = pose.then(one_step)
-      poses.set(k, pose, @camera.mount)
+      poses.set(k, pose, @view.camera.mount)
     }
 
     estimates.extend(@estimate(poses))
@@ -65,12 +65,12 @@ fn Reporter.estimate_path(self, course: Course) -> List<Findings> {
 // Returns each pose's findings, with `in_doubt_bit` set if they can't be trusted.
 simd fn Reporter.estimate(self, poses: Poses) -> [Findings; lanes] {
   var findings = [u32(0); lanes]
-  if @estimator.is_plainly_in_view(poses) { return findings }
+  if @estimator.is_plainly_in_view(@view.bumper, poses) { return findings }
 
   for i, offset in @offsets {
     if_behind = findings_at(i, @offsets.size, :behind_bumper)
     if_outside = findings_at(i, @offsets.size, :outside_picture)
-    verdicts = @estimator.judge(poses, F32(offset))
+    verdicts = @estimator.judge(@view.bumper, poses, F32(offset))
     for k in 0..lanes {
       findings[k] |= (verdicts[k] & in_doubt_bit)
         | (if verdicts[k] & behind_bumper_bit != 0 { if_behind } else { 0 })
@@ -90,11 +90,11 @@ fn Reporter.check_exactly(self, pose: Pose) -> Findings {
   for i, offset in @offsets {
     invariant every p: Part, c: Cause {
       has_finding(findings, p, c) == any j in 0..i {
-        is_of_part(j, @offsets.size, p) and @why_hidden(pose.along_bumper(@offsets[j])) == c
+        is_of_part(j, @offsets.size, p) and @view.why_hidden(pose.along_bumper(@offsets[j])) == c
       }
     }
 
-    cause = @why_hidden(pose.along_bumper(offset)) else continue
+    cause = @view.why_hidden(pose.along_bumper(offset)) else continue
     proof add_findings(findings, i, @offsets.size, cause)
     findings |= findings_at(i, @offsets.size, cause)
   }
@@ -107,17 +107,4 @@ inline fn findings_at(index: Int, count: Size, cause: Cause) -> Findings {
   finding(:between, cause)
     | (if index == 0 { finding(:left_corner, cause) } else { 0 })
     | (if index == count - 1 { finding(:right_corner, cause) } else { 0 })
-}
-
-fn Reporter.why_hidden(self, point: GroundPoint) -> Cause? {
-  spot = @camera.project(@axes, point) else return :outside_picture
-
-  mount = @camera.mount
-  right = F32(point.right - mount.right)
-
-  // The bumper would always hide its own edge, so that's judged by the ground just clear of it.
-  behind = F32((if point.behind == 0.0 { min_length } else { point.behind }) - mount.behind)
-  slack = tolerance(right, behind, F32(mount.height))
-  if @bumper.hides(right, behind, slack) { return :behind_bumper }
-  if @panels.any(panel => panel.has_point(spot)) { :outside_picture } else { none }
 }

@@ -5,14 +5,15 @@
 
 import masks { bitmask_x16 }
 import math { pi }
-import vectors { Vec3, vec3 }
+import vectors { Vec3, vec2, vec3 }
 import ./bumper { Bumper }
 import ./camera { Camera, Mount }
 import ./car { Car }
 import ./ground { Lanes, lanes, tolerance }
 import ./outline { greater, lesser }
-import ./panels { Panel }
 import ./path { Pose }
+import ./rectangle { Rectangle }
+import ./view { View }
 
 // A verdict is one of these, or 0 for a point that's in view.
 pub const behind_bumper_bit: u32 = 1
@@ -43,30 +44,32 @@ pub fn Poses.set(edit self, lane: Int, pose: Pose, mount: Mount) {
 // `error` is how far the exact check's own rounding can move them.
 type Edges { low: F32, high: F32, error: F32 }
 
-fn Edges.new(first: Int, pixels: Int, center: F64, focal: F64) -> Edges {
-  end = F64(first) + F64(pixels)
-  Edges {
-    low: F32((F64(first) - 0.5 - center) / focal),
-    high: F32((end - 0.5 - center) / focal),
-    error: F32(1e-15 * (center.abs() + end) / focal),
-  }
-}
-
 // It's negative outside the edges.
 inline fn Edges.clearance(self, at: F32) -> F32 { lesser(at - @low, @high - at) }
 
-type PanelEdges { columns: Edges, rows: Edges }
+type Borders { columns: Edges, rows: Edges }
+
+fn Borders.new(edges: Rectangle, camera: Camera) -> Borders {
+  size = vec2(F64(camera.width), F64(camera.height))
+  error = (camera.lens.center().abs() + size).scale(1e-15).over(camera.lens.focal()).to_f32()
+  (low, high) = (edges.low.to_f32(), edges.high.to_f32())
+  Borders {
+    columns: Edges { low: low.x, high: high.x, error: error.x },
+    rows: Edges { low: low.y, high: high.y, error: error.y },
+  }
+}
 
 // Where a ray falls, in focal lengths from the lens's center, and the most that it's out by.
 type Spot { across: F32, down: F32, slack: F32 }
 
 // The verdict on a point that would be in view but for this panel.
-inline fn PanelEdges.judge(self, spot: Spot) -> u32 {
+inline fn Borders.judge(self, spot: Spot) -> u32 {
   depth = lesser(@columns.clearance(spot.across), @rows.clearance(spot.down))
   slack = spot.slack + @columns.error + @rows.error
   if depth > slack { outside_picture_bit } else if depth < -slack { 0 } else { in_doubt_bit }
 }
 
+// A `View`'s numbers, rounded to F32 once so that the vector code needn't do it for each check.
 pub type Estimator {
   across: Vec3<F32>,
   down: Vec3<F32>,
@@ -77,20 +80,18 @@ pub type Estimator {
   slope_limit: F32,
   columns: Edges,
   rows: Edges,
-  panels: List<PanelEdges>,
+  panels: List<Borders>,
   cone_cos: F32,  // A ray whose cosine with the lens's axis is greater is in the picture.
-  bumper: Bumper,
   half_width: F32,
   edge_behind: F32,  // Where the bumper's edge starts.
   error: F32,        // The most that a point or its ray is out by, in meters.
 }
 
 // `reach` is the longest travel that it will be asked about.
-pub fn Estimator.new(car: Car, camera: Camera, reach: F64, panels: [Panel]) -> Estimator {
-  Camera { lens, mount, .. } = camera
-  axes = camera.axes()
-  columns = Edges.new(0, camera.width, lens.center_x, lens.focal_x)
-  rows = Edges.new(0, camera.height, lens.center_y, lens.focal_y)
+pub fn Estimator.new(view: View, car: Car, reach: F64) -> Estimator {
+  Camera { lens, mount, .. } = view.camera
+  axes = view.axes
+  Borders { columns, rows } = Borders.new(view.picture_edges(), view.camera)
 
   // The cone keeps well inside the nearest edge, and is narrower than a half space.
   radius = min(columns.clearance(0.0) - columns.error, rows.clearance(0.0) - rows.error)
@@ -108,12 +109,8 @@ pub fn Estimator.new(car: Car, camera: Camera, reach: F64, panels: [Panel]) -> E
     slope_limit: F32(lens.slope_limit()),
     columns,
     rows,
-    panels: panels.map(panel => PanelEdges {
-      columns: Edges.new(panel.left, panel.width, lens.center_x, lens.focal_x),
-      rows: Edges.new(panel.top, panel.height, lens.center_y, lens.focal_y),
-    }),
+    panels: view.panel_edges.map(edges => Borders.new(edges, view.camera)),
     cone_cos: F32(cone_angle.cos()),
-    bumper: Bumper.new(car, mount),
     half_width: F32(car.width / 2.0),
     edge_behind: F32(-mount.behind),
     error: F32(2e-6 * extent),
@@ -122,11 +119,11 @@ pub fn Estimator.new(car: Car, camera: Camera, reach: F64, panels: [Panel]) -> E
 
 // Whether the whole bumper is in view in every pose, as it is for most of a path. The ground that's
 // inside the cone and past the bumper's shadow is convex, so only the corners have to be checked.
-pub inline fn Estimator.is_plainly_in_view(self, poses: Poses) -> Bool {
+pub inline fn Estimator.is_plainly_in_view(self, bumper: Bumper, poses: Poses) -> Bool {
   // A panel may be inside the cone.
   if not @panels.is_empty() { return false }
 
-  shadow = @bumper.shadow_length()
+  shadow = bumper.shadow_length()
   var unclear: u16 = 0
   for offset in [-@half_width, @half_width] {
     unclear |= bitmask_x16(k => {
@@ -144,7 +141,7 @@ pub inline fn Estimator.is_plainly_in_view(self, poses: Poses) -> Bool {
 
 // Returns a verdict for each pose, on the point that's `offset` to the right of the bumper's
 // middle.
-pub inline fn Estimator.judge(self, poses: Poses, offset: F32) -> [u32; lanes] {
+pub inline fn Estimator.judge(self, bumper: Bumper, poses: Poses, offset: F32) -> [u32; lanes] {
   var verdicts = [u32(0); lanes], across = [F32(0); lanes], down = [F32(0); lanes]
   var slacks = [F32(0); lanes]
   for k in 0..lanes {
@@ -152,7 +149,7 @@ pub inline fn Estimator.judge(self, poses: Poses, offset: F32) -> [u32; lanes] {
     behind = poses.behind[k] - offset * poses.sin[k]
     (is_inside, is_outside, spot) = @judge_picture(vec3(right, behind, -@height))
     (across[k], down[k], slacks[k]) = (spot.across, spot.down, spot.slack)
-    (is_clear, is_hidden) = @judge_bumper(right, behind)
+    (is_clear, is_hidden) = @judge_bumper(bumper, right, behind)
     verdicts[k] = if is_outside {
       outside_picture_bit
     } else if is_inside & is_hidden {
@@ -204,7 +201,7 @@ inline fn Estimator.judge_picture(self, ray: Vec3<F32>) -> (Bool, Bool, Spot) {
 }
 
 // Says whether the point is surely clear of the bumper, and whether it's surely hidden by it.
-inline fn Estimator.judge_bumper(self, right: F32, behind: F32) -> (Bool, Bool) {
+inline fn Estimator.judge_bumper(self, bumper: Bumper, right: F32, behind: F32) -> (Bool, Bool) {
   most_slack = tolerance(right.abs() + @error, behind.abs() + @error, @height)
   least_slack =
     tolerance(greater(right.abs() - @error, 0.0), greater(behind.abs() - @error, 0.0), @height)
@@ -212,8 +209,8 @@ inline fn Estimator.judge_bumper(self, right: F32, behind: F32) -> (Bool, Bool) 
   // The exact check has a rule of its own for a point that's level with the bumper's edge.
   is_off_edge = (behind - @edge_behind).abs() > @error
   (
-    is_off_edge & (not @bumper.hides(right, behind, most_slack + @error)),
-    is_off_edge & @bumper.surely_hides(right, behind, least_slack, @error),
+    is_off_edge & (not bumper.hides(right, behind, most_slack + @error)),
+    is_off_edge & bumper.surely_hides(right, behind, least_slack, @error),
   )
 }
 

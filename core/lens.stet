@@ -3,6 +3,7 @@
 // Here an angle is in radians from the lens's axis, and a radius is in focal lengths.
 
 import math { pi }
+import vectors { Vec2, vec2 }
 import ./settings { BadSetting, check_finite, check_range }
 
 // The Kannala-Brandt model, whose numbers OpenCV's fisheye calibration gives. A ray at the angle a
@@ -49,6 +50,9 @@ fn check_focal_length(name: Str, pixels: F64, side_name: Str, side: Int) {
     fail BadSetting { name, rule: "at least {least} pixels, which is {share}" }
   }
 }
+
+internal fn Lens.focal(self) -> Vec2<F64> { vec2(@focal_x, @focal_y) }
+internal fn Lens.center(self) -> Vec2<F64> { vec2(@center_x, @center_y) }
 
 internal fn Lens.widest_angle(self) -> F64 { (@field_of_view_degrees / 2.0).to_radians() }
 

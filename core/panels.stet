@@ -1,6 +1,8 @@
 // The dashboard's own panels, which it has painted over the camera's picture.
 
+import vectors { Vec2, vec2 }
 import ./camera { PicturePoint, Side }
+import ./rectangle { Rectangle }
 import ./settings { BadSetting }
 
 // A rectangle of whole pixels, in the picture as it's given, after any mirroring.
@@ -20,9 +22,13 @@ internal inline fn Panel.has_column(self, x: Int) -> Bool { @left <= x < i128(@l
 internal inline fn Panel.has_row(self, y: Int) -> Bool { @top <= y < i128(@top) + @height }
 
 // A panel reaches to the outer edges of its pixels, so two that touch have no gap between them.
+internal fn Panel.edges_from(self, origin: Vec2<F64>) -> Rectangle {
+  low = vec2(F64(@left) - 0.5, F64(@top) - 0.5) - origin
+  Rectangle { low, high: low + vec2(F64(@width), F64(@height)) }
+}
+
 internal fn Panel.has_point(self, point: PicturePoint) -> Bool {
-  (left, top) = (F64(@left) - 0.5, F64(@top) - 0.5)
-  left <= point.x <= left + F64(@width) and top <= point.y <= top + F64(@height)
+  @edges_from(Vec2.zero()).has(vec2(point.x, point.y))
 }
 
 // Whether they can be the panels of a picture of this size.

@@ -5,16 +5,16 @@
 
 part checks, reported, search, stretches, proofs/report, proofs/search
 
-import ./bumper { Bumper }
-import ./camera { Axes, Camera }
+import ./camera { Camera }
 import ./car { Car, GroundPoint }
 import ./estimate { Estimator, Poses, behind_bumper_bit, in_doubt_bit, outside_picture_bit }
-import ./ground { lanes, tolerance }
+import ./ground { lanes }
 import ./hidden { Cause, Hidden, Part }
 import ./panels { Panel }
 import ./path { Course, Pose }
-import ./settings { is_length, min_length }
-import ./survey { Survey, Surveyor }
+import ./settings { is_length }
+import ./survey { Survey, is_by_panel, survey }
+import ./view { View }
 
 // The path is checked at points that are at most this many meters apart.
 const step_along = 0.02
@@ -25,12 +25,8 @@ type Steps = Int where 1 <= it <= 5001
 
 // All that a report needs, apart from the steering.
 pub type Reporter {
-  camera: Camera,
-  axes: Axes,
-  bumper: Bumper,
-  panels: List<Panel>,
+  view: View,
   estimator: Estimator,
-  surveyor: Surveyor,
   reach: F64,
   steps: Steps,
   offsets: List<F64>,  // The points of the bumper's edge that are checked, from left to right.
@@ -40,12 +36,8 @@ pub type Reporter {
 
 // Whether it checks this camera's view of the whole path, from corner to corner, closely enough.
 pub spec fn Reporter.is_for(self, car: Car, camera: Camera, reach: F64, panels: [Panel]) -> Bool {
-  identical(@camera, camera)
-    and @panels == panels
-    and identical(@axes, camera.axes())
-    and identical(@bumper, Bumper.new(car, camera.mount))
-    and identical(@estimator, Estimator.new(car, camera, reach, panels))
-    and identical(@surveyor, Surveyor.new(car, camera, panels))
+  identical(@view, View.new(car, camera, panels))
+    and identical(@estimator, Estimator.new(@view, car, reach))
     and @at_start == @check_exactly(Pose.start())
     and @offsets.size >= 2
     and are_within(@offsets[0], -car.width / 2.0, 0.0)
@@ -68,13 +60,10 @@ pub fn Reporter.new(car: Car, camera: Camera, reach: F64, panels: [Panel] = []) 
   claim result.is_for(car, camera, reach, panels)
 
   gaps = steps_in(car.width, step_across)
+  view = View.new(car, camera, panels)
   var reporter = Reporter {
-    camera,
-    axes: camera.axes(),
-    bumper: Bumper.new(car, camera.mount),
-    panels,
-    estimator: Estimator.new(car, camera, reach, panels),
-    surveyor: Surveyor.new(car, camera, panels),
+    estimator: Estimator.new(view, car, reach),
+    view,
     reach,
     steps: steps_in(reach, step_along),
     offsets: List.filled_by(gaps + 1, i => share_of(car.width, i, gaps) - car.width / 2.0),
@@ -118,7 +107,7 @@ fn Reporter.findings(self, course: Course) -> List<Findings> {
   claim if @estimates_are_right(course) { @are_findings(course, result) }
 
   var checks = @check_path(course)
-  if @panels.is_empty() { return checks }
+  if @view.panels.is_empty() { return checks }
 
   @search(course, edit checks)
   joined(checks)

@@ -168,7 +168,7 @@ fn plain_check(reporter: Reporter, pose: Pose, width: F64) -> [[Bool; 2]; 3] {
   steps = steps_in(width, step_across)
   for step in 0..=steps {
     point = pose.along_bumper(share_of(width, step, steps) - width / 2.0)
-    cause = reporter.why_hidden(point) else continue
+    cause = reporter.view.why_hidden(point) else continue
     is_hidden[Int(Part.between)][Int(cause)] = true
     if step == 0 { is_hidden[Int(Part.left_corner)][Int(cause)] = true }
     if step == steps { is_hidden[Int(Part.right_corner)][Int(cause)] = true }
@@ -245,7 +245,7 @@ test "a check that's a hair from the end of the bumper's shadow is settled exact
   var high = Car { ..hatchback, bumper_height: 0.99 }
   for _ in 0..30 {
     middle = Car { ..hatchback, bumper_height: (low.bumper_height + high.bumper_height) / 2.0 }
-    cause = Reporter.new(middle, tailgate_camera, 0.5).why_hidden(corner)
+    cause = Reporter.new(middle, tailgate_camera, 0.5).view.why_hidden(corner)
     if cause is none { low = middle } else { high = middle }
   }
 

@@ -61,7 +61,7 @@ spec fn Reporter.belongs_in_stretch(
   cause: Cause,
 ) -> Bool {
   @is_hidden_near(course, step, part, cause)
-    or (not @panels.is_empty()
+    or (not @view.panels.is_empty()
       and cause == :outside_picture
       and @is_hidden_near(course, step - 1, part, cause)
       and @is_hidden_near(course, step + 1, part, cause))
@@ -75,7 +75,7 @@ spec fn Reporter.is_hidden_near(self, course: Course, step: Int, part: Part, cau
     and (@is_hidden(@pose_at(course, step), part, cause) or any across: Tick, along: Tick {
       @is_on(part, across, along)
         and nearest_check(along) == step
-        and @surveyor.is_by_panel(@point_at(course, across, along), cause)
+        and is_by_panel(@view, @point_at(course, across, along), cause)
     })
 }
 
@@ -84,7 +84,7 @@ spec fn Reporter.is_hidden(self, pose: Pose, part: Part, cause: Cause) -> Bool {
   opaque
 
   any i, offset in @offsets {
-    is_of_part(i, @offsets.size, part) and @why_hidden(pose.along_bumper(offset)) == cause
+    is_of_part(i, @offsets.size, part) and @view.why_hidden(pose.along_bumper(offset)) == cause
   }
 }
 

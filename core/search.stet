@@ -78,17 +78,17 @@ fn Reporter.settle(
 
   if patch.is_in_stretches(checks, part, :outside_picture) { return none }
 
-  survey = @survey(course, patch)
-  if survey.is_clear or patch.is_in_stretches(checks, part, survey.cause) { return none }
+  found = @survey(course, patch)
+  if found.is_clear or patch.is_in_stretches(checks, part, found.cause) { return none }
 
-  if survey.is_found and patch.near / half_step == patch.far / half_step {
-    prove @is_hidden_near(course, nearest_check(patch.near), part, survey.cause)
-    patch.add_finding(edit checks, part, survey.cause)
+  if found.is_found and patch.near / half_step == patch.far / half_step {
+    prove @is_hidden_near(course, nearest_check(patch.near), part, found.cause)
+    patch.add_finding(edit checks, part, found.cause)
     return none
   }
 
   // Only a shorter patch can show which checks a find belongs to.
-  if survey.is_wide and not survey.is_found {
+  if found.is_wide and not found.is_found {
     patch.narrower_halves() else patch.shorter_halves()
   } else {
     patch.shorter_halves() else patch.narrower_halves()
@@ -98,14 +98,15 @@ fn Reporter.settle(
 fn Reporter.survey(self, course: Course, patch: Patch) -> Survey {
   claim if result.is_found {
     any across in [patch.left, patch.right], along in [patch.near, patch.far] {
-      @surveyor.is_by_panel(@point_at(course, across, along), result.cause)
+      is_by_panel(@view, @point_at(course, across, along), result.cause)
     }
   }
 
   (from, to) = (@travel_of(patch.near), @travel_of(patch.far))
   (near, far) = (course.pose_after(from), course.pose_after(to))
   (left, right) = (offset_of(course.car, patch.left), offset_of(course.car, patch.right))
-  @surveyor.survey(
+  survey(
+    @view,
     [
       near.along_bumper(left),
       near.along_bumper(right),

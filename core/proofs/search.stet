@@ -39,23 +39,15 @@ spec fn Reporter.point_at(self, course: Course, across: Tick, along: Tick) -> Gr
   course.pose_after(@travel_of(along)).along_bumper(offset_of(course.car, across))
 }
 
-spec fn Reporter.is_under_panel(self, point: GroundPoint) -> Bool {
-  opaque
-
-  claim if result { not @panels.is_empty() }
-
-  @camera.project(@axes, point) is some(spot) and any panel in @panels { panel.has_point(spot) }
-}
-
 // Whether no survey overlooks this point, or blames the bumper unless that hides it. For a point
 // that's under a panel, it rests on how far a patch can bend in the picture, so it's only tested.
 spec fn Reporter.is_surveyed(self, course: Course, across: Tick, along: Tick) -> Bool {
-  @is_under_panel(@point_at(course, across, along)) and every patch: Patch {
+  @view.is_under_panel(@point_at(course, across, along)) and every patch: Patch {
     if patch.has(across, along) {
-      survey = @survey(course, patch)
-      not survey.is_clear
-        and (survey.is_found or patch.left < patch.right or patch.near < patch.far)
-        and @is_fair_cause(course, across, along, survey.cause)
+      found = @survey(course, patch)
+      not found.is_clear
+        and (found.is_found or patch.left < patch.right or patch.near < patch.far)
+        and @is_fair_cause(course, across, along, found.cause)
     }
   }
 }
@@ -67,7 +59,7 @@ spec fn Reporter.is_fair_cause(
   along: Tick,
   cause: Cause,
 ) -> Bool {
-  cause == :outside_picture or @why_hidden(@point_at(course, across, along)) == cause
+  cause == :outside_picture or @view.why_hidden(@point_at(course, across, along)) == cause
 }
 
 spec fn is_in_stretch(checks: [Findings], part: Part, cause: Cause, along: Int) -> Bool {
