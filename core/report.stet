@@ -13,7 +13,7 @@ import ./hidden { Cause, Hidden, Part }
 import ./panels { Panel }
 import ./path { Course, Pose }
 import ./settings { is_length }
-import ./survey { Survey, is_by_panel, survey }
+import ./survey { Footprint, is_found_at }
 import ./view { View }
 
 // The path is checked at points that are at most this many meters apart.

@@ -75,7 +75,7 @@ spec fn Reporter.is_hidden_near(self, course: Course, step: Int, part: Part, cau
     and (@is_hidden(@pose_at(course, step), part, cause) or any across: Tick, along: Tick {
       @is_on(part, across, along)
         and nearest_check(along) == step
-        and is_by_panel(@view, @point_at(course, across, along), cause)
+        and is_found_at(@view, @point_at(course, across, along), cause)
     })
 }
 

@@ -1,7 +1,7 @@
 // Searches between the checks for path that a panel hides, since a panel can be a single pixel.
 //
 // The path is cut into smaller and smaller patches, until each is clear of the panels or has a
-// corner under one. What's found is put down to the nearest check, so its stretch runs at most a
+// corner by one. What's found is put down to the nearest check, so its stretch runs at most a
 // step and a half beyond it.
 
 part of report
@@ -78,43 +78,38 @@ fn Reporter.settle(
 
   if patch.is_in_stretches(checks, part, :outside_picture) { return none }
 
-  found = @survey(course, patch)
-  if found.is_clear or patch.is_in_stretches(checks, part, found.cause) { return none }
+  footprint = @footprint_of(course, patch)
+  survey = footprint.survey(@view)
+  if survey.is_clear or patch.is_in_stretches(checks, part, survey.cause) { return none }
 
-  if found.is_found and patch.near / half_step == patch.far / half_step {
-    prove @is_hidden_near(course, nearest_check(patch.near), part, found.cause)
-    patch.add_finding(edit checks, part, found.cause)
+  if survey.is_found and patch.near / half_step == patch.far / half_step {
+    prove @is_hidden_near(course, nearest_check(patch.near), part, survey.cause)
+    patch.add_finding(edit checks, part, survey.cause)
     return none
   }
 
   // Only a shorter patch can show which checks a find belongs to.
-  if found.is_wide and not found.is_found {
+  if not survey.is_found and footprint.is_wide(@view) {
     patch.narrower_halves() else patch.shorter_halves()
   } else {
     patch.shorter_halves() else patch.narrower_halves()
   }
 }
 
-fn Reporter.survey(self, course: Course, patch: Patch) -> Survey {
-  claim if result.is_found {
-    any across in [patch.left, patch.right], along in [patch.near, patch.far] {
-      is_by_panel(@view, @point_at(course, across, along), result.cause)
-    }
-  }
+fn Reporter.footprint_of(self, course: Course, patch: Patch) -> Footprint {
+  claim result.is_of(@view, @corners_of(course, patch))
 
   (from, to) = (@travel_of(patch.near), @travel_of(patch.far))
   (near, far) = (course.pose_after(from), course.pose_after(to))
   (left, right) = (offset_of(course.car, patch.left), offset_of(course.car, patch.right))
-  survey(
-    @view,
-    [
-      near.along_bumper(left),
-      near.along_bumper(right),
-      far.along_bumper(left),
-      far.along_bumper(right),
-    ],
-    course.bulge(to - from),
-  )
+  corners = [
+    near.along_bumper(left),
+    near.along_bumper(right),
+    far.along_bumper(left),
+    far.along_bumper(right),
+  ]
+
+  Footprint.new(@view, corners, course.bulge(to - from))
 }
 
 fn Reporter.travel_of(self, along: Tick) -> F64 { share_of(@reach, along, @steps * ticks) }

@@ -10,8 +10,9 @@ import ./hidden { Cause }
 import ./rectangle { Rectangle }
 import ./view { View }
 
-// A point that's this many pixels from a panel counts as under it. That's what ends a search along
-// a panel's edge, since a patch that's smaller is either clear of the panel or has a corner there.
+// A point that's this many pixels from a panel counts as by it, as one under it does. That's what
+// ends a search along a panel's edge, since a patch that's smaller is either clear of the panel or
+// has a corner by it.
 const leeway_pixels = 0.5
 
 // In focal lengths. It keeps a lens that's too extreme to place a line from holding up a frame.
@@ -27,59 +28,51 @@ type Sighting {
   spot: Vec2<F64>,
   angle: F64,
   distance: F64,
-  is_under_panel: Bool,
+  is_by_panel: Bool,  // It's under one, or within the leeway of one.
 }
 
-fn sight(view: View, point: GroundPoint) -> Sighting {
+fn Sighting.new(view: View, point: GroundPoint) -> Sighting {
   bearing = view.camera.bearing_of(view.axes, point)
-  (spot, angle) = (bearing.offset.scale(bearing.scale), bearing.angle)
-  is_under_panel =
-    view.panel_edges.any(panel => panel.is_within(leeway_of(view), Rectangle.around(spot)))
+  spot = bearing.offset.scale(bearing.scale)
   Sighting {
     point,
     spot,
-    angle,
+    angle: bearing.angle,
     distance: view.camera.mount.ray_to(point).length(),
-    is_under_panel,
+    is_by_panel: has_panel_within(view, leeway_of(view), Rectangle.around(spot)),
   }
 }
 
-// Whether a point is within the leeway of a panel, and can be reported with this cause.
-pub spec fn is_by_panel(view: View, point: GroundPoint, cause: Cause) -> Bool {
+fn has_panel_within(view: View, margin: Vec2<F64>, rectangle: Rectangle) -> Bool {
+  view.panel_edges.any(panel => panel.is_within(margin, rectangle))
+}
+
+// Whether a point is by a panel, and can be reported with this cause.
+pub spec fn is_found_at(view: View, point: GroundPoint, cause: Cause) -> Bool {
   opaque
 
-  shows(view, sight(view, point), cause)
+  Sighting.new(view, point).shows(view, cause)
 }
 
 // At the very edge of what the bumper hides, either cause will do.
-fn shows(view: View, sighting: Sighting, cause: Cause) -> Bool {
-  ray = view.camera.mount.ray_to(sighting.point).to_f32()
-  sighting.is_under_panel and match cause {
-    :behind_bumper => is_in_shadow(view, sighting.point, 0.0)
+fn Sighting.shows(self, view: View, cause: Cause) -> Bool {
+  ray = view.camera.mount.ray_to(@point).to_f32()
+  @is_by_panel and match cause {
+    :behind_bumper => is_in_shadow(view, @point, 0.0)
     :outside_picture => not view.bumper.hides(ray.x, ray.y, 0.0)
   }
 }
 
-pub data Survey {
-  is_clear: Bool,  // None of the patch is under a panel.
-  cause: Cause,    // It's the bumper if that hides all of the patch.
-  is_found: Bool,  // A corner is by a panel, with that cause.
-  is_wide: Bool,   // A narrower patch would show more than a shorter one.
-}
+// Where a patch falls in the picture. It can stray from the straight lines between its corners.
+pub type Footprint { corners: [Sighting; 4], bulge: F64, stray_across: F64, stray_along: F64 }
 
 // The corners are the near left, near right, far left and far right ones. The patch's ends are
 // straight, and its sides stray from straight by at most `bulge` meters.
-pub fn survey(view: View, corners: [GroundPoint; 4], bulge: F64) -> Survey {
-  claim if result.is_found {
-    any corner in corners { is_by_panel(view, corner, result.cause) }
-  }
+pub fn Footprint.new(view: View, corners: [GroundPoint; 4], bulge: F64) -> Footprint {
+  claim result.is_of(view, corners)
 
-  (a, b, c, d) = (
-    sight(view, corners[0]),
-    sight(view, corners[1]),
-    sight(view, corners[2]),
-    sight(view, corners[3]),
-  )
+  (a, b) = (Sighting.new(view, corners[0]), Sighting.new(view, corners[1]))
+  (c, d) = (Sighting.new(view, corners[2]), Sighting.new(view, corners[3]))
   width = corners[0].distance_to(corners[1])
   length = max(corners[0].distance_to(corners[2]), corners[1].distance_to(corners[3]))
 
@@ -95,29 +88,57 @@ pub fn survey(view: View, corners: [GroundPoint; 4], bulge: F64) -> Survey {
   stray_along =
     bend * (length * radians_per_meter).powi(2) / 8.0 + speed * bulge * radians_per_meter
 
-  stray = stray_across + stray_along
+  Footprint { corners: [a, b, c, d], bulge, stray_across, stray_along }
+}
+
+pub spec fn Footprint.is_of(self, view: View, corners: [GroundPoint; 4]) -> Bool {
+  every i in 0..4 { identical(@corners[i], Sighting.new(view, corners[i])) }
+}
+
+pub data Survey {
+  is_clear: Bool,  // None of the patch is under a panel.
+  cause: Cause,    // It's the bumper if that hides all of the patch.
+  is_found: Bool,  // A corner is by a panel, with that cause.
+}
+
+pub fn Footprint.survey(self, view: View) -> Survey {
+  claim every corners: [GroundPoint; 4] {
+    if result.is_found and @is_of(view, corners) {
+      any corner in corners { is_found_at(view, corner, result.cause) }
+    }
+  }
+
+  [a, b, c, d] = @corners
+  stray = @stray_across + @stray_along
   around = Rectangle {
     low: a.spot.min(b.spot).min(c.spot.min(d.spot)),
     high: a.spot.max(b.spot).max(c.spot.max(d.spot)),
   }
 
-  is_clear = not view.panel_edges.any(panel => panel.is_within(vec2(stray, stray), around))
-  is_hidden = corners.all(corner => is_in_shadow(view, corner, bulge))
-  cause: Cause = if is_hidden { :behind_bumper } else { :outside_picture }
-  is_found = [a, b, c, d].any(corner => shows(view, corner, cause))
+  is_shadowed = @corners.all(corner => is_in_shadow(view, corner.point, @bulge))
+  cause: Cause = if is_shadowed { :behind_bumper } else { :outside_picture }
+  Survey {
+    is_clear: not has_panel_within(view, vec2(stray, stray), around),
+    cause,
+    is_found: @corners.any(corner => corner.shows(view, cause)),
+  }
+}
 
-  // Once every corner is under a panel, all that's in doubt is whether a side bulges out from
-  // behind the bumper.
-  is_wide = not [a, b, c, d].all(corner => corner.is_under_panel)
-    and max(span(view, a, b, stray_across), span(view, c, d, stray_across))
-      > max(span(view, a, c, stray_along), span(view, b, d, stray_along))
+// Whether a narrower patch would show more than a shorter one.
+pub fn Footprint.is_wide(self, view: View) -> Bool {
+  // Once every corner is by a panel, all that's in doubt is whether a side bulges out from behind
+  // the bumper.
+  if @corners.all(corner => corner.is_by_panel) { return false }
 
-  Survey { is_clear, cause, is_found, is_wide }
+  [a, b, c, d] = @corners
+  leeway = leeway_of(view)
+  max(span(a, b, @stray_across, leeway), span(c, d, @stray_across, leeway))
+    > max(span(a, c, @stray_along, leeway), span(b, d, @stray_along, leeway))
 }
 
 // How many times the leeway a side of a patch can cover, across or down.
-fn span(view: View, from: Sighting, to: Sighting, stray: F64) -> F64 {
-  ((to.spot - from.spot).abs() + vec2(stray, stray)).over(leeway_of(view)).max_abs_component()
+fn span(from: Sighting, to: Sighting, stray: F64, leeway: Vec2<F64>) -> F64 {
+  ((to.spot - from.spot).abs() + vec2(stray, stray)).over(leeway).max_abs_component()
 }
 
 // Whether the bumper hides all the ground within some meters of a point. What it hides is convex,

@@ -39,15 +39,24 @@ spec fn Reporter.point_at(self, course: Course, across: Tick, along: Tick) -> Gr
   course.pose_after(@travel_of(along)).along_bumper(offset_of(course.car, across))
 }
 
+spec fn Reporter.corners_of(self, course: Course, patch: Patch) -> [GroundPoint; 4] {
+  [
+    @point_at(course, patch.left, patch.near),
+    @point_at(course, patch.right, patch.near),
+    @point_at(course, patch.left, patch.far),
+    @point_at(course, patch.right, patch.far),
+  ]
+}
+
 // Whether no survey overlooks this point, or blames the bumper unless that hides it. For a point
 // that's under a panel, it rests on how far a patch can bend in the picture, so it's only tested.
 spec fn Reporter.is_surveyed(self, course: Course, across: Tick, along: Tick) -> Bool {
   @view.is_under_panel(@point_at(course, across, along)) and every patch: Patch {
     if patch.has(across, along) {
-      found = @survey(course, patch)
-      not found.is_clear
-        and (found.is_found or patch.left < patch.right or patch.near < patch.far)
-        and @is_fair_cause(course, across, along, found.cause)
+      survey = @footprint_of(course, patch).survey(@view)
+      not survey.is_clear
+        and (survey.is_found or patch.left < patch.right or patch.near < patch.far)
+        and @is_fair_cause(course, across, along, survey.cause)
     }
   }
 }
