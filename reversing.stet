@@ -75,7 +75,7 @@ pub type Overlay {
   pen: Pen,
   reporter: Reporter,
 }
-  claim @car.is_valid() and @camera.mount.is_valid(@car) and @style.is_valid()
+  claim @car.is_valid() and @camera.mount.is_drawable(@car) and @style.is_drawable()
   claim @ground.is_for(@car, @camera) and are_strips_of(@ground, @strips)
   claim @reporter.is_for(@car, @camera, @style.reach(), @ground.panels)
 
@@ -93,6 +93,10 @@ pub fn Overlay.new(
       and identical(result.camera, camera)
       and identical(result.style, old style)
       and result.ground.panels == panels
+  }
+
+  claim if succeeds {
+    car.is_valid() and camera.mount.is_valid(car) and result.style.is_valid()
   }
 
   claim if succeeds { 1 <= camera.width <= 16_384 and 1 <= camera.height <= 16_384 }

@@ -128,7 +128,7 @@ pub inline fn Brush.weight(self, filled: F32, coverage: F32) -> Weight {
 pub proof fn weights_are_the_styles(camera: Camera, style: Style) {
   spec brush = Brush.new(camera, style)
 
-  require style.is_valid()
+  require style.is_drawable()
 
   claim (F64(brush.weight(0.0, 1.0)) - 256.0 * style.line_opacity).abs() <= 0.501
   claim (F64(brush.weight(1.0, 1.0)) - 256.0 * style.line_opacity).abs() <= 0.501

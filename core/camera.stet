@@ -3,7 +3,7 @@
 import vectors { Vec2, Vec3, vec2, vec3 }
 import ./car { Car, GroundPoint }
 import ./lens { Lens, check_lens }
-import ./settings { BadSetting, check_length_up_to, check_range, is_length, max_length }
+import ./settings { BadSetting, check_length, check_range, is_length, max_length }
 
 // Positions are in meters from the ground below the middle of the bumper's rear edge.
 pub data Mount {
@@ -37,7 +37,11 @@ internal data PicturePoint { x: F64, y: F64 }
 // The picture's x and y directions and the lens's axis, each as (right, behind, up).
 internal data Axes { across: Vec3<F64>, down: Vec3<F64>, ahead: Vec3<F64> }
 
-pub spec fn Mount.is_valid(self, car: Car) -> Bool {
+// Whether `check_mount` accepts it.
+pub spec fn Mount.is_valid(self, car: Car) -> Bool { @is_drawable(car) and @height <= 10.0 }
+
+// What the proofs about the ground need. They hold even for a camera that's refused as too high.
+pub spec fn Mount.is_drawable(self, car: Car) -> Bool {
   is_length(@height)
     and @behind.abs() <= max_length
     and -car.width / 2.0 <= @right <= car.width / 2.0
@@ -57,9 +61,14 @@ pub fn check_camera(camera: Camera, car: Car) {
   check_side("camera.width", camera.width)
   check_side("camera.height", camera.height)
 
-  mount = camera.mount
   check_lens(camera.lens, camera.width, camera.height)
-  check_length_up_to("mount.height", mount.height, max_mount_height)
+  check_mount(camera.mount, car)
+}
+
+fn check_mount(mount: Mount, car: Car) {
+  claim if car.is_valid() { succeeds == mount.is_valid(car) }
+
+  check_length("mount.height", mount.height, max_mount_height)
   check_range("mount.behind", mount.behind, -max_length, max_length)
   check_range("mount.right", mount.right, -car.width / 2.0, car.width / 2.0)
   check_range("mount.pitch_degrees", mount.pitch_degrees, -360.0, 360.0)

@@ -15,21 +15,19 @@ pub BadSetting is Shown {
 }
 
 // NaN is outside every range.
-pub fn check_range(name: Str, value: F64, low: F64, high: F64) {
+pub fn check_range(name: Str, value: F64, low: F64, high: F64, unit: Str = "") {
   claim succeeds == (low <= value <= high)
 
-  if not (low <= value <= high) { fail BadSetting { name, rule: "from {low} to {high}" } }
+  if not (low <= value <= high) {
+    fail BadSetting { name, rule: "from {low}{unit} to {high}{unit}" }
+  }
 }
 
-pub fn check_length(name: Str, meters: F64) { check_range(name, meters, min_length, max_length) }
-
-// For a length that has a tighter limit, since a slip of units would pass `check_length`.
-pub fn check_length_up_to(name: Str, meters: F64, longest: F64) {
+pub fn check_length(name: Str, meters: F64, longest: F64 = max_length) {
   claim succeeds == (min_length <= meters <= longest)
 
-  if not (min_length <= meters <= longest) {
-    fail BadSetting { name, rule: "from {min_length} m to {longest} m" }
-  }
+  // A tighter limit is there to catch a slip of units, so its message gives the unit.
+  check_range(name, meters, min_length, longest, unit: if longest < max_length { " m" } else { "" })
 }
 
 pub fn check_finite(name: Str, value: F64) {

@@ -1,8 +1,6 @@
 // The distance bands, and how they're drawn.
 
-import ./settings {
-  BadSetting, check_length, check_length_up_to, check_range, is_length, max_length, min_length,
-}
+import ./settings { BadSetting, check_length, check_range, is_length, max_length, min_length }
 
 // A band starts where the one before it ends, or else at the bumper. `until` is how many meters
 // the car has reversed when its bumper reaches the band's far end. The color has the same layout
@@ -34,7 +32,13 @@ const min_gap = min_length - 1e-9
 // No more than this can pass `check_style`, since each ends at least 1 mm beyond the one before.
 pub const max_bands = 101_000
 
+// Whether `check_style` accepts it.
 pub spec fn Style.is_valid(self) -> Bool {
+  @is_drawable() and @line_width <= 0.5 and @has_gaps_of(min_gap)
+}
+
+// What the proofs about drawing need. They hold even for a line that's refused as too wide.
+pub spec fn Style.is_drawable(self) -> Bool {
   1 <= @bands.size <= max_bands
     and is_length(@line_width)
     and 0.0 <= @line_opacity <= 1.0
@@ -49,14 +53,16 @@ spec fn Style.has_gaps_of(self, meters: F64) -> Bool {
 }
 
 pub fn check_style(style: Style) {
+  claim succeeds == style.is_valid()
+
   // Bands that are 1 mm apart are accepted, however their distances were rounded.
-  claim if style.is_valid() and style.has_gaps_of(min_length - 1e-12) {
+  claim if style.is_drawable() and style.has_gaps_of(min_length - 1e-12) {
     succeeds == (style.line_width <= 0.5)
   }
 
-  claim if succeeds { style.is_valid() and style.has_gaps_of(min_length - 1e-6) }
+  claim if succeeds { style.is_drawable() and style.has_gaps_of(min_length - 1e-6) }
 
-  check_length_up_to("style.line_width", style.line_width, max_line_width)
+  check_length("style.line_width", style.line_width, max_line_width)
   check_range("style.line_opacity", style.line_opacity, 0.0, 1.0)
   check_range("style.fill_opacity", style.fill_opacity, 0.0, 1.0)
   if style.bands.is_empty() {

@@ -15,7 +15,7 @@ pub proof fn hides_what_it_meets(
   slack: F32,
 ) {
   require car.is_valid(),
-    mount.is_valid(car),
+    mount.is_drawable(car),
     meets_bumper(car, mount, exact_right, exact_behind, share)
   require exact_right.abs() <= 1e7,
     exact_behind.abs() <= 1e7,
@@ -63,7 +63,7 @@ spec fn is_short_of(rough: F32, exact: F64) -> Bool {
 proof fn inside_width(car: Car, mount: Mount, across: F64) {
   spec bumper = Bumper.new(car, mount)
 
-  require car.is_valid(), mount.is_valid(car), across.abs() <= 2e7
+  require car.is_valid(), mount.is_drawable(car), across.abs() <= 2e7
   require (mount.right + across).abs() < car.width / 2.0 - 1e-6
 
   claim is_under(across, bumper.to_right) and is_under(-across, bumper.to_left)

@@ -14,7 +14,7 @@ pub proof fn point_is_seen(
   exact: Vec3<F64>,
   point: GroundPoint,
 ) {
-  require car.is_valid(), camera.mount.is_valid(car), ground.is_for(car, camera)
+  require car.is_valid(), camera.mount.is_drawable(car), ground.is_for(car, camera)
   require ground.looks_along(x, y, exact), ground.sees(x, y)
   require identical(point.right, ground.foot.right + F64(ground.lane_at(x, y).0))
   require identical(point.behind, ground.foot.behind + F64(ground.lane_at(x, y).1))
@@ -38,7 +38,7 @@ proof fn ray_is_seen(car: Car, mount: Mount, ray: Vec3<F32>, exact: Vec3<F64>, p
   spec behind = rough_landing(mount, ray.y, ray.z)
   spec slack = tolerance(right, behind, F32(mount.height))
 
-  require car.is_valid(), mount.is_valid(car), is_near_ray(ray, exact), ray.z < -horizon_margin
+  require car.is_valid(), mount.is_drawable(car), is_near_ray(ray, exact), ray.z < -horizon_margin
   require not Bumper.new(car, mount).hides(right, behind, slack)
   require identical(point.right, mount.right + F64(right)),
     identical(point.behind, mount.behind + F64(behind))
