@@ -23,6 +23,7 @@ import ./core/panels as dashboard { are_panels_of, check_panels, is_under_panel 
 import ./core/path { Course }
 import ./core/pen { Pen }
 import ./core/planes { check_plane, has_share, is_plane_of }
+import ./core/rays { RayTable }
 import ./core/report { Reporter }
 import ./core/settings
 import ./core/sight { sees_point }
@@ -113,17 +114,30 @@ pub fn Overlay.new(
   // A pixel that's under no panel has the ground point that it would have if there were none.
   claim every x: Int, y: Int {
     if succeeds and not is_under_panel(panels, x, y) {
-      identical(result.ground.at(x, y), Ground.new(car, camera).at(x, y))
+      RayTable.new(camera.lens) is some(rays)
+        and identical(result.ground.at(x, y), Ground.new(car, camera, rays, []).at(x, y))
     }
   }
 
   check_car(car)
-  check_camera(camera, car)
-  bare_ground = Ground.new(car, camera)  // This is what refuses a lens that's too steep.
+  rays = check_camera(camera, car)
   check_style(style)
   check_panels(panels, camera.width, camera.height)
+  Overlay.assemble(car, camera, rays, style, panels)
+}
 
-  ground = bare_ground.with_panels(panels)
+// The settings must have passed their checks.
+fn Overlay.assemble(
+  car: Car,
+  camera: Camera,
+  take rays: RayTable,
+  take style: Style,
+  panels: [Panel],
+) -> Overlay {
+  proved require car.is_valid(), camera.mount.is_drawable(car), style.is_drawable()
+  proved require Side.of(camera.width) is not none, Side.of(camera.height) is not none
+
+  ground = Ground.new(car, camera, rays, panels)
   strips = make_strips(ground, car, style)
   pen = Pen.new(car, camera, ground, style.line_width)
   reporter = Reporter.new(car, camera, style.reach(), panels)

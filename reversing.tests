@@ -4,21 +4,11 @@ import ./tests/samples {
   any_bands, any_camera, any_car, any_close_up, any_steering, between, hatchback, readme_camera,
   tailgate_camera,
 }
+import ./tests/stages { rays_of }
 
 // For settings that `Overlay.new` refuses as slips of units, which are the hardest to draw safely.
-pub fn overlay_past_limits(car: Car, camera: Camera, style: Style) -> Overlay fails BadSetting {
-  ground = Ground.new(car, camera)
-  strips = make_strips(ground, car, style)
-  pen = Pen.new(car, camera, ground, style.line_width)
-  Overlay {
-    car,
-    camera,
-    style,
-    ground,
-    strips,
-    pen,
-    reporter: Reporter.new(car, camera, style.reach()),
-  }
+pub fn overlay_past_limits(car: Car, camera: Camera, style: Style) -> Overlay {
+  Overlay.assemble(car, camera, rays_of(camera), style, [])
 }
 
 fn noise(camera: Camera) -> Picture {
@@ -282,7 +272,10 @@ test "whatever whole numbers a picture's sides are, a bad one is refused by name
   width: Int,
   height: Int,
 ) {
-  check_camera(Camera { ..tailgate_camera, width, height, lens: long_lens }, hatchback) catch e {
+  _ = check_camera(
+    Camera { ..tailgate_camera, width, height, lens: long_lens },
+    hatchback,
+  ) catch e {
     expect e.name == if 1 <= width <= 16_384 { "camera.height" } else { "camera.width" }
     expect not (1 <= width <= 16_384 and 1 <= height <= 16_384)
     return

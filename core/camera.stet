@@ -3,6 +3,7 @@
 import vectors { Vec2, Vec3, vec2, vec3 }
 import ./car { Car, GroundPoint }
 import ./lens { Lens, check_lens }
+import ./rays { RayTable, max_steps }
 import ./settings { BadSetting, check_length, check_range, is_length, max_length }
 
 // Positions are in meters from the ground below the middle of the bumper's rear edge.
@@ -51,7 +52,9 @@ pub spec fn Mount.is_drawable(self, car: Car) -> Bool {
     and (@behind >= 0.0 or @height > car.bumper_height)
 }
 
-pub fn check_camera(camera: Camera, car: Car) {
+// Returns the lens's table of rays, since the last check is that one can be made.
+pub fn check_camera(camera: Camera, car: Car) -> RayTable {
+  claim if succeeds { identical(RayTable.new(camera.lens), result) }
   claim if succeeds and car.is_valid() { camera.mount.is_valid(car) }
   claim if succeeds {
     Side.of(camera.width) is not none and Side.of(camera.height) is not none
@@ -63,6 +66,10 @@ pub fn check_camera(camera: Camera, car: Car) {
 
   check_lens(camera.lens, camera.width, camera.height)
   check_mount(camera.mount, car)
+  RayTable.new(camera.lens) else fail BadSetting {
+    name: "lens.curve",
+    rule: "smooth enough to interpolate in {max_steps} steps",
+  }
 }
 
 fn check_mount(mount: Mount, car: Car) {

@@ -7,6 +7,7 @@ import cpu/simd
 import ./bumper { Bumper, hides_what_it_meets }
 import ./camera { Camera, Mount, Side }
 import ./car { Car, GroundPoint }
+import ./lens { Lens }
 import ./panels { Panel, is_under_panel }
 import ./rays { RayTable, max_steps }
 import ./sight { landing, meets_bumper, sees_point }
@@ -91,11 +92,11 @@ spec fn is_near_ray(ray: Vec3<F32>, exact: Vec3<F64>) -> Bool {
     and (F64(ray.z) - exact.z).abs() <= max_ray_error
 }
 
-// The car and the camera must have passed their checks.
-pub fn Ground.new(car: Car, camera: Camera) -> Ground {
+// The car and the camera must have passed their checks, and `rays` is the lens's table.
+pub fn Ground.new(car: Car, camera: Camera, take rays: RayTable, panels: [Panel]) -> Ground {
   require Side.of(camera.width) is not none, Side.of(camera.height) is not none
 
-  claim if succeeds { result.is_for(car, camera) and result.panels.is_empty() }
+  claim result.is_for(car, camera) and result.panels == panels
 
   lens = camera.lens
   axes = camera.axes()
@@ -107,12 +108,6 @@ pub fn Ground.new(car: Car, camera: Camera) -> Ground {
     bumper: Bumper.new(car, camera.mount),
   }
 
-  var columns = List.filled(camera.width.ceil_div(lanes), [F32.nan(); lanes])
-  for x in 0..camera.width {
-    columns[x / lanes][x % lanes] = F32((F64(x) - lens.center_x) / lens.focal_x)
-  }
-
-  rays = RayTable.new(lens)
   Ground {
     width: camera.width,
     height: camera.height,
@@ -120,16 +115,22 @@ pub fn Ground.new(car: Car, camera: Camera) -> Ground {
     pixel_angle: F64(rays.max_turn) / min(lens.focal_x, lens.focal_y) + 2.0 * ray_tolerance,
     optics,
     rays,
-    columns,
+    columns: columns_of(lens, camera.width),
     rows: List.filled_by(camera.height, y => F32((F64(y) - lens.center_y) / lens.focal_y)),
-    panels: [],
+    panels,
   }
 }
 
-pub fn Ground.with_panels(take self, panels: [Panel]) -> Ground {
-  claim identical(result, Ground { ..old self, panels: result.panels }) and result.panels == panels
+fn columns_of(lens: Lens, width: Side) -> List<Lanes> {
+  claim result.size == (width + lanes - 1) / lanes
+  claim every x in width..result.size * lanes { result[x / lanes][x % lanes].is_nan() }
 
-  Ground { ..self, panels }
+  var columns = List.filled(width.ceil_div(lanes), [F32.nan(); lanes])
+  for x in 0..width {
+    columns[x / lanes][x % lanes] = F32((F64(x) - lens.center_x) / lens.focal_x)
+  }
+
+  columns
 }
 
 pub fn Ground.camera_height(self) -> F64 { F64(@optics.height) }

@@ -1,8 +1,8 @@
 import sim
 import /tests/plain
 import /tests/samples { any_camera, any_car, between, hatchback, tailgate_camera }
+import /tests/stages { ground_of }
 import ./camera { Mount, check_camera }
-import ./lens { Lens }
 import ./settings { BadSetting }
 
 // Whether rounding could make a pixel that sees this point see something else, so that it may be
@@ -34,13 +34,12 @@ fn expect_true_ray(ground: Ground, camera: Camera, x: Size, y: Size) {
   expect (ray - exact).max_abs_component() <= max_ray_error and exact.length().is_near(1.0, 1e-12)
 }
 
-// Returns how many of the compared pixels see ground.
+// For a camera that has to be accepted. Returns how many of the compared pixels see ground.
 fn compare_with_plain(car: Car, camera: Camera, every_nth: Int = 1) -> Int {
-  // The tolerance also has to hold for a camera that would be refused as too high.
-  mount = Mount { ..camera.mount, height: min(camera.mount.height, 10.0) }
-  check_camera(Camera { ..camera, mount }, car)
+  compare_ground(Ground.new(car, camera, check_camera(camera, car), []), car, camera, every_nth)
+}
 
-  ground = Ground.new(car, camera)
+fn compare_ground(ground: Ground, car: Car, camera: Camera, every_nth: Int) -> Int {
   var count = 0
   for index in 0..camera.width * camera.height by every_nth {
     (x, y) = (index % camera.width, index / camera.width)
@@ -76,7 +75,8 @@ test "the tolerance holds for the flattest and steepest lenses, at any height" {
   lens = Lens { ..tailgate_camera.lens, curve, field_of_view_degrees: 185.0 }
   mount = Mount { height: each(0.001, 1.0, 100.0), behind: 0.05, pitch_degrees: 70.0 }
   camera = Camera { ..tailgate_camera, lens, mount }
-  expect compare_with_plain(hatchback, camera, every_nth: 5) > 500
+  expect (check_camera(camera, hatchback) succeeds) == (mount.height <= 10.0)
+  expect compare_ground(ground_of(hatchback, camera), hatchback, camera, every_nth: 5) > 500
 }
 
 test "rays keep to their limit at the rim of the flattest lens, where rounding counts most" (
@@ -113,14 +113,14 @@ test "a pixel that's a hair outside the lens's circle isn't ground" {
   camera.lens.field_of_view_degrees = 80.0
   rim = camera.lens.radius_at(camera.lens.widest_angle()) * camera.lens.focal_y
   camera.lens.center_y = 60.0 + rim + 1e-9
-  ground = Ground.new(hatchback, camera)
+  ground = ground_of(hatchback, camera)
   expect plain.seen_at(hatchback, camera, 80.0, 60.0) == :nothing
   expect ground.at(80, 60) is none and ground.at(80, 61) is not none
 }
 
 test "a row that's exactly on the horizon isn't ground" {
   camera = Camera { ..tailgate_camera, mount: Mount { height: 1.0, pitch_degrees: 0.0 } }
-  ground = Ground.new(hatchback, camera)
+  ground = ground_of(hatchback, camera)
   for x in 0..camera.width {
     expect ground.at(x, 60) is none and ground.at(x, 61) is not none
   }
@@ -153,14 +153,14 @@ test "far ground whose ray all but grazes the bumper's corner is left out" {
 
   camera = Camera { width: 75, height: 15, is_mirrored: true, lens, mount }
   expect plain.seen_at(car, camera, 0.0, 4.0) is :ground(_)
-    and Ground.new(car, camera).at(0, 4) is none
+    and ground_of(car, camera).at(0, 4) is none
   expect compare_with_plain(car, camera) > 0
 }
 
 test "projecting a pixel's ground point leads back to the pixel" (_seed: u32) {
   car = any_car()
   camera = any_camera(car)
-  ground = Ground.new(car, camera)
+  ground = ground_of(car, camera)
   for index in 0..camera.width * camera.height by 7 {
     (x, y) = (index % camera.width, index / camera.width)
     point = ground.at(x, y) else continue
@@ -172,7 +172,7 @@ test "projecting a pixel's ground point leads back to the pixel" (_seed: u32) {
 test "the vector code finds exactly the points that `at` does" (_seed: u32) {
   car = any_car()
   camera = any_camera(car)
-  ground = Ground.new(car, camera)
+  ground = ground_of(car, camera)
   var runs = List.filled(camera.height + 1, Run.no_ground())
   for left in 0..camera.width + lanes by lanes {
     ground.trace_runs(left, 0, edit runs)
@@ -192,7 +192,7 @@ test "the vector code finds exactly the points that `at` does" (_seed: u32) {
 test "a rectangle is only ruled out if none of it sees ground in range" (_seed: u32) {
   car = any_car()
   camera = any_camera(car)
-  ground = Ground.new(car, camera)
+  ground = ground_of(car, camera)
   for _ in 0..40 {
     (left, top) = (Sim.below(camera.width), Sim.below(camera.height))
     (width, height) = (1 + Sim.below(8), 1 + Sim.below(8))
@@ -214,22 +214,24 @@ test "a rectangle whose middle is far outside the lens's circle isn't ruled out 
   camera.mount = Mount { height: 1.0, behind: 0.1, pitch_degrees: 30.0, roll_degrees: 90.0 }
   (camera.lens.focal_x, camera.lens.focal_y) = (1.0, 1.0)
   camera.lens.field_of_view_degrees = each(20.0, 100.0, 170.0)
-  ground = Ground.new(hatchback, camera)
+  ground = ground_of(hatchback, camera)
   expect ground.at(80, 60) is not none
   for left in 17..=80 { expect ground.may_see(left, 45, 64, 16, 1.8) }
 }
 
 test "a patch of sky is ruled out" {
-  expect not Ground.new(hatchback, tailgate_camera).may_see(72, 0, 16, 8, 100.0)
+  expect not ground_of(hatchback, tailgate_camera).may_see(72, 0, 16, 8, 100.0)
 }
 
 test "a pixel outside the picture sees no ground" {
-  ground = Ground.new(hatchback, tailgate_camera)
+  ground = ground_of(hatchback, tailgate_camera)
   (x, y) = each((-1, 60), (161, 60), (80, -1), (80, 121), (Int.max_value(), Int.min_value()))
   expect ground.at(x, y) is none
 }
 
 test "a curve that's too steep to tabulate is refused" {
   lens = Lens { ..tailgate_camera.lens, curve: [0.0, 0.0, 0.0, 1e6] }
-  expect RayTable.new(lens) fails BadSetting { name: "lens.curve", .. }
+  expect check_camera(Camera { ..tailgate_camera, lens }, hatchback) fails BadSetting(e)
+    and e.name == "lens.curve"
+  expect RayTable.new(lens) is none
 }

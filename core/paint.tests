@@ -3,6 +3,7 @@ import /tests/samples {
   any_bands, any_camera, any_car, any_close_up, any_steering, between, enlarged, hatchback,
   tailgate_camera,
 }
+import /tests/stages { ground_of }
 import ./camera { Camera, Mount }
 import ./car { Car }
 import ./path { Course }
@@ -94,7 +95,7 @@ fn compare_with_no_tiles(
   steering: F64,
   padding: Size = 0,
 ) -> List<Plans> {
-  ground = Ground.new(car, camera)
+  ground = ground_of(car, camera)
   strips = make_strips(ground, car, style)
   course = Course.new(car, steering)
   pen = Pen.new(car, camera, ground, style.line_width)
@@ -140,7 +141,7 @@ test "positions are kept for the usual angles, and worked out again for a tighte
   (steering, is_usual) = each((23.0, true), (-65.0, false))
   plans = compare_with_no_tiles(hatchback, camera, Style {}, steering)
   groups =
-    make_strips(Ground.new(hatchback, camera), hatchback, Style {}).flat_map(strip => strip.groups)
+    make_strips(ground_of(hatchback, camera), hatchback, Style {}).flat_map(strip => strip.groups)
 
   var missing = 0
   for i, group in groups {
@@ -171,7 +172,7 @@ test "the middle of a wide line is painted without measuring, which changes no p
   camera = enlarged(tailgate_camera, 4)
   _ = compare_with_no_tiles(hatchback, camera, style, 15.0)
 
-  ground = Ground.new(hatchback, camera)
+  ground = ground_of(hatchback, camera)
   outline = Outline.new(Course.new(hatchback, 15.0), style.bands, style.line_width, ground.foot)
   var solid = 0
   for strip in make_strips(ground, hatchback, style) {
@@ -206,5 +207,5 @@ test "a widened line is drawn in a strip that only sees ground beyond the path" 
   camera.lens.center_y = 14.0
   style = Style { bands: [Band { until: 40.0, color: 0xff }] }
   _ = compare_with_no_tiles(hatchback, camera, style, 0.0)
-  expect make_strips(Ground.new(hatchback, camera), hatchback, style)[0].top == 0
+  expect make_strips(ground_of(hatchback, camera), hatchback, style)[0].top == 0
 }

@@ -3,6 +3,7 @@ import /tests/plain
 import /tests/samples {
   any_camera, any_car, any_close_up, any_steering, between, hatchback, tailgate_camera,
 }
+import /tests/stages { ground_of }
 import ./car { Car }
 import ./ground { lanes }
 import ./style { Band }
@@ -10,7 +11,7 @@ import ./tiles { tile_height }
 
 // The strokes for the lines of one band.
 fn strokes_of(car: Car, camera: Camera, line_width: F64, steering: F64, until: F64) -> Strokes {
-  pen = Pen.new(car, camera, Ground.new(car, camera), line_width)
+  pen = Pen.new(car, camera, ground_of(car, camera), line_width)
   course = Course.new(car, steering)
   var strokes = Strokes.new()
   for travel in [0.0, until] { pen.follow_bar(course, travel, 0, edit strokes) }

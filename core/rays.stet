@@ -1,7 +1,6 @@
 // A table that undoes the lens curve, so that vector code needs no search and no trigonometry.
 
 import ./lens { Lens }
-import ./settings { BadSetting }
 
 // The pixel that's (u, v) focal lengths from the center looks along the unit vector
 // (u * spread, v * spread, depth). The entries are evenly spaced by radius, from the center to the
@@ -24,8 +23,9 @@ const rim_margin = 5e-7
 const min_steps = 1 << 10
 pub const max_steps = 1 << 16
 
-// Doubles the table's size until it's fine enough. The lens must have passed `check_lens`.
-pub fn RayTable.new(lens: Lens) -> RayTable {
+// Doubles the table's size until it's fine enough, and returns none if the curve is too steep for
+// the largest. The lens must have passed `check_lens`.
+pub fn RayTable.new(lens: Lens) -> RayTable? {
   var steps = min_steps
   while steps <= max_steps {
     decreases max_steps - steps
@@ -34,7 +34,7 @@ pub fn RayTable.new(lens: Lens) -> RayTable {
     steps *= 2
   }
 
-  fail BadSetting { name: "lens.curve", rule: "smooth enough to interpolate in {max_steps} steps" }
+  none
 }
 
 // Returns none if interpolation strays too far, halfway between any two entries.

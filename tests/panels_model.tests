@@ -9,7 +9,7 @@ import ./samples {
   any_bands, any_camera, any_car, any_close_up, any_panels, any_steering, between, enlarged,
   hatchback, tailgate_camera,
 }
-import /core/ground { Ground }
+import ./stages { ground_of }
 import /core/paint { is_worth_threads }
 import /core/tiles { make_strips }
 
@@ -78,7 +78,7 @@ test "so do those in a picture that's shared among cores, even in the tightest t
   ]
 
   style = Style { line_width }
-  ground = Ground.new(hatchback, camera).with_panels(panels)
+  ground = ground_of(hatchback, camera, panels)
   expect is_worth_threads(make_strips(ground, hatchback, style))
   compare_with_putting_back(format, hatchback, camera, style, panels, steering)
 }

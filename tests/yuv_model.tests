@@ -8,8 +8,9 @@ import ./samples {
   any_bands, any_camera, any_car, any_close_up, any_steering, between, enlarged, hatchback,
   tailgate_camera,
 }
+import ./stages { ground_of }
 import /core/brush { Brush }
-import /core/ground { Ground, Run, lanes }
+import /core/ground { Run, lanes }
 import /core/outline { Outline, no_band }
 import /core/paint { is_worth_threads }
 import /core/path { Course }
@@ -23,7 +24,7 @@ data Warning { band: Int, weight: Int }
 
 // For each pixel that's on a band. Every one is measured against every line, with no tiles.
 fn warnings_of(car: Car, camera: Camera, style: Style, steering: F64) -> List<Warning?> {
-  (ground, course) = (Ground.new(car, camera), Course.new(car, steering))
+  (ground, course) = (ground_of(car, camera), Course.new(car, steering))
   bands = List.filled_by(style.bands.size, i => Band { ..style.bands[i], color: u32(i) })
   pen = Pen.new(car, camera, ground, style.line_width)
   outline = Outline.new(course, bands, style.line_width, ground.foot).widened(course, pen)
@@ -143,7 +144,7 @@ test "so is one that's shared among cores, with lines that run off its right and
   mount = Mount { height: 0.7, behind: 0.3, pitch_degrees: 80.0 }
   camera =
     sized_for(format, Camera { ..enlarged(tailgate_camera, 5), width: 646, height: 421, mount })
-  expect is_worth_threads(make_strips(Ground.new(hatchback, camera), hatchback, Style {}))
+  expect is_worth_threads(make_strips(ground_of(hatchback, camera), hatchback, Style {}))
   expect compare_with_model(format, hatchback, camera, Style {}, 10.0, padding: [1, 123])
 }
 
