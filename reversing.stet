@@ -2,8 +2,12 @@
 //
 // Make an `Overlay` once for a car and its camera, and then call `mark` or `draw` for each frame.
 // For a YUV frame, call `draw_nv12`, `draw_yuyv` or `draw_uyvy`.
+//
+// The terms that the calls' claims use are in promises.stet.
 
 pub module
+
+part promises
 
 // A panic while reversing would take the driver's picture away.
 must not panic
@@ -17,7 +21,7 @@ import ./core/encoding as encodings
 import ./core/ground as grounds { Ground, point_is_seen }
 import ./core/hidden
 import ./core/lens
-import ./core/outline { Outline }
+import ./core/outline { Outline, Tagging }
 import ./core/paint { paint, painted }
 import ./core/panels as dashboard { are_panels_of, check_panels, is_under_panel }
 import ./core/path { Course }
@@ -29,7 +33,7 @@ import ./core/settings
 import ./core/sight { sees_point }
 import ./core/style as styles { check_style }
 import ./core/tiles { Strip, are_strips_of, make_strips }
-import ./core/video { Drawing, only_ground_changes, spares_all_but_ground }
+import ./core/video { Drawing, only_ground_changes, spares_non_ground_bytes }
 
 pub type Car = cars.Car
 pub type Camera = cameras.Camera
@@ -74,10 +78,12 @@ pub type Overlay {
   ground: Ground,
   strips: List<Strip>,
   pen: Pen,
+  brush: Brush,
   reporter: Reporter,
 }
   claim @car.is_valid() and @camera.mount.is_drawable(@car) and @style.is_drawable()
   claim @ground.is_for(@car, @camera) and are_strips_of(@ground, @strips)
+  claim identical(@brush, Brush.new(@camera, @style))
   claim @reporter.is_for(@car, @camera, @style.reach(), @ground.panels)
 
 // Works out the ground that the pixels see, and keeps it where the lines are likely to pass.
@@ -126,24 +132,6 @@ pub fn Overlay.new(
   Overlay.assemble(car, camera, rays, style, panels)
 }
 
-// The settings must have passed their checks.
-fn Overlay.assemble(
-  car: Car,
-  camera: Camera,
-  take rays: RayTable,
-  take style: Style,
-  panels: [Panel],
-) -> Overlay {
-  proved require car.is_valid(), camera.mount.is_drawable(car), style.is_drawable()
-  proved require Side.of(camera.width) is not none, Side.of(camera.height) is not none
-
-  ground = Ground.new(car, camera, rays, panels)
-  strips = make_strips(ground, car, style)
-  pen = Pen.new(car, camera, ground, style.line_width)
-  reporter = Reporter.new(car, camera, style.reach(), panels)
-  Overlay { car, camera, style, ground, strips, pen, reporter }
-}
-
 // Returns the picture with the path drawn on it, and the parts of the path that are out of view.
 // The steering angle is the front wheels', and is positive to the driver's right.
 pub fn Overlay.mark(self, take picture: Picture, steering_degrees: F64) -> Marked
@@ -163,12 +151,7 @@ pub fn Overlay.mark(self, take picture: Picture, steering_degrees: F64) -> Marke
   }
 
   claim if succeeds {
-    @spares_all_but_ground(before, result.picture.pixels, @camera.width)
-      and @spares_panels(before, result.picture.pixels, @camera.width)
-  }
-
-  claim if succeeds {
-    @has_drawn(before, result.picture.pixels, @camera.width, steering_degrees)
+    @has_marked_pixels(before, result.picture.pixels, @camera.width, steering_degrees)
   }
 
   claim if succeeds { @has_reported(result.hidden, steering_degrees) }
@@ -188,9 +171,10 @@ pub fn Overlay.draw(self, edit pixels: [u32], stride: Int, steering_degrees: F64
     == (@camera.width <= pixels.size - (@camera.height - 1) * stride <= stride
       and Course.new(@car, steering_degrees) succeeds)
   claim if fails { pixels == old pixels }
-  claim if succeeds { @spares_all_but_ground(old pixels, pixels, stride) }
-  claim if succeeds { @spares_panels(old pixels, pixels, stride) }
-  claim if succeeds { @has_drawn(old pixels, pixels, stride, steering_degrees) }
+  claim if succeeds {
+    @has_marked_pixels(old pixels, pixels, stride, steering_degrees)
+  }
+
   claim if succeeds { @has_reported(result, steering_degrees) }
 
   // The last row needn't be padded.
@@ -198,12 +182,8 @@ pub fn Overlay.draw(self, edit pixels: [u32], stride: Int, steering_degrees: F64
   if not (@ground.width <= last_row <= stride) { fail @wrong_size() }
 
   course = Course.new(@car, steering_degrees)
-  outline = Outline.new(course, @style.bands, @style.line_width, @ground.foot).widened(course, @pen)
-
-  // Only a picture of one row can have a stride that's longer than its buffer, and it isn't used.
-  row_step = min(stride, pixels.size)
-  paint(@ground, @strips, outline, Brush.new(@camera, @style), edit pixels, row_step)
-
+  outline = @outline(course, :by_color)
+  paint(@ground, @strips, outline, @brush, edit pixels, row_step(stride, pixels.size))
   @reporter.find_hidden(course)
 }
 
@@ -226,17 +206,8 @@ pub fn Overlay.draw_nv12(
       and Course.new(@car, steering_degrees) succeeds)
   claim if fails { y == old y and uv == old uv }
   claim if succeeds {
-    spares_all_but_ground(@ground, :y, old y, y, y_stride)
-      and spares_all_but_ground(@ground, :uv, old uv, uv, uv_stride)
-  }
-
-  claim if succeeds {
-    @spares_panels_in(:y, old y, y, y_stride) and @spares_panels_in(:uv, old uv, uv, uv_stride)
-  }
-
-  claim if succeeds {
-    @has_drawn_plane(:y, old y, y, y_stride, encoding, steering_degrees)
-      and @has_drawn_plane(:uv, old uv, uv, uv_stride, encoding, steering_degrees)
+    @has_marked_plane(:y, old y, y, y_stride, encoding, steering_degrees)
+      and @has_marked_plane(:uv, old uv, uv, uv_stride, encoding, steering_degrees)
   }
 
   claim if succeeds { @has_reported(result, steering_degrees) }
@@ -244,11 +215,8 @@ pub fn Overlay.draw_nv12(
   check_plane(:y, @ground.width, @ground.height, y.size, y_stride)
   check_plane(:uv, @ground.width, @ground.height, uv.size, uv_stride)
   course = Course.new(@car, steering_degrees)
-
-  // As in `draw`, only a plane of one row can have a stride that's longer than it is.
-  (y_step, uv_step) = (min(y_stride, y.size), min(uv_stride, uv.size))
   drawing = @drawing(course, encoding)
-  drawing.paint_nv12(edit y, y_step, edit uv, uv_step)
+  drawing.paint_nv12(edit y, row_step(y_stride, y.size), edit uv, row_step(uv_stride, uv.size))
 
   // In each plane, a byte only has a weight if every pixel that shares it is ground.
   proof only_ground_changes(drawing, :y, old y, y, y_stride)
@@ -268,15 +236,9 @@ pub fn Overlay.draw_yuyv(
   claim succeeds == (@fits(:yuyv, bytes, stride) and Course.new(@car, steering_degrees) succeeds)
   claim if fails { bytes == old bytes }
   claim if succeeds {
-    spares_all_but_ground(@ground, :yuyv, old bytes, bytes, stride)
+    @has_marked_plane(:yuyv, old bytes, bytes, stride, encoding, steering_degrees)
+      and @has_reported(result, steering_degrees)
   }
-
-  claim if succeeds { @spares_panels_in(:yuyv, old bytes, bytes, stride) }
-  claim if succeeds {
-    @has_drawn_plane(:yuyv, old bytes, bytes, stride, encoding, steering_degrees)
-  }
-
-  claim if succeeds { @has_reported(result, steering_degrees) }
 
   @draw_packed(:yuyv, edit bytes, stride, encoding, steering_degrees)
 }
@@ -293,139 +255,11 @@ pub fn Overlay.draw_uyvy(
   claim succeeds == (@fits(:uyvy, bytes, stride) and Course.new(@car, steering_degrees) succeeds)
   claim if fails { bytes == old bytes }
   claim if succeeds {
-    spares_all_but_ground(@ground, :uyvy, old bytes, bytes, stride)
+    @has_marked_plane(:uyvy, old bytes, bytes, stride, encoding, steering_degrees)
+      and @has_reported(result, steering_degrees)
   }
-
-  claim if succeeds { @spares_panels_in(:uyvy, old bytes, bytes, stride) }
-  claim if succeeds {
-    @has_drawn_plane(:uyvy, old bytes, bytes, stride, encoding, steering_degrees)
-  }
-
-  claim if succeeds { @has_reported(result, steering_degrees) }
 
   @draw_packed(:uyvy, edit bytes, stride, encoding, steering_degrees)
-}
-
-fn Overlay.draw_packed(
-  self,
-  plane: Plane,
-  edit bytes: [u8],
-  stride: Int,
-  encoding: Encoding,
-  steering_degrees: F64,
-) -> List<Hidden> {
-  proved require plane is :yuyv | :uyvy
-
-  claim terminates
-  claim succeeds == (@fits(plane, bytes, stride) and Course.new(@car, steering_degrees) succeeds)
-  claim if fails { bytes == old bytes }
-  claim if succeeds {
-    spares_all_but_ground(@ground, plane, old bytes, bytes, stride)
-  }
-
-  claim if succeeds {
-    @has_drawn_plane(plane, old bytes, bytes, stride, encoding, steering_degrees)
-  }
-
-  claim if succeeds { @has_reported(result, steering_degrees) }
-
-  check_plane(plane, @ground.width, @ground.height, bytes.size, stride)
-  course = Course.new(@car, steering_degrees)
-  drawing = @drawing(course, encoding)
-  drawing.paint_packed(plane, edit bytes, min(stride, bytes.size))
-  proof only_ground_changes(drawing, plane, old bytes, bytes, stride)
-  @reporter.find_hidden(course)
-}
-
-fn Overlay.drawing(self, course: Course, encoding: Encoding) -> Drawing {
-  outline = Outline.new(course, @style.bands, @style.line_width, @ground.foot, :by_index)
-  Drawing {
-    ground: @ground,
-    strips: @strips,
-    outline: outline.widened(course, @pen),
-    brush: Brush.new(@camera, @style),
-    palette: Palette.new(@style.bands, encoding),
-  }
-}
-
-spec fn Overlay.fits(self, plane: Plane, bytes: [u8], stride: Int) -> Bool {
-  is_plane_of(plane, @camera.width, @camera.height, bytes.size, stride)
-}
-
-// Each byte has been blended just once, as the marks of the pixels that share it say.
-spec fn Overlay.has_drawn_plane(
-  self,
-  plane: Plane,
-  before: [u8],
-  after: [u8],
-  stride: Int,
-  encoding: Encoding,
-  steering_degrees: F64,
-) -> Bool {
-  course = Course.new(@car, steering_degrees) catch _ { return false }
-  outline = Outline.new(course, @style.bands, @style.line_width, @ground.foot, :by_index)
-  drawing = Drawing {
-    ground: @ground,
-    strips: @strips,
-    outline: outline.widened(course, @pen),
-    brush: Brush.new(@camera, @style),
-    palette: Palette.new(@style.bands, encoding),
-  }
-
-  drawing.has_drawn(plane, before, after, stride, 0)
-}
-
-// Only pixels that see the ground have changed, and so no padding has. Nor has any top byte.
-spec fn Overlay.spares_all_but_ground(self, before: [u32], after: [u32], stride: Int) -> Bool {
-  after.size == before.size and stride > 0 and every at, pixel in before {
-    after[at] >> 24 == pixel >> 24
-      and (after[at] == pixel or @ground.sees(at % stride, at / stride))
-  }
-}
-
-// No pixel that's under a panel has changed.
-spec fn Overlay.spares_panels(self, before: [u32], after: [u32], stride: Int) -> Bool {
-  after.size == before.size and stride > 0 and every at, pixel in before {
-    if is_under_panel(@ground.panels, at % stride, at / stride) { after[at] == pixel }
-  }
-}
-
-// Nor has any byte of a plane that such a pixel has a share in.
-spec fn Overlay.spares_panels_in(
-  self,
-  plane: Plane,
-  before: [u8],
-  after: [u8],
-  stride: Int,
-) -> Bool {
-  after.size == before.size and stride > 0 and every at in 0..before.size, x: Int, y: Int {
-    if is_under_panel(@ground.panels, x, y) and has_share(plane, at % stride, at / stride, x, y) {
-      after[at] == before[at]
-    }
-  }
-}
-
-// Each pixel has been marked just once, as the frame's plans say for its place in the picture.
-spec fn Overlay.has_drawn(
-  self,
-  before: [u32],
-  after: [u32],
-  stride: Int,
-  steering_degrees: F64,
-) -> Bool {
-  course = Course.new(@car, steering_degrees) catch _ { return false }
-  outline = Outline.new(course, @style.bands, @style.line_width, @ground.foot).widened(course, @pen)
-  brush = Brush.new(@camera, @style)
-  after.size == before.size and stride > 0 and every at, pixel in before {
-    after[at] == painted(@ground, @strips, outline, brush, at % stride, at / stride, pixel)
-  }
-}
-
-// The report has what's out of view and nothing that's far from it, provided that the vector code's
-// estimates are right.
-spec fn Overlay.has_reported(self, report: [Hidden], steering_degrees: F64) -> Bool {
-  course = Course.new(@car, steering_degrees) catch _ { return false }
-  if @reporter.estimates_are_right(course) { @reporter.is_report(course, report) }
 }
 
 // Returns the ground point that the middle of a pixel sees. There's none for the sky, the bumper,
@@ -449,6 +283,62 @@ pub fn Overlay.ground_at(self, x: Int, y: Int) -> GroundPoint? {
 
   @ground.at(x, y)
 }
+
+// The settings must have passed their checks.
+fn Overlay.assemble(
+  car: Car,
+  camera: Camera,
+  take rays: RayTable,
+  take style: Style,
+  panels: [Panel],
+) -> Overlay {
+  proved require car.is_valid(), camera.mount.is_drawable(car), style.is_drawable()
+  proved require Side.of(camera.width) is not none, Side.of(camera.height) is not none
+
+  ground = Ground.new(car, camera, rays, panels)
+  strips = make_strips(ground, car, style)
+  pen = Pen.new(car, camera, ground, style.line_width)
+  reporter = Reporter.new(car, camera, style.reach(), panels)
+  brush = Brush.new(camera, style)
+  Overlay { car, camera, style, ground, strips, pen, brush, reporter }
+}
+
+fn Overlay.draw_packed(
+  self,
+  plane: Plane,
+  edit bytes: [u8],
+  stride: Int,
+  encoding: Encoding,
+  steering_degrees: F64,
+) -> List<Hidden> {
+  proved require plane is :yuyv | :uyvy
+
+  check_plane(plane, @ground.width, @ground.height, bytes.size, stride)
+  course = Course.new(@car, steering_degrees)
+  drawing = @drawing(course, encoding)
+  drawing.paint_packed(plane, edit bytes, row_step(stride, bytes.size))
+  proof only_ground_changes(drawing, plane, old bytes, bytes, stride)
+  @reporter.find_hidden(course)
+}
+
+fn Overlay.outline(self, course: Course, tagging: Tagging) -> Outline {
+  Outline.new(course, @style.bands, @style.line_width, @ground.foot, tagging).widened(course, @pen)
+}
+
+// For a YUV frame.
+fn Overlay.drawing(self, course: Course, encoding: Encoding) -> Drawing {
+  Drawing {
+    ground: @ground,
+    strips: @strips,
+    outline: @outline(course, :by_index),
+    brush: @brush,
+    palette: Palette.new(@style.bands, encoding),
+  }
+}
+
+// A buffer of one row can come with any stride, which is never used. It's cut down to the buffer's
+// size so that nothing overflows. No other buffer is accepted with a stride that's so long.
+inline fn row_step(stride: Int, buffer_size: Size) -> Int { min(stride, buffer_size) }
 
 fn Overlay.wrong_size(self) -> WrongSize {
   WrongSize { width: @camera.width, height: @camera.height }

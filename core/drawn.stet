@@ -55,7 +55,7 @@ spec fn Drawing.shared_mark(self, x: Int, y: Int, shares_rows: Bool) -> Mark {
 }
 
 // No byte changes that's padding, or that a pixel without a ground point has a share in.
-pub spec fn spares_all_but_ground(
+pub spec fn spares_non_ground_bytes(
   ground: Ground,
   plane: Plane,
   before: [u8],
@@ -85,7 +85,7 @@ pub proof fn only_ground_changes(
 ) {
   require drawing.has_drawn(plane, before, after, stride, 0)
 
-  claim spares_all_but_ground(drawing.ground, plane, before, after, stride)
+  claim spares_non_ground_bytes(drawing.ground, plane, before, after, stride)
 }
 
 // A byte that belongs to the ground goes to the nearest band of the pixels that share it, at the
