@@ -105,16 +105,16 @@ inline fn mix_halves(
     prove halves[k] == mixed_half(before[k], added[k], low_weights[k], high_weights[k])
   }
 
-  var joined = [u32(0); lanes]
+  var wholes = [u32(0); lanes]
   for k in 0..lanes {
-    invariant every j in 0..k { joined[j] == mixed(pixels[j], colors[j], low_weights[2 * j]) }
+    invariant every j in 0..k { wholes[j] == mixed(pixels[j], colors[j], low_weights[2 * j]) }
 
-    joined[k] = u32(halves[2 * k]) | (u32(halves[2 * k + 1]) << 16)
-    prove joined[k] == halves[2 * k] + halves[2 * k + 1] * 0x1_0000
+    wholes[k] = u32(halves[2 * k]) | (u32(halves[2 * k + 1]) << 16)
+    prove wholes[k] == halves[2 * k] + halves[2 * k + 1] * 0x1_0000
     proof halves_make_pixel(pixels[k], colors[k], low_weights[2 * k])
   }
 
-  for k in 0..lanes { pixels[k] = joined[k] }
+  for k in 0..lanes { pixels[k] = wholes[k] }
 }
 
 spec fn mixed_half(before: u16, added: u16, low: ShortWeight, high: ShortWeight) -> Int {

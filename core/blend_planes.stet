@@ -10,15 +10,15 @@ import ./tiles { tile_height }
 
 // Where a tile is in its strip, and how much of it is in the picture, which may be none. It's all
 // in pixels.
-pub data Area { left: Size, top: Size, width: Int, height: Int }
+pub data TileArea { left: Size, top: Size, width: Int, height: Int }
 
-pub inline fn Area.is_whole(self) -> Bool { @width == lanes and @height == tile_height }
+pub inline fn TileArea.is_whole(self) -> Bool { @width == lanes and @height == tile_height }
 
 // `bytes` starts at the strip's top left.
 pub inline fn blend_tile(
   coats: TileCoats,
   plane: Plane,
-  area: Area,
+  area: TileArea,
   edit bytes: [u8],
   stride: Size,
 ) {
@@ -38,7 +38,7 @@ pub inline fn blend_tile(
 pub inline fn blend_whole_tile(
   coats: TileCoats,
   plane: Plane,
-  area: Area,
+  area: TileArea,
   edit bytes: [u8],
   stride: Size,
 ) {
@@ -56,7 +56,7 @@ pub inline fn blend_whole_tile(
 }
 
 // For a tile that the picture's edge cuts off.
-fn blend_by_bytes(coats: TileCoats, plane: Plane, area: Area, edit bytes: [u8], stride: Size) {
+fn blend_by_bytes(coats: TileCoats, plane: Plane, area: TileArea, edit bytes: [u8], stride: Size) {
   proved require area.is_in(plane, bytes, stride)
 
   claim has_blended(coats, plane, area, old bytes, bytes, stride)
@@ -77,7 +77,7 @@ fn blend_by_bytes(coats: TileCoats, plane: Plane, area: Area, edit bytes: [u8], 
 inline fn blend_by_runs(
   coats: TileCoats,
   plane: Plane,
-  area: Area,
+  area: TileArea,
   edit bytes: [u8],
   stride: Size,
 ) {

@@ -88,7 +88,7 @@ pub inline fn tile_coats(
   shares_rows: Bool,
 ) -> TileCoats {
   claim every row, coats in result {
-    both = joined(marks[row], marks[if shares_rows { partner(row) } else { row }])
+    both = shared_marks(marks[row], marks[if shares_rows { partner(row) } else { row }])
     every k in 0..lanes {
       coats.luma.has(k, palette.luma(marks[row].tag[k]), marks[row].weight[k])
         and coats.chroma.is_shared(k, both, palette)
@@ -102,7 +102,7 @@ pub inline fn tile_coats(
 
   if shares_rows {
     for half in 0..tile_height / 2 {
-      chroma = shared_coat(joined(marks[2 * half], marks[2 * half + 1]), palette)
+      chroma = shared_coat(shared_marks(marks[2 * half], marks[2 * half + 1]), palette)
       (coats[2 * half].chroma, coats[2 * half + 1].chroma) = (chroma, chroma)
     }
   } else {
@@ -127,7 +127,7 @@ pub spec fn Coat.is_shared(self, k: Lane16, marks: Marks, palette: Palette) -> B
 inline fn shared_coat(marks: Marks, palette: Palette) -> Coat {
   claim every k in 0..lanes { result.is_shared(k, marks, palette) }
 
-  pairs = joined(marks, with_pairs_swapped(marks))
+  pairs = shared_marks(marks, with_pairs_swapped(marks))
   var weights = [Weight(0); lanes]
   for k in 0..lanes {
     weights[k] = if pairs.is_ground[k] != 0 { pairs.weight[k] } else { 0 }
@@ -137,7 +137,7 @@ inline fn shared_coat(marks: Marks, palette: Palette) -> Coat {
 }
 
 // Two pixels together have the nearer band and the greater weight, and are ground if both are.
-pub inline fn joined(a: Marks, b: Marks) -> Marks {
+pub inline fn shared_marks(a: Marks, b: Marks) -> Marks {
   claim every k in 0..lanes {
     result.tag[k] == min(a.tag[k], b.tag[k])
       and result.weight[k] == max(a.weight[k], b.weight[k])

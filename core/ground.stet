@@ -186,7 +186,7 @@ spec fn Ground.is_run_under(self, panels: [Panel], left: Int, y: Int, run: Run) 
 }
 
 // Whether a run has lost the ground that a panel covers, and no other.
-spec fn has_covered(panel: Panel, left: Int, y: Int, before: Run, after: Run) -> Bool {
+spec fn has_blanked(panel: Panel, left: Int, y: Int, before: Run, after: Run) -> Bool {
   every k in 0..lanes {
     is_covered = panel.covers(left + k, y)
     identical(after.right[k], if is_covered { F32.nan() } else { before.right[k] })
@@ -265,13 +265,13 @@ pub simd fn Ground.trace_runs(self, left: Size, top: Size, edit runs: [Run]) {
   for _done, panel in @panels {
     invariant every row, run in runs { @is_run_under(@panels[.._done], left, top + row, run) }
 
-    cover(panel, left, top, edit runs)
+    blank_under_panel(panel, left, top, edit runs)
   }
 }
 
 // Takes away the ground that a panel covers, in the run at (left, top) and those below it.
-inline fn cover(panel: Panel, left: Size, top: Size, edit runs: [Run]) {
-  claim every row, before in old runs { has_covered(panel, left, top + row, before, runs[row]) }
+inline fn blank_under_panel(panel: Panel, left: Size, top: Size, edit runs: [Run]) {
+  claim every row, before in old runs { has_blanked(panel, left, top + row, before, runs[row]) }
 
   // The lanes that it covers, in numbers that are narrow enough for a vector to compare.
   start = i128(panel.left) - left

@@ -12,8 +12,8 @@ import ./strokes { Strokes, reach }
 
 // A line is cut into pieces, and each half of a piece becomes a stroke. These limits on a half keep
 // it from bending in ways that the piece's ends and middle don't show.
-const max_angle = 0.125  // In radians, as seen from the camera.
-const max_length = 48.0  // In pixels.
+const max_angle = 0.125         // In radians, as seen from the camera.
+const max_stroke_length = 48.0  // In pixels.
 
 // How many pixels a piece's middle may be from halfway between its ends. Its two strokes stray from
 // the line by about a quarter of that.
@@ -114,7 +114,7 @@ fn Pen.judge(self, start: GroundPoint, middle: GroundPoint, end: GroundPoint) ->
   if not (outside - 2.0 * length <= F64(reach)) { return :left_out }
 
   bend = (a.mix(c, 0.5) - b).length()
-  if length <= max_length and bend <= max_bend { return :straight(a, b, c) }
+  if length <= max_stroke_length and bend <= max_bend { return :straight(a, b, c) }
   if angle > min_angle { :too_long } else { :left_out }
 }
 

@@ -110,7 +110,7 @@ fn Reporter.findings(self, course: Course) -> List<Findings> {
   if @view.panels.is_empty() { return checks }
 
   @search(course, edit checks)
-  joined(checks)
+  with_gaps_closed(checks)
 }
 
 fn steps_in(length: F64, longest_step: F64) -> Steps {

@@ -10,19 +10,19 @@ fn stretches_in(checks: [Findings]) -> List<Stretch> {
   require not checks.is_empty()
 
   claim every stretch in result { stretch.is_in(checks) }
-  claim every p: Part, c: Cause { cover(result, checks, p, c) }
+  claim every p: Part, c: Cause { has_stretches_for(result, checks, p, c) }
 
   // Most of a path is in view, so the searches stop after the last check that isn't.
   count = (checks.find_last_where(findings => findings != 0) else 0) + 1
   var stretches = List<Stretch>()
   for _p, part in Part.all {
     invariant every p: Part, c: Cause {
-      if Int(p) < _p { cover(stretches, checks, p, c) }
+      if Int(p) < _p { has_stretches_for(stretches, checks, p, c) }
     }
 
     for _c, cause in Cause.all {
       invariant every p: Part, c: Cause {
-        if Int(p) < _p or (p == part and Int(c) < _c) { cover(stretches, checks, p, c) }
+        if Int(p) < _p or (p == part and Int(c) < _c) { has_stretches_for(stretches, checks, p, c) }
       }
 
       add_stretches(checks, count, part, cause, edit stretches)
@@ -45,7 +45,7 @@ fn add_stretches(
   proved require every stretch in stretches { stretch.is_in(checks) }
 
   claim every stretch in stretches { stretch.is_in(checks) }
-  claim cover(stretches, checks, part, cause)
+  claim has_stretches_for(stretches, checks, part, cause)
   claim every stretch in old stretches { stretches.has(stretch) }
 
   var first: Size = 0
@@ -75,7 +75,7 @@ fn Reporter.in_meters(self, stretch: Stretch) -> Hidden {
 
 // Makes one stretch of two that are outside the picture and meet at a check, since a panel may pass
 // between that check's points.
-fn joined(checks: [Findings]) -> List<Findings> {
+fn with_gaps_closed(checks: [Findings]) -> List<Findings> {
   claim result.size == checks.size
   claim every step, findings in result, part: Part, cause: Cause {
     has_finding(findings, part, cause)

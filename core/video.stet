@@ -5,7 +5,7 @@ part drawn, proofs/video
 import masks { Lane16 }
 import parallel
 import ./blend { mixed_byte }
-import ./blend_planes { Area, blend_tile, blend_whole_tile, has_blended }
+import ./blend_planes { TileArea, blend_tile, blend_whole_tile, has_blended }
 import ./brush { Brush }
 import ./camera { max_side }
 import ./coats { Palette, TileCoats, even_coats, partner, tile_coats }
@@ -280,11 +280,11 @@ inline fn Drawing.coat_by_measuring(
   tile_coats(marks, @palette, shares_rows)
 }
 
-inline fn Drawing.area_of(self, top: Size, group: Group, tile: Lane16) -> Area {
+inline fn Drawing.area_of(self, top: Size, group: Group, tile: Lane16) -> TileArea {
   require top < @ground.height, group.left < @ground.width
 
   left = group.left + tile_left(tile)
-  Area {
+  TileArea {
     left,
     top: tile_top(tile),
     width: min(lanes, @ground.width - left),

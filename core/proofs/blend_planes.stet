@@ -3,7 +3,7 @@
 part of blend_planes
 
 // Whether a plane has room for the area, and the area has whole rows of the plane.
-pub spec fn Area.is_in(self, plane: Plane, bytes: [u8], stride: Size) -> Bool {
+pub spec fn TileArea.is_in(self, plane: Plane, bytes: [u8], stride: Size) -> Bool {
   (right, bottom) = (@left + @width, @top + @height)
   stride > 0 and @width <= lanes and @height <= tile_height and match plane {
     :y => right <= stride and (bottom - 1) * stride + right <= bytes.size
@@ -19,7 +19,7 @@ pub spec fn Area.is_in(self, plane: Plane, bytes: [u8], stride: Size) -> Bool {
 pub spec fn has_blended(
   coats: TileCoats,
   plane: Plane,
-  area: Area,
+  area: TileArea,
   before: [u8],
   after: [u8],
   stride: Size,
@@ -29,7 +29,7 @@ pub spec fn has_blended(
   }
 }
 
-pub spec fn Area.blended(
+pub spec fn TileArea.blended(
   self,
   coats: TileCoats,
   plane: Plane,

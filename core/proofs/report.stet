@@ -8,7 +8,12 @@ spec fn Stretch.is_in(self, checks: [Findings]) -> Bool {
 }
 
 // Whether every check with this finding is in one of the stretches.
-spec fn cover(stretches: [Stretch], checks: [Findings], part: Part, cause: Cause) -> Bool {
+spec fn has_stretches_for(
+  stretches: [Stretch],
+  checks: [Findings],
+  part: Part,
+  cause: Cause,
+) -> Bool {
   every step, findings in checks {
     if has_finding(findings, part, cause) {
       any s in stretches {
@@ -64,7 +69,7 @@ proof fn stretches_make_report(
   require checks.size == reporter.steps + 1, report.size == stretches.size
   require reporter.are_findings(course, checks)
   require every stretch in stretches { stretch.is_in(checks) }
-  require every p: Part, c: Cause { cover(stretches, checks, p, c) }
+  require every p: Part, c: Cause { has_stretches_for(stretches, checks, p, c) }
   require every i, stretch in stretches { identical(report[i], reporter.in_meters(stretch)) }
   claim reporter.is_report(course, report)
 
@@ -85,7 +90,7 @@ proof fn stretches_make_report(
   prove every step in 0..=reporter.steps, p: Part, c: Cause {
     if has_finding(checks[step], p, c) { reporter.is_reported(report, step, p, c) }
   } by {
-    prove cover(stretches, checks, p, c)
+    prove has_stretches_for(stretches, checks, p, c)
     if stretches.find_where(s => s.part == p and s.cause == c and s.first <= step < s.end)
         is some(i) {
       travel_grows(reporter, min(step + 1, reporter.steps), min(stretches[i].end, reporter.steps))
