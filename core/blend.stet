@@ -3,7 +3,7 @@
 // Each of a pixel's three low bytes is mixed to the nearest value, and its top byte is kept. The
 // work is done on halves of pixels, since a vector multiplies 16-bit numbers much faster.
 
-import ./ground { lanes }
+import ./lanes { lanes }
 
 // How much of a band's color is mixed in, in 256ths.
 pub type Weight = u32 where it <= 256

@@ -4,7 +4,7 @@ part proofs/blend_planes
 
 import ./blend { high_bytes_join, mix }
 import ./coats { Coat, Coats, TileCoats }
-import ./ground { lanes }
+import ./lanes { lanes }
 import ./planes { Plane }
 import ./tiles { tile_height }
 

@@ -2,8 +2,8 @@
 
 import masks { bitmask_x16 }
 import ./car { Car }
-import ./ground { Ground, Lanes, Run, lanes }
-import ./outline { greater, lesser }
+import ./ground { Ground, Run }
+import ./lanes { Lanes, greater, lanes, lesser }
 import ./strokes { max_widening }
 import ./style { Style }
 

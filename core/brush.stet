@@ -3,8 +3,9 @@
 import ./blend { Weight, mixed }
 import ./boxes { Boxes }
 import ./camera { Camera }
-import ./ground { Lanes, Run, lanes, meters_per_radian }
-import ./outline { Measures, greater, has_bit, lesser }
+import ./ground { Run, meters_per_radian }
+import ./lanes { Lanes, greater, has_bit, lanes, lesser }
+import ./outline { Measures }
 import ./style { Style }
 import ./tiles { Group }
 

@@ -6,7 +6,7 @@ import masks { Lane16 }
 import cpu/simd
 import ./blend { ShortWeight, Weight, mixed_byte }
 import ./encoding { Encoding, Yuv, encode }
-import ./ground { lanes }
+import ./lanes { lanes }
 import ./paint { Mark, Marks }
 import ./style { Band, max_bands }
 import ./tiles { tile_height }

@@ -9,8 +9,8 @@ import vectors { Vec3, vec2, vec3 }
 import ./bumper { Bumper }
 import ./camera { Camera, Mount }
 import ./car { Car }
-import ./ground { Lanes, lanes, tolerance }
-import ./outline { greater, lesser }
+import ./ground { tolerance }
+import ./lanes { Lanes, greater, lanes, lesser }
 import ./path { Pose }
 import ./rectangle { Rectangle }
 import ./view { View }

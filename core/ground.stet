@@ -7,14 +7,11 @@ import cpu/simd
 import ./bumper { Bumper, hides_what_it_meets }
 import ./camera { Camera, Mount, Side }
 import ./car { Car, GroundPoint }
+import ./lanes { Lanes, lanes }
 import ./lens { Lens }
 import ./panels { Panel, is_under_panel }
 import ./rays { RayTable, max_steps }
 import ./sight { landing, meets_bumper, sees_point }
-
-// How many pixels the vector code takes at once.
-pub const lanes = 16
-pub type Lanes = [F32; lanes]
 
 // The most that a pixel's ray is out by, in radians.
 const ray_tolerance = 1e-5

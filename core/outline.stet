@@ -9,7 +9,8 @@ part plans, precedence
 import masks { Lane16, bitmask_x16 }
 import ./boxes { Boxes }
 import ./car { GroundPoint }
-import ./ground { Lanes, Run, lanes }
+import ./ground { Run }
+import ./lanes { Lanes, greater, has_bit, lanes, lesser }
 import ./path { Course }
 import ./pen { Pen }
 import ./strokes { Strokes, Widening }
@@ -339,12 +340,3 @@ inline fn is_reached(past_start: F32, past_end: F32) -> Bool {
 }
 
 inline fn square(x: F32) -> F32 { x * x }
-
-// Unlike `min` and `max`, each of these is one instruction. They return b if either is NaN.
-pub inline fn lesser(a: F32, b: F32) -> F32 {
-  if a < b { a } else { b }
-}
-
-pub inline fn greater(a: F32, b: F32) -> F32 {
-  if a > b { a } else { b }
-}

@@ -7,12 +7,13 @@ import ./blend { Weight, blend, mixed, tint }
 import ./boxes { Boxes }
 import ./brush { Brush }
 import ./camera { max_side }
-import ./ground { Ground, Run, lanes }
-import ./outline { Lines, Measures, Outline, Plans, Tag, has_bit, no_band }
+import ./ground { Ground, Run }
+import ./lanes { has_bit, lanes, set_bits }
+import ./outline { Lines, Measures, Outline, Plans, Tag, no_band }
 import ./strokes { Widening }
 import ./tiles {
   Group, Strip, TileRuns, Traced, are_strips_of, group_side, group_width, is_all_ground, is_tile,
-  rank, set_bits, strip_height, tile_height, tile_left, tile_top,
+  rank, strip_height, tile_height, tile_left, tile_top,
 }
 
 // Waking other cores takes longer than painting a picture with fewer groups of tiles than this.

@@ -5,7 +5,7 @@ import /tests/samples {
 }
 import /tests/stages { ground_of }
 import ./car { Car }
-import ./ground { lanes }
+import ./lanes { lanes }
 import ./style { Band }
 import ./tiles { tile_height }
 

@@ -181,8 +181,6 @@ inline fn Station.play(self, width: F32, depth: F32) -> (F32, F32) {
   (width * @cos.abs() + depth * @sin.abs(), width * @sin.abs() + depth * @cos.abs())
 }
 
-pub inline fn has_bit(mask: u16, lane: Lane16) -> Bool { mask >> lane & 1 == 1 }
-
 inline fn mask_of(flags: [u32; lanes]) -> u16 {
   claim every k in 0..lanes { has_bit(result, k) == (flags[k] != 0) }
 

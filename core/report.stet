@@ -8,8 +8,8 @@ part checks, reported, search, stretches, proofs/report, proofs/search
 import ./camera { Camera }
 import ./car { Car, GroundPoint }
 import ./estimate { Estimator, Poses, behind_bumper_bit, in_doubt_bit, outside_picture_bit }
-import ./ground { lanes }
 import ./hidden { Cause, Hidden, Part }
+import ./lanes { lanes }
 import ./panels { Panel }
 import ./path { Course, Pose }
 import ./settings { is_length }

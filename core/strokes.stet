@@ -6,8 +6,7 @@
 import masks { bitmask_x16 }
 import vectors { Vec2, vec2 }
 import ./camera { max_side }
-import ./ground { Lanes, lanes }
-import ./outline { greater }
+import ./lanes { Lanes, greater, lanes }
 import ./tiles { strip_height, tile_height }
 
 // A pixel is covered by this much, less its distance from a stroke. It has a tenth to spare over

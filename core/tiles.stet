@@ -5,12 +5,13 @@
 
 part proofs/tiles
 
-import masks { Lane16, bitmask_x16, clear_first_set_bit, first_set_bit }
+import masks { Lane16, bitmask_x16 }
 import parallel
 import ./boxes { Bounds, Boxes, Disk, markable_ground }
 import ./car { Car }
-import ./ground { Ground, Run, lanes }
-import ./outline { Outline, Plans, has_bit }
+import ./ground { Ground, Run }
+import ./lanes { has_bit, lanes }
+import ./outline { Outline, Plans }
 import ./path { Course }
 import ./strokes { Strokes, no_station }
 import ./style { Style, max_bands }
@@ -258,26 +259,3 @@ pub inline fn Group.widened_tiles(self, top: Size, strokes: Strokes, plans: Plan
 // These two say where a tile is in its group, in pixels.
 pub inline fn tile_left(tile: Lane16) -> Size { tile % group_side * lanes }
 pub inline fn tile_top(tile: Lane16) -> Size { tile / group_side * tile_height }
-
-// Loops over the lanes whose bits are set in a mask, from the lowest.
-pub data SetBits { mask: u16 }
-
-pub inline fn set_bits(mask: u16) -> SetBits { SetBits { mask } }
-
-pub SetBits is Iterator {
-  inline fn next(edit self) -> Lane16? {
-    claim if result is some(lane) {
-      has_bit(old @mask, lane) and @mask < old @mask
-    } else {
-      old @mask == 0
-    }
-
-    claim every k in 0..lanes { has_bit(@mask, k) == (has_bit(old @mask, k) and result != k) }
-
-    if @mask == 0 { return none }
-
-    lane = first_set_bit(@mask)
-    @mask = u16(clear_first_set_bit(@mask))
-    lane
-  }
-}

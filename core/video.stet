@@ -9,8 +9,9 @@ import ./blend_planes { TileArea, blend_tile, blend_whole_tile, has_blended }
 import ./brush { Brush }
 import ./camera { max_side }
 import ./coats { Palette, TileCoats, even_coats, partner, tile_coats }
-import ./ground { Ground, lanes }
-import ./outline { Outline, Plans, has_bit }
+import ./ground { Ground }
+import ./lanes { has_bit, lanes, set_bits }
+import ./outline { Outline, Plans }
 import ./paint {
   Mark, are_plans_for, enter_group, even_mark, even_tile, has_marks_of, is_even, is_in_rows,
   is_pending, is_strip_in, is_within, is_worth_threads, mark_at, measure_marks, nothing_is_pending,
@@ -18,8 +19,7 @@ import ./paint {
 }
 import ./planes { Plane, has_share }
 import ./tiles {
-  Group, Strip, are_strips_of, group_width, set_bits, strip_height, tile_height, tile_left,
-  tile_top,
+  Group, Strip, are_strips_of, group_width, strip_height, tile_height, tile_left, tile_top,
 }
 
 // What's to be drawn on one frame. The outline is tagged `:by_index`.

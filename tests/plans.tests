@@ -7,8 +7,9 @@ import ./plain
 import ./samples { any_bands, any_car, between }
 import /core/boxes { Bounds, Boxes }
 import /core/car { Car, GroundPoint }
-import /core/ground { Run, lanes }
-import /core/outline { Measures, Outline, Plans, has_bit }
+import /core/ground { Run }
+import /core/lanes { has_bit, lanes }
+import /core/outline { Measures, Outline, Plans }
 import /core/path { Course }
 import /core/strokes { Widening }
 import /core/style { Band }

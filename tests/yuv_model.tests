@@ -10,7 +10,8 @@ import ./samples {
 }
 import ./stages { ground_of }
 import /core/brush { Brush }
-import /core/ground { Run, lanes }
+import /core/ground { Run }
+import /core/lanes { lanes }
 import /core/outline { Outline, no_band }
 import /core/paint { is_worth_threads }
 import /core/path { Course }
