@@ -1,5 +1,6 @@
+import sim
 import /tests/plain
-import /tests/samples { any_bands, any_car, any_steering, between, hatchback }
+import /tests/samples { any_bands, any_car, any_steering, between, hatchback, tightest_turn }
 import ./car { Car }
 import ./style { Style, green, red, yellow }
 
@@ -71,4 +72,39 @@ test "distances and bands agree with the plain calculation, to 0.1 mm" (_seed: u
 
 test "they also agree when the car turns about a point just beside it" (_seed: u32) {
   compare_with_plain(hatchback, between(60.0, 71.56) * each(1.0, -1.0), any_bands())
+}
+
+// `progress` rests on this. A box has a millimeter to spare.
+test "a point on a corner's line that's clear of a bar is on the same side of the corner" (
+  _seed: u32,
+) {
+  scale = sim.one_of([0.01, 1.0, 1.0, 15.0])
+  car = Car {
+    ..hatchback,
+    width: scale * between(0.1, 2.6),
+    wheelbase: scale * between(0.1, 6.0),
+    rear_overhang: scale * between(0.1, 6.0),
+  }
+
+  steering = tightest_turn(car) * between(sim.one_of([0.01, 0.9]), 1.0) * sim.one_of([1.0, -1.0])
+  course = Course.new(car, steering)
+  outline = Outline.new(course, Style {}.bands, between(0.001, 0.5), origin)
+  half_line = F64(outline.half_line)
+  for corner in [outline.left, outline.right] {
+    for _ in 0..200 {
+      around = between(-1.0, 1.0) * sim.one_of([half_line * 3.0, 2.0 * course.quarter_turn()])
+      middle = plain.bumper_point(car, steering, F64(corner.offset), around.clamp(-100.0, 100.0))
+      across = F32(middle.right + between(-half_line, half_line))
+      along = F32(middle.behind + between(-half_line, half_line))
+      arc = arc_offset(outline.curvature, across, along - outline.axle_behind)
+      if (arc - corner.arc).abs() > outline.half_line { continue }
+
+      if along > outline.half_line + 0.001 {
+        expect corner.lead(across, along) > 0.0
+      } else if along < -outline.half_line - 0.001 {
+        is_beside_center = outline.curvature * across + outline.curvature.abs() * 0.001 < 1.0
+        expect corner.lead(across, along) < 0.0 or not is_beside_center
+      }
+    }
+  }
 }

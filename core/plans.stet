@@ -92,7 +92,7 @@ pub inline fn Outline.plan(self, boxes: Boxes) -> Plans {
   }
 
   sides = @sides(boxes)
-  progress = @progress(boxes, sides)
+  progress = @progress(boxes)
   count = u32(@stations.size)
 
   near_left = mask_of(sides.is_near_left)
@@ -103,8 +103,7 @@ pub inline fn Outline.plan(self, boxes: Boxes) -> Plans {
     & ~mask_of(progress.is_near_bar)
     & bitmask_x16(k => progress.passed[k] > 0)
 
-  // Only one corner's progress was followed, so nothing is known of a box that's near both arcs.
-  touched = (near_left & near_right) | ((near_arc | mask_of(sides.is_between)) & ~off_path)
+  touched = (near_arc | mask_of(sides.is_between)) & ~off_path
   fill = touched & in_stretch & ~near_arc
   left_arc = touched & in_stretch & near_left & ~near_right
   right_arc = touched & in_stretch & near_right & ~near_left
@@ -225,9 +224,12 @@ inline fn Outline.sides(self, boxes: Boxes) -> Sides {
   sides
 }
 
-// To be past a station or short of it, a box has to be clear of its bar. If it's near an arc, it
-// also has to be past or short of that corner.
-inline fn Outline.progress(self, boxes: Boxes, sides: Sides) -> Progress {
+// To be past a station or short of it, a box has to be clear of its bar.
+//
+// That settles the corners' leads too. A point on a corner's line is within half a line of that
+// corner's circle, so if it's more than that behind the bumper, it's farther around the circle than
+// the corner is. If it's that far ahead of the bumper, and beside the center, it's less far around.
+inline fn Outline.progress(self, boxes: Boxes) -> Progress {
   claim every k in 0..lanes {
     result.passed[k] + result.is_short_of_next[k] <= @stations.size
       and result.short_of[k] <= @stations.size
@@ -256,15 +258,8 @@ inline fn Outline.progress(self, boxes: Boxes, sides: Sides) -> Progress {
       is_clear = along.abs() > along_play + @half_line
       is_beside_center = @curvature * across + @curvature.abs() * across_play < 1.0
 
-      // Away from the arcs, the bumper's middle stands in for a corner.
-      offset = sides.choose(k, @left.offset, @right.offset, 0.0)
-      sideways = sides.choose(k, @left.across, @right.across, 0.0)
-      backward = sides.choose(k, @left.along, @right.along, 1.0)
-      lead = (across - offset) * sideways + along * backward
-      lead_play = across_play * sideways.abs() + along_play * backward
-
-      is_past = is_clear & (along > 0.0) & (lead > lead_play)
-      is_short = is_clear & (along < 0.0) & (lead < -lead_play) & is_beside_center
+      is_past = is_clear & (along > 0.0)
+      is_short = is_clear & (along < 0.0) & is_beside_center
       is_short_of_next[k] = if is_short {
         is_short_of_next[k] | is_passing[k]
       } else {
@@ -280,10 +275,4 @@ inline fn Outline.progress(self, boxes: Boxes, sides: Sides) -> Progress {
   }
 
   Progress { passed, is_short_of_next, short_of, is_near_bar, is_by_center }
-}
-
-inline fn Sides.choose(self, lane: Int, left: F32, right: F32, neither: F32) -> F32 {
-  require 0 <= lane < lanes
-
-  if @is_near_left[lane] != 0 { left } else if @is_near_right[lane] != 0 { right } else { neither }
 }

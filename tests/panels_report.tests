@@ -5,6 +5,7 @@ import sim
 import ./plain
 import ./samples {
   any_camera, any_car, any_panels, any_steering, between, enlarged, hatchback, readme_camera,
+  tightest_turn,
 }
 import /core/path { Course }
 import /core/report { Reporter }
@@ -59,7 +60,7 @@ data Scene { car: Car, camera: Camera, steering: F64, reach: F64 }
 // Some are at the tightest turn that's accepted, and some go all the way around.
 fn any_scene() -> Scene {
   car = any_car()
-  tightest = (2.0 * car.wheelbase / car.width).atan().to_degrees() - 0.01
+  tightest = tightest_turn(car)
   steering = sim.one_of([any_steering(), any_steering(), between(-tightest, tightest)])
   reach = between(0.001, sim.one_of([0.5, 3.0, 3.0, 25.0]))
   Scene { car, camera: any_camera(car), steering, reach }

@@ -4,7 +4,7 @@
 import masks { Lane16 }
 import sim
 import ./plain
-import ./samples { any_bands, any_car, between }
+import ./samples { any_bands, any_car, between, tightest_turn }
 import /core/boxes { Bounds, Boxes }
 import /core/car { Car, GroundPoint }
 import /core/ground { Run }
@@ -87,8 +87,7 @@ test "a box's plan marks each of its points as measuring it would, up to the tig
   _seed: u32,
 ) {
   car = Car { ..any_car(), rear_overhang: between(0.01, sim.one_of([0.3, 3.5])) }
-  tightest = (2.0 * car.wheelbase / car.width).atan().to_degrees() - 0.01
-  steering = tightest * between(sim.one_of([0.0, 0.8]), 1.0) * sim.one_of([1.0, -1.0])
+  steering = tightest_turn(car) * between(sim.one_of([0.0, 0.8]), 1.0) * sim.one_of([1.0, -1.0])
   bands = any_bands()
   line_width = between(0.01, sim.one_of([0.1, 1.0]))
   origin = GroundPoint { right: 0.0, behind: 0.0 }
@@ -102,6 +101,19 @@ test "a box's plan marks each of its points as measuring it would, up to the tig
     parts = List.filled_by(lanes, _ => any_part_of(all[lane]))
     refined = outline.refine(plans, lane, boxes_of(parts), [0.0; lanes])
     for _ in 0..4 { expect_same_marks(outline, refined, run_in(parts)) }
+  }
+}
+
+test "so does the plan of a box that's near both arcs, as a narrow car's are" (_seed: u32) {
+  car = Car { ..any_car(), width: between(0.01, 0.4), wheelbase: between(0.05, 2.0) }
+  steering = tightest_turn(car) * between(-1.0, 1.0)
+  (bands, origin) = (any_bands(), GroundPoint { right: 0.0, behind: 0.0 })
+  outline = Outline.new(Course.new(car, steering), bands, between(car.width, 0.5), origin)
+  for _ in 0..10 {
+    all = List.filled_by(lanes, _ => any_bounds(car, steering, bands))
+    for _ in 0..8 {
+      expect_same_marks(outline, outline.plan(boxes_of(all)), run_in(all))
+    }
   }
 }
 

@@ -134,6 +134,11 @@ pub fn any_steering() -> F64 {
   between(-50.0, 50.0) * sim.one_of([1.0, 1.0, 1.0, 1.0, 1e-2, 1e-5, 1e-30, 0.0])
 }
 
+// In degrees. It's just short of the angle that's refused.
+pub fn tightest_turn(car: Car) -> F64 {
+  (2.0 * car.wheelbase / car.width).atan().to_degrees() - 0.01
+}
+
 const band_colors: [u32; 4] = [0xff_0000, 0xff_ff00, 0x00_ff00, 0x00_00ff]
 
 // The long ones go around a tight turn more than once, and so overlap.
