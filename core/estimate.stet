@@ -206,7 +206,8 @@ inline fn Estimator.judge_bumper(self, bumper: Bumper, right: F32, behind: F32) 
   least_slack =
     tolerance(greater(right.abs() - @error, 0.0), greater(behind.abs() - @error, 0.0), @height)
 
-  // The exact check has a rule of its own for a point that's level with the bumper's edge.
+  // The exact check has a rule of its own for a point that's level with the bumper's edge. That
+  // isn't only at the start, since a tight turn brings a corner back around to there.
   is_off_edge = (behind - @edge_behind).abs() > @error
   (
     is_off_edge & (not bumper.hides(right, behind, most_slack + @error)),

@@ -125,6 +125,7 @@ pub fn Outline.widened(take self, course: Course, pen: Pen) -> Outline {
   var strokes = Strokes.new(), start = 0.0
   for i, station in @stations {
     // A stretch is only longer than a quarter turn if its band has already gone all the way around.
+    // Following the rest would only add strokes over the same lines, again for every turn.
     end = min(station.travel, start + course.quarter_turn())
     if i > 0 { pen.follow_arcs(course, start, end, u32(i), edit strokes) }
     if station.has_bar { pen.follow_bar(course, station.travel, u32(i), edit strokes) }

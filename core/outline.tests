@@ -1,7 +1,11 @@
 import sim
 import /tests/plain
-import /tests/samples { any_bands, any_car, any_steering, between, hatchback, tightest_turn }
+import /tests/samples {
+  any_bands, any_car, any_steering, between, hatchback, tailgate_camera, tightest_turn,
+}
+import /tests/stages { ground_of }
 import ./car { Car }
+import ./strokes { stroke_count }
 import ./style { Style, green, red, yellow }
 
 const origin = GroundPoint { right: 0.0, behind: 0.0 }
@@ -30,6 +34,18 @@ test "a far band that comes around over a near one doesn't hide it" {
   for travel in 2..17 {
     expect color_at(45.0, bands, plain.bumper_point(hatchback, 45.0, 0.0, F64(travel))) == green
   }
+}
+
+test "a band that goes around many times gets no more strokes than one that goes around twice" {
+  car = Car { width: 0.2, wheelbase: 0.2, rear_overhang: 0.1, bumper_height: 0.1 }
+  course = Course.new(car, 45.0)
+  pen = Pen.new(car, tailgate_camera, ground_of(car, tailgate_camera), 0.001)
+  counts = [2.0, 50.0].map(turns => {
+    bands = [Band { until: turns * 4.0 * course.quarter_turn(), color: red }]
+    stroke_count(Outline.new(course, bands, 0.001, origin).widened(course, pen).strokes)
+  })
+
+  expect 0 < counts[1] == counts[0]
 }
 
 test "a point that isn't ground is in no band" {

@@ -256,6 +256,32 @@ test "a check that's a hair from the end of the bumper's shadow is settled exact
   }
 }
 
+test "a corner that swings around until it's exactly level with the bumper is settled exactly" {
+  lens = Lens { ..tailgate_camera.lens, focal_x: 30.0, focal_y: 30.0, field_of_view_degrees: 220.0 }
+  camera = Camera { ..tailgate_camera, lens, mount: Mount { height: 0.2, pitch_degrees: 90.0 } }
+  var level_count = 0
+  for step in 100..=150 {
+    // The first of these angles leaves the corner behind the bumper's edge, and the second doesn't.
+    var low = 45.0, high = 68.0
+    for _ in 0..60 {
+      middle = (low + high) / 2.0
+      if right_corner_at(middle, step).behind > 0.0 { low = middle } else { high = middle }
+    }
+
+    if right_corner_at(high, step).behind != 0.0 { continue }
+
+    course = Course.new(hatchback, high)
+    expect find_hidden(camera, course, 3.0) == plain_find_hidden(camera, course, 3.0)
+    level_count += 1
+  }
+
+  expect level_count > 0
+}
+
+fn right_corner_at(steering: F64, step: Int) -> GroundPoint {
+  Course.new(hatchback, steering).pose_after(share_of(3.0, step, 150)).along_bumper(0.9)
+}
+
 test "panels hide just the checks that fall on their pixels, and those are reported" (_seed: u32) {
   (car, steering) = (any_car(), any_steering())
   (camera, course) = (any_camera(car), Course.new(car, steering))

@@ -1,6 +1,8 @@
 import sim
 import /tests/samples { between }
 
+pub fn stroke_count(strokes: Strokes) -> Int { strokes.strips.sum(strip => strip.size) }
+
 fn run_at(strokes: Strokes, x: Size, y: Size) -> Widening {
   strokes.widening(x - x % lanes, y - y % tile_height)[y % tile_height]
 }
