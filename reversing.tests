@@ -1,4 +1,4 @@
-import random
+import ./tests/frames { flat_picture, gray_pixel, noisy_picture }
 import ./tests/plain
 import ./tests/samples {
   any_bands, any_camera, any_car, any_close_up, any_steering, between, hatchback, readme_camera,
@@ -9,12 +9,6 @@ import ./tests/stages { rays_of }
 // For settings that `Overlay.new` refuses as slips of units, which are the hardest to draw safely.
 pub fn overlay_past_limits(car: Car, camera: Camera, style: Style) -> Overlay {
   Overlay.assemble(car, camera, rays_of(camera), style, [])
-}
-
-fn noise(camera: Camera) -> Picture {
-  var rng = random.new(1)
-  pixels = List.filled_by(camera.width * camera.height, _ => u32(rng.below(1 << 32)))
-  Picture { width: camera.width, height: camera.height, pixels }
 }
 
 // `band` is the nearest that the point is on, or the number of bands if there's none.
@@ -97,7 +91,7 @@ fn compare_with_plain(
   every_nth: Int,
 ) -> Int {
   overlay = Overlay.new(car, camera, style)
-  picture = noise(camera)
+  picture = noisy_picture(camera)
   marked = overlay.mark(picture, steering).picture
   distances = distances_to_middles(car, camera, style, steering)
   var count = 0
@@ -144,7 +138,7 @@ test "so is a close-up of any line, however thin" (_seed: u32) {
 
 test "the sky and the bumper are untouched, even by lines that cover all the ground" {
   style = Style { bands: [Band { until: 100.0, color: 0 }], line_width: 100.0, line_opacity: 1.0 }
-  picture = noise(tailgate_camera)
+  picture = noisy_picture(tailgate_camera)
   marked = overlay_past_limits(hatchback, tailgate_camera, style).mark(picture, 30.0).picture
   var kept = 0, changed = 0
   for index, pixel in marked.pixels {
@@ -161,23 +155,19 @@ test "the sky and the bumper are untouched, even by lines that cover all the gro
 }
 
 test "the marked picture comes with the parts that are out of view" {
-  marked = Overlay.new(hatchback, tailgate_camera).mark(noise(tailgate_camera), 0.0)
+  marked = Overlay.new(hatchback, tailgate_camera).mark(noisy_picture(tailgate_camera), 0.0)
   expect marked.hidden.map(h => (h.part, h.cause, h.from, h.to.round_to(3)))
     == Part.all.map(part => (part, Cause.behind_bumper, 0.0, 0.14))
 }
 
-const gray: u32 = 0x60_60_60
-
 // A gray picture, with the wheels turned 25 degrees.
 fn marked_gray(camera: Camera, style: Style = Style {}) -> Marked {
-  pixels = List.filled(camera.width * camera.height, gray)
-  Overlay.new(hatchback, camera, style)
-    .mark(Picture { width: camera.width, height: camera.height, pixels }, 25.0)
+  Overlay.new(hatchback, camera, style).mark(flat_picture(camera), 25.0)
 }
 
 test "a style that can't be seen changes no pixel, and has the same report" {
   marked = marked_gray(readme_camera, Style { line_opacity: 0.0, fill_opacity: 0.0 })
-  expect marked.picture.pixels.all(pixel => pixel == gray)
+  expect marked.picture.pixels.all(pixel => pixel == gray_pixel)
   expect marked.hidden == marked_gray(readme_camera).hidden
 }
 
@@ -186,7 +176,7 @@ test "mirroring moves a line to the picture's other side, and names the same cor
   camera = Camera { ..readme_camera, is_mirrored }
   Marked { picture, hidden } = marked_gray(camera)
   expect picture.pixels[594 * 1280 + on_line] == 0xef_2e_2e
-  expect picture.pixels[594 * 1280 + opposite] == gray
+  expect picture.pixels[594 * 1280 + opposite] == gray_pixel
   expect hidden == marked_gray(readme_camera).hidden
   expect Overlay.new(hatchback, camera).ground_at(on_line, 594) is some(point)
     and (point.right.round_to(3), point.behind.round_to(3)) == (0.976, 0.345)
@@ -194,7 +184,7 @@ test "mirroring moves a line to the picture's other side, and names the same cor
 
 test "padding between rows is left alone, and the last row needs none" {
   overlay = Overlay.new(hatchback, tailgate_camera)
-  picture = noise(tailgate_camera)
+  picture = noisy_picture(tailgate_camera)
   padding = [u32(7); 15]
   var buffer = picture.pixels.chunks(161).map(row => copy row).join(padding)
   var expected =
@@ -212,15 +202,15 @@ test "a picture of one row can have any stride" {
   var camera = Camera { ..tailgate_camera, height: 1 }
   camera.lens.center_y = 0.0
   overlay = Overlay.new(hatchback, camera)
-  var pixels = noise(camera).pixels
+  var pixels = noisy_picture(camera).pixels
   _ = overlay.draw(edit pixels, each(161, 1 << 56, Int.max_value()), 10.0)
-  expect pixels == overlay.mark(noise(camera), 10.0).picture.pixels
-  expect pixels != noise(camera).pixels
+  expect pixels == overlay.mark(noisy_picture(camera), 10.0).picture.pixels
+  expect pixels != noisy_picture(camera).pixels
 }
 
 test "a picture of another size is refused" {
   overlay = Overlay.new(hatchback, tailgate_camera)
-  pixels = noise(tailgate_camera).pixels
+  pixels = noisy_picture(tailgate_camera).pixels
   picture = each(
     Picture { width: 121, height: 161, pixels },
     Picture { width: 161, height: 121, pixels: pixels[1..] },
@@ -233,13 +223,13 @@ test "a picture of another size is refused" {
 
 test "nothing is drawn for a bad stride or steering angle" {
   overlay = Overlay.new(hatchback, tailgate_camera)
-  var pixels = noise(tailgate_camera).pixels
+  var pixels = noisy_picture(tailgate_camera).pixels
   for stride in [Int.min_value(), -161, 0, 160, 162, Int.max_value()] {
     expect overlay.draw(edit pixels, stride, 0.0) fails WrongSize { .. }
   }
 
   expect overlay.draw(edit pixels, 161, each(F64.nan(), 450.0)) fails BadSteering { .. }
-  expect pixels == noise(tailgate_camera).pixels
+  expect pixels == noisy_picture(tailgate_camera).pixels
 }
 
 test "a bad car, camera or style is refused" {
@@ -288,8 +278,8 @@ test "the smallest and largest sides are accepted" {
   (width, height) = each((1, 1), (16_384, 1), (1, 16_384))
   camera = Camera { ..tailgate_camera, width, height }
   overlay = Overlay.new(hatchback, Camera { ..camera, lens: long_lens })
-  expect overlay.mark(noise(camera), 0.0) succeeds
-  expect overlay_past_limits(hatchback, camera, Style {}).mark(noise(camera), 0.0) succeeds
+  expect overlay.mark(noisy_picture(camera), 0.0) succeeds
+  expect overlay_past_limits(hatchback, camera, Style {}).mark(noisy_picture(camera), 0.0) succeeds
 }
 
 type Setting =
@@ -332,7 +322,7 @@ test "whatever one number is, it's either refused or the frame is marked" (
     :steering => steering = value
   }
 
-  marked = Overlay.new(car, camera, style).mark(noise(camera), steering) catch e {
+  marked = Overlay.new(car, camera, style).mark(noisy_picture(camera), steering) catch e {
     expect e is BadSetting(_) | BadSteering(_)
     return
   }

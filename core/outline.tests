@@ -3,7 +3,7 @@ import /tests/plain
 import /tests/samples {
   any_bands, any_car, any_steering, between, hatchback, tailgate_camera, tightest_turn,
 }
-import /tests/stages { ground_of }
+import /tests/stages { stages_of }
 import ./car { Car }
 import ./strokes { stroke_count }
 import ./style { Style, green, red, yellow }
@@ -38,11 +38,10 @@ test "a far band that comes around over a near one doesn't hide it" {
 
 test "a band that goes around many times gets no more strokes than one that goes around twice" {
   car = Car { width: 0.2, wheelbase: 0.2, rear_overhang: 0.1, bumper_height: 0.1 }
-  course = Course.new(car, 45.0)
-  pen = Pen.new(car, tailgate_camera, ground_of(car, tailgate_camera), 0.001)
   counts = [2.0, 50.0].map(turns => {
-    bands = [Band { until: turns * 4.0 * course.quarter_turn(), color: red }]
-    stroke_count(Outline.new(course, bands, 0.001, origin).widened(course, pen).strokes)
+    until = turns * 4.0 * Course.new(car, 45.0).quarter_turn()
+    style = Style { bands: [Band { until, color: red }], line_width: 0.001 }
+    stroke_count(stages_of(car, tailgate_camera, style, 45.0).outline.strokes)
   })
 
   expect 0 < counts[1] == counts[0]

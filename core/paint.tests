@@ -1,13 +1,12 @@
 import sim
 import /tests/samples {
-  any_bands, any_camera, any_car, any_close_up, any_steering, between, enlarged, hatchback,
+  any_bands, any_camera, any_car, any_close_up, any_steering, between, enlarged, hatchback, noise,
   tailgate_camera,
 }
-import /tests/stages { ground_of }
+import /tests/stages { Stages, ground_of, stages_of }
 import ./camera { Camera, Mount }
 import ./car { Car }
-import ./path { Course }
-import ./pen { Pen }
+import ./strokes { widening_at }
 import ./style { Band, Style }
 import ./tiles { make_strips }
 
@@ -46,8 +45,7 @@ fn plain_paint(ground: Ground, outline: Outline, brush: Brush, edit pixels: [u32
   for column in 0..ground.width.ceil_div(lanes) {
     ground.trace_runs(column * lanes, 0, edit runs)
     for y, run in runs {
-      widening = outline.strokes.widening(column * lanes, y - y % tile_height)
-      found = outline.measure(run, widening[y % tile_height])
+      found = outline.measure(run, widening_at(outline.strokes, column * lanes, y))
       for k, edit pixel in pixels[y * stride..][..ground.width].chunk_up_to(column, lanes) {
         pixel = plain_mark(brush, outline.half_line, run, found, k, pixel)
       }
@@ -95,16 +93,11 @@ fn compare_with_no_tiles(
   steering: F64,
   padding: Size = 0,
 ) -> List<Plans> {
-  ground = ground_of(car, camera)
+  Stages { ground, outline, brush } = stages_of(car, camera, style, steering)
   strips = make_strips(ground, car, style)
-  course = Course.new(car, steering)
-  pen = Pen.new(car, camera, ground, style.line_width)
-  outline = Outline.new(course, style.bands, style.line_width, ground.foot).widened(course, pen)
-  brush = Brush.new(camera, style)
   stride = camera.width + padding
 
-  // No two pixels are alike, so one that's copied to the wrong place is noticed.
-  var pixels = List.filled_by(stride * camera.height - padding, at => u32(at) *% 0x9e37_79b1)
+  var pixels = noise(stride * camera.height - padding)
   var expected = copy pixels, by_marks = copy pixels
   paint(ground, strips, outline, brush, edit pixels, stride)
   plain_paint(ground, outline, brush, edit expected, stride)
@@ -172,12 +165,11 @@ test "the middle of a wide line is painted without measuring, which changes no p
   camera = enlarged(tailgate_camera, 4)
   _ = compare_with_no_tiles(hatchback, camera, style, 15.0)
 
-  ground = ground_of(hatchback, camera)
-  outline = Outline.new(Course.new(hatchback, 15.0), style.bands, style.line_width, ground.foot)
+  Stages { ground, outline, brush } = stages_of(hatchback, camera, style, 15.0)
   var solid = 0
   for strip in make_strips(ground, hatchback, style) {
     for i, group in strip.groups {
-      edges = Brush.new(camera, style).soft_edges(group)
+      edges = brush.soft_edges(group)
       tiles = outline.refine(outline.plan(strip.boxes[i / lanes]), i % lanes, group.boxes, edges)
       solid += tiles.solid.count_ones()
     }

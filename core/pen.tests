@@ -5,9 +5,8 @@ import /tests/samples {
 }
 import /tests/stages { ground_of }
 import ./car { Car }
-import ./lanes { lanes }
+import ./strokes { coverage_at }
 import ./style { Band }
-import ./tiles { tile_height }
 
 // The strokes for the lines of one band.
 fn strokes_of(car: Car, camera: Camera, line_width: F64, steering: F64, until: F64) -> Strokes {
@@ -17,10 +16,6 @@ fn strokes_of(car: Car, camera: Camera, line_width: F64, steering: F64, until: F
   for travel in [0.0, until] { pen.follow_bar(course, travel, 0, edit strokes) }
   pen.follow_arcs(course, 0.0, until, 0, edit strokes)
   strokes
-}
-
-fn coverage_at(strokes: Strokes, x: Size, y: Size) -> F32 {
-  strokes.widening(x - x % lanes, y - y % tile_height)[y % tile_height].coverage[x % lanes]
 }
 
 test "all of a thin line's middle is within a tenth of a pixel of a stroke" (_seed: u32) {

@@ -3,12 +3,13 @@ import /tests/samples { between }
 
 pub fn stroke_count(strokes: Strokes) -> Int { strokes.strips.sum(strip => strip.size) }
 
-fn run_at(strokes: Strokes, x: Size, y: Size) -> Widening {
+// For the run that has this pixel.
+pub fn widening_at(strokes: Strokes, x: Size, y: Size) -> Widening {
   strokes.widening(x - x % lanes, y - y % tile_height)[y % tile_height]
 }
 
-fn coverage_at(strokes: Strokes, x: Size, y: Size) -> F32 {
-  run_at(strokes, x, y).coverage[x % lanes]
+pub fn coverage_at(strokes: Strokes, x: Size, y: Size) -> F32 {
+  widening_at(strokes, x, y).coverage[x % lanes]
 }
 
 fn any_point() -> Vec2<F64> { vec2(between(-3.0, 34.0), between(-3.0, 34.0)) }
@@ -36,7 +37,7 @@ test "a pixel's coverage goes by the closest point of any stroke, even one of no
   strokes.add(from, to, 7)
   for y in 0..32 {
     for left in [0, lanes] {
-      found = run_at(strokes, left, y)
+      found = widening_at(strokes, left, y)
       for k in 0..lanes {
         pixel = vec2(F64(left + k), F64(y))
         var closest = (pixel - from).max_abs_component()
@@ -59,8 +60,8 @@ test "a pixel goes to the nearest station that covers any of it, in either order
     strokes.add(vec2(0.0, y), vec2(15.0, y), u32(station))
   }
 
-  expect run_at(strokes, 0, 4).station[8] == 2
-  expect run_at(strokes, 0, 5).station[8] == 1 and coverage_at(strokes, 8, 5) >= 1.0
+  expect widening_at(strokes, 0, 4).station[8] == 2
+  expect widening_at(strokes, 0, 5).station[8] == 1 and coverage_at(strokes, 8, 5) >= 1.0
 }
 
 test "a rectangle is reached if a stroke covers any of it" (_seed: u32) {

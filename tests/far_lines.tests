@@ -2,6 +2,7 @@
 
 import reversing { Band, Camera, Car, Lens, Mount, Overlay, Picture, Style, overlay_past_limits }
 import sim
+import ./frames { flat_picture }
 import ./plain
 import ./samples {
   any_bands, any_camera, any_car, any_close_up, any_steering, between, hatchback, low_camera,
@@ -14,9 +15,7 @@ type Drawing { overlay: Overlay, picture: Picture }
 
 fn Drawing.new(car: Car, camera: Camera, style: Style, steering: F64) -> Drawing {
   overlay = Overlay.new(car, camera, style)
-  pixels = List.filled(camera.width * camera.height, u32(0))
-  black = Picture { width: camera.width, height: camera.height, pixels }
-  picture = overlay.mark(black, steering).picture
+  picture = overlay.mark(flat_picture(camera, 0), steering).picture
   Drawing { overlay, picture }
 }
 
@@ -160,10 +159,7 @@ test "a lens that's too extreme to follow doesn't hold up a frame" {
     Overlay.new(hatchback, camera, style)
   }
 
-  expect overlay.mark(
-    Picture { width: 8, height: 8, pixels: List.filled(64, u32(0)) },
-    0.0,
-  ) succeeds
+  expect overlay.mark(flat_picture(camera, 0), 0.0) succeeds
 }
 
 test "the README's example prints what it says" {

@@ -1,6 +1,23 @@
-// YUV frames in each format, which the tests read and write by a pixel's position.
+// 32-bit pictures, and YUV frames in each format, which the tests read and write by a pixel's
+// position.
 
-import reversing { Camera, Encoding, Hidden, Overlay }
+import reversing { Camera, Encoding, Hidden, Overlay, Panel, Picture, Style }
+import ./samples { hatchback, noise, usual }
+
+pub const gray_pixel: u32 = 0x60_60_60
+
+pub fn flat_picture(camera: Camera, pixel: u32 = gray_pixel) -> Picture {
+  pixels = List.filled(camera.width * camera.height, pixel)
+  Picture { width: camera.width, height: camera.height, pixels }
+}
+
+pub fn noisy_picture(camera: Camera) -> Picture {
+  Picture {
+    width: camera.width,
+    height: camera.height,
+    pixels: noise(camera.width * camera.height),
+  }
+}
 
 pub type Format = nv12 | yuyv | uyvy
 
@@ -16,7 +33,7 @@ pub data Buffer { bytes: List<u8>, stride: Int }
 // Every row but the last is padded. No byte is like its neighbors, and all values come up.
 fn Buffer.of_noise(row_length: Int, rows: Int, padding: Int) -> Buffer {
   stride = row_length + padding
-  bytes = List.filled_by(stride * rows - padding, at => u8((u32(at + rows) *% 0x9e37_79b1) >> 24))
+  bytes = noise(rows + stride * rows - padding)[rows..].map(pixel => u8(pixel >> 24))
   Buffer { bytes, stride }
 }
 
@@ -81,4 +98,17 @@ pub fn Frame.draw(edit self, overlay: Overlay, encoding: Encoding, steering: F64
     :yuyv => overlay.draw_yuyv(edit @planes[0].bytes, stride, encoding, steering)
     :uyvy => overlay.draw_uyvy(edit @planes[0].bytes, stride, encoding, steering)
   }
+}
+
+// A gray frame once the hatchback's path is drawn on it, with the wheels straight.
+pub fn drawn(
+  format: Format,
+  camera: Camera,
+  style: Style = Style {},
+  encoding: Encoding = usual,
+  panels: [Panel] = [],
+) -> Frame {
+  var frame = Frame.gray(format, camera)
+  _ = frame.draw(Overlay.new(hatchback, camera, style, panels), encoding, 0.0)
+  frame
 }

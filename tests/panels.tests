@@ -1,26 +1,18 @@
 // Examples of keeping off the dashboard's panels.
 
-import reversing { BadSetting, Camera, Encoding, Overlay, Panel, Style }
-import ./frames { Format, Frame, gray }
-import ./samples { hatchback, readme_camera }
+import reversing { BadSetting, Camera, Overlay, Panel, Style }
+import ./frames { Format, Frame, drawn, flat_picture, gray, gray_pixel }
+import ./samples { hatchback, readme_camera, usual }
 
-const usual = Encoding { standard: :bt601, range: :limited }
 const wide_lines = Style { line_width: 0.3 }
-const untouched: u32 = 0x60_60_60
 
 const banner = Panel { left: 0, top: 0, width: 1280, height: 200 }
 const sidebar = Panel { left: 993, top: 0, width: 287, height: 800 }
 
 fn marked(overlay: Overlay, steering: F64 = 0.0) -> List<u32> {
-  var pixels = List.filled(1280 * 800, untouched)
+  var pixels = flat_picture(readme_camera).pixels
   _ = overlay.draw(edit pixels, 1280, steering)
   pixels
-}
-
-fn drawn(format: Format, panel: Panel) -> Frame {
-  var frame = Frame.gray(format, readme_camera)
-  _ = frame.draw(Overlay.new(hatchback, readme_camera, wide_lines, [panel]), usual, 0.0)
-  frame
 }
 
 test "a banner that's clear of the path changes no pixel, but has no ground points" {
@@ -34,18 +26,19 @@ test "a banner that's clear of the path changes no pixel, but has no ground poin
 test "a line stops at a panel's edge, whether or not the camera is mirrored" {
   camera = Camera { ..readme_camera, is_mirrored: each(true, false) }
   pixels = marked(Overlay.new(hatchback, camera, wide_lines, [sidebar]))
-  expect pixels[640 * 1280 + 992] == 0xef_2e_2e and pixels[640 * 1280 + 993] == untouched
+  expect pixels[640 * 1280 + 992] == 0xef_2e_2e and pixels[640 * 1280 + 993] == gray_pixel
   expect marked(Overlay.new(hatchback, camera, wide_lines))[640 * 1280 + 993] == 0xef_2e_2e
 }
 
 test "a pixel that shares its U and V with a panel changes only in Y" {
-  frame = drawn(each(Format.all), sidebar)
+  frame = drawn(each(Format.all), readme_camera, wide_lines, panels: [sidebar])
   expect frame.shows(991, 640, [101, 99, 213]) and frame.shows(992, 640, [101, 128, 128])
   expect frame.pixel(993, 640) == gray
 }
 
 test "a pixel above a panel only shares its U and V with it in NV12" {
-  frame = drawn(each(Format.all), Panel { left: 992, top: 641, width: 288, height: 159 })
+  panel = Panel { left: 992, top: 641, width: 288, height: 159 }
+  frame = drawn(each(Format.all), readme_camera, wide_lines, panels: [panel])
   expect frame.shows(992, 640, if frame.format == :nv12 { [101, 128, 128] } else { [101, 99, 213] })
   expect frame.pixel(992, 641) == gray
 }
@@ -54,8 +47,8 @@ test "small panels that overlap keep just their own pixels" {
   panels = [1, 2].map(width => Panel { left: 995, top: 640, width, height: 1 })
   var expected = marked(Overlay.new(hatchback, readme_camera, wide_lines))
   for x in [995, 996] {
-    expect expected[640 * 1280 + x] != untouched
-    expected[640 * 1280 + x] = untouched
+    expect expected[640 * 1280 + x] != gray_pixel
+    expected[640 * 1280 + x] = gray_pixel
   }
 
   expect marked(Overlay.new(hatchback, readme_camera, wide_lines, panels)) == expected
@@ -82,7 +75,7 @@ test "a bad style is named before a bad panel" {
 
 fn report(panels: [Panel], steering: F64) -> List<Text> {
   overlay = Overlay.new(hatchback, readme_camera, panels: panels)
-  var pixels = List.filled(1280 * 800, untouched)
+  var pixels = flat_picture(readme_camera).pixels
   var frame = Frame.gray(each(Format.all), readme_camera)
   hidden = overlay.draw(edit pixels, 1280, steering)
   expect frame.draw(overlay, usual, steering) == hidden

@@ -1,19 +1,17 @@
 // Compares drawing around panels with what a supplier would do without them, which is to draw on
 // the whole frame, and then put the panels' pixels back.
 
-import reversing { Camera, Car, Encoding, Overlay, Panel, Style }
+import reversing { Camera, Car, Overlay, Panel, Style }
 import sim
 import ./frames { Format, Frame, sized_for }
 import ./plain
 import ./samples {
   any_bands, any_camera, any_car, any_close_up, any_panels, any_steering, between, enlarged,
-  hatchback, tailgate_camera,
+  hatchback, noise, tailgate_camera, usual,
 }
 import ./stages { ground_of }
 import /core/paint { is_worth_threads }
 import /core/tiles { make_strips }
-
-const usual = Encoding { standard: :bt601, range: :limited }
 
 // Compares the ground points, a 32-bit frame and a YUV one. All their rows are padded.
 fn compare_with_putting_back(
@@ -26,7 +24,7 @@ fn compare_with_putting_back(
 ) {
   (overlay, bare) = (Overlay.new(car, camera, style, panels), Overlay.new(car, camera, style))
   stride = camera.width + 3
-  pixels_before = List.filled_by(stride * camera.height, at => u32(at) *% 0x9e37_79b1)
+  pixels_before = noise(stride * camera.height)
   frame_before = Frame.of_noise(format, camera, [1, 5])
 
   var expected_pixels = copy pixels_before, expected_frame = copy frame_before

@@ -1,9 +1,10 @@
-// Cars and cameras that the tests share.
+// Cars, cameras and other inputs that the tests share.
 
 import sim
 import ./plain
 import /core/camera { Camera, Mount }
 import /core/car { Car }
+import /core/encoding { Encoding }
 import /core/lens { Lens }
 import /core/panels { Panel }
 import /core/style { Band }
@@ -55,6 +56,11 @@ pub const low_camera = Camera {
   },
   mount: Mount { height: 0.45, pitch_degrees: 8.0 },
 }
+
+pub const usual = Encoding { standard: :bt601, range: :limited }
+
+// No two of these pixels are alike, so one that's copied to the wrong place is noticed.
+pub fn noise(count: Int) -> List<u32> { List.filled_by(count, at => u32(at) *% 0x9e37_79b1) }
 
 // The same view with more pixels, so that a tile covers less ground.
 pub fn enlarged(camera: Camera, times: Int) -> Camera {

@@ -1,22 +1,8 @@
 // Examples of drawing on YUV frames, and of those that are refused.
 
 import reversing { BadFrame, BadSteering, Band, Camera, Encoding, Overlay, Plane, Style }
-import ./frames { Buffer, Format, Frame, gray }
-import ./samples { hatchback, low_camera, readme_camera, tailgate_camera }
-
-const usual = Encoding { standard: :bt601, range: :limited }
-
-// A gray frame, with the wheels straight.
-fn drawn(
-  format: Format,
-  camera: Camera,
-  style: Style = Style {},
-  encoding: Encoding = usual,
-) -> Frame {
-  var frame = Frame.gray(format, camera)
-  _ = frame.draw(Overlay.new(hatchback, camera, style), encoding, 0.0)
-  frame
-}
+import ./frames { Buffer, Format, Frame, drawn, gray }
+import ./samples { hatchback, low_camera, readme_camera, tailgate_camera, usual }
 
 test "a bar and the tints are drawn, and the sky, the bumper and other ground aren't" {
   frame = drawn(each(Format.all), readme_camera)

@@ -6,38 +6,30 @@ import ./frames { Format, Frame, sized_for }
 import ./plain
 import ./samples {
   any_bands, any_camera, any_car, any_close_up, any_steering, between, enlarged, hatchback,
-  tailgate_camera,
+  tailgate_camera, usual,
 }
-import ./stages { ground_of }
-import /core/brush { Brush }
+import ./stages { Stages, ground_of, stages_of }
 import /core/ground { Run }
 import /core/lanes { lanes }
-import /core/outline { Outline, no_band }
+import /core/outline { no_band }
 import /core/paint { is_worth_threads }
-import /core/path { Course }
-import /core/pen { Pen }
-import /core/tiles { make_strips, tile_height }
-
-const usual = Encoding { standard: :bt601, range: :limited }
+import /core/strokes { widening_at }
+import /core/tiles { make_strips }
 
 // The weight is in 256ths.
 data Warning { band: Int, weight: Int }
 
 // For each pixel that's on a band. Every one is measured against every line, with no tiles.
 fn warnings_of(car: Car, camera: Camera, style: Style, steering: F64) -> List<Warning?> {
-  (ground, course) = (ground_of(car, camera), Course.new(car, steering))
   bands = List.filled_by(style.bands.size, i => Band { ..style.bands[i], color: u32(i) })
-  pen = Pen.new(car, camera, ground, style.line_width)
-  outline = Outline.new(course, bands, style.line_width, ground.foot).widened(course, pen)
-  brush = Brush.new(camera, style)
+  Stages { ground, outline, brush } = stages_of(car, camera, Style { ..style, bands }, steering)
 
   var warnings = List<Warning?>.filled(camera.width * camera.height, none)
   var runs = List.filled(camera.height, Run.no_ground())
   for left in 0..camera.width by lanes {
     ground.trace_runs(left, 0, edit runs)
     for y, run in runs {
-      widening = outline.strokes.widening(left, y - y % tile_height)[y % tile_height]
-      found = outline.measure(run, widening)
+      found = outline.measure(run, widening_at(outline.strokes, left, y))
       for k, weight in brush.weigh(run, found, outline.half_line) {
         if run.is_ground(k) and found.tag[k] != no_band {
           warnings[y * camera.width + left + k] = Warning { band: found.tag[k], weight }
