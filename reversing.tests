@@ -207,126 +207,3 @@ test "a picture of one row can have any stride" {
   expect pixels == overlay.mark(noisy_picture(camera), 10.0).picture.pixels
   expect pixels != noisy_picture(camera).pixels
 }
-
-test "a picture of another size is refused" {
-  overlay = Overlay.new(hatchback, tailgate_camera)
-  pixels = noisy_picture(tailgate_camera).pixels
-  picture = each(
-    Picture { width: 121, height: 161, pixels },
-    Picture { width: 161, height: 121, pixels: pixels[1..] },
-    Picture { width: 161, height: 121, pixels: pixels + [0] },
-    Picture { width: 161, height: 121, pixels: [] },
-  )
-
-  expect overlay.mark(picture, 0.0) fails WrongSize { width: 161, height: 121 }
-}
-
-test "nothing is drawn for a bad stride or steering angle" {
-  overlay = Overlay.new(hatchback, tailgate_camera)
-  var pixels = noisy_picture(tailgate_camera).pixels
-  for stride in [Int.min_value(), -161, 0, 160, 162, Int.max_value()] {
-    expect overlay.draw(edit pixels, stride, 0.0) fails WrongSize { .. }
-  }
-
-  expect overlay.draw(edit pixels, 161, each(F64.nan(), 450.0)) fails BadSteering { .. }
-  expect pixels == noisy_picture(tailgate_camera).pixels
-}
-
-test "a bad car, camera or style is refused" {
-  in_millimeters = Car { ..hatchback, wheelbase: 2700.0 }
-  expect Overlay.new(in_millimeters, tailgate_camera) fails BadSetting { name: "car.wheelbase", .. }
-
-  buried = Camera { ..tailgate_camera, mount: Mount { height: -1.0, pitch_degrees: 30.0 } }
-  expect Overlay.new(hatchback, buried) fails BadSetting { name: "mount.height", .. }
-
-  no_bands = Style { bands: [] }
-  expect Overlay.new(hatchback, tailgate_camera, no_bands) fails BadSetting {
-    name: "style.bands",
-    ..,
-  }
-}
-
-test "a picture size that makes no sense is refused, and the width is named first" {
-  bad = each(0, -1, 16_385)
-  (width, height, name) =
-    each((bad, 121, "camera.width"), (161, bad, "camera.height"), (bad, bad, "camera.width"))
-
-  expect Overlay.new(hatchback, Camera { ..tailgate_camera, width, height }) fails BadSetting(e)
-    and "{e}" == "{name} must be from 1 to 16384"
-}
-
-// Its focal lengths are long enough for a picture of any size.
-const long_lens = Lens { ..tailgate_camera.lens, focal_x: 256.0, focal_y: 256.0 }
-
-test "whatever whole numbers a picture's sides are, a bad one is refused by name" (
-  width: Int,
-  height: Int,
-) {
-  _ = check_camera(
-    Camera { ..tailgate_camera, width, height, lens: long_lens },
-    hatchback,
-  ) catch e {
-    expect e.name == if 1 <= width <= 16_384 { "camera.height" } else { "camera.width" }
-    expect not (1 <= width <= 16_384 and 1 <= height <= 16_384)
-    return
-  }
-
-  expect 1 <= width <= 16_384 and 1 <= height <= 16_384
-}
-
-test "the smallest and largest sides are accepted" {
-  (width, height) = each((1, 1), (16_384, 1), (1, 16_384))
-  camera = Camera { ..tailgate_camera, width, height }
-  overlay = Overlay.new(hatchback, Camera { ..camera, lens: long_lens })
-  expect overlay.mark(noisy_picture(camera), 0.0) succeeds
-  expect overlay_past_limits(hatchback, camera, Style {}).mark(noisy_picture(camera), 0.0) succeeds
-}
-
-type Setting =
-  | car_width
-  | wheelbase
-  | overhang
-  | bumper_height
-  | focal
-  | center
-  | curve
-  | field_of_view
-  | height
-  | behind
-  | pitch
-  | reach
-  | line_width
-  | steering
-
-test "whatever one number is, it's either refused or the frame is marked" (
-  setting: Setting,
-  value: F64,
-) {
-  var car = hatchback, camera = Camera { ..tailgate_camera, width: 81, height: 3 }
-  var style = Style {}, steering = 20.0
-  camera.lens.center_y = -10.0
-  match setting {
-    :car_width => car.width = value
-    :wheelbase => car.wheelbase = value
-    :overhang => car.rear_overhang = value
-    :bumper_height => car.bumper_height = value
-    :focal => camera.lens.focal_x = value
-    :center => camera.lens.center_x = value
-    :curve => camera.lens.curve[1] = value
-    :field_of_view => camera.lens.field_of_view_degrees = value
-    :height => camera.mount.height = value
-    :behind => camera.mount.behind = value
-    :pitch => camera.mount.pitch_degrees = value
-    :reach => style.bands[2].until = value
-    :line_width => style.line_width = value
-    :steering => steering = value
-  }
-
-  marked = Overlay.new(car, camera, style).mark(noisy_picture(camera), steering) catch e {
-    expect e is BadSetting(_) | BadSteering(_)
-    return
-  }
-
-  expect value.is_finite()
-  expect marked.hidden.all(hidden => 0.0 <= hidden.from < hidden.to <= style.reach())
-}

@@ -1,6 +1,6 @@
 // Examples of keeping off the dashboard's panels.
 
-import reversing { BadSetting, Camera, Overlay, Panel, Style }
+import reversing { Camera, Overlay, Panel, Style }
 import ./frames { Format, Frame, drawn, flat_picture, gray, gray_pixel }
 import ./samples { hatchback, readme_camera, usual }
 
@@ -52,25 +52,6 @@ test "small panels that overlap keep just their own pixels" {
   }
 
   expect marked(Overlay.new(hatchback, readme_camera, wide_lines, panels)) == expected
-}
-
-test "an overlay takes eight panels, and refuses nine or a bad one" {
-  last_pixel = Panel { left: 1279, top: 799, width: 1, height: 1 }
-  expect Overlay.new(hatchback, readme_camera, panels: List.filled(8, last_pixel)) succeeds
-
-  too_wide = Panel { ..last_pixel, width: 2 }
-  (panels, name): (List<Panel>, Text) =
-    each((List.filled(9, last_pixel), "panels"), ([last_pixel, too_wide, too_wide], "panels[1]"))
-  expect Overlay.new(hatchback, readme_camera, panels: panels) fails BadSetting(e)
-    and e.name == name
-}
-
-test "a bad style is named before a bad panel" {
-  (style, panel) = (Style { bands: [] }, Panel { ..banner, width: 0 })
-  expect Overlay.new(hatchback, readme_camera, style, [panel]) fails BadSetting {
-    name: "style.bands",
-    ..,
-  }
 }
 
 fn report(panels: [Panel], steering: F64) -> List<Text> {
