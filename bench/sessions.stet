@@ -1,7 +1,7 @@
-// Times a dashboard's reversing sessions, for three cars, two sizes of picture and each format.
+// Times a dashboard's reversing sessions, for three cars and each format. It takes two usual sizes
+// of picture, or the one that's given.
 //
-// The checksum covers each report and a sample of each frame, or with `every-pixel` all of it. That
-// takes far longer, so it's for the 32-bit frames, or with `yuv` for the others.
+// The checksum covers each report and a sample of each frame, or with `every-pixel` all of it.
 
 import math { pi }
 import reversing { Camera, Car, Encoding, Hidden, Lens, Mount, Overlay, Picture, Side }
@@ -40,7 +40,7 @@ table Format | title: Str {
 }
 
 const encoding = Encoding { standard: :bt601, range: :limited }
-const sizes: [(Side, Side); 2] = [(1920, 1080), (1280, 800)]
+const usual_sizes: List<(Side, Side)> = [(1920, 1080), (1280, 800)]
 const frames = 600
 const full_lock = 35.0
 
@@ -48,21 +48,40 @@ const full_lock = 35.0
 data Totals { setup: Duration = 0s, marking: Duration = 0s, checksum: u64 = 0 }
 
 fn main() -> u8 {
-  (rounds, sample_step, formats) = match Env.args() {
-    [] => (3, 4099, Format.all[..])
-    ["every-pixel"] => (1, 1, Format.all[..1])
-    ["every-pixel", "yuv"] => (1, 1, Format.all[1..])
-    else => {
-      Log.line("usage: sessions [every-pixel [yuv]]")
-      return 2
+  match Env.args() {
+    [] => run_sessions(usual_sizes, is_every_pixel: false)
+    ["every-pixel"] => run_sessions(usual_sizes, is_every_pixel: true)
+    [width, height] => {
+      size = (
+        even_side(width.to_int()) else return usage(),
+        even_side(height.to_int()) else return usage(),
+      )
+      run_sessions([size], is_every_pixel: false)
     }
+    else => return usage()
   }
 
+  0
+}
+
+// NV12 needs both sides to be even.
+fn even_side(number: Int?) -> Side? {
+  side = try Side.of(try number)
+  if side % 2 == 0 { side } else { none }
+}
+
+fn usage() -> u8 {
+  Log.line("usage: sessions [every-pixel | EVEN_WIDTH EVEN_HEIGHT]")
+  2
+}
+
+fn run_sessions(sizes: [(Side, Side)], is_every_pixel: Bool) {
+  (rounds, sample_step) = if is_every_pixel { (1, 1) } else { (3, 4099) }
   var in_package = 0s
   for model in models {
     for (width, height) in sizes {
       camera = camera_for(model, width, height)
-      for format in formats {
+      for format in Format.all {
         var totals = Totals {}
         for _ in 0..rounds {
           run_session(model.car, camera, format, sample_step, edit totals)
@@ -77,7 +96,6 @@ fn main() -> u8 {
   }
 
   Console.print("in the package: {in_package}")
-  0
 }
 
 // The lens's 190 degrees just span the picture's width.
