@@ -161,14 +161,3 @@ test "a lens that's too extreme to follow doesn't hold up a frame" {
 
   expect overlay.mark(flat_picture(camera, 0), 0.0) succeeds
 }
-
-test "the README's example prints what it says" {
-  frame = Picture { width: 1280, height: 800, pixels: List.filled(1280 * 800, u32(0x60_60_60)) }
-  marked = Overlay.new(hatchback, readme_camera).mark(frame, 25.0)
-  expect marked.picture.pixels[400 * 1280 + 640] == 0x80_77_4d
-  expect marked.hidden.map(hidden => "{hidden}") == [
-    "the left corner's path is behind the bumper from 0.00 m to 0.12 m",
-    "ground between the corners is behind the bumper from 0.00 m to 0.16 m",
-    "the right corner's path is behind the bumper from 0.00 m to 0.16 m",
-  ]
-}

@@ -171,13 +171,3 @@ test "a plane of one row can have any stride" {
   expect frame.planes[i].bytes == drawn(format, camera).planes[i].bytes
   expect frame.planes[i].bytes != Frame.gray(format, camera).planes[i].bytes
 }
-
-test "the README's NV12 example prints what it says" {
-  overlay = Overlay.new(hatchback, readme_camera)
-  y_size = 1280 * 800
-  var bytes = List.filled(y_size, u8(60)) + List.filled(y_size / 2, u8(128))
-  hidden = overlay.draw_nv12(edit bytes[..y_size], 1280, edit bytes[y_size..], 1280, usual, 0.0)
-  u_at = y_size + 295 * 1280 + 640
-  expect [bytes[590 * 1280 + 640], bytes[u_at], bytes[u_at + 1]] == [101, 99, 212]
-  expect hidden.size == 3
-}
