@@ -108,8 +108,4 @@ pub proof fn nearest_warning_is_shared(drawing: Drawing, plane: Plane, column: S
   claim mark.weight == 0 or any x: Int, y: Int {
     has_share(plane, column, row, x, y) and drawing.mark(x, y).weight == mark.weight
   }
-
-  (x1, y1) = (plane.x_of(column), plane.y_of(row))
-  y2 = if plane is :uv { y1 + 1 } else { y1 }
-  prove has_share(plane, column, row, x1, y1) and has_share(plane, column, row, x1, y2)
 }

@@ -83,8 +83,6 @@ pub fn Outline.new(
   ]
   var start = 0.0
   for i, band in bands {
-    invariant bars_in(stations) == i + 1 and are_stations_of(stations, course, bands, foot, tagging)
-
     tag = tagging.tag_of(i, band)
 
     // `measure` can only tell what's between stations that are up to a quarter turn apart. After

@@ -168,17 +168,8 @@ inline fn paint_clipped(
     // A group that runs off the picture is painted in a copy.
     var padded = [u32(0); group_width * strip_height]
     copy_rows(pixels, stride, edit padded, group_width, width, height)
-    spec copied = padded
     paint_group(ground, top, group, plans, outline, brush, edit padded, group_width)
     copy_rows(padded, group_width, edit pixels, stride, width, height)
-    prove every at, pixel in old pixels {
-      if at % stride < width and at / stride < height {
-        pixels[at] == job.painted(at % stride, at / stride, pixel)
-      }
-    } by {
-      inside = at / stride * group_width + at % stride
-      prove copied[inside] == pixel
-    }
   }
 }
 
@@ -366,7 +357,6 @@ inline fn Measuring.paint_near(self, lines: Lines, edit pixels: [u32], stride: S
     invariant is_within(_rest.mask, tiles)
     invariant @has_done(tiles & ~_rest.mask, old pixels, pixels, stride)
 
-    prove @plans.is_lane_for(@outline, tile) and has_bit(@tiles(), tile)
     runs = @traced.runs_of(tile)
     found = measure_tile(runs, @group.left, @top, @plans, tile, lines, @outline)
     paint_tile(@brush, runs, found, tile, @outline.half_line, edit pixels, stride)
@@ -398,7 +388,6 @@ inline fn paint_tile(
   var weights = [[Weight(0); lanes]; tile_height]
   for row in 0..tile_height { weights[row] = brush.weigh(runs[row], found[row], half_line) }
   for row in 0..tile_height {
-    proof run_of_pixels(stride, tile_left(tile), tile_top(tile) + row, lanes)
     start = (tile_top(tile) + row) * stride + tile_left(tile)
     blend(edit pixels[start..][..lanes], found[row].tag, weights[row])
   }

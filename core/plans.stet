@@ -238,13 +238,6 @@ inline fn Outline.progress(self, boxes: Boxes) -> Progress {
   var passed = [u32(0); lanes], is_passing = [u32(1); lanes], is_short_of_next = [u32(0); lanes]
   var short_of = [u32(0); lanes], is_near_bar = [u32(0); lanes], is_by_center = [u32(0); lanes]
   for _done, station in @stations {
-    invariant every j in 0..lanes {
-      is_passing[j] <= 1
-        and is_short_of_next[j] + is_passing[j] <= 1
-        and passed[j] + is_short_of_next[j] <= _done
-        and short_of[j] <= _done
-    }
-
     for k in 0..lanes {
       invariant every j in 0..lanes {
         is_passing[j] <= 1

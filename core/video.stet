@@ -247,8 +247,6 @@ inline fn Drawing.coat_evenly(
   proof even_tile(@ground, strip.top, group, plans, tile, @outline, @brush)
   prove every x in left..left + lanes, y in top..top + tile_height {
     @ground.sees(x, y) and if @goes_by(strip, group, plans) { @mark(x, y) == mark }
-  } by {
-    prove is_in_rows(tile, tile_height, x - group.left, y - strip.top)
   }
 
   prove @ground.sees(left + lanes - 1, top + tile_height - 1)

@@ -80,7 +80,6 @@ pub proof fn unplanned_is_unmarked(
         (group, plans) = (strip.groups[i], group_plans(strip, outline, brush, i))
         columns_of_group(ground, strip, i)
         unfold group.is_of(ground, strip.top)
-        prove group_at(strip, x) == i and tile_at(x - group.left, y) == tile_at(x2 - group.left, y2)
       }
     }
   }

@@ -81,17 +81,6 @@ spec fn Measuring.marked(self, tiles: u16, x: Int, y: Int, pixel: u32) -> u32 {
   @brush.marked(run, found, @outline.half_line, x % lanes, pixel)
 }
 
-// Which pixels a stretch of one row holds.
-proof fn run_of_pixels(stride: Size, x: Int, y: Int, count: Int) {
-  require 0 <= x, 0 <= y, 0 <= count, x + count <= stride, stride > 0
-  claim every at: Size {
-    (y * stride + x <= at < y * stride + x + count)
-      == (at / stride == y and x <= at % stride < x + count)
-  }
-
-  claim every at in y * stride + x..y * stride + x + count { at % stride == at - y * stride }
-}
-
 // Where a pixel is, in a slice that starts at a later column.
 proof fn columns_from(stride: Size, left: Size) {
   require left < stride

@@ -89,8 +89,6 @@ proof fn strips_fit(job: Job, count: Int) {
   )
 
   claim 0 < count * job.strip_size() <= job.before.size + strip_height * job.stride
-
-  enter_strips(job, 0, count - 1, 1)
 }
 
 // The job starts at strip `first`. Its chunk that leaves out `skipped` strips has the rows of the
@@ -115,7 +113,6 @@ proof fn enter_strips(job: Job, first: Int, skipped: Int, count: Int) {
         == job.plane.y_of(at / job.stride) + job.strip.top
   }
 
-  strips_are_bounded(drawing.ground, drawing.strips)
   prove strip.top == job.strip.top + skipped * strip_height and strip.top < drawing.ground.height
   rows_from(job.stride, skipped * if job.plane is :uv { strip_height / 2 } else { strip_height })
 }
